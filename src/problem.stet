@@ -1,0 +1,8 @@
+// Why a call was refused. A refused call changes nothing.
+pub table Problem         | message: Str {
+  blank_name              | "a disk, its machine and its rack each need a name"
+  bad_capacity            | "a capacity has to be from 1 to 4294967295 copies"
+  duplicate_disk          | "there is already a disk with that name"
+  machine_in_another_rack | "that machine is in another rack"
+  unknown_disk            | "there is no such disk"
+}
