@@ -9,3 +9,17 @@ pub fn disk(name: Str, capacity: Int) -> DiskSpec {
 pub fn alike(names: Str, capacity: Int) -> List<DiskSpec> {
   names.words().map(name => disk(name, capacity))
 }
+
+type Few = Int where 0 <= it <= 2
+type SmallCapacity = Int where 1 <= it <= 40
+
+// A disk for a generated test. With so few racks and machines, they're often shared.
+pub data DrawnDisk { rack: Int where 0 <= it <= 4, machine: Few, capacity: SmallCapacity }
+
+pub fn DrawnDisk.named(self, name: Str) -> DiskSpec {
+  DiskSpec { name, machine: "m{@rack}.{@machine}", rack: "r{@rack}", capacity: @capacity }
+}
+
+pub fn specs_of(drawn: [DrawnDisk]) -> List<DiskSpec> {
+  List.filled_by(drawn.size, i => drawn[i].named("d{i}"))
+}

@@ -5,4 +5,5 @@ pub table Problem         | message: Str {
   duplicate_disk          | "there is already a disk with that name"
   machine_in_another_rack | "that machine is in another rack"
   unknown_disk            | "there is no such disk"
+  not_enough_room         | "the disks have too little room for every copy of every partition"
 }

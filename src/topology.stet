@@ -29,3 +29,25 @@ pub fn Topology.of(disks: [Disk]) -> Topology {
 
   topology
 }
+
+// How many other copies of a partition share a place's rack, and its machine. Less is better, and
+// the rack counts first.
+pub data Crowding { in_rack: Int, on_machine: Int }
+
+pub Crowding is Ordered
+
+pub const alone = Crowding { in_rack: 0, on_machine: 0 }
+
+// The crowding of a copy on `disk`, among all of `homes` but the one that's `leaving`.
+pub fn Topology.crowding(self, disk: DiskId, homes: [DiskId], leaving: DiskId?) -> Crowding {
+  spot = @spots[disk]
+  var crowding = alone
+  for home in homes {
+    if home != leaving and @spots[home].rack == spot.rack {
+      crowding.in_rack += 1
+      if @spots[home].machine == spot.machine { crowding.on_machine += 1 }
+    }
+  }
+
+  crowding
+}
