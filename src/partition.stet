@@ -1,0 +1,104 @@
+// Where one partition's copies are, and the steps that a move takes them through. A copy is first
+// arriving, then a home, and then a leftover until the controller has deleted it.
+
+import ./cluster { DiskId }
+
+// A copy that's being made. If it replaces none, it restores one that's missing.
+pub data Transfer { id: Int, to: DiskId, replaces: DiskId? }
+
+// Data that's no longer wanted. Its id is that of the move that left it behind.
+pub data Leftover { id: Int, disk: DiskId }
+
+pub type Partition {
+  pub readonly homes: List<DiskId>,
+  pub readonly move: Transfer? = none,
+  pub readonly leftovers: List<Leftover> = [],
+}
+  // A disk has at most one part to play. So a deletion, however late, never hits a wanted copy.
+  claim every disk: Int { @copies_on(disk) <= 1 }
+  claim if @move is some(move) and move.replaces is some(from) { @homes.has(from) }
+
+// How much space the partition takes on a disk.
+pub fn Partition.copies_on(self, disk: Int) -> Int {
+  @homes.count(home => home == disk)
+    + Int(@move is some(move) and move.to == disk)
+    + @leftovers.count(leftover => leftover.disk == disk)
+}
+
+// Every disk that the partition takes space on.
+pub fn Partition.disks(self) -> List<DiskId> {
+  claim every disk: Int { result.count(each => each == disk) == @copies_on(disk) }
+
+  var disks = copy @homes
+  if @move is some(move) { disks.push(move.to) }
+  disks + @leftovers.map(leftover => leftover.disk)
+}
+
+pub fn Partition.of(homes: [DiskId]) -> Partition? {
+  if homes.any(home => homes.count(other => other == home) != 1) { return none }
+  Partition { homes: copy homes }
+}
+
+pub fn Partition.start(edit self, move: Transfer) {
+  require @move is none, @copies_on(move.to) == 0
+  require if move.replaces is some(from) { @homes.has(from) }
+  claim @move == move and @homes == old @homes and @leftovers == old @leftovers
+
+  @move = move
+}
+
+// The new copy becomes a home, and only now does the one that it replaces become a leftover.
+pub fn Partition.confirm(edit self) {
+  require @move is not none
+  claim @move is none
+  claim every disk: Int { @copies_on(disk) == (old self).copies_on(disk) }
+  claim if old @move is some(move) {
+    if move.replaces is some(from) {
+      @homes == (old @homes).filter(home => home != from) + [move.to]
+        and @leftovers == old @leftovers + [Leftover { id: move.id, disk: from }]
+    } else {
+      @homes == old @homes + [move.to] and @leftovers == old @leftovers
+    }
+  }
+
+  move = @move.take() else never
+  if move.replaces is some(from) {
+    @homes.retain(home => home != from)
+    @leftovers.push(Leftover { id: move.id, disk: from })
+  }
+
+  @homes.push(move.to)
+}
+
+// Whatever has reached the destination becomes a leftover.
+pub fn Partition.cancel(edit self) {
+  require @move is not none
+  claim @move is none and @homes == old @homes
+  claim every disk: Int { @copies_on(disk) == (old self).copies_on(disk) }
+  claim if old @move is some(move) {
+    @leftovers == old @leftovers + [Leftover { id: move.id, disk: move.to }]
+  }
+
+  move = @move.take() else never
+  @leftovers.push(Leftover { id: move.id, disk: move.to })
+}
+
+// Forgets what's on a disk, because it has been deleted or the disk has been lost.
+pub fn Partition.forget(edit self, disk: DiskId) {
+  claim every other: Int {
+    @copies_on(other) == if other == disk { 0 } else { (old self).copies_on(other) }
+  }
+
+  claim @homes == (old @homes).filter(home => home != disk)
+  claim @leftovers == (old @leftovers).filter(leftover => leftover.disk != disk)
+
+  @homes.retain(home => home != disk)
+  @leftovers.retain(leftover => leftover.disk != disk)
+  if @move is some(move) {
+    if move.to == disk {
+      @move = none
+    } else if move.replaces == disk {
+      @move = Transfer { ..move, replaces: none }
+    }
+  }
+}
