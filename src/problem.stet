@@ -6,4 +6,10 @@ pub table Problem         | message: Str {
   machine_in_another_rack | "that machine is in another rack"
   unknown_disk            | "there is no such disk"
   not_enough_room         | "the disks have too little room for every copy of every partition"
+  bad_partition_count     | "a map has from 1 to 4294967295 partitions"
+  bad_copy_count          | "a partition has from 1 to 255 copies"
+  unknown_partition       | "there is no such partition"
+  partition_lost          | "every copy of the partition has been lost"
 }
+
+export fn explain(problem: Problem) -> Str { problem.message }

@@ -1,0 +1,2 @@
+#include "lib/placement_rt.c"
+#include "lib/placement_try.c"

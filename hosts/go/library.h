@@ -1,0 +1,6 @@
+#include "lib/placement.h"
+
+// The header also defines these types as macros, which cgo takes for a second definition.
+#undef placement_Bytes
+#undef placement_Str
+#undef placement_Text
