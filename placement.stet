@@ -1,12 +1,16 @@
 // A map of data partitions across weighted disks and racks. This file has the map, and every call
 // that changes it. Those that only read it are in the modules below.
 
-import ./src/cluster { Cluster, DiskSpec }
+import ./src/cluster { Cluster, DiskId, DiskSpec, DiskState }
 import ./src/layout { first_layout }
 import ./src/ledger { Ledger }
 import ./src/lookup
-import ./src/partition { Partition }
+import ./src/partition { Partition, Transfer }
 import ./src/problem { Problem }
+import ./src/rules {
+  joins_a_copy, keeps_every_home, only_changes, spares_the_rack, starts_only_safe_moves,
+}
+import ./src/work { Move, describe }
 
 pub type PartitionCount = u32 where it >= 1
 pub type CopyCount = u8 where it >= 1
@@ -25,6 +29,14 @@ pub type PlacementMap {
   claim every id, disk in @cluster.disks {
     @ledger.used[id] <= if disk.state is :gone { 0 } else { Int(disk.capacity) }
   }
+
+  // Nothing is ever on its way to a draining disk.
+  claim every partition in @ledger.partitions {
+    if partition.move is some(move) { @cluster.disks.get(move.to)?.state == DiskState.active }
+  }
+
+  claim every method { starts_only_safe_moves(old self, self) }
+  claim every method except [confirm] { keeps_every_home(old self, self) }
 
 // Makes a map for partitions that have no data yet, and gives each of them its homes at once.
 export fn PlacementMap.new(partitions: Int, copies: Int, disks: [DiskSpec]) -> PlacementMap
@@ -50,9 +62,132 @@ pub fn assemble(
     if ledger.used[id] > if disk.state is :gone { 0 } else { Int(disk.capacity) } { return none }
   }
 
+  for partition in ledger.partitions {
+    if partition.move is some(move) and cluster.disks[move.to].state is not :active { return none }
+  }
+
   PlacementMap { copies, epoch, cluster, ledger }
 }
 
 pub fn PlacementMap.partition(self, index: Int) -> read Partition fails Problem {
   @ledger.partitions.get(index) else fail Problem.unknown_partition
+}
+
+pub fn PlacementMap.has_room(self, id: Int) -> Bool {
+  @cluster.disks[id].state is :active and @ledger.used[id] < @cluster.disks[id].capacity
+}
+
+// Starts copying a partition to a disk, in place of one of its copies or of one that's missing.
+// The move is judged by the map as it is now, whoever proposed it and whenever they did.
+export fn PlacementMap.start(edit self, partition: Int, to: Str, replaces: Str?) -> Move
+    fails Problem {
+  claim if fails { identical(self, old self) }
+  claim only_changes(old self, self, partition)
+  claim if succeeds { (old self).ledger.partitions[partition].move is none }
+
+  var changed = copy @partition(partition)
+  from = if replaces is some(name) { some(@cluster.id_of(name)) } else { none }
+  move = Transfer { id: @epoch + 1, to: @cluster.id_of(to), replaces: from }
+  @check_move(changed, move)
+
+  changed.start(move)
+  @ledger.put(partition, changed)
+  @epoch += 1
+  describe(self, partition, move)
+}
+
+fn PlacementMap.check_move(self, partition: Partition, move: Transfer) fails Problem {
+  if partition.homes.is_empty() { fail Problem.partition_lost }
+  if partition.move is not none { fail Problem.already_moving }
+  if move.replaces is some(from) {
+    if not partition.homes.has(from) { fail Problem.not_a_home }
+  } else if partition.homes.size >= @copies {
+    fail Problem.no_copy_missing
+  }
+
+  @check_destination(partition, move.to)
+  if @crowds_a_rack(partition, move) { fail Problem.crowds_rack }
+}
+
+fn PlacementMap.check_destination(self, partition: Partition, to: DiskId) fails Problem {
+  if partition.copies_on(to) > 0 { fail Problem.already_there }
+  if @cluster.disks[to].state is not :active { fail Problem.disk_draining }
+  if not @has_room(to) { fail Problem.disk_full }
+}
+
+fn PlacementMap.crowds_a_rack(self, partition: Partition, move: Transfer) -> Bool {
+  claim result or spares_the_rack(self, partition, move)
+
+  if not @rack_keeps_a_copy(move.to, partition, move) { return false }
+  for id, disk in @cluster.disks {
+    // However full it is, a disk that isn't draining has room for the copy that's on it.
+    is_open = @has_room(id) or (move.replaces == DiskId(id) and disk.state is :active)
+    if is_open and not @rack_keeps_a_copy(id, partition, move) { return true }
+  }
+
+  false
+}
+
+// Whether a disk's rack has a copy that the move doesn't replace.
+fn PlacementMap.rack_keeps_a_copy(self, id: Int, partition: Partition, move: Transfer) -> Bool {
+  claim result == joins_a_copy(self, partition, move, id)
+
+  rack = @cluster.disks[id].rack
+  for home in partition.homes {
+    if home != move.replaces and @cluster.disks[home].rack == rack { return true }
+  }
+
+  false
+}
+
+// Records that a move's copy is complete. The copy that it replaces is then released.
+export fn PlacementMap.confirm(edit self, id: Int, partition: Int, to: Str) fails Problem {
+  claim if fails { identical(self, old self) }
+  claim only_changes(old self, self, partition)
+  claim if succeeds {
+    (old self).ledger.partitions[partition].move is some(move)
+      and move.id == id
+      and @cluster.disks[move.to].name == to
+      and @ledger.partitions[partition].homes
+        == (old self).ledger.partitions[partition].homes.filter(home => home != move.replaces)
+          + [move.to]
+  }
+
+  var changed = copy @moving(id, partition, to)
+  changed.confirm()
+  @ledger.put(partition, changed)
+  @epoch += 1
+}
+
+// Gives a move up. Whatever reached its destination is then released.
+export fn PlacementMap.cancel(edit self, id: Int, partition: Int, to: Str) fails Problem {
+  claim if fails { identical(self, old self) }
+  claim only_changes(old self, self, partition)
+
+  var changed = copy @moving(id, partition, to)
+  changed.cancel()
+  @ledger.put(partition, changed)
+  @epoch += 1
+}
+
+// The id alone would do, except that a map which is loaded from an older save gives ids out again.
+fn PlacementMap.moving(self, id: Int, index: Int, to: Str) -> read Partition fails Problem {
+  partition = @partition(index)
+  move = partition.move else fail Problem.not_underway
+  if move.id != id or @cluster.disks[move.to].name != to { fail Problem.not_underway }
+  partition
+}
+
+// Records that released data has been deleted, which frees its space.
+export fn PlacementMap.deleted(edit self, id: Int, partition: Int, disk: Str) fails Problem {
+  claim if fails { identical(self, old self) }
+  claim only_changes(old self, self, partition)
+
+  var changed = copy @partition(partition)
+  leftover = changed.leftovers.first_where(each => each.id == id) else fail Problem.not_released
+  if @cluster.disks[leftover.disk].name != disk { fail Problem.not_released }
+
+  changed.forget(leftover.disk)
+  @ledger.put(partition, changed)
+  @epoch += 1
 }

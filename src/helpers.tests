@@ -1,4 +1,6 @@
-import ./cluster { DiskSpec }
+import ../placement { CopyCount, PlacementMap, assemble }
+import ./cluster { Cluster, DiskSpec }
+import ./partition { Partition }
 
 // Makes a disk from a name such as "a1x", which is in rack "a", on machine "a1".
 pub fn disk(name: Str, capacity: Int) -> DiskSpec {
@@ -22,4 +24,14 @@ pub fn DrawnDisk.named(self, name: Str) -> DiskSpec {
 
 pub fn specs_of(drawn: [DrawnDisk]) -> List<DiskSpec> {
   List.filled_by(drawn.size, i => drawn[i].named("d{i}"))
+}
+
+// Makes a map whose partitions are on the disks that are named, as in ["a1x b1x", "a1x c1x"].
+pub fn map_with(specs: [DiskSpec], copies: CopyCount, layout: [Str]) -> PlacementMap {
+  cluster = Cluster.of(specs)
+  partitions = layout.map(names => {
+    Partition.of(names.words().map(name => cluster.id_of(name))) else panic("a repeated disk")
+  })
+
+  assemble(copies, 0, cluster, partitions) else panic("the layout doesn't fit")
 }

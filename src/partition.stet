@@ -40,8 +40,8 @@ pub fn Partition.of(homes: [DiskId]) -> Partition? {
 }
 
 pub fn Partition.start(edit self, move: Transfer) {
-  require @move is none, @copies_on(move.to) == 0
-  require if move.replaces is some(from) { @homes.has(from) }
+  proved require @move is none, @copies_on(move.to) == 0
+  proved require if move.replaces is some(from) { @homes.has(from) }
   claim @move == move and @homes == old @homes and @leftovers == old @leftovers
 
   @move = move

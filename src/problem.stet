@@ -10,6 +10,15 @@ pub table Problem         | message: Str {
   bad_copy_count          | "a partition has from 1 to 255 copies"
   unknown_partition       | "there is no such partition"
   partition_lost          | "every copy of the partition has been lost"
+  already_moving          | "the partition already has a move underway"
+  not_a_home              | "the copy to replace isn't on that disk"
+  no_copy_missing         | "the partition isn't missing a copy"
+  disk_draining           | "the disk is draining"
+  disk_full               | "the disk is full"
+  already_there           | "the disk already has data of that partition"
+  crowds_rack             | "that would put two copies in one rack when another rack has room"
+  not_underway            | "that move isn't underway"
+  not_released            | "that data isn't waiting to be deleted"
 }
 
 export fn explain(problem: Problem) -> Str { problem.message }

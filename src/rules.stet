@@ -1,0 +1,54 @@
+// The rules that every change to a map has to keep, worded for claims. None of this runs, and it
+// shares nothing with the checks that do.
+
+import ../placement { PlacementMap }
+import ./partition { Partition, Transfer }
+
+// Any move that's underway either was already, or was safe to start.
+pub spec fn starts_only_safe_moves(before: PlacementMap, after: PlacementMap) -> Bool {
+  after.ledger.partitions.size == before.ledger.partitions.size
+    and every index, was in before.ledger.partitions {
+      if after.ledger.partitions[index].move is some(move) {
+        if was.move is some(earlier) {
+          move.id == earlier.id and move.to == earlier.to
+        } else {
+          could_receive(before, move.to) and spares_the_rack(before, was, move)
+        }
+      }
+    }
+}
+
+// Each home is still a home.
+pub spec fn keeps_every_home(before: PlacementMap, after: PlacementMap) -> Bool {
+  after.ledger.partitions.size == before.ledger.partitions.size
+    and every index, was in before.ledger.partitions {
+      after.ledger.partitions[index].homes == was.homes
+    }
+}
+
+pub spec fn only_changes(before: PlacementMap, after: PlacementMap, changed: Int) -> Bool {
+  identical(after.cluster, before.cluster)
+    and after.ledger.partitions.size == before.ledger.partitions.size
+    and every index, was in before.ledger.partitions {
+      index == changed or after.ledger.partitions[index] == was
+    }
+}
+
+pub spec fn could_receive(map: PlacementMap, id: Int) -> Bool {
+  map.cluster.disks.get(id) is some(disk)
+    and disk.state is :active
+    and (map.ledger.used.get(id) else 0) < disk.capacity
+}
+
+// If the move joins a copy that's staying, then so would a move to any disk that has room.
+pub spec fn spares_the_rack(map: PlacementMap, partition: Partition, move: Transfer) -> Bool {
+  not joins_a_copy(map, partition, move, move.to) or every id in 0..map.cluster.disks.size {
+    if could_receive(map, id) { joins_a_copy(map, partition, move, id) }
+  }
+}
+
+pub spec fn joins_a_copy(map: PlacementMap, partition: Partition, move: Transfer, id: Int) -> Bool {
+  any home in partition.homes {
+    home != move.replaces and map.cluster.disks.get(home)?.rack == map.cluster.disks.get(id)?.rack
+  }
+}
