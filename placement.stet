@@ -8,9 +8,10 @@ import ./src/lookup
 import ./src/partition { Partition, Transfer }
 import ./src/problem { Problem }
 import ./src/rules {
-  joins_a_copy, keeps_every_home, only_changes, spares_the_rack, starts_only_safe_moves,
+  could_receive, joins_a_copy, keeps_every_home, only_changes, spares_the_rack,
+  starts_only_safe_moves,
 }
-import ./src/work { Move, describe }
+import ./src/work { Move, describe, moves_underway }
 
 pub type PartitionCount = u32 where it >= 1
 pub type CopyCount = u8 where it >= 1
@@ -36,7 +37,7 @@ pub type PlacementMap {
   }
 
   claim every method { starts_only_safe_moves(old self, self) }
-  claim every method except [confirm] { keeps_every_home(old self, self) }
+  claim every method except [confirm, lose_disk, recover] { keeps_every_home(old self, self) }
 
 // Makes a map for partitions that have no data yet, and gives each of them its homes at once.
 export fn PlacementMap.new(partitions: Int, copies: Int, disks: [DiskSpec]) -> PlacementMap
@@ -188,6 +189,91 @@ export fn PlacementMap.deleted(edit self, id: Int, partition: Int, disk: Str) fa
   if @cluster.disks[leftover.disk].name != disk { fail Problem.not_released }
 
   changed.forget(leftover.disk)
+  @ledger.put(partition, changed)
+  @epoch += 1
+}
+
+// Adds an empty disk. Its rack and its machine are added with it, if they're new.
+export fn PlacementMap.add_disk(edit self, disk: DiskSpec) fails Problem {
+  claim if fails { identical(self, old self) }
+
+  _ = @cluster.add(disk)
+  @ledger.add_disk()
+  @epoch += 1
+}
+
+// Stops giving a disk copies, so that plans empty it. The moves that were heading to it are
+// canceled, and returned.
+export fn PlacementMap.drain_disk(edit self, name: Str) -> List<Move> fails Problem {
+  claim if fails { identical(self, old self) }
+  claim if succeeds {
+    @cluster.id_of(name) returns id and @cluster.disks[id].state is :draining
+  }
+
+  id = @cluster.id_of(name)
+  canceled = moves_underway(self).filter(move => move.to == name)
+  @ledger.cancel_moves_to(id)
+  @cluster.set_state(id, :draining)
+  @epoch += 1
+  canceled
+}
+
+// Lets a draining disk take its share again.
+export fn PlacementMap.resume_disk(edit self, name: Str) fails Problem {
+  claim if fails { identical(self, old self) }
+
+  @cluster.set_state(@cluster.id_of(name), :active)
+  @epoch += 1
+}
+
+// Takes an empty disk out of the map.
+export fn PlacementMap.remove_disk(edit self, name: Str) fails Problem {
+  claim if fails { identical(self, old self) }
+
+  id = @cluster.id_of(name)
+  if @ledger.used[id] > 0 { fail Problem.disk_in_use }
+  @cluster.set_state(id, :gone)
+  @epoch += 1
+}
+
+// Takes a failed disk out of the map, with all that was on it. The moves that were heading to it
+// end, and are returned.
+export fn PlacementMap.lose_disk(edit self, name: Str) -> List<Move> fails Problem {
+  claim if fails { identical(self, old self) }
+  claim if succeeds {
+    (old self).cluster.id_of(name) returns id and every index, was in (old self).ledger.partitions {
+      @ledger.partitions[index].homes == was.homes.filter(home => home != id)
+    }
+  }
+
+  id = @cluster.id_of(name)
+  ended = moves_underway(self).filter(move => move.to == name)
+  @ledger.forget_disk(id, @cluster.disks)
+  @cluster.set_state(id, :gone)
+  @epoch += 1
+  ended
+}
+
+// Records that a partition which had lost every copy now has a complete one on this disk, from a
+// backup or from a leftover that the disk still had.
+export fn PlacementMap.recover(edit self, partition: Int, disk: Str) fails Problem {
+  claim if fails { identical(self, old self) }
+  claim only_changes(old self, self, partition)
+  claim if succeeds {
+    (old self).ledger.partitions.get(partition) is some(was)
+      and was.homes.is_empty()
+      and every home in @ledger.partitions[partition].homes {
+        was.copies_on(home) > 0 or could_receive(old self, home)
+      }
+  }
+
+  var changed = copy @partition(partition)
+  id = @cluster.id_of(disk)
+  if not changed.homes.is_empty() { fail Problem.not_lost }
+  if changed.move is not none { fail Problem.already_moving }
+  if changed.copies_on(id) == 0 { @check_destination(changed, id) }
+
+  changed.recover(id)
   @ledger.put(partition, changed)
   @epoch += 1
 }

@@ -79,3 +79,81 @@ test "a copy doesn't leave a rack of its own to join another, even from a full d
   var map = map_with(alike("a1x a2x b1x", 1), 2, ["a1x b1x"])
   expect map.start(0, "a2x", "b1x") fails :crowds_rack
 }
+
+test "draining a disk cancels the moves to it, and it takes no more until it's resumed" {
+  var map = pair()
+  move = map.start(0, "c1x", "a1x")
+  expect map.drain_disk("c1x") == [move]
+  expect map.confirm(move.id, 0, "c1x") fails :not_underway
+  map.deleted(move.id, 0, "c1x")
+  expect map.start(0, "c1x", "a1x") fails :disk_draining
+  map.resume_disk("c1x")
+  expect map.start(0, "c1x", "a1x") succeeds
+}
+
+test "a draining disk is read and written until its copy is replaced, and removed once it's empty" {
+  var map = pair()
+  expect map.drain_disk("a1x") == []
+  expect lookup(map, 0).reads == ["a1x", "b1x"] and lookup(map, 0).writes == ["a1x", "b1x"]
+
+  map.add_disk(disk("d1x", 5))
+  move = map.start(0, "d1x", "a1x")
+  map.confirm(move.id, 0, "d1x")
+  expect map.remove_disk("a1x") fails :disk_in_use
+  map.deleted(move.id, 0, "a1x")
+  map.remove_disk("a1x")
+  expect map.resume_disk("a1x") fails :unknown_disk
+}
+
+test "losing a move's destination ends the move, and releases nothing" {
+  var map = pair()
+  move = map.start(0, "c1x", "a1x")
+  expect map.lose_disk("c1x") == [move]
+  expect lookup(map, 0).writes == ["a1x", "b1x"] and releases(map) == []
+
+  // It comes back as a new disk, which the old move didn't copy to.
+  map.add_disk(disk("c1x", 5))
+  expect map.confirm(move.id, 0, "c1x") fails :not_underway
+}
+
+test "a move restores a copy that's lost while it's underway" {
+  var map = pair()
+  move = map.start(0, "c1x", "a1x")
+  (lost, kept) = each(("a1x", "b1x"), ("b1x", "a1x"))
+  expect map.lose_disk(lost) == []
+  map.confirm(move.id, 0, "c1x")
+  expect lookup(map, 0).reads == [kept, "c1x"] and releases(map) == []
+}
+
+test "a move inside a rack doesn't become a second copy there" {
+  var map = pair()
+  move = map.start(0, "a2x", "a1x")
+  _ = map.lose_disk("b1x")
+  map.confirm(move.id, 0, "a2x")
+  expect lookup(map, 0).reads == ["a2x"]
+}
+
+test "a partition with no home keeps its leftovers, and waits to be recovered" {
+  var map = pair()
+  map.confirm(map.start(0, "c1x", "a1x").id, 0, "c1x")
+  expect map.recover(0, "a1x") fails :not_lost
+  for name in ["b1x", "c1x"] { _ = map.lose_disk(name) }
+  for name in ["a1x", "b2x"] { _ = map.drain_disk(name) }
+  expect releases(map) == []
+  expect lookup(map, 0) fails :partition_lost
+  expect map.start(0, "a2x", none) fails :partition_lost
+  expect map.recover(0, "b2x") fails :disk_draining
+
+  (home, released) = each(("a1x", 0), ("a2x", 1))
+  map.recover(0, home)
+  expect lookup(map, 0).reads == [home] and releases(map).size == released
+}
+
+test "a copy that was finished before the others were lost can still be confirmed" {
+  var map = pair()
+  move = map.start(0, "c1x", "a1x")
+  for name in ["a1x", "b1x"] { _ = map.lose_disk(name) }
+  expect map.recover(0, "a2x") fails :already_moving
+  map.confirm(move.id, 0, "c1x")
+  expect lookup(map, 0).reads == ["c1x"]
+}

@@ -1,5 +1,6 @@
 // Every partition, and a running total of the space that they take on each disk.
 
+import ./cluster { Disk, DiskId }
 import ./partition { Partition }
 
 pub type Ledger { pub readonly partitions: List<Partition>, pub readonly used: List<Int> }
@@ -56,6 +57,82 @@ pub fn Ledger.put(edit self, index: Int, take partition: Partition) {
   tally(edit @used, @partitions[index], -1)
   tally(edit @used, partition, 1)
   @partitions[index] = partition
+}
+
+pub fn Ledger.cancel_moves_to(edit self, disk: DiskId) {
+  claim @used == old @used and @partitions.size == old @partitions.size
+  claim every index, was in old @partitions { is_diverted(was, @partitions[index], disk) }
+
+  for index in 0..@partitions.size {
+    invariant @used == old @used and @partitions.size == old @partitions.size
+    invariant every i, was in old @partitions {
+      if i < index { is_diverted(was, @partitions[i], disk) } else { @partitions[i] == was }
+    }
+
+    if @partitions[index].move?.to == disk {
+      var changed = copy @partitions[index]
+      changed.cancel()
+      @put(index, changed)
+    }
+  }
+}
+
+spec fn is_diverted(was: Partition, now: Partition, disk: DiskId) -> Bool {
+  now.homes == was.homes
+    and if was.move?.to == disk { now.move is none } else { now.move == was.move }
+}
+
+pub fn Ledger.forget_disk(edit self, lost: DiskId, disks: [Disk]) {
+  require lost < @used.size
+  claim @used == (old @used).with_item_at(lost, 0) and @partitions.size == old @partitions.size
+  claim every index, was in old @partitions { has_forgotten(was, @partitions[index], lost, disks) }
+
+  for index in 0..@partitions.size {
+    invariant @used.size == old @used.size and @partitions.size == old @partitions.size
+    invariant every disk, used in @used { disk == lost or used == (old @used)[disk] }
+    invariant every i, was in old @partitions {
+      if i < index {
+        has_forgotten(was, @partitions[i], lost, disks)
+      } else {
+        @partitions[i] == was
+      }
+    }
+
+    if @partitions[index].copies_on(lost) > 0 {
+      @put(index, without(@partitions[index], lost, disks))
+    }
+  }
+}
+
+// If a partition loses a home while another is being replaced, the quickest way to restore it is to
+// keep both ends of that move. That's ruled out if they're in one rack.
+fn without(partition: Partition, lost: DiskId, disks: [Disk]) -> Partition {
+  claim has_forgotten(partition, result, lost, disks)
+  claim every disk: Int {
+    disk == lost or result.copies_on(disk) == partition.copies_on(disk)
+  }
+
+  var changed = copy partition
+  changed.forget(lost)
+  if partition.homes.has(lost) and changed.move is some(move) and move.replaces is some(from) {
+    if disks[from].rack != disks[move.to].rack { changed.keep_old_copy() }
+  }
+
+  changed
+}
+
+spec fn has_forgotten(was: Partition, now: Partition, lost: DiskId, disks: [Disk]) -> Bool {
+  now.copies_on(lost) == 0
+    and now.homes == was.homes.filter(home => home != lost)
+    and if now.move is some(move) {
+      was.move is some(earlier)
+        and move.id == earlier.id
+        and move.to == earlier.to
+        and (move.replaces == earlier.replaces
+          or (move.replaces is none
+            and earlier.replaces is some(from)
+            and (from == lost or disks.get(from)?.rack != disks.get(move.to)?.rack)))
+    }
 }
 
 fn tally(edit used: [Int], partition: Partition, step: Int) {

@@ -102,3 +102,23 @@ pub fn Partition.forget(edit self, disk: DiskId) {
     }
   }
 }
+
+// Turns the move into one that restores a missing copy, so that it releases nothing.
+pub fn Partition.keep_old_copy(edit self) {
+  claim @homes == old @homes and @leftovers == old @leftovers
+  claim @move == (old @move).map(move => Transfer { ..move, replaces: none })
+
+  if edit @move is some(move) { move.replaces = none }
+}
+
+// Gives a partition that has no home a new one, which may be where it has a leftover.
+pub fn Partition.recover(edit self, disk: DiskId) {
+  proved require @homes.is_empty() and @move is none
+  claim @homes == [disk] and @move is none
+  claim every other: Int {
+    @copies_on(other) == if other == disk { 1 } else { (old self).copies_on(other) }
+  }
+
+  @forget(disk)
+  @homes.push(disk)
+}

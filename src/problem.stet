@@ -19,6 +19,8 @@ pub table Problem         | message: Str {
   crowds_rack             | "that would put two copies in one rack when another rack has room"
   not_underway            | "that move isn't underway"
   not_released            | "that data isn't waiting to be deleted"
+  disk_in_use             | "the disk still has data on it"
+  not_lost                | "the partition still has a copy"
 }
 
 export fn explain(problem: Problem) -> Str { problem.message }

@@ -10,11 +10,23 @@ pub spec fn starts_only_safe_moves(before: PlacementMap, after: PlacementMap) ->
     and every index, was in before.ledger.partitions {
       if after.ledger.partitions[index].move is some(move) {
         if was.move is some(earlier) {
-          move.id == earlier.id and move.to == earlier.to
+          carries_on(before, after.ledger.partitions[index], earlier, move)
         } else {
           could_receive(before, move.to) and spares_the_rack(before, was, move)
         }
       }
+    }
+}
+
+// A move keeps its destination. If it stops replacing a copy, that one is lost or in another rack.
+spec fn carries_on(map: PlacementMap, now: Partition, earlier: Transfer, move: Transfer) -> Bool {
+  disks = map.cluster.disks
+  move.id == earlier.id
+    and move.to == earlier.to
+    and if move.replaces != earlier.replaces {
+      move.replaces is none
+        and earlier.replaces is some(from)
+        and (not now.homes.has(from) or disks.get(from)?.rack != disks.get(move.to)?.rack)
     }
 }
 
