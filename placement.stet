@@ -6,6 +6,7 @@ import ./src/layout { first_layout }
 import ./src/ledger { Ledger }
 import ./src/lookup
 import ./src/partition { Partition, Transfer }
+import ./src/planner
 import ./src/problem { Problem }
 import ./src/rules {
   could_receive, joins_a_copy, keeps_every_home, only_changes, spares_the_rack,

@@ -21,6 +21,7 @@ pub table Problem         | message: Str {
   not_released            | "that data isn't waiting to be deleted"
   disk_in_use             | "the disk still has data on it"
   not_lost                | "the partition still has a copy"
+  bad_limit               | "a limit can't be negative"
 }
 
 export fn explain(problem: Problem) -> Str { problem.message }

@@ -1,0 +1,147 @@
+// A batch of moves as it's being put together. The planner says which copies it would like to move,
+// and this module finds each one a destination, within the limits.
+
+import ../placement { PlacementMap }
+import ./cluster { DiskId }
+import ./openings { Openings }
+import ./shares { fair_shares }
+import ./topology { Crowding, Topology }
+
+pub data Limits {
+  // The most moves in the batch.
+  moves: Int,
+  // The most copies that may be arriving at one disk, counting those that are already underway.
+  per_disk: Int,
+}
+
+// Why a move is proposed, most urgent first.
+pub type Reason = restore | drain
+
+pub data Choice { partition: Int, to: DiskId, replaces: DiskId?, reason: Reason }
+
+pub type Batch {
+  map: read PlacementMap,
+  limits: Limits,
+  pub readonly topology: Topology,
+  pub readonly choices: List<Choice> = [],
+  chosen: Set<Int> = Set(),
+
+  // These are by disk, and count the batch's own moves. A surplus is how far a disk will be over
+  // its share once all the moves have finished.
+  pub readonly surplus: List<Int>,
+  space: List<Int>,
+  arriving: List<Int>,
+
+  // The disks that have room, and those of them that are under their shares.
+  roomy: Openings,
+  wanting: Openings,
+  // The same two, without the disks that are too busy for another move.
+  ready: Openings,
+  ready_and_wanting: Openings,
+}
+
+pub fn Batch.new(map: PlacementMap, limits: Limits) -> Batch {
+  (disks, used) = (map.cluster.disks, map.ledger.used)
+  topology = Topology.of(disks)
+  shares = fair_shares(disks, topology, map.ledger.partitions.size, map.copies)
+  var surplus = List.filled_by(disks.size, id => used[id] - shares[id])
+  var arriving = List.filled(disks.size, 0)
+  for partition in map.ledger.partitions {
+    for leftover in partition.leftovers { surplus[leftover.disk] -= 1 }
+    move = partition.move else continue
+    arriving[move.to] += 1
+    if move.replaces is some(from) { surplus[from] -= 1 }
+  }
+
+  roomy = Openings.of(topology, id => map.has_room(id))
+  wanting = Openings.of(topology, id => roomy.has(id) and surplus[id] < 0)
+  ready = Openings.of(topology, id => roomy.has(id) and arriving[id] < limits.per_disk)
+  ready_and_wanting = Openings.of(topology, id => ready.has(id) and wanting.has(id))
+  space = List.filled_by(disks.size, id => disks[id].capacity - used[id])
+  Batch {
+    map,
+    limits,
+    topology,
+    surplus,
+    space,
+    arriving,
+    roomy,
+    wanting,
+    ready,
+    ready_and_wanting,
+  }
+}
+
+pub fn Batch.is_full(self) -> Bool { @choices.size >= @limits.moves or @ready.is_empty() }
+
+pub fn Batch.can_move(self, index: Int) -> Bool {
+  partition = @map.ledger.partitions[index]
+  not partition.homes.is_empty() and partition.move is none and not @chosen.has(index)
+}
+
+// Adds a move if there's a destination for it now. A copy only ever goes to the least crowded place
+// that has room, so if those disks are busy, it waits for a later batch.
+pub fn Batch.offer(edit self, index: Int, leaving: DiskId?, reason: Reason) {
+  if @is_full() or not @can_move(index) { return }
+
+  homes = @map.ledger.partitions[index].homes
+  best = @roomy.best(@topology, homes, leaving) else return
+  is_worth_moving = match reason {
+    :restore => @ready.best(@topology, homes, leaving) == best
+    :drain => @has_lasting_place(homes, leaving, best)
+  }
+
+  if is_worth_moving and @emptiest(@ready, index, leaving, best) is some(to) {
+    @add(Choice { partition: index, to, replaces: leaving, reason })
+  }
+}
+
+// If a disk that's under its share could take the copy, it's better to wait for that one than to
+// put the copy where it would have to move again.
+fn Batch.has_lasting_place(self, homes: [DiskId], leaving: DiskId?, best: Crowding) -> Bool {
+  if @wanting.best(@topology, homes, leaving) == best {
+    @ready_and_wanting.best(@topology, homes, leaving) == best
+  } else {
+    @ready.best(@topology, homes, leaving) == best
+  }
+}
+
+// The disk that's furthest under its share, of those where the copy would have this crowding.
+fn Batch.emptiest(
+  self,
+  among: Openings,
+  index: Int,
+  leaving: DiskId?,
+  crowding: Crowding,
+) -> DiskId? {
+  partition = @map.ledger.partitions[index]
+  var found: DiskId? = none, lowest = Int.max_value()
+  for id, surplus in @surplus {
+    if surplus < lowest
+        and among.has(id)
+        and @topology.crowding(DiskId(id), partition.homes, leaving) == crowding
+        and partition.copies_on(id) == 0 {
+      (found, lowest) = (some(DiskId(id)), surplus)
+    }
+  }
+
+  found
+}
+
+fn Batch.add(edit self, choice: Choice) {
+  to = choice.to
+  @choices.push(choice)
+  @chosen.add(choice.partition)
+  if choice.replaces is some(from) { @surplus[from] -= 1 }
+  @surplus[to] += 1
+  @space[to] -= 1
+  @arriving[to] += 1
+
+  is_full = @space[to] == 0
+  is_busy = @arriving[to] >= @limits.per_disk
+  has_share = @surplus[to] >= 0
+  if is_full { @roomy.close(@topology, to) }
+  if is_full or has_share { @wanting.close(@topology, to) }
+  if is_full or is_busy { @ready.close(@topology, to) }
+  if is_full or is_busy or has_share { @ready_and_wanting.close(@topology, to) }
+}

@@ -1,0 +1,60 @@
+// Proposes the next moves. It changes nothing, and the map checks each move again when it's
+// started.
+
+import splitmix
+import ../placement { PlacementMap }
+import ./batch { Batch, Limits, Reason }
+import ./problem { Problem }
+
+pub data Proposal { partition: Int, to: Text, replaces: Text?, reason: Reason }
+
+// Returns a batch of moves that can be started in order, with the most urgent first.
+export fn plan(map: PlacementMap, limits: Limits) -> List<Proposal> fails Problem {
+  if limits.moves < 0 or limits.per_disk < 0 { fail Problem.bad_limit }
+
+  var batch = Batch.new(map, limits)
+  var (short, whole) = waiting_partitions(map)
+  restore(edit batch, map, edit short)
+  drain(edit batch, map, whole)
+
+  disks = map.cluster.disks
+  batch.choices.map(choice => Proposal {
+    partition: choice.partition,
+    to: disks[choice.to].name,
+    replaces: choice.replaces.map(from => copy disks[from].name),
+    reason: choice.reason,
+  })
+}
+
+// The partitions that have no move underway: those that are missing a copy, and the rest. Each
+// epoch starts at a different one, so that the same few aren't moved again and again.
+fn waiting_partitions(map: PlacementMap) -> (List<Int>, List<Int>) {
+  partitions = map.ledger.partitions
+  first = Int(splitmix.mix(u64(map.epoch)) % u64(partitions.size))
+  var short = List<Int>(), whole = List<Int>()
+  for step in 0..partitions.size {
+    index = (first + step) % partitions.size
+    if partitions[index].move is not none { continue }
+    if partitions[index].homes.size < map.copies { short.push(index) } else { whole.push(index) }
+  }
+
+  (short, whole)
+}
+
+// Those with the fewest copies go first.
+fn restore(edit batch: Batch, map: PlacementMap, edit short: List<Int>) {
+  short.sort_by_int(index => map.ledger.partitions[index].homes.size)
+  for index in short { batch.offer(index, none, :restore) }
+}
+
+fn drain(edit batch: Batch, map: PlacementMap, whole: [Int]) {
+  is_draining = map.cluster.disks.map(disk => disk.state is :draining)
+  if not is_draining.has(true) { return }
+
+  for index in whole {
+    if batch.is_full() { return }
+    for home in map.ledger.partitions[index].homes {
+      if is_draining[home] { batch.offer(index, home, :drain) }
+    }
+  }
+}

@@ -1,0 +1,72 @@
+import ./helpers { alike, disk, map_with }
+import ./work { releases }
+
+const ample = Limits { moves: 1000, per_disk: 1000 }
+
+// Plans a batch and carries it out.
+fn run_batch(edit map: PlacementMap, limits: Limits) -> List<Proposal> {
+  batch = plan(map, limits)
+  moves = batch.map(each => map.start(each.partition, each.to, each.replaces))
+  for move in moves { map.confirm(move.id, move.partition, move.to) }
+  for release in releases(map) { map.deleted(release.id, release.partition, release.disk) }
+  batch
+}
+
+// Carries out batches until there are no more, and returns how many moves that took.
+fn settle(edit map: PlacementMap, limits: Limits) -> Int {
+  var moves = 0
+  loop {
+    batch = run_batch(edit map, limits)
+    if batch.is_empty() { return moves }
+    moves += batch.size
+    expect moves < 10_000
+  }
+}
+
+test "a new map needs no moves, and a limit can't be negative" {
+  map = PlacementMap.new(60, 3, alike("a1x a2x b1x b2x c1x d1x", 100))
+  expect plan(map, ample) == []
+  expect plan(map, Limits { moves: -1, per_disk: 1 }) fails :bad_limit
+  expect plan(map, Limits { moves: 1, per_disk: -1 }) fails :bad_limit
+}
+
+test "the partition with the fewest copies is restored first, and draining comes after" {
+  layout = ["a1x b1x c1x", "b1x c1x", "c1x", ""]
+  var map = map_with(alike("a1x b1x c1x d1x", 9), 3, layout)
+  _ = map.drain_disk("a1x")
+  order = [(2, Reason.restore), (1, :restore), (0, :drain)]
+  moves = each(0..=3)
+  batch = plan(map, Limits { moves, per_disk: 9 })
+  expect batch.map(each => (each.partition, each.reason)) == order[..moves]
+}
+
+test "a copy waits for a busy rack, and doesn't join another copy" {
+  var map = map_with(alike("a1x a2x b1x", 9), 2, ["a1x", "a1x"])
+  one_each = Limits { moves: 9, per_disk: 1 }
+  [first] = plan(map, one_each) else panic("b1x takes one move")
+  expect first.to == "b1x"
+
+  _ = map.start(first.partition, first.to, none)
+  expect plan(map, one_each) == []
+}
+
+test "once the other racks are full, a copy goes to another machine in the same rack" {
+  map = map_with(alike("a1x a1y", 9) + alike("a2x b1x", 1), 2, ["a1x", "a1x", "a1x"])
+  expect plan(map, ample).map(each => each.to) == ["b1x", "a2x", "a1y"]
+}
+
+test "a copy waits for a leftover to be deleted from the only rack with room" {
+  var map = map_with(alike("a1x a2x b1x", 9), 2, ["a1x"])
+  map.cancel(map.start(0, "b1x", none).id, 0, "b1x")
+  expect plan(map, ample) == []
+  map.deleted(1, 0, "b1x")
+  expect plan(map, ample).map(each => each.to) == ["b1x"]
+}
+
+test "replacing a disk moves each of its copies once, and nothing else" {
+  var map = PlacementMap.new(60, 3, alike("a1x a2x b1x b2x c1x c2x", 100))
+  map.add_disk(disk("a3x", 100))
+  _ = map.drain_disk("a1x")
+  expect settle(edit map, Limits { moves: 10, per_disk: 2 }) == 30
+  expect map.ledger.used == [0, 30, 30, 30, 30, 30, 30]
+}
