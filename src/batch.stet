@@ -15,7 +15,7 @@ pub data Limits {
 }
 
 // Why a move is proposed, most urgent first.
-pub type Reason = restore | drain
+pub type Reason = restore | drain | spread | balance
 
 pub data Choice { partition: Int, to: DiskId, replaces: DiskId?, reason: Reason }
 
@@ -74,7 +74,10 @@ pub fn Batch.new(map: PlacementMap, limits: Limits) -> Batch {
 
 pub fn Batch.is_full(self) -> Bool { @choices.size >= @limits.moves or @ready.is_empty() }
 
-pub fn Batch.can_move(self, index: Int) -> Bool {
+// Whether any disk that's under its share can take another move.
+pub fn Batch.can_balance(self) -> Bool { not @is_full() and not @ready_and_wanting.is_empty() }
+
+fn Batch.can_move(self, index: Int) -> Bool {
   partition = @map.ledger.partitions[index]
   not partition.homes.is_empty() and partition.move is none and not @chosen.has(index)
 }
@@ -89,11 +92,25 @@ pub fn Batch.offer(edit self, index: Int, leaving: DiskId?, reason: Reason) {
   is_worth_moving = match reason {
     :restore => @ready.best(@topology, homes, leaving) == best
     :drain => @has_lasting_place(homes, leaving, best)
+    :spread => best < @crowding_now(homes, leaving) and @has_lasting_place(homes, leaving, best)
+    :balance => best <= @crowding_now(homes, leaving)
+      and @ready_and_wanting.best(@topology, homes, leaving) == best
   }
 
-  if is_worth_moving and @emptiest(@ready, index, leaving, best) is some(to) {
+  if not is_worth_moving { return }
+  found = if reason is :balance {
+    @emptiest(@ready_and_wanting, index, leaving, best)
+  } else {
+    @emptiest(@ready, index, leaving, best)
+  }
+
+  if found is some(to) {
     @add(Choice { partition: index, to, replaces: leaving, reason })
   }
+}
+
+fn Batch.crowding_now(self, homes: [DiskId], leaving: DiskId?) -> Crowding {
+  @topology.crowding(leaving else panic("only a restore replaces nothing"), homes, leaving)
 }
 
 // If a disk that's under its share could take the copy, it's better to wait for that one than to

@@ -4,7 +4,9 @@
 import splitmix
 import ../placement { PlacementMap }
 import ./batch { Batch, Limits, Reason }
+import ./cluster { DiskId }
 import ./problem { Problem }
+import ./topology { alone }
 
 pub data Proposal { partition: Int, to: Text, replaces: Text?, reason: Reason }
 
@@ -16,6 +18,8 @@ export fn plan(map: PlacementMap, limits: Limits) -> List<Proposal> fails Proble
   var (short, whole) = waiting_partitions(map)
   restore(edit batch, map, edit short)
   drain(edit batch, map, whole)
+  spread(edit batch, map, whole)
+  balance(edit batch, map, whole)
 
   disks = map.cluster.disks
   batch.choices.map(choice => Proposal {
@@ -57,4 +61,28 @@ fn drain(edit batch: Batch, map: PlacementMap, whole: [Int]) {
       if is_draining[home] { batch.offer(index, home, :drain) }
     }
   }
+}
+
+// Parts copies that had to share a rack or a machine, now that there may be room elsewhere.
+fn spread(edit batch: Batch, map: PlacementMap, whole: [Int]) {
+  for index in whole {
+    if batch.is_full() { return }
+    homes = map.ledger.partitions[index].homes
+    crowded = homes.filter(home => batch.topology.crowding(home, homes, home) != alone)
+    for home in fullest_first(batch, crowded) { batch.offer(index, home, :spread) }
+  }
+}
+
+// Moves copies from disks that are over their shares to disks that are under.
+fn balance(edit batch: Batch, map: PlacementMap, whole: [Int]) {
+  for index in whole {
+    if not batch.can_balance() { return }
+    over = map.ledger.partitions[index].homes.filter(home => batch.surplus[home] > 0)
+    for home in fullest_first(batch, over) { batch.offer(index, home, :balance) }
+  }
+}
+
+fn fullest_first(batch: Batch, take homes: List<DiskId>) -> List<DiskId> {
+  homes.sort_by(home => -batch.surplus[home])
+  homes
 }

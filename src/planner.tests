@@ -70,3 +70,36 @@ test "replacing a disk moves each of its copies once, and nothing else" {
   expect settle(edit map, Limits { moves: 10, per_disk: 2 }) == 30
   expect map.ledger.used == [0, 30, 30, 30, 30, 30, 30]
 }
+
+test "a new disk is filled to its share, and no other disk receives anything" {
+  var map = PlacementMap.new(60, 3, alike("a1x a2x b1x b2x c1x c2x", 100))
+  map.add_disk(disk("a3x", 200))
+  expect settle(edit map, each(ample, Limits { moves: 1, per_disk: 1 })) == 30
+  expect map.ledger.used == [15, 15, 30, 30, 30, 30, 30]
+}
+
+test "a new rack parts the copies that had to share one" {
+  var map = PlacementMap.new(20, 3, alike("a1x a2x b1x b2x", 100))
+  map.add_disk(disk("c1x", 20))
+  batch = run_batch(edit map, ample)
+  expect batch.size == 20 and batch.all(each => each.reason is :spread and each.to == "c1x")
+  expect map.ledger.used == [10, 10, 10, 10, 20]
+}
+
+test "a new machine parts the copies that had to share one" {
+  var map = PlacementMap.new(10, 2, alike("a1x a1y", 100))
+  map.add_disk(disk("a2x", 10))
+  expect run_batch(edit map, ample).all(each => each.reason is :spread)
+  expect map.ledger.used == [5, 5, 10]
+}
+
+test "moves that are underway count toward a disk's share" {
+  var map = PlacementMap.new(10, 1, alike("a1x", 100))
+  map.add_disk(disk("b1x", 100))
+  moves = plan(map, Limits { moves: 3, per_disk: 9 })
+    .map(each => map.start(each.partition, each.to, each.replaces))
+
+  map.confirm(moves[0].id, moves[0].partition, moves[0].to)
+  expect plan(map, ample).size == 2
+  expect plan(map, Limits { moves: 9, per_disk: 3 }).size == 1
+}
