@@ -6,6 +6,7 @@ import ../placement { PlacementMap }
 import ./batch { Batch, Limits, Reason }
 import ./cluster { DiskId }
 import ./problem { Problem }
+import ./relays { Relays }
 import ./topology { alone }
 
 pub data Proposal { partition: Int, to: Text, replaces: Text?, reason: Reason }
@@ -19,7 +20,15 @@ export fn plan(map: PlacementMap, limits: Limits) -> List<Proposal> fails Proble
   restore(edit batch, map, edit short)
   drain(edit batch, map, whole)
   spread(edit batch, map, whole)
-  balance(edit batch, map, whole)
+  balance(edit batch, map, whole, _ => false)
+
+  // A relay is a last resort, since it moves two copies or more where one would usually do.
+  if batch.choices.is_empty() and batch.can_balance() and is_at_rest(map) {
+    var relays = Relays.new(map, batch.topology, batch.surplus)
+    while batch.choices.is_empty() and relays.extend(map, batch.topology) {
+      balance(edit batch, map, whole, disk => relays.has(disk))
+    }
+  }
 
   disks = map.cluster.disks
   batch.choices.map(choice => Proposal {
@@ -73,16 +82,21 @@ fn spread(edit batch: Batch, map: PlacementMap, whole: [Int]) {
   }
 }
 
-// Moves copies from disks that are over their shares to disks that are under.
-fn balance(edit batch: Batch, map: PlacementMap, whole: [Int]) {
+// Moves copies to disks that are under their shares, from relays and from disks that are over.
+fn balance(edit batch: Batch, map: PlacementMap, whole: [Int], is_relay: fn(DiskId) -> Bool) {
   for index in whole {
     if not batch.can_balance() { return }
-    over = map.ledger.partitions[index].homes.filter(home => batch.surplus[home] > 0)
-    for home in fullest_first(batch, over) { batch.offer(index, home, :balance) }
+    givers =
+      map.ledger.partitions[index].homes.filter(home => batch.surplus[home] > 0 or is_relay(home))
+    for home in fullest_first(batch, givers) { batch.offer(index, home, :balance) }
   }
 }
 
 fn fullest_first(batch: Batch, take homes: List<DiskId>) -> List<DiskId> {
   homes.sort_by(home => -batch.surplus[home])
   homes
+}
+
+fn is_at_rest(map: PlacementMap) -> Bool {
+  map.ledger.partitions.all(partition => partition.move is none and partition.leftovers.is_empty())
 }

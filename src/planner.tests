@@ -103,3 +103,19 @@ test "moves that are underway count toward a disk's share" {
   expect plan(map, ample).size == 2
   expect plan(map, Limits { moves: 9, per_disk: 3 }).size == 1
 }
+
+test "a copy is relayed when no direct move is left" {
+  // Each copy on a1x has its other copy in rack b, which is the one that's under its share.
+  specs = [disk("a1x", 10), disk("b1x", 20), disk("b2x", 10), disk("c1x", 10), disk("d1x", 10)]
+  var map = map_with(specs, 2, ["a1x b1x", "a1x b1x", "c1x d1x"])
+  expect settle(edit map, each(ample, Limits { moves: 1, per_disk: 1 })) == 2
+  expect map.ledger.used == [1, 2, 1, 1, 1]
+}
+
+test "room is made for a copy when the only disk with room has that partition already" {
+  specs = [disk("a1x", 9), disk("b1x", 1), disk("c1x", 1), disk("d1x", 1)]
+  var map = map_with(specs, 2, ["a1x d1x", "b1x c1x"])
+  _ = if each(true, false) { map.lose_disk("d1x") } else { map.drain_disk("d1x") }
+  expect settle(edit map, ample) == 2
+  expect map.ledger.used == [2, 1, 1, 0]
+}

@@ -1,0 +1,74 @@
+// Finds the disks that can pass a copy along when no direct move is left.
+//
+// Say that disk A is over its share and C is under, but every partition on A already has a copy in
+// C's rack. If B could take a copy from A, and has another that C could take, then B is a relay. It
+// gives first, and a later batch finds it under its share and refills it from A. The same makes
+// room for a copy that has to be restored or drained when the disks that could take it are full.
+//
+// The search is breadth first, so each such batch shortens the shortest chain, and planning ends.
+
+import ../placement { PlacementMap }
+import ./cluster { DiskId }
+import ./openings { Openings }
+import ./topology { Crowding, Topology }
+
+pub type Relays {
+  // The disks that are over their shares, and the relays that have been found.
+  can_give: List<Bool>,
+  // The other disks that aren't draining.
+  unreached: Openings,
+}
+
+const any_crowding = Crowding { in_rack: Int.max_value(), on_machine: 0 }
+
+pub fn Relays.new(map: PlacementMap, topology: Topology, surplus: [Int]) -> Relays {
+  can_give = surplus.map(each => each > 0)
+  unreached =
+    Openings.of(topology, id => map.cluster.disks[id].state is :active and not can_give[id])
+  Relays { can_give, unreached }
+}
+
+pub fn Relays.has(self, disk: DiskId) -> Bool { @can_give[disk] }
+
+// Adds the disks that are one move further along. Returns false if there are none.
+pub fn Relays.extend(edit self, map: PlacementMap, topology: Topology) -> Bool {
+  var found = List<DiskId>()
+  for partition in map.ledger.partitions {
+    homes = partition.homes
+    if @unreached.is_empty() { break }
+    if 0 < homes.size < map.copies { found += @reach(topology, homes, none, any_crowding) }
+    if homes.size < map.copies { continue }
+
+    for home in homes {
+      if map.cluster.disks[home].state is :draining {
+        found += @reach(topology, homes, home, any_crowding)
+      } else if @can_give[home] {
+        found += @reach(topology, homes, home, topology.crowding(home, homes, home))
+      }
+    }
+  }
+
+  for disk in found { @can_give[disk] = true }
+  not found.is_empty()
+}
+
+// Removes and returns the unreached disks where a copy would be no more crowded than `worst`.
+fn Relays.reach(
+  edit self,
+  topology: Topology,
+  homes: [DiskId],
+  leaving: DiskId?,
+  worst: Crowding,
+) -> List<DiskId> {
+  best = @unreached.best(topology, homes, leaving) else return []
+  if best > worst { return [] }
+
+  reached = List.filled_by(topology.spots.size, id => DiskId(id)).filter(disk => {
+    @unreached.has(disk)
+      and not homes.has(disk)
+      and topology.crowding(disk, homes, leaving) <= worst
+  })
+
+  for disk in reached { @unreached.close(topology, disk) }
+  reached
+}
