@@ -82,6 +82,11 @@ fn Batch.can_move(self, index: Int) -> Bool {
   not partition.homes.is_empty() and partition.move is none and not @chosen.has(index)
 }
 
+// Whether there's room for a partition's missing copy, though this batch has no move for it.
+pub fn Batch.is_waiting_to_restore(self, index: Int) -> Bool {
+  @can_move(index) and @roomy.best(@topology, @map.ledger.partitions[index].homes, none) is not none
+}
+
 // Adds a move if there's a destination for it now. A copy only ever goes to the least crowded place
 // that has room, so if those disks are busy, it waits for a later batch.
 pub fn Batch.offer(edit self, index: Int, leaving: DiskId?, reason: Reason) {

@@ -18,16 +18,13 @@ export fn plan(map: PlacementMap, limits: Limits) -> List<Proposal> fails Proble
   var batch = Batch.new(map, limits)
   var (short, whole) = waiting_partitions(map)
   restore(edit batch, map, edit short)
-  drain(edit batch, map, whole)
-  spread(edit batch, map, whole)
-  balance(edit batch, map, whole, _ => false)
 
-  // A relay is a last resort, since it moves two copies or more where one would usually do.
-  if batch.choices.is_empty() and batch.can_balance() and is_at_rest(map) {
-    var relays = Relays.new(map, batch.topology, batch.surplus)
-    while batch.choices.is_empty() and relays.extend(map, batch.topology) {
-      balance(edit batch, map, whole, disk => relays.has(disk))
-    }
+  // While a missing copy waits for a destination, no other move may take the room or the bandwidth.
+  if not short.any(index => batch.is_waiting_to_restore(index)) {
+    drain(edit batch, map, whole)
+    spread(edit batch, map, whole)
+    balance(edit batch, map, whole, _ => false)
+    relay(edit batch, map, whole)
   }
 
   disks = map.cluster.disks
@@ -89,6 +86,16 @@ fn balance(edit batch: Batch, map: PlacementMap, whole: [Int], is_relay: fn(Disk
     givers =
       map.ledger.partitions[index].homes.filter(home => batch.surplus[home] > 0 or is_relay(home))
     for home in fullest_first(batch, givers) { batch.offer(index, home, :balance) }
+  }
+}
+
+// This is a last resort, since it moves two copies or more where one would usually do.
+fn relay(edit batch: Batch, map: PlacementMap, whole: [Int]) {
+  if not (batch.choices.is_empty() and batch.can_balance() and is_at_rest(map)) { return }
+
+  var relays = Relays.new(map, batch.topology, batch.surplus)
+  while batch.choices.is_empty() and relays.extend(map, batch.topology) {
+    balance(edit batch, map, whole, disk => relays.has(disk))
   }
 }
 

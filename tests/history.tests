@@ -1,0 +1,249 @@
+// Runs generated histories on both the map and the model.
+
+import ../placement { PlacementMap }
+import ../src/batch { Limits }
+import ../src/helpers { DrawnDisk, specs_of }
+import ../src/lookup { lookup }
+import ../src/planner { plan }
+import ../src/shares { fair_shares }
+import ../src/topology { Topology }
+import ../src/work { moves_underway, releases }
+import ./model { Model, ModelLeftover, ModelMove }
+
+type Small = Int where 1 <= it <= 12
+type Copies = Int where 1 <= it <= 4
+type Disks = List<DrawnDisk> where 1 <= it.size <= 10
+type Steps = List<Step> where it.size <= 30
+
+// A u8 picks one of the disks, partitions, moves or releases that there are at the time.
+type Step =
+  | add(DrawnDisk)
+  | drain(u8)
+  | resume(u8)
+  | lose(u8)
+  | remove(u8)
+  | plan(Small, Copies)
+  | start(u8, u8, u8?)
+  | confirm(u8)
+  | cancel(u8)
+  | delete(u8)
+  | finish_all
+
+data World { map: PlacementMap, model: Model }
+
+// There are no more partitions or copies than fit.
+fn World.new(drawn: Disks, most_partitions: Small, most_copies: Copies) -> World {
+  disks = specs_of(drawn)
+  copies = min(most_copies, disks.size)
+  var partitions: Int = most_partitions
+  while disks.sum(disk => min(disk.capacity, partitions)) < partitions * copies { partitions -= 1 }
+
+  map = PlacementMap.new(partitions, copies, disks)
+  homes = List.filled_by(partitions, index => lookup(map, index).reads)
+  World { map, model: Model { copies, disks, homes } }
+}
+
+fn World.name(self, n: u8) -> Text { @model.disks[n % @model.disks.size].name }
+
+fn World.step(edit self, step: Step) {
+  if @model.disks.is_empty() and step is not :add(_) { return }
+  match step {
+    :add(drawn) => {
+      disk = drawn.named("n{@map.epoch}")
+      @map.add_disk(disk)
+      @model.disks.push(disk)
+    }
+    :drain(n) => {
+      _ = @map.drain_disk(@name(n))
+      @model.drain(@name(n))
+    }
+    :resume(n) => {
+      @map.resume_disk(@name(n))
+      @model.draining.swap_remove(@name(n))
+    }
+    :lose(n) => {
+      _ = @map.lose_disk(@name(n))
+      @model.lose(@name(n))
+    }
+    :remove(n) => if @model.stored(@name(n)).is_empty() {
+      @map.remove_disk(@name(n))
+      @model.lose(@name(n))
+    } else {
+      expect @map.remove_disk(@name(n)) fails :disk_in_use
+    }
+    :plan(moves, per_disk) => _ = @start_batch(Limits { moves, per_disk })
+    :start(n, to, from) => {
+      index = n % @model.homes.size
+      replaces = from.map(each => @model.homes[index].get(each % 4) else @name(each))
+      _ = @start(index, @name(to), replaces)
+    }
+    :confirm(n) => if not @model.moves.is_empty() { @confirm(@model.moves[n % @model.moves.size]) }
+    :cancel(n) => if not @model.moves.is_empty() {
+      move = @model.moves[n % @model.moves.size]
+      @map.cancel(move.id, move.partition, move.to)
+      @model.cancel(move)
+    }
+    :delete(n) => if not @released().is_empty() { @delete(@released()[n % @released().size]) }
+    :finish_all => @finish_all()
+  }
+}
+
+fn World.start(edit self, partition: Int, to: Str, replaces: Text?) -> Bool {
+  is_allowed = @model.allows(partition, to, replaces)
+  move = @map.start(partition, to, replaces) catch _ {
+    expect not is_allowed
+    return false
+  }
+
+  expect is_allowed and move.sources == @model.homes[partition]
+  @model.moves.push(ModelMove { id: move.id, partition, to, replaces })
+  true
+}
+
+fn World.start_batch(edit self, limits: Limits) -> Int {
+  batch = plan(@map, limits)
+  expect batch.size <= limits.moves and batch.map(each => Int(each.reason)).is_sorted()
+  for each in batch {
+    expect @model.best_places(each.partition, each.replaces).has(each.to)
+    expect each.reason is :restore or not @could_restore()
+    if each.replaces is some(from) and not @model.draining.has(from) {
+      expect @model.neighbors(each.partition, each.to, from)
+        <= @model.neighbors(each.partition, from, from)
+    }
+
+    expect @start(each.partition, each.to, each.replaces)
+    expect @model.moves.count(move => move.to == each.to) <= limits.per_disk
+  }
+
+  batch.size
+}
+
+fn World.could_restore(self) -> Bool {
+  List.filled_by(@model.homes.size, i => i).any(index => {
+    @model.is_idle(index)
+      and @model.homes[index].size < @model.copies
+      and not @model.best_places(index, none).is_empty()
+  })
+}
+
+fn World.confirm(edit self, move: ModelMove) {
+  @map.confirm(move.id, move.partition, move.to)
+  @model.confirm(move)
+}
+
+fn World.released(self) -> List<ModelLeftover> {
+  @model.leftovers.filter(each => not @model.homes[each.partition].is_empty())
+}
+
+fn World.delete(edit self, leftover: ModelLeftover) {
+  @map.deleted(leftover.id, leftover.partition, leftover.disk)
+  @model.leftovers.retain(each => each != leftover)
+}
+
+fn World.finish_all(edit self) {
+  for move in copy @model.moves { @confirm(move) }
+  for leftover in @released() { @delete(leftover) }
+}
+
+fn World.compare(self) {
+  for index, homes in @model.homes {
+    arriving = @model.moves.filter(move => move.partition == index).map(move => move.to)
+    if homes.is_empty() {
+      expect lookup(@map, index) fails :partition_lost
+    } else {
+      expect lookup(@map, index).reads == homes and lookup(@map, index).writes == homes + arriving
+    }
+  }
+
+  expect moves_underway(@map).map(move => (move.id, move.partition, move.to, move.replaces))
+    == @model.moves
+      .sorted_by(move => move.partition)
+      .map(move => (move.id, move.partition, move.to, move.replaces))
+
+  expect releases(@map).map(each => (each.id, each.partition, each.disk)).sorted()
+    == @released().map(each => (each.id, each.partition, each.disk)).sorted()
+}
+
+// Carries out batches until there are no more.
+fn World.settle(edit self, limits: Limits) {
+  var batches = 0
+  @finish_all()
+  while @start_batch(limits) > 0 {
+    @finish_all()
+    batches += 1
+    expect batches < 300
+  }
+}
+
+test "the map agrees with the model, and settles with nothing left to mend" (
+  disks: Disks,
+  partitions: Small,
+  copies: Copies,
+  steps: Steps,
+  moves: Small,
+) {
+  var world = World.new(disks, partitions, copies)
+  for step in steps {
+    world.step(step)
+    world.compare()
+  }
+
+  world.settle(Limits { moves, per_disk: 2 })
+  model = world.model
+  for index, homes in model.homes {
+    if homes.is_empty() { continue }
+    if homes.size < model.copies { expect model.best_places(index, none) == [] }
+    for home in homes {
+      for place in model.best_places(index, home) {
+        expect not model.draining.has(home)
+        expect model.neighbors(index, place, home) >= model.neighbors(index, home, home)
+      }
+    }
+  }
+}
+
+test "a less urgent move doesn't take the room that a missing copy is waiting for" {
+  disks = [2, 2, 2, 1, 2].map(capacity => DrawnDisk { rack: 0, machine: 0, capacity })
+  var world = World.new(disks, 3, 3)
+  world.step(:lose(4))
+  world.step(:add(DrawnDisk { rack: 0, machine: 1, capacity: 3 }))
+  world.step(:add(DrawnDisk { rack: 0, machine: 0, capacity: 1 }))
+  for step in [Step.plan(2, 2), :confirm(0), :cancel(0)] { world.step(step) }
+  expect world.start_batch(Limits { moves: 2, per_disk: 1 }) == 0
+}
+
+test "with room to spare, every disk settles at exactly its share" (
+  disks: Disks,
+  partitions: Small,
+  copies: Copies,
+  steps: Steps,
+  moves: Small,
+) {
+  var world = World.new(disks.map(with_spare_room), partitions, copies)
+  for step in steps {
+    world.step(if step is :add(disk) { :add(with_spare_room(disk)) } else { step })
+  }
+
+  // Neither a lost partition nor a cluster with too few disks can be brought up to its copies.
+  active = world.model.disks.filter(disk => not world.model.draining.has(disk.name))
+  if active.size < world.model.copies { return }
+  world.finish_all()
+  for index, homes in copy world.model.homes {
+    if homes.is_empty() {
+      world.map.recover(index, active[0].name)
+      world.model.leftovers.retain(each => each.partition != index or each.disk != active[0].name)
+      world.model.homes[index].push(active[0].name)
+    }
+  }
+
+  world.settle(Limits { moves, per_disk: 2 })
+  map = world.map
+  topology = Topology.of(map.cluster.disks)
+  expect map.ledger.used
+    == fair_shares(map.cluster.disks, topology, world.model.homes.size, map.copies)
+}
+
+// The disk could hold every partition.
+fn with_spare_room(disk: DrawnDisk) -> DrawnDisk {
+  DrawnDisk { ..disk, capacity: 12 + disk.capacity * 7 % 29 }
+}

@@ -1,0 +1,99 @@
+// A slow, plain model of the map, written from the spec and NOTES.md. It calls none of the library.
+
+import ../src/cluster { DiskSpec }
+
+pub data ModelMove { id: Int, partition: Int, to: Text, replaces: Text? }
+pub data ModelLeftover { id: Int, partition: Int, disk: Text }
+
+pub data Model {
+  copies: Int,
+  disks: List<DiskSpec>,
+  homes: List<List<Text>>,
+  draining: Set<Text> = Set(),
+  moves: List<ModelMove> = [],
+  leftovers: List<ModelLeftover> = [],
+}
+
+fn Model.disk(self, name: Str) -> read DiskSpec {
+  @disks.first_where(disk => disk.name == name) else panic("no disk {name}")
+}
+
+// The partitions that take space on a disk.
+pub fn Model.stored(self, name: Str) -> List<Int> {
+  List.filled_by(@homes.size, i => i).filter(i => @homes[i].has(name))
+    + @moves.filter(move => move.to == name).map(move => move.partition)
+    + @leftovers.filter(each => each.disk == name).map(each => each.partition)
+}
+
+pub fn Model.has_room(self, name: Str) -> Bool {
+  not @draining.has(name) and @stored(name).size < @disk(name).capacity
+}
+
+// How many of the copies that would stay are in a disk's rack, and on its machine.
+pub fn Model.neighbors(self, partition: Int, name: Str, replaces: Text?) -> (Int, Int) {
+  staying = @homes[partition].filter(home => home != replaces)
+  (
+    staying.count(home => @disk(home).rack == @disk(name).rack),
+    staying.count(home => @disk(home).machine == @disk(name).machine),
+  )
+}
+
+// The disks with room where a new copy would have the fewest neighbors.
+pub fn Model.best_places(self, partition: Int, replaces: Text?) -> List<Text> {
+  open = @disks
+    .map(disk => disk.name)
+    .filter(name => @has_room(name) and not @homes[partition].has(name))
+
+  fewest = open.map(name => @neighbors(partition, name, replaces)).min()
+  open.filter(name => @neighbors(partition, name, replaces) == fewest)
+}
+
+pub fn Model.is_idle(self, partition: Int) -> Bool {
+  not @homes[partition].is_empty() and not @moves.any(move => move.partition == partition)
+}
+
+pub fn Model.allows(self, partition: Int, to: Str, replaces: Text?) -> Bool {
+  homes = @homes[partition]
+  another_rack_has_room = @disks.any(disk => {
+    could_stay = disk.name == replaces and not @draining.has(disk.name)
+    (@has_room(disk.name) or could_stay) and @neighbors(partition, disk.name, replaces).0 == 0
+  })
+
+  @is_idle(partition)
+    and (if replaces is some(from) { homes.has(from) } else { homes.size < @copies })
+    and @has_room(to)
+    and not @stored(to).has(partition)
+    and (@neighbors(partition, to, replaces).0 == 0 or not another_rack_has_room)
+}
+
+pub fn Model.confirm(edit self, move: ModelMove) {
+  @moves.retain(each => each != move)
+  @homes[move.partition].retain(home => home != move.replaces)
+  @homes[move.partition].push(move.to)
+  if move.replaces is some(from) {
+    @leftovers.push(ModelLeftover { id: move.id, partition: move.partition, disk: from })
+  }
+}
+
+pub fn Model.cancel(edit self, move: ModelMove) {
+  @moves.retain(each => each != move)
+  @leftovers.push(ModelLeftover { id: move.id, partition: move.partition, disk: move.to })
+}
+
+pub fn Model.drain(edit self, name: Str) {
+  @draining.add(name)
+  for move in @moves.filter(each => each.to == name) { @cancel(move) }
+}
+
+pub fn Model.lose(edit self, name: Str) {
+  @moves = @moves.filter(move => move.to != name).map(move => {
+    from = move.replaces else return move
+    is_needed = @homes[move.partition].has(name) and @disk(from).rack != @disk(move.to).rack
+    if from == name or is_needed { ModelMove { ..move, replaces: none } } else { move }
+  })
+
+  for edit homes in @homes { homes.retain(home => home != name) }
+  @leftovers.retain(each => each.disk != name)
+  @disks.retain(disk => disk.name != name)
+  @draining.swap_remove(name)
+}
