@@ -12,6 +12,7 @@ import ./src/rules {
   could_receive, joins_a_copy, keeps_every_home, only_changes, spares_the_rack,
   starts_only_safe_moves,
 }
+import ./src/saving
 import ./src/work { Move, describe, moves_underway }
 
 pub type PartitionCount = u32 where it >= 1

@@ -29,14 +29,28 @@ pub fn Partition.copies_on(self, disk: Int) -> Int {
 pub fn Partition.disks(self) -> List<DiskId> {
   claim every disk: Int { result.count(each => each == disk) == @copies_on(disk) }
 
-  var disks = copy @homes
-  if @move is some(move) { disks.push(move.to) }
-  disks + @leftovers.map(leftover => leftover.disk)
+  disks_of(@homes, @move, @leftovers)
 }
 
-pub fn Partition.of(homes: [DiskId]) -> Partition? {
-  if homes.any(home => homes.count(other => other == home) != 1) { return none }
-  Partition { homes: copy homes }
+// Returns none if a disk is named twice, or the move replaces something that isn't a home.
+pub fn Partition.of(
+  homes: [DiskId],
+  move: Transfer? = none,
+  leftovers: [Leftover] = [],
+) -> Partition? {
+  disks = disks_of(homes, move, leftovers)
+  if disks.any(disk => disks.count(other => other == disk) != 1) { return none }
+  if move is some(transfer) and transfer.replaces is some(from) and not homes.has(from) {
+    return none
+  }
+
+  Partition { homes: copy homes, move, leftovers: copy leftovers }
+}
+
+fn disks_of(homes: [DiskId], move: Transfer?, leftovers: [Leftover]) -> List<DiskId> {
+  var disks = copy homes
+  if move is some(transfer) { disks.push(transfer.to) }
+  disks + leftovers.map(leftover => leftover.disk)
 }
 
 pub fn Partition.start(edit self, move: Transfer) {

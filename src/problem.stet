@@ -22,6 +22,7 @@ pub table Problem         | message: Str {
   disk_in_use             | "the disk still has data on it"
   not_lost                | "the partition still has a copy"
   bad_limit               | "a limit can't be negative"
+  damaged                 | "the saved map is damaged, or isn't a saved map"
 }
 
 export fn explain(problem: Problem) -> Str { problem.message }

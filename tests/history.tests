@@ -5,6 +5,7 @@ import ../src/batch { Limits }
 import ../src/helpers { DrawnDisk, specs_of }
 import ../src/lookup { lookup }
 import ../src/planner { plan }
+import ../src/saving { load, save }
 import ../src/shares { fair_shares }
 import ../src/topology { Topology }
 import ../src/work { moves_underway, releases }
@@ -28,6 +29,7 @@ type Step =
   | cancel(u8)
   | delete(u8)
   | finish_all
+  | restart
 
 data World { map: PlacementMap, model: Model }
 
@@ -85,6 +87,11 @@ fn World.step(edit self, step: Step) {
     }
     :delete(n) => if not @released().is_empty() { @delete(@released()[n % @released().size]) }
     :finish_all => @finish_all()
+    :restart => {
+      loaded = load(save(@map))
+      expect loaded == @map
+      @map = loaded
+    }
   }
 }
 

@@ -1,0 +1,56 @@
+import ./helpers { alike, map_with }
+
+// It has a disk in each state, a move and a leftover.
+fn busy_map() -> PlacementMap {
+  var map = map_with(alike("a1x b1x c1x d1x e1x", 2), 2, ["a1x b1x", "a1x b1x"])
+  map.remove_disk("e1x")
+  _ = map.drain_disk("a1x")
+  _ = map.start(0, "c1x", "a1x")
+  map.confirm(map.start(1, "d1x", "a1x").id, 1, "d1x")
+  map
+}
+
+test "a map reads back as it was, and its moves can be finished" {
+  var map = load(save(busy_map()))
+  expect map == busy_map()
+  expect map.confirm(3, 0, "c1x") succeeds
+  expect map.deleted(4, 1, "a1x") succeeds
+}
+
+test "bytes that are cut short or changed are refused" {
+  saved = save(busy_map())
+  for at in 0..saved.size {
+    var changed = copy saved
+    changed[at] ^= 1
+    expect load(changed) fails :damaged
+    expect load(saved[..at]) fails :damaged
+  }
+}
+
+test "a map that breaks a rule is refused, even with a good checksum" {
+  var saved = unseal(save(busy_map())) else panic("it was just sealed")
+  match each(0..=13) {
+    0 => saved.partitions = []
+    1 => saved.epoch = each(-1, 3, Int.max_value())
+    2 => saved.copies = 1
+    3 => saved.disks[1].name = "a1x"
+    4 => saved.disks[1].machine = "a1"
+    5 => saved.disks[1].state = :gone
+    6 => saved.disks[1].capacity = 1
+    7 => saved.disks[2].state = :draining
+    8 => saved.partitions[1].homes = [3, 3]
+    9 => saved.partitions[1].homes = [3, 9]
+    10 => saved.partitions[1].leftovers[0].disk = 3
+    11 => saved.partitions[0].move = Transfer { id: 3, to: 2, replaces: 3 }
+    12 => saved.partitions[0].move = Transfer { id: 3, to: 2, replaces: none }
+    else => saved.partitions[0].move = Transfer { id: 99, to: 2, replaces: 0 }
+  }
+
+  expect load(seal(saved)) fails :damaged
+}
+
+test "whatever loads is saved again as it was" (saved: Saved) {
+  sealed = seal(saved)
+  map = load(sealed) catch :damaged { return }
+  expect save(map) == sealed
+}
