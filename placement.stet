@@ -13,6 +13,7 @@ import ./src/rules {
   starts_only_safe_moves,
 }
 import ./src/saving
+import ./src/status
 import ./src/work { Move, describe, moves_underway }
 
 pub type PartitionCount = u32 where it >= 1
