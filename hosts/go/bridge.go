@@ -9,6 +9,7 @@ import "C"
 
 import (
 	_ "embed"
+	"errors"
 	"fmt"
 	"runtime"
 	"unicode/utf8"
@@ -62,6 +63,38 @@ func read[T any](m *Map, call func(heap) (T, error)) (result T, err error) {
 	return call(h)
 }
 
+// edit runs a call that changes the map, and takes these names. The call has to drop its result.
+func edit[T any](m *Map, names []string, call func(heap) (T, error)) (result T, err error) {
+	if err := checkNames(names...); err != nil {
+		return result, err
+	}
+
+	m.lock.Lock()
+	defer m.lock.Unlock()
+	if m.state == nil {
+		return result, ErrClosed
+	}
+
+	runtime.LockOSThread()
+	defer runtime.UnlockOSThread()
+	result, err = call(m.heap)
+	if errors.Is(err, ErrStopped) {
+		m.free() // A call that stops takes its heap with it.
+	}
+	return result, err
+}
+
+type nothingOrProblem = C.placement_NothingOrProblem
+
+// change is edit, for a call that has no result.
+func (m *Map) change(names []string, call func(heap, *nothingOrProblem) C.placement_TryStatus) error {
+	_, err := edit(m, names, func(h heap) (*struct{}, error) {
+		var result nothingOrProblem
+		return outcome[struct{}](call(h, &result), &result.kind, &result.anon0)
+	})
+	return err
+}
+
 // returned explains a call that stopped. The reason belongs to the thread that made the call.
 func returned(status C.placement_TryStatus) error {
 	if status == C.placement_RETURNED {
@@ -101,12 +134,27 @@ func cText(s string, pins *runtime.Pinner) C.placement_Text {
 	return C.placement_Text{data: (*C.char)(unsafe.Pointer(data)), size: C.size_t(len(s))}
 }
 
+func cStr(s string) C.placement_Str {
+	if s == "" {
+		return C.placement_Str{}
+	}
+	return C.placement_Str{data: (*C.char)(unsafe.Pointer(unsafe.StringData(s))), size: C.size_t(len(s))}
+}
+
 func cBytes(b []byte) C.placement_Bytes {
 	return C.placement_Bytes{data: (*C.uint8_t)(unsafe.SliceData(b)), size: C.size_t(len(b))}
 }
 
 func goText(t C.placement_Text) string {
 	return string(unsafe.Slice((*byte)(unsafe.Pointer(t.data)), t.size))
+}
+
+// goOptionalText returns "" for none, which no disk is named.
+func goOptionalText(t C.placement_TextOrNone) string {
+	if !t.is_some {
+		return ""
+	}
+	return goText(t.value)
 }
 
 func goList[From, To any](data *From, size C.size_t, convert func(From) To) []To {

@@ -29,6 +29,19 @@ const (
 	ErrBadCopyCount         Problem = C.placement_Problem_bad_copy_count
 	ErrUnknownPartition     Problem = C.placement_Problem_unknown_partition
 	ErrPartitionLost        Problem = C.placement_Problem_partition_lost
+	ErrAlreadyMoving        Problem = C.placement_Problem_already_moving
+	ErrNotAHome             Problem = C.placement_Problem_not_a_home
+	ErrNoCopyMissing        Problem = C.placement_Problem_no_copy_missing
+	ErrDiskDraining         Problem = C.placement_Problem_disk_draining
+	ErrDiskFull             Problem = C.placement_Problem_disk_full
+	ErrAlreadyThere         Problem = C.placement_Problem_already_there
+	ErrCrowdsRack           Problem = C.placement_Problem_crowds_rack
+	ErrNotUnderway          Problem = C.placement_Problem_not_underway
+	ErrNotReleased          Problem = C.placement_Problem_not_released
+	ErrDiskInUse            Problem = C.placement_Problem_disk_in_use
+	ErrNotLost              Problem = C.placement_Problem_not_lost
+	ErrBadLimit             Problem = C.placement_Problem_bad_limit
+	ErrDamaged              Problem = C.placement_Problem_damaged
 )
 
 func (p Problem) Error() string {

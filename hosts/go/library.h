@@ -4,3 +4,4 @@
 #undef placement_Bytes
 #undef placement_Str
 #undef placement_Text
+#undef placement_MoveList

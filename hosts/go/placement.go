@@ -6,6 +6,7 @@ package placement
 import "C"
 
 import (
+	"bytes"
 	"runtime"
 	"sync"
 	"unsafe"
@@ -51,6 +52,25 @@ func (d Disk) toC(pins *runtime.Pinner) C.placement_DiskSpec {
 		rack:     cText(d.Rack, pins),
 		capacity: C.int64_t(d.Capacity),
 	}
+}
+
+// Save returns the whole map, with its moves and releases, for the controller to keep. Keep it
+// durably before acting on a change: before copying for a Start, or deleting for a Confirm.
+func (m *Map) Save() ([]byte, error) {
+	return read(m, func(h heap) ([]byte, error) {
+		var saved C.placement_U8List
+		if err := returned(C.placement_try_save(h, m.state, &saved)); err != nil {
+			return nil, err
+		}
+		return bytes.Clone(unsafe.Slice((*byte)(saved.data), saved.size)), nil
+	})
+}
+
+// Load makes a map from what Save returned, or returns ErrDamaged.
+func Load(saved []byte) (*Map, error) {
+	return build(func(h heap, result *C.placement_PlacementMapOrProblem) C.placement_TryStatus {
+		return C.placement_try_load(h, cBytes(saved), result)
+	})
 }
 
 // Close frees the map. Closing it again does nothing.

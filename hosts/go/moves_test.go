@@ -1,0 +1,59 @@
+package placement
+
+import (
+	"reflect"
+	"testing"
+)
+
+func check(err error) {
+	if err != nil {
+		panic(err)
+	}
+}
+
+func wantEqual[T any](t *testing.T, got, want T) {
+	t.Helper()
+	if !reflect.DeepEqual(got, want) {
+		t.Fatalf("got %+v, want %+v", got, want)
+	}
+}
+
+// pair has one partition, on r0m0d0 and r1m0d0. The disk r2m0d0 is empty.
+func pair(t *testing.T) *Map {
+	m := must(New(1, 2, grid(3, 1, 1, 5)))
+	t.Cleanup(m.Close)
+	return m
+}
+
+func TestMoveSurvivesRestart(t *testing.T) {
+	before := pair(t)
+	move := must(before.Start(Proposal{Partition: 0, To: "r2m0d0", Replaces: "r0m0d0"}))
+	wantEqual(t, move, Move{1, 0, "r2m0d0", "r0m0d0", []string{"r0m0d0", "r1m0d0"}})
+
+	m := must(Load(must(before.Save())))
+	defer m.Close()
+	wantEqual(t, must(m.Moves()), []Move{move})
+	wantEqual(t, must(m.Releases()), []Release{})
+	wantEqual(t, must(m.Lookup(0)), Route{move.Sources, []string{"r0m0d0", "r1m0d0", "r2m0d0"}, 1})
+
+	check(m.Confirm(move))
+	wantError(t, m.Cancel(move), ErrNotUnderway)
+	release := Release{1, 0, "r0m0d0"}
+	wantEqual(t, must(m.Releases()), []Release{release})
+	check(m.Deleted(release))
+	wantError(t, m.Deleted(release), ErrNotReleased)
+	wantEqual(t, must(m.Plan(Limits{5, 5})), []Proposal{{0, "r0m0d0", "r2m0d0", Balance}})
+}
+
+func TestRefusalsLeaveTheMapAsItWas(t *testing.T) {
+	m := pair(t)
+	saved := must(m.Save())
+	wantError(t, errorOf(m.Start(Proposal{})), ErrUnknownDisk)
+	wantError(t, errorOf(m.Start(Proposal{To: "r2m0d0"})), ErrNoCopyMissing)
+	wantError(t, errorOf(m.Start(Proposal{To: "r2m0d0", Replaces: "\xff"})), ErrNotUTF8)
+	wantError(t, m.Confirm(Move{Partition: -1}), ErrUnknownPartition)
+	wantError(t, errorOf(m.Plan(Limits{-1, 1})), ErrBadLimit)
+	wantError(t, errorOf(Load(saved[1:])), ErrDamaged)
+	wantError(t, errorOf(Load(nil)), ErrDamaged)
+	wantEqual(t, must(m.Save()), saved)
+}
