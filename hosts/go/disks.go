@@ -1,0 +1,111 @@
+package placement
+
+// #include "library.h"
+import "C"
+
+import "runtime"
+
+// AddDisk adds an empty disk. Its rack and its machine are added with it, if they're new.
+func (m *Map) AddDisk(disk Disk) error {
+	var pins runtime.Pinner
+	defer pins.Unpin()
+	spec := disk.toC(&pins)
+	return m.change([]string{disk.Name, disk.Machine, disk.Rack}, func(h heap, result *nothingOrProblem) C.placement_TryStatus {
+		return C.placement_try_PlacementMap_add_disk(h, m.state, &spec, result)
+	})
+}
+
+// DrainDisk stops giving a disk copies, so that plans empty it. It cancels the moves that were
+// heading there, and returns them so that their copying can be stopped.
+func (m *Map) DrainDisk(name string) ([]Move, error) {
+	return m.endMoves(name, func(h heap, result *C.placement_MoveListOrProblem) C.placement_TryStatus {
+		return C.placement_try_PlacementMap_drain_disk(h, m.state, cStr(name), result)
+	})
+}
+
+// ResumeDisk lets a draining disk take its share again.
+func (m *Map) ResumeDisk(name string) error {
+	return m.change([]string{name}, func(h heap, result *nothingOrProblem) C.placement_TryStatus {
+		return C.placement_try_PlacementMap_resume_disk(h, m.state, cStr(name), result)
+	})
+}
+
+// RemoveDisk takes an empty disk out of the map, or returns ErrDiskInUse.
+func (m *Map) RemoveDisk(name string) error {
+	return m.change([]string{name}, func(h heap, result *nothingOrProblem) C.placement_TryStatus {
+		return C.placement_try_PlacementMap_remove_disk(h, m.state, cStr(name), result)
+	})
+}
+
+// LoseDisk takes a failed disk out of the map, with all that was on it. It ends the moves that were
+// heading there, and returns them so that their copying can be stopped.
+func (m *Map) LoseDisk(name string) ([]Move, error) {
+	return m.endMoves(name, func(h heap, result *C.placement_MoveListOrProblem) C.placement_TryStatus {
+		return C.placement_try_PlacementMap_lose_disk(h, m.state, cStr(name), result)
+	})
+}
+
+func (m *Map) endMoves(name string, call func(heap, *C.placement_MoveListOrProblem) C.placement_TryStatus) ([]Move, error) {
+	return edit(m, []string{name}, func(h heap) ([]Move, error) {
+		var result C.placement_MoveListOrProblem
+		list, err := outcome[C.placement_MoveList](call(h, &result), &result.kind, &result.anon0)
+		if err != nil {
+			return nil, err
+		}
+		moves := goList(list.data, list.size, goMove)
+		return moves, returned(C.placement_try_drop_MoveList(h, list))
+	})
+}
+
+// Recover records that a partition which had lost every copy now has a complete one on this disk.
+// That may come from a backup, or be released data that no deletion has touched or still will.
+func (m *Map) Recover(partition int, disk string) error {
+	return m.change([]string{disk}, func(h heap, result *nothingOrProblem) C.placement_TryStatus {
+		return C.placement_try_PlacementMap_recover(h, m.state, C.int64_t(partition), cStr(disk), result)
+	})
+}
+
+// A DiskStatus says how one disk stands.
+type DiskStatus struct {
+	Disk
+	Draining bool
+	// Used counts the copies on it, including those that are arriving or waiting to be deleted.
+	Used int64
+	// Share is how many it should hold.
+	Share int64
+}
+
+// A Status says how the whole map stands.
+type Status struct {
+	Epoch              int64
+	Partitions, Copies int
+	// Short is how many partitions have some of their copies, but not all.
+	Short int
+	// Lost are the partitions that have none.
+	Lost []int
+	// Disks are in the order that they were added.
+	Disks []DiskStatus
+}
+
+// Status reports each disk's use and fair share, and the partitions that lack copies.
+func (m *Map) Status() (Status, error) {
+	return read(m, func(h heap) (Status, error) {
+		var s C.placement_Status
+		if err := returned(C.placement_try_status(h, m.state, &s)); err != nil {
+			return Status{}, err
+		}
+		return Status{
+			Epoch:      int64(s.epoch),
+			Partitions: int(s.partitions),
+			Copies:     int(s.copies),
+			Short:      int(s.short_),
+			Lost:       goList(s.lost.data, s.lost.size, func(p C.int64_t) int { return int(p) }),
+			Disks:      goList(s.disks.data, s.disks.size, goDiskStatus),
+		}, nil
+	})
+}
+
+func goDiskStatus(s C.placement_DiskStatus) DiskStatus {
+	disk := Disk{goText(s.disk.name), goText(s.disk.machine), goText(s.disk.rack), int64(s.disk.capacity)}
+	return DiskStatus{disk, bool(s.is_draining), int64(s.used), int64(s.share)}
+}

@@ -1,0 +1,36 @@
+package placement
+
+import "testing"
+
+func TestDiskLife(t *testing.T) {
+	m := pair(t)
+	disk := Disk{"é", "machine", "rack", 50}
+	check(m.AddDisk(disk))
+	wantError(t, m.AddDisk(disk), ErrDuplicateDisk)
+	move := must(m.Start(Proposal{To: "é", Replaces: "r0m0d0"}))
+
+	wantEqual(t, must(m.DrainDisk("é")), []Move{move})
+	wantEqual(t, must(m.Status()).Disks[3], DiskStatus{disk, true, 1, 0})
+	check(m.ResumeDisk("é"))
+	wantEqual(t, must(m.Status()).Disks[3], DiskStatus{disk, false, 1, 1})
+
+	wantError(t, m.RemoveDisk("é"), ErrDiskInUse)
+	check(m.Deleted(must(m.Releases())[0]))
+	check(m.RemoveDisk("é"))
+	wantError(t, errorOf(m.LoseDisk("é")), ErrUnknownDisk)
+}
+
+func TestLostPartition(t *testing.T) {
+	m := pair(t)
+	must(m.LoseDisk("r0m0d0"))
+	wantEqual(t, must(m.Status()).Short, 1)
+	wantEqual(t, must(m.Plan(Limits{5, 5})), []Proposal{{0, "r2m0d0", "", Restore}})
+
+	must(m.LoseDisk("r1m0d0"))
+	last := DiskStatus{Disk{"r2m0d0", "r2m0", "r2", 5}, false, 0, 1}
+	wantEqual(t, must(m.Status()), Status{2, 1, 2, 0, []int{0}, []DiskStatus{last}})
+	wantError(t, errorOf(m.Lookup(0)), ErrPartitionLost)
+
+	check(m.Recover(0, "r2m0d0"))
+	wantEqual(t, must(m.Lookup(0)).Reads, []string{"r2m0d0"})
+}
