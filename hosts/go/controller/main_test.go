@@ -1,0 +1,16 @@
+package main
+
+func Example() {
+	main()
+	// Output:
+	// rack d is added: 192 moves in 12 batches
+	// a1 is drained: 102 moves in 5 batches
+	// b2 fails: 181 moves in 8 batches
+	// a1 holds 0, and its share is 0
+	// a2 holds 154, and its share is 154
+	// b1 holds 102, and its share is 102
+	// c1 holds 128, and its share is 128
+	// c2 holds 128, and its share is 128
+	// d1 holds 128, and its share is 128
+	// d2 holds 128, and its share is 128
+}
