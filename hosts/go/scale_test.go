@@ -1,0 +1,90 @@
+package placement
+
+import (
+	"flag"
+	"fmt"
+	"testing"
+	"time"
+)
+
+var scalePartitions = flag.Int("partitions", 1<<16, "the size of TestAtScale's map, with a disk for every 100 or so")
+
+// TestAtScale takes a large cluster through each kind of change. With -v it prints the times.
+func TestAtScale(t *testing.T) {
+	partitions := *scalePartitions
+	machines := max(partitions/100/(10*10), 1)
+	disks := grid(10, machines, 10, 0)
+	for i := range disks {
+		disks[i].Capacity = []int64{400, 800, 1200}[i%3]
+	}
+
+	start := time.Now()
+	m := must(New(partitions, 3, disks))
+	defer m.Close()
+	t.Logf("New, for %d partitions on %d disks: %v", partitions, len(disks), time.Since(start))
+
+	shiftAndSettle(t, m, "add a disk", func() { check(m.AddDisk(Disk{"new", "r0m0", "r0", 1200})) })
+	shiftAndSettle(t, m, "lose a disk", func() { must(m.LoseDisk(disks[1].Name)) })
+	shiftAndSettle(t, m, "drain a machine", func() {
+		for _, disk := range disks[len(disks)-10:] {
+			must(m.DrainDisk(disk.Name))
+		}
+	})
+	shiftAndSettle(t, m, "add a rack that's as large as all the others", func() {
+		for i, disk := range disks {
+			check(m.AddDisk(Disk{fmt.Sprint("big", i), fmt.Sprint("big", i/10), "big", disk.Capacity}))
+		}
+	})
+
+	start = time.Now()
+	saved := must(m.Save())
+	t.Logf("Save, to %d bytes: %v", len(saved), time.Since(start))
+	start = time.Now()
+	loaded := must(Load(saved))
+	defer loaded.Close()
+	t.Logf("Load: %v", time.Since(start))
+
+	start = time.Now()
+	for partition := range partitions {
+		must(loaded.Lookup(partition))
+	}
+	t.Logf("Lookup: %v", time.Since(start)/time.Duration(partitions))
+}
+
+// shiftAndSettle expects every disk to reach its share, in hardly more moves than that has to take.
+func shiftAndSettle(t *testing.T, m *Map, title string, change func()) {
+	start := time.Now()
+	change()
+	changing := time.Since(start)
+	var needed, moves, batches int64
+	for _, disk := range must(m.Status()).Disks {
+		needed += max(disk.Share-disk.Used, 0)
+	}
+
+	var slowest time.Duration
+	for {
+		planned := time.Now()
+		batch := must(m.Plan(Limits{Moves: 10000, PerDisk: 16}))
+		slowest = max(slowest, time.Since(planned))
+		if len(batch) == 0 {
+			break
+		}
+		for _, proposal := range batch {
+			check(m.Confirm(must(m.Start(proposal))))
+		}
+		for _, release := range must(m.Releases()) {
+			check(m.Deleted(release))
+		}
+		moves += int64(len(batch))
+		batches++
+	}
+
+	t.Logf("%s: %v, then %d moves (at least %d were needed) in %d batches and %v; slowest Plan %v",
+		title, changing, moves, needed, batches, time.Since(start), slowest)
+	for _, disk := range must(m.Status()).Disks {
+		wantEqual(t, disk.Used, disk.Share)
+	}
+	if moves > needed*11/10 {
+		t.Errorf("%s took %d moves, where %d might have done", title, moves, needed)
+	}
+}
