@@ -39,6 +39,10 @@ pub type PlacementMap {
     if partition.move is some(move) { @cluster.disks.get(move.to)?.state == DiskState.active }
   }
 
+  claim every method {
+    if fails { identical(self, old self) }
+  }
+  claim every method { identical(self, old self) or @epoch > old @epoch }
   claim every method { starts_only_safe_moves(old self, self) }
   claim every method except [confirm, lose_disk, recover] { keeps_every_home(old self, self) }
 
@@ -85,9 +89,18 @@ pub fn PlacementMap.has_room(self, id: Int) -> Bool {
 // The move is judged by the map as it is now, whoever proposed it and whenever they did.
 export fn PlacementMap.start(edit self, partition: Int, to: Str, replaces: Str?) -> Move
     fails Problem {
-  claim if fails { identical(self, old self) }
   claim only_changes(old self, self, partition)
-  claim if succeeds { (old self).ledger.partitions[partition].move is none }
+  claim if succeeds {
+    (old self).ledger.partitions[partition].move is none
+      and @ledger.partitions[partition].move is some(move)
+      and move.id == result.id
+      and @cluster.disks[move.to].name == to
+      and if move.replaces is some(from) {
+        replaces == @cluster.disks[from].name
+      } else {
+        replaces is none
+      }
+  }
 
   var changed = copy @partition(partition)
   from = if replaces is some(name) { some(@cluster.id_of(name)) } else { none }
@@ -146,7 +159,6 @@ fn PlacementMap.rack_keeps_a_copy(self, id: Int, partition: Partition, move: Tra
 
 // Records that a move's copy is complete. The copy that it replaces is then released.
 export fn PlacementMap.confirm(edit self, id: Int, partition: Int, to: Str) fails Problem {
-  claim if fails { identical(self, old self) }
   claim only_changes(old self, self, partition)
   claim if succeeds {
     (old self).ledger.partitions[partition].move is some(move)
@@ -165,7 +177,6 @@ export fn PlacementMap.confirm(edit self, id: Int, partition: Int, to: Str) fail
 
 // Gives a move up. Whatever reached its destination is then released.
 export fn PlacementMap.cancel(edit self, id: Int, partition: Int, to: Str) fails Problem {
-  claim if fails { identical(self, old self) }
   claim only_changes(old self, self, partition)
 
   var changed = copy @moving(id, partition, to)
@@ -184,7 +195,6 @@ fn PlacementMap.moving(self, id: Int, index: Int, to: Str) -> read Partition fai
 
 // Records that released data has been deleted, which frees its space.
 export fn PlacementMap.deleted(edit self, id: Int, partition: Int, disk: Str) fails Problem {
-  claim if fails { identical(self, old self) }
   claim only_changes(old self, self, partition)
 
   var changed = copy @partition(partition)
@@ -198,8 +208,6 @@ export fn PlacementMap.deleted(edit self, id: Int, partition: Int, disk: Str) fa
 
 // Adds an empty disk. Its rack and its machine are added with it, if they're new.
 export fn PlacementMap.add_disk(edit self, disk: DiskSpec) fails Problem {
-  claim if fails { identical(self, old self) }
-
   _ = @cluster.add(disk)
   @ledger.add_disk()
   @epoch += 1
@@ -208,7 +216,6 @@ export fn PlacementMap.add_disk(edit self, disk: DiskSpec) fails Problem {
 // Stops giving a disk copies, so that plans empty it. The moves that were heading to it are
 // canceled, and returned.
 export fn PlacementMap.drain_disk(edit self, name: Str) -> List<Move> fails Problem {
-  claim if fails { identical(self, old self) }
   claim if succeeds {
     @cluster.id_of(name) returns id and @cluster.disks[id].state is :draining
   }
@@ -223,16 +230,12 @@ export fn PlacementMap.drain_disk(edit self, name: Str) -> List<Move> fails Prob
 
 // Lets a draining disk take its share again.
 export fn PlacementMap.resume_disk(edit self, name: Str) fails Problem {
-  claim if fails { identical(self, old self) }
-
   @cluster.set_state(@cluster.id_of(name), :active)
   @epoch += 1
 }
 
 // Takes an empty disk out of the map.
 export fn PlacementMap.remove_disk(edit self, name: Str) fails Problem {
-  claim if fails { identical(self, old self) }
-
   id = @cluster.id_of(name)
   if @ledger.used[id] > 0 { fail Problem.disk_in_use }
   @cluster.set_state(id, :gone)
@@ -242,7 +245,6 @@ export fn PlacementMap.remove_disk(edit self, name: Str) fails Problem {
 // Takes a failed disk out of the map, with all that was on it. The moves that were heading to it
 // end, and are returned.
 export fn PlacementMap.lose_disk(edit self, name: Str) -> List<Move> fails Problem {
-  claim if fails { identical(self, old self) }
   claim if succeeds {
     (old self).cluster.id_of(name) returns id and every index, was in (old self).ledger.partitions {
       @ledger.partitions[index].homes == was.homes.filter(home => home != id)
@@ -260,7 +262,6 @@ export fn PlacementMap.lose_disk(edit self, name: Str) -> List<Move> fails Probl
 // Records that a partition which had lost every copy now has a complete one on this disk, from a
 // backup or from a leftover that the disk still had.
 export fn PlacementMap.recover(edit self, partition: Int, disk: Str) fails Problem {
-  claim if fails { identical(self, old self) }
   claim only_changes(old self, self, partition)
   claim if succeeds {
     (old self).ledger.partitions.get(partition) is some(was)

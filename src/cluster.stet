@@ -27,6 +27,10 @@ pub type Cluster {
     id < @disks.size and @disks[id].name == name and @disks[id].state is not :gone
   }
 
+  claim every id, disk in @disks {
+    disk.state is :gone or (@ids.get(disk.name) is some(found) and found == id)
+  }
+
 pub fn Cluster.new() -> Cluster {
   claim result.disks.is_empty()
 

@@ -43,9 +43,14 @@ export fn releases(map: PlacementMap) -> List<Release> {
 
   var found = List<Release>()
   for index, partition in map.ledger.partitions {
+    invariant every release in found { is_safe_to_delete(map, release) }
+
     if partition.homes.is_empty() { continue }
     for leftover in partition.leftovers {
+      invariant every release in found { is_safe_to_delete(map, release) }
+
       disk = map.cluster.disks[leftover.disk].name
+      proof only_copy_with_its_name(map, index, leftover.disk)
       found.push(Release { id: leftover.id, partition: index, disk })
     }
   }
@@ -53,12 +58,22 @@ export fn releases(map: PlacementMap) -> List<Release> {
   found
 }
 
+// The partition has a copy elsewhere, and isn't read or written on any disk of that name.
 spec fn is_safe_to_delete(map: PlacementMap, release: Release) -> Bool {
+  disks = map.cluster.disks
   map.ledger.partitions.get(release.partition) is some(partition)
     and not partition.homes.is_empty()
-    and any leftover in partition.leftovers {
-      map.cluster.disks.get(leftover.disk)?.name == release.disk
-        and not partition.homes.has(leftover.disk)
-        and partition.move?.to != leftover.disk
+    and (every home in partition.homes { disks.get(home)?.name != release.disk })
+    and if partition.move is some(move) { disks.get(move.to)?.name != release.disk }
+}
+
+// A disk that has data isn't gone, and no two disks that aren't gone have the same name.
+proof fn only_copy_with_its_name(map: PlacementMap, index: Int, id: Int) {
+  require 0 <= index < map.ledger.partitions.size and 0 <= id < map.cluster.disks.size
+  require map.ledger.partitions[index].copies_on(id) > 0
+  claim every other, disk in map.cluster.disks {
+    if other != id and map.ledger.partitions[index].copies_on(other) > 0 {
+      disk.name != map.cluster.disks[id].name
     }
+  }
 }
