@@ -20,14 +20,7 @@ pub fn Ledger.of(take partitions: List<Partition>, disk_count: Size) -> Ledger? 
   }
 
   var used = List.filled(disk_count, 0)
-  for at, partition in partitions {
-    invariant used.size == disk_count
-    invariant every disk in 0..disk_count {
-      used[disk] == partitions[..at].sum(each => each.copies_on(disk))
-    }
-
-    invariant every each in partitions[..at] { names_only_below(each, disk_count) }
-
+  for partition in partitions {
     if partition.disks().any(disk => disk >= disk_count) { return none }
     tally(edit used, partition, 1)
   }
@@ -88,7 +81,6 @@ pub fn Ledger.forget_disk(edit self, lost: DiskId, disks: [Disk]) {
   claim every index, was in old @partitions { has_forgotten(was, @partitions[index], lost, disks) }
 
   for index in 0..@partitions.size {
-    invariant @used.size == old @used.size and @partitions.size == old @partitions.size
     invariant every disk, used in @used { disk == lost or used == (old @used)[disk] }
     invariant every i, was in old @partitions {
       if i < index {

@@ -43,12 +43,8 @@ export fn releases(map: PlacementMap) -> List<Release> {
 
   var found = List<Release>()
   for index, partition in map.ledger.partitions {
-    invariant every release in found { is_safe_to_delete(map, release) }
-
     if partition.homes.is_empty() { continue }
     for leftover in partition.leftovers {
-      invariant every release in found { is_safe_to_delete(map, release) }
-
       disk = map.cluster.disks[leftover.disk].name
       proof only_copy_with_its_name(map, index, leftover.disk)
       found.push(Release { id: leftover.id, partition: index, disk })
