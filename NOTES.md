@@ -15,5 +15,18 @@ The spec is silent on these, so each has a working answer that the owner may wan
 3. A partition has at most one move underway.
 4. Draining disks receive nothing new, and no disk is given more than it can hold.
 5. Reads go only to complete copies, and writes go to all of those and to the copy that's being made.
-6. Missing copies are restored before anything else is moved, and no batch goes over its limits.
+6. No other move is proposed while a missing copy that has somewhere to go is waiting, and no batch goes over its limits.
 7. A map that's saved and loaded is the same map, with the same moves underway.
+
+## Other rules
+- Among the disks with room, a plan picks those with the fewest of the partition's copies in their rack, and then on their machine. If those are all busy, the copy waits. `Start` enforces only the rack rule.
+- A copy on a disk that isn't draining never leaves a rack of its own to join another copy, even if every other rack is full.
+- A copy that's being drained or spread waits for a busy disk that's under its share, so that it doesn't have to move twice. A restore doesn't.
+- A partition can't return to a disk until its released data there has been reported deleted.
+- If a home is lost while another is being replaced, the move keeps the old copy too, unless both of its ends are in one rack.
+- A move whose sources are all lost stays underway, since its copy may be complete. The controller confirms or cancels it.
+- Nothing is released from a partition that has no home. `Recover` can make such data its home again, even on a draining disk.
+- A disk that's lost or removed is forgotten. Its name can be added again, as an empty disk.
+- Disk and machine names are unique across racks, and a machine that has disks can't change racks. A disk's capacity is fixed.
+- When no direct move is left, a plan may pass a copy through a third disk, to reach the shares or to make room. It does so only when no move or release is outstanding.
+- The same map and limits always give the same plan.

@@ -55,7 +55,8 @@ func (d Disk) toC(pins *runtime.Pinner) C.placement_DiskSpec {
 }
 
 // Save returns the whole map, with its moves and releases, for the controller to keep. Keep it
-// durably before acting on a change: before copying for a Start, or deleting for a Confirm.
+// durably before anything acts on a change, by copying, by deleting or by following a new route.
+// Otherwise a crash could bring back a map that reads from a deleted or stale copy.
 func (m *Map) Save() ([]byte, error) {
 	return read(m, func(h heap) ([]byte, error) {
 		var saved C.placement_U8List
