@@ -66,7 +66,7 @@ A map has up to 2³² − 1 partitions, as memory allows, and up to 255 copies o
 ## What's proved and what's tested
 
 These are proved of the library, for every map and every call that returns:
-- A move that would put a second copy in a rack is refused if a rack with none has a disk with room. This is checked on every `Start`, whoever proposed the move.
+- A move that would put a second copy in a rack, besides any that it replaces, is refused if a rack with none has a disk with room. This is checked on every `Start`, whoever proposed the move.
 - A copy stops being a home only when the move that replaces it is confirmed, or its disk is lost. No release names a disk where that partition is read or written, or a partition that has no home left.
 - A partition has at most one move underway, and that move never changes its destination.
 - No move is ever heading to a draining disk, and no disk has more than its capacity, counting copies that are arriving or waiting to be deleted.
