@@ -133,7 +133,7 @@ fn PlacementMap.check_destination(self, partition: Partition, to: DiskId) fails 
 }
 
 fn PlacementMap.crowds_a_rack(self, partition: Partition, move: Transfer) -> Bool {
-  claim result or spares_the_rack(self, partition, move)
+  claim result == not spares_the_rack(self, partition, move)
 
   if not @rack_keeps_a_copy(move.to, partition, move) { return false }
   for id, disk in @cluster.disks {

@@ -78,6 +78,8 @@ test "copies share a rack only when every other rack is full" {
 test "a copy doesn't leave a rack of its own to join another, even from a full disk" {
   var map = map_with(alike("a1x a2x b1x", 1), 2, ["a1x b1x"])
   expect map.start(0, "a2x", "b1x") fails :crowds_rack
+  _ = map.drain_disk("b1x")
+  expect map.start(0, "a2x", "b1x") succeeds
 }
 
 test "draining a disk cancels the moves to it, and it takes no more until it's resumed" {

@@ -3,6 +3,7 @@
 
 import ../placement { PlacementMap }
 import ./partition { Partition, Transfer }
+import ./cluster { DiskState }
 
 // Any move that's underway either was already, or was safe to start.
 pub spec fn starts_only_safe_moves(before: PlacementMap, after: PlacementMap) -> Bool {
@@ -52,11 +53,20 @@ pub spec fn could_receive(map: PlacementMap, id: Int) -> Bool {
     and (map.ledger.used.get(id) else 0) < disk.capacity
 }
 
-// If the move joins a copy that's staying, then so would a move to any disk that has room.
+// If the move joins a copy that's staying, then so would a move to any disk that has room, and so
+// would staying where it is.
 pub spec fn spares_the_rack(map: PlacementMap, partition: Partition, move: Transfer) -> Bool {
   not joins_a_copy(map, partition, move, move.to) or every id in 0..map.cluster.disks.size {
-    if could_receive(map, id) { joins_a_copy(map, partition, move, id) }
+    if could_receive(map, id) or could_stay(map, move, id) {
+      joins_a_copy(map, partition, move, id)
+    }
   }
+}
+
+spec fn could_stay(map: PlacementMap, move: Transfer, id: Int) -> Bool {
+  move.replaces is some(from)
+    and from == id
+    and map.cluster.disks.get(id)?.state == DiskState.active
 }
 
 pub spec fn joins_a_copy(map: PlacementMap, partition: Partition, move: Transfer, id: Int) -> Bool {
