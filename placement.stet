@@ -14,7 +14,7 @@ import ./src/rules {
 }
 import ./src/saving
 import ./src/status
-import ./src/work { Move, describe, moves_underway }
+import ./src/work { Move, are_the_moves_to, describe, is_underway, moves_to }
 
 pub type PartitionCount = u32 where it >= 1
 pub type CopyCount = u8 where it >= 1
@@ -100,6 +100,13 @@ export fn PlacementMap.start(edit self, partition: Int, to: Str, replaces: Str?)
       } else {
         replaces is none
       }
+  }
+
+  claim if succeeds {
+    is_underway(self, result)
+      and result.partition == partition
+      and result.to == to
+      and result.replaces == replaces
   }
 
   var changed = copy @partition(partition)
@@ -216,12 +223,13 @@ export fn PlacementMap.add_disk(edit self, disk: DiskSpec) fails Problem {
 // Stops giving a disk copies, so that plans empty it. The moves that were heading to it are
 // canceled, and returned.
 export fn PlacementMap.drain_disk(edit self, name: Str) -> List<Move> fails Problem {
+  claim if succeeds { are_the_moves_to(old self, name, result) }
   claim if succeeds {
     @cluster.id_of(name) returns id and @cluster.disks[id].state is :draining
   }
 
   id = @cluster.id_of(name)
-  canceled = moves_underway(self).filter(move => move.to == name)
+  canceled = moves_to(self, name)
   @ledger.cancel_moves_to(id)
   @cluster.set_state(id, :draining)
   @epoch += 1
@@ -245,6 +253,7 @@ export fn PlacementMap.remove_disk(edit self, name: Str) fails Problem {
 // Takes a failed disk out of the map, with all that was on it. The moves that were heading to it
 // end, and are returned.
 export fn PlacementMap.lose_disk(edit self, name: Str) -> List<Move> fails Problem {
+  claim if succeeds { are_the_moves_to(old self, name, result) }
   claim if succeeds {
     (old self).cluster.id_of(name) returns id and every index, was in (old self).ledger.partitions {
       @ledger.partitions[index].homes == was.homes.filter(home => home != id)
@@ -252,7 +261,7 @@ export fn PlacementMap.lose_disk(edit self, name: Str) -> List<Move> fails Probl
   }
 
   id = @cluster.id_of(name)
-  ended = moves_underway(self).filter(move => move.to == name)
+  ended = moves_to(self, name)
   @ledger.forget_disk(id, @cluster.disks)
   @cluster.set_state(id, :gone)
   @epoch += 1

@@ -93,6 +93,16 @@ test "draining a disk cancels the moves to it, and it takes no more until it's r
   expect map.start(0, "c1x", "a1x") succeeds
 }
 
+test "draining or losing a disk returns each move to it, and leaves the others underway" {
+  var map = map_with(alike("a1x b1x c1x d1x", 5), 2, ["a1x b1x", "c1x b1x", "b1x"])
+  restoring = map.start(2, "c1x", none)
+  leaving = map.start(1, "d1x", "c1x")
+  replacing = map.start(0, "c1x", "a1x")
+  ended = if each(true, false) { map.drain_disk("c1x") } else { map.lose_disk("c1x") }
+  expect ended == [replacing, restoring]
+  expect moves_underway(map).map(move => move.id) == [leaving.id]
+}
+
 test "a draining disk is read and written until its copy is replaced, and removed once it's empty" {
   var map = pair()
   expect map.drain_disk("a1x") == []

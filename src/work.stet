@@ -1,6 +1,7 @@
 // Tells the controller what it has to copy, and what it may delete.
 
 import ../placement { PlacementMap }
+import ./lookup { lookup }
 import ./partition { Transfer }
 
 pub data Move {
@@ -17,6 +18,9 @@ pub data Move {
 pub data Release { id: Int, partition: Int, disk: Text }
 
 pub fn describe(map: PlacementMap, partition: Int, move: Transfer) -> Move {
+  proved require map.ledger.partitions.get(partition)?.move == move
+  claim result.partition == partition and is_underway(map, result)
+
   disks = map.cluster.disks
   Move {
     id: move.id,
@@ -28,12 +32,69 @@ pub fn describe(map: PlacementMap, partition: Int, move: Transfer) -> Move {
 }
 
 export fn moves_underway(map: PlacementMap) -> List<Move> {
+  claim are_underway(map, result)
+  claim every index, partition in map.ledger.partitions {
+    partition.move is none or any move in result { move.partition == index }
+  }
+
   var moves = List<Move>()
   for index, partition in map.ledger.partitions {
     if partition.move is some(move) { moves.push(describe(map, index, move)) }
   }
 
   moves
+}
+
+pub fn moves_to(map: PlacementMap, disk: Str) -> List<Move> {
+  claim are_the_moves_to(map, disk, result)
+
+  moves_underway(map).filter(move => move.to == disk)
+}
+
+// Each of the move's fields says what the map has on record.
+pub spec fn is_underway(map: PlacementMap, move: Move) -> Bool {
+  disks = map.cluster.disks
+  map.ledger.partitions.get(move.partition) is some(partition)
+    and partition.move is some(transfer)
+    and move.id == transfer.id
+    and disks.get(transfer.to)?.name == move.to
+    and (if transfer.replaces is some(from) {
+      disks.get(from) is some(disk) and move.replaces == disk.name
+    } else {
+      move.replaces is none
+    })
+    and move.sources.size == partition.homes.size
+    and every i, home in partition.homes { disks.get(home)?.name == move.sources[i] }
+}
+
+// They're in the order of their partitions, so none is there twice.
+spec fn are_underway(map: PlacementMap, moves: [Move]) -> Bool {
+  every i, move in moves {
+    is_underway(map, move) and every j in 0..i { moves[j].partition < move.partition }
+  }
+}
+
+pub spec fn are_the_moves_to(map: PlacementMap, disk: Str, moves: [Move]) -> Bool {
+  are_underway(map, moves)
+    and (every move in moves { move.to == disk })
+    and every index, partition in map.ledger.partitions {
+      if partition.move is some(transfer) and map.cluster.disks.get(transfer.to)?.name == disk {
+        any move in moves { move.partition == index }
+      }
+    }
+}
+
+// A controller that follows a move copies from complete data, overwrites none that's being read,
+// and makes a copy that new writes reach too.
+pub proof fn copying_is_safe(map: PlacementMap, move: Move) {
+  require is_underway(map, move)
+  claim if lookup(map, move.partition) returns route {
+    move.sources == route.reads and not route.reads.has(move.to) and route.writes.has(move.to)
+  }
+
+  if map.ledger.partitions[move.partition].move is some(transfer) {
+    only_copy_with_its_name(map, move.partition, transfer.to)
+  }
 }
 
 // Nothing is released from a partition that has lost all of its homes, since a leftover may be the
