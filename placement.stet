@@ -1,16 +1,16 @@
 // A map of data partitions across weighted disks and racks. This file has the map, and every call
 // that changes it. Those that only read it are in the modules below.
 
-import ./src/cluster { Cluster, DiskId, DiskSpec, DiskState }
+import ./src/cluster { Cluster, DiskId, DiskSpec, DiskState, is_made_from }
 import ./src/layout { first_layout }
-import ./src/ledger { Ledger }
+import ./src/ledger { Ledger, has_forgotten, is_diverted }
 import ./src/lookup
 import ./src/partition { Partition, Transfer }
 import ./src/planner
 import ./src/problem { Problem }
 import ./src/rules {
-  could_receive, joins_a_copy, keeps_every_home, only_changes, spares_the_rack,
-  starts_only_safe_moves,
+  could_receive, has_disk, is_named, joins_a_copy, keeps_every_home, keeps_every_leftover,
+  only_changes, only_sets_state, spares_the_rack, starts_only_safe_moves,
 }
 import ./src/saving
 import ./src/status
@@ -45,6 +45,12 @@ pub type PlacementMap {
   claim every method { identical(self, old self) or @epoch > old @epoch }
   claim every method { starts_only_safe_moves(old self, self) }
   claim every method except [confirm, lose_disk, recover] { keeps_every_home(old self, self) }
+  claim every method except [deleted, lose_disk, recover] { keeps_every_leftover(old self, self) }
+
+  // A draining disk stays draining. Each of these four changes only the disk that it names.
+  claim every method except [drain_disk, resume_disk, remove_disk, lose_disk] {
+    (old @cluster.disks).is_prefix_of(@cluster.disks)
+  }
 
 // Makes a map for partitions that have no data yet, and gives each of them its homes at once.
 export fn PlacementMap.new(partitions: Int, copies: Int, disks: [DiskSpec]) -> PlacementMap
@@ -215,6 +221,13 @@ export fn PlacementMap.deleted(edit self, id: Int, partition: Int, disk: Str) fa
 
 // Adds an empty disk. Its rack and its machine are added with it, if they're new.
 export fn PlacementMap.add_disk(edit self, disk: DiskSpec) fails Problem {
+  claim @ledger.partitions == old @ledger.partitions
+  claim if succeeds {
+    @cluster.disks.size == old @cluster.disks.size + 1
+      and @cluster.disks.last() is some(added)
+      and is_made_from(added, disk)
+  }
+
   _ = @cluster.add(disk)
   @ledger.add_disk()
   @epoch += 1
@@ -224,8 +237,14 @@ export fn PlacementMap.add_disk(edit self, disk: DiskSpec) fails Problem {
 // canceled, and returned.
 export fn PlacementMap.drain_disk(edit self, name: Str) -> List<Move> fails Problem {
   claim if succeeds { are_the_moves_to(old self, name, result) }
+  claim succeeds == has_disk(old self, name)
+  claim if succeeds { only_sets_state(old self, self, name, :draining) }
   claim if succeeds {
-    @cluster.id_of(name) returns id and @cluster.disks[id].state is :draining
+    @cluster.id_of(name) returns id
+      and @cluster.disks[id].state is :draining
+      and every index, was in old @ledger.partitions {
+        is_diverted(was, @ledger.partitions[index], id)
+      }
   }
 
   id = @cluster.id_of(name)
@@ -238,12 +257,22 @@ export fn PlacementMap.drain_disk(edit self, name: Str) -> List<Move> fails Prob
 
 // Lets a draining disk take its share again.
 export fn PlacementMap.resume_disk(edit self, name: Str) fails Problem {
+  claim succeeds == has_disk(old self, name)
+  claim if succeeds {
+    only_sets_state(old self, self, name, :active) and @ledger == old @ledger
+  }
+
   @cluster.set_state(@cluster.id_of(name), :active)
   @epoch += 1
 }
 
 // Takes an empty disk out of the map.
 export fn PlacementMap.remove_disk(edit self, name: Str) fails Problem {
+  claim succeeds == any id, used in old @ledger.used { is_named(old self, id, name) and used == 0 }
+  claim if succeeds {
+    only_sets_state(old self, self, name, :gone) and @ledger == old @ledger
+  }
+
   id = @cluster.id_of(name)
   if @ledger.used[id] > 0 { fail Problem.disk_in_use }
   @cluster.set_state(id, :gone)
@@ -254,9 +283,11 @@ export fn PlacementMap.remove_disk(edit self, name: Str) fails Problem {
 // end, and are returned.
 export fn PlacementMap.lose_disk(edit self, name: Str) -> List<Move> fails Problem {
   claim if succeeds { are_the_moves_to(old self, name, result) }
+  claim succeeds == has_disk(old self, name)
+  claim if succeeds { only_sets_state(old self, self, name, :gone) }
   claim if succeeds {
     (old self).cluster.id_of(name) returns id and every index, was in (old self).ledger.partitions {
-      @ledger.partitions[index].homes == was.homes.filter(home => home != id)
+      has_forgotten(was, @ledger.partitions[index], id, old @cluster.disks)
     }
   }
 

@@ -54,7 +54,10 @@ pub fn Cluster.id_of(self, name: Str) -> DiskId fails Problem {
 pub fn Cluster.add(edit self, new: DiskSpec) -> DiskId fails Problem {
   claim if fails { identical(self, old self) }
   claim if succeeds {
-    result == old @disks.size and @disks.size == result + 1 and @disks[..result] == old @disks
+    result == old @disks.size
+      and @disks.size == result + 1
+      and @disks[..result] == old @disks
+      and is_made_from(@disks[result], new)
   }
 
   if new.name.is_blank() or new.machine.is_blank() or new.rack.is_blank() {
@@ -81,6 +84,14 @@ pub fn Cluster.add(edit self, new: DiskSpec) -> DiskId fails Problem {
   @ids[new.name] = id
   @machines.get_or_insert(new.machine, Machine { rack: new.rack, disk_count: 0 }).disk_count += 1
   id
+}
+
+pub spec fn is_made_from(disk: Disk, given: DiskSpec) -> Bool {
+  disk.name == given.name
+    and disk.machine == given.machine
+    and disk.rack == given.rack
+    and disk.capacity == given.capacity
+    and disk.state is :active
 }
 
 pub fn Cluster.set_state(edit self, id: DiskId, state: DiskState) {

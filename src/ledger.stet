@@ -1,7 +1,7 @@
 // Every partition, and a running total of the space that they take on each disk.
 
 import ./cluster { Disk, DiskId }
-import ./partition { Partition }
+import ./partition { Partition, Transfer, is_canceled }
 
 pub type Ledger { pub readonly partitions: List<Partition>, pub readonly used: List<Int> }
   claim every disk in 0..@used.size {
@@ -70,9 +70,9 @@ pub fn Ledger.cancel_moves_to(edit self, disk: DiskId) {
   }
 }
 
-spec fn is_diverted(was: Partition, now: Partition, disk: DiskId) -> Bool {
-  now.homes == was.homes
-    and if was.move?.to == disk { now.move is none } else { now.move == was.move }
+// A move that was heading to the disk has been canceled, and that's all that has changed.
+pub spec fn is_diverted(was: Partition, now: Partition, disk: DiskId) -> Bool {
+  if was.move?.to == disk { is_canceled(was, now) } else { now == was }
 }
 
 pub fn Ledger.forget_disk(edit self, lost: DiskId, disks: [Disk]) {
@@ -113,17 +113,18 @@ fn without(partition: Partition, lost: DiskId, disks: [Disk]) -> Partition {
   changed
 }
 
-spec fn has_forgotten(was: Partition, now: Partition, lost: DiskId, disks: [Disk]) -> Bool {
+// Nothing is left on the lost disk, and all that was on the others is still there.
+pub spec fn has_forgotten(was: Partition, now: Partition, lost: DiskId, disks: [Disk]) -> Bool {
   now.copies_on(lost) == 0
     and now.homes == was.homes.filter(home => home != lost)
-    and if now.move is some(move) {
-      was.move is some(earlier)
-        and move.id == earlier.id
-        and move.to == earlier.to
-        and (move.replaces == earlier.replaces
-          or (move.replaces is none
-            and earlier.replaces is some(from)
-            and (from == lost or disks.get(from)?.rack != disks.get(move.to)?.rack)))
+    and now.leftovers == was.leftovers.filter(leftover => leftover.disk != lost)
+    and if was.move is some(earlier) and earlier.to != lost {
+      now_restores = earlier.replaces is some(from)
+        and (from == lost
+          or (was.homes.has(lost) and disks.get(from)?.rack != disks.get(earlier.to)?.rack))
+      now.move == if now_restores { Transfer { ..earlier, replaces: none } } else { earlier }
+    } else {
+      now.move is none
     }
 }
 

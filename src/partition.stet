@@ -97,6 +97,13 @@ pub fn Partition.cancel(edit self) {
   @leftovers.push(Leftover { id: move.id, disk: move.to })
 }
 
+pub spec fn is_canceled(was: Partition, now: Partition) -> Bool {
+  was.move is some(move)
+    and now.move is none
+    and now.homes == was.homes
+    and now.leftovers == was.leftovers + [Leftover { id: move.id, disk: move.to }]
+}
+
 // Forgets what's on a disk, because it has been deleted or the disk has been lost.
 pub fn Partition.forget(edit self, disk: DiskId) {
   claim every other: Int {

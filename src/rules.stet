@@ -3,7 +3,7 @@
 
 import ../placement { PlacementMap }
 import ./partition { Partition, Transfer }
-import ./cluster { DiskState }
+import ./cluster { Disk, DiskState }
 
 // Any move that's underway either was already, or was safe to start.
 pub spec fn starts_only_safe_moves(before: PlacementMap, after: PlacementMap) -> Bool {
@@ -37,6 +37,34 @@ pub spec fn keeps_every_home(before: PlacementMap, after: PlacementMap) -> Bool 
     and every index, was in before.ledger.partitions {
       after.ledger.partitions[index].homes == was.homes
     }
+}
+
+// Data that's waiting to be deleted stays on record, so its partition can't return to that disk.
+pub spec fn keeps_every_leftover(before: PlacementMap, after: PlacementMap) -> Bool {
+  after.ledger.partitions.size == before.ledger.partitions.size
+    and every index, was in before.ledger.partitions {
+      was.leftovers.is_prefix_of(after.ledger.partitions[index].leftovers)
+    }
+}
+
+// The disk of that name is now in this state, and nothing else about any disk has changed.
+pub spec fn only_sets_state(
+  before: PlacementMap,
+  after: PlacementMap,
+  name: Str,
+  state: DiskState,
+) -> Bool {
+  after.cluster.disks.size == before.cluster.disks.size and every id, was in before.cluster.disks {
+    after.cluster.disks[id] == if is_named(before, id, name) { Disk { ..was, state } } else { was }
+  }
+}
+
+pub spec fn is_named(map: PlacementMap, id: Int, name: Str) -> Bool {
+  map.cluster.disks.get(id) is some(disk) and disk.name == name and disk.state is not :gone
+}
+
+pub spec fn has_disk(map: PlacementMap, name: Str) -> Bool {
+  any id in 0..map.cluster.disks.size { is_named(map, id, name) }
 }
 
 pub spec fn only_changes(before: PlacementMap, after: PlacementMap, changed: Int) -> Bool {
