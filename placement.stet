@@ -5,16 +5,19 @@ import ./src/cluster { Cluster, DiskId, DiskSpec, DiskState, is_made_from }
 import ./src/layout { first_layout }
 import ./src/ledger { Ledger, has_forgotten, is_diverted }
 import ./src/lookup
-import ./src/partition { Partition, Transfer }
+import ./src/partition { Partition, Transfer, is_canceled, is_confirmed }
 import ./src/planner
 import ./src/problem { Problem }
 import ./src/rules {
-  could_receive, has_disk, is_named, joins_a_copy, keeps_every_home, keeps_every_leftover,
-  only_changes, only_sets_state, spares_the_rack, starts_only_safe_moves,
+  has_disk, has_leftover, has_move, is_leftover, is_named, joins_a_copy, keeps_every_home,
+  keeps_every_leftover, may_recover, only_changes, only_sets_state, spares_the_rack,
+  starts_only_safe_moves,
 }
 import ./src/saving
 import ./src/status
-import ./src/work { Move, are_the_moves_to, describe, is_underway, moves_to }
+import ./src/work {
+  Move, are_the_moves_to, describe, is_underway, moves_to, only_copy_with_its_name,
+}
 
 pub type PartitionCount = u32 where it >= 1
 pub type CopyCount = u8 where it >= 1
@@ -173,13 +176,9 @@ fn PlacementMap.rack_keeps_a_copy(self, id: Int, partition: Partition, move: Tra
 // Records that a move's copy is complete. The copy that it replaces is then released.
 export fn PlacementMap.confirm(edit self, id: Int, partition: Int, to: Str) fails Problem {
   claim only_changes(old self, self, partition)
+  claim succeeds == has_move(old self, id, partition, to)
   claim if succeeds {
-    (old self).ledger.partitions[partition].move is some(move)
-      and move.id == id
-      and @cluster.disks[move.to].name == to
-      and @ledger.partitions[partition].homes
-        == (old self).ledger.partitions[partition].homes.filter(home => home != move.replaces)
-          + [move.to]
+    is_confirmed((old @ledger.partitions)[partition], @ledger.partitions[partition])
   }
 
   var changed = copy @moving(id, partition, to)
@@ -191,6 +190,10 @@ export fn PlacementMap.confirm(edit self, id: Int, partition: Int, to: Str) fail
 // Gives a move up. Whatever reached its destination is then released.
 export fn PlacementMap.cancel(edit self, id: Int, partition: Int, to: Str) fails Problem {
   claim only_changes(old self, self, partition)
+  claim succeeds == has_move(old self, id, partition, to)
+  claim if succeeds {
+    is_canceled((old @ledger.partitions)[partition], @ledger.partitions[partition])
+  }
 
   var changed = copy @moving(id, partition, to)
   changed.cancel()
@@ -209,12 +212,28 @@ fn PlacementMap.moving(self, id: Int, index: Int, to: Str) -> read Partition fai
 // Records that released data has been deleted, which frees its space.
 export fn PlacementMap.deleted(edit self, id: Int, partition: Int, disk: Str) fails Problem {
   claim only_changes(old self, self, partition)
+  claim succeeds == has_leftover(old self, id, partition, disk)
+  claim if succeeds {
+    (was, now) = ((old @ledger.partitions)[partition], @ledger.partitions[partition])
+    now.move == was.move
+      and now.leftovers == was.leftovers.filter(each => not is_leftover(old self, each, id, disk))
+  }
 
   var changed = copy @partition(partition)
-  leftover = changed.leftovers.first_where(each => each.id == id) else fail Problem.not_released
-  if @cluster.disks[leftover.disk].name != disk { fail Problem.not_released }
+  leftover = changed.leftovers.first_where(
+    each => each.id == id and @cluster.disks[each.disk].name == disk
+  ) else fail Problem.not_released
 
+  proof only_copy_with_its_name(self, partition, leftover.disk)
+  prove every each in changed.leftovers {
+    is_leftover(self, each, id, disk) == (each.disk == leftover.disk)
+  }
+
+  spec was = changed
+  prove not was.homes.has(leftover.disk) and was.move?.to != leftover.disk
   changed.forget(leftover.disk)
+  prove changed.homes == was.homes and changed.move == was.move
+  prove changed.leftovers == was.leftovers.filter(each => not is_leftover(self, each, id, disk))
   @ledger.put(partition, changed)
   @epoch += 1
 }
@@ -303,12 +322,14 @@ export fn PlacementMap.lose_disk(edit self, name: Str) -> List<Move> fails Probl
 // backup or from a leftover that the disk still had.
 export fn PlacementMap.recover(edit self, partition: Int, disk: Str) fails Problem {
   claim only_changes(old self, self, partition)
+  claim succeeds
+    == ((old self).cluster.id_of(disk) returns id and may_recover(old self, partition, id))
   claim if succeeds {
-    (old self).ledger.partitions.get(partition) is some(was)
-      and was.homes.is_empty()
-      and every home in @ledger.partitions[partition].homes {
-        was.copies_on(home) > 0 or could_receive(old self, home)
-      }
+    (was, now) = ((old @ledger.partitions)[partition], @ledger.partitions[partition])
+    now.homes is [home]
+      and is_named(self, home, disk)
+      and now.move is none
+      and now.leftovers == was.leftovers.filter(leftover => leftover.disk != home)
   }
 
   var changed = copy @partition(partition)

@@ -44,6 +44,7 @@ pub fn Cluster.of(specs: [DiskSpec]) -> Cluster fails Problem {
 }
 
 pub fn Cluster.id_of(self, name: Str) -> DiskId fails Problem {
+  claim succeeds == any disk in @disks { disk.name == name and disk.state is not :gone }
   claim if succeeds {
     result < @disks.size and @disks[result].name == name and @disks[result].state is not :gone
   }

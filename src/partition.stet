@@ -64,16 +64,8 @@ pub fn Partition.start(edit self, move: Transfer) {
 // The new copy becomes a home, and only now does the one that it replaces become a leftover.
 pub fn Partition.confirm(edit self) {
   require @move is not none
-  claim @move is none
+  claim is_confirmed(old self, self)
   claim every disk: Int { @copies_on(disk) == (old self).copies_on(disk) }
-  claim if old @move is some(move) {
-    if move.replaces is some(from) {
-      @homes == (old @homes).filter(home => home != from) + [move.to]
-        and @leftovers == old @leftovers + [Leftover { id: move.id, disk: from }]
-    } else {
-      @homes == old @homes + [move.to] and @leftovers == old @leftovers
-    }
-  }
 
   move = @move.take() else never
   if move.replaces is some(from) {
@@ -84,14 +76,22 @@ pub fn Partition.confirm(edit self) {
   @homes.push(move.to)
 }
 
+pub spec fn is_confirmed(was: Partition, now: Partition) -> Bool {
+  was.move is some(move)
+    and now.move is none
+    and now.homes == was.homes.filter(home => home != move.replaces) + [move.to]
+    and if move.replaces is some(from) {
+      now.leftovers == was.leftovers + [Leftover { id: move.id, disk: from }]
+    } else {
+      now.leftovers == was.leftovers
+    }
+}
+
 // Whatever has reached the destination becomes a leftover.
 pub fn Partition.cancel(edit self) {
   require @move is not none
-  claim @move is none and @homes == old @homes
+  claim is_canceled(old self, self)
   claim every disk: Int { @copies_on(disk) == (old self).copies_on(disk) }
-  claim if old @move is some(move) {
-    @leftovers == old @leftovers + [Leftover { id: move.id, disk: move.to }]
-  }
 
   move = @move.take() else never
   @leftovers.push(Leftover { id: move.id, disk: move.to })

@@ -2,7 +2,7 @@
 // shares nothing with the checks that do.
 
 import ../placement { PlacementMap }
-import ./partition { Partition, Transfer }
+import ./partition { Leftover, Partition, Transfer }
 import ./cluster { Disk, DiskState }
 
 // Any move that's underway either was already, or was safe to start.
@@ -73,6 +73,28 @@ pub spec fn only_changes(before: PlacementMap, after: PlacementMap, changed: Int
     and every index, was in before.ledger.partitions {
       index == changed or after.ledger.partitions[index] == was
     }
+}
+
+pub spec fn has_move(map: PlacementMap, id: Int, index: Int, to: Str) -> Bool {
+  map.ledger.partitions.get(index)?.move is some(move)
+    and move.id == id
+    and map.cluster.disks.get(move.to)?.name == to
+}
+
+pub spec fn is_leftover(map: PlacementMap, leftover: Leftover, id: Int, disk: Str) -> Bool {
+  leftover.id == id and map.cluster.disks.get(leftover.disk)?.name == disk
+}
+
+pub spec fn has_leftover(map: PlacementMap, id: Int, index: Int, disk: Str) -> Bool {
+  map.ledger.partitions.get(index) is some(partition)
+    and any leftover in partition.leftovers { is_leftover(map, leftover, id, disk) }
+}
+
+pub spec fn may_recover(map: PlacementMap, index: Int, disk: Int) -> Bool {
+  map.ledger.partitions.get(index) is some(partition)
+    and partition.homes.is_empty()
+    and partition.move is none
+    and (partition.leftovers.any(leftover => leftover.disk == disk) or could_receive(map, disk))
 }
 
 pub spec fn could_receive(map: PlacementMap, id: Int) -> Bool {

@@ -54,3 +54,10 @@ test "whatever loads is saved again as it was" (saved: Saved) {
   map = load(sealed) catch :damaged { return }
   expect save(map) == sealed
 }
+
+test "every release of a loaded map can be reported deleted, even if two have one id" {
+  var saved = unseal(save(busy_map())) else panic("it was just sealed")
+  saved.partitions[1].leftovers.push(Leftover { id: 4, disk: 2 })
+  var map = load(seal(saved))
+  for disk in ["c1x", "a1x"] { expect map.deleted(4, 1, disk) succeeds }
+}

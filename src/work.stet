@@ -3,6 +3,7 @@
 import ../placement { PlacementMap }
 import ./lookup { lookup }
 import ./partition { Transfer }
+import ./rules { has_leftover, is_leftover }
 
 pub data Move {
   id: Int,
@@ -101,6 +102,17 @@ pub proof fn copying_is_safe(map: PlacementMap, move: Move) {
 // last of its data.
 export fn releases(map: PlacementMap) -> List<Release> {
   claim every release in result { is_safe_to_delete(map, release) }
+  claim every release in result {
+    has_leftover(map, release.id, release.partition, release.disk)
+  }
+
+  claim every index, partition in map.ledger.partitions {
+    partition.homes.is_empty() or every leftover in partition.leftovers {
+      any release in result {
+        release.partition == index and is_leftover(map, leftover, release.id, release.disk)
+      }
+    }
+  }
 
   var found = List<Release>()
   for index, partition in map.ledger.partitions {
@@ -125,7 +137,7 @@ spec fn is_safe_to_delete(map: PlacementMap, release: Release) -> Bool {
 }
 
 // A disk that has data isn't gone, and no two disks that aren't gone have the same name.
-proof fn only_copy_with_its_name(map: PlacementMap, index: Int, id: Int) {
+pub proof fn only_copy_with_its_name(map: PlacementMap, index: Int, id: Int) {
   require 0 <= index < map.ledger.partitions.size and 0 <= id < map.cluster.disks.size
   require map.ledger.partitions[index].copies_on(id) > 0
   claim every other, disk in map.cluster.disks {
