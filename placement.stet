@@ -9,9 +9,9 @@ import ./src/partition { Partition, Transfer, is_canceled, is_confirmed }
 import ./src/planner
 import ./src/problem { Problem }
 import ./src/rules {
-  has_disk, has_leftover, has_move, is_leftover, is_named, joins_a_copy, keeps_every_home,
-  keeps_every_leftover, may_recover, only_changes, only_sets_state, spares_the_rack,
-  starts_only_safe_moves,
+  has_disk, has_ends, has_leftover, has_move, is_leftover, is_named, is_within, joins_a_copy,
+  keeps_every_home, keeps_every_leftover, may_recover, may_start, only_changes, only_sets_state,
+  spares_the_rack, starts_only_safe_moves,
 }
 import ./src/saving
 import ./src/status
@@ -41,6 +41,9 @@ pub type PlacementMap {
   claim every partition in @ledger.partitions {
     if partition.move is some(move) { @cluster.disks.get(move.to)?.state == DiskState.active }
   }
+
+  claim @epoch >= 0 and not @ledger.partitions.is_empty()
+  claim every partition in @ledger.partitions { is_within(partition, @copies, @epoch) }
 
   claim every method {
     if fails { identical(self, old self) }
@@ -74,6 +77,8 @@ pub fn assemble(
   take cluster: Cluster,
   take partitions: List<Partition>,
 ) -> PlacementMap? {
+  if partitions.is_empty() or epoch < 0 { return none }
+
   ledger = try Ledger.of(partitions, cluster.disks.size)
   for id, disk in cluster.disks {
     if ledger.used[id] > if disk.state is :gone { 0 } else { Int(disk.capacity) } { return none }
@@ -81,6 +86,13 @@ pub fn assemble(
 
   for partition in ledger.partitions {
     if partition.move is some(move) and cluster.disks[move.to].state is not :active { return none }
+
+    restoring = Int(partition.move is some(move) and move.replaces is none)
+    if partition.homes.size + restoring > copies { return none }
+
+    // Ids come from the epoch, so a later one would be given out twice.
+    if partition.move is some(move) and move.id > epoch { return none }
+    if partition.leftovers.any(leftover => leftover.id > epoch) { return none }
   }
 
   PlacementMap { copies, epoch, cluster, ledger }
@@ -99,20 +111,15 @@ pub fn PlacementMap.has_room(self, id: Int) -> Bool {
 export fn PlacementMap.start(edit self, partition: Int, to: Str, replaces: Str?) -> Move
     fails Problem {
   claim only_changes(old self, self, partition)
-  claim if succeeds {
-    (old self).ledger.partitions[partition].move is none
-      and @ledger.partitions[partition].move is some(move)
-      and move.id == result.id
-      and @cluster.disks[move.to].name == to
-      and if move.replaces is some(from) {
-        replaces == @cluster.disks[from].name
-      } else {
-        replaces is none
-      }
+  claim every move: Transfer {
+    if has_ends(old self, move, to, replaces) { succeeds == may_start(old self, partition, move) }
   }
 
+  // The id is newer than any on record, so a late call about an earlier move can't end this one.
   claim if succeeds {
-    is_underway(self, result)
+    (old self).ledger.partitions[partition].move is none
+      and is_underway(self, result)
+      and result.id > old @epoch
       and result.partition == partition
       and result.to == to
       and result.replaces == replaces

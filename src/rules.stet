@@ -5,6 +5,15 @@ import ../placement { PlacementMap }
 import ./partition { Leftover, Partition, Transfer }
 import ./cluster { Disk, DiskState }
 
+// A partition never ends up with too many copies, and none of its ids is yet to be given out.
+pub spec fn is_within(partition: Partition, copies: Int, epoch: Int) -> Bool {
+  partition.homes.size <= copies
+    and (every leftover in partition.leftovers { leftover.id <= epoch })
+    and if partition.move is some(move) {
+      move.id <= epoch and (move.replaces is not none or partition.homes.size < copies)
+    }
+}
+
 // Any move that's underway either was already, or was safe to start.
 pub spec fn starts_only_safe_moves(before: PlacementMap, after: PlacementMap) -> Bool {
   after.ledger.partitions.size == before.ledger.partitions.size
@@ -88,6 +97,30 @@ pub spec fn is_leftover(map: PlacementMap, leftover: Leftover, id: Int, disk: St
 pub spec fn has_leftover(map: PlacementMap, id: Int, index: Int, disk: Str) -> Bool {
   map.ledger.partitions.get(index) is some(partition)
     and any leftover in partition.leftovers { is_leftover(map, leftover, id, disk) }
+}
+
+pub spec fn has_ends(map: PlacementMap, move: Transfer, to: Str, replaces: Str?) -> Bool {
+  is_named(map, move.to, to)
+    and if replaces is some(name) {
+      move.replaces is some(from) and is_named(map, from, name)
+    } else {
+      move.replaces is none
+    }
+}
+
+pub spec fn may_start(map: PlacementMap, index: Int, move: Transfer) -> Bool {
+  map.ledger.partitions.get(index) is some(partition)
+    and not partition.homes.is_empty()
+    and partition.move is none
+    and (if move.replaces is some(from) {
+      partition.homes.has(from)
+    } else {
+      partition.homes.size < map.copies
+    })
+    and not partition.homes.has(move.to)
+    and not partition.leftovers.any(leftover => leftover.disk == move.to)
+    and could_receive(map, move.to)
+    and spares_the_rack(map, partition, move)
 }
 
 pub spec fn may_recover(map: PlacementMap, index: Int, disk: Int) -> Bool {

@@ -48,7 +48,7 @@ fn unseal(sealed: [u8]) -> Saved? {
 }
 
 fn rebuild(saved: Saved) -> PlacementMap? {
-  if saved.partitions.is_empty() or not 0 <= saved.epoch <= last_epoch { return none }
+  if saved.epoch > last_epoch { return none }
 
   var cluster = Cluster.new()
   for disk in saved.disks {
@@ -59,12 +59,6 @@ fn rebuild(saved: Saved) -> PlacementMap? {
 
   var partitions = List<Partition>()
   for each in saved.partitions {
-    restoring = Int(each.move is some(move) and move.replaces is none)
-    if each.homes.size + restoring > saved.copies { return none }
-
-    // Ids come from the epoch, so a later one would be given out twice.
-    if each.move is some(move) and move.id > saved.epoch { return none }
-    if each.leftovers.any(leftover => leftover.id > saved.epoch) { return none }
     partitions.push(try Partition.of(each.homes, each.move, each.leftovers))
   }
 
