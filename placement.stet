@@ -1,7 +1,7 @@
 // A map of data partitions across weighted disks and racks. This file has the map, and every call
 // that changes it. Those that only read it are in the modules below.
 
-import ./src/cluster { Cluster, DiskId, DiskSpec, DiskState, is_made_from }
+import ./src/cluster { Cluster, DiskId, DiskSpec, DiskState, is_made_from, may_add }
 import ./src/layout { first_layout }
 import ./src/ledger { Ledger, has_forgotten, is_diverted }
 import ./src/lookup
@@ -247,6 +247,7 @@ export fn PlacementMap.deleted(edit self, id: Int, partition: Int, disk: Str) fa
 
 // Adds an empty disk. Its rack and its machine are added with it, if they're new.
 export fn PlacementMap.add_disk(edit self, disk: DiskSpec) fails Problem {
+  claim succeeds == may_add(old @cluster.disks, disk)
   claim @ledger.partitions == old @ledger.partitions
   claim if succeeds {
     @cluster.disks.size == old @cluster.disks.size + 1

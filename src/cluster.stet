@@ -31,6 +31,39 @@ pub type Cluster {
     disk.state is :gone or (@ids.get(disk.name) is some(found) and found == id)
   }
 
+  // All the disks of a machine are in its rack.
+  claim every disk in @disks {
+    disk.state is :gone or @machines.get(disk.machine)?.rack == disk.rack
+  }
+  claim every name, machine in @machines {
+    0 < machine.disk_count and machine.disk_count == disks_on(@disks, name)
+  }
+  claim could_be_added_in_order(@disks)
+
+spec fn disks_on(disks: [Disk], machine: Str) -> Int {
+  disks.count(disk => disk.state is not :gone and disk.machine == machine)
+}
+
+// Loading a map relies on this, since it adds the disks again.
+spec fn could_be_added_in_order(disks: [Disk]) -> Bool {
+  every id, disk in disks {
+    not (disk.name.is_blank() or disk.machine.is_blank() or disk.rack.is_blank())
+      and every earlier in 0..id {
+        not rules_out(disks[earlier], disk.name, disk.machine, disk.rack)
+      }
+  }
+}
+
+spec fn rules_out(disk: Disk, name: Str, machine: Str, rack: Str) -> Bool {
+  disk.state is not :gone and (disk.name == name or (disk.machine == machine and disk.rack != rack))
+}
+
+pub spec fn may_add(disks: [Disk], new: DiskSpec) -> Bool {
+  not (new.name.is_blank() or new.machine.is_blank() or new.rack.is_blank())
+    and 1 <= new.capacity < 1 << 32
+    and every disk in disks { not rules_out(disk, new.name, new.machine, new.rack) }
+}
+
 pub fn Cluster.new() -> Cluster {
   claim result.disks.is_empty()
 
@@ -53,6 +86,7 @@ pub fn Cluster.id_of(self, name: Str) -> DiskId fails Problem {
 }
 
 pub fn Cluster.add(edit self, new: DiskSpec) -> DiskId fails Problem {
+  claim succeeds == may_add(old @disks, new)
   claim if fails { identical(self, old self) }
   claim if succeeds {
     result == old @disks.size
