@@ -49,10 +49,23 @@ test "a map that breaks a rule is refused, even with a good checksum" {
   expect load(seal(saved)) fails :damaged
 }
 
-test "whatever loads is saved again as it was" (saved: Saved) {
-  sealed = seal(saved)
-  map = load(sealed) catch :damaged { return }
-  expect save(map) == sealed
+test "whatever loads is saved again as it was" (drawn: Saved) {
+  // A map that's wholly generated hardly ever loads, so each of its parts is also put in a good
+  // one.
+  good = unseal(save(busy_map())) else panic("it was just sealed")
+  var tries: List<Saved> = [
+    drawn,
+    Saved { ..good, copies: drawn.copies },
+    Saved { ..good, epoch: drawn.epoch },
+  ]
+  for disk in drawn.disks { tries.push(Saved { ..good, disks: good.disks + [disk] }) }
+  for each in drawn.partitions { tries.push(Saved { ..good, partitions: [each] }) }
+
+  for saved in tries {
+    sealed = seal(saved)
+    map = load(sealed) catch :damaged { continue }
+    expect save(map) == sealed
+  }
 }
 
 test "every release of a loaded map can be reported deleted, even if two have one id" {
