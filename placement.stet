@@ -9,9 +9,9 @@ import ./src/partition { Partition, Transfer, is_canceled, is_confirmed }
 import ./src/planner
 import ./src/problem { Problem }
 import ./src/rules {
-  has_disk, has_ends, has_leftover, has_move, is_leftover, is_named, is_within, joins_a_copy,
-  keeps_every_home, keeps_every_leftover, may_recover, may_start, only_changes, only_sets_state,
-  spares_the_rack, starts_only_safe_moves,
+  has_disk, has_ends, has_leftover, has_move, is_leftover, is_named, is_same_map, is_within,
+  joins_a_copy, keeps_every_home, keeps_every_leftover, may_recover, may_start, only_changes,
+  only_sets_state, spares_the_rack, starts_only_safe_moves,
 }
 import ./src/saving
 import ./src/status
@@ -77,6 +77,15 @@ pub fn assemble(
   take cluster: Cluster,
   take partitions: List<Partition>,
 ) -> PlacementMap? {
+  claim every map: PlacementMap {
+    if map.copies == copies
+        and map.epoch == epoch
+        and map.cluster.disks == old cluster.disks
+        and map.ledger.partitions == old partitions {
+      result is some(made) and is_same_map(made, map)
+    }
+  }
+
   if partitions.is_empty() or epoch < 0 { return none }
 
   ledger = try Ledger.of(partitions, cluster.disks.size)

@@ -76,6 +76,26 @@ pub fn Cluster.of(specs: [DiskSpec]) -> Cluster fails Problem {
   cluster
 }
 
+// Makes a cluster again from its disks. Returns none if no cluster could have them.
+pub fn Cluster.rebuild(disks: [Disk]) -> Cluster? {
+  claim if result is some(cluster) {
+    cluster.disks == disks
+  } else {
+    not could_be_added_in_order(disks)
+  }
+
+  var cluster = Cluster.new()
+  for at, disk in disks {
+    invariant cluster.disks == disks[..at]
+
+    Disk { name, machine, rack, capacity, state } = disk
+    id = cluster.add(DiskSpec { name, machine, rack, capacity }) catch _ { return none }
+    cluster.set_state(id, state)
+  }
+
+  cluster
+}
+
 pub fn Cluster.id_of(self, name: Str) -> DiskId fails Problem {
   claim succeeds == any disk in @disks { disk.name == name and disk.state is not :gone }
   claim if succeeds {

@@ -17,6 +17,8 @@ spec fn names_only_below(partition: Partition, disk_count: Int) -> Bool {
 pub fn Ledger.of(take partitions: List<Partition>, disk_count: Size) -> Ledger? {
   claim if result is some(ledger) {
     ledger.partitions == old partitions and ledger.used.size == disk_count
+  } else {
+    any partition in old partitions { not names_only_below(partition, disk_count) }
   }
 
   var used = List.filled(disk_count, 0)

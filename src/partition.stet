@@ -28,6 +28,7 @@ pub fn Partition.copies_on(self, disk: Int) -> Int {
 // Every disk that the partition takes space on.
 pub fn Partition.disks(self) -> List<DiskId> {
   claim every disk: Int { result.count(each => each == disk) == @copies_on(disk) }
+  claim every disk in result { @copies_on(disk) > 0 }
 
   disks_of(@homes, @move, @leftovers)
 }
@@ -38,7 +39,20 @@ pub fn Partition.of(
   move: Transfer? = none,
   leftovers: [Leftover] = [],
 ) -> Partition? {
+  claim every same: Partition {
+    if same.homes == homes and same.move == move and same.leftovers == leftovers { result == same }
+  }
+
   disks = disks_of(homes, move, leftovers)
+  prove every disk in disks { disks.count(other => other == disk) >= 1 }
+  prove every same: Partition {
+    if same.homes == homes and same.move == move and same.leftovers == leftovers {
+      every disk in disks {
+        disks.count(other => other == disk) == same.copies_on(disk) and same.copies_on(disk) <= 1
+      }
+    }
+  }
+
   if disks.any(disk => disks.count(other => other == disk) != 1) { return none }
   if move is some(transfer) and transfer.replaces is some(from) and not homes.has(from) {
     return none
@@ -48,6 +62,13 @@ pub fn Partition.of(
 }
 
 fn disks_of(homes: [DiskId], move: Transfer?, leftovers: [Leftover]) -> List<DiskId> {
+  claim every disk: Int {
+    result.count(each => each == disk)
+      == homes.count(home => home == disk)
+        + Int(move is some(transfer) and transfer.to == disk)
+        + leftovers.count(leftover => leftover.disk == disk)
+  }
+
   var disks = copy homes
   if move is some(transfer) { disks.push(transfer.to) }
   disks + leftovers.map(leftover => leftover.disk)

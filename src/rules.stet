@@ -157,3 +157,11 @@ pub spec fn joins_a_copy(map: PlacementMap, partition: Partition, move: Transfer
     home != move.replaces and map.cluster.disks.get(home)?.rack == map.cluster.disks.get(id)?.rack
   }
 }
+
+// This leaves out only the cluster's two indexes, which its claims tie to its disks.
+pub spec fn is_same_map(a: PlacementMap, b: PlacementMap) -> Bool {
+  a.copies == b.copies
+    and a.epoch == b.epoch
+    and a.cluster.disks == b.cluster.disks
+    and a.ledger == b.ledger
+}

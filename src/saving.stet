@@ -3,9 +3,10 @@
 import bytes { Bytes }
 import crc
 import ../placement { CopyCount, PlacementMap, assemble }
-import ./cluster { Cluster, Disk, DiskId, DiskSpec }
+import ./cluster { Cluster, Disk, DiskId }
 import ./partition { Leftover, Partition, Transfer }
 import ./problem { Problem }
+import ./rules { is_same_map }
 
 // Indexes and totals are left out, and worked out again on loading.
 data Saved is Bytes {
@@ -34,31 +35,67 @@ export fn load(saved: [u8]) -> PlacementMap fails Problem {
   rebuild(unseal(saved) else fail Problem.damaged) else fail Problem.damaged
 }
 
+// Nothing calls this. It's here to claim that a saved map is never refused, and loads as it was.
+pub fn save_and_load(map: PlacementMap) -> PlacementMap fails Problem {
+  claim if map.epoch <= 1 << 62 { succeeds and is_same_map(result, map) }
+
+  load(save(map))
+}
+
 fn seal(saved: Saved) -> List<u8> {
+  claim is_sealed(result, saved)
+
   var out = bytes.encode(saved)
   out.put_le32(crc.crc32c(0, out))
   out
 }
 
 fn unseal(sealed: [u8]) -> Saved? {
+  claim every saved: Saved {
+    if is_sealed(sealed, saved) { result == saved }
+  }
+
   checksum = try sealed.le32(sealed.size - 4)
   body = sealed[..sealed.size - 4]
   if crc.crc32c(0, body) != checksum { return none }
   bytes.try_decode<Saved>(body)
 }
 
-fn rebuild(saved: Saved) -> PlacementMap? {
-  if saved.epoch > last_epoch { return none }
+spec fn is_sealed(sealed: [u8], saved: Saved) -> Bool {
+  sealed.size >= 4
+    and bytes.spells(sealed[..sealed.size - 4], saved)
+    and little_endian(sealed[sealed.size - 4..]) == crc.crc32c_of(0, sealed[..sealed.size - 4])
+}
 
-  var cluster = Cluster.new()
-  for disk in saved.disks {
-    Disk { name, machine, rack, capacity, state } = disk
-    id = cluster.add(DiskSpec { name, machine, rack, capacity }) catch _ { return none }
-    cluster.set_state(id, state)
+spec fn records(saved: Saved, map: PlacementMap) -> Bool {
+  saved.copies == map.copies
+    and saved.epoch == map.epoch
+    and saved.disks == map.cluster.disks
+    and saved.partitions.size == map.ledger.partitions.size
+    and every index, partition in map.ledger.partitions {
+      each = saved.partitions[index]
+      each.homes == partition.homes
+        and each.move == partition.move
+        and each.leftovers == partition.leftovers
+    }
+}
+
+fn rebuild(saved: Saved) -> PlacementMap? {
+  claim every map: PlacementMap {
+    if records(saved, map) and map.epoch <= last_epoch {
+      result is some(loaded) and is_same_map(loaded, map)
+    }
   }
 
+  if saved.epoch > last_epoch { return none }
+
+  cluster = try Cluster.rebuild(saved.disks)
   var partitions = List<Partition>()
-  for each in saved.partitions {
+  for at, each in saved.partitions {
+    invariant every map: PlacementMap {
+      if records(saved, map) { partitions == map.ledger.partitions[..at] }
+    }
+
     partitions.push(try Partition.of(each.homes, each.move, each.leftovers))
   }
 

@@ -1,3 +1,4 @@
+import codec
 import ./helpers { alike, map_with }
 
 // It has a disk in each state, a move and a leftover.
@@ -15,6 +16,18 @@ test "a map reads back as it was, and its moves can be finished" {
   expect map == busy_map()
   expect map.confirm(3, 0, "c1x") succeeds
   expect map.deleted(4, 1, "a1x") succeeds
+}
+
+// A change to both saving and loading could keep the round trip, and strand the maps on disk.
+test "a map that the first version saved still loads" {
+  lines = [
+    "84f31f2470a1dfbdf4a505df30c933c74a91a56db7436131784161c0755c02426131436231784162",
+    "c05a4002426231436331784163c05a4002426331436431784164c05a4002426431436531784165c0",
+    "ccb50242653102a2035f184d3b725b83610ad85de89a02030042000160e0420103a102c405d85d00",
+    "0405e049c365",
+  ]
+
+  expect load(codec.from_hex(lines.join("")) else panic("that's hex")) == busy_map()
 }
 
 test "bytes that are cut short or changed are refused" {
