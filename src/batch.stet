@@ -4,6 +4,7 @@
 import ../placement { PlacementMap }
 import ./cluster { DiskId }
 import ./openings { Openings }
+import ./plan_rules { arriving_at, is_idle, keeps_its_limits, moves_each_partition_once, room_on }
 import ./shares { fair_shares }
 import ./topology { Crowding, Topology }
 
@@ -17,11 +18,14 @@ pub data Limits {
 // Why a move is proposed, most urgent first.
 pub type Reason = restore | drain | spread | balance
 
+pub data Proposal { partition: Int, to: Text, replaces: Text?, reason: Reason }
+
+// A proposal, before its disks are given their names.
 pub data Choice { partition: Int, to: DiskId, replaces: DiskId?, reason: Reason }
 
 pub type Batch {
-  map: read PlacementMap,
-  limits: Limits,
+  pub readonly map: read PlacementMap,
+  pub readonly limits: Limits,
   pub readonly topology: Topology,
   pub readonly choices: List<Choice> = [],
   chosen: Set<Int> = Set(),
@@ -39,14 +43,46 @@ pub type Batch {
   ready: Openings,
   ready_and_wanting: Openings,
 }
+  claim @choices.size <= @limits.moves
+  claim every index: Int {
+    @chosen.has(index) == any choice in @choices { choice.partition == index }
+  }
+  claim every i, choice in @choices {
+    is_idle(@map, choice.partition)
+      and room_on(@map, choice.to) > 0
+      and every j in 0..i { @choices[j].partition != choice.partition }
+  }
+
+  claim every id in 0..@map.cluster.disks.size {
+    given = @choices.count(choice => choice.to == id)
+    room = room_on(@map, id) - given
+    arriving = arriving_at(@map, id) + given
+    (given == 0 or (room >= 0 and arriving <= @limits.per_disk))
+      and (@arriving.get(id) else -1) == arriving
+      and @roomy.is_open.get(id) == (room > 0)
+      and (if room > 0 { (@space.get(id) else -1) == room })
+      and if @ready.is_open.get(id) == true or @ready_and_wanting.is_open.get(id) == true {
+        room > 0 and arriving < @limits.per_disk
+      }
+  }
+
+  claim @surplus.size == @map.cluster.disks.size
+  claim every method { identical(@map, old @map) and @limits == old @limits }
 
 pub fn Batch.new(map: PlacementMap, limits: Limits) -> Batch {
+  require limits.moves >= 0
+  claim identical(result.map, map) and result.limits == limits and result.choices.is_empty()
+
   (disks, used) = (map.cluster.disks, map.ledger.used)
   topology = Topology.of(disks)
   shares = fair_shares(disks, topology, map.ledger.partitions.size, map.copies)
   var surplus = List.filled_by(disks.size, id => used[id] - shares[id])
   var arriving = List.filled(disks.size, 0)
-  for partition in map.ledger.partitions {
+  for at, partition in map.ledger.partitions {
+    invariant every id, count in arriving {
+      count == map.ledger.partitions[..at].count(each => each.move is some(move) and move.to == id)
+    }
+
     for leftover in partition.leftovers { surplus[leftover.disk] -= 1 }
     move = partition.move else continue
     arriving[move.to] += 1
@@ -70,6 +106,37 @@ pub fn Batch.new(map: PlacementMap, limits: Limits) -> Batch {
     ready,
     ready_and_wanting,
   }
+}
+
+pub fn Batch.proposals(self) -> List<Proposal> {
+  claim keeps_its_limits(@map, @limits, result) and moves_each_partition_once(@map, result)
+
+  disks = @map.cluster.disks
+  proposals = @choices.map(choice => Proposal {
+    partition: choice.partition,
+    to: disks[choice.to].name,
+    replaces: choice.replaces.map(from => copy disks[from].name),
+    reason: choice.reason,
+  })
+
+  prove every id, disk in disks {
+    if disk.state is :active {
+      proposals.count(proposal => proposal.to == disk.name)
+        == @choices.count(choice => choice.to == id)
+    }
+  } by {
+    same_counts(proposals, @choices, disk.name, id)
+  }
+
+  proposals
+}
+
+proof fn same_counts(proposals: [Proposal], choices: [Choice], name: Str, id: Int) {
+  require proposals.size == choices.size
+  require every i, choice in choices { (proposals[i].to == name) == (choice.to == id) }
+  claim proposals.count(proposal => proposal.to == name) == choices.count(choice => choice.to == id)
+
+  if not choices.is_empty() { same_counts(proposals[1..], choices[1..], name, id) }
 }
 
 pub fn Batch.is_full(self) -> Bool { @choices.size >= @limits.moves or @ready.is_empty() }
@@ -136,6 +203,8 @@ fn Batch.emptiest(
   leaving: DiskId?,
   crowding: Crowding,
 ) -> DiskId? {
+  claim if result is some(id) { id < @surplus.size and among.is_open.get(id) == true }
+
   partition = @map.ledger.partitions[index]
   var found: DiskId? = none, lowest = Int.max_value()
   for id, surplus in @surplus {
@@ -151,6 +220,12 @@ fn Batch.emptiest(
 }
 
 fn Batch.add(edit self, choice: Choice) {
+  proved require @choices.size < @limits.moves, choice.to < @surplus.size
+  proved require is_idle(@map, choice.partition) and not @chosen.has(choice.partition)
+  proved require @ready.is_open.get(choice.to) == true
+    or @ready_and_wanting.is_open.get(choice.to) == true
+  claim @choices == old @choices + [choice]
+
   to = choice.to
   @choices.push(choice)
   @chosen.add(choice.partition)

@@ -4,9 +4,17 @@
 import ./cluster { DiskId }
 import ./topology { Crowding, Topology, alone }
 
-pub type Openings { is_open: List<Bool>, in_rack: List<Int>, on_machine: List<Int>, total: Int = 0 }
+pub type Openings {
+  pub readonly is_open: List<Bool>,
+  in_rack: List<Int>,
+  on_machine: List<Int>,
+  total: Int = 0,
+}
 
-pub fn Openings.of(topology: Topology, is_open: fn(Int) -> Bool) -> Openings {
+pub fn Openings.of(topology: Topology, is_open: pure fn(Int) -> Bool) -> Openings {
+  claim result.is_open.size == topology.spots.size
+  claim every disk in 0..topology.spots.size { result.is_open[disk] == is_open(disk) }
+
   var openings = Openings {
     is_open: List.filled_by(topology.spots.size, is_open),
     in_rack: List.filled(topology.rack_machines.size, 0),
@@ -25,6 +33,8 @@ pub fn Openings.has(self, disk: Int) -> Bool { @is_open[disk] }
 pub fn Openings.is_empty(self) -> Bool { @total == 0 }
 
 pub fn Openings.close(edit self, topology: Topology, disk: Int) {
+  claim @is_open == (old @is_open).with_item_at(disk, false)
+
   if replace(edit @is_open[disk], false) { @tally(topology, disk, -1) }
 }
 

@@ -3,16 +3,19 @@
 
 import splitmix
 import ../placement { PlacementMap }
-import ./batch { Batch, Limits, Reason }
+import ./batch { Batch, Limits, Proposal, Reason }
 import ./cluster { DiskId }
+import ./plan_rules { keeps_its_limits, moves_each_partition_once }
 import ./problem { Problem }
 import ./relays { Relays }
 import ./topology { alone }
 
-pub data Proposal { partition: Int, to: Text, replaces: Text?, reason: Reason }
-
 // Returns a batch of moves that can be started in order, with the most urgent first.
 export fn plan(map: PlacementMap, limits: Limits) -> List<Proposal> fails Problem {
+  claim fails == (limits.moves < 0 or limits.per_disk < 0)
+  claim if succeeds { keeps_its_limits(map, limits, result) }
+  claim if succeeds { moves_each_partition_once(map, result) }
+
   if limits.moves < 0 or limits.per_disk < 0 { fail Problem.bad_limit }
 
   var batch = Batch.new(map, limits)
@@ -27,13 +30,7 @@ export fn plan(map: PlacementMap, limits: Limits) -> List<Proposal> fails Proble
     relay(edit batch, map, whole)
   }
 
-  disks = map.cluster.disks
-  batch.choices.map(choice => Proposal {
-    partition: choice.partition,
-    to: disks[choice.to].name,
-    replaces: choice.replaces.map(from => copy disks[from].name),
-    reason: choice.reason,
-  })
+  batch.proposals()
 }
 
 // The partitions that have no move underway: those that are missing a copy, and the rest. Each

@@ -11,6 +11,8 @@ pub data Topology {
 }
 
 pub fn Topology.of(disks: [Disk]) -> Topology {
+  claim result.spots.size == disks.size
+
   var topology = Topology { spots: [], rack_machines: [], machine_disks: [] }
   var racks = Map<Text, Size>(), machines = Map<(Size, Text), Size>()
   for id, disk in disks {

@@ -1,0 +1,41 @@
+// The rules that every plan has to keep, worded for claims. None of this runs.
+
+import ../placement { PlacementMap }
+import ./batch { Limits, Proposal }
+
+// The batch isn't too long, and gives no disk too much at once or more than it has room for.
+pub spec fn keeps_its_limits(map: PlacementMap, limits: Limits, batch: [Proposal]) -> Bool {
+  batch.size <= limits.moves
+    and (every proposal in batch {
+      any disk in map.cluster.disks { disk.name == proposal.to and disk.state is :active }
+    })
+    and every id, disk in map.cluster.disks {
+      given = batch.count(proposal => proposal.to == disk.name)
+      if disk.state is :active and given > 0 {
+        arriving_at(map, id) + given <= limits.per_disk and given <= room_on(map, id)
+      }
+    }
+}
+
+pub spec fn moves_each_partition_once(map: PlacementMap, batch: [Proposal]) -> Bool {
+  every i, proposal in batch {
+    is_idle(map, proposal.partition)
+      and every j in 0..i { batch[j].partition != proposal.partition }
+  }
+}
+
+// The partition has a copy to copy from, and no move underway.
+pub spec fn is_idle(map: PlacementMap, index: Int) -> Bool {
+  map.ledger.partitions.get(index) is some(partition)
+    and not partition.homes.is_empty()
+    and partition.move is none
+}
+
+pub spec fn arriving_at(map: PlacementMap, id: Int) -> Int {
+  map.ledger.partitions.count(partition => partition.move is some(move) and move.to == id)
+}
+
+pub spec fn room_on(map: PlacementMap, id: Int) -> Int {
+  disk = map.cluster.disks.get(id) else return 0
+  if disk.state is :active { disk.capacity - (map.ledger.used.get(id) else 0) } else { 0 }
+}
