@@ -4,7 +4,10 @@
 import ../placement { PlacementMap }
 import ./cluster { DiskId }
 import ./openings { Openings }
-import ./plan_rules { arriving_at, is_idle, keeps_its_limits, moves_each_partition_once, room_on }
+import ./plan_rules {
+  arriving_at, copies_of, is_idle, is_most_urgent_first, keeps_its_limits,
+  moves_each_partition_once, room_on,
+}
 import ./shares { fair_shares }
 import ./topology { Crowding, Topology }
 
@@ -50,7 +53,11 @@ pub type Batch {
   claim every i, choice in @choices {
     is_idle(@map, choice.partition)
       and room_on(@map, choice.to) > 0
-      and every j in 0..i { @choices[j].partition != choice.partition }
+      and suits(@map, choice.partition, choice.replaces, choice.reason)
+      and every j in 0..i {
+        @choices[j].partition != choice.partition
+          and may_follow(@map, @choices[j], choice.partition, choice.reason)
+      }
   }
 
   claim every id in 0..@map.cluster.disks.size {
@@ -68,6 +75,15 @@ pub type Batch {
 
   claim @surplus.size == @map.cluster.disks.size
   claim every method { identical(@map, old @map) and @limits == old @limits }
+
+spec fn suits(map: PlacementMap, index: Int, leaving: DiskId?, reason: Reason) -> Bool {
+  (reason is :restore) == (leaving is none)
+    and (reason is :restore) == (copies_of(map, index) < map.copies)
+}
+
+spec fn may_follow(map: PlacementMap, earlier: Choice, index: Int, reason: Reason) -> Bool {
+  Int(earlier.reason) <= Int(reason) and copies_of(map, earlier.partition) <= copies_of(map, index)
+}
 
 pub fn Batch.new(map: PlacementMap, limits: Limits) -> Batch {
   require limits.moves >= 0
@@ -110,6 +126,7 @@ pub fn Batch.new(map: PlacementMap, limits: Limits) -> Batch {
 
 pub fn Batch.proposals(self) -> List<Proposal> {
   claim keeps_its_limits(@map, @limits, result) and moves_each_partition_once(@map, result)
+  claim is_most_urgent_first(@map, result)
 
   disks = @map.cluster.disks
   proposals = @choices.map(choice => Proposal {
@@ -157,6 +174,14 @@ pub fn Batch.is_waiting_to_restore(self, index: Int) -> Bool {
 // Adds a move if there's a destination for it now. A copy only ever goes to the least crowded place
 // that has room, so if those disks are busy, it waits for a later batch.
 pub fn Batch.offer(edit self, index: Int, leaving: DiskId?, reason: Reason) {
+  proved require suits(@map, index, leaving, reason)
+  proved require every earlier in @choices { may_follow(@map, earlier, index, reason) }
+  claim @choices == old @choices
+    or (@choices.last() is some(added)
+      and @choices == old @choices + [added]
+      and added.partition == index
+      and added.reason == reason)
+
   if @is_full() or not @can_move(index) { return }
 
   homes = @map.ledger.partitions[index].homes
@@ -224,6 +249,11 @@ fn Batch.add(edit self, choice: Choice) {
   proved require is_idle(@map, choice.partition) and not @chosen.has(choice.partition)
   proved require @ready.is_open.get(choice.to) == true
     or @ready_and_wanting.is_open.get(choice.to) == true
+  proved require suits(@map, choice.partition, choice.replaces, choice.reason)
+  proved require every earlier in @choices {
+    may_follow(@map, earlier, choice.partition, choice.reason)
+  }
+
   claim @choices == old @choices + [choice]
 
   to = choice.to

@@ -24,6 +24,22 @@ pub spec fn moves_each_partition_once(map: PlacementMap, batch: [Proposal]) -> B
   }
 }
 
+// Restores come first, in order of how few copies they have, and then each of the other reasons.
+pub spec fn is_most_urgent_first(map: PlacementMap, batch: [Proposal]) -> Bool {
+  every i, later in batch {
+    (later.reason is :restore) == (later.replaces is none)
+      and (later.reason is :restore) == (copies_of(map, later.partition) < map.copies)
+      and every j in 0..i {
+        Int(batch[j].reason) <= Int(later.reason)
+          and copies_of(map, batch[j].partition) <= copies_of(map, later.partition)
+      }
+  }
+}
+
+pub spec fn copies_of(map: PlacementMap, index: Int) -> Int {
+  if map.ledger.partitions.get(index) is some(partition) { partition.homes.size } else { 0 }
+}
+
 // The partition has a copy to copy from, and no move underway.
 pub spec fn is_idle(map: PlacementMap, index: Int) -> Bool {
   map.ledger.partitions.get(index) is some(partition)

@@ -5,7 +5,7 @@ import splitmix
 import ../placement { PlacementMap }
 import ./batch { Batch, Limits, Proposal, Reason }
 import ./cluster { DiskId }
-import ./plan_rules { keeps_its_limits, moves_each_partition_once }
+import ./plan_rules { copies_of, is_most_urgent_first, keeps_its_limits, moves_each_partition_once }
 import ./problem { Problem }
 import ./relays { Relays }
 import ./topology { alone }
@@ -15,6 +15,7 @@ export fn plan(map: PlacementMap, limits: Limits) -> List<Proposal> fails Proble
   claim fails == (limits.moves < 0 or limits.per_disk < 0)
   claim if succeeds { keeps_its_limits(map, limits, result) }
   claim if succeeds { moves_each_partition_once(map, result) }
+  claim if succeeds { is_most_urgent_first(map, result) }
 
   if limits.moves < 0 or limits.per_disk < 0 { fail Problem.bad_limit }
 
@@ -36,6 +37,9 @@ export fn plan(map: PlacementMap, limits: Limits) -> List<Proposal> fails Proble
 // The partitions that have no move underway: those that are missing a copy, and the rest. Each
 // epoch starts at a different one, so that the same few aren't moved again and again.
 fn waiting_partitions(map: PlacementMap) -> (List<Int>, List<Int>) {
+  claim every index in result.0 { copies_of(map, index) < map.copies }
+  claim are_whole(map, result.1)
+
   partitions = map.ledger.partitions
   first = Int(splitmix.mix(u64(map.epoch)) % u64(partitions.size))
   var short = List<Int>(), whole = List<Int>()
@@ -48,13 +52,39 @@ fn waiting_partitions(map: PlacementMap) -> (List<Int>, List<Int>) {
   (short, whole)
 }
 
+// The batch is for this map, and has nothing that's less urgent than this reason.
+spec fn is_up_to(batch: Batch, map: PlacementMap, reason: Reason) -> Bool {
+  identical(batch.map, map) and every choice in batch.choices { Int(choice.reason) <= Int(reason) }
+}
+
+spec fn are_whole(map: PlacementMap, indexes: [Int]) -> Bool {
+  every index in indexes { copies_of(map, index) == map.copies }
+}
+
 // Those with the fewest copies go first.
 fn restore(edit batch: Batch, map: PlacementMap, edit short: List<Int>) {
+  proved require identical(batch.map, map) and batch.choices.is_empty()
+  proved require every index in short { copies_of(map, index) < map.copies }
+  claim is_up_to(batch, map, :restore) and batch.limits == old batch.limits
+  claim is_permutation(short, old short)
+
   short.sort_by_int(index => map.ledger.partitions[index].homes.size)
-  for index in short { batch.offer(index, none, :restore) }
+  for at, index in short {
+    invariant is_up_to(batch, map, :restore)
+    invariant every choice in batch.choices {
+      every later in at..short.size {
+        copies_of(map, choice.partition) <= copies_of(map, short[later])
+      }
+    }
+
+    batch.offer(index, none, :restore)
+  }
 }
 
 fn drain(edit batch: Batch, map: PlacementMap, whole: [Int]) {
+  proved require is_up_to(batch, map, :drain) and are_whole(map, whole)
+  claim is_up_to(batch, map, :drain) and batch.limits == old batch.limits
+
   is_draining = map.cluster.disks.map(disk => disk.state is :draining)
   if not is_draining.has(true) { return }
 
@@ -68,6 +98,9 @@ fn drain(edit batch: Batch, map: PlacementMap, whole: [Int]) {
 
 // Parts copies that had to share a rack or a machine, now that there may be room elsewhere.
 fn spread(edit batch: Batch, map: PlacementMap, whole: [Int]) {
+  proved require is_up_to(batch, map, :spread) and are_whole(map, whole)
+  claim is_up_to(batch, map, :spread) and batch.limits == old batch.limits
+
   for index in whole {
     if batch.is_full() { return }
     homes = map.ledger.partitions[index].homes
@@ -78,6 +111,9 @@ fn spread(edit batch: Batch, map: PlacementMap, whole: [Int]) {
 
 // Moves copies to disks that are under their shares, from relays and from disks that are over.
 fn balance(edit batch: Batch, map: PlacementMap, whole: [Int], is_relay: fn(DiskId) -> Bool) {
+  proved require is_up_to(batch, map, :balance) and are_whole(map, whole)
+  claim is_up_to(batch, map, :balance) and batch.limits == old batch.limits
+
   for index in whole {
     if not batch.can_balance() { return }
     givers =
@@ -88,6 +124,9 @@ fn balance(edit batch: Batch, map: PlacementMap, whole: [Int], is_relay: fn(Disk
 
 // This is a last resort, since it moves two copies or more where one would usually do.
 fn relay(edit batch: Batch, map: PlacementMap, whole: [Int]) {
+  proved require is_up_to(batch, map, :balance) and are_whole(map, whole)
+  claim is_up_to(batch, map, :balance) and batch.limits == old batch.limits
+
   if not (batch.choices.is_empty() and batch.can_balance() and is_at_rest(map)) { return }
 
   var relays = Relays.new(map, batch.topology, batch.surplus)
