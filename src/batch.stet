@@ -5,8 +5,8 @@ import ../placement { PlacementMap }
 import ./cluster { DiskId }
 import ./openings { Openings }
 import ./plan_rules {
-  arriving_at, copies_of, is_idle, is_most_urgent_first, keeps_its_limits,
-  moves_each_partition_once, room_on,
+  arriving_at, copies_of, is_home, is_idle, is_most_urgent_first, keeps_its_limits,
+  leaves_no_restore_waiting, moves_each_partition_once, room_on,
 }
 import ./shares { fair_shares }
 import ./topology { Crowding, Topology }
@@ -75,6 +75,9 @@ pub type Batch {
 
   claim @surplus.size == @map.cluster.disks.size
   claim every method { identical(@map, old @map) and @limits == old @limits }
+  claim every method {
+    if none_is_waiting(@map, old @choices) { none_is_waiting(@map, @choices) }
+  }
 
 spec fn suits(map: PlacementMap, index: Int, leaving: DiskId?, reason: Reason) -> Bool {
   (reason is :restore) == (leaving is none)
@@ -83,6 +86,24 @@ spec fn suits(map: PlacementMap, index: Int, leaving: DiskId?, reason: Reason) -
 
 spec fn may_follow(map: PlacementMap, earlier: Choice, index: Int, reason: Reason) -> Bool {
   Int(earlier.reason) <= Int(reason) and copies_of(map, earlier.partition) <= copies_of(map, index)
+}
+
+pub spec fn none_is_waiting(map: PlacementMap, choices: [Choice]) -> Bool {
+  every index in 0..map.ledger.partitions.size {
+    if copies_of(map, index) < map.copies { is_not_waiting(map, choices, index) }
+  }
+}
+
+pub spec fn is_not_waiting(map: PlacementMap, choices: [Choice], index: Int) -> Bool {
+  not is_idle(map, index)
+    or (any choice in choices { choice.partition == index })
+    or every id in 0..map.cluster.disks.size {
+      is_home(map, index, id) or room_on(map, id) <= restores_to(choices, id)
+    }
+}
+
+spec fn restores_to(choices: [Choice], id: Int) -> Int {
+  choices.count(choice => choice.reason is :restore and choice.to == id)
 }
 
 pub fn Batch.new(map: PlacementMap, limits: Limits) -> Batch {
@@ -127,6 +148,10 @@ pub fn Batch.new(map: PlacementMap, limits: Limits) -> Batch {
 pub fn Batch.proposals(self) -> List<Proposal> {
   claim keeps_its_limits(@map, @limits, result) and moves_each_partition_once(@map, result)
   claim is_most_urgent_first(@map, result)
+  claim if (every choice in @choices { choice.reason is :restore })
+      or none_is_waiting(@map, @choices) {
+    leaves_no_restore_waiting(@map, result)
+  }
 
   disks = @map.cluster.disks
   proposals = @choices.map(choice => Proposal {
@@ -139,7 +164,9 @@ pub fn Batch.proposals(self) -> List<Proposal> {
   prove every id, disk in disks {
     if disk.state is :active {
       proposals.count(proposal => proposal.to == disk.name)
-        == @choices.count(choice => choice.to == id)
+          == @choices.count(choice => choice.to == id)
+        and proposals.count(each => each.reason is :restore and each.to == disk.name)
+          == restores_to(@choices, id)
     }
   } by {
     same_counts(proposals, @choices, disk.name, id)
@@ -150,7 +177,12 @@ pub fn Batch.proposals(self) -> List<Proposal> {
 
 proof fn same_counts(proposals: [Proposal], choices: [Choice], name: Str, id: Int) {
   require proposals.size == choices.size
-  require every i, choice in choices { (proposals[i].to == name) == (choice.to == id) }
+  require every i, choice in choices {
+    (proposals[i].to == name) == (choice.to == id) and proposals[i].reason == choice.reason
+  }
+
+  claim proposals.count(each => each.reason is :restore and each.to == name)
+    == restores_to(choices, id)
   claim proposals.count(proposal => proposal.to == name) == choices.count(choice => choice.to == id)
 
   if not choices.is_empty() { same_counts(proposals[1..], choices[1..], name, id) }
@@ -168,6 +200,13 @@ fn Batch.can_move(self, index: Int) -> Bool {
 
 // Whether there's room for a partition's missing copy, though this batch has no move for it.
 pub fn Batch.is_waiting_to_restore(self, index: Int) -> Bool {
+  proved require every choice in @choices { choice.reason is :restore }
+  claim result or is_not_waiting(@map, @choices, index)
+
+  prove every id in 0..@map.cluster.disks.size {
+    restores_to(@choices, id) == @choices.count(choice => choice.to == id)
+  }
+
   @can_move(index) and @roomy.best(@topology, @map.ledger.partitions[index].homes, none) is not none
 }
 

@@ -8,24 +8,24 @@ pub type Openings {
   pub readonly is_open: List<Bool>,
   in_rack: List<Int>,
   on_machine: List<Int>,
-  total: Int = 0,
+  total: Int,
 }
+  claim @total == @is_open.count(is_open => is_open)
 
 pub fn Openings.of(topology: Topology, is_open: pure fn(Int) -> Bool) -> Openings {
   claim result.is_open.size == topology.spots.size
   claim every disk in 0..topology.spots.size { result.is_open[disk] == is_open(disk) }
 
-  var openings = Openings {
-    is_open: List.filled_by(topology.spots.size, is_open),
-    in_rack: List.filled(topology.rack_machines.size, 0),
-    on_machine: List.filled(topology.machine_disks.size, 0),
+  open = List.filled_by(topology.spots.size, is_open)
+  var in_rack = List.filled(topology.rack_machines.size, 0)
+  var on_machine = List.filled(topology.machine_disks.size, 0)
+  for disk, spot in topology.spots {
+    in_rack[spot.rack] += Int(open[disk])
+    on_machine[spot.machine] += Int(open[disk])
   }
 
-  for disk in 0..topology.spots.size {
-    if openings.has(disk) { openings.tally(topology, disk, 1) }
-  }
-
-  openings
+  total = open.count(each => each)
+  Openings { is_open: open, in_rack, on_machine, total }
 }
 
 pub fn Openings.has(self, disk: Int) -> Bool { @is_open[disk] }
@@ -35,21 +35,31 @@ pub fn Openings.is_empty(self) -> Bool { @total == 0 }
 pub fn Openings.close(edit self, topology: Topology, disk: Int) {
   claim @is_open == (old @is_open).with_item_at(disk, false)
 
-  if replace(edit @is_open[disk], false) { @tally(topology, disk, -1) }
-}
-
-fn Openings.tally(edit self, topology: Topology, disk: Int, step: Int) {
-  @total += step
-  @in_rack[topology.spots[disk].rack] += step
-  @on_machine[topology.spots[disk].machine] += step
+  if not replace(edit @is_open[disk], false) { return }
+  @total -= 1
+  @in_rack[topology.spots[disk].rack] -= 1
+  @on_machine[topology.spots[disk].machine] -= 1
 }
 
 // The least crowding that a new copy could have on one of these disks, or none if they're all
 // homes.
 pub fn Openings.best(self, topology: Topology, homes: [DiskId], leaving: DiskId?) -> Crowding? {
+  claim if result is none and are_distinct(homes) {
+    every disk, is_open in @is_open {
+      not is_open or any home in homes { home == disk }
+    }
+  }
+
+  proof {
+    if are_distinct(homes) { homes_are_all_that_is_open(@is_open, homes) }
+  }
+
   spots = topology.spots
   var in_other_racks = @total - homes.count(home => @has(home)), best: Crowding? = none
   for i, home in homes {
+    invariant best is not none
+      or in_other_racks >= @total - homes.count(each => @is_open.get(each) == true)
+
     spot = spots[home]
     is_counted = homes[..i].any(other => other != leaving and spots[other].rack == spot.rack)
     if home == leaving or is_counted { continue }
@@ -93,4 +103,28 @@ fn Openings.best_in_rack(
   }
 
   Crowding { in_rack: neighbors, on_machine: if on_other_machines > 0 { 0 } else { fewest } }
+}
+
+spec fn are_distinct(homes: [DiskId]) -> Bool {
+  every disk: Int { homes.count(home => home == disk) <= 1 }
+}
+
+proof fn homes_are_all_that_is_open(open: [Bool], homes: [DiskId]) {
+  require are_distinct(homes)
+  claim homes.count(home => open.get(home) == true) <= open.count(is_open => is_open)
+  claim if homes.count(home => open.get(home) == true) == open.count(is_open => is_open) {
+    every disk, is_open in open {
+      not is_open or any home in homes { home == disk }
+    }
+  }
+
+  decreases homes.size
+
+  if homes.last() is some(last) {
+    rest = homes[..homes.size - 1]
+    closed = if last < open.size { open.with_item_at(last, false) } else { open }
+    prove homes == rest + [last]
+    homes_are_all_that_is_open(closed, rest)
+    count_same(rest, home => open.get(home) == true, home => closed.get(home) == true)
+  }
 }

@@ -36,6 +36,26 @@ pub spec fn is_most_urgent_first(map: PlacementMap, batch: [Proposal]) -> Bool {
   }
 }
 
+// If the batch does anything else, a partition that it leaves short has nowhere to go: the batch's
+// restores fill every disk that isn't already its home.
+pub spec fn leaves_no_restore_waiting(map: PlacementMap, batch: [Proposal]) -> Bool {
+  (every proposal in batch { proposal.reason is :restore })
+    or every index in 0..map.ledger.partitions.size {
+      if is_idle(map, index) and copies_of(map, index) < map.copies {
+        (any proposal in batch { proposal.partition == index })
+          or every id, disk in map.cluster.disks {
+            is_home(map, index, id)
+              or room_on(map, id)
+                <= batch.count(each => each.reason is :restore and each.to == disk.name)
+          }
+      }
+    }
+}
+
+pub spec fn is_home(map: PlacementMap, index: Int, id: Int) -> Bool {
+  map.ledger.partitions.get(index) is some(partition) and any home in partition.homes { home == id }
+}
+
 pub spec fn copies_of(map: PlacementMap, index: Int) -> Int {
   if map.ledger.partitions.get(index) is some(partition) { partition.homes.size } else { 0 }
 }

@@ -3,9 +3,12 @@
 
 import splitmix
 import ../placement { PlacementMap }
-import ./batch { Batch, Limits, Proposal, Reason }
+import ./batch { Batch, Limits, Proposal, Reason, none_is_waiting }
 import ./cluster { DiskId }
-import ./plan_rules { copies_of, is_most_urgent_first, keeps_its_limits, moves_each_partition_once }
+import ./plan_rules {
+  copies_of, is_most_urgent_first, is_idle, keeps_its_limits, leaves_no_restore_waiting,
+  moves_each_partition_once,
+}
 import ./problem { Problem }
 import ./relays { Relays }
 import ./topology { alone }
@@ -16,6 +19,7 @@ export fn plan(map: PlacementMap, limits: Limits) -> List<Proposal> fails Proble
   claim if succeeds { keeps_its_limits(map, limits, result) }
   claim if succeeds { moves_each_partition_once(map, result) }
   claim if succeeds { is_most_urgent_first(map, result) }
+  claim if succeeds { leaves_no_restore_waiting(map, result) }
 
   if limits.moves < 0 or limits.per_disk < 0 { fail Problem.bad_limit }
 
@@ -39,11 +43,22 @@ export fn plan(map: PlacementMap, limits: Limits) -> List<Proposal> fails Proble
 fn waiting_partitions(map: PlacementMap) -> (List<Int>, List<Int>) {
   claim every index in result.0 { copies_of(map, index) < map.copies }
   claim are_whole(map, result.1)
+  claim every index in 0..map.ledger.partitions.size {
+    if is_idle(map, index) and copies_of(map, index) < map.copies { result.0.has(index) }
+  }
 
   partitions = map.ledger.partitions
   first = Int(splitmix.mix(u64(map.epoch)) % u64(partitions.size))
   var short = List<Int>(), whole = List<Int>()
   for step in 0..partitions.size {
+    invariant every seen in 0..partitions.size {
+      if (first <= seen < first + step or seen + partitions.size < first + step)
+          and is_idle(map, seen)
+          and copies_of(map, seen) < map.copies {
+        short.has(seen)
+      }
+    }
+
     index = (first + step) % partitions.size
     if partitions[index].move is not none { continue }
     if partitions[index].homes.size < map.copies { short.push(index) } else { whole.push(index) }
@@ -52,9 +67,12 @@ fn waiting_partitions(map: PlacementMap) -> (List<Int>, List<Int>) {
   (short, whole)
 }
 
-// The batch is for this map, and has nothing that's less urgent than this reason.
+// The batch is for this map, and has nothing that's less urgent than this reason. It only gets
+// past restoring if no missing copy is waiting.
 spec fn is_up_to(batch: Batch, map: PlacementMap, reason: Reason) -> Bool {
-  identical(batch.map, map) and every choice in batch.choices { Int(choice.reason) <= Int(reason) }
+  identical(batch.map, map)
+    and (reason is :restore or none_is_waiting(map, batch.choices))
+    and every choice in batch.choices { Int(choice.reason) <= Int(reason) }
 }
 
 spec fn are_whole(map: PlacementMap, indexes: [Int]) -> Bool {
