@@ -1,4 +1,5 @@
 import ./cluster { Cluster }
+import ./fairness { Holding, expect_fair }
 import ./helpers { DrawnDisk, alike, specs_of }
 
 type Partitions = Int where 1 <= it <= 24
@@ -9,7 +10,8 @@ test "a first layout is fair and keeps copies apart" (
   n: Partitions,
   k: Copies,
 ) {
-  disks = Cluster.of(specs_of(drawn)).disks
+  specs = specs_of(drawn)
+  disks = Cluster.of(specs).disks
   if disks.sum(disk => min(Int(disk.capacity), n)) < n * k {
     expect first_layout(disks, n, k) fails :not_enough_room
     return
@@ -18,6 +20,11 @@ test "a first layout is fair and keeps copies apart" (
   layout = first_layout(disks, n, k)
   loads = List.filled_by(disks.size, id => layout.count(homes => homes.has(DiskId(id))))
   expect loads == fair_shares(disks, Topology.of(disks), n, k)
+  expect_fair(
+    List.filled_by(specs.size, id => Holding { disk: specs[id], copies: loads[id] }),
+    n,
+    k,
+  )
   for homes in layout {
     racks = Set.of(homes.map(home => disks[home].rack))
     expect homes.size == k and Set.of(homes).size == k

@@ -1,5 +1,6 @@
-import ./cluster { Cluster, DiskSpec }
-import ./helpers { alike, disk }
+import ./cluster { Cluster, DiskId, DiskSpec, DiskState }
+import ./fairness { Holding, expect_fair }
+import ./helpers { DrawnDisk, alike, disk, specs_of }
 
 fn shares_in(cluster: Cluster, copies: Size) -> List<Int> {
   fair_shares(cluster.disks, Topology.of(cluster.disks), 100, copies)
@@ -44,4 +45,53 @@ test "a disk that's draining or gone has no share" {
 test "without enough room, each disk's share is all that it can use" {
   expect shares([disk("a1x", 500), disk("b1x", 20)], 3) == [100, 20]
   expect shares([], 3) == []
+}
+
+type Partitions = Int where 1 <= it <= 40
+type Copies = Int where 1 <= it <= 12
+
+test "no copy would be less crowded, or more fairly placed, in another disk's share" (
+  drawn: [(DrawnDisk, DiskState?)],
+  partitions: Partitions,
+  copies: Copies,
+) {
+  // The last of these takes capacities and partitions close to their limits.
+  for scale in [1, 1000, 100_000_000] {
+    specs = specs_of(drawn.map(((each, _)) => each))
+      .map(each => DiskSpec { ..each, capacity: each.capacity * scale })
+
+    var cluster = Cluster.of(specs)
+    for id, (_, state) in drawn { cluster.set_state(DiskId(id), state else :active) }
+
+    var holdings = List<Holding>()
+    for id, share in fair_shares(
+      cluster.disks,
+      Topology.of(cluster.disks),
+      partitions * scale,
+      copies,
+    ) {
+      if cluster.disks[id].state is :active {
+        holdings.push(Holding { disk: specs[id], copies: share })
+      } else {
+        expect share == 0
+      }
+    }
+
+    expect_fair(holdings, partitions * scale, copies)
+  }
+}
+
+test "the shares are fair for every mix of small, middling and large disks" {
+  names = ["a1x", "a1y", "a1z", "a2x", "b1x", "b1y", "c1x"]
+  copies = each(1..=6)
+  for mix in 0..3.pow(names.size) {
+    specs = List.filled_by(names.size, i => disk(names[i], [4, 10, 45][mix / 3.pow(i) % 3]))
+    disks = Cluster.of(specs).disks
+    given = fair_shares(disks, Topology.of(disks), 10, copies)
+    expect_fair(
+      List.filled_by(specs.size, i => Holding { disk: specs[i], copies: given[i] }),
+      10,
+      copies,
+    )
+  }
 }
