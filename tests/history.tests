@@ -2,13 +2,15 @@
 
 import ../placement { PlacementMap }
 import ../src/batch { Limits }
+import ../src/fairness { Holding, expect_fair }
 import ../src/helpers { DrawnDisk, specs_of }
 import ../src/lookup { lookup }
 import ../src/planner { plan }
 import ../src/saving { load, save }
 import ../src/shares { fair_shares }
+import ../src/status { status }
 import ../src/topology { Topology }
-import ../src/work { moves_underway, releases }
+import ../src/work { Move, moves_underway, releases }
 import ./model { Model, ModelLeftover, ModelMove }
 
 type Small = Int where 1 <= it <= 12
@@ -56,7 +58,7 @@ fn World.step(edit self, step: Step) {
       @model.disks.push(disk)
     }
     :drain(n) => {
-      _ = @map.drain_disk(@name(n))
+      expect @map.drain_disk(@name(n)) == @model.moves_to(@name(n))
       @model.drain(@name(n))
     }
     :resume(n) => {
@@ -64,7 +66,7 @@ fn World.step(edit self, step: Step) {
       @model.draining.swap_remove(@name(n))
     }
     :lose(n) => {
-      _ = @map.lose_disk(@name(n))
+      expect @map.lose_disk(@name(n)) == @model.moves_to(@name(n))
       @model.lose(@name(n))
     }
     :remove(n) => if @model.stored(@name(n)).is_empty() {
@@ -102,7 +104,8 @@ fn World.start(edit self, partition: Int, to: Str, replaces: Text?) -> Bool {
     return false
   }
 
-  expect is_allowed and move.sources == @model.homes[partition]
+  expect is_allowed
+  expect move == Move { id: move.id, partition, to, replaces, sources: @model.homes[partition] }
   @model.moves.push(ModelMove { id: move.id, partition, to, replaces })
   true
 }
@@ -162,13 +165,29 @@ fn World.compare(self) {
     }
   }
 
-  expect moves_underway(@map).map(move => (move.id, move.partition, move.to, move.replaces))
-    == @model.moves
-      .sorted_by(move => move.partition)
-      .map(move => (move.id, move.partition, move.to, move.replaces))
-
+  expect moves_underway(@map) == @model.underway()
   expect releases(@map).map(each => (each.id, each.partition, each.disk)).sorted()
     == @released().map(each => (each.id, each.partition, each.disk)).sorted()
+
+  @compare_status()
+}
+
+fn World.compare_status(self) {
+  report = status(@map)
+  homes = @model.homes
+  expect (report.epoch, report.partitions, report.copies) == (@map.epoch, homes.size, @model.copies)
+  expect report.short == homes.count(each => 0 < each.size < @model.copies)
+  expect report.lost == @model.lost()
+  expect report.disks.map(each => each.disk) == @model.disks
+  for each in report.disks {
+    expect each.is_draining == @model.draining.has(each.disk.name)
+    expect each.used == @model.stored(each.disk.name).size
+    expect each.share == 0 or not each.is_draining
+  }
+
+  active = report.disks.filter(each => not each.is_draining)
+  shares = active.map(each => Holding { disk: each.disk, copies: each.share })
+  expect_fair(shares, homes.size, @model.copies)
 }
 
 // Carries out batches until there are no more.
@@ -248,6 +267,9 @@ test "with room to spare, every disk settles at exactly its share" (
   topology = Topology.of(map.cluster.disks)
   expect map.ledger.used
     == fair_shares(map.cluster.disks, topology, world.model.homes.size, map.copies)
+
+  held = active.map(disk => Holding { disk, copies: world.model.stored(disk.name).size })
+  expect_fair(held, world.model.homes.size, world.model.copies)
 }
 
 // The disk could hold every partition.

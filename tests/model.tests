@@ -1,6 +1,7 @@
 // A slow, plain model of the map, written from the spec and NOTES.md. It calls none of the library.
 
 import ../src/cluster { DiskSpec }
+import ../src/work { Move }
 
 pub data ModelMove { id: Int, partition: Int, to: Text, replaces: Text? }
 pub data ModelLeftover { id: Int, partition: Int, disk: Text }
@@ -24,6 +25,19 @@ pub fn Model.stored(self, name: Str) -> List<Int> {
     + @moves.filter(move => move.to == name).map(move => move.partition)
     + @leftovers.filter(each => each.disk == name).map(each => each.partition)
 }
+
+pub fn Model.lost(self) -> List<Int> {
+  List.filled_by(@homes.size, i => i).filter(i => @homes[i].is_empty())
+}
+
+pub fn Model.underway(self) -> List<Move> {
+  @moves.sorted_by(move => move.partition).map(move => {
+    ModelMove { id, partition, to, replaces } = move
+    Move { id, partition, to, replaces, sources: @homes[partition] }
+  })
+}
+
+pub fn Model.moves_to(self, name: Str) -> List<Move> { @underway().filter(move => move.to == name) }
 
 pub fn Model.has_room(self, name: Str) -> Bool {
   not @draining.has(name) and @stored(name).size < @disk(name).capacity
