@@ -1,7 +1,9 @@
 // Runs generated histories on both the map and the model.
 
+import random { Rng }
 import ../placement { PlacementMap }
 import ../src/batch { Limits }
+import ../src/cluster { DiskSpec }
 import ../src/fairness { Holding, expect_fair }
 import ../src/helpers { DrawnDisk, specs_of }
 import ../src/lookup { lookup }
@@ -18,9 +20,11 @@ type Copies = Int where 1 <= it <= 4
 type Disks = List<DrawnDisk> where 1 <= it.size <= 10
 type Steps = List<Step> where it.size <= 30
 
-// A u8 picks one of the disks, partitions, moves or releases that there are at the time.
+// A u8 picks one of the disks, partitions, moves or releases that there are at the time. In a step
+// that's done `again`, it picks from all that there have ever been.
 type Step =
   | add(DrawnDisk)
+  | add_again(u8, DrawnDisk)
   | drain(u8)
   | resume(u8)
   | lose(u8)
@@ -30,10 +34,19 @@ type Step =
   | confirm(u8)
   | cancel(u8)
   | delete(u8)
+  | confirm_again(u8)
+  | cancel_again(u8)
+  | delete_again(u8)
+  | recover(u8, u8)
   | finish_all
   | restart
 
-data World { map: PlacementMap, model: Model }
+data World {
+  map: PlacementMap,
+  model: Model,
+  past_names: List<Text>,
+  past_moves: List<ModelMove> = [],
+}
 
 // There are no more partitions or copies than fit.
 fn World.new(drawn: Disks, most_partitions: Small, most_copies: Copies) -> World {
@@ -44,19 +57,20 @@ fn World.new(drawn: Disks, most_partitions: Small, most_copies: Copies) -> World
 
   map = PlacementMap.new(partitions, copies, disks)
   homes = List.filled_by(partitions, index => lookup(map, index).reads)
-  World { map, model: Model { copies, disks, homes } }
+  World { map, model: Model { copies, disks, homes }, past_names: disks.map(disk => disk.name) }
 }
 
 fn World.name(self, n: u8) -> Text { @model.disks[n % @model.disks.size].name }
 
+fn pick<T: Copy + Owned>(items: [T], n: u8) -> T? {
+  if items.is_empty() { none } else { items[n % items.size] }
+}
+
 fn World.step(edit self, step: Step) {
-  if @model.disks.is_empty() and step is not :add(_) { return }
+  if @model.disks.is_empty() and step is not :add(_) | :add_again(_, _) { return }
   match step {
-    :add(drawn) => {
-      disk = drawn.named("n{@map.epoch}")
-      @map.add_disk(disk)
-      @model.disks.push(disk)
-    }
+    :add(drawn) => @add(drawn.named("n{@map.epoch}"))
+    :add_again(n, drawn) => @add(drawn.named(@past_names[n % @past_names.size]))
     :drain(n) => {
       expect @map.drain_disk(@name(n)) == @model.moves_to(@name(n))
       @model.drain(@name(n))
@@ -81,19 +95,43 @@ fn World.step(edit self, step: Step) {
       replaces = from.map(each => @model.homes[index].get(each % 4) else @name(each))
       _ = @start(index, @name(to), replaces)
     }
-    :confirm(n) => if not @model.moves.is_empty() { @confirm(@model.moves[n % @model.moves.size]) }
-    :cancel(n) => if not @model.moves.is_empty() {
-      move = @model.moves[n % @model.moves.size]
-      @map.cancel(move.id, move.partition, move.to)
-      @model.cancel(move)
+    :confirm(n) => if pick(@model.moves, n) is some(move) { @confirm(move) }
+    :cancel(n) => if pick(@model.moves, n) is some(move) { @cancel(move) }
+    :delete(n) => if pick(@released(), n) is some(leftover) { @delete(leftover) }
+    :confirm_again(n) => if pick(@past_moves, n) is some(move) { @confirm(move) }
+    :cancel_again(n) => if pick(@past_moves, n) is some(move) { @cancel(move) }
+    :delete_again(n) => if pick(@past_moves, n) is some(move) {
+      for disk in [move.to, move.replaces else move.to] {
+        @delete(ModelLeftover { id: move.id, partition: move.partition, disk })
+      }
     }
-    :delete(n) => if not @released().is_empty() { @delete(@released()[n % @released().size]) }
+    :recover(n, to) => @recover(pick(@model.lost(), n) else (n % @model.homes.size), @name(to))
     :finish_all => @finish_all()
     :restart => {
       loaded = load(save(@map))
       expect loaded == @map
       @map = loaded
     }
+  }
+}
+
+fn World.add(edit self, disk: DiskSpec) {
+  if @model.disks.any(each => each.name == disk.name) {
+    expect @map.add_disk(disk) fails :duplicate_disk
+    return
+  }
+
+  @map.add_disk(disk)
+  @model.disks.push(disk)
+  @past_names.push_unique(disk.name)
+}
+
+fn World.recover(edit self, partition: Int, disk: Str) {
+  if @model.allows_recovery(partition, disk) {
+    @map.recover(partition, disk)
+    @model.recover(partition, disk)
+  } else {
+    expect @map.recover(partition, disk) fails _
   }
 }
 
@@ -106,7 +144,10 @@ fn World.start(edit self, partition: Int, to: Str, replaces: Text?) -> Bool {
 
   expect is_allowed
   expect move == Move { id: move.id, partition, to, replaces, sources: @model.homes[partition] }
-  @model.moves.push(ModelMove { id: move.id, partition, to, replaces })
+  expect @past_moves.all(earlier => earlier.id != move.id)
+  started = ModelMove { id: move.id, partition, to, replaces }
+  @model.moves.push(started)
+  @past_moves.push(started)
   true
 }
 
@@ -137,8 +178,21 @@ fn World.could_restore(self) -> Bool {
 }
 
 fn World.confirm(edit self, move: ModelMove) {
-  @map.confirm(move.id, move.partition, move.to)
-  @model.confirm(move)
+  if @model.move_with(move.id) is some(underway) {
+    @map.confirm(move.id, move.partition, move.to)
+    @model.confirm(underway)
+  } else {
+    expect @map.confirm(move.id, move.partition, move.to) fails :not_underway
+  }
+}
+
+fn World.cancel(edit self, move: ModelMove) {
+  if @model.move_with(move.id) is some(underway) {
+    @map.cancel(move.id, move.partition, move.to)
+    @model.cancel(underway)
+  } else {
+    expect @map.cancel(move.id, move.partition, move.to) fails :not_underway
+  }
 }
 
 fn World.released(self) -> List<ModelLeftover> {
@@ -146,8 +200,12 @@ fn World.released(self) -> List<ModelLeftover> {
 }
 
 fn World.delete(edit self, leftover: ModelLeftover) {
-  @map.deleted(leftover.id, leftover.partition, leftover.disk)
-  @model.leftovers.retain(each => each != leftover)
+  if @model.leftovers.has(leftover) {
+    @map.deleted(leftover.id, leftover.partition, leftover.disk)
+    @model.leftovers.retain(each => each != leftover)
+  } else {
+    expect @map.deleted(leftover.id, leftover.partition, leftover.disk) fails :not_released
+  }
 }
 
 fn World.finish_all(edit self) {
@@ -201,14 +259,7 @@ fn World.settle(edit self, limits: Limits) {
   }
 }
 
-test "the map agrees with the model, and settles with nothing left to mend" (
-  disks: Disks,
-  partitions: Small,
-  copies: Copies,
-  steps: Steps,
-  moves: Small,
-) {
-  var world = World.new(disks, partitions, copies)
+fn run_history(take world: World, steps: [Step], moves: Int) {
   for step in steps {
     world.step(step)
     world.compare()
@@ -225,6 +276,52 @@ test "the map agrees with the model, and settles with nothing left to mend" (
         expect model.neighbors(index, place, home) >= model.neighbors(index, home, home)
       }
     }
+  }
+}
+
+test "the map agrees with the model, and settles with nothing left to mend" (
+  disks: Disks,
+  partitions: Small,
+  copies: Copies,
+  steps: Steps,
+  moves: Small,
+) {
+  run_history(World.new(disks, partitions, copies), steps, moves)
+}
+
+// A generated list is short, and seldom gets far enough to have a stale call or a lost partition
+// with a leftover.
+test "the map agrees with the model through a long, busy history on a few disks" (seed: u64) {
+  var rng = random.new(seed)
+  disks = List.filled_by(rng.between(3, 7), _ => random_disk(edit rng))
+  world = World.new(disks, rng.between(1, 8), rng.between(1, 4))
+  run_history(world, List.filled_by(150, _ => random_step(edit rng)), rng.between(1, 6))
+}
+
+fn random_disk(edit rng: Rng) -> DrawnDisk {
+  DrawnDisk { rack: rng.below(4), machine: rng.below(2), capacity: rng.between(1, 8) }
+}
+
+fn random_step(edit rng: Rng) -> Step {
+  (n, to, from) = (u8(rng.below(256)), u8(rng.below(256)), u8(rng.below(256)))
+  match rng.below(30) {
+    0 => :add(random_disk(edit rng))
+    1..=3 => :add_again(n, random_disk(edit rng))
+    4..=5 => :drain(n)
+    6..=7 => :resume(n)
+    8..=9 => :lose(n)
+    10 => :remove(n)
+    11..=14 => :plan(rng.between(1, 4), rng.between(1, 3))
+    15..=17 => :start(n, to, from)
+    18 => :start(n, to, none)
+    19..=21 => :confirm(n)
+    22 => :cancel(n)
+    23 => :delete(n)
+    24 => :confirm_again(n)
+    25 => :cancel_again(n)
+    26 => :delete_again(n)
+    27..=28 => :recover(n, to)
+    else => if rng.chance(0.5) { :finish_all } else { :restart }
   }
 }
 
@@ -247,20 +344,19 @@ test "with room to spare, every disk settles at exactly its share" (
 ) {
   var world = World.new(disks.map(with_spare_room), partitions, copies)
   for step in steps {
-    world.step(if step is :add(disk) { :add(with_spare_room(disk)) } else { step })
+    world.step(match step {
+      :add(disk) => :add(with_spare_room(disk))
+      :add_again(n, disk) => :add_again(n, with_spare_room(disk))
+      else => step
+    })
   }
 
   // Neither a lost partition nor a cluster with too few disks can be brought up to its copies.
   active = world.model.disks.filter(disk => not world.model.draining.has(disk.name))
   if active.size < world.model.copies { return }
   world.finish_all()
-  for index, homes in copy world.model.homes {
-    if homes.is_empty() {
-      world.map.recover(index, active[0].name)
-      world.model.leftovers.retain(each => each.partition != index or each.disk != active[0].name)
-      world.model.homes[index].push(active[0].name)
-    }
-  }
+  for index in world.model.lost() { world.recover(index, active[0].name) }
+  expect world.model.lost() == []
 
   world.settle(Limits { moves, per_disk: 2 })
   map = world.map

@@ -80,6 +80,19 @@ pub fn Model.allows(self, partition: Int, to: Str, replaces: Text?) -> Bool {
     and (@neighbors(partition, to, replaces).0 == 0 or not another_rack_has_room)
 }
 
+pub fn Model.allows_recovery(self, partition: Int, disk: Str) -> Bool {
+  @homes[partition].is_empty()
+    and not @moves.any(move => move.partition == partition)
+    and (@stored(disk).has(partition) or @has_room(disk))
+}
+
+pub fn Model.recover(edit self, partition: Int, disk: Str) {
+  @leftovers.retain(each => each.partition != partition or each.disk != disk)
+  @homes[partition].push(disk)
+}
+
+pub fn Model.move_with(self, id: Int) -> ModelMove? { @moves.first_where(move => move.id == id) }
+
 pub fn Model.confirm(edit self, move: ModelMove) {
   @moves.retain(each => each != move)
   @homes[move.partition].retain(home => home != move.replaces)
