@@ -154,7 +154,14 @@ fn World.start(edit self, partition: Int, to: Str, replaces: Text?) -> Bool {
 fn World.start_batch(edit self, limits: Limits) -> Int {
   batch = plan(@map, limits)
   expect batch.size <= limits.moves and batch.map(each => Int(each.reason)).is_sorted()
+
+  // A missing copy may be passed over only if it's been held up at some point in the batch.
+  var held_up = Set.of(@model.held_up(limits.per_disk))
   for each in batch {
+    for other in @model.short() {
+      expect held_up.has(other) or @model.homes[other].size >= @model.homes[each.partition].size
+    }
+
     expect @model.best_places(each.partition, each.replaces).has(each.to)
     expect each.reason is :restore or not @could_restore()
     if each.replaces is some(from) and not @model.draining.has(from) {
@@ -164,17 +171,15 @@ fn World.start_batch(edit self, limits: Limits) -> Int {
 
     expect @start(each.partition, each.to, each.replaces)
     expect @model.moves.count(move => move.to == each.to) <= limits.per_disk
+    held_up.extend(@model.held_up(limits.per_disk))
   }
 
+  expect batch.size == limits.moves or @model.short().all(index => held_up.has(index))
   batch.size
 }
 
 fn World.could_restore(self) -> Bool {
-  List.filled_by(@model.homes.size, i => i).any(index => {
-    @model.is_idle(index)
-      and @model.homes[index].size < @model.copies
-      and not @model.best_places(index, none).is_empty()
-  })
+  @model.short().any(index => not @model.best_places(index, none).is_empty())
 }
 
 fn World.confirm(edit self, move: ModelMove) {
@@ -323,6 +328,19 @@ fn random_step(edit rng: Rng) -> Step {
     27..=28 => :recover(n, to)
     else => if rng.chance(0.5) { :finish_all } else { :restart }
   }
+}
+
+test "after several disks are lost, each small batch restores those with the fewest copies" (
+  seed: u64,
+) {
+  var rng = random.new(seed)
+  var world = World.new(List.filled_by(10, _ => random_disk(edit rng)), 12, 4)
+  for _ in 0..rng.between(2, 5) {
+    world.step(:lose(u8(rng.below(256))))
+    world.step(:add(random_disk(edit rng)))
+  }
+
+  world.settle(Limits { moves: rng.between(1, 4), per_disk: rng.between(1, 3) })
 }
 
 test "a less urgent move doesn't take the room that a missing copy is waiting for" {

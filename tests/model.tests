@@ -66,6 +66,18 @@ pub fn Model.is_idle(self, partition: Int) -> Bool {
   not @homes[partition].is_empty() and not @moves.any(move => move.partition == partition)
 }
 
+// The partitions that are missing a copy, and are free to have it restored.
+pub fn Model.short(self) -> List<Int> {
+  List.filled_by(@homes.size, i => i).filter(i => @is_idle(i) and @homes[i].size < @copies)
+}
+
+// Those of them that have to wait, since each of their best places is busy or has their old data.
+pub fn Model.held_up(self, per_disk: Int) -> List<Int> {
+  @short().filter(partition => @best_places(partition, none).all(name => {
+    @moves.count(move => move.to == name) >= per_disk or @stored(name).has(partition)
+  }))
+}
+
 pub fn Model.allows(self, partition: Int, to: Str, replaces: Text?) -> Bool {
   homes = @homes[partition]
   another_rack_has_room = @disks.any(disk => {
