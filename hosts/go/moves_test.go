@@ -57,3 +57,40 @@ func TestRefusalsLeaveTheMapAsItWas(t *testing.T) {
 	wantError(t, errorOf(Load(nil)), ErrDamaged)
 	wantEqual(t, must(m.Save()), saved)
 }
+
+// The two limits differ here, so that mixing them up on the way to the library is noticed.
+func TestPlanKeepsEachLimit(t *testing.T) {
+	m := must(New(30, 1, grid(3, 1, 1, 30)))
+	defer m.Close()
+	must(m.DrainDisk("r0m0d0"))
+	wantEqual(t, len(must(m.Plan(Limits{Moves: 3, PerDisk: 9}))), 3)
+
+	batch := must(m.Plan(Limits{Moves: 9, PerDisk: 3}))
+	arriving := map[string]int{}
+	for _, proposal := range batch {
+		wantEqual(t, proposal.Reason, Drain)
+		arriving[must(m.Start(proposal)).To]++
+	}
+	wantEqual(t, arriving, map[string]int{"r1m0d0": 3, "r2m0d0": 3})
+	wantEqual(t, must(m.Plan(Limits{Moves: 9, PerDisk: 3})), []Proposal{})
+}
+
+func TestStaleCallsLeaveARepeatedMoveAlone(t *testing.T) {
+	m := pair(t)
+	proposal := Proposal{Partition: 0, To: "r2m0d0", Replaces: "r0m0d0"}
+	first := must(m.Start(proposal))
+	check(m.Cancel(first))
+	release := Release{first.ID, 0, "r2m0d0"}
+	wantEqual(t, must(m.Releases()), []Release{release})
+	wantError(t, errorOf(m.Start(proposal)), ErrAlreadyThere)
+	check(m.Deleted(release))
+
+	second := must(m.Start(proposal))
+	wantError(t, m.Confirm(first), ErrNotUnderway)
+	wantError(t, m.Cancel(first), ErrNotUnderway)
+	wantEqual(t, must(m.Moves()), []Move{second})
+
+	check(m.Cancel(second))
+	wantError(t, m.Deleted(release), ErrNotReleased)
+	wantEqual(t, must(m.Releases()), []Release{{second.ID, 0, "r2m0d0"}})
+}
