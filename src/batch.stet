@@ -203,6 +203,7 @@ pub fn Batch.is_waiting_to_restore(self, index: Int) -> Bool {
   proved require every choice in @choices { choice.reason is :restore }
   claim result or is_not_waiting(@map, @choices, index)
 
+  // So far, restores are all that has taken any room.
   prove every id in 0..@map.cluster.disks.size {
     restores_to(@choices, id) == @choices.count(choice => choice.to == id)
   }

@@ -59,7 +59,6 @@ pub fn Ledger.cancel_moves_to(edit self, disk: DiskId) {
   claim every index, was in old @partitions { is_diverted(was, @partitions[index], disk) }
 
   for index in 0..@partitions.size {
-    invariant @used == old @used and @partitions.size == old @partitions.size
     invariant every i, was in old @partitions {
       if i < index { is_diverted(was, @partitions[i], disk) } else { @partitions[i] == was }
     }

@@ -57,6 +57,7 @@ pub fn Openings.best(self, topology: Topology, homes: [DiskId], leaving: DiskId?
   spots = topology.spots
   var in_other_racks = @total - homes.count(home => @has(home)), best: Crowding? = none
   for i, home in homes {
+    // An open disk is only counted off once a place has been found.
     invariant best is not none
       or in_other_racks >= @total - homes.count(each => @is_open.get(each) == true)
 
@@ -109,6 +110,7 @@ spec fn are_distinct(homes: [DiskId]) -> Bool {
   every disk: Int { homes.count(home => home == disk) <= 1 }
 }
 
+// If as many homes are open as there are open disks, then every open disk is a home.
 proof fn homes_are_all_that_is_open(open: [Bool], homes: [DiskId]) {
   require are_distinct(homes)
   claim homes.count(home => open.get(home) == true) <= open.count(is_open => is_open)
@@ -123,7 +125,6 @@ proof fn homes_are_all_that_is_open(open: [Bool], homes: [DiskId]) {
   if homes.last() is some(last) {
     rest = homes[..homes.size - 1]
     closed = if last < open.size { open.with_item_at(last, false) } else { open }
-    prove homes == rest + [last]
     homes_are_all_that_is_open(closed, rest)
     count_same(rest, home => open.get(home) == true, home => closed.get(home) == true)
   }

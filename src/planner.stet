@@ -88,7 +88,6 @@ fn restore(edit batch: Batch, map: PlacementMap, edit short: List<Int>) {
 
   short.sort_by_int(index => map.ledger.partitions[index].homes.size)
   for at, index in short {
-    invariant is_up_to(batch, map, :restore)
     invariant every choice in batch.choices {
       every later in at..short.size {
         copies_of(map, choice.partition) <= copies_of(map, short[later])
