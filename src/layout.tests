@@ -35,6 +35,20 @@ test "a first layout is fair and keeps copies apart" (
   }
 }
 
+test "a rack or a machine has a partition again only once it has all the others" (
+  drawn: [DrawnDisk],
+  n: Partitions,
+  k: Copies,
+) {
+  disks = Cluster.of(specs_of(drawn)).disks
+  layout = first_layout(disks, n, k) catch :not_enough_room { return }
+  for disk in disks {
+    in_rack = layout.map(homes => homes.count(home => disks[home].rack == disk.rack))
+    on_machine = layout.map(homes => homes.count(home => disks[home].machine == disk.machine))
+    for counts in [in_rack.sorted(), on_machine.sorted()] { expect counts[n - 1] - counts[0] <= 1 }
+  }
+}
+
 test "a disk shares its partitions with every disk in the other racks" {
   disks = Cluster.of(alike("a1x a2x a3x a4x b1x b2x b3x b4x c1x c2x c3x c4x", 500)).disks
   with_first = first_layout(disks, 400, 3).filter(homes => homes.has(0))

@@ -104,12 +104,46 @@ test "moves that are underway count toward a disk's share" {
   expect plan(map, Limits { moves: 9, per_disk: 3 }).size == 1
 }
 
+test "data that's waiting to be deleted doesn't count toward a disk's share" {
+  var map = map_with(alike("a1x b1x c1x", 9), 1, ["a1x", "a1x", "a1x", "b1x", "b1x", "b1x"])
+  (partition, gave, still_over) = each((0, "a1x", "b1x"), (3, "b1x", "a1x"))
+  map.confirm(map.start(partition, "c1x", gave).id, partition, "c1x")
+  [next] = plan(map, ample) else panic("c1x is one copy under its share")
+  expect next.replaces == still_over
+}
+
+test "a copy that's drained or spread waits for a busy disk that's under its share" {
+  // Of the two in rack b, only b1x has a share.
+  specs = alike("a1x a2x b1x", 90) + [disk("b2x", 1)]
+  var map = map_with(specs, 2, ["a1x a2x", "a1x a2x"])
+  one_each = Limits { moves: 9, per_disk: 1 }
+  expect plan(map, one_each).map(each => (each.to, each.reason)) == [("b1x", :spread)]
+  _ = map.drain_disk("a2x")
+  expect plan(map, one_each).map(each => (each.to, each.reason)) == [("b1x", :drain)]
+
+  // A restore doesn't wait.
+  _ = map.lose_disk("a2x")
+  expect plan(map, one_each).map(each => each.to) == ["b1x", "b2x"]
+}
+
 test "a copy is relayed when no direct move is left" {
   // Each copy on a1x has its other copy in rack b, which is the one that's under its share.
   specs = [disk("a1x", 10), disk("b1x", 20), disk("b2x", 10), disk("c1x", 10), disk("d1x", 10)]
   var map = map_with(specs, 2, ["a1x b1x", "a1x b1x", "c1x d1x"])
   expect settle(edit map, each(ample, Limits { moves: 1, per_disk: 1 })) == 2
   expect map.ledger.used == [1, 2, 1, 1, 1]
+}
+
+test "no copy is relayed while a move or a release is outstanding" {
+  specs = alike("a1x b2x c1x d1x e1x f1x g1x", 10) + [disk("b1x", 20)]
+  var map = map_with(specs, 2, ["a1x b1x", "a1x b1x", "c1x d1x", "e1x f1x"])
+  _ = map.drain_disk("f1x")
+  move = map.start(3, "g1x", "f1x")
+  expect plan(map, ample) == []
+  map.confirm(move.id, 3, "g1x")
+  expect plan(map, ample) == []
+  map.deleted(move.id, 3, "f1x")
+  expect plan(map, ample).map(each => each.to) == ["b2x"]
 }
 
 test "room is made for a copy when the only disk with room has that partition already" {
