@@ -49,6 +49,7 @@ pub type PlacementMap {
     if fails { identical(self, old self) }
   }
   claim every method { identical(self, old self) or @epoch > old @epoch }
+  claim every method { @copies == old @copies }
   claim every method { starts_only_safe_moves(old self, self) }
   claim every method except [confirm, lose_disk, recover] { keeps_every_home(old self, self) }
   claim every method except [deleted, lose_disk, recover] { keeps_every_leftover(old self, self) }
@@ -127,6 +128,7 @@ export fn PlacementMap.start(edit self, partition: Int, to: Str, replaces: Str?)
   // The id is newer than any on record, so a late call about an earlier move can't end this one.
   claim if succeeds {
     (old self).ledger.partitions[partition].move is none
+      and @ledger.partitions[partition].leftovers == (old @ledger.partitions)[partition].leftovers
       and is_underway(self, result)
       and result.id > old @epoch
       and result.partition == partition
@@ -240,6 +242,7 @@ export fn PlacementMap.deleted(edit self, id: Int, partition: Int, disk: Str) fa
     each => each.id == id and @cluster.disks[each.disk].name == disk
   ) else fail Problem.not_released
 
+  // The leftover is all that the partition has on that disk, so nothing else is forgotten.
   proof only_copy_with_its_name(self, partition, leftover.disk)
   prove every each in changed.leftovers {
     is_leftover(self, each, id, disk) == (each.disk == leftover.disk)

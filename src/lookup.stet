@@ -14,6 +14,7 @@ pub data Route {
 
 export fn lookup(map: PlacementMap, partition: Int) -> Route fails Problem {
   claim succeeds == (map.ledger.partitions.get(partition) is some(p) and not p.homes.is_empty())
+  claim if succeeds { result.epoch == map.epoch }
   claim if succeeds and map.ledger.partitions.get(partition) is some(p) {
     result.reads == p.homes.map(home => map.cluster.disks[home].name)
       and if p.move is some(move) {
