@@ -59,22 +59,45 @@ A plan restores missing copies, starting with the partitions that have the fewes
 The library can't see the disks, so the controller has three duties:
 - **Save before acting.** A change has to be stored durably before anything is copied, deleted or routed by it. So hold back lookups between a change and its save, or serve them from a second map that's loaded from the saved bytes.
 - **Confirm only a complete copy,** which includes any write that was sent by a route from before the move started.
-- **Finish or cancel every move, and report every deletion.** Plans wait for them.
+- **Finish or cancel every move, and report every deletion.** Plans wait for them. Stop any deletion that's still pending on a disk before you `Recover` that partition there, or add the disk again after losing it, since the map no longer keeps the partition away from it.
 
 A map has up to 2³² − 1 partitions, as memory allows, and up to 255 copies of each. With a million partitions, three copies and 10,000 disks, it saves to 11 MB in 0.15 s, a lookup takes 1 to 2 µs, and a plan of up to 10,000 moves takes 0.1 to 0.5 s. A change waits for a running plan or save, and lookups wait for the change. Planning is much slower with hundreds of copies, at 40 s for 1,000 partitions of 255. For the times on your machine, run `go test -run AtScale -v -partitions 1048576` in hosts/go.
 
 ## What's proved and what's tested
 
-These are proved of the library, for every map and every call that returns:
-- A move that would put a second copy in a rack, besides any that it replaces, is refused if a rack with none has a disk with room. This is checked on every `Start`, whoever proposed the move.
-- A copy stops being a home only when the move that replaces it is confirmed, or its disk is lost. No release names a disk where that partition is read or written, or a partition that has no home left.
-- A partition has at most one move underway, and that move never changes its destination.
-- No move is ever heading to a draining disk, and no disk has more than its capacity, counting copies that are arriving or waiting to be deleted.
-- A lookup reads from exactly the homes, and writes to those and to the move's destination. After `New`, a disk becomes a home only by `Confirm` or `Recover`.
+The proofs are about the Stet library, for every map and every call that returns. They don't show that a call never panics or that it ends. A panic reaches Go as `ErrStopped`.
+
+**Proved of moves**
+- A move that would put a second copy in a rack, besides any that it replaces, is refused if a rack with none has a disk with room. So is one that would take a copy out of a rack of its own to join another, unless its disk is draining. This is checked on every `Start`, whoever proposed the move, and a move that breaks no rule is accepted.
+- A partition has at most one move underway, and that move never changes its destination. It never has more homes than it should have copies.
+- Each `Move` from `Start` or `Moves` has the partition, destination and replaced disk that are on record. Its sources are the disks that a lookup reads, and its destination is written but not read. `Moves` lists each move once, and `DrainDisk` and `LoseDisk` end and return exactly those that were heading to that disk.
+- `Confirm` and `Cancel` succeed just for a move that's underway, and end it. The first makes its destination a home and releases the copy that it replaces, and the second releases its destination. A new move's id is greater than any before it, so a stale call can't end a later move. Loading an older save takes the ids back too.
+
+**Proved of copies and disks**
+- A copy stops being a home only when the move that replaces it is confirmed, or its disk is lost. After `New`, a disk becomes a home only by `Confirm` or `Recover`, which gives a partition that has no home the disk that it names.
+- A lookup reads from exactly the homes, and writes to those and to the move's destination.
+- `Releases` lists all the released data of partitions that have a home, and never names a disk where that partition is read or written.
+- Released data stays on record, and keeps its partition off that disk, until it's reported deleted, the disk is lost, or `Recover` makes it a home again. `Deleted` accepts every release that's on record, and forgets that one alone.
+- No move is ever heading to a draining disk, and a disk stays draining until it's resumed, removed or lost. Only an empty disk can be removed, and a machine's disks are all in one rack.
+- No disk has more than its capacity, counting copies that are arriving or waiting to be deleted. `New` and `Load` check that on every call.
 - A refused call changes nothing, and every change raises the epoch.
 
-The rest is only tested. Generated histories are compared with a plain model, to show that safe moves are accepted, that plans keep their order and limits, that rebalancing ends, with every disk at its share if there's room to spare, and that a saved map loads as it was. The shares, the first layout's fairness and rack rule, and the refusal of damaged bytes have tests of their own. So does the Go package, including goroutines that race.
+**Proved of plans**
+- A batch keeps both of its limits, sends nothing to a draining disk, and gives no disk more than it has room for. It has at most one move for a partition, and none for one that's moving or lost.
+- Its restores come first, in order of how few copies they have, and then its moves that drain, spread and balance.
+- It has no other kind of move while it leaves out a partition that could be restored: one that's short of copies, isn't moving or lost, and has a disk with room to go to after the batch's restores.
+
+An empty batch would meet all of those. That a plan proposes what it could, and that it passes over no partition with fewer copies unless that one has to wait, is only tested.
+
+**Proved of saving**
+- `Load` accepts what `Save` returned, and gives the same copy count, epoch, disks, homes, moves and released data. That holds up to an epoch of 2⁶².
+
+**Only tested**
+- Plans pick the least crowded places, give the right reasons, and can be started in order. Rebalancing ends, with every disk at its share if there's room to spare. Examples test the reasons, and the rest is tested by generated histories, which compare the map and its status with a plain model after every step. They include restarts, stale calls, recoveries, and disks that are added again under old names.
+- The shares and the first layout are fair and keep copies apart. A check that uses none of their code looks for a copy that would be less crowded, or more fairly placed, on another disk.
+- Damaged bytes are refused, a map that the first version saved still loads, and a key's partition doesn't change.
+- The Go package, including goroutines that race.
 
 ## Where things are
 
-placement.stet has the map and the calls that change it, and src/rules.stet words the rules that they keep. src/planner.stet is the way in to planning, and src/shares.stet has the shares. [NOTES.md](NOTES.md) has the decisions that the spec left open.
+placement.stet has the map and the calls that change it, and src/rules.stet words the rules that they keep. src/planner.stet is the way in to planning, src/plan_rules.stet words its rules, and src/shares.stet has the shares. [NOTES.md](NOTES.md) has the decisions that the spec left open.

@@ -60,6 +60,7 @@ pub type Batch {
       }
   }
 
+  // Each disk's running totals are right, and it's only ready while one more move would fit.
   claim every id in 0..@map.cluster.disks.size {
     given = @choices.count(choice => choice.to == id)
     room = room_on(@map, id) - given
@@ -79,6 +80,7 @@ pub type Batch {
     if none_is_waiting(@map, old @choices) { none_is_waiting(@map, @choices) }
   }
 
+// A partition that's missing a copy is restored, and any other has a copy replaced.
 spec fn suits(map: PlacementMap, index: Int, leaving: DiskId?, reason: Reason) -> Bool {
   (reason is :restore) == (leaving is none)
     and (reason is :restore) == (copies_of(map, index) < map.copies)
@@ -94,6 +96,7 @@ pub spec fn none_is_waiting(map: PlacementMap, choices: [Choice]) -> Bool {
   }
 }
 
+// The partition can't move now, or it's been chosen, or the restores have left no room for it.
 pub spec fn is_not_waiting(map: PlacementMap, choices: [Choice], index: Int) -> Bool {
   not is_idle(map, index)
     or (any choice in choices { choice.partition == index })
@@ -175,6 +178,7 @@ pub fn Batch.proposals(self) -> List<Proposal> {
   proposals
 }
 
+// Counting by a disk's name is the same as counting by its id.
 proof fn same_counts(proposals: [Proposal], choices: [Choice], name: Str, id: Int) {
   require proposals.size == choices.size
   require every i, choice in choices {
