@@ -153,3 +153,24 @@ test "room is made for a copy when the only disk with room has that partition al
   expect settle(edit map, ample) == 2
   expect map.ledger.used == [2, 1, 1, 0]
 }
+
+test "a drain doesn't take the room for a partition's second missing copy" {
+  specs = alike("a1x b1x d1x", 2) + [disk("c1x", 1)]
+  var map = map_with(specs, 3, ["a1x", "a1x b1x d1x"])
+  _ = map.drain_disk("d1x")
+  _ = settle(edit map, ample)
+  expect map.ledger.partitions.map(partition => partition.homes.size) == [3, 3]
+}
+
+test "a drain doesn't take the room for a missing copy whose partition is still moving" {
+  specs = alike("a1x a2x b1x c1x d1x e1x", 1)
+  var map = map_with(specs, 2, ["a1x b1x", "d1x e1x"])
+  for name in ["a1x", "d1x"] { _ = map.drain_disk(name) }
+  move = map.start(0, "a2x", "a1x")
+  _ = map.lose_disk("b1x")
+  _ = run_batch(edit map, ample)
+
+  map.confirm(move.id, 0, "a2x")
+  _ = settle(edit map, ample)
+  expect map.ledger.partitions.map(partition => partition.homes.size) == [2, 2]
+}
