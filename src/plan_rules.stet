@@ -36,20 +36,25 @@ pub spec fn is_most_urgent_first(map: PlacementMap, batch: [Proposal]) -> Bool {
   }
 }
 
-// If the batch does anything else, a partition that it leaves short has nowhere to go: the batch's
-// restores fill every disk that isn't already its home.
+// If the batch does anything else, each missing copy is on its way or has nowhere to go, since the
+// batch's restores fill every disk that isn't already its partition's home.
 pub spec fn leaves_no_restore_waiting(map: PlacementMap, batch: [Proposal]) -> Bool {
   (every proposal in batch { proposal.reason is :restore })
     or every index in 0..map.ledger.partitions.size {
-      if is_idle(map, index) and copies_of(map, index) < map.copies {
-        (any proposal in batch { proposal.partition == index })
-          or every id, disk in map.cluster.disks {
-            is_home(map, index, id)
-              or room_on(map, id)
-                <= batch.count(each => each.reason is :restore and each.to == disk.name)
-          }
-      }
+      copies_to_start(map, index) <= Int(any proposal in batch { proposal.partition == index })
+        or every id, disk in map.cluster.disks {
+          is_home(map, index, id)
+            or room_on(map, id)
+              <= batch.count(each => each.reason is :restore and each.to == disk.name)
+        }
     }
+}
+
+// The copies that a partition is missing, and that no move is making. A lost one can't have any.
+pub spec fn copies_to_start(map: PlacementMap, index: Int) -> Int {
+  partition = map.ledger.partitions.get(index) else return 0
+  if partition.homes.is_empty() { return 0 }
+  map.copies - partition.homes.size - Int(partition.move is some(move) and move.replaces is none)
 }
 
 pub spec fn is_home(map: PlacementMap, index: Int, id: Int) -> Bool {

@@ -163,7 +163,7 @@ fn World.start_batch(edit self, limits: Limits) -> Int {
     }
 
     expect @model.best_places(each.partition, each.replaces).has(each.to)
-    expect each.reason is :restore or not @could_restore()
+    expect each.reason is :restore or not @model.has_room_for_a_missing_copy()
     if each.replaces is some(from) and not @model.draining.has(from) {
       expect @model.neighbors(each.partition, each.to, from)
         <= @model.neighbors(each.partition, from, from)
@@ -176,10 +176,6 @@ fn World.start_batch(edit self, limits: Limits) -> Int {
 
   expect batch.size == limits.moves or @model.short().all(index => held_up.has(index))
   batch.size
-}
-
-fn World.could_restore(self) -> Bool {
-  @model.short().any(index => not @model.best_places(index, none).is_empty())
 }
 
 fn World.confirm(edit self, move: ModelMove) {

@@ -78,6 +78,17 @@ pub fn Model.held_up(self, per_disk: Int) -> List<Int> {
   }))
 }
 
+// Whether a copy that no move is making has somewhere to go, now or after its partition's move.
+pub fn Model.has_room_for_a_missing_copy(self) -> Bool {
+  for index, homes in @homes {
+    restoring = @moves.count(move => move.partition == index and move.replaces is none)
+    is_missing = not homes.is_empty() and homes.size + restoring < @copies
+    if is_missing and not @best_places(index, none).is_empty() { return true }
+  }
+
+  false
+}
+
 pub fn Model.allows(self, partition: Int, to: Str, replaces: Text?) -> Bool {
   homes = @homes[partition]
   another_rack_has_room = @disks.any(disk => {
