@@ -8,7 +8,7 @@ The spec is silent on these, so each has a working answer that the owner may wan
 - **When is the rack rule judged?** When a move starts. If another rack gains room later, the move still finishes, and a later one spreads the copies.
 - **Does a draining disk still get writes?** Yes, for the partitions that it already holds, or its copies would go stale before they were replaced. It gets no new copies, and moves that were heading to it are canceled.
 - **What if every copy of a partition is lost?** Nothing is planned for it, since an empty replacement would hide the loss. Its lookups fail until the controller says which disk it has been recovered to.
-- **How much does a missing copy hold back?** While it waits for a busy disk, or for its old data there to be deleted, it holds back every move but other restores. So a partition with more copies may be restored before it. One whose partition already has a move, underway or in the batch, holds nothing back, so a partition that's missing two copies gets them one at a time while other moves go on.
+- **How much does a missing copy hold back?** While it waits for a busy disk, for its old data there to be deleted, or for its partition's move to finish, it holds back every move but other restores. So a partition with more copies may be restored before it.
 
 ## Rules that must always hold
 1. No move puts two copies of a partition in one rack when another rack has room.

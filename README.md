@@ -85,7 +85,7 @@ The proofs are about the Stet library, for every map and every call that returns
 **Proved of plans**
 - A batch keeps both of its limits, sends nothing to a draining disk, and gives no disk more than it has room for. It has at most one move for a partition, and none for one that's moving or lost.
 - Its restores come first, in order of how few copies they have, and then its moves that drain, spread and balance.
-- It has no other kind of move while it leaves out a partition that could be restored: one that's short of copies, isn't moving or lost, and has a disk with room to go to after the batch's restores.
+- It has no other kind of move while any missing copy that isn't on its way has a disk with room to go to after the batch's restores. That includes a partition's second missing copy, and leaves out partitions that are lost.
 
 An empty batch would meet all of those. That a plan proposes what it could, and that it passes over no partition with fewer copies unless that one has to wait, is only tested.
 

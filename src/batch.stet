@@ -5,7 +5,7 @@ import ../placement { PlacementMap }
 import ./cluster { DiskId }
 import ./openings { Openings }
 import ./plan_rules {
-  arriving_at, copies_of, is_home, is_idle, is_most_urgent_first, keeps_its_limits,
+  arriving_at, copies_of, copies_to_start, is_home, is_idle, is_most_urgent_first, keeps_its_limits,
   leaves_no_restore_waiting, moves_each_partition_once, room_on,
 }
 import ./shares { fair_shares }
@@ -96,10 +96,9 @@ pub spec fn none_is_waiting(map: PlacementMap, choices: [Choice]) -> Bool {
   }
 }
 
-// The partition can't move now, or it's been chosen, or the restores have left no room for it.
+// The partition's missing copies are all on their way, or the restores have left no room for them.
 pub spec fn is_not_waiting(map: PlacementMap, choices: [Choice], index: Int) -> Bool {
-  not is_idle(map, index)
-    or (any choice in choices { choice.partition == index })
+  copies_to_start(map, index) <= Int(any choice in choices { choice.partition == index })
     or every id in 0..map.cluster.disks.size {
       is_home(map, index, id) or room_on(map, id) <= restores_to(choices, id)
     }
@@ -202,7 +201,8 @@ fn Batch.can_move(self, index: Int) -> Bool {
   not partition.homes.is_empty() and partition.move is none and not @chosen.has(index)
 }
 
-// Whether there's room for a partition's missing copy, though this batch has no move for it.
+// Whether a partition that's short has a missing copy that this batch doesn't make, and that's only
+// waiting for a disk with room to be ready, or for the partition's own move to finish.
 pub fn Batch.is_waiting_to_restore(self, index: Int) -> Bool {
   proved require every choice in @choices { choice.reason is :restore }
   claim result or is_not_waiting(@map, @choices, index)
@@ -212,7 +212,13 @@ pub fn Batch.is_waiting_to_restore(self, index: Int) -> Bool {
     restores_to(@choices, id) == @choices.count(choice => choice.to == id)
   }
 
-  @can_move(index) and @roomy.best(@topology, @map.ledger.partitions[index].homes, none) is not none
+  partition = @map.ledger.partitions[index]
+  if partition.homes.is_empty() { return false }
+
+  missing = @map.copies - partition.homes.size
+  if partition.move is some(move) { return missing > 1 or move.replaces is not none }
+  if @chosen.has(index) { return missing > 1 }
+  @roomy.best(@topology, partition.homes, none) is not none
 }
 
 // Adds a move if there's a destination for it now. A copy only ever goes to the least crowded place

@@ -6,7 +6,7 @@ import ../placement { PlacementMap }
 import ./batch { Batch, Limits, Proposal, Reason, none_is_waiting }
 import ./cluster { DiskId }
 import ./plan_rules {
-  copies_of, is_most_urgent_first, is_idle, keeps_its_limits, leaves_no_restore_waiting,
+  copies_of, is_most_urgent_first, keeps_its_limits, leaves_no_restore_waiting,
   moves_each_partition_once,
 }
 import ./problem { Problem }
@@ -24,10 +24,10 @@ export fn plan(map: PlacementMap, limits: Limits) -> List<Proposal> fails Proble
   if limits.moves < 0 or limits.per_disk < 0 { fail Problem.bad_limit }
 
   var batch = Batch.new(map, limits)
-  var (short, whole) = waiting_partitions(map)
+  var (short, whole) = short_and_whole(map)
   restore(edit batch, map, edit short)
 
-  // While a missing copy waits for a destination, no other move may take the room or the bandwidth.
+  // While a missing copy waits, no other move may take the room or the bandwidth.
   if not short.any(index => batch.is_waiting_to_restore(index)) {
     drain(edit batch, map, whole)
     spread(edit batch, map, whole)
@@ -38,13 +38,13 @@ export fn plan(map: PlacementMap, limits: Limits) -> List<Proposal> fails Proble
   batch.proposals()
 }
 
-// The partitions that have no move underway: those that are missing a copy, and the rest. Each
-// epoch starts at a different one, so that the same few aren't moved again and again.
-fn waiting_partitions(map: PlacementMap) -> (List<Int>, List<Int>) {
+// The partitions that are missing a copy, and the rest. Each epoch starts at a different one, so
+// that the same few aren't moved again and again.
+fn short_and_whole(map: PlacementMap) -> (List<Int>, List<Int>) {
   claim every index in result.0 { copies_of(map, index) < map.copies }
   claim are_whole(map, result.1)
   claim every index in 0..map.ledger.partitions.size {
-    if is_idle(map, index) and copies_of(map, index) < map.copies { result.0.has(index) }
+    if copies_of(map, index) < map.copies { result.0.has(index) }
   }
 
   partitions = map.ledger.partitions
@@ -53,14 +53,12 @@ fn waiting_partitions(map: PlacementMap) -> (List<Int>, List<Int>) {
   for step in 0..partitions.size {
     invariant every seen in 0..partitions.size {
       if (first <= seen < first + step or seen + partitions.size < first + step)
-          and is_idle(map, seen)
           and copies_of(map, seen) < map.copies {
         short.has(seen)
       }
     }
 
     index = (first + step) % partitions.size
-    if partitions[index].move is not none { continue }
     if partitions[index].homes.size < map.copies { short.push(index) } else { whole.push(index) }
   }
 

@@ -34,10 +34,12 @@ test "the partition with the fewest copies is restored first, and draining comes
   layout = ["a1x b1x c1x", "b1x c1x", "c1x", ""]
   var map = map_with(alike("a1x b1x c1x d1x", 9), 3, layout)
   _ = map.drain_disk("a1x")
-  order = [(2, Reason.restore), (1, :restore), (0, :drain)]
   moves = each(0..=3)
-  batch = plan(map, Limits { moves, per_disk: 9 })
-  expect batch.map(each => (each.partition, each.reason)) == order[..moves]
+  for order in [[(2, Reason.restore), (1, :restore)], [(2, :restore), (0, :drain)]] {
+    batch = plan(map, Limits { moves, per_disk: 9 })
+    expect batch.map(each => (each.partition, each.reason)) == order.first_items(moves)
+    _ = run_batch(edit map, ample)
+  }
 }
 
 test "a copy waits for a busy rack, and doesn't join another copy" {
