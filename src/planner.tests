@@ -176,3 +176,14 @@ test "a drain doesn't take the room for a missing copy whose partition is still 
   _ = settle(edit map, ample)
   expect map.ledger.partitions.map(partition => partition.homes.size) == [2, 2]
 }
+
+test "a lost partition's old data doesn't stop room from being made for another's copy" {
+  specs = [disk("a1x", 9)] + alike("b1x c1x d1x e1x f1x g1x", 1)
+  var map = map_with(specs, 2, ["a1x d1x", "b1x c1x", "e1x f1x"])
+  map.confirm(map.start(2, "g1x", "f1x").id, 2, "g1x")
+  for name in ["d1x", "e1x", "g1x"] { _ = map.lose_disk(name) }
+  expect releases(map) == []
+
+  _ = settle(edit map, ample)
+  expect map.ledger.partitions.map(partition => partition.homes.size) == [2, 2, 0]
+}
