@@ -1,11 +1,11 @@
 // Runs generated histories on both the map and the model.
 
 import random { Rng }
-import ../placement { PlacementMap }
+import ../placement { CopyCount, PlacementMap }
 import ../src/batch { Limits }
 import ../src/cluster { DiskSpec }
 import ../src/fairness { Holding, expect_fair }
-import ../src/helpers { DrawnDisk, specs_of }
+import ../src/helpers { DrawnDisk, map_with, specs_of }
 import ../src/lookup { lookup }
 import ../src/planner { plan }
 import ../src/saving { load, save }
@@ -55,9 +55,13 @@ fn World.new(drawn: Disks, most_partitions: Small, most_copies: Copies) -> World
   var partitions: Int = most_partitions
   while disks.sum(disk => min(disk.capacity, partitions)) < partitions * copies { partitions -= 1 }
 
-  map = PlacementMap.new(partitions, copies, disks)
-  homes = List.filled_by(partitions, index => lookup(map, index).reads)
-  World { map, model: Model { copies, disks, homes }, past_names: disks.map(disk => disk.name) }
+  World.of(PlacementMap.new(partitions, copies, disks), disks)
+}
+
+fn World.of(map: PlacementMap, disks: List<DiskSpec>) -> World {
+  homes = List.filled_by(map.ledger.partitions.size, index => lookup(map, index).reads)
+  model = Model { copies: map.copies, disks, homes }
+  World { map, model, past_names: disks.map(disk => disk.name) }
 }
 
 fn World.name(self, n: u8) -> Text { @model.disks[n % @model.disks.size].name }
@@ -347,6 +351,47 @@ test "a less urgent move doesn't take the room that a missing copy is waiting fo
   world.step(:add(DrawnDisk { rack: 0, machine: 0, capacity: 1 }))
   for step in [Step.plan(2, 2), :confirm(0), :cancel(0)] { world.step(step) }
   expect world.start_batch(Limits { moves: 2, per_disk: 1 }) == 0
+}
+
+// Each disk has a rack of its own, so no move is ruled out for crowding.
+test "a cluster that's nearly full settles with every copy in place, if they would all fit" (
+  seed: u64,
+) {
+  var rng = random.new(seed)
+  for _ in 0..30 {
+    var world = nearly_full_world(edit rng)
+    world.settle(Limits { moves: rng.between(1, 6), per_disk: rng.between(1, 3) })
+    model = world.model
+    if model.could_be_whole() {
+      expect model.short() == []
+      expect model.homes.all(homes => not homes.any(home => model.draining.has(home)))
+    }
+  }
+}
+
+// Most of its disks are full. Some are draining, and some partitions are short or lost.
+fn nearly_full_world(edit rng: Rng) -> World {
+  var names = List.filled_by(rng.between(4, 8), i => "d{i}")
+  copies = rng.between(2, 4)
+  layout = List.filled_by(rng.between(2, 6), _ => {
+    rng.shuffle(edit names)
+    names[..if rng.chance(0.3) { 1 } else { copies }].join(" ")
+  })
+
+  disks = names.map(name => {
+    spare = if rng.chance(0.3) { rng.between(1, 4) } else { 0 }
+    capacity = max(layout.count(homes => homes.contains(name)) + spare, 1)
+    DiskSpec { name, machine: name, rack: name, capacity }
+  })
+
+  var world = World.of(map_with(disks, CopyCount(copies), layout.map(homes => homes[..])), disks)
+  for _ in 0..rng.between(1, 3) {
+    (n, to) = (u8(rng.below(256)), u8(rng.below(256)))
+    for step in [Step.start(n, to, 0), :cancel(0)] { world.step(step) }
+    world.step(if rng.chance(0.4) { :drain(n) } else { :lose(n) })
+  }
+
+  world
 }
 
 test "with room to spare, every disk settles at exactly its share" (

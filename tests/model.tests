@@ -89,6 +89,19 @@ pub fn Model.has_room_for_a_missing_copy(self) -> Bool {
   false
 }
 
+// How many copies of the partitions that aren't lost could be on each disk that isn't draining.
+fn Model.usable_space(self) -> List<Int> {
+  @disks
+    .filter(disk => not @draining.has(disk.name))
+    .map(disk => disk.capacity - @stored(disk.name).count(index => @homes[index].is_empty()))
+}
+
+// Whether some layout has all the copies of every partition that isn't lost, off draining disks.
+pub fn Model.could_be_whole(self) -> Bool {
+  live = @homes.count(homes => not homes.is_empty())
+  @usable_space().sum(space => min(space, live)) >= live * @copies
+}
+
 pub fn Model.allows(self, partition: Int, to: Str, replaces: Text?) -> Bool {
   homes = @homes[partition]
   another_rack_has_room = @disks.any(disk => {
