@@ -29,5 +29,5 @@ The spec is silent on these, so each has a working answer that the owner may wan
 - Nothing is released from a partition that has no home. `Recover` can make such data its home again, even on a draining disk.
 - A disk that's lost or removed is forgotten. Its name can be added again, as an empty disk.
 - Disk and machine names are unique across racks, and a machine that has disks can't change racks. A disk's capacity is fixed.
-- When no direct move is left, a plan may pass a copy through a third disk, to reach the shares or to make room. It does so only when no move or release is outstanding.
+- When no direct move is left, a plan may pass a copy through a third disk, to reach the shares or to make room. It does so only when `Moves` and `Releases` are both empty.
 - The same map and limits always give the same plan.

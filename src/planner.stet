@@ -155,6 +155,9 @@ fn fullest_first(batch: Batch, take homes: List<DiskId>) -> List<DiskId> {
   homes
 }
 
+// The controller has nothing left to finish. It isn't told to delete a lost partition's leftovers.
 fn is_at_rest(map: PlacementMap) -> Bool {
-  map.ledger.partitions.all(partition => partition.move is none and partition.leftovers.is_empty())
+  map.ledger.partitions.all(partition => {
+    partition.move is none and (partition.leftovers.is_empty() or partition.homes.is_empty())
+  })
 }
