@@ -354,14 +354,22 @@ test "a less urgent move doesn't take the room that a missing copy is waiting fo
 }
 
 // Each disk has a rack of its own, so no move is ruled out for crowding.
-test "a cluster that's nearly full settles with every copy in place, if they would all fit" (
+test "a nearly full cluster restores all the copies that it could, and drains if they all fit" (
   seed: u64,
 ) {
   var rng = random.new(seed)
   for _ in 0..30 {
     var world = nearly_full_world(edit rng)
+    most_copies = world.model.most_copies()
+
+    // The first plans are made while other work is outstanding.
+    for _ in 0..rng.below(6) {
+      world.step([Step.plan(2, 2), :confirm(0), :delete(0)][rng.below(3)])
+    }
+
     world.settle(Limits { moves: rng.between(1, 6), per_disk: rng.between(1, 3) })
     model = world.model
+    expect model.homes.sum(homes => homes.size) == most_copies
     if model.could_be_whole() {
       expect model.short() == []
       expect model.homes.all(homes => not homes.any(home => model.draining.has(home)))

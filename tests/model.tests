@@ -102,6 +102,22 @@ pub fn Model.could_be_whole(self) -> Bool {
   @usable_space().sum(space => min(space, live)) >= live * @copies
 }
 
+// The most copies that any layout could have, if those on draining disks stayed. This is the
+// smallest cut of a flow: the n neediest partitions get at most n from each disk, and the rest all
+// they need.
+pub fn Model.most_copies(self) -> Int {
+  staying = @homes
+    .filter(homes => not homes.is_empty())
+    .map(homes => homes.count(home => @draining.has(home)))
+    .sorted()
+
+  cuts = List.filled_by(staying.size + 1, n => {
+    @usable_space().sum(space => min(space, n)) + staying[n..].sum(kept => @copies - kept)
+  })
+
+  staying.sum() + cuts.sorted()[0]
+}
+
 pub fn Model.allows(self, partition: Int, to: Str, replaces: Text?) -> Bool {
   homes = @homes[partition]
   another_rack_has_room = @disks.any(disk => {
