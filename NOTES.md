@@ -30,4 +30,5 @@ The spec is silent on these, so each has a working answer that the owner may wan
 - A disk that's lost or removed is forgotten. Its name can be added again, as an empty disk.
 - Disk and machine names are unique across racks, and a machine that has disks can't change racks. A disk's capacity is fixed.
 - When no direct move is left, a plan may pass a copy through a third disk, to reach the shares or to make room. It does so only when `Moves` and `Releases` are both empty.
+- While a missing copy has nowhere to go, plans only spread copies and make room for it. Draining and balancing go on once those two lists are empty and no room can be made.
 - The same map and limits always give the same plan.

@@ -196,7 +196,7 @@ pub fn Batch.is_full(self) -> Bool { @choices.size >= @limits.moves or @ready.is
 // Whether any disk that's under its share can take another move.
 pub fn Batch.can_balance(self) -> Bool { not @is_full() and not @ready_and_wanting.is_empty() }
 
-fn Batch.can_move(self, index: Int) -> Bool {
+pub fn Batch.can_move(self, index: Int) -> Bool {
   partition = @map.ledger.partitions[index]
   not partition.homes.is_empty() and partition.move is none and not @chosen.has(index)
 }

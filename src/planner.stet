@@ -10,7 +10,7 @@ import ./plan_rules {
   moves_each_partition_once,
 }
 import ./problem { Problem }
-import ./relays { Relays }
+import ./relays { Goal, Relays }
 import ./topology { alone }
 
 // Returns a batch of moves that can be started in order, with the most urgent first.
@@ -28,13 +28,19 @@ export fn plan(map: PlacementMap, limits: Limits) -> List<Proposal> fails Proble
   restore(edit batch, map, edit short)
 
   // While a missing copy waits, no other move may take the room or the bandwidth.
-  if not short.any(index => batch.is_waiting_to_restore(index)) {
-    drain(edit batch, map, whole)
+  if short.any(index => batch.is_waiting_to_restore(index)) { return batch.proposals() }
+
+  // A drain uses up room, so it waits until no more can be made for a copy that has nowhere to go.
+  if short.any(index => batch.can_move(index)) {
     spread(edit batch, map, whole)
-    balance(edit batch, map, whole, _ => false)
-    relay(edit batch, map, whole)
+    relay(edit batch, map, whole, :restores)
+    if not (batch.choices.is_empty() and is_at_rest(map)) { return batch.proposals() }
   }
 
+  drain(edit batch, map, whole)
+  spread(edit batch, map, whole)
+  balance(edit batch, map, whole, (_, surplus) => surplus > 0)
+  relay(edit batch, map, whole, :every_move)
   batch.proposals()
 }
 
@@ -119,34 +125,38 @@ fn spread(edit batch: Batch, map: PlacementMap, whole: [Int]) {
   for index in whole {
     if batch.is_full() { return }
     homes = map.ledger.partitions[index].homes
-    crowded = homes.filter(home => batch.topology.crowding(home, homes, home) != alone)
+    crowded = homes.filter(home => {
+      batch.topology.crowding(home, homes, home) != alone
+        and map.cluster.disks[home].state is :active
+    })
+
     for home in fullest_first(batch, crowded) { batch.offer(index, home, :spread) }
   }
 }
 
-// Moves copies to disks that are under their shares, from relays and from disks that are over.
-fn balance(edit batch: Batch, map: PlacementMap, whole: [Int], is_relay: fn(DiskId) -> Bool) {
+// Moves copies to disks that are under their shares, from those that may give, by id and surplus.
+fn balance(edit batch: Batch, map: PlacementMap, whole: [Int], may_give: fn(DiskId, Int) -> Bool) {
   proved require is_up_to(batch, map, :balance) and are_whole(map, whole)
   claim is_up_to(batch, map, :balance) and batch.limits == old batch.limits
 
   for index in whole {
     if not batch.can_balance() { return }
-    givers =
-      map.ledger.partitions[index].homes.filter(home => batch.surplus[home] > 0 or is_relay(home))
+    givers = map.ledger.partitions[index].homes.filter(home => may_give(home, batch.surplus[home]))
     for home in fullest_first(batch, givers) { batch.offer(index, home, :balance) }
   }
 }
 
-// This is a last resort, since it moves two copies or more where one would usually do.
-fn relay(edit batch: Batch, map: PlacementMap, whole: [Int]) {
+// This is a last resort, since it moves two copies or more where one would usually do. It has to
+// follow `spread`, since a copy that could be spread isn't passed along, and would break its chain.
+fn relay(edit batch: Batch, map: PlacementMap, whole: [Int], goal: Goal) {
   proved require is_up_to(batch, map, :balance) and are_whole(map, whole)
   claim is_up_to(batch, map, :balance) and batch.limits == old batch.limits
 
   if not (batch.choices.is_empty() and batch.can_balance() and is_at_rest(map)) { return }
 
-  var relays = Relays.new(map, batch.topology, batch.surplus)
+  var relays = Relays.new(map, batch.topology, batch.surplus, goal)
   while batch.choices.is_empty() and relays.extend(map, batch.topology) {
-    balance(edit batch, map, whole, disk => relays.has(disk))
+    balance(edit batch, map, whole, (disk, _) => relays.has(disk))
   }
 }
 

@@ -190,9 +190,10 @@ test "a lost partition's old data doesn't stop room from being made for another'
 
 test "room is made for a missing copy before a drain can use it up" {
   // The only room is on a1x, which has the short partition already.
-  specs = alike("a1x b1x", 2) + alike("c1x d1x", 1)
-  var map = map_with(specs, 2, ["a1x", "b1x c1x", "b1x d1x"])
-  _ = map.drain_disk("d1x")
+  draining = each("d1x", "b2x")
+  specs = alike("a1x b1x", 2) + alike("c1x {draining}", 1)
+  var map = map_with(specs, 2, ["a1x", "b1x c1x", "b1x {draining}"])
+  _ = map.drain_disk(draining)
   _ = settle(edit map, ample)
   expect map.ledger.partitions.map(partition => partition.homes.size) == [2, 2, 2]
 }

@@ -12,8 +12,12 @@ import ./cluster { DiskId }
 import ./openings { Openings }
 import ./topology { Crowding, Topology }
 
+// What a search makes way for.
+pub type Goal = restores | every_move
+
 pub type Relays {
-  // The disks that are over their shares, and the relays that have been found.
+  goal: Goal,
+  // The relays that have been found, and any disks that the goal is to bring down to their shares.
   can_give: List<Bool>,
   // The other disks that aren't draining.
   unreached: Openings,
@@ -21,11 +25,11 @@ pub type Relays {
 
 const any_crowding = Crowding { in_rack: Int.max_value(), on_machine: 0 }
 
-pub fn Relays.new(map: PlacementMap, topology: Topology, surplus: [Int]) -> Relays {
-  can_give = surplus.map(each => each > 0)
+pub fn Relays.new(map: PlacementMap, topology: Topology, surplus: [Int], goal: Goal) -> Relays {
+  can_give = surplus.map(each => each > 0 and goal is :every_move)
   unreached =
     Openings.of(topology, id => map.cluster.disks[id].state is :active and not can_give[id])
-  Relays { can_give, unreached }
+  Relays { goal, can_give, unreached }
 }
 
 pub fn Relays.has(self, disk: DiskId) -> Bool { @can_give[disk] }
@@ -40,7 +44,7 @@ pub fn Relays.extend(edit self, map: PlacementMap, topology: Topology) -> Bool {
     if homes.size < map.copies { continue }
 
     for home in homes {
-      if map.cluster.disks[home].state is :draining {
+      if map.cluster.disks[home].state is :draining and @goal is :every_move {
         found += @reach(topology, homes, home, any_crowding)
       } else if @can_give[home] {
         found += @reach(topology, homes, home, topology.crowding(home, homes, home))

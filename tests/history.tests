@@ -359,7 +359,7 @@ test "a nearly full cluster restores all the copies that it could, and drains if
 ) {
   var rng = random.new(seed)
   for _ in 0..30 {
-    var world = nearly_full_world(edit rng)
+    var world = nearly_full_world(edit rng, shares_racks: false)
     most_copies = world.model.most_copies()
 
     // The first plans are made while other work is outstanding.
@@ -377,8 +377,16 @@ test "a nearly full cluster restores all the copies that it could, and drains if
   }
 }
 
+test "a nearly full cluster settles even if its copies share racks and machines" (seed: u64) {
+  var rng = random.new(seed)
+  for _ in 0..30 {
+    world = nearly_full_world(edit rng, shares_racks: true)
+    run_history(world, [], rng.between(1, 6))
+  }
+}
+
 // Most of its disks are full. Some are draining, and some partitions are short or lost.
-fn nearly_full_world(edit rng: Rng) -> World {
+fn nearly_full_world(edit rng: Rng, shares_racks: Bool) -> World {
   var names = List.filled_by(rng.between(4, 8), i => "d{i}")
   copies = rng.between(2, 4)
   layout = List.filled_by(rng.between(2, 6), _ => {
@@ -389,7 +397,11 @@ fn nearly_full_world(edit rng: Rng) -> World {
   disks = names.map(name => {
     spare = if rng.chance(0.3) { rng.between(1, 4) } else { 0 }
     capacity = max(layout.count(homes => homes.contains(name)) + spare, 1)
-    DiskSpec { name, machine: name, rack: name, capacity }
+    if shares_racks {
+      DrawnDisk { ..random_disk(edit rng), capacity }.named(name)
+    } else {
+      DiskSpec { name, machine: name, rack: name, capacity }
+    }
   })
 
   var world = World.of(map_with(disks, CopyCount(copies), layout.map(homes => homes[..])), disks)
