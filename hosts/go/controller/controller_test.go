@@ -36,3 +36,34 @@ func TestDrainEndsAfterACrashInItsLastBatch(t *testing.T) {
 		t.Fatal(err)
 	}
 }
+
+func TestRebalanceLeavesNothingUndoneFromAnySavedStep(t *testing.T) {
+	first, _ := draining(t)
+	batch := must(first.layout.Plan(limits))
+	n := len(batch)
+
+	// The moves are all started, then confirmed, and then have their old copies deleted.
+	for steps := range 3*n + 1 {
+		c, clients := draining(t)
+		for _, proposal := range batch[:min(steps, n)] {
+			must(c.layout.Start(proposal))
+		}
+		for _, move := range must(c.copyData())[:min(max(steps-n, 0), n)] {
+			check(c.layout.Confirm(move))
+		}
+		for _, release := range must(c.layout.Releases())[:max(steps-2*n, 0)] {
+			delete(c.disks[release.Disk], release.Partition)
+			check(c.layout.Deleted(release))
+		}
+		check(c.save())
+
+		check(c.restart())
+		check(rebalance(c, clients))
+		for _, disk := range must(c.layout.Status()).Disks {
+			if held := len(c.disks[disk.Name]); disk.Used != disk.Share || int64(held) != disk.Share {
+				t.Errorf("after a crash at step %d, %+v holds %d", steps, disk, held)
+				break
+			}
+		}
+	}
+}
