@@ -97,6 +97,17 @@ func (c *controller) startBatch(limits placement.Limits) ([]placement.Proposal, 
 	return batch, c.save()
 }
 
+// isDone reports whether startBatch has left nothing to do. An empty batch doesn't show that, since
+// a plan leaves out the work from before a crash, and may be waiting for it.
+func (c *controller) isDone() (bool, error) {
+	moves, err := c.layout.Moves()
+	if err != nil {
+		return false, err
+	}
+	releases, err := c.layout.Releases()
+	return len(moves) == 0 && len(releases) == 0, err
+}
+
 // copyData does the copying for the moves that are underway, and returns those that are complete.
 func (c *controller) copyData() ([]placement.Move, error) {
 	moves, err := c.layout.Moves()

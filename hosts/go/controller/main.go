@@ -67,7 +67,11 @@ func rebalance(c *controller, clients *clients) error {
 		if err != nil {
 			return err
 		}
-		if len(batch) == 0 {
+		done, err := c.isDone()
+		if err != nil {
+			return err
+		}
+		if done {
 			fmt.Printf("%d moves in %d batches\n", moves, batches)
 			return nil
 		}
