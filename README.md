@@ -54,14 +54,14 @@ for _, release := range releases {
 | Delete old copies | `Releases`, `Deleted` |
 | See shares and losses, or bring a lost partition back | `Status`, `Recover` |
 
-A plan restores missing copies, starting with the partitions that have the fewest. Then it empties draining disks, parts copies that had to share a rack or a machine, and evens out the disks. Shares follow capacity, as far as keeping copies apart allows. Where a whole machine or rack is full, disks can settle off their shares, since no partition is made more crowded for the sake of balance.
+A plan restores missing copies, starting with the partitions that have the fewest. Then it empties draining disks, parts copies that had to share a rack or a machine, and evens out the disks. Shares follow capacity, as far as keeping copies apart allows. Where a whole machine or rack is full, disks can settle off their shares, since no partition is made more crowded for the sake of balance. Copies can also be left sharing a rack while the other racks are full, and in a cluster that's almost full, one can stay missing or on a draining disk. Adding room mends those.
 
 The library can't see the disks, so the controller has three duties:
 - **Save before acting.** A change has to be stored durably before anything is copied, deleted or routed by it. So hold back lookups between a change and its save, or serve them from a second map that's loaded from the saved bytes.
 - **Confirm only a complete copy,** which includes any write that was sent by a route from before the move started.
-- **Finish or cancel every move, and report every deletion.** Plans wait for them. Stop any deletion that's still pending on a disk before you `Recover` that partition there, or add the disk again after losing it, since the map no longer keeps the partition away from it.
+- **Finish or cancel every move, and report every deletion.** Plans wait for them, so an empty plan means that rebalancing has ended only if `Moves` and `Releases` are empty too. Stop any deletion that's still pending on a disk before you `Recover` that partition there, or add the disk again after losing it, since the map no longer keeps the partition away from it.
 
-A map has up to 2³² − 1 partitions, as memory allows, and up to 255 copies of each. With a million partitions, three copies and 10,000 disks, it saves to 11 MB in 0.15 s, a lookup takes 1 to 2 µs, and a plan of up to 10,000 moves takes 0.1 to 0.5 s. A change waits for a running plan or save, and lookups wait for the change. Planning is much slower with hundreds of copies, at 40 s for 1,000 partitions of 255. For the times on your machine, run `go test -run AtScale -v -partitions 1048576` in hosts/go.
+A map has up to 2³² − 1 partitions, as memory allows, and up to 255 copies of each. With a million partitions, three copies and 10,000 disks, it saves to 11 MB in 0.15 s, a lookup takes 1 to 2 µs, and a plan of up to 10,000 moves takes 0.1 to 0.5 s. A change waits for a running plan or save, and lookups wait for the change. Planning is much slower with hundreds of copies, at 40 s for 1,000 partitions of 255. Each disk that has gone keeps a record, too: 100,000 of those took a plan on 1,000 disks from 0.02 s to 0.9 s. For the times on your machine, run `go test -run AtScale -v -partitions 1048576` in hosts/go.
 
 ## What's proved and what's tested
 
@@ -94,9 +94,10 @@ An empty batch would meet all of those. That a plan proposes what it could, and 
 
 **Only tested**
 - Plans pick the least crowded places, give the right reasons, and can be started in order. Rebalancing ends, with every disk at its share if there's room to spare. Examples test the reasons, and the rest is tested by generated histories, which compare the map and its status with a plain model after every step. They include restarts, stale calls, recoveries, and disks that are added again under old names.
+- No other move costs a partition a copy that room could have been made for, and draining ends if every copy fits. Those are tested on nearly full clusters with a rack for each disk. Where disks share racks, room that would crowd another partition isn't made.
 - The shares and the first layout are fair and keep copies apart. A check that uses none of their code looks for a copy that would be less crowded, or more fairly placed, on another disk.
 - Damaged bytes are refused, a map that the first version saved still loads, and a key's partition doesn't change.
-- The Go package, including goroutines that race.
+- The Go package, including goroutines that race, and the sample controller's restarts.
 
 ## Where things are
 

@@ -14,7 +14,7 @@ pub type Partition {
   pub readonly move: Transfer? = none,
   pub readonly leftovers: List<Leftover> = [],
 }
-  // A disk has at most one part to play. So a deletion, however late, never hits a wanted copy.
+  // A disk has at most one part to play. So deleting a leftover on record never hits a wanted copy.
   claim every disk: Int { @copies_on(disk) <= 1 }
   claim if @move is some(move) and move.replaces is some(from) { @homes.has(from) }
 

@@ -30,7 +30,8 @@ func (m *Map) ResumeDisk(name string) error {
 	})
 }
 
-// RemoveDisk takes an empty disk out of the map, or returns ErrDiskInUse.
+// RemoveDisk takes an empty disk out of the map, or returns ErrDiskInUse. A disk isn't empty while
+// it has a lost partition's old data, which Releases leaves out until that partition is recovered.
 func (m *Map) RemoveDisk(name string) error {
 	return m.change([]string{name}, func(h heap, result *nothingOrProblem) C.placement_TryStatus {
 		return C.placement_try_PlacementMap_remove_disk(h, m.state, cStr(name), result)
@@ -59,6 +60,8 @@ func (m *Map) endMoves(name string, call func(heap, *C.placement_MoveListOrProbl
 
 // Recover records that a partition which had lost every copy now has a complete one on this disk.
 // That may come from a backup, or be released data that no deletion has touched or still will.
+// Check such data first, since the map doesn't: it lacks the writes since its release, and what a
+// canceled move left may be only part of a copy.
 func (m *Map) Recover(partition int, disk string) error {
 	return m.change([]string{disk}, func(h heap, result *nothingOrProblem) C.placement_TryStatus {
 		return C.placement_try_PlacementMap_recover(h, m.state, C.int64_t(partition), cStr(disk), result)

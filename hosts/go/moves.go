@@ -3,7 +3,7 @@ package placement
 // #include "library.h"
 import "C"
 
-// Limits bound a batch of moves.
+// Limits bound a batch of moves. Set both, since a limit of 0 allows none.
 type Limits struct {
 	// Moves is the most moves in the batch.
 	Moves int
@@ -35,7 +35,8 @@ type Move struct {
 	ID        int64
 	Partition int
 	To        string
-	// Replaces is the disk whose copy will be released, or "" if none will.
+	// Replaces is the disk whose copy will be released, or "" if none will. Losing another disk can
+	// make the map keep that copy, so delete only what Releases lists.
 	Replaces string
 	// Sources are the disks that the data can be copied from. If they have all been lost, cancel
 	// the move, unless its copy was already complete.
@@ -50,7 +51,7 @@ type Release struct {
 }
 
 // Plan proposes a batch of moves that can be started in order, with the most urgent first. It
-// changes nothing.
+// changes nothing. An empty batch may be waiting for what Moves or Releases lists.
 func (m *Map) Plan(limits Limits) ([]Proposal, error) {
 	return read(m, func(h heap) ([]Proposal, error) {
 		var result C.placement_ProposalListOrProblem

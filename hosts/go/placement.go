@@ -90,7 +90,8 @@ func (m *Map) free() {
 
 // A Route says where a partition is read and written.
 type Route struct {
-	// Any one of these disks has all of the partition's data.
+	// Any one of these disks has all of the partition's data. Vary the choice, since some disks
+	// come first far more often than others.
 	Reads []string
 	// A write has to reach all of these, or a copy that's being made would miss it.
 	Writes []string
