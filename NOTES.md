@@ -1,17 +1,7 @@
 # Notes
 
 ## Open questions
-The spec is silent on these, so each has a working answer that the owner may want to change.
-
-- **What is "room"?** A capacity is the number of partition copies that a disk can hold, and is also its weight. A rack has room if one of its disks isn't draining and is under its capacity. Copies that are still arriving, or waiting to be deleted, take up space. So a copy may join another when the other racks are full only until a deletion, and be spread later. It could wait instead.
-- **May a copy move inside its own rack?** Yes. The copy that a move replaces doesn't count as a second one in the rack. Otherwise a new disk could never be filled when there are as many racks as copies.
-- **When is the rack rule judged?** When a move starts. If another rack gains room later, the move still finishes, and a later one spreads the copies.
-- **Does a draining disk still get writes?** Yes, for the partitions that it already holds, or its copies would go stale before they were replaced. It gets no new copies, and moves that were heading to it are canceled.
-- **What if every copy of a partition is lost?** Nothing is planned for it, since an empty replacement would hide the loss. Its lookups fail until the controller says which disk it has been recovered to. Until then, its old data keeps a disk from being removed, and no call says where that data is, or whether it was ever complete. `Status` could list it.
-- **How much does a missing copy hold back?** While it waits for a busy disk, for its old data there to be deleted, or for its partition's move to finish, it holds back every move but other restores. So a partition with more copies may be restored before it, and may take the last room. Holding those back too would leave disks idle.
-- **Should room be made to part two copies?** It isn't. With partitions on a1 and a2, and on b1 and c1, and room only in rack a, the first stays wholly in one rack, and `Status` doesn't show it. Moving the second from b1 to rack a would let the first be spread, at two moves for each such copy.
-- **May a partition be crowded to make room for another's copy?** No. So if the only disks with room already have a partition, its copy can stay missing, or on a draining disk, though the shares would fit. The alternative is to let another partition's copies share a machine or a rack.
-- **Should a lost disk's name be usable again?** It is, so a deletion that was sent before the loss can hit a new copy, unless the controller stops it. Refusing old names would rule that out.
+None.
 
 ## Rules that must always hold
 1. No move puts two copies of a partition in one rack when another rack has room.
@@ -21,8 +11,19 @@ The spec is silent on these, so each has a working answer that the owner may wan
 5. Reads go only to complete copies, and writes go to all of those and to the copy that's being made.
 6. No other move is proposed while a missing copy that has somewhere to go is waiting, and no batch goes over its limits.
 7. A map that's saved and loaded is the same map, with the same moves underway.
+8. No partition is made more crowded to make room for another, and rebalancing always ends.
+9. Missing copies and draining disks never lose room to a chain of moves that parts copies.
+10. Every piece of released data is listed exactly once, by `Releases` or in `OldData`, and what a canceled move left is never called complete.
+11. `Status` counts exactly the partitions whose reads share a rack.
 
 ## Other rules
+- A capacity is also a disk's weight. A rack has room if one of its disks isn't draining and is under its capacity. Copies that are still arriving, or waiting to be deleted, take up space. A copy doesn't wait for a deletion in a full rack, so it may join another copy, and be spread later.
+- A copy may move inside its own rack, since the one that it replaces doesn't count as a second copy there.
+- The rack rule is judged when a move starts. If another rack gains room later, or the disk that it's leaving is resumed, the move still finishes, and a later one spreads the copies.
+- A draining disk still gets writes for the partitions that it holds. Moves that were heading to it are canceled.
+- Nothing is planned for a partition that has lost every copy. Its lookups fail until the controller says which disk it has been recovered to. Its old data keeps a disk from being removed until that data is reported deleted.
+- While a missing copy waits for a busy disk, for its old data there to be deleted, or for its partition's move to finish, it holds back every move but other restores. So a partition with more copies may be restored before it, and may take the last room.
+- A copy stays missing, or on a draining disk, if room could only be made for it by crowding another partition.
 - Among the disks with room, a plan picks those with the fewest of the partition's copies in their rack, and then on their machine. If those are all busy, the copy waits. `Start` enforces only the rack rule.
 - A copy on a disk that isn't draining never leaves a rack of its own to join another copy, even if every other rack is full.
 - A copy that's being drained or spread waits for a busy disk that's under its share, so that it doesn't have to move twice. A restore doesn't.
