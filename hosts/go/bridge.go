@@ -12,6 +12,7 @@ import (
 	"errors"
 	"fmt"
 	"runtime"
+	"strings"
 	"unicode/utf8"
 	"unsafe"
 )
@@ -124,12 +125,13 @@ func checkNames(names ...string) error {
 	return nil
 }
 
-// cText lends a string to the library until pins is unpinned.
+// cText lends a copy of a string to the library until pins is unpinned. The string itself may be
+// part of an object that holds pointers, and cgo refuses a pointer to a struct that points there.
 func cText(s string, pins *runtime.Pinner) C.placement_Text {
 	if s == "" {
 		return C.placement_Text{}
 	}
-	data := unsafe.StringData(s)
+	data := unsafe.StringData(strings.Clone(s))
 	pins.Pin(data)
 	return C.placement_Text{data: (*C.char)(unsafe.Pointer(data)), size: C.size_t(len(s))}
 }
