@@ -1,7 +1,7 @@
 // Reports how the disks and the partitions stand.
 
 import ../placement { PlacementMap }
-import ./cluster { DiskSpec }
+import ./cluster { Disk, DiskId, DiskSpec }
 import ./shares { fair_shares }
 import ./topology { Topology }
 
@@ -22,11 +22,20 @@ pub data Status {
   short: Int,
   // The partitions that have none.
   lost: List<Int>,
+  // How many have two or more complete copies in one rack, avoidably or not.
+  sharing_rack: Int,
+  // How many of those have no complete copy in any other rack.
+  in_one_rack: Int,
   // In the order that they were added.
   disks: List<DiskStatus>,
 }
 
 export fn status(map: PlacementMap) -> Status {
+  claim result.sharing_rack
+    == map.ledger.partitions.count(each => has_two_in_a_rack(map.cluster.disks, each.homes))
+  claim result.in_one_rack
+    == map.ledger.partitions.count(each => are_all_in_a_rack(map.cluster.disks, each.homes))
+
   partitions = map.ledger.partitions
   var short = 0, lost = List<Int>()
   for index, partition in partitions {
@@ -37,13 +46,32 @@ export fn status(map: PlacementMap) -> Status {
     }
   }
 
-  disks = disk_statuses(map)
-  Status { epoch: map.epoch, partitions: partitions.size, copies: map.copies, short, lost, disks }
+  topology = Topology.of(map.cluster.disks)
+  Status {
+    epoch: map.epoch,
+    partitions: partitions.size,
+    copies: map.copies,
+    short,
+    lost,
+    sharing_rack: partitions.count(each => topology.shares_a_rack(each.homes)),
+    in_one_rack: partitions.count(each => each.homes.size > 1 and topology.is_one_rack(each.homes)),
+    disks: disk_statuses(map, topology),
+  }
 }
 
-fn disk_statuses(map: PlacementMap) -> List<DiskStatus> {
+spec fn has_two_in_a_rack(disks: [Disk], homes: [DiskId]) -> Bool {
+  any i, home in homes {
+    any j in 0..i { disks.get(homes[j])?.rack == disks.get(home)?.rack }
+  }
+}
+
+spec fn are_all_in_a_rack(disks: [Disk], homes: [DiskId]) -> Bool {
+  homes.size >= 2 and every home in homes { disks.get(home)?.rack == disks.get(homes[0])?.rack }
+}
+
+fn disk_statuses(map: PlacementMap, topology: Topology) -> List<DiskStatus> {
   disks = map.cluster.disks
-  shares = fair_shares(disks, Topology.of(disks), map.ledger.partitions.size, map.copies)
+  shares = fair_shares(disks, topology, map.ledger.partitions.size, map.copies)
   var statuses = List<DiskStatus>()
   for id, disk in disks {
     if disk.state is :gone { continue }

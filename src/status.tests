@@ -1,4 +1,6 @@
+import ./batch { Limits }
 import ./helpers { alike, disk, map_with }
+import ./planner { plan }
 
 test "the status counts what's missing, and leaves out disks that are gone" {
   var map = map_with(alike("a1x b1x c1x d1x", 5), 2, ["a1x b1x", "a1x", "b1x c1x"])
@@ -10,10 +12,37 @@ test "the status counts what's missing, and leaves out disks that are gone" {
     copies: 2,
     short: 1,
     lost: [1],
+    sharing_rack: 0,
+    in_one_rack: 0,
     disks: [
       DiskStatus { disk: disk("b1x", 5), is_draining: false, used: 2, share: 3 },
       DiskStatus { disk: disk("c1x", 5), is_draining: true, used: 1, share: 0 },
       DiskStatus { disk: disk("d1x", 5), is_draining: false, used: 0, share: 3 },
     ],
   }
+}
+
+fn rack_counts(map: PlacementMap) -> (Int, Int) {
+  (status(map).sharing_rack, status(map).in_one_rack)
+}
+
+test "a copy only counts as sharing a rack once it's complete" {
+  var map = PlacementMap.new(2, 2, alike("a1 b1 c1 d1", 1))
+  map.add_disk(disk("a2", 1))
+  _ = map.lose_disk("c1")
+  move = map.start(0, "a2", none)
+  expect move.sources == ["a1"] and rack_counts(map) == (0, 0)
+
+  map.confirm(move.id, 0, "a2")
+  expect rack_counts(map) == (1, 1) and plan(map, Limits { moves: 9, per_disk: 9 }) == []
+}
+
+test "copies that have to share a rack are counted too" {
+  map = PlacementMap.new(100, 3, alike("a1 a2 b1 b2", 100))
+  expect rack_counts(map) == (100, 0) and plan(map, Limits { moves: 9, per_disk: 9 }) == []
+}
+
+test "a partition counts once, however many of its copies share racks" {
+  layout = ["a1 b1 a2 b2", "a1 a2 a3", "a1 b1", "a1", ""]
+  expect rack_counts(map_with(alike("a1 a2 a3 b1 b2", 9), 4, layout)) == (2, 1)
 }

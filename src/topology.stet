@@ -12,10 +12,18 @@ pub data Topology {
 
 pub fn Topology.of(disks: [Disk]) -> Topology {
   claim result.spots.size == disks.size
+  claim every i, one in result.spots {
+    every j, other in result.spots { (one.rack == other.rack) == (disks[i].rack == disks[j].rack) }
+  }
 
   var topology = Topology { spots: [], rack_machines: [], machine_disks: [] }
   var racks = Map<Text, Size>(), machines = Map<(Size, Text), Size>()
   for id, disk in disks {
+    invariant every i, spot in topology.spots { racks.get(disks[i].rack) == spot.rack }
+    invariant every name, number in racks {
+      number < racks.size and every other, same in racks { same != number or other == name }
+    }
+
     rack = racks.get_or_insert(disk.rack, racks.size)
     if rack == topology.rack_machines.size { topology.rack_machines.push([]) }
 
@@ -30,6 +38,19 @@ pub fn Topology.of(disks: [Disk]) -> Topology {
   }
 
   topology
+}
+
+pub fn Topology.shares_a_rack(self, homes: [DiskId]) -> Bool {
+  for i, home in homes {
+    rack = @spots[home].rack
+    if homes[..i].any(other => @spots[other].rack == rack) { return true }
+  }
+
+  false
+}
+
+pub fn Topology.is_one_rack(self, homes: [DiskId]) -> Bool {
+  homes.all(home => @spots[home].rack == @spots[homes[0]].rack)
 }
 
 // How many other copies of a partition share a place's rack, and its machine. Less is better, and

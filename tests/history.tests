@@ -241,6 +241,9 @@ fn World.compare_status(self) {
   expect (report.epoch, report.partitions, report.copies) == (@map.epoch, homes.size, @model.copies)
   expect report.short == homes.count(each => 0 < each.size < @model.copies)
   expect report.lost == @model.lost()
+  sharing = homes.filter(each => @model.rack_count(each) < each.size)
+  expect report.sharing_rack == sharing.size
+  expect report.in_one_rack == sharing.count(each => @model.rack_count(each) == 1)
   expect report.disks.map(each => each.disk) == @model.disks
   for each in report.disks {
     expect each.is_draining == @model.draining.has(each.disk.name)

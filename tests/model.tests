@@ -30,6 +30,10 @@ pub fn Model.lost(self) -> List<Int> {
   List.filled_by(@homes.size, i => i).filter(i => @homes[i].is_empty())
 }
 
+pub fn Model.rack_count(self, names: [Text]) -> Int {
+  Set.of(names.map(name => @disk(name).rack)).size
+}
+
 pub fn Model.underway(self) -> List<Move> {
   @moves.sorted_by(move => move.partition).map(move => {
     ModelMove { id, partition, to, replaces } = move

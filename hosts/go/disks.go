@@ -86,11 +86,16 @@ type Status struct {
 	Short int
 	// Lost are the partitions that have none.
 	Lost []int
+	// SharingRack is how many have two or more complete copies in one rack, avoidably or not.
+	SharingRack int
+	// InOneRack is how many of those have no complete copy in any other rack.
+	InOneRack int
 	// Disks are in the order that they were added.
 	Disks []DiskStatus
 }
 
-// Status reports each disk's use and fair share, and the partitions that lack copies.
+// Status reports each disk's use and fair share, and the partitions that lack copies or
+// have them in one rack.
 func (m *Map) Status() (Status, error) {
 	return read(m, func(h heap) (Status, error) {
 		var s C.placement_Status
@@ -98,12 +103,14 @@ func (m *Map) Status() (Status, error) {
 			return Status{}, err
 		}
 		return Status{
-			Epoch:      int64(s.epoch),
-			Partitions: int(s.partitions),
-			Copies:     int(s.copies),
-			Short:      int(s.short_),
-			Lost:       goList(s.lost.data, s.lost.size, func(p C.int64_t) int { return int(p) }),
-			Disks:      goList(s.disks.data, s.disks.size, goDiskStatus),
+			Epoch:       int64(s.epoch),
+			Partitions:  int(s.partitions),
+			Copies:      int(s.copies),
+			Short:       int(s.short_),
+			Lost:        goList(s.lost.data, s.lost.size, func(p C.int64_t) int { return int(p) }),
+			SharingRack: int(s.sharing_rack),
+			InOneRack:   int(s.in_one_rack),
+			Disks:       goList(s.disks.data, s.disks.size, goDiskStatus),
 		}, nil
 	})
 }

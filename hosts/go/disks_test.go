@@ -28,9 +28,21 @@ func TestLostPartition(t *testing.T) {
 
 	must(m.LoseDisk("r1m0d0"))
 	last := DiskStatus{Disk{"r2m0d0", "r2m0", "r2", 5}, false, 0, 1}
-	wantEqual(t, must(m.Status()), Status{2, 1, 2, 0, []int{0}, []DiskStatus{last}})
+	wantEqual(t, must(m.Status()), Status{2, 1, 2, 0, []int{0}, 0, 0, []DiskStatus{last}})
 	wantError(t, errorOf(m.Lookup(0)), ErrPartitionLost)
 
 	check(m.Recover(0, "r2m0d0"))
 	wantEqual(t, must(m.Lookup(0)).Reads, []string{"r2m0d0"})
+}
+
+func TestRackCounts(t *testing.T) {
+	m := must(New(100, 3, grid(2, 2, 1, 100)))
+	defer m.Close()
+	status := must(m.Status())
+	wantEqual(t, []int{status.SharingRack, status.InOneRack}, []int{100, 0})
+
+	must(m.LoseDisk("r1m0d0"))
+	must(m.LoseDisk("r1m1d0"))
+	status = must(m.Status())
+	wantEqual(t, []int{status.SharingRack, status.InOneRack}, []int{50, 50})
 }
