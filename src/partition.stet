@@ -7,7 +7,12 @@ import ./cluster { DiskId }
 pub data Transfer { id: Int, to: DiskId, replaces: DiskId? }
 
 // Data that's no longer wanted. Its id is that of the move that left it behind.
-pub data Leftover { id: Int, disk: DiskId }
+pub data Leftover {
+  id: Int,
+  disk: DiskId,
+  // Whether it's a copy that a confirmed move replaced. The first version's saves don't say.
+  was_complete: Bool = false,
+}
 
 pub type Partition {
   pub readonly homes: List<DiskId>,
@@ -91,7 +96,7 @@ pub fn Partition.confirm(edit self) {
   move = @move.take() else never
   if move.replaces is some(from) {
     @homes.retain(home => home != from)
-    @leftovers.push(Leftover { id: move.id, disk: from })
+    @leftovers.push(Leftover { id: move.id, disk: from, was_complete: true })
   }
 
   @homes.push(move.to)
@@ -102,7 +107,7 @@ pub spec fn is_confirmed(was: Partition, now: Partition) -> Bool {
     and now.move is none
     and now.homes == was.homes.filter(home => home != move.replaces) + [move.to]
     and if move.replaces is some(from) {
-      now.leftovers == was.leftovers + [Leftover { id: move.id, disk: from }]
+      now.leftovers == was.leftovers + [Leftover { id: move.id, disk: from, was_complete: true }]
     } else {
       now.leftovers == was.leftovers
     }
@@ -115,14 +120,15 @@ pub fn Partition.cancel(edit self) {
   claim every disk: Int { @copies_on(disk) == (old self).copies_on(disk) }
 
   move = @move.take() else never
-  @leftovers.push(Leftover { id: move.id, disk: move.to })
+  @leftovers.push(Leftover { id: move.id, disk: move.to, was_complete: false })
 }
 
 pub spec fn is_canceled(was: Partition, now: Partition) -> Bool {
   was.move is some(move)
     and now.move is none
     and now.homes == was.homes
-    and now.leftovers == was.leftovers + [Leftover { id: move.id, disk: move.to }]
+    and now.leftovers
+      == was.leftovers + [Leftover { id: move.id, disk: move.to, was_complete: false }]
 }
 
 // Forgets what's on a disk, because it has been deleted or the disk has been lost.

@@ -11,7 +11,8 @@ test "the old copy is a home until the new one is confirmed" {
   var partition = moving()
   expect partition.homes == [1, 2] and partition.leftovers == []
   partition.confirm()
-  expect partition == Partition { homes: [2, 3], leftovers: [Leftover { id: 7, disk: 1 }] }
+  replaced = Leftover { id: 7, disk: 1, was_complete: true }
+  expect partition == Partition { homes: [2, 3], leftovers: [replaced] }
 }
 
 test "a canceled move leaves its unfinished copy behind" {

@@ -19,7 +19,7 @@ test "a map reads back as it was, and its moves can be finished" {
 }
 
 // A change to both saving and loading could keep the round trip, and strand the maps on disk.
-test "a map that the first version saved still loads" {
+test "a map that the first version saved still loads, with no released data called complete" {
   lines = [
     "84f31f2470a1dfbdf4a505df30c933c74a91a56db7436131784161c0755c02426131436231784162",
     "c05a4002426231436331784163c05a4002426331436431784164c05a4002426431436531784165c0",
@@ -27,7 +27,11 @@ test "a map that the first version saved still loads" {
     "0405e049c365",
   ]
 
-  expect load(codec.from_hex(lines.join("")) else panic("that's hex")) == busy_map()
+  map = busy_map()
+  moved = Partition.of([1, 3], none, [Leftover { id: 4, disk: 0, was_complete: false }])
+    else panic("the disks differ")
+  expect load(codec.from_hex(lines.join("")) else panic("that's hex"))
+    == assemble(map.copies, map.epoch, map.cluster, [map.ledger.partitions[0], moved])
 }
 
 test "bytes that are cut short or changed are refused" {
