@@ -4,6 +4,7 @@ import ../placement { PlacementMap }
 import ./cluster { Disk, DiskId, DiskSpec }
 import ./shares { fair_shares }
 import ./topology { Topology }
+import ./work { OldCopy, is_the_old_data, old_data }
 
 pub data DiskStatus {
   disk: DiskSpec,
@@ -22,7 +23,9 @@ pub data Status {
   short: Int,
   // The partitions that have none.
   lost: List<Int>,
-  // How many have two or more complete copies in one rack, avoidably or not.
+  // Their released data.
+  old_data: List<OldCopy>,
+  // How many partitions have two or more complete copies in one rack, avoidably or not.
   sharing_rack: Int,
   // How many of those have no complete copy in any other rack.
   in_one_rack: Int,
@@ -31,6 +34,7 @@ pub data Status {
 }
 
 export fn status(map: PlacementMap) -> Status {
+  claim is_the_old_data(map, result.old_data)
   claim result.sharing_rack
     == map.ledger.partitions.count(each => has_two_in_a_rack(map.cluster.disks, each.homes))
   claim result.in_one_rack
@@ -53,6 +57,7 @@ export fn status(map: PlacementMap) -> Status {
     copies: map.copies,
     short,
     lost,
+    old_data: old_data(map),
     sharing_rack: partitions.count(each => topology.shares_a_rack(each.homes)),
     in_one_rack: partitions.count(each => each.homes.size > 1 and topology.is_one_rack(each.homes)),
     disks: disk_statuses(map, topology),

@@ -1,6 +1,8 @@
 import ./batch { Limits }
 import ./helpers { alike, disk, map_with }
 import ./planner { plan }
+import ./saving { load, save }
+import ./work { releases }
 
 test "the status counts what's missing, and leaves out disks that are gone" {
   var map = map_with(alike("a1x b1x c1x d1x", 5), 2, ["a1x b1x", "a1x", "b1x c1x"])
@@ -12,6 +14,7 @@ test "the status counts what's missing, and leaves out disks that are gone" {
     copies: 2,
     short: 1,
     lost: [1],
+    old_data: [],
     sharing_rack: 0,
     in_one_rack: 0,
     disks: [
@@ -45,4 +48,26 @@ test "copies that have to share a rack are counted too" {
 test "a partition counts once, however many of its copies share racks" {
   layout = ["a1 b1 a2 b2", "a1 a2 a3", "a1 b1", "a1", ""]
   expect rack_counts(map_with(alike("a1 a2 a3 b1 b2", 9), 4, layout)) == (2, 1)
+}
+
+test "a lost partition's old data is listed, latest first, until it's deleted or recovered" {
+  var map = PlacementMap.new(1, 1, [disk("a1", 1)])
+  for added in alike("b1 c1 d1", 1) { map.add_disk(added) }
+  map.confirm(map.start(0, "b1", "a1").id, 0, "b1")
+  map.cancel(map.start(0, "c1", "b1").id, 0, "c1")
+  map.confirm(map.start(0, "d1", "b1").id, 0, "d1")
+  expect status(map).old_data == []
+
+  _ = map.lose_disk("d1")
+  listed = status(map).old_data
+  expect listed.map(each => (each.release.disk, each.was_complete))
+    == [("b1", true), ("c1", false), ("a1", true)]
+  expect releases(map) == [] and status(load(save(map))).old_data == listed
+
+  expect map.remove_disk("c1") fails :disk_in_use
+  partial = listed[1].release
+  map.deleted(partial.id, partial.partition, partial.disk)
+  map.remove_disk("c1")
+  map.recover(0, "b1")
+  expect status(map).old_data == [] and releases(map) == [listed[2].release]
 }

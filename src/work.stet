@@ -2,7 +2,7 @@
 
 import ../placement { PlacementMap }
 import ./lookup { lookup }
-import ./partition { Transfer }
+import ./partition { Leftover, Transfer }
 import ./rules { has_leftover, is_leftover }
 
 pub data Move {
@@ -17,6 +17,9 @@ pub data Move {
 
 // Permission to delete a partition's data from a disk.
 pub data Release { id: Int, partition: Int, disk: Text }
+
+// A lost partition's released data, which may be all that's left of it.
+pub data OldCopy { release: Release, was_complete: Bool }
 
 pub fn describe(map: PlacementMap, partition: Int, move: Transfer) -> Move {
   proved require map.ledger.partitions.get(partition)?.move == move
@@ -102,6 +105,12 @@ pub proof fn copying_is_safe(map: PlacementMap, move: Move) {
 // last of its data.
 export fn releases(map: PlacementMap) -> List<Release> {
   claim every release in result { is_safe_to_delete(map, release) }
+  claim result.size == map.ledger.partitions.sum(each => if each.homes.is_empty() {
+    0
+  } else {
+    each.leftovers.size
+  })
+
   claim every release in result {
     has_leftover(map, release.id, release.partition, release.disk)
   }
@@ -125,6 +134,46 @@ export fn releases(map: PlacementMap) -> List<Release> {
   }
 
   found
+}
+
+// The released data that `releases` leaves out, by partition and then with the latest first.
+pub fn old_data(map: PlacementMap) -> List<OldCopy> {
+  claim is_the_old_data(map, result)
+
+  var found = List<OldCopy>()
+  for index, partition in map.ledger.partitions {
+    if not partition.homes.is_empty() { continue }
+    for leftover in reverse partition.leftovers {
+      disk = map.cluster.disks[leftover.disk].name
+      release = Release { id: leftover.id, partition: index, disk }
+      found.push(OldCopy { release, was_complete: leftover.was_complete })
+    }
+  }
+
+  found
+}
+
+// Each lost partition's leftovers are listed, and by the count, none of them twice.
+pub spec fn is_the_old_data(map: PlacementMap, listed: [OldCopy]) -> Bool {
+  partitions = map.ledger.partitions
+  listed.size == partitions.sum(each => if each.homes.is_empty() { each.leftovers.size } else { 0 })
+    and (every entry in listed {
+      partitions.get(entry.release.partition) is some(partition)
+        and partition.homes.is_empty()
+        and any leftover in partition.leftovers { tells_of(map, entry, leftover) }
+    })
+    and every index, partition in partitions {
+      not partition.homes.is_empty() or every leftover in partition.leftovers {
+        any entry in listed {
+          entry.release.partition == index and tells_of(map, entry, leftover)
+        }
+      }
+    }
+}
+
+spec fn tells_of(map: PlacementMap, entry: OldCopy, leftover: Leftover) -> Bool {
+  is_leftover(map, leftover, entry.release.id, entry.release.disk)
+    and entry.was_complete == leftover.was_complete
 }
 
 // The partition has a copy elsewhere, and isn't read or written on any disk of that name.

@@ -240,7 +240,7 @@ fn World.compare_status(self) {
   homes = @model.homes
   expect (report.epoch, report.partitions, report.copies) == (@map.epoch, homes.size, @model.copies)
   expect report.short == homes.count(each => 0 < each.size < @model.copies)
-  expect report.lost == @model.lost()
+  expect report.lost == @model.lost() and report.old_data == @model.old_data()
   sharing = homes.filter(each => @model.rack_count(each) < each.size)
   expect report.sharing_rack == sharing.size
   expect report.in_one_rack == sharing.count(each => @model.rack_count(each) == 1)

@@ -1,7 +1,7 @@
 // A slow, plain model of the map, written from the spec and NOTES.md. It calls none of the library.
 
 import ../src/cluster { DiskSpec }
-import ../src/work { Move }
+import ../src/work { Move, OldCopy, Release }
 
 pub data ModelMove { id: Int, partition: Int, to: Text, replaces: Text? }
 pub data ModelLeftover { id: Int, partition: Int, disk: Text }
@@ -13,6 +13,7 @@ pub data Model {
   draining: Set<Text> = Set(),
   moves: List<ModelMove> = [],
   leftovers: List<ModelLeftover> = [],
+  confirmed_ids: Set<Int> = Set(),
 }
 
 fn Model.disk(self, name: Str) -> read DiskSpec {
@@ -28,6 +29,15 @@ pub fn Model.stored(self, name: Str) -> List<Int> {
 
 pub fn Model.lost(self) -> List<Int> {
   List.filled_by(@homes.size, i => i).filter(i => @homes[i].is_empty())
+}
+
+pub fn Model.old_data(self) -> List<OldCopy> {
+  @lost()
+    .flat_map(index => @leftovers.reversed().filter(each => each.partition == index))
+    .map(each => {
+      ModelLeftover { id, partition, disk } = each
+      OldCopy { release: Release { id, partition, disk }, was_complete: @confirmed_ids.has(id) }
+    })
 }
 
 pub fn Model.rack_count(self, names: [Text]) -> Int {
@@ -153,6 +163,7 @@ pub fn Model.confirm(edit self, move: ModelMove) {
   @moves.retain(each => each != move)
   @homes[move.partition].retain(home => home != move.replaces)
   @homes[move.partition].push(move.to)
+  @confirmed_ids.add(move.id)
   if move.replaces is some(from) {
     @leftovers.push(ModelLeftover { id: move.id, partition: move.partition, disk: from })
   }

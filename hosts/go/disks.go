@@ -31,7 +31,7 @@ func (m *Map) ResumeDisk(name string) error {
 }
 
 // RemoveDisk takes an empty disk out of the map, or returns ErrDiskInUse. A disk isn't empty while
-// it has a lost partition's old data, which Releases leaves out until that partition is recovered.
+// it has a lost partition's old data, which Status lists and Releases leaves out.
 func (m *Map) RemoveDisk(name string) error {
 	return m.change([]string{name}, func(h heap, result *nothingOrProblem) C.placement_TryStatus {
 		return C.placement_try_PlacementMap_remove_disk(h, m.state, cStr(name), result)
@@ -78,6 +78,15 @@ type DiskStatus struct {
 	Share int64
 }
 
+// An OldCopy is a lost partition's released data. It may be all that's left, so Releases leaves it
+// out. To give it up, delete it and pass its Release to Deleted.
+type OldCopy struct {
+	Release
+	// WasComplete is true if a confirmed move replaced this copy, though it lacks the writes since.
+	// It's false if a canceled move left it, or if it comes from a save that's too old to say.
+	WasComplete bool
+}
+
 // A Status says how the whole map stands.
 type Status struct {
 	Epoch              int64
@@ -86,7 +95,9 @@ type Status struct {
 	Short int
 	// Lost are the partitions that have none.
 	Lost []int
-	// SharingRack is how many have two or more complete copies in one rack, avoidably or not.
+	// OldData is all of their released data, by partition and then most recently released first.
+	OldData []OldCopy
+	// SharingRack is how many partitions have two or more complete copies in one rack, avoidably or not.
 	SharingRack int
 	// InOneRack is how many of those have no complete copy in any other rack.
 	InOneRack int
@@ -108,11 +119,16 @@ func (m *Map) Status() (Status, error) {
 			Copies:      int(s.copies),
 			Short:       int(s.short_),
 			Lost:        goList(s.lost.data, s.lost.size, func(p C.int64_t) int { return int(p) }),
+			OldData:     goList(s.old_data.data, s.old_data.size, goOldCopy),
 			SharingRack: int(s.sharing_rack),
 			InOneRack:   int(s.in_one_rack),
 			Disks:       goList(s.disks.data, s.disks.size, goDiskStatus),
 		}, nil
 	})
+}
+
+func goOldCopy(old C.placement_OldCopy) OldCopy {
+	return OldCopy{goRelease(old.release), bool(old.was_complete)}
 }
 
 func goDiskStatus(s C.placement_DiskStatus) DiskStatus {

@@ -28,7 +28,7 @@ func TestLostPartition(t *testing.T) {
 
 	must(m.LoseDisk("r1m0d0"))
 	last := DiskStatus{Disk{"r2m0d0", "r2m0", "r2", 5}, false, 0, 1}
-	wantEqual(t, must(m.Status()), Status{2, 1, 2, 0, []int{0}, 0, 0, []DiskStatus{last}})
+	wantEqual(t, must(m.Status()), Status{2, 1, 2, 0, []int{0}, []OldCopy{}, 0, 0, []DiskStatus{last}})
 	wantError(t, errorOf(m.Lookup(0)), ErrPartitionLost)
 
 	check(m.Recover(0, "r2m0d0"))
@@ -45,4 +45,20 @@ func TestRackCounts(t *testing.T) {
 	must(m.LoseDisk("r1m1d0"))
 	status = must(m.Status())
 	wantEqual(t, []int{status.SharingRack, status.InOneRack}, []int{50, 50})
+}
+
+func TestOldData(t *testing.T) {
+	m := pair(t)
+	check(m.AddDisk(Disk{"spare", "machine", "rack", 5}))
+	check(m.Confirm(must(m.Start(Proposal{To: "r2m0d0", Replaces: "r0m0d0"}))))
+	check(m.Cancel(must(m.Start(Proposal{To: "spare", Replaces: "r1m0d0"}))))
+	releases := must(m.Releases())
+	must(m.LoseDisk("r1m0d0"))
+	must(m.LoseDisk("r2m0d0"))
+
+	old := must(m.Status()).OldData
+	wantEqual(t, old, []OldCopy{{releases[1], false}, {releases[0], true}})
+	wantError(t, m.RemoveDisk("spare"), ErrDiskInUse)
+	check(m.Deleted(old[0].Release))
+	check(m.RemoveDisk("spare"))
 }

@@ -116,9 +116,7 @@ func (m *Map) Releases() ([]Release, error) {
 		if err := returned(C.placement_try_releases(h, m.state, &list)); err != nil {
 			return nil, err
 		}
-		return goList(list.data, list.size, func(r C.placement_Release) Release {
-			return Release{int64(r.id), int(r.partition), goText(r.disk)}
-		}), nil
+		return goList(list.data, list.size, goRelease), nil
 	})
 }
 
@@ -128,6 +126,10 @@ func (m *Map) Deleted(r Release) error {
 	return m.change([]string{r.Disk}, func(h heap, result *nothingOrProblem) C.placement_TryStatus {
 		return C.placement_try_PlacementMap_deleted(h, m.state, C.int64_t(r.ID), C.int64_t(r.Partition), cStr(r.Disk), result)
 	})
+}
+
+func goRelease(r C.placement_Release) Release {
+	return Release{int64(r.id), int(r.partition), goText(r.disk)}
 }
 
 func goMove(move C.placement_Move) Move {
