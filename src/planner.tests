@@ -1,4 +1,5 @@
 import ./helpers { alike, disk, map_with }
+import ./status { status }
 import ./work { releases }
 
 const ample = Limits { moves: 1000, per_disk: 1000 }
@@ -196,4 +197,29 @@ test "room is made for a missing copy before a drain can use it up" {
   _ = map.drain_disk(draining)
   _ = settle(edit map, ample)
   expect map.ledger.partitions.map(partition => partition.homes.size) == [2, 2, 2]
+}
+
+test "no copies are left sharing a rack after a disk leaves a cluster that's 82% full" {
+  var map = PlacementMap.new(1200, 3, alike("a1 a2 b1 b2 c1 c2 c3 d1 d2 d3 d4 d5", 400))
+  _ = if each(true, false) { map.lose_disk("b1") } else { map.drain_disk("b1") }
+  _ = settle(edit map, each(ample, Limits { moves: 100, per_disk: 16 }))
+
+  expect status(map).short == 0 and status(map).sharing_rack == 0
+  expect map.ledger.used == [400, 400, 0, 400, 400, 400, 400, 240, 240, 240, 240, 240]
+}
+
+test "room is made to part two copies" {
+  var map = map_with(alike("a1 b1 d1 a2", 1), 2, ["a1 a2", "b1 d1"])
+  map.add_disk(disk("a3", 1))
+  expect settle(edit map, ample) >= 2 and status(map).sharing_rack == 0
+  for partition in map.ledger.partitions {
+    expect partition.homes.count(home => map.cluster.disks[home].rack == "a") == 1
+  }
+}
+
+test "no partition is crowded to part another's copies" {
+  var map = PlacementMap.new(2, 2, alike("a1 a2 a3 b1", 1))
+  map.add_disk(disk("a4", 1))
+  expect plan(map, ample) == []
+  expect status(map).sharing_rack == 1 and status(map).in_one_rack == 1
 }
