@@ -14,6 +14,7 @@ import ../src/status { status }
 import ../src/topology { Topology }
 import ../src/work { Move, moves_underway, releases }
 import ./model { Model, ModelLeftover, ModelMove }
+import ./search { can_gain }
 
 type Small = Int where 1 <= it <= 12
 type Copies = Int where 1 <= it <= 4
@@ -386,6 +387,37 @@ test "a nearly full cluster settles even if its copies share racks and machines"
     world = nearly_full_world(edit rng, shares_racks: true)
     run_history(world, [], rng.between(1, 6))
   }
+}
+
+test "a nearly full cluster settles with no copies in one rack that any moves could part" (
+  seed: u64,
+) {
+  var rng = random.new(seed)
+  for _ in 0..30 {
+    var world = crowded_world(edit rng, copies: rng.between(2, 4))
+    world.settle(Limits { moves: rng.between(1, 6), per_disk: rng.between(1, 3) })
+    expect not can_gain(world.model, :parted)
+  }
+}
+
+// Its copies are placed with no regard for racks, and it has hardly any room. A disk may be
+// draining, and a partition may be short.
+fn crowded_world(edit rng: Rng, copies: Int) -> World {
+  var names = List.filled_by(min(copies + rng.between(2, 4), 10), i => "d{i}")
+  layout = List.filled_by(rng.between(2, 5), _ => {
+    rng.shuffle(edit names)
+    names[..copies - Int(rng.chance(0.1))].join(" ")
+  })
+
+  spare = List.filled_by(rng.between(1, 3), _ => names[rng.below(names.size)])
+  disks = names.map(name => {
+    capacity = max((layout + spare).count(homes => homes.contains(name)), 1)
+    DrawnDisk { ..random_disk(edit rng), capacity }.named(name)
+  })
+
+  var world = World.of(map_with(disks, CopyCount(copies), layout.map(homes => homes[..])), disks)
+  if rng.chance(0.3) { world.step(:drain(u8(rng.below(256)))) }
+  world
 }
 
 // Most of its disks are full. Some are draining, and some partitions are short or lost.

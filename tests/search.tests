@@ -1,0 +1,63 @@
+// Finds what a settled map could still gain, by trying every order of moves that crowd no partition.
+// It calls none of the library.
+
+import ./model { Model }
+
+pub type Gain = restored | drained | parted
+
+// A partition's homes, with a bit for each of the model's disks.
+type Homes = u64
+
+// The disks that share a rack with one disk, and a machine.
+data Mates { rack: Homes, machine: Homes }
+
+fn disks_where(model: Model, is_in: fn(Int) -> Bool) -> Homes {
+  var found: Homes = 0
+  for id in 0..model.disks.size { found |= u64(is_in(id)) << id }
+  found
+}
+
+fn has(homes: Homes, id: Int) -> Bool { ((homes >> id) & 1) == 1 }
+
+pub fn can_gain(model: Model, wanted: Gain) -> Bool {
+  disks = model.disks
+  draining = disks_where(model, id => model.draining.has(disks[id].name))
+  mates = disks.map(disk => Mates {
+    rack: disks_where(model, id => disks[id].rack == disk.rack),
+    machine: disks_where(model, id => disks[id].machine == disk.machine),
+  })
+
+  space = disks.map(disk => disk.capacity - model.leftovers.count(each => each.disk == disk.name))
+  first = model.homes.map(homes => disks_where(model, id => homes.has(disks[id].name))).sorted()
+  var seen = Set.of([first]), pending: List<List<Homes>> = [first]
+  while pending.pop() is some(layout) {
+    for to in 0..disks.size {
+      if has(draining, to) or layout.count(homes => has(homes, to)) >= space[to] { continue }
+      for index, homes in layout {
+        if homes == 0 or has(homes, to) { continue }
+        if wanted is :restored and homes.count_ones() < model.copies { return true }
+        if wanted is :drained and (homes & draining) != 0 { return true }
+
+        for from in 0..disks.size {
+          if not has(homes & ~draining, from) { continue }
+          staying = homes ^ (u64(1) << from)
+          (was, now) = (neighbors(staying, mates[from]), neighbors(staying, mates[to]))
+          if now.0 > was.0 or now.1 > was.1 { continue }
+          if wanted is :parted and now.0 < was.0 { return true }
+
+          var next = copy layout
+          next[index] = staying | (u64(1) << to)
+          next.sort()
+          if not seen.has(next) { pending.push(next) }
+          seen.add(next)
+        }
+      }
+    }
+  }
+
+  false
+}
+
+fn neighbors(homes: Homes, mates: Mates) -> (Int, Int) {
+  ((homes & mates.rack).count_ones(), (homes & mates.machine).count_ones())
+}
