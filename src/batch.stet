@@ -40,7 +40,7 @@ pub type Batch {
   arriving: List<Int>,
 
   // The disks that have room, and those of them that are under their shares.
-  roomy: Openings,
+  pub readonly roomy: Openings,
   wanting: Openings,
   // The same two, without the disks that are too busy for another move.
   ready: Openings,
@@ -253,6 +253,20 @@ pub fn Batch.offer(edit self, index: Int, leaving: DiskId?, reason: Reason) {
 
   if found is some(to) {
     @add(Choice { partition: index, to, replaces: leaving, reason })
+  }
+}
+
+// Adds a move that only makes room on the disk that it leaves, whatever that does to the shares.
+pub fn Batch.move_aside(edit self, index: Int, leaving: DiskId) {
+  require @map.ledger.partitions[index].homes.size == @map.copies
+
+  if @is_full() or not @can_move(index) { return }
+
+  homes = @map.ledger.partitions[index].homes
+  best = @roomy.best(@topology, homes, leaving) else return
+  if best > @crowding_now(homes, leaving) or not @has_lasting_place(homes, leaving, best) { return }
+  if @emptiest(@ready, index, leaving, best) is some(to) {
+    @add(Choice { partition: index, to, replaces: leaving, reason: :balance })
   }
 }
 

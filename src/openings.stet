@@ -42,9 +42,15 @@ pub fn Openings.close(edit self, topology: Topology, disk: Int) {
 }
 
 // The least crowding that a new copy could have on one of these disks, or none if they're all
-// homes.
-pub fn Openings.best(self, topology: Topology, homes: [DiskId], leaving: DiskId?) -> Crowding? {
-  claim if result is none and are_distinct(homes) {
+// homes. It leaves out any machine that has more of the other copies than `most_on_machine`.
+pub fn Openings.best(
+  self,
+  topology: Topology,
+  homes: [DiskId],
+  leaving: DiskId?,
+  most_on_machine: Int = Int.max_value(),
+) -> Crowding? {
+  claim if result is none and are_distinct(homes) and most_on_machine == Int.max_value() {
     every disk, is_open in @is_open {
       not is_open or any home in homes { home == disk }
     }
@@ -71,7 +77,7 @@ pub fn Openings.best(self, topology: Topology, homes: [DiskId], leaving: DiskId?
     in_other_racks -= in_rack
     if in_rack > 0 {
       crowding = @best_in_rack(topology, spot.rack, in_rack, homes, leaving)
-      best = min(crowding, best else crowding)
+      if crowding.on_machine <= most_on_machine { best = min(crowding, best else crowding) }
     }
   }
 

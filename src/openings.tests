@@ -17,5 +17,9 @@ test "the counts give the same answer as trying every disk" (drawn: [Drawn]) {
     leaving = homes.get(at)
     crowdings = candidates.map(id => topology.crowding(id, homes, leaving))
     expect openings.best(topology, homes, leaving) == crowdings.min()
+    for most in 0..2 {
+      expect openings.best(topology, homes, leaving, most)
+        == crowdings.filter(each => each.on_machine <= most).min()
+    }
   }
 }

@@ -4,6 +4,7 @@
 import splitmix
 import ../placement { PlacementMap }
 import ./batch { Batch, Limits, Proposal, Reason, none_is_waiting }
+import ./chains { Chains }
 import ./cluster { DiskId }
 import ./plan_rules {
   copies_of, is_most_urgent_first, keeps_its_limits, leaves_no_restore_waiting,
@@ -34,11 +35,17 @@ export fn plan(map: PlacementMap, limits: Limits) -> List<Proposal> fails Proble
   if short.any(index => batch.can_move(index)) {
     spread(edit batch, map, whole)
     relay(edit batch, map, whole, :restores)
-    if not (batch.choices.is_empty() and is_at_rest(map)) { return batch.proposals() }
+    if has_work(batch) { return batch.proposals() }
   }
 
   drain(edit batch, map, whole)
   spread(edit batch, map, whole)
+
+  // Balancing waits for any chain that could part copies, since it would fill the room that's made.
+  if batch.choices.is_empty() and make_room(edit batch) and has_work(batch) {
+    return batch.proposals()
+  }
+
   balance(edit batch, map, whole, (_, surplus) => surplus > 0)
   relay(edit batch, map, whole, :every_move)
   batch.proposals()
@@ -134,6 +141,23 @@ fn spread(edit batch: Batch, map: PlacementMap, whole: [Int]) {
   }
 }
 
+// Returns whether there's a chain of moves to follow, and starts some if nothing else is going on.
+fn make_room(edit batch: Batch) -> Bool {
+  claim identical(batch.map, old batch.map) and batch.limits == old batch.limits
+  claim if none_is_waiting(batch.map, old batch.choices) {
+    none_is_waiting(batch.map, batch.choices)
+  }
+
+  if batch.is_full() { return false }
+
+  chains = Chains.find(batch) else return false
+  if not has_work(batch) {
+    for hop in chains.first_hops(batch) { batch.move_aside(hop.partition, hop.leaving) }
+  }
+
+  true
+}
+
 // Moves copies to disks that are under their shares, from those that may give, by id and surplus.
 fn balance(edit batch: Batch, map: PlacementMap, whole: [Int], may_give: fn(DiskId, Int) -> Bool) {
   proved require is_up_to(batch, map, :balance) and are_whole(map, whole)
@@ -164,6 +188,8 @@ fn fullest_first(batch: Batch, take homes: List<DiskId>) -> List<DiskId> {
   homes.sort_by(home => -batch.surplus[home])
   homes
 }
+
+fn has_work(batch: Batch) -> Bool { not (batch.choices.is_empty() and is_at_rest(batch.map)) }
 
 // The controller has nothing left to finish. It isn't told to delete a lost partition's leftovers.
 fn is_at_rest(map: PlacementMap) -> Bool {

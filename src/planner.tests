@@ -223,3 +223,32 @@ test "no partition is crowded to part another's copies" {
   expect plan(map, ample) == []
   expect status(map).sharing_rack == 1 and status(map).in_one_rack == 1
 }
+
+test "a chain may move the crowded partition's own copies" {
+  // The only room is on a3, which has the second partition already.
+  var map = map_with(alike("a1 a2 b1 c1 c2", 1) + [disk("a3", 2)], 3, ["a1 a2 b1", "c1 c2 a3"])
+  for move in [(0, Reason.balance), (1, :balance), (0, :spread)] {
+    expect run_batch(edit map, ample).map(each => (each.partition, each.reason)) == [move]
+  }
+
+  expect status(map).sharing_rack == 1
+}
+
+test "no partition's copies are put on one machine to part another's" {
+  specs = alike("a1x a2x b1y c1x c2x", 1) + [disk("b1x", 9)]
+  expect plan(map_with(specs, 3, ["a1x a2x b1x", "c1x c2x b1x"]), ample) == []
+}
+
+test "a batch makes room for many copies at once, and no more room than they need" {
+  specs = alike("a1 a2", 99) + alike("b1 c1", 10)
+  map = map_with(specs, 2, List.filled(4, "a1 a2"[..]) + List.filled(10, "b1 c1"[..]))
+  expect plan(map, ample).size == 4
+  expect plan(map, Limits { moves: 3, per_disk: 9 }).size == 3
+}
+
+test "balancing doesn't wait for copies that no chain could part" {
+  specs = alike("a1 a2 a3", 9) + [disk("b1", 1)]
+  var map = map_with(specs, 2, ["a1 b1", "a1 a2", "a1 a2", "a1 a2", "a1 a2"])
+  _ = map.start(1, "a3", "a1")
+  expect plan(map, ample).map(each => each.to) == ["a3", "a3"]
+}

@@ -400,6 +400,19 @@ test "a nearly full cluster settles with no copies in one rack that any moves co
   }
 }
 
+test "rebalancing ends, even if a plan is made each time that any work is finished" (seed: u64) {
+  var rng = random.new(seed)
+  for _ in 0..30 {
+    var world = crowded_world(edit rng, copies: rng.between(2, 7))
+    limits = Limits { moves: rng.between(1, 6), per_disk: rng.between(1, 3) }
+    while world.start_batch(limits) + world.model.moves.size + world.released().size > 0 {
+      n = u8(rng.below(256))
+      world.step(if rng.chance(0.4) { :confirm(n) } else { :delete(n) })
+      expect world.past_moves.size < 100
+    }
+  }
+}
+
 // Its copies are placed with no regard for racks, and it has hardly any room. A disk may be
 // draining, and a partition may be short.
 fn crowded_world(edit rng: Rng, copies: Int) -> World {

@@ -1,5 +1,5 @@
-// Finds what a settled map could still gain, by trying every order of moves that crowd no partition.
-// It calls none of the library.
+// Finds what a settled map could still gain, by trying every order of moves that crowd no
+// partition. It calls none of the library.
 
 import ./model { Model }
 
