@@ -1,7 +1,8 @@
-// Finds chains of moves that make room to part copies that share a rack.
+// Finds chains of moves that make room to part copies that share a rack, or for the missing and
+// draining copies that come before those.
 //
 // A chain's first move goes into free room, each later one goes into the room that the one before
-// it left, and the last parts two copies. A batch only has first moves, and the next plan finds the
+// it left, and the last meets the need. A batch only has first moves, and the next plan finds the
 // rest of each chain again. The search is breadth first, from the last move back, so each such
 // batch shortens the shortest chain, and planning ends.
 
@@ -9,24 +10,23 @@ import ../placement { PlacementMap }
 import ./batch { Batch }
 import ./cluster { DiskId }
 import ./openings { Openings }
-import ./topology { Crowding }
+import ./topology { Crowding, any_crowding }
+
+// What a chain's last move does.
+pub type Need = restoring | draining | parting
 
 // A copy that's to move, and how crowded it may be where it lands.
-pub type Hop {
-  pub readonly partition: Int,
-  pub readonly leaving: DiskId,
-  worst: Crowding,
-  most_on_machine: Int,
-}
+type Hop { partition: Int, leaving: DiskId?, worst: Crowding, most_on_machine: Int }
 
 pub type Chains {
+  need: Need,
   // The full disks that a chain's last move could go to, then those for the move before it, and so
   // on. A first move leaves one of the last stage's disks.
   stages: List<Openings>,
 }
 
 // Returns none if no chain ends in room that's free, or that the controller is about to free.
-pub fn Chains.find(batch: Batch) -> Chains? {
+pub fn Chains.find(batch: Batch, need: Need) -> Chains? {
   (map, topology) = (batch.map, batch.topology)
   var unreached =
     Openings.of(topology, id => map.cluster.disks[id].state is :active and not batch.roomy.has(id))
@@ -35,7 +35,7 @@ pub fn Chains.find(batch: Batch) -> Chains? {
   for index, partition in map.ledger.partitions {
     if unreached.is_empty() { break }
     for home in partition.homes {
-      hop = last_hop(batch, index, home) else continue
+      hop = need.last_hop(batch, index, home) else continue
       if hop.fits(batch, unreached) and not hop.fits(batch, batch.roomy) {
         reached.extend(hop.reach(batch, edit unreached))
       }
@@ -49,14 +49,17 @@ pub fn Chains.find(batch: Batch) -> Chains? {
   while not reached.is_empty() {
     stage = stages.size
     stages.push(Openings.of(topology, id => reached.has(DiskId(id))))
-    if reached.any(disk => is_being_freed[disk]) { return Chains { stages } }
+    if reached.any(disk => is_being_freed[disk]) { return Chains { need, stages } }
 
     reached.clear()
     for index, partition in map.ledger.partitions {
       for home in partition.homes {
         if not stages[stage].has(home) { continue }
-        hop = hop_aside(batch, index, home, stage) else continue
-        if hop.fits(batch, batch.roomy) { return Chains { stages } }
+
+        // A more urgent need is found even if its chain won't be picked, so that parting gives way.
+        if need is :parting and is_tangled(batch, index, stage) { continue }
+        hop = need.hop_aside(batch, index, home) else continue
+        if hop.fits(batch, batch.roomy) { return Chains { need, stages } }
         reached.extend(hop.reach(batch, edit unreached))
       }
     }
@@ -76,32 +79,60 @@ fn disks_being_freed(map: PlacementMap) -> List<Bool> {
   is_being_freed
 }
 
-// The move that would part this copy from the others in its rack.
-fn last_hop(batch: Batch, index: Int, home: DiskId) -> Hop? {
-  homes = batch.map.ledger.partitions[index].homes
-  now = batch.topology.crowding(home, homes, home)
-  if now.in_rack == 0 or homes.size < batch.map.copies { return none }
-  if batch.map.cluster.disks[home].state is :draining { return none }
+// Whether a copy that shares a rack could be parted, if every disk had room.
+pub fn could_part(batch: Batch) -> Bool {
+  active = Openings.of(batch.topology, id => batch.map.cluster.disks[id].state is :active)
+  for index, partition in batch.map.ledger.partitions {
+    for home in partition.homes {
+      if Need.parting.last_hop(batch, index, home) is some(hop) and hop.fits(batch, active) {
+        return true
+      }
+    }
+  }
 
-  worst = Crowding { ..now, in_rack: now.in_rack - 1 }
-  Hop { partition: index, leaving: home, worst, most_on_machine: now.on_machine }
+  false
 }
 
-// The move that would take a copy off one of this stage's disks, without crowding it.
-fn hop_aside(batch: Batch, index: Int, home: DiskId, stage: Int) -> Hop? {
+// The move that would meet the need, if this copy has it. A missing copy goes by the first home.
+fn Need.last_hop(self, batch: Batch, index: Int, home: DiskId) -> Hop? {
   homes = batch.map.ledger.partitions[index].homes
-  if homes.size < batch.map.copies or (stage > 0 and is_tangled(batch, index)) { return none }
+  if homes.size < batch.map.copies {
+    if self is not :restoring or home != homes[0] { return none }
+    return @hop(index, none, any_crowding)
+  }
 
+  if batch.map.cluster.disks[home].state is :draining {
+    return if self is :draining { @hop(index, home, any_crowding) } else { none }
+  }
+
+  if self is not :parting { return none }
   now = batch.topology.crowding(home, homes, home)
-  Hop { partition: index, leaving: home, worst: now, most_on_machine: now.on_machine }
+  if now.in_rack == 0 { return none }
+  @hop(index, home, Crowding { ..now, in_rack: now.in_rack - 1 })
+}
+
+// The move that would take a copy off its disk without crowding it.
+fn Need.hop_aside(self, batch: Batch, index: Int, home: DiskId) -> Hop? {
+  homes = batch.map.ledger.partitions[index].homes
+  if homes.size < batch.map.copies { return none }
+  @hop(index, home, batch.topology.crowding(home, homes, home))
+}
+
+// Only parting isn't worth a move to an emptier rack that puts more copies on one machine.
+fn Need.hop(self, partition: Int, leaving: DiskId?, worst: Crowding) -> Hop {
+  most_on_machine = if self is :parting { worst.on_machine } else { Int.max_value() }
+  Hop { partition, leaving, worst, most_on_machine }
 }
 
 // The search judges each hop by where its partition is now, though a chain may move it twice. If
 // the first of those moves rules out the second, there's a shorter chain without it, except for a
-// partition like this. Its chain could be started and undone forever.
-fn is_tangled(batch: Batch, index: Int) -> Bool {
+// partition like this. Its chain could be started and undone forever, so it may only move aside
+// just before the last move.
+fn is_tangled(batch: Batch, index: Int, stage: Int) -> Bool {
   homes = batch.map.ledger.partitions[index].homes
-  homes.size >= 5 and homes.any(home => batch.topology.crowding(home, homes, home).on_machine > 0)
+  stage > 0
+    and homes.size >= 5
+    and homes.any(home => batch.topology.crowding(home, homes, home).on_machine > 0)
 }
 
 fn Hop.fits(self, batch: Batch, among: Openings) -> Bool {
@@ -128,17 +159,19 @@ fn Hop.reach(self, batch: Batch, edit unreached: Openings) -> List<DiskId> {
 
 // Picks chains through the stages. No two have a partition in common, so none can break another.
 type Picker {
+  need: Need,
   // These leave out the disks that no more chains can pass through.
   stages: List<Openings>,
   // By disk: the partitions on it that haven't been tried, and the chains that pass through it.
   untried: List<List<Int>>,
   passing: List<Int>,
   picked: Set<Int> = Set(),
-  first_hops: List<Hop> = [],
+  first_moves: List<(Int, DiskId)> = [],
 }
 
-// The first moves of as many chains as a batch could start. Each makes room for one copy.
-pub fn Chains.first_hops(take self, batch: Batch) -> List<Hop> {
+// The first moves of as many chains as a batch could start, as a partition and the disk that it's
+// to leave. Each makes room for one copy.
+pub fn Chains.first_moves(self, batch: Batch) -> List<(Int, DiskId)> {
   (partitions, disk_count) = (batch.map.ledger.partitions, batch.map.cluster.disks.size)
   var untried = List.filled(disk_count, List<Int>())
   for index, partition in partitions {
@@ -147,35 +180,32 @@ pub fn Chains.first_hops(take self, batch: Batch) -> List<Hop> {
     }
   }
 
-  var picker = Picker { stages: take @stages, untried, passing: List.filled(disk_count, 0) }
+  var picker = Picker { need: @need, stages: @stages, untried, passing: List.filled(disk_count, 0) }
   for index, partition in partitions {
-    if picker.first_hops.size >= batch.limits.moves or picker.stages[0].is_empty() { break }
+    if picker.first_moves.size >= batch.limits.moves or picker.stages[0].is_empty() { break }
     for home in partition.homes {
-      if last_hop(batch, index, home) is some(hop) { _ = picker.pick(batch, hop, 0) }
+      if @need.last_hop(batch, index, home) is some(hop) { _ = picker.pick(batch, hop, 0) }
     }
   }
 
-  picker.first_hops
+  picker.first_moves
 }
 
 // Picks a hop to one of this stage's disks, with the moves that have to come before it. Returns
 // false if there's no way left to make room for it.
 fn Picker.pick(edit self, batch: Batch, hop: Hop, stage: Int) -> Bool {
   if @picked.has(hop.partition) { return false }
-  if stage < @stages.size {
-    // allow(may-not-terminate): each call is a stage further on, and there are few stages.
-    if not @make_room(batch, hop, stage) { return false }
-  } else {
-    if not hop.fits(batch, batch.roomy) { return false }
-    @first_hops.push(hop)
-  }
+
+  // allow(may-not-terminate): each call is a stage further on, and there are few stages.
+  if not @find_room(batch, hop, stage) { return false }
 
   // This comes last, since a chain may move one partition more than once.
   @picked.add(hop.partition)
   true
 }
 
-fn Picker.make_room(edit self, batch: Batch, hop: Hop, stage: Int) -> Bool {
+fn Picker.find_room(edit self, batch: Batch, hop: Hop, stage: Int) -> Bool {
+  if stage == @stages.size { return hop.fits(batch, batch.roomy) }
   if not hop.fits(batch, @stages[stage]) { return false }
 
   for id in 0..@untried.size {
@@ -183,7 +213,10 @@ fn Picker.make_room(edit self, batch: Batch, hop: Hop, stage: Int) -> Bool {
     if not (@stages[stage].has(disk) and hop.may_land_on(batch, disk)) { continue }
 
     while @untried[disk].pop() is some(index) {
-      if hop_aside(batch, index, disk, stage) is some(aside) and @pick(batch, aside, stage + 1) {
+      if is_tangled(batch, index, stage) { continue }
+      if @need.hop_aside(batch, index, disk) is some(aside) and @pick(batch, aside, stage + 1) {
+        if stage + 1 == @stages.size { @first_moves.push((index, disk)) }
+
         // A disk gives up no more than one batch can refill, or balancing could take the rest.
         @passing[disk] += 1
         if @passing[disk] >= batch.limits.per_disk { @stages[stage].close(batch.topology, disk) }

@@ -4,7 +4,7 @@
 import splitmix
 import ../placement { PlacementMap }
 import ./batch { Batch, Limits, Proposal, Reason, none_is_waiting }
-import ./chains { Chains }
+import ./chains { Chains, Need, could_part }
 import ./cluster { DiskId }
 import ./plan_rules {
   copies_of, is_most_urgent_first, keeps_its_limits, leaves_no_restore_waiting,
@@ -31,19 +31,32 @@ export fn plan(map: PlacementMap, limits: Limits) -> List<Proposal> fails Proble
   // While a missing copy waits, no other move may take the room or the bandwidth.
   if short.any(index => batch.is_waiting_to_restore(index)) { return batch.proposals() }
 
+  // A copy that's been parted can't be moved back, so it waits for room to be made for those that
+  // are missing or draining.
+  var is_room_owed = false
+
   // A drain uses up room, so it waits until no more can be made for a copy that has nowhere to go.
   if short.any(index => batch.can_move(index)) {
-    spread(edit batch, map, whole)
+    is_room_owed = make_room(edit batch, :restoring)
+    if is_room_owed and has_work(batch) { return batch.proposals() }
+
+    if is_room_owed or not (has_copies_to_drain(map) and could_part(batch)) {
+      spread(edit batch, map, whole)
+    }
+
     relay(edit batch, map, whole, :restores)
     if has_work(batch) { return batch.proposals() }
   }
 
   drain(edit batch, map, whole)
+  is_room_owed = is_room_owed or make_room(edit batch, :draining)
+  if is_room_owed and has_work(batch) { return batch.proposals() }
+
   spread(edit batch, map, whole)
 
   // Balancing waits for any chain that could part copies, since it would fill the room that's made.
-  if batch.choices.is_empty() and make_room(edit batch) and has_work(batch) {
-    return batch.proposals()
+  if batch.choices.is_empty() and not is_room_owed {
+    if make_room(edit batch, :parting) and has_work(batch) { return batch.proposals() }
   }
 
   balance(edit batch, map, whole, (_, surplus) => surplus > 0)
@@ -142,7 +155,7 @@ fn spread(edit batch: Batch, map: PlacementMap, whole: [Int]) {
 }
 
 // Returns whether there's a chain of moves to follow, and starts some if nothing else is going on.
-fn make_room(edit batch: Batch) -> Bool {
+fn make_room(edit batch: Batch, need: Need) -> Bool {
   claim identical(batch.map, old batch.map) and batch.limits == old batch.limits
   claim if none_is_waiting(batch.map, old batch.choices) {
     none_is_waiting(batch.map, batch.choices)
@@ -150,9 +163,12 @@ fn make_room(edit batch: Batch) -> Bool {
 
   if batch.is_full() { return false }
 
-  chains = Chains.find(batch) else return false
+  chains = Chains.find(batch, need) else return false
+
+  // With nothing to part, `relay` makes the room, since it keeps to the shares.
+  if not could_part(batch) { return false }
   if not has_work(batch) {
-    for hop in chains.first_hops(batch) { batch.move_aside(hop.partition, hop.leaving) }
+    for (index, leaving) in chains.first_moves(batch) { batch.move_aside(index, leaving) }
   }
 
   true
@@ -187,6 +203,11 @@ fn relay(edit batch: Batch, map: PlacementMap, whole: [Int], goal: Goal) {
 fn fullest_first(batch: Batch, take homes: List<DiskId>) -> List<DiskId> {
   homes.sort_by(home => -batch.surplus[home])
   homes
+}
+
+fn has_copies_to_drain(map: PlacementMap) -> Bool {
+  is_draining = map.cluster.disks.map(disk => disk.state is :draining)
+  map.ledger.partitions.any(partition => partition.homes.any(home => is_draining[home]))
 }
 
 fn has_work(batch: Batch) -> Bool { not (batch.choices.is_empty() and is_at_rest(batch.map)) }

@@ -252,3 +252,12 @@ test "balancing doesn't wait for copies that no chain could part" {
   _ = map.start(1, "a3", "a1")
   expect plan(map, ample).map(each => each.to) == ["a3", "a3"]
 }
+
+test "room is made for a missing or a draining copy before another is parted into it" {
+  // If the second partition left a1x or a1y for c1x, the first could never use the room.
+  specs = alike("a1x a1y c1x", 2) + alike("a2x b1x d1x", 1)
+  var map = map_with(specs, 4, ["a1x a1y c1x d1x", "a1x a1y a2x b1x"])
+  _ = if each(true, false) { map.lose_disk("d1x") } else { map.drain_disk("d1x") }
+  _ = settle(edit map, ample)
+  expect map.ledger.used == [2, 2, 2, 1, 1, 0]
+}

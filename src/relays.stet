@@ -10,7 +10,7 @@
 import ../placement { PlacementMap }
 import ./cluster { DiskId }
 import ./openings { Openings }
-import ./topology { Crowding, Topology }
+import ./topology { Crowding, Topology, any_crowding }
 
 // What a search makes way for.
 pub type Goal = restores | every_move
@@ -22,8 +22,6 @@ pub type Relays {
   // The other disks that aren't draining.
   unreached: Openings,
 }
-
-const any_crowding = Crowding { in_rack: Int.max_value(), on_machine: 0 }
 
 pub fn Relays.new(map: PlacementMap, topology: Topology, surplus: [Int], goal: Goal) -> Relays {
   can_give = surplus.map(each => each > 0 and goal is :every_move)

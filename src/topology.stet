@@ -60,6 +60,7 @@ pub data Crowding { in_rack: Int, on_machine: Int }
 pub Crowding is Ordered
 
 pub const alone = Crowding { in_rack: 0, on_machine: 0 }
+pub const any_crowding = Crowding { in_rack: Int.max_value(), on_machine: 0 }
 
 // The crowding of a copy on `disk`, among all of `homes` but the one that's `leaving`.
 pub fn Topology.crowding(self, disk: DiskId, homes: [DiskId], leaving: DiskId?) -> Crowding {

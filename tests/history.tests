@@ -14,7 +14,7 @@ import ../src/status { status }
 import ../src/topology { Topology }
 import ../src/work { Move, moves_underway, releases }
 import ./model { Model, ModelLeftover, ModelMove }
-import ./search { can_gain }
+import ./search { Gain, can_gain }
 
 type Small = Int where 1 <= it <= 12
 type Copies = Int where 1 <= it <= 4
@@ -400,6 +400,26 @@ test "a nearly full cluster settles with no copies in one rack that any moves co
   }
 }
 
+test "parting copies never takes the room that a missing or a draining copy could have had" (
+  seed: u64,
+) {
+  var rng = random.new(seed)
+  for _ in 0..30 {
+    var world = crowded_world(edit rng, copies: rng.between(2, 4))
+    limits = Limits { moves: rng.between(1, 6), per_disk: rng.between(1, 3) }
+    while plan(world.map, limits).first() is some(first) {
+      before = world.model
+      _ = world.start_batch(limits)
+      world.finish_all()
+      if first.reason is :restore | :drain { continue }
+      if world.model.pairs_in_racks() < before.pairs_in_racks() {
+        owed = [Gain.restored, :drained].first_where(gain => can_gain(before, gain)) else continue
+        expect can_gain(world.model, owed)
+      }
+    }
+  }
+}
+
 test "rebalancing ends, even if a plan is made each time that any work is finished" (seed: u64) {
   var rng = random.new(seed)
   for _ in 0..30 {
@@ -413,23 +433,26 @@ test "rebalancing ends, even if a plan is made each time that any work is finish
   }
 }
 
-// Its copies are placed with no regard for racks, and it has hardly any room. A disk may be
-// draining, and a partition may be short.
+// Its copies are placed with no regard for racks, and it has hardly any room. The first partition
+// may be short or on a draining disk, and the only room is often on its own disks.
 fn crowded_world(edit rng: Rng, copies: Int) -> World {
-  var names = List.filled_by(min(copies + rng.between(2, 4), 10), i => "d{i}")
-  layout = List.filled_by(rng.between(2, 5), _ => {
+  var names = List.filled_by(min(copies + rng.between(1, 4), 10), i => "d{i}")
+  layout = List.filled_by(rng.between(2, 5), index => {
     rng.shuffle(edit names)
-    names[..copies - Int(rng.chance(0.1))].join(" ")
+    names[..copies - Int(index == 0 and rng.chance(0.3))].join(" ")
   })
 
-  spare = List.filled_by(rng.between(1, 3), _ => names[rng.below(names.size)])
-  disks = names.map(name => {
-    capacity = max((layout + spare).count(homes => homes.contains(name)), 1)
-    DrawnDisk { ..random_disk(edit rng), capacity }.named(name)
+  stuck = layout[0].words().map(name => copy name)
+  roomy = if rng.chance(0.6) { stuck } else { names }
+  spare = List.filled_by(rng.between(1, 2), _ => roomy[rng.below(roomy.size)])
+  disks = names.filter_map(name => {
+    capacity = (layout + spare).count(homes => homes.contains(name))
+    if capacity == 0 { return none }
+    some(DrawnDisk { ..random_disk(edit rng), capacity }.named(name))
   })
 
   var world = World.of(map_with(disks, CopyCount(copies), layout.map(homes => homes[..])), disks)
-  if rng.chance(0.3) { world.step(:drain(u8(rng.below(256)))) }
+  if rng.chance(0.4) { world.step(:drain(u8(rng.below(256)))) }
   world
 }
 

@@ -66,6 +66,11 @@ pub fn Model.neighbors(self, partition: Int, name: Str, replaces: Text?) -> (Int
   )
 }
 
+// How many times a copy has another of its partition's in its rack.
+pub fn Model.pairs_in_racks(self) -> Int {
+  List.filled_by(@homes.size, i => @homes[i].sum(home => @neighbors(i, home, home).0)).sum()
+}
+
 // The disks with room where a new copy would have the fewest neighbors.
 pub fn Model.best_places(self, partition: Int, replaces: Text?) -> List<Text> {
   open = @disks
