@@ -55,10 +55,10 @@ pub fn Chains.find(batch: Batch, need: Need) -> Chains? {
     for index, partition in map.ledger.partitions {
       for home in partition.homes {
         if not stages[stage].has(home) { continue }
+        var hop = need.hop_aside(batch, index, home) else continue
 
         // A more urgent need is found even if its chain won't be picked, so that parting gives way.
-        if need is :parting and is_tangled(batch, index, stage) { continue }
-        hop = need.hop_aside(batch, index, home) else continue
+        if need is :parting { hop = hop.made_safe(batch, stages[..stage]) }
         if hop.fits(batch, batch.roomy) { return Chains { need, stages } }
         reached.extend(hop.reach(batch, edit unreached))
       }
@@ -124,15 +124,25 @@ fn Need.hop(self, partition: Int, leaving: DiskId?, worst: Crowding) -> Hop {
   Hop { partition, leaving, worst, most_on_machine }
 }
 
-// The search judges each hop by where its partition is now, though a chain may move it twice. If
-// the first of those moves rules out the second, there's a shorter chain without it, except for a
-// partition like this. Its chain could be started and undone forever, so it may only move aside
-// just before the last move.
-fn is_tangled(batch: Batch, index: Int, stage: Int) -> Bool {
-  homes = batch.map.ledger.partitions[index].homes
-  stage > 0
-    and homes.size >= 5
-    and homes.any(home => batch.topology.crowding(home, homes, home).on_machine > 0)
+// The search judges each hop by where its partition is now, though a chain may move two of its
+// copies. If moving the first rules out moving the second, then the second could have gone to the
+// first's disk, in a shorter chain. That only fails with five copies or more, if the first lands on
+// a machine that's too crowded for the second. Such a chain could be started and undone forever, so
+// this keeps the hop off those machines.
+fn Hop.made_safe(self, batch: Batch, stages_to_come: [Openings]) -> Hop {
+  homes = batch.map.ledger.partitions[@partition].homes
+  if homes.size < 5 { return self }
+
+  var most_on_machine = @most_on_machine
+  for home in homes {
+    if not stages_to_come.any(stage => stage.has(home)) { continue }
+    second = batch.topology.crowding(home, homes, home)
+    if second.in_rack == @worst.in_rack {
+      most_on_machine = min(most_on_machine, second.on_machine)
+    }
+  }
+
+  Hop { ..self, most_on_machine }
 }
 
 fn Hop.fits(self, batch: Batch, among: Openings) -> Bool {
@@ -159,9 +169,9 @@ fn Hop.reach(self, batch: Batch, edit unreached: Openings) -> List<DiskId> {
 
 // Picks chains through the stages. No two have a partition in common, so none can break another.
 type Picker {
-  need: Need,
-  // These leave out the disks that no more chains can pass through.
-  stages: List<Openings>,
+  chains: read Chains,
+  // The stages, without the disks that no more chains can pass through.
+  open: List<Openings>,
   // By disk: the partitions on it that haven't been tried, and the chains that pass through it.
   untried: List<List<Int>>,
   passing: List<Int>,
@@ -180,9 +190,9 @@ pub fn Chains.first_moves(self, batch: Batch) -> List<(Int, DiskId)> {
     }
   }
 
-  var picker = Picker { need: @need, stages: @stages, untried, passing: List.filled(disk_count, 0) }
+  var picker = Picker { chains: self, open: @stages, untried, passing: List.filled(disk_count, 0) }
   for index, partition in partitions {
-    if picker.first_moves.size >= batch.limits.moves or picker.stages[0].is_empty() { break }
+    if picker.first_moves.size >= batch.limits.moves or picker.open[0].is_empty() { break }
     for home in partition.homes {
       if @need.last_hop(batch, index, home) is some(hop) { _ = picker.pick(batch, hop, 0) }
     }
@@ -205,26 +215,26 @@ fn Picker.pick(edit self, batch: Batch, hop: Hop, stage: Int) -> Bool {
 }
 
 fn Picker.find_room(edit self, batch: Batch, hop: Hop, stage: Int) -> Bool {
-  if stage == @stages.size { return hop.fits(batch, batch.roomy) }
-  if not hop.fits(batch, @stages[stage]) { return false }
+  if stage == @open.size { return hop.fits(batch, batch.roomy) }
+  if not hop.fits(batch, @open[stage]) { return false }
 
   for id in 0..@untried.size {
     disk = DiskId(id)
-    if not (@stages[stage].has(disk) and hop.may_land_on(batch, disk)) { continue }
+    if not (@open[stage].has(disk) and hop.may_land_on(batch, disk)) { continue }
 
     while @untried[disk].pop() is some(index) {
-      if is_tangled(batch, index, stage) { continue }
-      if @need.hop_aside(batch, index, disk) is some(aside) and @pick(batch, aside, stage + 1) {
-        if stage + 1 == @stages.size { @first_moves.push((index, disk)) }
+      aside = @chains.need.hop_aside(batch, index, disk) else continue
+      if @pick(batch, aside.made_safe(batch, @chains.stages[..stage]), stage + 1) {
+        if stage + 1 == @open.size { @first_moves.push((index, disk)) }
 
         // A disk gives up no more than one batch can refill, or balancing could take the rest.
         @passing[disk] += 1
-        if @passing[disk] >= batch.limits.per_disk { @stages[stage].close(batch.topology, disk) }
+        if @passing[disk] >= batch.limits.per_disk { @open[stage].close(batch.topology, disk) }
         return true
       }
     }
 
-    @stages[stage].close(batch.topology, disk)
+    @open[stage].close(batch.topology, disk)
   }
 
   false

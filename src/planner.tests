@@ -261,3 +261,36 @@ test "room is made for a missing or a draining copy before another is parted int
   _ = settle(edit map, ample)
   expect map.ledger.used == [2, 2, 2, 1, 1, 0]
 }
+
+test "a draining copy goes before one is parted, even while a missing copy has nowhere to go" {
+  specs = alike("a1 a2 a3 b2", 3) + alike("b1 c1", 2) + alike("d1 e1", 1)
+  var map = map_with(specs, 6, ["a1 a2 a3 b1 b2", "a1 a2 a3 b2 c1 e1", "a1 a2 a3 b2 c1 d1"])
+  _ = map.drain_disk("d1")
+  expect plan(map, ample).map(each => (each.to, each.reason)) == [("b1", :drain)]
+}
+
+test "balancing waits until the room that's being made has been used" {
+  specs = alike("a1 a2 a3", 9) + alike("b1 c1", 1)
+  var map = map_with(specs, 2, ["a1 a2", "a1 a2", "a1 a2", "b1 c1"])
+  move = map.start(3, "a3", "b1")
+  expect plan(map, ample) == []
+  map.confirm(move.id, 3, "a3")
+  expect plan(map, ample) == []
+  map.deleted(move.id, 3, "b1")
+  expect plan(map, ample)[0].reason is :spread
+}
+
+test "a partition of five copies moves aside, even onto a machine that it's on already" {
+  specs = alike("a1x a1y a2y b1x b2x", 1) + alike("a2x c1x d1x", 2)
+  var map = map_with(specs, 5, ["b1x b2x a2x c1x d1x", "a1x a1y a2x c1x d1x"])
+  _ = settle(edit map, ample)
+  for partition in map.ledger.partitions {
+    expect partition.homes.count(home => map.cluster.disks[home].rack == "b") == 1
+  }
+}
+
+test "a chain whose first move would rule out a later one isn't started and undone forever" {
+  specs = alike("b1x c2x", 1) + alike("d2x b2x c1x", 2) + alike("c2y b2y c1y a1x a2x", 1)
+  var map = map_with(specs, 6, ["b2y a2x a1x c1x c1y d2x", "b1x c2x d2x b2x c1x c2y"])
+  expect settle(edit map, Limits { moves: 6, per_disk: 1 }) < 10
+}

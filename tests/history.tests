@@ -394,9 +394,13 @@ test "a nearly full cluster settles with no copies in one rack that any moves co
 ) {
   var rng = random.new(seed)
   for _ in 0..30 {
-    var world = crowded_world(edit rng, copies: rng.between(2, 4))
+    var world = crowded_world(edit rng, copies: rng.between(2, 6))
     world.settle(Limits { moves: rng.between(1, 6), per_disk: rng.between(1, 3) })
-    expect not can_gain(world.model, :parted)
+
+    // With five copies or more, parting may give way for good to a chain that plans can't follow.
+    model = world.model
+    if model.copies >= 5 and not (model.short() == [] and model.draining.is_empty()) { continue }
+    expect not can_gain(model, :parted)
   }
 }
 

@@ -43,7 +43,11 @@ pub fn can_gain(model: Model, wanted: Gain) -> Bool {
           staying = homes ^ (u64(1) << from)
           (was, now) = (neighbors(staying, mates[from]), neighbors(staying, mates[to]))
           if now.0 > was.0 or now.1 > was.1 { continue }
-          if wanted is :parted and now.0 < was.0 { return true }
+          if wanted is :parted {
+            // README.md says that a chain with such a move may be missed.
+            if model.copies >= 5 and now.1 > 0 { continue }
+            if now.0 < was.0 { return true }
+          }
 
           var next = copy layout
           next[index] = staying | (u64(1) << to)
