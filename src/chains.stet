@@ -28,6 +28,10 @@ pub type Chains {
 // Returns none if no chain ends in room that's free, or that the controller is about to free.
 pub fn Chains.find(batch: Batch, need: Need) -> Chains? {
   (map, topology) = (batch.map, batch.topology)
+  if need is :draining and not map.cluster.disks.any(disk => disk.state is :draining) {
+    return none
+  }
+
   var unreached =
     Openings.of(topology, id => map.cluster.disks[id].state is :active and not batch.roomy.has(id))
 

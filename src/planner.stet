@@ -40,8 +40,9 @@ export fn plan(map: PlacementMap, limits: Limits) -> List<Proposal> fails Proble
     is_room_owed = make_room(edit batch, :restoring)
     if is_room_owed and has_work(batch) { return batch.proposals() }
 
+    // With no room to be made here, spreading could only take what a draining copy is waiting for.
     if is_room_owed or not (has_copies_to_drain(map) and could_part(batch)) {
-      spread(edit batch, map, whole)
+      _ = spread(edit batch, map, whole)
     }
 
     relay(edit batch, map, whole, :restores)
@@ -52,10 +53,10 @@ export fn plan(map: PlacementMap, limits: Limits) -> List<Proposal> fails Proble
   is_room_owed = is_room_owed or make_room(edit batch, :draining)
   if is_room_owed and has_work(batch) { return batch.proposals() }
 
-  spread(edit batch, map, whole)
+  has_crowded = spread(edit batch, map, whole)
 
   // Balancing waits for any chain that could part copies, since it would fill the room that's made.
-  if batch.choices.is_empty() and not is_room_owed {
+  if has_crowded and batch.choices.is_empty() and not is_room_owed {
     if make_room(edit batch, :parting) and has_work(batch) { return batch.proposals() }
   }
 
@@ -137,21 +138,26 @@ fn drain(edit batch: Batch, map: PlacementMap, whole: [Int]) {
   }
 }
 
-// Parts copies that had to share a rack or a machine, now that there may be room elsewhere.
-fn spread(edit batch: Batch, map: PlacementMap, whole: [Int]) {
+// Parts copies that had to share a rack or a machine, now that there may be room elsewhere. Returns
+// whether it came across any.
+fn spread(edit batch: Batch, map: PlacementMap, whole: [Int]) -> Bool {
   proved require is_up_to(batch, map, :spread) and are_whole(map, whole)
   claim is_up_to(batch, map, :spread) and batch.limits == old batch.limits
 
+  var has_crowded = false
   for index in whole {
-    if batch.is_full() { return }
+    if batch.is_full() { break }
     homes = map.ledger.partitions[index].homes
     crowded = homes.filter(home => {
       batch.topology.crowding(home, homes, home) != alone
         and map.cluster.disks[home].state is :active
     })
 
+    if not crowded.is_empty() { has_crowded = true }
     for home in fullest_first(batch, crowded) { batch.offer(index, home, :spread) }
   }
+
+  has_crowded
 }
 
 // Returns whether there's a chain of moves to follow, and starts some if nothing else is going on.

@@ -41,16 +41,19 @@ export fn status(map: PlacementMap) -> Status {
     == map.ledger.partitions.count(each => are_all_in_a_rack(map.cluster.disks, each.homes))
 
   partitions = map.ledger.partitions
-  var short = 0, lost = List<Int>()
+  topology = Topology.of(map.cluster.disks)
+  var short = 0, lost = List<Int>(), sharing_rack = 0, in_one_rack = 0
   for index, partition in partitions {
     if partition.homes.is_empty() {
       lost.push(index)
     } else if partition.homes.size < map.copies {
       short += 1
     }
+
+    if topology.shares_a_rack(partition.homes) { sharing_rack += 1 }
+    if partition.homes.size > 1 and topology.is_one_rack(partition.homes) { in_one_rack += 1 }
   }
 
-  topology = Topology.of(map.cluster.disks)
   Status {
     epoch: map.epoch,
     partitions: partitions.size,
@@ -58,8 +61,8 @@ export fn status(map: PlacementMap) -> Status {
     short,
     lost,
     old_data: old_data(map),
-    sharing_rack: partitions.count(each => topology.shares_a_rack(each.homes)),
-    in_one_rack: partitions.count(each => each.homes.size > 1 and topology.is_one_rack(each.homes)),
+    sharing_rack,
+    in_one_rack,
     disks: disk_statuses(map, topology),
   }
 }

@@ -56,18 +56,29 @@ func shiftAndSettle(t *testing.T, m *Map, title string, change func()) {
 	start := time.Now()
 	change()
 	changing := time.Since(start)
-	var needed, moves, batches int64
+	var needed int64
 	for _, disk := range must(m.Status()).Disks {
 		needed += max(disk.Share-disk.Used, 0)
 	}
 
-	var slowest time.Duration
+	moves, batches, slowest := timedSettle(m)
+	t.Logf("%s: %v, then %d moves (at least %d were needed) in %d batches and %v; slowest Plan %v",
+		title, changing, moves, needed, batches, time.Since(start), slowest)
+	for _, disk := range must(m.Status()).Disks {
+		wantEqual(t, disk.Used, disk.Share)
+	}
+	if moves > needed*11/10 {
+		t.Errorf("%s took %d moves, where %d might have done", title, moves, needed)
+	}
+}
+
+func timedSettle(m *Map) (moves, batches int64, slowest time.Duration) {
 	for {
 		planned := time.Now()
 		batch := must(m.Plan(Limits{Moves: 10000, PerDisk: 16}))
 		slowest = max(slowest, time.Since(planned))
 		if len(batch) == 0 {
-			break
+			return moves, batches, slowest
 		}
 		for _, proposal := range batch {
 			check(m.Confirm(must(m.Start(proposal))))
@@ -78,13 +89,31 @@ func shiftAndSettle(t *testing.T, m *Map, title string, change func()) {
 		moves += int64(len(batch))
 		batches++
 	}
+}
 
-	t.Logf("%s: %v, then %d moves (at least %d were needed) in %d batches and %v; slowest Plan %v",
-		title, changing, moves, needed, batches, time.Since(start), slowest)
-	for _, disk := range must(m.Status()).Disks {
-		wantEqual(t, disk.Used, disk.Share)
+// Half of a small rack is lost, and restoring its copies fills every rack but the largest.
+func TestPartingAtScale(t *testing.T) {
+	n := max(*scalePartitions/1200, 1)
+	var disks []Disk
+	for rack, size := range []int{2 * n, 2 * n, 3 * n, 5 * n} {
+		for i := range size {
+			name := fmt.Sprintf("r%dd%d", rack, i)
+			disks = append(disks, Disk{name, name, fmt.Sprint("r", rack), 400})
+		}
 	}
-	if moves > needed*11/10 {
-		t.Errorf("%s took %d moves, where %d might have done", title, moves, needed)
+	m := must(New(1200*n, 3, disks))
+	defer m.Close()
+	for _, disk := range disks[2*n : 3*n] {
+		must(m.LoseDisk(disk.Name))
+	}
+
+	missing := int64(must(m.Status()).Short)
+	moves, batches, slowest := timedSettle(m)
+	t.Logf("%d missing copies took %d moves in %d batches; slowest Plan %v", missing, moves, batches, slowest)
+	status := must(m.Status())
+	wantEqual(t, []int{status.Short, status.SharingRack}, []int{0, 0})
+	// Each restore crowds at most one partition, and two more moves part it.
+	if moves > 3*missing {
+		t.Errorf("%d moves is too many", moves)
 	}
 }
