@@ -65,6 +65,7 @@ pub fn Openings.best(
   for i, home in homes {
     // An open disk is only counted off once a place has been found.
     invariant best is not none
+      or most_on_machine < Int.max_value()
       or in_other_racks >= @total - homes.count(each => @is_open.get(each) == true)
 
     spot = spots[home]

@@ -37,7 +37,7 @@ export fn plan(map: PlacementMap, limits: Limits) -> List<Proposal> fails Proble
 
   // A drain uses up room, so it waits until no more can be made for a copy that has nowhere to go.
   if short.any(index => batch.can_move(index)) {
-    is_room_owed = make_room(edit batch, :restoring)
+    is_room_owed = make_room(edit batch, map, :restoring)
     if is_room_owed and has_work(batch) { return batch.proposals() }
 
     // With no room to be made here, spreading could only take what a draining copy is waiting for.
@@ -50,14 +50,14 @@ export fn plan(map: PlacementMap, limits: Limits) -> List<Proposal> fails Proble
   }
 
   drain(edit batch, map, whole)
-  is_room_owed = is_room_owed or make_room(edit batch, :draining)
+  is_room_owed = is_room_owed or make_room(edit batch, map, :draining)
   if is_room_owed and has_work(batch) { return batch.proposals() }
 
   has_crowded = spread(edit batch, map, whole)
 
   // Balancing waits for any chain that could part copies, since it would fill the room that's made.
   if has_crowded and batch.choices.is_empty() and not is_room_owed {
-    if make_room(edit batch, :parting) and has_work(batch) { return batch.proposals() }
+    if make_room(edit batch, map, :parting) and has_work(batch) { return batch.proposals() }
   }
 
   balance(edit batch, map, whole, (_, surplus) => surplus > 0)
@@ -161,11 +161,10 @@ fn spread(edit batch: Batch, map: PlacementMap, whole: [Int]) -> Bool {
 }
 
 // Returns whether there's a chain of moves to follow, and starts some if nothing else is going on.
-fn make_room(edit batch: Batch, need: Need) -> Bool {
-  claim identical(batch.map, old batch.map) and batch.limits == old batch.limits
-  claim if none_is_waiting(batch.map, old batch.choices) {
-    none_is_waiting(batch.map, batch.choices)
-  }
+fn make_room(edit batch: Batch, map: PlacementMap, need: Need) -> Bool {
+  proved require is_up_to(batch, map, :balance)
+  claim is_up_to(batch, map, :balance) and batch.limits == old batch.limits
+  claim result or batch.choices == old batch.choices
 
   if batch.is_full() { return false }
 
@@ -216,7 +215,11 @@ fn has_copies_to_drain(map: PlacementMap) -> Bool {
   map.ledger.partitions.any(partition => partition.homes.any(home => is_draining[home]))
 }
 
-fn has_work(batch: Batch) -> Bool { not (batch.choices.is_empty() and is_at_rest(batch.map)) }
+fn has_work(batch: Batch) -> Bool {
+  claim result or batch.choices.is_empty()
+
+  not (batch.choices.is_empty() and is_at_rest(batch.map))
+}
 
 // The controller has nothing left to finish. It isn't told to delete a lost partition's leftovers.
 fn is_at_rest(map: PlacementMap) -> Bool {
