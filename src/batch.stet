@@ -2,14 +2,15 @@
 // and this module finds each one a destination, within the limits.
 
 import ../placement { PlacementMap }
-import ./cluster { DiskId }
+import ./cluster { DiskId, DiskState }
 import ./openings { Openings }
 import ./plan_rules {
-  arriving_at, copies_of, copies_to_start, is_home, is_idle, is_most_urgent_first, keeps_its_limits,
+  arriving_at, copies_in_rack, copies_of, copies_on_machine, copies_to_start, crowds_no_partition,
+  is_home, is_idle, is_most_urgent_first, is_no_more_crowded, keeps_its_limits,
   leaves_no_restore_waiting, moves_each_partition_once, room_on,
 }
 import ./shares { fair_shares }
-import ./topology { Crowding, Topology }
+import ./topology { Crowding, Topology, is_topology_of }
 
 pub data Limits {
   // The most moves in the batch.
@@ -74,6 +75,9 @@ pub type Batch {
       }
   }
 
+  claim is_topology_of(@topology, @map.cluster.disks)
+  claim every choice in @choices { spares_its_partition(@map, choice) }
+
   claim @surplus.size == @map.cluster.disks.size
   claim every method { identical(@map, old @map) and @limits == old @limits }
   claim every method {
@@ -84,6 +88,14 @@ pub type Batch {
 spec fn suits(map: PlacementMap, index: Int, leaving: DiskId?, reason: Reason) -> Bool {
   (reason is :restore) == (leaving is none)
     and (reason is :restore) == (copies_of(map, index) < map.copies)
+}
+
+spec fn spares_its_partition(map: PlacementMap, choice: Choice) -> Bool {
+  if choice.replaces is some(from) {
+    is_home(map, choice.partition, from)
+      and (map.cluster.disks.get(from)?.state == DiskState.draining
+        or is_no_more_crowded(map, choice.partition, from, choice.to))
+  }
 }
 
 spec fn may_follow(map: PlacementMap, earlier: Choice, index: Int, reason: Reason) -> Bool {
@@ -150,6 +162,7 @@ pub fn Batch.new(map: PlacementMap, limits: Limits) -> Batch {
 pub fn Batch.proposals(self) -> List<Proposal> {
   claim keeps_its_limits(@map, @limits, result) and moves_each_partition_once(@map, result)
   claim is_most_urgent_first(@map, result)
+  claim crowds_no_partition(@map, result)
   claim if (every choice in @choices { choice.reason is :restore })
       or none_is_waiting(@map, @choices) {
     leaves_no_restore_waiting(@map, result)
@@ -162,6 +175,14 @@ pub fn Batch.proposals(self) -> List<Proposal> {
     replaces: choice.replaces.map(from => copy disks[from].name),
     reason: choice.reason,
   })
+
+  // A home isn't gone, so no other disk that's in use has its name.
+  prove every choice in @choices {
+    if choice.replaces is some(from) {
+      @map.ledger.partitions[choice.partition].copies_on(from) > 0
+        and disks[from].state is not :gone
+    }
+  }
 
   prove every id, disk in disks {
     if disk.state is :active {
@@ -225,6 +246,11 @@ pub fn Batch.is_waiting_to_restore(self, index: Int) -> Bool {
 // that has room, so if those disks are busy, it waits for a later batch.
 pub fn Batch.offer(edit self, index: Int, leaving: DiskId?, reason: Reason) {
   proved require suits(@map, index, leaving, reason)
+  proved require if leaving is some(from) {
+    is_home(@map, index, from)
+      and (reason is not :drain or @map.cluster.disks.get(from)?.state == DiskState.draining)
+  }
+
   proved require every earlier in @choices { may_follow(@map, earlier, index, reason) }
   claim @choices == old @choices
     or (@choices.last() is some(added)
@@ -259,6 +285,7 @@ pub fn Batch.offer(edit self, index: Int, leaving: DiskId?, reason: Reason) {
 // Adds a move that only makes room on the disk that it leaves, whatever that does to the shares.
 pub fn Batch.move_aside(edit self, index: Int, leaving: DiskId) {
   require @map.ledger.partitions[index].homes.size == @map.copies
+  require @map.ledger.partitions[index].homes.has(leaving)
 
   if @is_full() or not @can_move(index) { return }
 
@@ -271,7 +298,20 @@ pub fn Batch.move_aside(edit self, index: Int, leaving: DiskId) {
 }
 
 fn Batch.crowding_now(self, homes: [DiskId], leaving: DiskId?) -> Crowding {
+  claim leaving is some(from) and is_crowding_of(result, @map, from, homes, from)
+
   @topology.crowding(leaving else panic("only a restore replaces nothing"), homes, leaving)
+}
+
+spec fn is_crowding_of(
+  crowding: Crowding,
+  map: PlacementMap,
+  id: Int,
+  homes: [DiskId],
+  leaving: Int,
+) -> Bool {
+  crowding.in_rack == copies_in_rack(map.cluster.disks, id, homes, leaving)
+    and crowding.on_machine == copies_on_machine(map.cluster.disks, id, homes, leaving)
 }
 
 // If a disk that's under its share could take the copy, it's better to wait for that one than to
@@ -293,6 +333,9 @@ fn Batch.emptiest(
   crowding: Crowding,
 ) -> DiskId? {
   claim if result is some(id) { id < @surplus.size and among.is_open.get(id) == true }
+  claim if result is some(id) and leaving is some(from) {
+    is_crowding_of(crowding, @map, id, @map.ledger.partitions[index].homes, from)
+  }
 
   partition = @map.ledger.partitions[index]
   var found: DiskId? = none, lowest = Int.max_value()
@@ -314,6 +357,7 @@ fn Batch.add(edit self, choice: Choice) {
   proved require @ready.is_open.get(choice.to) == true
     or @ready_and_wanting.is_open.get(choice.to) == true
   proved require suits(@map, choice.partition, choice.replaces, choice.reason)
+  proved require spares_its_partition(@map, choice)
   proved require every earlier in @choices {
     may_follow(@map, earlier, choice.partition, choice.reason)
   }

@@ -2,6 +2,7 @@
 
 import ../placement { PlacementMap }
 import ./batch { Limits, Proposal }
+import ./cluster { Disk, DiskId }
 
 // The batch isn't too long, and gives no disk too much at once or more than it has room for.
 pub spec fn keeps_its_limits(map: PlacementMap, limits: Limits, batch: [Proposal]) -> Bool {
@@ -48,6 +49,43 @@ pub spec fn leaves_no_restore_waiting(map: PlacementMap, batch: [Proposal]) -> B
               <= batch.count(each => each.reason is :restore and each.to == disk.name)
         }
     }
+}
+
+// A copy on a disk that isn't draining never moves to where it would be more crowded.
+pub spec fn crowds_no_partition(map: PlacementMap, batch: [Proposal]) -> Bool {
+  every proposal in batch {
+    every from, source in map.cluster.disks {
+      every to, target in map.cluster.disks {
+        if source.state is :active
+            and target.state is :active
+            and proposal.replaces == source.name
+            and proposal.to == target.name {
+          is_no_more_crowded(map, proposal.partition, from, to)
+        }
+      }
+    }
+  }
+}
+
+// It has fewer of the other copies in its rack, or as many and no more on its machine.
+pub spec fn is_no_more_crowded(map: PlacementMap, index: Int, from: Int, to: Int) -> Bool {
+  partition = map.ledger.partitions.get(index) else return false
+  (disks, homes) = (map.cluster.disks, partition.homes)
+  copies_in_rack(disks, to, homes, from) < copies_in_rack(disks, from, homes, from)
+    or (copies_in_rack(disks, to, homes, from) == copies_in_rack(disks, from, homes, from)
+      and copies_on_machine(disks, to, homes, from) <= copies_on_machine(disks, from, homes, from))
+}
+
+pub spec fn copies_in_rack(disks: [Disk], id: Int, homes: [DiskId], leaving: Int) -> Int {
+  homes.count(home => home != leaving and disks.get(home)?.rack == disks.get(id)?.rack)
+}
+
+pub spec fn copies_on_machine(disks: [Disk], id: Int, homes: [DiskId], leaving: Int) -> Int {
+  homes.count(home => {
+    home != leaving
+      and disks.get(home)?.rack == disks.get(id)?.rack
+      and disks.get(home)?.machine == disks.get(id)?.machine
+  })
 }
 
 // The copies that a partition is missing, and that no move is making. A lost one can't have any.

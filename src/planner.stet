@@ -7,7 +7,7 @@ import ./batch { Batch, Limits, Proposal, Reason, none_is_waiting }
 import ./chains { Chains, Need, could_part }
 import ./cluster { DiskId }
 import ./plan_rules {
-  copies_of, is_most_urgent_first, keeps_its_limits, leaves_no_restore_waiting,
+  copies_of, crowds_no_partition, is_most_urgent_first, keeps_its_limits, leaves_no_restore_waiting,
   moves_each_partition_once,
 }
 import ./problem { Problem }
@@ -21,6 +21,7 @@ export fn plan(map: PlacementMap, limits: Limits) -> List<Proposal> fails Proble
   claim if succeeds { moves_each_partition_once(map, result) }
   claim if succeeds { is_most_urgent_first(map, result) }
   claim if succeeds { leaves_no_restore_waiting(map, result) }
+  claim if succeeds { crowds_no_partition(map, result) }
 
   if limits.moves < 0 or limits.per_disk < 0 { fail Problem.bad_limit }
 
@@ -173,6 +174,7 @@ fn make_room(edit batch: Batch, map: PlacementMap, need: Need) -> Bool {
   // With nothing to part, `relay` makes the room, since it keeps to the shares.
   if not could_part(batch) { return false }
   if not has_work(batch) {
+    // allow(slow-guard): it looks through one partition's homes for each move.
     for (index, leaving) in chains.first_moves(batch) { batch.move_aside(index, leaving) }
   }
 

@@ -11,10 +11,7 @@ pub data Topology {
 }
 
 pub fn Topology.of(disks: [Disk]) -> Topology {
-  claim result.spots.size == disks.size
-  claim every i, one in result.spots {
-    every j, other in result.spots { (one.rack == other.rack) == (disks[i].rack == disks[j].rack) }
-  }
+  claim is_topology_of(result, disks)
 
   var topology = Topology { spots: [], rack_machines: [], machine_disks: [] }
   var racks = Map<Text, Size>(), machines = Map<(Size, Text), Size>()
@@ -22,6 +19,14 @@ pub fn Topology.of(disks: [Disk]) -> Topology {
     invariant every i, spot in topology.spots { racks.get(disks[i].rack) == spot.rack }
     invariant every name, number in racks {
       number < racks.size and every other, same in racks { same != number or other == name }
+    }
+
+    invariant every i, spot in topology.spots {
+      machines.get((spot.rack, disks[i].machine)) == spot.machine
+    }
+
+    invariant every key, number in machines {
+      number < machines.size and every other, same in machines { same != number or other == key }
     }
 
     rack = racks.get_or_insert(disk.rack, racks.size)
@@ -38,6 +43,18 @@ pub fn Topology.of(disks: [Disk]) -> Topology {
   }
 
   topology
+}
+
+// Two disks have the same numbers just if they're in the same rack, or on the same machine.
+pub spec fn is_topology_of(topology: Topology, disks: [Disk]) -> Bool {
+  topology.spots.size == disks.size and every i, one in topology.spots {
+    every j, other in topology.spots {
+      (one.rack == other.rack) == (disks[i].rack == disks[j].rack)
+        and if one.rack == other.rack {
+          (one.machine == other.machine) == (disks[i].machine == disks[j].machine)
+        }
+    }
+  }
 }
 
 pub fn Topology.shares_a_rack(self, homes: [DiskId]) -> Bool {
@@ -64,6 +81,11 @@ pub const any_crowding = Crowding { in_rack: Int.max_value(), on_machine: 0 }
 
 // The crowding of a copy on `disk`, among all of `homes` but the one that's `leaving`.
 pub fn Topology.crowding(self, disk: DiskId, homes: [DiskId], leaving: DiskId?) -> Crowding {
+  claim result.in_rack
+    == homes.count(home => home != leaving and @spots.get(home)?.rack == @spots.get(disk)?.rack)
+  claim result.on_machine
+    == homes.count(home => home != leaving and @spots.get(home) == @spots.get(disk))
+
   spot = @spots[disk]
   var crowding = alone
   for home in homes {
