@@ -209,9 +209,18 @@ test "no copies are left sharing a rack after a disk leaves a cluster that's 82%
 }
 
 test "room is made to part two copies" {
-  var map = map_with(alike("a1 b1 d1 a2", 1), 2, ["a1 a2", "b1 d1"])
+  var map = PlacementMap.new(2, 2, alike("a1 b1 c1 d1", 1))
+  map.add_disk(disk("a2", 1))
+  _ = map.lose_disk("c1")
+  expect settle(edit map, ample) == 1 and status(map).in_one_rack == 1
+
   map.add_disk(disk("a3", 1))
-  expect settle(edit map, ample) >= 2 and status(map).sharing_rack == 0
+  for _ in 0..2 { expect run_batch(edit map, ample).size == 1 }
+  expect status(map).sharing_rack == 0
+
+  // a3 has no share, so its copy moves on.
+  expect settle(edit map, ample) == 1 and map.ledger.used == [1, 1, 0, 1, 1, 0]
+  expect status(map).sharing_rack == 0 and status(map).in_one_rack == 0
   for partition in map.ledger.partitions {
     expect partition.homes.count(home => map.cluster.disks[home].rack == "a") == 1
   }
