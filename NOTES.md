@@ -12,7 +12,7 @@ None.
 6. No other move is proposed while a missing copy that has somewhere to go is waiting, and no batch goes over its limits.
 7. A map that's saved and loaded is the same map, with the same moves underway.
 8. No partition is made more crowded to make room for another, and rebalancing always ends.
-9. Missing copies and draining disks never lose room to a chain of moves that parts copies.
+9. Missing copies and draining disks come first. No room is made to part copies while any could be made for them.
 10. Every piece of released data is listed exactly once, by `Releases` or in `OldData`, and what a canceled move left is never called complete.
 11. `Status` counts exactly the partitions whose reads share a rack.
 
@@ -34,5 +34,8 @@ None.
 - A disk that's lost or removed is forgotten. Its name can be added again, as an empty disk.
 - Disk and machine names are unique across racks, and a machine that has disks can't change racks. A disk's capacity is fixed.
 - When no direct move is left, a plan may pass a copy through a third disk, to reach the shares or to make room. It does so only when `Moves` and `Releases` are both empty.
-- While a missing copy has nowhere to go, plans only spread copies and make room for it. Draining and balancing go on once those two lists are empty and no room can be made.
+- Room is made to part copies only when those two lists are empty, too. While such a chain is waiting, no batch is made just to balance. A move that only makes room has the reason `Balance`.
+- While some copies could be parted, spreading waits for any room that can be made for a missing or a draining copy. It doesn't wait for a drain that has room and is only held up by a busy disk.
+- A rack counts before a machine, so a copy may leave a more crowded rack for a machine that has another copy. No room is made just to part copies that way.
+- While a missing copy has nowhere to go, plans only spread copies and make room for it. Draining and balancing go on once `Moves` and `Releases` are empty and no room can be made. If there are copies to drain and others to part, spreading waits with them.
 - The same map and limits always give the same plan.

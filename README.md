@@ -52,16 +52,20 @@ for _, release := range releases {
 | Change the disks | `AddDisk`, `DrainDisk`, `ResumeDisk`, `RemoveDisk`, `LoseDisk` |
 | Move copies | `Plan`, `Start`, `Confirm`, `Cancel`, `Moves` |
 | Delete old copies | `Releases`, `Deleted` |
-| See shares and losses, or bring a lost partition back | `Status`, `Recover` |
+| See shares, shared racks, losses and old data, or bring a lost partition back | `Status`, `Recover` |
 
-A plan restores missing copies, starting with the partitions that have the fewest. Then it empties draining disks, parts copies that had to share a rack or a machine, and evens out the disks. Shares follow capacity, as far as keeping copies apart allows. Where a whole machine or rack is full, disks can settle off their shares, since no partition is made more crowded for the sake of balance. Copies can also be left sharing a rack while the other racks are full, and in a cluster that's almost full, one can stay missing or on a draining disk. Adding room mends those.
+A plan restores missing copies, starting with the partitions that have the fewest. Then it empties draining disks, parts copies that had to share a rack or a machine, and evens out the disks. Shares follow capacity, as far as keeping copies apart allows. Where a whole machine or rack is full, disks can settle off their shares, since no partition is made more crowded for the sake of balance. In a cluster that's almost full, a copy can stay missing or on a draining disk. Adding room mends those.
+
+If copies share a rack while the other racks are full, plans make room to part them, by a chain of moves that crowds no partition by rack or by machine. That comes before shares, and after any room that can be made for a missing or a draining copy. One kind of chain is too costly to look for in full: with five copies or more, plans may miss one in which a copy lands on a machine that has another of its partition's. If a missing or a draining copy might need such a chain, no room is made for parting.
+
+`Status` shows what's at risk. `SharingRack` counts the partitions with two complete copies in one rack, avoidably or not, and `InOneRack` those of them with none elsewhere. `OldData` lists the released data of lost partitions, with each one's latest first, and whether it was ever a complete copy. `Recover` a partition from it, or give it up by `Deleted`. A map that was saved before `OldData` existed still loads, and calls none of the data that it had released complete. That older library may refuse a newer save.
 
 The library can't see the disks, so the controller has three duties:
 - **Save before acting.** A change has to be stored durably before anything is copied, deleted or routed by it. So hold back lookups between a change and its save, or serve them from a second map that's loaded from the saved bytes.
 - **Confirm only a complete copy,** which includes any write that was sent by a route from before the move started.
 - **Finish or cancel every move, and report every deletion.** Plans wait for them, so an empty plan means that rebalancing has ended only if `Moves` and `Releases` are empty too. Stop any deletion that's still pending on a disk before you `Recover` that partition there, or add the disk again after losing it, since the map no longer keeps the partition away from it.
 
-A map has up to 2³² − 1 partitions, as memory allows, and up to 255 copies of each. With a million partitions, three copies and 10,000 disks, it saves to 11 MB in 0.15 s, a lookup takes 1 to 2 µs, and a plan of up to 10,000 moves takes 0.1 to 0.5 s. A change waits for a running plan or save, and lookups wait for the change. Planning is much slower with hundreds of copies, at 40 s for 1,000 partitions of 255. Each disk that has gone keeps a record, too: 100,000 of those took a plan on 1,000 disks from 0.02 s to 0.9 s. For the times on your machine, run `go test -run AtScale -v -partitions 1048576` in hosts/go.
+A map has up to 2³² − 1 partitions, as memory allows, and up to 255 copies of each. With a million partitions, three copies and 10,000 disks, it saves to 11 MB in 0.15 s, a lookup takes 1 to 2 µs, and a plan of up to 10,000 moves takes 0.1 to 0.5 s, or up to 0.8 s if it looks for room to part copies. A change waits for a running plan or save, and lookups wait for the change. Planning is much slower with hundreds of copies, at 40 s for 1,000 partitions of 255. Each disk that has gone keeps a record, too: 100,000 of those took a plan on 1,000 disks from 0.02 s to 0.9 s. For the times on your machine, run `go test -run AtScale -v -partitions 1048576` in hosts/go.
 
 ## What's proved and what's tested
 
@@ -76,7 +80,9 @@ The proofs are about the Stet library, for every map and every call that returns
 **Proved of copies and disks**
 - A copy stops being a home only when the move that replaces it is confirmed, or its disk is lost. After `New`, a disk becomes a home only by `Confirm` or `Recover`, which gives a partition that has no home the disk that it names.
 - A lookup reads from exactly the homes, and writes to those and to the move's destination.
-- `Releases` lists all the released data of partitions that have a home, and never names a disk where that partition is read or written.
+- `Releases` lists all the released data of partitions that have a home, and never names a disk where that partition is read or written. `OldData` lists that of the other partitions. Neither lists anything else, or anything twice.
+- `OldData` calls data complete only if a confirmed move replaced it, and never if a canceled move left it.
+- `SharingRack` and `InOneRack` count exactly the partitions whose homes share a rack, or are two or more and all in one.
 - Released data stays on record, and keeps its partition off that disk, until it's reported deleted, the disk is lost, or `Recover` makes it a home again. `Deleted` accepts every release that's on record, and forgets that one alone.
 - No move is ever heading to a draining disk, and a disk stays draining until it's resumed, removed or lost. Only an empty disk can be removed, and a machine's disks are all in one rack.
 - No disk has more than its capacity, counting copies that are arriving or waiting to be deleted. `New` and `Load` check that on every call.
@@ -86,6 +92,7 @@ The proofs are about the Stet library, for every map and every call that returns
 - A batch keeps both of its limits, sends nothing to a draining disk, and gives no disk more than it has room for. It has at most one move for a partition, and none for one that's moving or lost.
 - Its restores come first, in order of how few copies they have, and then its moves that drain, spread and balance.
 - It has no other kind of move while any missing copy that isn't on its way has a disk with room to go to after the batch's restores. That includes a partition's second missing copy, and leaves out partitions that are lost.
+- Unless its disk is draining, a copy only moves to a rack with fewer of its partition's other copies, or with as many and no more on its machine. So room is never made by crowding a partition in that sense.
 
 An empty batch would meet all of those. That a plan proposes what it could, and that it passes over no partition with fewer copies unless that one has to wait, is only tested.
 
@@ -95,10 +102,12 @@ An empty batch would meet all of those. That a plan proposes what it could, and 
 **Only tested**
 - Plans pick the least crowded places, give the right reasons, and can be started in order. Rebalancing ends, with every disk at its share if there's room to spare. Examples test the reasons, and the rest is tested by generated histories, which compare the map and its status with a plain model after every step. They include restarts, stale calls, recoveries, and disks that are added again under old names.
 - No other move costs a partition a copy that room could have been made for, and draining ends if every copy fits. Those are tested on nearly full clusters with a rack for each disk. Where disks share racks, room that would crowd another partition isn't made.
+- Copies are parted whenever a chain can do it, and parting doesn't take room that could be made for a missing or a draining copy. Small, nearly full clusters are checked against a search that tries every order of moves. Their rebalancing ends even if plans are made while work is outstanding.
+- The order of `OldData`.
 - The shares and the first layout are fair and keep copies apart. A check that uses none of their code looks for a copy that would be less crowded, or more fairly placed, on another disk.
 - Damaged bytes are refused, a map that the first version saved still loads, and a key's partition doesn't change.
 - The Go package, including goroutines that race, and the sample controller's restarts.
 
 ## Where things are
 
-placement.stet has the map and the calls that change it, and src/rules.stet words the rules that they keep. src/planner.stet is the way in to planning, src/plan_rules.stet words its rules, and src/shares.stet has the shares. [NOTES.md](NOTES.md) has the decisions that the spec left open.
+placement.stet has the map and the calls that change it, and src/rules.stet words the rules that they keep. src/planner.stet is the way in to planning, src/plan_rules.stet words its rules, src/chains.stet makes room to part copies, and src/shares.stet has the shares. [NOTES.md](NOTES.md) has the decisions that the spec left open.

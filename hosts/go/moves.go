@@ -18,7 +18,7 @@ const (
 	Restore Reason = C.placement_Reason_restore // A copy is missing.
 	Drain   Reason = C.placement_Reason_drain   // A copy is on a draining disk.
 	Spread  Reason = C.placement_Reason_spread  // Copies share a rack or a machine, and no longer have to.
-	Balance Reason = C.placement_Reason_balance // A disk is under its share.
+	Balance Reason = C.placement_Reason_balance // A disk is under its share, or room is being made for another copy.
 )
 
 // A Proposal is a move that hasn't been started.
