@@ -11,7 +11,7 @@ import ./src/problem { Problem }
 import ./src/rules {
   has_disk, has_ends, has_leftover, has_move, is_leftover, is_named, is_same_map, is_within,
   joins_a_copy, keeps_every_home, keeps_every_leftover, may_recover, may_start, only_changes,
-  only_sets_state, spares_the_rack, starts_only_safe_moves,
+  only_marks, only_sets_state, spares_the_rack, starts_only_safe_moves,
 }
 import ./src/saving
 import ./src/status
@@ -37,9 +37,11 @@ pub type PlacementMap {
     @ledger.used[id] <= if disk.state is :gone { 0 } else { Int(disk.capacity) }
   }
 
-  // Nothing is ever on its way to a draining disk.
+  // Nothing is ever on its way to a disk that's draining or down.
   claim every partition in @ledger.partitions {
-    if partition.move is some(move) { @cluster.disks.get(move.to)?.state == DiskState.active }
+    if partition.move is some(move) {
+      @cluster.disks.get(move.to) is some(disk) and disk.state is :active and not disk.is_down
+    }
   }
 
   claim @epoch >= 0 and not @ledger.partitions.is_empty()
@@ -54,8 +56,8 @@ pub type PlacementMap {
   claim every method except [confirm, lose_disk, recover] { keeps_every_home(old self, self) }
   claim every method except [deleted, lose_disk, recover] { keeps_every_leftover(old self, self) }
 
-  // A draining disk stays draining. Each of these four changes only the disk that it names.
-  claim every method except [drain_disk, resume_disk, remove_disk, lose_disk] {
+  // A disk stays draining, or down. Each of these six changes only the disks that it names.
+  claim every method except [drain_disk, resume_disk, remove_disk, lose_disk, mark_down, mark_up] {
     (old @cluster.disks).is_prefix_of(@cluster.disks)
   }
 
@@ -96,6 +98,7 @@ pub fn assemble(
 
   for partition in ledger.partitions {
     if partition.move is some(move) and cluster.disks[move.to].state is not :active { return none }
+    if partition.move is some(move) and cluster.disks[move.to].is_down { return none }
 
     restoring = Int(partition.move is some(move) and move.replaces is none)
     if partition.homes.size + restoring > copies { return none }
@@ -112,6 +115,7 @@ pub fn PlacementMap.partition(self, index: Int) -> read Partition fails Problem 
   @ledger.partitions.get(index) else fail Problem.unknown_partition
 }
 
+// A disk that's down has room too, though it can't be used yet.
 pub fn PlacementMap.has_room(self, id: Int) -> Bool {
   @cluster.disks[id].state is :active and @ledger.used[id] < @cluster.disks[id].capacity
 }
@@ -163,6 +167,7 @@ fn PlacementMap.check_move(self, partition: Partition, move: Transfer) fails Pro
 fn PlacementMap.check_destination(self, partition: Partition, to: DiskId) fails Problem {
   if partition.copies_on(to) > 0 { fail Problem.already_there }
   if @cluster.disks[to].state is not :active { fail Problem.disk_draining }
+  if @cluster.disks[to].is_down { fail Problem.disk_down }
   if not @has_room(to) { fail Problem.disk_full }
 }
 
@@ -275,7 +280,7 @@ export fn PlacementMap.add_disk(edit self, disk: DiskSpec) fails Problem {
 // Stops giving a disk copies, so that plans empty it. The moves that were heading to it are
 // canceled, and returned.
 export fn PlacementMap.drain_disk(edit self, name: Str) -> List<Move> fails Problem {
-  claim if succeeds { are_the_moves_to(old self, name, result) }
+  claim if succeeds { are_the_moves_to(old self, [name], result) }
   claim succeeds == has_disk(old self, name)
   claim if succeeds { only_sets_state(old self, self, name, :draining) }
   claim if succeeds {
@@ -287,7 +292,7 @@ export fn PlacementMap.drain_disk(edit self, name: Str) -> List<Move> fails Prob
   }
 
   id = @cluster.id_of(name)
-  canceled = moves_to(self, name)
+  canceled = moves_to(self, [name])
   @ledger.cancel_moves_to(id)
   @cluster.set_state(id, :draining)
   @epoch += 1
@@ -302,6 +307,30 @@ export fn PlacementMap.resume_disk(edit self, name: Str) fails Problem {
   }
 
   @cluster.set_state(@cluster.id_of(name), :active)
+  @epoch += 1
+}
+
+// Takes disks out of service for a while, as one change. The moves that were heading to them are
+// canceled, and returned.
+export fn PlacementMap.mark_down(edit self, names: [Text]) -> List<Move> fails Problem {
+  claim if succeeds { are_the_moves_to(old self, names, result) }
+  claim succeeds == every name in names { has_disk(old self, name) }
+  claim if succeeds { only_marks(old self, self, names, true) }
+
+  ids = @cluster.ids_of(names)
+  canceled = moves_to(self, names)
+  @cluster.set_down(ids, true)
+  @ledger.note_outages(@cluster.disks)
+  @epoch += 1
+  canceled
+}
+
+// Puts disks back in service, as one change.
+export fn PlacementMap.mark_up(edit self, names: [Text]) fails Problem {
+  claim succeeds == every name in names { has_disk(old self, name) }
+  claim if succeeds { only_marks(old self, self, names, false) }
+
+  @cluster.set_down(@cluster.ids_of(names), false)
   @epoch += 1
 }
 
@@ -321,7 +350,7 @@ export fn PlacementMap.remove_disk(edit self, name: Str) fails Problem {
 // Takes a failed disk out of the map, with all that was on it. The moves that were heading to it
 // end, and are returned.
 export fn PlacementMap.lose_disk(edit self, name: Str) -> List<Move> fails Problem {
-  claim if succeeds { are_the_moves_to(old self, name, result) }
+  claim if succeeds { are_the_moves_to(old self, [name], result) }
   claim succeeds == has_disk(old self, name)
   claim if succeeds { only_sets_state(old self, self, name, :gone) }
   claim if succeeds {
@@ -331,7 +360,7 @@ export fn PlacementMap.lose_disk(edit self, name: Str) -> List<Move> fails Probl
   }
 
   id = @cluster.id_of(name)
-  ended = moves_to(self, name)
+  ended = moves_to(self, [name])
   @ledger.forget_disk(id, @cluster.disks)
   @cluster.set_state(id, :gone)
   @epoch += 1
@@ -356,6 +385,7 @@ export fn PlacementMap.recover(edit self, partition: Int, disk: Str) fails Probl
   id = @cluster.id_of(disk)
   if not changed.homes.is_empty() { fail Problem.not_lost }
   if changed.move is not none { fail Problem.already_moving }
+  if @cluster.disks[id].is_down { fail Problem.disk_down }
   if changed.copies_on(id) == 0 { @check_destination(changed, id) }
 
   changed.recover(id)

@@ -13,7 +13,15 @@ pub type DiskState = active | draining | gone
 // A disk as the controller describes it, before anything has been checked.
 pub data DiskSpec { name: Text, machine: Text, rack: Text, capacity: Int }
 
-pub data Disk { name: Text, machine: Text, rack: Text, capacity: Capacity, state: DiskState }
+pub data Disk {
+  name: Text,
+  machine: Text,
+  rack: Text,
+  capacity: Capacity,
+  state: DiskState,
+  // It's out of reach for a while, and still has its data.
+  is_down: Bool = false,
+}
 
 data Machine { rack: Text, disk_count: Int }
 
@@ -88,8 +96,9 @@ pub fn Cluster.rebuild(disks: [Disk]) -> Cluster? {
   for at, disk in disks {
     invariant cluster.disks == disks[..at]
 
-    Disk { name, machine, rack, capacity, state } = disk
+    Disk { name, machine, rack, capacity, state, is_down } = disk
     id = cluster.add(DiskSpec { name, machine, rack, capacity }) catch _ { return none }
+    cluster.set_down([id], is_down)
     cluster.set_state(id, state)
   }
 
@@ -103,6 +112,20 @@ pub fn Cluster.id_of(self, name: Str) -> DiskId fails Problem {
   }
 
   @ids.get(name) else fail Problem.unknown_disk
+}
+
+pub fn Cluster.ids_of(self, names: [Text]) -> List<DiskId> fails Problem {
+  claim succeeds == every name in names {
+    any disk in @disks { disk.name == name and disk.state is not :gone }
+  }
+
+  claim if succeeds {
+    (every id in result { id < @disks.size }) and every id, disk in @disks {
+      result.has(DiskId(id)) == (names.has(disk.name) and disk.state is not :gone)
+    }
+  }
+
+  names.map(name => @id_of(name))
 }
 
 pub fn Cluster.add(edit self, new: DiskSpec) -> DiskId fails Problem {
@@ -147,6 +170,7 @@ pub spec fn is_made_from(disk: Disk, given: DiskSpec) -> Bool {
     and disk.rack == given.rack
     and disk.capacity == given.capacity
     and disk.state is :active
+    and not disk.is_down
 }
 
 pub fn Cluster.set_state(edit self, id: DiskId, state: DiskState) {
@@ -161,4 +185,12 @@ pub fn Cluster.set_state(edit self, id: DiskId, state: DiskState) {
     @machines[disk.machine].disk_count -= 1
     if @machines[disk.machine].disk_count == 0 { @machines.swap_remove(disk.machine) }
   }
+}
+
+pub fn Cluster.set_down(edit self, ids: [DiskId], is_down: Bool) {
+  claim @disks.size == old @disks.size and every id, was in old @disks {
+    @disks[id] == if ids.has(DiskId(id)) { Disk { ..was, is_down } } else { was }
+  }
+
+  for id in ids { @disks[id].is_down = is_down }
 }

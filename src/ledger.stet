@@ -71,6 +71,17 @@ pub fn Ledger.cancel_moves_to(edit self, disk: DiskId) {
   }
 }
 
+// Brings every partition into line with which disks are down.
+pub fn Ledger.note_outages(edit self, disks: [Disk]) {
+  for index in 0..@partitions.size {
+    if @partitions[index].move is some(move) and disks[move.to].is_down {
+      var changed = copy @partitions[index]
+      changed.cancel()
+      @put(index, changed)
+    }
+  }
+}
+
 // A move that was heading to the disk has been canceled, and that's all that has changed.
 pub spec fn is_diverted(was: Partition, now: Partition, disk: DiskId) -> Bool {
   if was.move?.to == disk { is_canceled(was, now) } else { now == was }

@@ -23,6 +23,7 @@ pub table Problem         | message: Str {
   not_lost                | "the partition still has a copy"
   bad_limit               | "a limit can't be negative"
   damaged                 | "the saved map is damaged, or isn't a saved map"
+  disk_down               | "the disk is down"
 }
 
 export fn explain(problem: Problem) -> Str { problem.message }

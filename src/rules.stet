@@ -68,6 +68,19 @@ pub spec fn only_sets_state(
   }
 }
 
+// The disks with those names are now down, or up, and nothing else about any disk has changed.
+pub spec fn only_marks(
+  before: PlacementMap,
+  after: PlacementMap,
+  names: [Text],
+  is_down: Bool,
+) -> Bool {
+  after.cluster.disks.size == before.cluster.disks.size and every id, was in before.cluster.disks {
+    is_marked = names.has(was.name) and was.state is not :gone
+    after.cluster.disks[id] == if is_marked { Disk { ..was, is_down } } else { was }
+  }
+}
+
 pub spec fn is_named(map: PlacementMap, id: Int, name: Str) -> Bool {
   map.cluster.disks.get(id) is some(disk) and disk.name == name and disk.state is not :gone
 }
@@ -127,20 +140,27 @@ pub spec fn may_recover(map: PlacementMap, index: Int, disk: Int) -> Bool {
   map.ledger.partitions.get(index) is some(partition)
     and partition.homes.is_empty()
     and partition.move is none
+    and is_up(map.cluster.disks, disk)
     and (partition.leftovers.any(leftover => leftover.disk == disk) or could_receive(map, disk))
 }
 
+pub spec fn is_up(disks: [Disk], id: Int) -> Bool { disks.get(id)?.is_down == false }
+
 pub spec fn could_receive(map: PlacementMap, id: Int) -> Bool {
+  has_free_room(map, id) and is_up(map.cluster.disks, id)
+}
+
+spec fn has_free_room(map: PlacementMap, id: Int) -> Bool {
   map.cluster.disks.get(id) is some(disk)
     and disk.state is :active
     and (map.ledger.used.get(id) else 0) < disk.capacity
 }
 
-// If the move joins a copy that's staying, then so would a move to any disk that has room, and so
-// would staying where it is.
+// If the move joins a copy that's staying, then so would a move to any disk that has room, up or
+// down, and so would staying where it is.
 pub spec fn spares_the_rack(map: PlacementMap, partition: Partition, move: Transfer) -> Bool {
   not joins_a_copy(map, partition, move, move.to) or every id in 0..map.cluster.disks.size {
-    if could_receive(map, id) or could_stay(map, move, id) {
+    if has_free_room(map, id) or could_stay(map, move, id) {
       joins_a_copy(map, partition, move, id)
     }
   }

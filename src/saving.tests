@@ -34,6 +34,17 @@ test "a map that the first version saved still loads, with no released data call
     == assemble(map.copies, map.epoch, map.cluster, [map.ledger.partitions[0], moved])
 }
 
+test "a map that was saved before disks could be down loads with every disk up" {
+  lines = [
+    "84f31f2470a1dfbdf4a505df30c933c74a91a56db7436131784161c0755c02426131436231784162",
+    "c05a4002426231436331784163c05a4002426331436431784164c05a4002426431436531784165c0",
+    "ccb50242653102a2035f184d3b725b83610ad85de89a02030042000160e0420103a103c405d85d2e",
+    "93000401057c80f820",
+  ]
+
+  expect load(codec.from_hex(lines.join("")) else panic("that's hex")) == busy_map()
+}
+
 test "bytes that are cut short or changed are refused" {
   saved = save(busy_map())
   for at in 0..saved.size {
@@ -46,7 +57,7 @@ test "bytes that are cut short or changed are refused" {
 
 test "a map that breaks a rule is refused, even with a good checksum" {
   var saved = unseal(save(busy_map())) else panic("it was just sealed")
-  match each(0..=13) {
+  match each(0..=14) {
     0 => saved.partitions = []
     1 => saved.epoch = each(-1, 3, Int.max_value())
     2 => saved.copies = 1
@@ -60,6 +71,7 @@ test "a map that breaks a rule is refused, even with a good checksum" {
     10 => saved.partitions[1].leftovers[0].disk = 3
     11 => saved.partitions[0].move = Transfer { id: 3, to: 2, replaces: 3 }
     12 => saved.partitions[0].move = Transfer { id: 3, to: 2, replaces: none }
+    13 => saved.disks[2].is_down = true
     else => saved.partitions[0].move = Transfer { id: 99, to: 2, replaces: 0 }
   }
 

@@ -13,6 +13,7 @@ pub data DiskStatus {
   used: Int,
   // The copies that it should hold.
   share: Int,
+  is_down: Bool,
 }
 
 pub data Status {
@@ -93,6 +94,7 @@ fn disk_statuses(map: PlacementMap, topology: Topology) -> List<DiskStatus> {
       is_draining: disk.state is :draining,
       used: map.ledger.used[id],
       share: shares[id],
+      is_down: disk.is_down,
     })
   }
 

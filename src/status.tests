@@ -18,9 +18,9 @@ test "the status counts what's missing, and leaves out disks that are gone" {
     sharing_rack: 0,
     in_one_rack: 0,
     disks: [
-      DiskStatus { disk: disk("b1x", 5), is_draining: false, used: 2, share: 3 },
-      DiskStatus { disk: disk("c1x", 5), is_draining: true, used: 1, share: 0 },
-      DiskStatus { disk: disk("d1x", 5), is_draining: false, used: 0, share: 3 },
+      DiskStatus { disk: disk("b1x", 5), is_draining: false, used: 2, share: 3, is_down: false },
+      DiskStatus { disk: disk("c1x", 5), is_draining: true, used: 1, share: 0, is_down: false },
+      DiskStatus { disk: disk("d1x", 5), is_draining: false, used: 0, share: 3, is_down: false },
     ],
   }
 }

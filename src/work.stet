@@ -49,10 +49,11 @@ export fn moves_underway(map: PlacementMap) -> List<Move> {
   moves
 }
 
-pub fn moves_to(map: PlacementMap, disk: Str) -> List<Move> {
-  claim are_the_moves_to(map, disk, result)
+pub fn moves_to(map: PlacementMap, disks: [Text]) -> List<Move> {
+  claim are_the_moves_to(map, disks, result)
 
-  moves_underway(map).filter(move => move.to == disk)
+  names = Set.of(disks)
+  moves_underway(map).filter(move => names.has(move.to))
 }
 
 // Each of the move's fields says what the map has on record.
@@ -78,11 +79,13 @@ spec fn are_underway(map: PlacementMap, moves: [Move]) -> Bool {
   }
 }
 
-pub spec fn are_the_moves_to(map: PlacementMap, disk: Str, moves: [Move]) -> Bool {
+pub spec fn are_the_moves_to(map: PlacementMap, disks: [Text], moves: [Move]) -> Bool {
   are_underway(map, moves)
-    and (every move in moves { move.to == disk })
+    and (every move in moves { disks.has(move.to) })
     and every index, partition in map.ledger.partitions {
-      if partition.move is some(transfer) and map.cluster.disks.get(transfer.to)?.name == disk {
+      if partition.move is some(transfer)
+          and map.cluster.disks.get(transfer.to) is some(to)
+          and disks.has(to.name) {
         any move in moves { move.partition == index }
       }
     }

@@ -1,0 +1,72 @@
+// Disks that are down for a while. A numbered case is one of those in the ticket that added them.
+
+import ../placement { PlacementMap }
+import ../src/helpers { alike, disk, map_with }
+import ../src/saving { load, save }
+import ../src/status { status }
+import ../src/work { Release, moves_underway, releases }
+
+fn restart(edit map: PlacementMap) {
+  loaded = load(save(map))
+  expect loaded == map
+  map = loaded
+}
+
+// These two take names with spaces between them, and check that the change survives a restart.
+fn down(edit map: PlacementMap, names: Str) {
+  _ = map.mark_down(names.words().map(name => copy name))
+  restart(edit map)
+}
+
+fn up(edit map: PlacementMap, names: Str) {
+  map.mark_up(names.words().map(name => copy name))
+  restart(edit map)
+}
+
+fn trio() -> PlacementMap { PlacementMap.new(1, 3, alike("a1 b1 c1", 10)) }
+
+test "a list of disks is marked as one change, or refused whole" {
+  var map = trio()
+  expect map.mark_down(["a1", "z9"]) fails :unknown_disk
+  expect map == trio()
+
+  down(edit map, "a1 c1 a1")
+  expect map.mark_up(["a1", "z9"]) fails :unknown_disk
+  expect status(map).disks.map(each => each.is_down) == [true, false, true] and map.epoch == 1
+
+  up(edit map, "a1 b1")
+  expect status(map).disks.map(each => each.is_down) == [false, false, true] and map.epoch == 2
+}
+
+test "the moves to disks that go down are canceled and returned, and no others" {
+  var map = map_with(alike("a1 b1 c1 d1", 9), 2, ["a1", "a1", "a1"])
+  moves = [map.start(0, "d1", none), map.start(1, "c1", none), map.start(2, "b1", none)]
+  expect map.mark_down(["b1", "d1"]) == [moves[0], moves[2]]
+  expect moves_underway(map) == [moves[1]]
+  expect releases(map)
+    == [Release { id: 1, partition: 0, disk: "d1" }, Release { id: 3, partition: 2, disk: "b1" }]
+}
+
+test "a down disk receives nothing, but its room counts for the rack rule" {
+  var map = map_with(alike("a1 a2 b1", 9), 2, ["a1", ""])
+  down(edit map, "b1")
+  expect map.start(0, "b1", none) fails :disk_down
+  expect map.start(0, "a2", none) fails :crowds_rack
+  expect map.recover(1, "b1") fails :disk_down
+  up(edit map, "b1")
+  expect map.start(0, "b1", none) succeeds
+}
+
+test "a down disk can be drained, resumed, removed or lost, and is up if it's added again" {
+  var map = map_with(alike("a1 b1", 9), 1, ["a1"])
+  down(edit map, "b1")
+  _ = map.drain_disk("b1")
+  map.resume_disk("b1")
+  expect status(map).disks[1].is_down
+
+  if each(true, false) { map.remove_disk("b1") } else { _ = map.lose_disk("b1") }
+  expect map.mark_up(["b1"]) fails :unknown_disk
+  map.add_disk(disk("b1", 9))
+  restart(edit map)
+  expect not status(map).disks[1].is_down
+}
