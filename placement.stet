@@ -9,9 +9,10 @@ import ./src/partition { Partition, Transfer, is_canceled, is_confirmed }
 import ./src/planner
 import ./src/problem { Problem }
 import ./src/rules {
-  has_disk, has_ends, has_leftover, has_move, is_leftover, is_named, is_same_map, is_within,
-  joins_a_copy, keeps_every_home, keeps_every_leftover, may_recover, may_start, only_changes,
-  only_marks, only_sets_state, spares_the_rack, starts_only_safe_moves,
+  has_disk, has_ends, has_leftover, has_move, is_current, is_leftover, is_named, is_same_map,
+  is_within, joins_a_copy, keeps_every_home, keeps_every_leftover, may_recover, may_start,
+  only_changes, only_marks, only_sets_state, spares_the_rack, starts_only_safe_moves,
+  writes_reach_current_copies,
 }
 import ./src/saving
 import ./src/status
@@ -42,6 +43,11 @@ pub type PlacementMap {
     if partition.move is some(move) {
       @cluster.disks.get(move.to) is some(disk) and disk.state is :active and not disk.is_down
     }
+  }
+
+  // No write can pass a current copy by.
+  claim every partition in @ledger.partitions {
+    writes_reach_current_copies(@cluster.disks, partition)
   }
 
   claim @epoch >= 0 and not @ledger.partitions.is_empty()
@@ -106,6 +112,14 @@ pub fn assemble(
     // Ids come from the epoch, so a later one would be given out twice.
     if partition.move is some(move) and move.id > epoch { return none }
     if partition.leftovers.any(leftover => leftover.id > epoch) { return none }
+    if partition.behind.any(lag => lag.id > epoch) { return none }
+
+    // Only a loss takes away the last current copy, and that leaves room to recover one.
+    if partition.is_lost() and partition.homes.size >= copies { return none }
+    if partition.homes.any(home => cluster.disks[home].is_down and not partition.is_behind(home))
+        and partition.is_available(cluster.disks) {
+      return none
+    }
   }
 
   PlacementMap { copies, epoch, cluster, ledger }
@@ -113,6 +127,12 @@ pub fn assemble(
 
 pub fn PlacementMap.partition(self, index: Int) -> read Partition fails Problem {
   @ledger.partitions.get(index) else fail Problem.unknown_partition
+}
+
+// Fails if the partition has no copy to read from.
+pub fn PlacementMap.check_available(self, partition: Partition) fails Problem {
+  if partition.is_available(@cluster.disks) { return }
+  fail if partition.is_lost() { Problem.partition_lost } else { Problem.partition_unavailable }
 }
 
 // A disk that's down has room too, though it can't be used yet.
@@ -152,7 +172,7 @@ export fn PlacementMap.start(edit self, partition: Int, to: Str, replaces: Str?)
 }
 
 fn PlacementMap.check_move(self, partition: Partition, move: Transfer) fails Problem {
-  if partition.homes.is_empty() { fail Problem.partition_lost }
+  @check_available(partition)
   if partition.move is not none { fail Problem.already_moving }
   if move.replaces is some(from) {
     if not partition.homes.has(from) { fail Problem.not_a_home }
@@ -206,6 +226,7 @@ export fn PlacementMap.confirm(edit self, id: Int, partition: Int, to: Str) fail
 
   var changed = copy @moving(id, partition, to)
   changed.confirm()
+  changed.pass_by_down_disks(@cluster.disks, @epoch + 1)
   @ledger.put(partition, changed)
   @epoch += 1
 }
@@ -320,7 +341,7 @@ export fn PlacementMap.mark_down(edit self, names: [Text]) -> List<Move> fails P
   ids = @cluster.ids_of(names)
   canceled = moves_to(self, names)
   @cluster.set_down(ids, true)
-  @ledger.note_outages(@cluster.disks)
+  @ledger.note_outages(@cluster.disks, @epoch + 1)
   @epoch += 1
   canceled
 }
@@ -331,6 +352,7 @@ export fn PlacementMap.mark_up(edit self, names: [Text]) fails Problem {
   claim if succeeds { only_marks(old self, self, names, false) }
 
   @cluster.set_down(@cluster.ids_of(names), false)
+  @ledger.note_outages(@cluster.disks, @epoch + 1)
   @epoch += 1
 }
 
@@ -367,23 +389,24 @@ export fn PlacementMap.lose_disk(edit self, name: Str) -> List<Move> fails Probl
   ended
 }
 
-// Records that a partition which had lost every copy now has a complete one on this disk, from a
-// backup or from a leftover that the disk still had.
+// Records that a lost partition now has a complete copy on this disk, from a backup, or from a
+// leftover or a copy that was behind there.
 export fn PlacementMap.recover(edit self, partition: Int, disk: Str) fails Problem {
   claim only_changes(old self, self, partition)
   claim succeeds
     == ((old self).cluster.id_of(disk) returns id and may_recover(old self, partition, id))
   claim if succeeds {
     (was, now) = ((old @ledger.partitions)[partition], @ledger.partitions[partition])
-    now.homes is [home]
-      and is_named(self, home, disk)
+    @cluster.id_of(disk) returns home
+      and now.homes == (if was.homes.has(home) { was.homes } else { was.homes + [home] })
+      and (every each in now.homes { is_current(now, each) == (each == home) })
       and now.move is none
       and now.leftovers == was.leftovers.filter(leftover => leftover.disk != home)
   }
 
   var changed = copy @partition(partition)
   id = @cluster.id_of(disk)
-  if not changed.homes.is_empty() { fail Problem.not_lost }
+  if not changed.is_lost() { fail Problem.not_lost }
   if changed.move is not none { fail Problem.already_moving }
   if @cluster.disks[id].is_down { fail Problem.disk_down }
   if changed.copies_on(id) == 0 { @check_destination(changed, id) }

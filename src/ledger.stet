@@ -72,11 +72,14 @@ pub fn Ledger.cancel_moves_to(edit self, disk: DiskId) {
 }
 
 // Brings every partition into line with which disks are down.
-pub fn Ledger.note_outages(edit self, disks: [Disk]) {
+pub fn Ledger.note_outages(edit self, disks: [Disk], id: Int) {
   for index in 0..@partitions.size {
-    if @partitions[index].move is some(move) and disks[move.to].is_down {
-      var changed = copy @partitions[index]
-      changed.cancel()
+    partition = @partitions[index]
+    is_cut_off = partition.move is some(move) and disks[move.to].is_down
+    if is_cut_off or partition.homes.any(home => disks[home].is_down) {
+      var changed = copy partition
+      if is_cut_off { changed.cancel() }
+      changed.pass_by_down_disks(disks, id)
       @put(index, changed)
     }
   }

@@ -3,33 +3,38 @@
 import xxh
 import ../placement { PlacementMap }
 import ./problem { Problem }
+import ./rules { has_readable_copy, is_up, readable_copies }
 
 pub data Route {
   // Any one of these disks has all of the partition's data.
   reads: List<Text>,
-  // A write has to reach all of these, or a copy that's being made would miss it.
+  // A write has to reach all of these, or a copy that's being made or catching up would miss it.
   writes: List<Text>,
   epoch: Int,
 }
 
 export fn lookup(map: PlacementMap, partition: Int) -> Route fails Problem {
-  claim succeeds == (map.ledger.partitions.get(partition) is some(p) and not p.homes.is_empty())
+  claim succeeds
+    == (map.ledger.partitions.get(partition) is some(p) and has_readable_copy(map.cluster.disks, p))
   claim if succeeds { result.epoch == map.epoch }
   claim if succeeds and map.ledger.partitions.get(partition) is some(p) {
-    result.reads == p.homes.map(home => map.cluster.disks[home].name)
+    all = map.cluster.disks
+    up = p.homes.filter(home => is_up(all, home)).map(home => all[home].name)
+    result.reads == readable_copies(all, p).map(home => all[home].name)
       and if p.move is some(move) {
-        result.writes == result.reads + [map.cluster.disks[move.to].name]
+        result.writes == up + [all[move.to].name]
       } else {
-        result.writes == result.reads
+        result.writes == up
       }
   }
 
   found = map.partition(partition)
-  if found.homes.is_empty() { fail Problem.partition_lost }
+  map.check_available(found)
 
-  reads = found.homes.map(home => map.cluster.disks[home].name)
-  var writes = copy reads
-  if found.move is some(move) { writes.push(map.cluster.disks[move.to].name) }
+  disks = map.cluster.disks
+  reads = found.reads(disks).map(home => disks[home].name)
+  var writes = found.homes.filter(home => not disks[home].is_down).map(home => disks[home].name)
+  if found.move is some(move) { writes.push(disks[move.to].name) }
   Route { reads, writes, epoch: map.epoch }
 }
 

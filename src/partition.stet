@@ -1,7 +1,8 @@
 // Where one partition's copies are, and the steps that a move takes them through. A copy is first
-// arriving, then a home, and then a leftover until the controller has deleted it.
+// arriving, then a home, and then a leftover until the controller has deleted it. A home is
+// current unless it's behind, and a current one is readable while its disk is up.
 
-import ./cluster { DiskId }
+import ./cluster { Disk, DiskId }
 
 // A copy that's being made. If it replaces none, it restores one that's missing.
 pub data Transfer { id: Int, to: DiskId, replaces: DiskId? }
@@ -14,14 +15,38 @@ pub data Leftover {
   was_complete: Bool = false,
 }
 
+// A home that may have missed a write. Its id is that of the change that left it behind.
+pub data Lag { id: Int, disk: DiskId }
+
 pub type Partition {
   pub readonly homes: List<DiskId>,
   pub readonly move: Transfer? = none,
   pub readonly leftovers: List<Leftover> = [],
+  pub readonly behind: List<Lag> = [],
 }
   // A disk has at most one part to play. So deleting a leftover on record never hits a wanted copy.
   claim every disk: Int { @copies_on(disk) <= 1 }
   claim if @move is some(move) and move.replaces is some(from) { @homes.has(from) }
+  claim every i, lag in @behind {
+    @homes.has(lag.disk) and every j in 0..i { @behind[j].disk != lag.disk }
+  }
+
+pub fn Partition.is_behind(self, disk: DiskId) -> Bool { @behind.any(lag => lag.disk == disk) }
+
+// It has no current copy.
+pub fn Partition.is_lost(self) -> Bool { @homes.all(home => @is_behind(home)) }
+
+pub fn Partition.is_readable(self, home: DiskId, disks: [Disk]) -> Bool {
+  not @is_behind(home) and not disks[home].is_down
+}
+
+pub fn Partition.is_available(self, disks: [Disk]) -> Bool {
+  @homes.any(home => @is_readable(home, disks))
+}
+
+pub fn Partition.reads(self, disks: [Disk]) -> List<DiskId> {
+  @homes.filter(home => @is_readable(home, disks))
+}
 
 // How much space the partition takes on a disk.
 pub fn Partition.copies_on(self, disk: Int) -> Int {
@@ -38,14 +63,20 @@ pub fn Partition.disks(self) -> List<DiskId> {
   disks_of(@homes, @move, @leftovers)
 }
 
-// Returns none if a disk is named twice, or the move replaces something that isn't a home.
+// Returns none if a disk is named twice, or what's replaced or behind isn't a home.
 pub fn Partition.of(
   homes: [DiskId],
   move: Transfer? = none,
   leftovers: [Leftover] = [],
+  behind: [Lag] = [],
 ) -> Partition? {
   claim every same: Partition {
-    if same.homes == homes and same.move == move and same.leftovers == leftovers { result == same }
+    if same.homes == homes
+        and same.move == move
+        and same.leftovers == leftovers
+        and same.behind == behind {
+      result == same
+    }
   }
 
   disks = disks_of(homes, move, leftovers)
@@ -63,7 +94,11 @@ pub fn Partition.of(
     return none
   }
 
-  Partition { homes: copy homes, move, leftovers: copy leftovers }
+  for i, lag in behind {
+    if not homes.has(lag.disk) or behind[..i].any(other => other.disk == lag.disk) { return none }
+  }
+
+  Partition { homes: copy homes, move, leftovers: copy leftovers, behind: copy behind }
 }
 
 fn disks_of(homes: [DiskId], move: Transfer?, leftovers: [Leftover]) -> List<DiskId> {
@@ -83,6 +118,7 @@ pub fn Partition.start(edit self, move: Transfer) {
   proved require @move is none, @copies_on(move.to) == 0
   proved require if move.replaces is some(from) { @homes.has(from) }
   claim @move == move and @homes == old @homes and @leftovers == old @leftovers
+  claim @behind == old @behind
 
   @move = move
 }
@@ -91,11 +127,13 @@ pub fn Partition.start(edit self, move: Transfer) {
 pub fn Partition.confirm(edit self) {
   require @move is not none
   claim is_confirmed(old self, self)
+  claim @behind == (old @behind).filter(lag => lag.disk != (old @move)?.replaces)
   claim every disk: Int { @copies_on(disk) == (old self).copies_on(disk) }
 
   move = @move.take() else never
   if move.replaces is some(from) {
     @homes.retain(home => home != from)
+    @behind.retain(lag => lag.disk != from)
     @leftovers.push(Leftover { id: move.id, disk: from, was_complete: true })
   }
 
@@ -116,7 +154,7 @@ pub spec fn is_confirmed(was: Partition, now: Partition) -> Bool {
 // Whatever has reached the destination becomes a leftover.
 pub fn Partition.cancel(edit self) {
   require @move is not none
-  claim is_canceled(old self, self)
+  claim is_canceled(old self, self) and @behind == old @behind
   claim every disk: Int { @copies_on(disk) == (old self).copies_on(disk) }
 
   move = @move.take() else never
@@ -139,8 +177,10 @@ pub fn Partition.forget(edit self, disk: DiskId) {
 
   claim @homes == (old @homes).filter(home => home != disk)
   claim @leftovers == (old @leftovers).filter(leftover => leftover.disk != disk)
+  claim @behind == (old @behind).filter(lag => lag.disk != disk)
 
   @homes.retain(home => home != disk)
+  @behind.retain(lag => lag.disk != disk)
   @leftovers.retain(leftover => leftover.disk != disk)
   if @move is some(move) {
     if move.to == disk {
@@ -153,20 +193,31 @@ pub fn Partition.forget(edit self, disk: DiskId) {
 
 // Turns the move into one that restores a missing copy, so that it releases nothing.
 pub fn Partition.keep_old_copy(edit self) {
-  claim @homes == old @homes and @leftovers == old @leftovers
+  claim @homes == old @homes and @leftovers == old @leftovers and @behind == old @behind
   claim @move == (old @move).map(move => Transfer { ..move, replaces: none })
 
   if edit @move is some(move) { move.replaces = none }
 }
 
-// Gives a partition that has no home a new one, which may be where it has a leftover.
+// If the partition can be written, its homes on down disks fall behind, with this id.
+pub fn Partition.pass_by_down_disks(edit self, disks: [Disk], id: Int) {
+  claim @homes == old @homes and @move == old @move and @leftovers == old @leftovers
+
+  if not @is_available(disks) { return }
+  for home in @homes {
+    if disks[home].is_down and not @is_behind(home) { @behind.push(Lag { id, disk: home }) }
+  }
+}
+
+// Gives a lost partition a current copy, which may be where it has a leftover or one that's behind.
 pub fn Partition.recover(edit self, disk: DiskId) {
-  proved require @homes.is_empty() and @move is none
-  claim @homes == [disk] and @move is none
+  proved require @move is none
+  claim @move is none
   claim every other: Int {
     @copies_on(other) == if other == disk { 1 } else { (old self).copies_on(other) }
   }
 
-  @forget(disk)
-  @homes.push(disk)
+  @leftovers.retain(leftover => leftover.disk != disk)
+  @behind.retain(lag => lag.disk != disk)
+  @homes.push_unique(disk)
 }

@@ -9,7 +9,7 @@ pub table Problem         | message: Str {
   bad_partition_count     | "a map has from 1 to 4294967295 partitions"
   bad_copy_count          | "a partition has from 1 to 255 copies"
   unknown_partition       | "there is no such partition"
-  partition_lost          | "every copy of the partition has been lost"
+  partition_lost          | "every current copy of the partition has been lost"
   already_moving          | "the partition already has a move underway"
   not_a_home              | "the copy to replace isn't on that disk"
   no_copy_missing         | "the partition isn't missing a copy"
@@ -20,10 +20,11 @@ pub table Problem         | message: Str {
   not_underway            | "that move isn't underway"
   not_released            | "that data isn't waiting to be deleted"
   disk_in_use             | "the disk still has data on it"
-  not_lost                | "the partition still has a copy"
+  not_lost                | "the partition still has a current copy"
   bad_limit               | "a limit can't be negative"
   damaged                 | "the saved map is damaged, or isn't a saved map"
   disk_down               | "the disk is down"
+  partition_unavailable   | "every current copy of the partition is on a disk that's down"
 }
 
 export fn explain(problem: Problem) -> Str { problem.message }

@@ -3,12 +3,39 @@
 
 import ../placement { PlacementMap }
 import ./partition { Leftover, Partition, Transfer }
-import ./cluster { Disk, DiskState }
+import ./cluster { Disk, DiskId, DiskState }
+
+pub spec fn is_up(disks: [Disk], id: Int) -> Bool { disks.get(id)?.is_down == false }
+
+// Whether a home has had every write.
+pub spec fn is_current(partition: Partition, home: DiskId) -> Bool {
+  every lag in partition.behind { lag.disk != home }
+}
+
+pub spec fn has_current_copy(partition: Partition) -> Bool {
+  any home in partition.homes { is_current(partition, home) }
+}
+
+pub spec fn has_readable_copy(disks: [Disk], partition: Partition) -> Bool {
+  any home in partition.homes { is_current(partition, home) and is_up(disks, home) }
+}
+
+pub spec fn readable_copies(disks: [Disk], partition: Partition) -> [DiskId] {
+  partition.homes.filter(home => is_current(partition, home) and is_up(disks, home))
+}
+
+// Either the partition can't be written at all, or each of its current copies is up.
+pub spec fn writes_reach_current_copies(disks: [Disk], partition: Partition) -> Bool {
+  not has_readable_copy(disks, partition)
+    or every home in partition.homes { is_up(disks, home) or not is_current(partition, home) }
+}
 
 // A partition never ends up with too many copies, and none of its ids is yet to be given out.
 pub spec fn is_within(partition: Partition, copies: Int, epoch: Int) -> Bool {
   partition.homes.size <= copies
+    and (has_current_copy(partition) or partition.homes.size < copies)
     and (every leftover in partition.leftovers { leftover.id <= epoch })
+    and (every lag in partition.behind { lag.id <= epoch })
     and if partition.move is some(move) {
       move.id <= epoch and (move.replaces is not none or partition.homes.size < copies)
     }
@@ -22,7 +49,9 @@ pub spec fn starts_only_safe_moves(before: PlacementMap, after: PlacementMap) ->
         if was.move is some(earlier) {
           carries_on(before, after.ledger.partitions[index], earlier, move)
         } else {
-          could_receive(before, move.to) and spares_the_rack(before, was, move)
+          has_readable_copy(before.cluster.disks, was)
+            and could_receive(before, move.to)
+            and spares_the_rack(before, was, move)
         }
       }
     }
@@ -123,7 +152,7 @@ pub spec fn has_ends(map: PlacementMap, move: Transfer, to: Str, replaces: Str?)
 
 pub spec fn may_start(map: PlacementMap, index: Int, move: Transfer) -> Bool {
   map.ledger.partitions.get(index) is some(partition)
-    and not partition.homes.is_empty()
+    and has_readable_copy(map.cluster.disks, partition)
     and partition.move is none
     and (if move.replaces is some(from) {
       partition.homes.has(from)
@@ -138,13 +167,13 @@ pub spec fn may_start(map: PlacementMap, index: Int, move: Transfer) -> Bool {
 
 pub spec fn may_recover(map: PlacementMap, index: Int, disk: Int) -> Bool {
   map.ledger.partitions.get(index) is some(partition)
-    and partition.homes.is_empty()
+    and not has_current_copy(partition)
     and partition.move is none
     and is_up(map.cluster.disks, disk)
-    and (partition.leftovers.any(leftover => leftover.disk == disk) or could_receive(map, disk))
+    and (partition.homes.any(home => home == disk)
+      or partition.leftovers.any(leftover => leftover.disk == disk)
+      or could_receive(map, disk))
 }
-
-pub spec fn is_up(disks: [Disk], id: Int) -> Bool { disks.get(id)?.is_down == false }
 
 pub spec fn could_receive(map: PlacementMap, id: Int) -> Bool {
   has_free_room(map, id) and is_up(map.cluster.disks, id)

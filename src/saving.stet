@@ -4,7 +4,7 @@ import bytes { Bytes }
 import crc
 import ../placement { CopyCount, PlacementMap, assemble }
 import ./cluster { Cluster, Disk, DiskId }
-import ./partition { Leftover, Partition, Transfer }
+import ./partition { Lag, Leftover, Partition, Transfer }
 import ./problem { Problem }
 import ./rules { is_same_map }
 
@@ -16,7 +16,12 @@ data Saved is Bytes {
   partitions: List<SavedPartition>,
 }
 
-data SavedPartition { homes: List<DiskId>, move: Transfer?, leftovers: List<Leftover> }
+data SavedPartition {
+  homes: List<DiskId>,
+  move: Transfer?,
+  leftovers: List<Leftover>,
+  behind: List<Lag> = [],
+}
 
 // No real map gets this far, and one that claimed to could overflow its epoch.
 const last_epoch = 1 << 62
@@ -26,6 +31,7 @@ export fn save(map: PlacementMap) -> List<u8> {
     homes: each.homes,
     move: each.move,
     leftovers: each.leftovers,
+    behind: each.behind,
   })
 
   seal(Saved { copies: map.copies, epoch: map.epoch, disks: map.cluster.disks, partitions })
@@ -77,6 +83,7 @@ spec fn records(saved: Saved, map: PlacementMap) -> Bool {
       each.homes == partition.homes
         and each.move == partition.move
         and each.leftovers == partition.leftovers
+        and each.behind == partition.behind
     }
 }
 
@@ -96,7 +103,7 @@ fn rebuild(saved: Saved) -> PlacementMap? {
       if records(saved, map) { partitions == map.ledger.partitions[..at] }
     }
 
-    partitions.push(try Partition.of(each.homes, each.move, each.leftovers))
+    partitions.push(try Partition.of(each.homes, each.move, each.leftovers, each.behind))
   }
 
   assemble(saved.copies, saved.epoch, cluster, partitions)

@@ -20,9 +20,10 @@ pub data Status {
   epoch: Int,
   partitions: Int,
   copies: Int,
-  // How many partitions have some of their copies, but not all.
+  // How many partitions are missing a copy, and aren't lost. One that's down or behind isn't
+  // missing.
   short: Int,
-  // The partitions that have none.
+  // The partitions that have no current copy.
   lost: List<Int>,
   // Their released data.
   old_data: List<OldCopy>,
@@ -45,7 +46,7 @@ export fn status(map: PlacementMap) -> Status {
   topology = Topology.of(map.cluster.disks)
   var short = 0, lost = List<Int>(), sharing_rack = 0, in_one_rack = 0
   for index, partition in partitions {
-    if partition.homes.is_empty() {
+    if partition.is_lost() {
       lost.push(index)
     } else if partition.homes.size < map.copies {
       short += 1

@@ -3,7 +3,7 @@
 import ../placement { PlacementMap }
 import ./lookup { lookup }
 import ./partition { Leftover, Transfer }
-import ./rules { has_leftover, is_leftover }
+import ./rules { has_current_copy, has_leftover, is_leftover, readable_copies }
 
 pub data Move {
   id: Int,
@@ -31,7 +31,7 @@ pub fn describe(map: PlacementMap, partition: Int, move: Transfer) -> Move {
     partition,
     to: disks[move.to].name,
     replaces: move.replaces.map(from => copy disks[from].name),
-    sources: map.ledger.partitions[partition].homes.map(home => disks[home].name),
+    sources: map.ledger.partitions[partition].reads(disks).map(home => disks[home].name),
   }
 }
 
@@ -68,8 +68,10 @@ pub spec fn is_underway(map: PlacementMap, move: Move) -> Bool {
     } else {
       move.replaces is none
     })
-    and move.sources.size == partition.homes.size
-    and every i, home in partition.homes { disks.get(home)?.name == move.sources[i] }
+    and move.sources.size == readable_copies(disks, partition).size
+    and every i, home in readable_copies(disks, partition) {
+      disks.get(home)?.name == move.sources[i]
+    }
 }
 
 // They're in the order of their partitions, so none is there twice.
@@ -104,14 +106,13 @@ pub proof fn copying_is_safe(map: PlacementMap, move: Move) {
   }
 }
 
-// Nothing is released from a partition that has lost all of its homes, since a leftover may be the
-// last of its data.
+// Nothing is released from a lost partition, since a leftover may be the last of its data.
 export fn releases(map: PlacementMap) -> List<Release> {
   claim every release in result { is_safe_to_delete(map, release) }
-  claim result.size == map.ledger.partitions.sum(each => if each.homes.is_empty() {
-    0
-  } else {
+  claim result.size == map.ledger.partitions.sum(each => if has_current_copy(each) {
     each.leftovers.size
+  } else {
+    0
   })
 
   claim every release in result {
@@ -119,7 +120,7 @@ export fn releases(map: PlacementMap) -> List<Release> {
   }
 
   claim every index, partition in map.ledger.partitions {
-    partition.homes.is_empty() or every leftover in partition.leftovers {
+    not has_current_copy(partition) or every leftover in partition.leftovers {
       any release in result {
         release.partition == index and is_leftover(map, leftover, release.id, release.disk)
       }
@@ -128,7 +129,7 @@ export fn releases(map: PlacementMap) -> List<Release> {
 
   var found = List<Release>()
   for index, partition in map.ledger.partitions {
-    if partition.homes.is_empty() { continue }
+    if partition.leftovers.is_empty() or partition.is_lost() { continue }
     for leftover in partition.leftovers {
       disk = map.cluster.disks[leftover.disk].name
       proof only_copy_with_its_name(map, index, leftover.disk)
@@ -145,7 +146,7 @@ pub fn old_data(map: PlacementMap) -> List<OldCopy> {
 
   var found = List<OldCopy>()
   for index, partition in map.ledger.partitions {
-    if not partition.homes.is_empty() { continue }
+    if partition.leftovers.is_empty() or not partition.is_lost() { continue }
     for leftover in reverse partition.leftovers {
       disk = map.cluster.disks[leftover.disk].name
       release = Release { id: leftover.id, partition: index, disk }
@@ -159,14 +160,15 @@ pub fn old_data(map: PlacementMap) -> List<OldCopy> {
 // Each lost partition's leftovers are listed, and by the count, none of them twice.
 pub spec fn is_the_old_data(map: PlacementMap, listed: [OldCopy]) -> Bool {
   partitions = map.ledger.partitions
-  listed.size == partitions.sum(each => if each.homes.is_empty() { each.leftovers.size } else { 0 })
+  listed.size
+      == partitions.sum(each => if has_current_copy(each) { 0 } else { each.leftovers.size })
     and (every entry in listed {
       partitions.get(entry.release.partition) is some(partition)
-        and partition.homes.is_empty()
+        and not has_current_copy(partition)
         and any leftover in partition.leftovers { tells_of(map, entry, leftover) }
     })
     and every index, partition in partitions {
-      not partition.homes.is_empty() or every leftover in partition.leftovers {
+      has_current_copy(partition) or every leftover in partition.leftovers {
         any entry in listed {
           entry.release.partition == index and tells_of(map, entry, leftover)
         }
@@ -179,11 +181,11 @@ spec fn tells_of(map: PlacementMap, entry: OldCopy, leftover: Leftover) -> Bool 
     and entry.was_complete == leftover.was_complete
 }
 
-// The partition has a copy elsewhere, and isn't read or written on any disk of that name.
+// The partition has a current copy elsewhere, and isn't read or written on any disk of that name.
 spec fn is_safe_to_delete(map: PlacementMap, release: Release) -> Bool {
   disks = map.cluster.disks
   map.ledger.partitions.get(release.partition) is some(partition)
-    and not partition.homes.is_empty()
+    and has_current_copy(partition)
     and (every home in partition.homes { disks.get(home)?.name != release.disk })
     and if partition.move is some(move) { disks.get(move.to)?.name != release.disk }
 }

@@ -2,6 +2,7 @@
 
 import ../placement { PlacementMap }
 import ../src/helpers { alike, disk, map_with }
+import ../src/lookup { lookup }
 import ../src/saving { load, save }
 import ../src/status { status }
 import ../src/work { Release, moves_underway, releases }
@@ -69,4 +70,62 @@ test "a down disk can be drained, resumed, removed or lost, and is up if it's ad
   map.add_disk(disk("b1", 9))
   restart(edit map)
   expect not status(map).disks[1].is_down
+}
+
+// The first partition's reads and writes.
+fn route(map: PlacementMap) -> (Text, Text) {
+  (lookup(map, 0).reads.join(" "), lookup(map, 0).writes.join(" "))
+}
+
+test "a copy that has been down is written, but isn't read or copied from" {
+  var map = trio()
+  down(edit map, "a1")
+  expect route(map) == ("b1 c1", "b1 c1")
+  up(edit map, "a1")
+  expect route(map) == ("b1 c1", "a1 b1 c1")
+
+  map.add_disk(disk("d1", 10))
+  expect map.start(0, "d1", "c1").sources == ["b1", "c1"]
+  down(edit map, "b1")
+  expect moves_underway(map)[0].sources == ["c1"] and route(map) == ("c1", "a1 c1 d1")
+}
+
+test "copies that go down together and come back together are all still current" {
+  var map = trio()
+  down(edit map, "a1 b1 c1")
+  expect lookup(map, 0) fails :partition_unavailable
+  expect map.recover(0, "a1") fails :not_lost
+  up(edit map, "c1 a1")
+  expect route(map) == ("a1 c1", "a1 c1")
+  up(edit map, "b1")
+  expect route(map) == ("a1 c1", "a1 b1 c1")
+}
+
+test "no move of an unavailable partition starts, and confirming one leaves the others behind" {
+  var map = map_with(alike("a1 b1 c1", 9), 2, ["a1 b1", "a1 b1"])
+  move = map.start(0, "c1", "a1")
+  down(edit map, "a1 b1")
+  expect map.start(1, "c1", "a1") fails :partition_unavailable
+  expect moves_underway(map)[0].sources == []
+
+  map.confirm(move.id, 0, "c1")
+  up(edit map, "a1 b1")
+  expect route(map) == ("c1", "b1 c1")
+}
+
+test "a partition whose copies are all behind is lost, and keeps them and its old data" {
+  var map = map_with(alike("a1 b1 c1 d1", 9), 2, ["a1 b1"])
+  map.confirm(map.start(0, "c1", "b1").id, 0, "c1")
+  down(edit map, "a1")
+  _ = map.lose_disk("c1")
+  expect lookup(map, 0) fails :partition_lost
+  expect status(map).lost == [0] and status(map).old_data.size == 1 and releases(map) == []
+  expect map.recover(0, "a1") fails :disk_down
+  expect map.remove_disk("a1") fails :disk_in_use
+
+  up(edit map, "a1")
+  expect map.start(0, "d1", none) fails :partition_lost
+  (home, writes) = each(("a1", "a1"), ("b1", "a1 b1"), ("d1", "a1 d1"))
+  map.recover(0, home)
+  expect route(map) == (home, writes)
 }
