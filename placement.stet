@@ -1,18 +1,19 @@
 // A map of data partitions across weighted disks and racks. This file has the map, and every call
 // that changes it. Those that only read it are in the modules below.
 
+import ./src/catch_ups
 import ./src/cluster { Cluster, DiskId, DiskSpec, DiskState, is_made_from, may_add }
 import ./src/layout { first_layout }
 import ./src/ledger { Ledger, has_forgotten, is_diverted }
 import ./src/lookup
-import ./src/partition { Partition, Transfer, is_canceled, is_confirmed }
+import ./src/partition { Lag, Partition, Transfer, is_canceled, is_confirmed }
 import ./src/planner
 import ./src/problem { Problem }
 import ./src/rules {
-  has_disk, has_ends, has_leftover, has_move, is_current, is_leftover, is_named, is_same_map,
-  is_within, joins_a_copy, keeps_every_home, keeps_every_leftover, may_recover, may_start,
-  only_changes, only_marks, only_sets_state, spares_the_rack, starts_only_safe_moves,
-  writes_reach_current_copies,
+  has_catch_up, has_disk, has_ends, has_leftover, has_move, has_readable_copy, is_current,
+  is_leftover, is_named, is_same_map, is_within, joins_a_copy, keeps_every_home,
+  keeps_every_leftover, may_recover, may_start, only_changes, only_marks, only_sets_state,
+  spares_the_rack, starts_only_safe_moves, writes_reach_current_copies,
 }
 import ./src/saving
 import ./src/status
@@ -253,6 +254,32 @@ fn PlacementMap.moving(self, id: Int, index: Int, to: Str) -> read Partition fai
   partition
 }
 
+// Records that a copy which was behind has every write again, which makes it current.
+export fn PlacementMap.caught_up(edit self, id: Int, partition: Int, disk: Str) fails Problem {
+  claim only_changes(old self, self, partition)
+  claim succeeds
+    == (has_catch_up(old self, id, partition, disk)
+      and has_readable_copy(old @cluster.disks, (old @ledger.partitions)[partition]))
+  claim if succeeds {
+    (was, now) = ((old @ledger.partitions)[partition], @ledger.partitions[partition])
+    now.move == was.move
+      and now.leftovers == was.leftovers
+      and @cluster.id_of(disk) returns home
+      and now.behind == was.behind.filter(lag => lag.disk != home)
+  }
+
+  var changed = copy @partition(partition)
+  home = @cluster.id_of(disk) catch _ { fail Problem.not_catching_up }
+  if @cluster.disks[home].is_down or not changed.behind.has(Lag { id, disk: home }) {
+    fail Problem.not_catching_up
+  }
+
+  @check_available(changed)
+  changed.catch_up(home)
+  @ledger.put(partition, changed)
+  @epoch += 1
+}
+
 // Records that released data has been deleted, which frees its space.
 export fn PlacementMap.deleted(edit self, id: Int, partition: Int, disk: Str) fails Problem {
   claim only_changes(old self, self, partition)
@@ -411,7 +438,7 @@ export fn PlacementMap.recover(edit self, partition: Int, disk: Str) fails Probl
   if @cluster.disks[id].is_down { fail Problem.disk_down }
   if changed.copies_on(id) == 0 { @check_destination(changed, id) }
 
-  changed.recover(id)
+  changed.recover(id, @epoch + 1)
   @ledger.put(partition, changed)
   @epoch += 1
 }

@@ -15,7 +15,8 @@ pub data Leftover {
   was_complete: Bool = false,
 }
 
-// A home that may have missed a write. Its id is that of the change that left it behind.
+// A home that may have missed a write. Its id is that of its catch-up, and is replaced whenever the
+// work that's been done for that can no longer be trusted.
 pub data Lag { id: Int, disk: DiskId }
 
 pub type Partition {
@@ -199,9 +200,14 @@ pub fn Partition.keep_old_copy(edit self) {
   if edit @move is some(move) { move.replaces = none }
 }
 
-// If the partition can be written, its homes on down disks fall behind, with this id.
+// If the partition can be written, its homes on down disks fall behind. Those that already were get
+// the new id too, since their catch-ups have to start again.
 pub fn Partition.pass_by_down_disks(edit self, disks: [Disk], id: Int) {
   claim @homes == old @homes and @move == old @move and @leftovers == old @leftovers
+
+  for edit lag in @behind {
+    if disks[lag.disk].is_down { lag.id = id }
+  }
 
   if not @is_available(disks) { return }
   for home in @homes {
@@ -209,8 +215,16 @@ pub fn Partition.pass_by_down_disks(edit self, disks: [Disk], id: Int) {
   }
 }
 
+pub fn Partition.catch_up(edit self, disk: DiskId) {
+  claim @homes == old @homes and @move == old @move and @leftovers == old @leftovers
+  claim @behind == (old @behind).filter(lag => lag.disk != disk)
+
+  @behind.retain(lag => lag.disk != disk)
+}
+
 // Gives a lost partition a current copy, which may be where it has a leftover or one that's behind.
-pub fn Partition.recover(edit self, disk: DiskId) {
+// The others get a new id, since they have to catch up with different data.
+pub fn Partition.recover(edit self, disk: DiskId, id: Int) {
   proved require @move is none
   claim @move is none
   claim every other: Int {
@@ -218,6 +232,6 @@ pub fn Partition.recover(edit self, disk: DiskId) {
   }
 
   @leftovers.retain(leftover => leftover.disk != disk)
-  @behind.retain(lag => lag.disk != disk)
+  @behind = @behind.filter(lag => lag.disk != disk).map(lag => Lag { ..lag, id })
   @homes.push_unique(disk)
 }

@@ -25,6 +25,7 @@ pub table Problem         | message: Str {
   damaged                 | "the saved map is damaged, or isn't a saved map"
   disk_down               | "the disk is down"
   partition_unavailable   | "every current copy of the partition is on a disk that's down"
+  not_catching_up         | "that catch-up isn't one that's listed"
 }
 
 export fn explain(problem: Problem) -> Str { problem.message }

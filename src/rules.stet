@@ -141,6 +141,12 @@ pub spec fn has_leftover(map: PlacementMap, id: Int, index: Int, disk: Str) -> B
     and any leftover in partition.leftovers { is_leftover(map, leftover, id, disk) }
 }
 
+pub spec fn has_catch_up(map: PlacementMap, id: Int, index: Int, disk: Str) -> Bool {
+  map.ledger.partitions.get(index) is some(partition) and any lag in partition.behind {
+    lag.id == id and is_named(map, lag.disk, disk) and is_up(map.cluster.disks, lag.disk)
+  }
+}
+
 pub spec fn has_ends(map: PlacementMap, move: Transfer, to: Str, replaces: Str?) -> Bool {
   is_named(map, move.to, to)
     and if replaces is some(name) {

@@ -1,6 +1,7 @@
 // Disks that are down for a while. A numbered case is one of those in the ticket that added them.
 
 import ../placement { PlacementMap }
+import ../src/catch_ups { CatchUp, catch_ups }
 import ../src/helpers { alike, disk, map_with }
 import ../src/lookup { lookup }
 import ../src/saving { load, save }
@@ -128,4 +129,87 @@ test "a partition whose copies are all behind is lost, and keeps them and its ol
   (home, writes) = each(("a1", "a1"), ("b1", "a1 b1"), ("d1", "a1 d1"))
   map.recover(0, home)
   expect route(map) == (home, writes)
+}
+
+fn report(edit map: PlacementMap, done: CatchUp) {
+  map.caught_up(done.id, done.partition, done.disk)
+  restart(edit map)
+}
+
+fn listed(map: PlacementMap) -> List<Text> {
+  catch_ups(map).map(each => "{each.partition} on {each.disk} from [{each.sources.join(" ")}]")
+}
+
+test "case 2: a catch-up is refused if its disk has been down since, and is accepted only once" {
+  var map = trio()
+  down(edit map, "a1")
+  expect route(map) == ("b1 c1", "b1 c1") and listed(map) == []
+  up(edit map, "a1")
+  expect route(map) == ("b1 c1", "a1 b1 c1") and listed(map) == ["0 on a1 from [b1 c1]"]
+
+  kept = catch_ups(map)[0]
+  down(edit map, "a1")
+  expect map.caught_up(each(kept.id, map.epoch), 0, "a1") fails :not_catching_up
+  up(edit map, "a1")
+  expect report(edit map, kept) fails :not_catching_up
+
+  fresh = catch_ups(map)[0]
+  report(edit map, fresh)
+  expect report(edit map, fresh) fails :not_catching_up
+  expect route(map) == ("a1 b1 c1", "a1 b1 c1")
+}
+
+test "case 5: a lost partition is recovered to a copy that's behind, and the rest catch up" {
+  var map = trio()
+  down(edit map, "a1 b1")
+  up(edit map, "a1 b1")
+  kept = catch_ups(map)[1]
+  _ = map.lose_disk("c1")
+  restart(edit map)
+  expect status(map).lost == [0] and releases(map) == []
+  expect listed(map) == ["0 on a1 from []", "0 on b1 from []"]
+  expect report(edit map, kept) fails :partition_lost
+
+  map.recover(0, "a1")
+  restart(edit map)
+  expect route(map) == ("a1", "a1 b1")
+  expect report(edit map, kept) fails :not_catching_up
+  report(edit map, catch_ups(map)[0])
+  expect route(map) == ("a1 b1", "a1 b1")
+}
+
+test "a catch-up outlasts other disks' outages, but not its own copy" {
+  var map = trio()
+  map.add_disk(disk("d1", 10))
+  down(edit map, "a1")
+  up(edit map, "a1")
+  kept = catch_ups(map)[0]
+  down(edit map, "b1 c1")
+  expect report(edit map, kept) fails :partition_unavailable
+  up(edit map, "a1 b1")
+
+  match each(0..3) {
+    0 => {
+      report(edit map, kept)
+      expect route(map) == ("a1 b1", "a1 b1")
+    }
+    1 => map.confirm(map.start(0, "d1", "a1").id, 0, "d1")
+    else => _ = map.lose_disk("a1")
+  }
+
+  expect report(edit map, kept) fails :not_catching_up
+}
+
+test "catch-ups go by fewest sources, then partition, then the order that disks were added" {
+  var map = map_with(alike("d1 a1 b1 c1", 9), 3, ["a1 b1 c1", "a1 d1 b1", "c1 a1 d1"])
+  down(edit map, "a1")
+  down(edit map, "d1")
+  up(edit map, "a1 d1")
+  expect listed(map) == [
+    "1 on d1 from [b1]",
+    "1 on a1 from [b1]",
+    "2 on d1 from [c1]",
+    "2 on a1 from [c1]",
+    "0 on a1 from [b1 c1]",
+  ]
 }
