@@ -45,6 +45,10 @@ pub fn Partition.is_available(self, disks: [Disk]) -> Bool {
   @homes.any(home => @is_readable(home, disks))
 }
 
+pub fn Partition.has_unreadable_home(self, disks: [Disk]) -> Bool {
+  not @behind.is_empty() or @homes.any(home => disks[home].is_down)
+}
+
 pub fn Partition.reads(self, disks: [Disk]) -> List<DiskId> {
   @homes.filter(home => @is_readable(home, disks))
 }

@@ -2,6 +2,7 @@
 
 import ../placement { PlacementMap }
 import ./cluster { Disk, DiskId, DiskSpec }
+import ./rules { has_current_copy, has_readable_copy, readable_copies }
 import ./shares { fair_shares }
 import ./topology { Topology }
 import ./work { OldCopy, is_the_old_data, old_data }
@@ -14,6 +15,8 @@ pub data DiskStatus {
   // The copies that it should hold.
   share: Int,
   is_down: Bool,
+  // How many of its copies may have missed a write.
+  behind: Int,
 }
 
 pub data Status {
@@ -27,24 +30,39 @@ pub data Status {
   lost: List<Int>,
   // Their released data.
   old_data: List<OldCopy>,
-  // How many partitions have two or more complete copies in one rack, avoidably or not.
+  // How many partitions have two or more readable copies in one rack, avoidably or not.
   sharing_rack: Int,
-  // How many of those have no complete copy in any other rack.
+  // How many of those have no readable copy in any other rack.
   in_one_rack: Int,
   // In the order that they were added.
   disks: List<DiskStatus>,
+  // The partitions whose current copies are all down.
+  unavailable: List<Int>,
+  // How many partitions are readable, but have a copy that's down or behind.
+  degraded: Int,
 }
 
 export fn status(map: PlacementMap) -> Status {
   claim is_the_old_data(map, result.old_data)
-  claim result.sharing_rack
-    == map.ledger.partitions.count(each => has_two_in_a_rack(map.cluster.disks, each.homes))
-  claim result.in_one_rack
-    == map.ledger.partitions.count(each => are_all_in_a_rack(map.cluster.disks, each.homes))
+  claim result.sharing_rack == map.ledger.partitions.count(
+    each => has_two_in_a_rack(map.cluster.disks, readable_copies(map.cluster.disks, each))
+  )
+  claim result.in_one_rack == map.ledger.partitions.count(
+    each => are_all_in_a_rack(map.cluster.disks, readable_copies(map.cluster.disks, each))
+  )
+  claim result.degraded == map.ledger.partitions.count(
+    each => 0 < readable_copies(map.cluster.disks, each).size < each.homes.size
+  )
+  claim every index, each in map.ledger.partitions {
+    result.lost.has(index) == not has_current_copy(each)
+      and result.unavailable.has(index)
+        == (has_current_copy(each) and not has_readable_copy(map.cluster.disks, each))
+  }
 
-  partitions = map.ledger.partitions
-  topology = Topology.of(map.cluster.disks)
+  (partitions, disks) = (map.ledger.partitions, map.cluster.disks)
+  topology = Topology.of(disks)
   var short = 0, lost = List<Int>(), sharing_rack = 0, in_one_rack = 0
+  var unavailable = List<Int>(), degraded = 0, behind = List.filled(disks.size, 0)
   for index, partition in partitions {
     if partition.is_lost() {
       lost.push(index)
@@ -52,8 +70,20 @@ export fn status(map: PlacementMap) -> Status {
       short += 1
     }
 
-    if topology.shares_a_rack(partition.homes) { sharing_rack += 1 }
-    if partition.homes.size > 1 and topology.is_one_rack(partition.homes) { in_one_rack += 1 }
+    var reads: [DiskId] = partition.homes, readable = List<DiskId>()
+    if partition.has_unreadable_home(disks) {
+      readable = partition.reads(disks)
+      reads = readable
+      if not reads.is_empty() {
+        degraded += 1
+      } else if not partition.is_lost() {
+        unavailable.push(index)
+      }
+    }
+
+    for lag in partition.behind { behind[lag.disk] += 1 }
+    if topology.shares_a_rack(reads) { sharing_rack += 1 }
+    if reads.size > 1 and topology.is_one_rack(reads) { in_one_rack += 1 }
   }
 
   Status {
@@ -65,7 +95,9 @@ export fn status(map: PlacementMap) -> Status {
     old_data: old_data(map),
     sharing_rack,
     in_one_rack,
-    disks: disk_statuses(map, topology),
+    disks: disk_statuses(map, topology, behind),
+    unavailable,
+    degraded,
   }
 }
 
@@ -79,7 +111,7 @@ spec fn are_all_in_a_rack(disks: [Disk], homes: [DiskId]) -> Bool {
   homes.size >= 2 and every home in homes { disks.get(home)?.rack == disks.get(homes[0])?.rack }
 }
 
-fn disk_statuses(map: PlacementMap, topology: Topology) -> List<DiskStatus> {
+fn disk_statuses(map: PlacementMap, topology: Topology, behind: [Int]) -> List<DiskStatus> {
   disks = map.cluster.disks
   shares = fair_shares(disks, topology, map.ledger.partitions.size, map.copies)
   var statuses = List<DiskStatus>()
@@ -96,6 +128,7 @@ fn disk_statuses(map: PlacementMap, topology: Topology) -> List<DiskStatus> {
       used: map.ledger.used[id],
       share: shares[id],
       is_down: disk.is_down,
+      behind: behind[id],
     })
   }
 

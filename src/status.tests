@@ -18,10 +18,33 @@ test "the status counts what's missing, and leaves out disks that are gone" {
     sharing_rack: 0,
     in_one_rack: 0,
     disks: [
-      DiskStatus { disk: disk("b1x", 5), is_draining: false, used: 2, share: 3, is_down: false },
-      DiskStatus { disk: disk("c1x", 5), is_draining: true, used: 1, share: 0, is_down: false },
-      DiskStatus { disk: disk("d1x", 5), is_draining: false, used: 0, share: 3, is_down: false },
+      DiskStatus {
+        disk: disk("b1x", 5),
+        is_draining: false,
+        used: 2,
+        share: 3,
+        is_down: false,
+        behind: 0,
+      },
+      DiskStatus {
+        disk: disk("c1x", 5),
+        is_draining: true,
+        used: 1,
+        share: 0,
+        is_down: false,
+        behind: 0,
+      },
+      DiskStatus {
+        disk: disk("d1x", 5),
+        is_draining: false,
+        used: 0,
+        share: 3,
+        is_down: false,
+        behind: 0,
+      },
     ],
+    unavailable: [],
+    degraded: 0,
   }
 }
 
@@ -48,6 +71,15 @@ test "copies that have to share a rack are counted too" {
 test "a partition counts once, however many of its copies share racks" {
   layout = ["a1 b1 a2 b2", "a1 a2 a3", "a1 b1", "a1", ""]
   expect rack_counts(map_with(alike("a1 a2 a3 b1 b2", 9), 4, layout)) == (2, 1)
+}
+
+test "the rack counts go by reads, and a copy that's down isn't missing" {
+  var map = map_with(alike("a1 a2 b1", 9), 3, ["a1 a2 b1"])
+  (name, counts) = each(("a1", (0, 0)), ("b1", (1, 1)))
+  _ = map.mark_down([name])
+  expect rack_counts(map) == counts and status(map).short == 0 and status(map).degraded == 1
+  map.mark_up([name])
+  expect rack_counts(map) == counts and status(map).short == 0 and status(map).degraded == 1
 }
 
 test "a lost partition's old data is listed, latest first, until it's deleted or recovered" {

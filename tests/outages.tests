@@ -213,3 +213,31 @@ test "catch-ups go by fewest sources, then partition, then the order that disks 
     "0 on a1 from [b1 c1]",
   ]
 }
+
+fn behind(map: PlacementMap) -> List<Int> { status(map).disks.map(each => each.behind) }
+
+test "case 3: the last copy to go down stays current" {
+  var map = trio()
+  for name in ["a1", "b1", "c1"] { down(edit map, name) }
+  expect status(map).unavailable == [0] and status(map).lost == [] and status(map).degraded == 0
+
+  up(edit map, "a1")
+  expect status(map).unavailable == [0] and listed(map) == ["0 on a1 from []"]
+  expect lookup(map, 0) fails :partition_unavailable
+  expect report(edit map, catch_ups(map)[0]) fails :partition_unavailable
+
+  up(edit map, "c1")
+  expect route(map) == ("c1", "a1 c1") and status(map).unavailable == []
+}
+
+test "case 4: copies that went down together fall behind once one of them is back" {
+  var map = trio()
+  expect map.mark_down(["a1", "z9"]) fails :unknown_disk
+  expect map.epoch == 0
+  down(edit map, "a1 b1 c1")
+  expect behind(map) == [0, 0, 0]
+  up(edit map, "a1")
+  expect route(map) == ("a1", "a1") and behind(map) == [0, 1, 1]
+  up(edit map, "b1")
+  expect route(map) == ("a1", "a1 b1")
+}
