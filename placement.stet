@@ -9,6 +9,7 @@ import ./src/lookup
 import ./src/partition { Lag, Partition, Transfer, is_canceled, is_confirmed }
 import ./src/planner
 import ./src/problem { Problem }
+import ./src/reboots
 import ./src/rules {
   has_catch_up, has_disk, has_ends, has_leftover, has_move, has_readable_copy, is_current,
   is_leftover, is_named, is_same_map, is_within, joins_a_copy, keeps_every_home,

@@ -4,6 +4,7 @@ import ../placement { PlacementMap }
 import ../src/catch_ups { CatchUp, catch_ups }
 import ../src/helpers { alike, disk, map_with }
 import ../src/lookup { lookup }
+import ../src/reboots { at_risk }
 import ../src/saving { load, save }
 import ../src/status { status }
 import ../src/work { Release, moves_underway, releases }
@@ -240,4 +241,21 @@ test "case 4: copies that went down together fall behind once one of them is bac
   expect route(map) == ("a1", "a1") and behind(map) == [0, 1, 1]
   up(edit map, "b1")
   expect route(map) == ("a1", "a1 b1")
+}
+
+test "case 6: a reboot is only a risk to what's read from its disks" {
+  var map = trio()
+  down(edit map, "a1")
+  up(edit map, "a1")
+  expect at_risk(map, ["b1"], 2) == [0] and at_risk(map, ["b1"], 1) == []
+  expect at_risk(map, ["b1", "c1"], 1) == [0] and at_risk(map, ["a1"], 3) == []
+  report(edit map, catch_ups(map)[0])
+  expect at_risk(map, ["b1"], 2) == []
+}
+
+test "a question about a reboot needs known disks and a number that isn't negative" {
+  expect at_risk(trio(), ["a1", "z9"], 1) fails :unknown_disk
+  expect at_risk(trio(), ["a1"], -1) fails :bad_limit
+  expect at_risk(trio(), [], 9) == [] and at_risk(trio(), ["a1", "b1", "c1"], 0) == []
+  expect at_risk(trio(), ["a1", "a1"], 2) == []
 }
