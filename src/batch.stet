@@ -32,7 +32,8 @@ pub type Batch {
   pub readonly limits: Limits,
   pub readonly topology: Topology,
   pub readonly choices: List<Choice> = [],
-  chosen: Set<Int> = Set(),
+  // Each choice's destination, by its partition.
+  chosen: Map<Int, DiskId> = Map(),
 
   // These are by disk, and count the batch's own moves. A surplus is how far a disk will be over
   // its share once all the moves have finished.
@@ -40,12 +41,14 @@ pub type Batch {
   space: List<Int>,
   arriving: List<Int>,
 
-  // The disks that have room, and those of them that are under their shares.
+  // The disks that are up and have room, and those of them that are under their shares.
   pub readonly roomy: Openings,
   wanting: Openings,
   // The same two, without the disks that are too busy for another move.
   ready: Openings,
   ready_and_wanting: Openings,
+  // The disks that are down and have room. A copy may wait for one, but is never sent there.
+  away: Openings,
 }
   claim @choices.size <= @limits.moves
   claim every index: Int {
@@ -140,7 +143,8 @@ pub fn Batch.new(map: PlacementMap, limits: Limits) -> Batch {
     if move.replaces is some(from) { surplus[from] -= 1 }
   }
 
-  roomy = Openings.of(topology, id => map.has_room(id))
+  roomy = Openings.of(topology, id => map.has_room(id) and not disks[id].is_down)
+  away = Openings.of(topology, id => map.has_room(id) and disks[id].is_down)
   wanting = Openings.of(topology, id => roomy.has(id) and surplus[id] < 0)
   ready = Openings.of(topology, id => roomy.has(id) and arriving[id] < limits.per_disk)
   ready_and_wanting = Openings.of(topology, id => ready.has(id) and wanting.has(id))
@@ -156,6 +160,7 @@ pub fn Batch.new(map: PlacementMap, limits: Limits) -> Batch {
     wanting,
     ready,
     ready_and_wanting,
+    away,
   }
 }
 
@@ -219,11 +224,23 @@ pub fn Batch.can_balance(self) -> Bool { not @is_full() and not @ready_and_wanti
 
 pub fn Batch.can_move(self, index: Int) -> Bool {
   partition = @map.ledger.partitions[index]
-  not partition.homes.is_empty() and partition.move is none and not @chosen.has(index)
+  partition.is_available(@map.cluster.disks) and partition.move is none and not @chosen.has(index)
+}
+
+// The least crowding that a copy could have on a down disk with room.
+pub fn Batch.best_away(self, homes: [DiskId], leaving: DiskId?) -> Crowding? {
+  if @away.is_empty() { none } else { @away.best(@topology, homes, leaving) }
+}
+
+// Whether a down disk has room for a copy, and every up disk with room would crowd it more.
+pub fn Batch.waits_for_down_disk(self, homes: [DiskId], leaving: DiskId?) -> Bool {
+  away = @best_away(homes, leaving) else return false
+  best = @roomy.best(@topology, homes, leaving) else return true
+  away < best
 }
 
 // Whether a partition that's short has a missing copy that this batch doesn't make, and that's only
-// waiting for a disk with room to be ready, or for the partition's own move to finish.
+// waiting for an up disk with room to be ready, or for the partition's own move to finish.
 pub fn Batch.is_waiting_to_restore(self, index: Int) -> Bool {
   proved require every choice in @choices { choice.reason is :restore }
   claim result or is_not_waiting(@map, @choices, index)
@@ -234,16 +251,20 @@ pub fn Batch.is_waiting_to_restore(self, index: Int) -> Bool {
   }
 
   partition = @map.ledger.partitions[index]
-  if partition.homes.is_empty() { return false }
+  if not partition.is_available(@map.cluster.disks) { return false }
 
-  missing = @map.copies - partition.homes.size
-  if partition.move is some(move) { return missing > 1 or move.replaces is not none }
-  if @chosen.has(index) { return missing > 1 }
+  to = partition.move?.to else @chosen.get(index)
+  if to is some(arriving) {
+    homes_after = partition.homes.filter(home => home != partition.move?.replaces) + [arriving]
+    return homes_after.size < @map.copies and not @waits_for_down_disk(homes_after, none)
+  }
+
   @roomy.best(@topology, partition.homes, none) is not none
+    and not @waits_for_down_disk(partition.homes, none)
 }
 
 // Adds a move if there's a destination for it now. A copy only ever goes to the least crowded place
-// that has room, so if those disks are busy, it waits for a later batch.
+// that has room, so if those disks are busy or down, it waits for a later batch.
 pub fn Batch.offer(edit self, index: Int, leaving: DiskId?, reason: Reason) {
   proved require suits(@map, index, leaving, reason)
   proved require if leaving is some(from) {
@@ -260,7 +281,8 @@ pub fn Batch.offer(edit self, index: Int, leaving: DiskId?, reason: Reason) {
 
   if @is_full() or not @can_move(index) { return }
 
-  homes = @map.ledger.partitions[index].homes
+  partition = @map.ledger.partitions[index]
+  homes = partition.homes
   best = @roomy.best(@topology, homes, leaving) else return
   is_worth_moving = match reason {
     :restore => @ready.best(@topology, homes, leaving) == best
@@ -270,7 +292,9 @@ pub fn Batch.offer(edit self, index: Int, leaving: DiskId?, reason: Reason) {
       and @ready_and_wanting.best(@topology, homes, leaving) == best
   }
 
-  if not is_worth_moving { return }
+  if not is_worth_moving or @waits_for_down_disk(homes, leaving) { return }
+  if reason is :spread | :balance and partition.has_unreadable_home(@map.cluster.disks) { return }
+
   found = if reason is :balance {
     @emptiest(@ready_and_wanting, index, leaving, best)
   } else {
@@ -366,7 +390,7 @@ fn Batch.add(edit self, choice: Choice) {
 
   to = choice.to
   @choices.push(choice)
-  @chosen.add(choice.partition)
+  @chosen[choice.partition] = to
   if choice.replaces is some(from) { @surplus[from] -= 1 }
   @surplus[to] += 1
   @space[to] -= 1

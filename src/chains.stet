@@ -33,14 +33,16 @@ pub fn Chains.find(batch: Batch, need: Need) -> Chains? {
   }
 
   var unreached =
-    Openings.of(topology, id => map.cluster.disks[id].state is :active and not batch.roomy.has(id))
+    Openings.of(topology, id => map.cluster.disks[id].is_in_service() and not batch.roomy.has(id))
 
   var reached = Set<DiskId>()
   for index, partition in map.ledger.partitions {
     if unreached.is_empty() { break }
     for home in partition.homes {
       hop = need.last_hop(batch, index, home) else continue
-      if hop.fits(batch, unreached) and not hop.fits(batch, batch.roomy) {
+      if hop.fits(batch, unreached)
+          and not hop.fits(batch, batch.roomy)
+          and not hop.has_room_away(batch) {
         reached.extend(hop.reach(batch, edit unreached))
       }
     }
@@ -75,7 +77,7 @@ pub fn Chains.find(batch: Batch, need: Need) -> Chains? {
 fn disks_being_freed(map: PlacementMap) -> List<Bool> {
   var is_being_freed = List.filled(map.cluster.disks.size, false)
   for partition in map.ledger.partitions {
-    if partition.homes.is_empty() { continue }
+    if partition.is_lost() { continue }
     for leftover in partition.leftovers { is_being_freed[leftover.disk] = true }
     if partition.move?.replaces is some(from) { is_being_freed[from] = true }
   }
@@ -99,27 +101,38 @@ pub fn could_part(batch: Batch) -> Bool {
 
 // The move that would meet the need, if this copy has it. A missing copy goes by the first home.
 fn Need.last_hop(self, batch: Batch, index: Int, home: DiskId) -> Hop? {
-  homes = batch.map.ledger.partitions[index].homes
+  (partition, disks) = (batch.map.ledger.partitions[index], batch.map.cluster.disks)
+  homes = partition.homes
   if homes.size < batch.map.copies {
-    if self is not :restoring or home != homes[0] { return none }
+    if self is not :restoring or home != homes[0] or not partition.is_available(disks) {
+      return none
+    }
+
     return @hop(index, none, any_crowding)
   }
 
-  if batch.map.cluster.disks[home].state is :draining {
-    return if self is :draining { @hop(index, home, any_crowding) } else { none }
+  if disks[home].state is :draining {
+    if self is not :draining or not partition.is_available(disks) { return none }
+    return @hop(index, home, any_crowding)
   }
 
   if self is not :parting { return none }
   now = batch.topology.crowding(home, homes, home)
-  if now.in_rack == 0 { return none }
+  if now.in_rack == 0 or partition.has_unreadable_home(disks) { return none }
   @hop(index, home, Crowding { ..now, in_rack: now.in_rack - 1 })
 }
 
-// The move that would take a copy off its disk without crowding it.
+// The move that would take a copy off its disk without crowding it, or passing up a better place
+// on a down disk.
 fn Need.hop_aside(self, batch: Batch, index: Int, home: DiskId) -> Hop? {
-  homes = batch.map.ledger.partitions[index].homes
-  if homes.size < batch.map.copies { return none }
-  @hop(index, home, batch.topology.crowding(home, homes, home))
+  partition = batch.map.ledger.partitions[index]
+  homes = partition.homes
+  if homes.size < batch.map.copies or partition.has_unreadable_home(batch.map.cluster.disks) {
+    return none
+  }
+
+  now = batch.topology.crowding(home, homes, home)
+  @hop(index, home, min(now, batch.best_away(homes, home) else now))
 }
 
 // Only parting isn't worth a move to an emptier rack that puts more copies on one machine.
@@ -152,6 +165,12 @@ fn Hop.made_safe(self, batch: Batch, stages_to_come: [Openings]) -> Hop {
 fn Hop.fits(self, batch: Batch, among: Openings) -> Bool {
   homes = batch.map.ledger.partitions[@partition].homes
   among.best(batch.topology, homes, @leaving, @most_on_machine) is some(best) and best <= @worst
+}
+
+// Whether a down disk has the room that it needs, so that none is to be made.
+fn Hop.has_room_away(self, batch: Batch) -> Bool {
+  homes = batch.map.ledger.partitions[@partition].homes
+  batch.best_away(homes, @leaving) is some(away) and away <= @worst
 }
 
 fn Hop.may_land_on(self, batch: Batch, disk: DiskId) -> Bool {
@@ -198,7 +217,9 @@ pub fn Chains.first_moves(self, batch: Batch) -> List<(Int, DiskId)> {
   for index, partition in partitions {
     if picker.first_moves.size >= batch.limits.moves or picker.open[0].is_empty() { break }
     for home in partition.homes {
-      if @need.last_hop(batch, index, home) is some(hop) { _ = picker.pick(batch, hop, 0) }
+      if @need.last_hop(batch, index, home) is some(hop) and not hop.has_room_away(batch) {
+        _ = picker.pick(batch, hop, 0)
+      }
     }
   }
 

@@ -23,6 +23,9 @@ pub data Disk {
   is_down: Bool = false,
 }
 
+// It may be given copies, if it has room.
+pub fn Disk.is_in_service(self) -> Bool { @state is :active and not @is_down }
+
 data Machine { rack: Text, disk_count: Int }
 
 pub type Cluster {

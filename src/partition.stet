@@ -53,6 +53,10 @@ pub fn Partition.reads(self, disks: [Disk]) -> List<DiskId> {
   @homes.filter(home => @is_readable(home, disks))
 }
 
+pub fn Partition.read_count(self, disks: [Disk]) -> Int {
+  @homes.count(home => @is_readable(home, disks))
+}
+
 // How much space the partition takes on a disk.
 pub fn Partition.copies_on(self, disk: Int) -> Int {
   @homes.count(home => home == disk)

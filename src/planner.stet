@@ -32,17 +32,24 @@ export fn plan(map: PlacementMap, limits: Limits) -> List<Proposal> fails Proble
   // While a missing copy waits, no other move may take the room or the bandwidth.
   if short.any(index => batch.is_waiting_to_restore(index)) { return batch.proposals() }
 
+  // One that waits for a down disk holds back nothing, even its own partition's other moves.
+  excused = short.filter(
+    index => batch.can_move(index)
+      and batch.waits_for_down_disk(map.ledger.partitions[index].homes, none)
+  )
+  whole += excused
+
   // A copy that's been parted can't be moved back, so it waits for room to be made for those that
   // are missing or draining.
   var is_room_owed = false
 
   // A drain uses up room, so it waits until no more can be made for a copy that has nowhere to go.
-  if short.any(index => batch.can_move(index)) {
+  if short.count(index => batch.can_move(index)) > excused.size {
     is_room_owed = make_room(edit batch, map, :restoring)
     if is_room_owed and has_work(batch) { return batch.proposals() }
 
     // With no room to be made here, spreading could only take what a draining copy is waiting for.
-    if is_room_owed or not (has_copies_to_drain(map) and could_part(batch)) {
+    if is_room_owed or not (has_copies_to_drain(batch) and could_part(batch)) {
       _ = spread(edit batch, map, whole)
     }
 
@@ -105,14 +112,14 @@ spec fn are_whole(map: PlacementMap, indexes: [Int]) -> Bool {
   every index in indexes { copies_of(map, index) == map.copies }
 }
 
-// Those with the fewest copies go first.
+// Those with the fewest readable copies go first.
 fn restore(edit batch: Batch, map: PlacementMap, edit short: List<Int>) {
   proved require identical(batch.map, map) and batch.choices.is_empty()
   proved require every index in short { copies_of(map, index) < map.copies }
   claim is_up_to(batch, map, :restore) and batch.limits == old batch.limits
   claim is_permutation(short, old short)
 
-  short.sort_by_int(index => map.ledger.partitions[index].homes.size)
+  short.sort_by_int(index => map.ledger.partitions[index].read_count(map.cluster.disks))
   for at, index in short {
     invariant every choice in batch.choices {
       every later in at..short.size {
@@ -171,8 +178,9 @@ fn make_room(edit batch: Batch, map: PlacementMap, need: Need) -> Bool {
 
   chains = Chains.find(batch, need) else return false
 
-  // With nothing to part, `relay` makes the room, since it keeps to the shares.
-  if not could_part(batch) { return false }
+  // With nothing to part, `relay` makes the room, since it keeps to the shares. An outage may have
+  // put those out of reach.
+  if not (could_part(batch) or has_outage(batch.map)) { return false }
   if not has_work(batch) {
     // allow(slow-guard): it looks through one partition's homes for each move.
     for (index, leaving) in chains.first_moves(batch) { batch.move_aside(index, leaving) }
@@ -202,7 +210,7 @@ fn relay(edit batch: Batch, map: PlacementMap, whole: [Int], goal: Goal) {
   if not (batch.choices.is_empty() and batch.can_balance() and is_at_rest(map)) { return }
 
   var relays = Relays.new(map, batch.topology, batch.surplus, goal)
-  while batch.choices.is_empty() and relays.extend(map, batch.topology) {
+  while batch.choices.is_empty() and relays.extend(batch) {
     balance(edit batch, map, whole, (disk, _) => relays.has(disk))
   }
 }
@@ -212,9 +220,20 @@ fn fullest_first(batch: Batch, take homes: List<DiskId>) -> List<DiskId> {
   homes
 }
 
-fn has_copies_to_drain(map: PlacementMap) -> Bool {
-  is_draining = map.cluster.disks.map(disk => disk.state is :draining)
-  map.ledger.partitions.any(partition => partition.homes.any(home => is_draining[home]))
+// It leaves out those that have no source, or that wait for a down disk.
+fn has_copies_to_drain(batch: Batch) -> Bool {
+  disks = batch.map.cluster.disks
+  is_draining = disks.map(disk => disk.state is :draining)
+  batch.map.ledger.partitions.any(partition => {
+    partition.homes.any(
+      home => is_draining[home] and not batch.waits_for_down_disk(partition.homes, home)
+    ) and partition.is_available(disks)
+  })
+}
+
+fn has_outage(map: PlacementMap) -> Bool {
+  map.cluster.disks.any(disk => disk.is_down and disk.state is not :gone)
+    or map.ledger.partitions.any(partition => not partition.behind.is_empty())
 }
 
 fn has_work(batch: Batch) -> Bool {
@@ -223,9 +242,12 @@ fn has_work(batch: Batch) -> Bool {
   not (batch.choices.is_empty() and is_at_rest(batch.map))
 }
 
-// The controller has nothing left to finish. It isn't told to delete a lost partition's leftovers.
+// The controller has nothing left to finish. It isn't told to delete a lost partition's leftovers,
+// and can't reach those on a down disk.
 fn is_at_rest(map: PlacementMap) -> Bool {
   map.ledger.partitions.all(partition => {
-    partition.move is none and (partition.leftovers.is_empty() or partition.homes.is_empty())
+    partition.move is none
+      and (partition.leftovers.all(each => map.cluster.disks[each.disk].is_down)
+        or partition.is_lost())
   })
 }

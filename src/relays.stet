@@ -8,6 +8,7 @@
 // The search is breadth first, so each such batch shortens the shortest chain, and planning ends.
 
 import ../placement { PlacementMap }
+import ./batch { Batch }
 import ./cluster { DiskId }
 import ./openings { Openings }
 import ./topology { Crowding, Topology, any_crowding }
@@ -19,33 +20,37 @@ pub type Relays {
   goal: Goal,
   // The relays that have been found, and any disks that the goal is to bring down to their shares.
   can_give: List<Bool>,
-  // The other disks that aren't draining.
+  // The other disks that aren't draining or down.
   unreached: Openings,
 }
 
 pub fn Relays.new(map: PlacementMap, topology: Topology, surplus: [Int], goal: Goal) -> Relays {
   can_give = surplus.map(each => each > 0 and goal is :every_move)
   unreached =
-    Openings.of(topology, id => map.cluster.disks[id].state is :active and not can_give[id])
+    Openings.of(topology, id => map.cluster.disks[id].is_in_service() and not can_give[id])
   Relays { goal, can_give, unreached }
 }
 
 pub fn Relays.has(self, disk: DiskId) -> Bool { @can_give[disk] }
 
 // Adds the disks that are one move further along. Returns false if there are none.
-pub fn Relays.extend(edit self, map: PlacementMap, topology: Topology) -> Bool {
+pub fn Relays.extend(edit self, batch: Batch) -> Bool {
+  (map, topology) = (batch.map, batch.topology)
   var found = List<DiskId>()
   for partition in map.ledger.partitions {
     homes = partition.homes
     if @unreached.is_empty() { break }
-    if 0 < homes.size < map.copies { found += @reach(topology, homes, none, any_crowding) }
-    if homes.size < map.copies { continue }
+    if not partition.is_available(map.cluster.disks) { continue }
+    if homes.size < map.copies {
+      found += @reach(batch, homes, none, any_crowding)
+      continue
+    }
 
     for home in homes {
       if map.cluster.disks[home].state is :draining and @goal is :every_move {
-        found += @reach(topology, homes, home, any_crowding)
-      } else if @can_give[home] {
-        found += @reach(topology, homes, home, topology.crowding(home, homes, home))
+        found += @reach(batch, homes, home, any_crowding)
+      } else if @can_give[home] and not partition.has_unreadable_home(map.cluster.disks) {
+        found += @reach(batch, homes, home, topology.crowding(home, homes, home))
       }
     }
   }
@@ -54,16 +59,19 @@ pub fn Relays.extend(edit self, map: PlacementMap, topology: Topology) -> Bool {
   not found.is_empty()
 }
 
-// Removes and returns the unreached disks where a copy would be no more crowded than `worst`.
+// Removes and returns the unreached disks where a copy would be no more crowded than `worst`. No
+// room is made for one that has a better place on a down disk.
 fn Relays.reach(
   edit self,
-  topology: Topology,
+  batch: Batch,
   homes: [DiskId],
   leaving: DiskId?,
   worst: Crowding,
 ) -> List<DiskId> {
+  topology = batch.topology
   best = @unreached.best(topology, homes, leaving) else return []
   if best > worst { return [] }
+  if batch.best_away(homes, leaving) is some(away) and away < worst { return [] }
 
   reached = List.filled_by(topology.spots.size, id => DiskId(id)).filter(disk => {
     @unreached.has(disk)

@@ -1,9 +1,11 @@
 // Disks that are down for a while. A numbered case is one of those in the ticket that added them.
 
 import ../placement { PlacementMap }
+import ../src/batch { Limits, Proposal }
 import ../src/catch_ups { CatchUp, catch_ups }
 import ../src/helpers { alike, disk, map_with }
 import ../src/lookup { lookup }
+import ../src/planner { plan }
 import ../src/reboots { at_risk }
 import ../src/saving { load, save }
 import ../src/status { status }
@@ -258,4 +260,114 @@ test "a question about a reboot needs known disks and a number that isn't negati
   expect at_risk(trio(), ["a1"], -1) fails :bad_limit
   expect at_risk(trio(), [], 9) == [] and at_risk(trio(), ["a1", "b1", "c1"], 0) == []
   expect at_risk(trio(), ["a1", "a1"], 2) == []
+}
+
+const ample = Limits { moves: 1000, per_disk: 1000 }
+
+test "case 7: a missing copy waits for a down disk, and holds nothing back" {
+  var map = PlacementMap.new(2, 2, alike("a1 b1 c1 d1", 1))
+  expect route(map) == ("a1 c1", "a1 c1")
+  for added in alike("a2 e1", 1) { map.add_disk(added) }
+  down(edit map, "e1")
+  _ = map.lose_disk("c1")
+  expect plan(map, ample) == []
+  expect map.start(0, "a2", none) fails :crowds_rack
+  expect map.start(0, "e1", none) fails :disk_down
+
+  _ = map.drain_disk("b1")
+  restart(edit map)
+  expect plan(map, ample) == [Proposal { partition: 1, to: "a2", replaces: "b1", reason: :drain }]
+  _ = map.start(1, "a2", "b1")
+  up(edit map, "e1")
+  expect plan(map, ample) == [Proposal { partition: 0, to: "e1", replaces: none, reason: :restore }]
+}
+
+test "case 8: a down disk is drained from the other copies" {
+  var map = PlacementMap.new(1, 2, alike("a1 b1", 10))
+  map.add_disk(disk("c1", 10))
+  down(edit map, "a1")
+  _ = map.drain_disk("a1")
+  draining = Proposal { partition: 0, to: "c1", replaces: "a1", reason: :drain }
+  expect plan(map, ample) == [draining]
+  first = map.start(0, "c1", "a1")
+  expect first.sources == ["b1"] and map.mark_down(["c1"]) == [first]
+  restart(edit map)
+  expect releases(map) == [Release { id: first.id, partition: 0, disk: "c1" }]
+
+  up(edit map, "c1")
+  map.deleted(first.id, 0, "c1")
+  expect plan(map, ample) == [draining]
+  second = map.start(0, "c1", "a1")
+  map.confirm(second.id, 0, "c1")
+  restart(edit map)
+  expect route(map) == ("b1 c1", "b1 c1") and status(map).degraded == 0
+  expect releases(map) == [Release { id: second.id, partition: 0, disk: "a1" }]
+}
+
+fn planned(map: PlacementMap) -> List<Text> {
+  plan(map, ample).map(each => "{each.reason} {each.partition} to {each.to}")
+}
+
+test "restores go by fewest readable copies, and an unavailable partition holds nothing back" {
+  var map = map_with(alike("a1 b1 c1 d1 e1", 9), 4, ["c1 d1", "a1 b1 c1", "a1"])
+  down(edit map, "a1 b1")
+  expect plan(map, ample).map(each => each.partition) == [1, 0]
+
+  map = map_with(alike("a1 b1 c1 d1", 9), 2, ["a1", "b1 c1"])
+  down(edit map, "a1")
+  _ = map.drain_disk("b1")
+  expect planned(map) == ["drain 1 to d1"]
+}
+
+test "a partition with a copy that's down or behind isn't spread or balanced, but the rest are" {
+  var map = map_with(alike("a1 a2 a3 b1", 9), 2, ["a1 a2", "a1 a3"])
+  down(edit map, "a2")
+  expect planned(map) == ["spread 1 to b1"]
+  up(edit map, "a2")
+  expect planned(map) == ["spread 1 to b1"]
+
+  map = map_with(alike("a1 a2 b1 b2", 9), 2, ["a1 b1", "a1 b2"])
+  down(edit map, "b1")
+  expect planned(map) == ["balance 1 to a2"]
+}
+
+test "a copy waits for a down disk only if every up disk would crowd it more" {
+  // b1x is the one that's under its share.
+  var map = map_with(alike("a1x a1y b1x d1x", 90) + [disk("c1x", 1)], 2, ["a1x d1x"])
+  _ = map.drain_disk("d1x")
+  down(edit map, "b1x")
+  expect planned(map) == ["drain 0 to c1x"]
+
+  map = map_with(alike("a1x a1y a2x", 9), 2, ["a1x"])
+  down(edit map, "a2x")
+  expect planned(map) == []
+}
+
+test "a second missing copy that will wait for a down disk holds nothing back either" {
+  var map = map_with(alike("a1 a2 b1 c1 d1 e1", 1) + [disk("b2", 9)], 3, ["a1", "a2 d1 e1"])
+  down(edit map, "c1")
+  _ = map.drain_disk("d1")
+  expect planned(map) == ["restore 0 to b2", "drain 1 to b2"]
+  _ = map.start(0, "b2", none)
+  expect planned(map) == ["drain 1 to b2"]
+}
+
+test "a partition is drained while its missing copy waits for a down disk" {
+  var map = map_with(alike("a1 a2 b1", 9), 2, ["a1"])
+  down(edit map, "b1")
+  _ = map.drain_disk("a1")
+  expect planned(map) == ["drain 0 to a2"]
+}
+
+test "no room is made for a copy that waits for a down disk, and no plan waits for a deletion there" {
+  specs = [disk("a1", 2)] + alike("b1 c1 d1", 1)
+  var map = map_with(specs, 2, ["a1", "b1 c1"])
+  down(edit map, "d1")
+  expect planned(map) == []
+
+  // Its released data fills the down disk, so now room has to be made.
+  up(edit map, "d1")
+  _ = map.start(0, "d1", none)
+  down(edit map, "d1")
+  expect releases(map).size == 1 and planned(map) == ["balance 1 to a1"]
 }
