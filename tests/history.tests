@@ -3,11 +3,13 @@
 import random { Rng }
 import ../placement { CopyCount, PlacementMap }
 import ../src/batch { Limits }
+import ../src/catch_ups { CatchUp, catch_ups }
 import ../src/cluster { DiskSpec }
 import ../src/fairness { Holding, expect_fair }
 import ../src/helpers { DrawnDisk, map_with, specs_of }
 import ../src/lookup { lookup }
 import ../src/planner { plan }
+import ../src/reboots { at_risk }
 import ../src/saving { load, save }
 import ../src/shares { fair_shares }
 import ../src/status { status }
@@ -19,6 +21,7 @@ import ./search { Gain, can_gain }
 type Small = Int where 1 <= it <= 12
 type Copies = Int where 1 <= it <= 4
 type Disks = List<DrawnDisk> where 1 <= it.size <= 10
+type Picks = List<u8> where it.size <= 4
 type Steps = List<Step> where it.size <= 30
 
 // A u8 picks one of the disks, partitions, moves or releases that there are at the time. In a step
@@ -39,6 +42,11 @@ type Step =
   | cancel_again(u8)
   | delete_again(u8)
   | recover(u8, u8)
+  | mark_down(Picks)
+  | mark_up(Picks)
+  | catch_up(u8)
+  | catch_up_again(u8)
+  | ask(Picks, Copies)
   | finish_all
   | restart
 
@@ -47,6 +55,10 @@ data World {
   model: Model,
   past_names: List<Text>,
   past_moves: List<ModelMove> = [],
+  past_catch_ups: List<CatchUp> = [],
+  // The copies that a write has passed by, as a partition and a disk. This goes by the real routes,
+  // and by none of the model's rules.
+  stale: Set<(Int, Text)> = Set(),
 }
 
 // There are no more partitions or copies than fit.
@@ -111,12 +123,71 @@ fn World.step(edit self, step: Step) {
       }
     }
     :recover(n, to) => @recover(pick(@model.lost(), n) else (n % @model.homes.size), @name(to))
+    :mark_down(picks) => @mark_down(picks.map(n => @name(n)))
+    :mark_up(picks) => @mark_up(
+      picks.map(n => pick(@model.down.keys(), n) else @name(n))
+        + picks.first_items(1).map(n => @name(n))
+    )
+    :catch_up(n) => if pick(catch_ups(@map), n) is some(done) { @catch_up(done) }
+    :catch_up_again(n) => if pick(@past_catch_ups, n) is some(done) { @catch_up(done) }
+    :ask(picks, least) => {
+      names = picks.map(n => @name(n))
+      expect at_risk(@map, names, least) == @model.at_risk(names, least)
+    }
     :finish_all => @finish_all()
     :restart => {
       loaded = load(save(@map))
       expect loaded == @map
       @map = loaded
     }
+  }
+}
+
+fn World.mark_down(edit self, names: [Text]) {
+  expect @map.mark_down(names) == @model.underway().filter(move => names.has(move.to))
+  @model.mark_down(names)
+}
+
+fn World.mark_up(edit self, names: [Text]) {
+  @map.mark_up(names)
+  @model.mark_up(names)
+}
+
+// Keeps each listed catch-up for a later report. No id may come back once it's been spoiled.
+fn World.list_catch_ups(edit self) {
+  for each in catch_ups(@map) {
+    listed = CatchUp { ..each, sources: [] }
+    if not @past_catch_ups.has(listed) {
+      @past_catch_ups.push(listed)
+      @model.valid_catch_ups.push(listed)
+    }
+
+    expect @model.valid_catch_ups.has(listed)
+  }
+}
+
+fn World.catch_up(edit self, done: CatchUp) {
+  @list_catch_ups()
+  if @model.valid_catch_ups.has(CatchUp { ..done, sources: [] })
+      and not @model.reads(done.partition).is_empty() {
+    @map.caught_up(done.id, done.partition, done.disk)
+    @model.catch_up(done)
+    @stale.swap_remove((done.partition, done.disk))
+  } else {
+    expect @map.caught_up(done.id, done.partition, done.disk) fails _
+  }
+}
+
+// Writes to every partition that can be written, and checks that each read would see every write.
+fn World.write_and_read(edit self) {
+  for index in 0..@model.homes.size {
+    route = lookup(@map, index) catch _ { continue }
+    for disk in @model.disks {
+      if not route.writes.has(disk.name) { @stale.add((index, copy disk.name)) }
+    }
+
+    expect not route.reads.any(disk => @stale.has((index, disk)))
+    expect not route.writes.any(disk => @model.down.has(disk))
   }
 }
 
@@ -135,6 +206,7 @@ fn World.recover(edit self, partition: Int, disk: Str) {
   if @model.allows_recovery(partition, disk) {
     @map.recover(partition, disk)
     @model.recover(partition, disk)
+    @stale.swap_remove((partition, disk))
   } else {
     expect @map.recover(partition, disk) fails _
   }
@@ -148,11 +220,15 @@ fn World.start(edit self, partition: Int, to: Str, replaces: Text?) -> Bool {
   }
 
   expect is_allowed
-  expect move == Move { id: move.id, partition, to, replaces, sources: @model.homes[partition] }
+  expect move == Move { id: move.id, partition, to, replaces, sources: @model.reads(partition) }
   expect @past_moves.all(earlier => earlier.id != move.id)
   started = ModelMove { id: move.id, partition, to, replaces }
   @model.moves.push(started)
   @past_moves.push(started)
+
+  // The copying is done at once, so the new copy has to get every write from here on.
+  expect not move.sources.any(disk => @stale.has((partition, disk)))
+  @stale.swap_remove((partition, to))
   true
 }
 
@@ -164,11 +240,18 @@ fn World.start_batch(edit self, limits: Limits) -> Int {
   var held_up = Set.of(@model.held_up(limits.per_disk))
   for each in batch {
     for other in @model.short() {
-      expect held_up.has(other) or @model.homes[other].size >= @model.homes[each.partition].size
+      expect held_up.has(other)
+        or (each.reason is :restore
+          and @model.reads(other).size >= @model.reads(each.partition).size)
     }
 
     expect @model.best_places(each.partition, each.replaces).has(each.to)
     expect each.reason is :restore or not @model.has_room_for_a_missing_copy()
+    homes = @model.homes[each.partition]
+    expect each.reason is :restore | :drain or @model.reads(each.partition) == homes
+    expect each.reason is :restore
+      or homes.size == @model.copies
+      or @model.has_room_away(each.partition)
     if each.replaces is some(from) and not @model.draining.has(from) {
       expect @model.neighbors(each.partition, each.to, from)
         <= @model.neighbors(each.partition, from, from)
@@ -202,7 +285,7 @@ fn World.cancel(edit self, move: ModelMove) {
 }
 
 fn World.released(self) -> List<ModelLeftover> {
-  @model.leftovers.filter(each => not @model.homes[each.partition].is_empty())
+  @model.leftovers.filter(each => not @model.is_lost(each.partition))
 }
 
 fn World.delete(edit self, leftover: ModelLeftover) {
@@ -214,21 +297,30 @@ fn World.delete(edit self, leftover: ModelLeftover) {
   }
 }
 
+// Nothing is deleted from a disk that's down.
+fn World.deletable(self) -> List<ModelLeftover> {
+  @released().filter(each => not @model.down.has(each.disk))
+}
+
 fn World.finish_all(edit self) {
   for move in copy @model.moves { @confirm(move) }
-  for leftover in @released() { @delete(leftover) }
+  for leftover in @deletable() { @delete(leftover) }
 }
 
 fn World.compare(self) {
-  for index, homes in @model.homes {
-    arriving = @model.moves.filter(move => move.partition == index).map(move => move.to)
-    if homes.is_empty() {
+  for index in 0..@model.homes.size {
+    if @model.is_lost(index) {
       expect lookup(@map, index) fails :partition_lost
+    } else if @model.reads(index).is_empty() {
+      expect lookup(@map, index) fails :partition_unavailable
     } else {
-      expect lookup(@map, index).reads == homes and lookup(@map, index).writes == homes + arriving
+      route = lookup(@map, index)
+      expect route.reads == @model.reads(index) and route.writes == @model.writes(index)
     }
   }
 
+  expect catch_ups(@map).map(each => (each.partition, each.disk, each.sources))
+    == @model.catch_ups()
   expect moves_underway(@map) == @model.underway()
   expect releases(@map).map(each => (each.id, each.partition, each.disk)).sorted()
     == @released().map(each => (each.id, each.partition, each.disk)).sorted()
@@ -240,14 +332,21 @@ fn World.compare_status(self) {
   report = status(@map)
   homes = @model.homes
   expect (report.epoch, report.partitions, report.copies) == (@map.epoch, homes.size, @model.copies)
-  expect report.short == homes.count(each => 0 < each.size < @model.copies)
+  reads = List.filled_by(homes.size, i => @model.reads(i))
+  expect report.short
+    == @model.partitions_where(i => not @model.is_lost(i) and homes[i].size < @model.copies).size
+  expect report.unavailable
+    == @model.partitions_where(i => not @model.is_lost(i) and reads[i].is_empty())
+  expect report.degraded == @model.partitions_where(i => 0 < reads[i].size < homes[i].size).size
   expect report.lost == @model.lost() and report.old_data == @model.old_data()
-  sharing = homes.filter(each => @model.rack_count(each) < each.size)
+  sharing = reads.filter(each => @model.rack_count(each) < each.size)
   expect report.sharing_rack == sharing.size
   expect report.in_one_rack == sharing.count(each => @model.rack_count(each) == 1)
   expect report.disks.map(each => each.disk) == @model.disks
   for each in report.disks {
     expect each.is_draining == @model.draining.has(each.disk.name)
+    expect each.is_down == @model.down.has(each.disk.name)
+    expect each.behind == @model.behind.count(((_, disk)) => disk == each.disk.name)
     expect each.used == @model.stored(each.disk.name).size
     expect each.share == 0 or not each.is_draining
   }
@@ -272,17 +371,31 @@ fn run_history(take world: World, steps: [Step], moves: Int) {
   for step in steps {
     world.step(step)
     world.compare()
+    world.list_catch_ups()
+    world.write_and_read()
   }
 
   world.settle(Limits { moves, per_disk: 2 })
-  model = world.model
+  expect_nothing_to_mend(world.model)
+  world.end_outage()
+  world.settle(Limits { moves, per_disk: 2 })
+  expect_nothing_to_mend(world.model)
+}
+
+fn World.end_outage(edit self) {
+  @mark_up(@model.down.keys())
+  for done in catch_ups(@map) { @catch_up(done) }
+}
+
+fn expect_nothing_to_mend(model: Model) {
   for index, homes in model.homes {
-    if homes.is_empty() { continue }
+    if model.reads(index).is_empty() { continue }
     if homes.size < model.copies { expect model.best_places(index, none) == [] }
     for home in homes {
       for place in model.best_places(index, home) {
         expect not model.draining.has(home)
-        expect model.neighbors(index, place, home) >= model.neighbors(index, home, home)
+        expect model.reads(index) != homes
+          or model.neighbors(index, place, home) >= model.neighbors(index, home, home)
       }
     }
   }
@@ -305,6 +418,33 @@ test "the map agrees with the model through a long, busy history on a few disks"
   disks = List.filled_by(rng.between(3, 7), _ => random_disk(edit rng))
   world = World.new(disks, rng.between(1, 8), rng.between(1, 4))
   run_history(world, List.filled_by(150, _ => random_step(edit rng)), rng.between(1, 6))
+}
+
+test "the map agrees with the model through a long history of outages" (seed: u64) {
+  var rng = random.new(seed)
+  disks = List.filled_by(rng.between(3, 7), _ => random_disk(edit rng))
+  world = World.new(disks, rng.between(1, 8), rng.between(1, 4))
+  steps = List.filled_by(150, _ => if rng.chance(0.4) {
+    random_outage_step(edit rng)
+  } else {
+    random_step(edit rng)
+  })
+
+  run_history(world, steps, rng.between(1, 6))
+}
+
+fn random_picks(edit rng: Rng) -> Picks {
+  List.filled_by(rng.between(1, 3), _ => u8(rng.below(256)))
+}
+
+fn random_outage_step(edit rng: Rng) -> Step {
+  match rng.below(10) {
+    0..=2 => :mark_down(random_picks(edit rng))
+    3..=5 => :mark_up(random_picks(edit rng))
+    6 => :catch_up(u8(rng.below(256)))
+    7..=8 => :catch_up_again(u8(rng.below(256)))
+    else => :ask(random_picks(edit rng), rng.between(1, 4))
+  }
 }
 
 fn random_disk(edit rng: Rng) -> DrawnDisk {
@@ -508,8 +648,10 @@ test "with room to spare, every disk settles at exactly its share" (
   // Neither a lost partition nor a cluster with too few disks can be brought up to its copies.
   active = world.model.disks.filter(disk => not world.model.draining.has(disk.name))
   if active.size < world.model.copies { return }
+  world.end_outage()
   world.finish_all()
   for index in world.model.lost() { world.recover(index, active[0].name) }
+  world.end_outage()
   expect world.model.lost() == []
 
   world.settle(Limits { moves, per_disk: 2 })
