@@ -577,6 +577,63 @@ test "rebalancing ends, even if a plan is made each time that any work is finish
   }
 }
 
+test "an outage alone moves no data and loses no partition" (seed: u64) {
+  var rng = random.new(seed)
+  for _ in 0..20 {
+    var world = tight_world(edit rng)
+    limits = Limits { moves: rng.between(1, 6), per_disk: rng.between(1, 3) }
+    world.settle(limits)
+    before = copy world.model
+    for _ in 0..10 {
+      world.step(random_outage_step(edit rng))
+      expect plan(world.map, limits) == [] and status(world.map).lost == before.lost()
+    }
+
+    world.end_outage()
+    expect world.model.homes == before.homes and status(world.map).degraded == 0
+    world.compare()
+  }
+}
+
+test "rebalancing ends during an outage, with nothing left to mend" (seed: u64) {
+  var rng = random.new(seed)
+  for _ in 0..20 {
+    var world = tight_world(edit rng)
+    world.start_outage(edit rng)
+    limits = Limits { moves: rng.between(1, 6), per_disk: rng.between(1, 3) }
+    while world.start_batch(limits) + world.model.moves.size + world.deletable().size > 0 {
+      if rng.chance(0.4) {
+        world.step(:confirm(u8(rng.below(256))))
+      } else if pick(world.deletable(), u8(rng.below(256))) is some(leftover) {
+        world.delete(leftover)
+      }
+
+      expect world.past_moves.size < 100
+    }
+
+    expect_nothing_to_mend(world.model)
+  }
+}
+
+// Takes a few disks down, which are often new and empty. One may come back with its copies behind.
+fn World.start_outage(edit self, edit rng: Rng) {
+  for _ in 0..rng.below(3) {
+    @step(:add(DrawnDisk { ..random_disk(edit rng), capacity: rng.between(1, 2) }))
+    if rng.chance(0.7) { @step(:mark_down([u8(@model.disks.size - 1)])) }
+  }
+
+  if rng.chance(0.6) { @step(:mark_down(random_picks(edit rng))) }
+  if rng.chance(0.3) { @step(:mark_up([u8(rng.below(256))])) }
+}
+
+fn tight_world(edit rng: Rng) -> World {
+  if rng.chance(0.5) {
+    crowded_world(edit rng, copies: rng.between(2, 7))
+  } else {
+    nearly_full_world(edit rng, shares_racks: rng.chance(0.8))
+  }
+}
+
 // Its copies are placed with no regard for racks, and it has hardly any room. The first partition
 // may be short or on a draining disk, and the only room is often on its own disks.
 fn crowded_world(edit rng: Rng, copies: Int) -> World {
