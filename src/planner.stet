@@ -2,10 +2,11 @@
 // started.
 
 import splitmix
-import ../placement { PlacementMap }
+import ../placement { PlacementMap, assemble }
 import ./batch { Batch, Limits, Proposal, Reason, none_is_waiting }
 import ./chains { Chains, Need, could_part }
 import ./cluster { DiskId }
+import ./partition { Partition }
 import ./plan_rules {
   copies_of, crowds_no_partition, is_most_urgent_first, keeps_its_limits, leaves_no_restore_waiting,
   moves_each_partition_once,
@@ -182,6 +183,9 @@ fn make_room(edit batch: Batch, map: PlacementMap, need: Need) -> Bool {
   // put those out of reach.
   if not (could_part(batch) or has_outage(batch.map)) { return false }
   if not has_work(batch) {
+    // With five copies or more, an outage can turn up a chain that wasn't followed before it.
+    if has_outage(batch.map) and would_be_settled(batch.map, batch.limits) { return false }
+
     // allow(slow-guard): it looks through one partition's homes for each move.
     for (index, leaving) in chains.first_moves(batch) { batch.move_aside(index, leaving) }
   }
@@ -231,9 +235,26 @@ fn has_copies_to_drain(batch: Batch) -> Bool {
   })
 }
 
+// A lost partition's copies that are behind don't count, since only a recovery can mend those.
 fn has_outage(map: PlacementMap) -> Bool {
   map.cluster.disks.any(disk => disk.is_down and disk.state is not :gone)
-    or map.ledger.partitions.any(partition => not partition.behind.is_empty())
+    or map.ledger.partitions.any(each => not each.behind.is_empty() and not each.is_lost())
+}
+
+// Whether there'd be nothing to do if every disk were up, and every copy had caught up.
+fn would_be_settled(map: PlacementMap, limits: Limits) -> Bool {
+  var cluster = copy map.cluster
+  cluster.set_down(List.filled_by(cluster.disks.size, id => DiskId(id)), false)
+  partitions = map.ledger.partitions.map(each => {
+    if each.is_lost() { return copy each }
+    Partition.of(each.homes, each.move, each.leftovers) else panic("it's still a partition")
+  })
+
+  mended = assemble(map.copies, map.epoch, cluster, partitions) else panic("it's still a map")
+
+  // allow(may-not-terminate): this map has no outage, so its plan doesn't come back here.
+  is_at_rest(mended)
+    and (plan(mended, limits) catch _ { panic("the limits have passed") }).is_empty()
 }
 
 fn has_work(batch: Batch) -> Bool {

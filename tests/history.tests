@@ -615,6 +615,18 @@ test "rebalancing ends during an outage, with nothing left to mend" (seed: u64) 
   }
 }
 
+test "during an outage, room is still made for the copies that no down disk has room for" (
+  seed: u64,
+) {
+  var rng = random.new(seed)
+  for _ in 0..30 {
+    var world = nearly_full_world(edit rng, shares_racks: false)
+    world.step(:mark_down(random_picks(edit rng)))
+    world.settle(Limits { moves: rng.between(1, 6), per_disk: rng.between(1, 3) })
+    expect not can_gain(world.model, :restored) and not can_gain(world.model, :drained)
+  }
+}
+
 // Takes a few disks down, which are often new and empty. One may come back with its copies behind.
 fn World.start_outage(edit self, edit rng: Rng) {
   for _ in 0..rng.below(3) {

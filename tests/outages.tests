@@ -371,3 +371,13 @@ test "no room is made for a copy that waits for a down disk, and no plan waits f
   down(edit map, "d1")
   expect releases(map).size == 1 and planned(map) == ["balance 1 to a1"]
 }
+
+test "an outage doesn't start a chain that a settled map had no use for" {
+  specs = alike("c1x c2x b2y", 3) + alike("c1y b1x", 1) + [disk("b2x", 4), disk("a1x", 2)]
+  var map = map_with(specs, 5, ["c1x c2x b2y b2x", "b1x c1x b2x a1x c2x", "b2x b2y a1x c1y c2x"])
+  expect planned(map) == []
+  down(edit map, "b1x")
+  expect planned(map) == []
+  up(edit map, "b1x")
+  expect planned(map) == []
+}

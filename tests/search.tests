@@ -1,5 +1,6 @@
 // Finds what a settled map could still gain, by trying every order of moves that crowd no
-// partition. It calls none of the library.
+// partition. It calls none of the library. It knows of down disks, but not of copies that are
+// behind on up ones, nor that a down disk may be a less crowded place.
 
 import ./model { Model }
 
@@ -22,6 +23,7 @@ fn has(homes: Homes, id: Int) -> Bool { ((homes >> id) & 1) == 1 }
 pub fn can_gain(model: Model, wanted: Gain) -> Bool {
   disks = model.disks
   draining = disks_where(model, id => model.draining.has(disks[id].name))
+  down = disks_where(model, id => model.down.has(disks[id].name))
   mates = disks.map(disk => Mates {
     rack: disks_where(model, id => disks[id].rack == disk.rack),
     machine: disks_where(model, id => disks[id].machine == disk.machine),
@@ -29,14 +31,19 @@ pub fn can_gain(model: Model, wanted: Gain) -> Bool {
 
   space = disks.map(disk => disk.capacity - model.leftovers.count(each => each.disk == disk.name))
   first = model.homes.map(homes => disks_where(model, id => homes.has(disks[id].name))).sorted()
+  away = disks_where(model, id => has(down, id) and model.has_room(disks[id].name))
   var seen = Set.of([first]), pending: List<List<Homes>> = [first]
   while pending.pop() is some(layout) {
     for to in 0..disks.size {
-      if has(draining, to) or layout.count(homes => has(homes, to)) >= space[to] { continue }
+      if has(draining | down, to) or layout.count(homes => has(homes, to)) >= space[to] { continue }
       for index, homes in layout {
-        if homes == 0 or has(homes, to) { continue }
-        if wanted is :restored and homes.count_ones() < model.copies { return true }
-        if wanted is :drained and (homes & draining) != 0 { return true }
+        if (homes & ~down) == 0 or has(homes, to) { continue }
+        if (away & ~homes) == 0 {
+          if wanted is :restored and homes.count_ones() < model.copies { return true }
+          if wanted is :drained and (homes & draining) != 0 { return true }
+        }
+
+        if (homes & down) != 0 { continue }
 
         for from in 0..disks.size {
           if not has(homes & ~draining, from) { continue }
