@@ -136,6 +136,14 @@ func cText(s string, pins *runtime.Pinner) C.placement_Text {
 	return C.placement_Text{data: (*C.char)(unsafe.Pointer(data)), size: C.size_t(len(s))}
 }
 
+func cTexts(all []string, pins *runtime.Pinner) C.placement_TextSlice {
+	texts := make([]C.placement_Text, len(all))
+	for i, s := range all {
+		texts[i] = cText(s, pins)
+	}
+	return C.placement_TextSlice{data: unsafe.SliceData(texts), size: C.size_t(len(texts))}
+}
+
 func cStr(s string) C.placement_Str {
 	if s == "" {
 		return C.placement_Str{}
@@ -157,6 +165,10 @@ func goOptionalText(t C.placement_TextOrNone) string {
 		return ""
 	}
 	return goText(t.value)
+}
+
+func goInts(list C.placement_IntList) []int {
+	return goList(list.data, list.size, func(n C.int64_t) int { return int(n) })
 }
 
 func goList[From, To any](data *From, size C.size_t, convert func(From) To) []To {

@@ -100,6 +100,49 @@ func settle(m *Map, limits Limits) {
 	}
 }
 
+// Two racks reboot again and again, while catch-ups are reported late and clients look partitions up.
+func TestLookupsWhileRebootsRace(t *testing.T) {
+	const partitions = 50
+	disks := grid(3, 1, 2, partitions)
+	m := must(New(partitions, 3, disks))
+	defer m.Close()
+	catchUp := func() {
+		for _, done := range must(m.CatchUps()) {
+			if err := m.CaughtUp(done); err != ErrNotCatchingUp {
+				check(err)
+			}
+		}
+	}
+
+	var rebooting atomic.Int32
+	rebooting.Store(2)
+	together(6, func(i int) {
+		if i < 2 {
+			rack := namesOf(disks[2*i : 2*i+2])
+			for range 100 {
+				must(m.MarkDown(rack))
+				stillRead := must(m.AtRisk(rack, 3))
+				check(m.MarkUp(rack))
+				if len(stillRead) > 0 {
+					t.Errorf("%v are read from a rack that's down", stillRead)
+				}
+			}
+			rebooting.Add(-1)
+			return
+		}
+		for n := 0; rebooting.Load() > 0; n++ {
+			catchUp()
+			route := must(m.Lookup(n % partitions))
+			if slices.ContainsFunc(route.Reads, func(disk string) bool { return !slices.Contains(route.Writes, disk) }) {
+				t.Errorf("got %+v", route)
+			}
+		}
+	})
+
+	catchUp()
+	wantEqual(t, must(m.Status()).Degraded, 0)
+}
+
 func TestCloseDuringLookups(t *testing.T) {
 	m := pair(t)
 	together(8, func(i int) {

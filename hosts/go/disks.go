@@ -18,7 +18,7 @@ func (m *Map) AddDisk(disk Disk) error {
 // DrainDisk stops giving a disk copies, so that plans empty it. It cancels the moves that were
 // heading there, and returns them so that their copying can be stopped.
 func (m *Map) DrainDisk(name string) ([]Move, error) {
-	return m.endMoves(name, func(h heap, result *C.placement_MoveListOrProblem) C.placement_TryStatus {
+	return m.endMoves([]string{name}, func(h heap, result *C.placement_MoveListOrProblem) C.placement_TryStatus {
 		return C.placement_try_PlacementMap_drain_disk(h, m.state, cStr(name), result)
 	})
 }
@@ -41,13 +41,13 @@ func (m *Map) RemoveDisk(name string) error {
 // LoseDisk takes a failed disk out of the map, with all that was on it. It ends the moves that were
 // heading there, and returns them so that their copying can be stopped.
 func (m *Map) LoseDisk(name string) ([]Move, error) {
-	return m.endMoves(name, func(h heap, result *C.placement_MoveListOrProblem) C.placement_TryStatus {
+	return m.endMoves([]string{name}, func(h heap, result *C.placement_MoveListOrProblem) C.placement_TryStatus {
 		return C.placement_try_PlacementMap_lose_disk(h, m.state, cStr(name), result)
 	})
 }
 
-func (m *Map) endMoves(name string, call func(heap, *C.placement_MoveListOrProblem) C.placement_TryStatus) ([]Move, error) {
-	return edit(m, []string{name}, func(h heap) ([]Move, error) {
+func (m *Map) endMoves(names []string, call func(heap, *C.placement_MoveListOrProblem) C.placement_TryStatus) ([]Move, error) {
+	return edit(m, names, func(h heap) ([]Move, error) {
 		var result C.placement_MoveListOrProblem
 		list, err := outcome[C.placement_MoveList](call(h, &result), &result.kind, &result.anon0)
 		if err != nil {
@@ -58,10 +58,11 @@ func (m *Map) endMoves(name string, call func(heap, *C.placement_MoveListOrProbl
 	})
 }
 
-// Recover records that a partition which had lost every copy now has a complete one on this disk.
-// That may come from a backup, or be released data that no deletion has touched or still will.
-// Check such data first, since the map doesn't: it lacks the writes since its release, and what a
-// canceled move left may be only part of a copy.
+// Recover records that a lost partition now has a complete copy on this disk, which has to be up.
+// That may come from a backup, be a copy that's behind, or be released data that no deletion has
+// touched or still will. Check such data first, since the map doesn't: it lacks the writes since it
+// fell behind or was released, and what a canceled move left may be only part of a copy. Any other
+// copies that are behind then have to catch up afresh.
 func (m *Map) Recover(partition int, disk string) error {
 	return m.change([]string{disk}, func(h heap, result *nothingOrProblem) C.placement_TryStatus {
 		return C.placement_try_PlacementMap_recover(h, m.state, C.int64_t(partition), cStr(disk), result)
@@ -76,14 +77,18 @@ type DiskStatus struct {
 	Used int64
 	// Share is how many it should hold.
 	Share int64
+	Down  bool
+	// Behind is how many of its copies may have missed a write.
+	Behind int64
 }
 
 // An OldCopy is a lost partition's released data. It may be all that's left, so Releases leaves it
 // out. To give it up, delete it and pass its Release to Deleted.
 type OldCopy struct {
 	Release
-	// WasComplete is true if a confirmed move replaced this copy, though it lacks the writes since.
-	// It's false if a canceled move left it, or if it comes from a save that's too old to say.
+	// WasComplete is true if a confirmed move replaced this copy, though it lacks the writes since,
+	// and any that it was behind by. It's false if a canceled move left it, or if it comes from a save
+	// that's too old to say.
 	WasComplete bool
 }
 
@@ -91,22 +96,26 @@ type OldCopy struct {
 type Status struct {
 	Epoch              int64
 	Partitions, Copies int
-	// Short is how many partitions have some of their copies, but not all.
+	// Short is how many partitions are missing a copy, and aren't lost. One that's down or behind isn't missing.
 	Short int
-	// Lost are the partitions that have none.
+	// Lost are the partitions that have no current copy.
 	Lost []int
 	// OldData is all of their released data, by partition and then most recently released first.
 	OldData []OldCopy
-	// SharingRack is how many partitions have two or more complete copies in one rack, avoidably or not.
+	// SharingRack is how many partitions have two or more readable copies in one rack, avoidably or not.
 	SharingRack int
-	// InOneRack is how many of those have no complete copy in any other rack.
+	// InOneRack is how many of those have no readable copy in any other rack.
 	InOneRack int
 	// Disks are in the order that they were added.
 	Disks []DiskStatus
+	// Unavailable are the partitions whose current copies are all down.
+	Unavailable []int
+	// Degraded is how many partitions are readable, but have a copy that's down or behind.
+	Degraded int
 }
 
-// Status reports each disk's use and fair share, and the partitions that lack copies or
-// have them in one rack.
+// Status reports each disk's use and fair share, and the partitions that lack copies, can't read
+// some, or have them in one rack.
 func (m *Map) Status() (Status, error) {
 	return read(m, func(h heap) (Status, error) {
 		var s C.placement_Status
@@ -118,11 +127,13 @@ func (m *Map) Status() (Status, error) {
 			Partitions:  int(s.partitions),
 			Copies:      int(s.copies),
 			Short:       int(s.short_),
-			Lost:        goList(s.lost.data, s.lost.size, func(p C.int64_t) int { return int(p) }),
+			Lost:        goInts(s.lost),
 			OldData:     goList(s.old_data.data, s.old_data.size, goOldCopy),
 			SharingRack: int(s.sharing_rack),
 			InOneRack:   int(s.in_one_rack),
 			Disks:       goList(s.disks.data, s.disks.size, goDiskStatus),
+			Unavailable: goInts(s.unavailable),
+			Degraded:    int(s.degraded),
 		}, nil
 	})
 }
@@ -133,5 +144,5 @@ func goOldCopy(old C.placement_OldCopy) OldCopy {
 
 func goDiskStatus(s C.placement_DiskStatus) DiskStatus {
 	disk := Disk{goText(s.disk.name), goText(s.disk.machine), goText(s.disk.rack), int64(s.disk.capacity)}
-	return DiskStatus{disk, bool(s.is_draining), int64(s.used), int64(s.share)}
+	return DiskStatus{disk, bool(s.is_draining), int64(s.used), int64(s.share), bool(s.is_down), int64(s.behind)}
 }

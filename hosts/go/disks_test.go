@@ -10,9 +10,9 @@ func TestDiskLife(t *testing.T) {
 	move := must(m.Start(Proposal{To: "é", Replaces: "r0m0d0"}))
 
 	wantEqual(t, must(m.DrainDisk("é")), []Move{move})
-	wantEqual(t, must(m.Status()).Disks[3], DiskStatus{disk, true, 1, 0})
+	wantEqual(t, must(m.Status()).Disks[3], DiskStatus{disk, true, 1, 0, false, 0})
 	check(m.ResumeDisk("é"))
-	wantEqual(t, must(m.Status()).Disks[3], DiskStatus{disk, false, 1, 1})
+	wantEqual(t, must(m.Status()).Disks[3], DiskStatus{disk, false, 1, 1, false, 0})
 
 	wantError(t, m.RemoveDisk("é"), ErrDiskInUse)
 	check(m.Deleted(must(m.Releases())[0]))
@@ -27,8 +27,8 @@ func TestLostPartition(t *testing.T) {
 	wantEqual(t, must(m.Plan(Limits{5, 5})), []Proposal{{0, "r2m0d0", "", Restore}})
 
 	must(m.LoseDisk("r1m0d0"))
-	last := DiskStatus{Disk{"r2m0d0", "r2m0", "r2", 5}, false, 0, 1}
-	wantEqual(t, must(m.Status()), Status{2, 1, 2, 0, []int{0}, []OldCopy{}, 0, 0, []DiskStatus{last}})
+	last := DiskStatus{Disk{"r2m0d0", "r2m0", "r2", 5}, false, 0, 1, false, 0}
+	wantEqual(t, must(m.Status()), Status{2, 1, 2, 0, []int{0}, []OldCopy{}, 0, 0, []DiskStatus{last}, []int{}, 0})
 	wantError(t, errorOf(m.Lookup(0)), ErrPartitionLost)
 
 	check(m.Recover(0, "r2m0d0"))

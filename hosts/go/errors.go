@@ -42,6 +42,9 @@ const (
 	ErrNotLost              Problem = C.placement_Problem_not_lost
 	ErrBadLimit             Problem = C.placement_Problem_bad_limit
 	ErrDamaged              Problem = C.placement_Problem_damaged
+	ErrDiskDown             Problem = C.placement_Problem_disk_down
+	ErrPartitionUnavailable Problem = C.placement_Problem_partition_unavailable
+	ErrNotCatchingUp        Problem = C.placement_Problem_not_catching_up
 )
 
 func (p Problem) Error() string {

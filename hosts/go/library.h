@@ -5,3 +5,6 @@
 #undef placement_Str
 #undef placement_Text
 #undef placement_MoveList
+#undef placement_TextSlice
+#undef placement_CatchUpList
+#undef placement_IntList

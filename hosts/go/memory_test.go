@@ -78,6 +78,10 @@ func makeEveryCall(t *testing.T, store func([]byte) []byte) {
 		check(end(Move{ID: move.ID, To: text("b1")}))
 		check(m.Deleted(Release{ID: move.ID, Disk: text(must(m.Releases())[0].Disk)}))
 	}
+	must(m.MarkDown([]string{text("a1"), text("b1")}))
+	check(m.MarkUp([]string{text("a1"), text("b1")}))
+	wantEqual(t, must(m.AtRisk([]string{text("b1")}, 1)), []int{0})
+	wantError(t, m.CaughtUp(CatchUp{Disk: text("b1")}), ErrNotCatchingUp)
 	must(m.DrainDisk(text("a1")))
 	check(m.ResumeDisk(text("a1")))
 	check(m.RemoveDisk(text("a1")))
@@ -91,6 +95,6 @@ func makeEveryCall(t *testing.T, store func([]byte) []byte) {
 		clear(b)
 	}
 	for _, each := range []*Map{m, loaded} {
-		wantEqual(t, must(each.Status()).Disks, []DiskStatus{{Disk{"c\x00é", "c\x00é", "c", 1}, false, 1, 1}})
+		wantEqual(t, must(each.Status()).Disks, []DiskStatus{{Disk{"c\x00é", "c\x00é", "c", 1}, false, 1, 1, false, 0}})
 	}
 }

@@ -38,7 +38,7 @@ type Move struct {
 	// Replaces is the disk whose copy will be released, or "" if none will. Losing another disk can
 	// make the map keep that copy, so delete only what Releases lists.
 	Replaces string
-	// Sources are the disks that the data can be copied from. If they have all been lost, cancel
+	// Sources are the disks that the data can be copied from. If they're all lost or down, cancel
 	// the move, unless its copy was already complete.
 	Sources []string
 }
@@ -51,7 +51,8 @@ type Release struct {
 }
 
 // Plan proposes a batch of moves that can be started in order, with the most urgent first. It
-// changes nothing. An empty batch may be waiting for what Moves or Releases lists.
+// changes nothing. An empty batch may be waiting for what Moves or Releases lists, or for a disk
+// that's down or catching up.
 func (m *Map) Plan(limits Limits) ([]Proposal, error) {
 	return read(m, func(h heap) ([]Proposal, error) {
 		var result C.placement_ProposalListOrProblem

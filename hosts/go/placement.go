@@ -54,7 +54,7 @@ func (d Disk) toC(pins *runtime.Pinner) C.placement_DiskSpec {
 	}
 }
 
-// Save returns the whole map, with its moves and releases, for the controller to keep. Keep it
+// Save returns the whole map, with its moves, releases and catch-ups, for the controller to keep. Keep it
 // durably before anything acts on a change, by copying, by deleting or by following a new route.
 // Otherwise a crash could bring back a map that reads from a deleted or stale copy.
 func (m *Map) Save() ([]byte, error) {
@@ -93,13 +93,14 @@ type Route struct {
 	// Any one of these disks has all of the partition's data. Vary the choice, since some disks
 	// come first far more often than others.
 	Reads []string
-	// A write has to reach all of these, or a copy that's being made would miss it.
+	// A write has to reach all of these, or a copy that's being made or catching up would miss it.
 	Writes []string
 	// Epoch goes up with every change to the map, so the newer of two routes has the greater one.
 	Epoch int64
 }
 
-// Lookup returns a partition's route, or ErrPartitionLost if it has no copy left.
+// Lookup returns a partition's route, or ErrPartitionLost if it has no current copy left, or
+// ErrPartitionUnavailable if those are all down.
 func (m *Map) Lookup(partition int) (Route, error) {
 	return read(m, func(h heap) (Route, error) {
 		var result C.placement_RouteOrProblem

@@ -23,6 +23,7 @@ func TestAtScale(t *testing.T) {
 	defer m.Close()
 	t.Logf("New, for %d partitions on %d disks: %v", partitions, len(disks), time.Since(start))
 
+	rebootAtScale(t, m, namesOf(disks[:len(disks)/10]))
 	shiftAndSettle(t, m, "add a disk", func() { check(m.AddDisk(Disk{"new", "r0m0", "r0", 1200})) })
 	shiftAndSettle(t, m, "lose a disk", func() { must(m.LoseDisk(disks[1].Name)) })
 	shiftAndSettle(t, m, "drain a machine", func() {
@@ -49,6 +50,29 @@ func TestAtScale(t *testing.T) {
 		must(loaded.Lookup(partition))
 	}
 	t.Logf("Lookup: %v", time.Since(start)/time.Duration(partitions))
+}
+
+// rebootAtScale takes a rack down and up, and expects nothing to move.
+func rebootAtScale(t *testing.T, m *Map, rack []string) {
+	timed := func(title string, call func()) {
+		start := time.Now()
+		call()
+		t.Logf("reboot a rack, %s: %v", title, time.Since(start))
+	}
+
+	var catchUps []CatchUp
+	timed("AtRisk", func() { wantEqual(t, must(m.AtRisk(rack, 2)), []int{}) })
+	timed("MarkDown", func() { must(m.MarkDown(rack)) })
+	timed("Plan", func() { wantEqual(t, must(m.Plan(Limits{10000, 16})), []Proposal{}) })
+	timed("MarkUp", func() { check(m.MarkUp(rack)) })
+	timed("CatchUps", func() { catchUps = must(m.CatchUps()) })
+	timed("Status", func() { wantEqual(t, must(m.Status()).Degraded, len(catchUps)) })
+	timed(fmt.Sprint(len(catchUps), " of CaughtUp"), func() {
+		for _, done := range catchUps {
+			check(m.CaughtUp(done))
+		}
+	})
+	timed("Status afterward", func() { wantEqual(t, must(m.Status()).Degraded, 0) })
 }
 
 // shiftAndSettle expects every disk to reach its share, in hardly more moves than that has to take.
