@@ -4,6 +4,7 @@ import (
 	"errors"
 	"fmt"
 	"maps"
+	"slices"
 
 	"placement"
 )
@@ -15,6 +16,8 @@ type replica map[string]string
 type controller struct {
 	layout *placement.Map
 	disks  map[string]map[int]replica
+	// off has the disks that can't be reached. It's a fact about the disks, so a crash keeps it.
+	off map[string]bool
 	// saved stands for durable storage, and is all that's left of the layout after a crash.
 	saved []byte
 }
@@ -24,7 +27,7 @@ func newController(partitions, copies int, disks []placement.Disk) (*controller,
 	if err != nil {
 		return nil, err
 	}
-	c := &controller{layout: layout, disks: map[string]map[int]replica{}}
+	c := &controller{layout: layout, disks: map[string]map[int]replica{}, off: map[string]bool{}}
 	for _, disk := range disks {
 		c.disks[disk.Name] = map[int]replica{}
 	}
@@ -67,6 +70,9 @@ func (c *controller) replica(disk string, partition int) replica {
 func (c *controller) put(key, value string) error {
 	partition, route, err := c.route(key)
 	for _, disk := range route.Writes {
+		if c.off[disk] {
+			return fmt.Errorf("a write of %s went to %s, which is off", key, disk)
+		}
 		c.replica(disk, partition)[key] = value
 	}
 	return err
@@ -105,7 +111,8 @@ func (c *controller) isDone() (bool, error) {
 		return false, err
 	}
 	releases, err := c.layout.Releases()
-	return len(moves) == 0 && len(releases) == 0, err
+	canDelete := slices.ContainsFunc(releases, func(r placement.Release) bool { return !c.off[r.Disk] })
+	return len(moves) == 0 && !canDelete, err
 }
 
 // copyData does the copying for the moves that are underway, and returns those that are complete.
@@ -140,6 +147,9 @@ func (c *controller) finish(complete []placement.Move) error {
 		return err
 	}
 	for _, release := range releases {
+		if c.off[release.Disk] {
+			continue
+		}
 		delete(c.disks[release.Disk], release.Partition)
 		if err := c.layout.Deleted(release); err != nil {
 			return err
@@ -168,5 +178,56 @@ func (c *controller) loseDisk(name string) error {
 		return err
 	}
 	delete(c.disks, name)
+	return c.save()
+}
+
+// powerOff takes disks down, unless that would leave a partition with fewer than least readable
+// copies. Routes have to stop naming them first.
+func (c *controller) powerOff(names []string, least int) error {
+	atRisk, err := c.layout.AtRisk(names, least)
+	if err != nil {
+		return err
+	}
+	if len(atRisk) > 0 {
+		return fmt.Errorf("%d partitions can't spare %v", len(atRisk), names)
+	}
+	if _, err := c.layout.MarkDown(names); err != nil {
+		return err
+	}
+	if err := c.save(); err != nil {
+		return err
+	}
+	for _, name := range names {
+		c.off[name] = true
+	}
+	return nil
+}
+
+func (c *controller) powerOn(names []string) error {
+	for _, name := range names {
+		delete(c.off, name)
+	}
+	if err := c.layout.MarkUp(names); err != nil {
+		return err
+	}
+	return c.save()
+}
+
+// copyMissedWrites does the copying for the catch-ups that have a source, and returns them.
+func (c *controller) copyMissedWrites() ([]placement.CatchUp, error) {
+	catchUps, err := c.layout.CatchUps()
+	catchUps = slices.DeleteFunc(catchUps, func(each placement.CatchUp) bool { return len(each.Sources) == 0 })
+	for _, each := range catchUps {
+		c.disks[each.Disk][each.Partition] = maps.Clone(c.replica(each.Sources[0], each.Partition))
+	}
+	return catchUps, err
+}
+
+func (c *controller) reportCaughtUp(complete []placement.CatchUp) error {
+	for _, each := range complete {
+		if err := c.layout.CaughtUp(each); err != nil {
+			return err
+		}
+	}
 	return c.save()
 }

@@ -67,3 +67,32 @@ func TestRebalanceLeavesNothingUndoneFromAnySavedStep(t *testing.T) {
 		}
 	}
 }
+
+func TestASecondMachineWaitsUntilTheFirstHasCaughtUp(t *testing.T) {
+	c := must(newController(8, 2, []placement.Disk{disk("a1", 8), disk("b1", 8)}))
+	defer func() { c.layout.Close() }()
+	clients := &clients{c, map[string]string{}, 0}
+	check(c.powerOff([]string{"a1"}, 1))
+	check(clients.work(100))
+	check(c.powerOn([]string{"a1"}))
+	if c.powerOff([]string{"b1"}, 1) == nil {
+		t.Fatal("the only current copies were taken down")
+	}
+
+	check(c.reportCaughtUp(must(c.copyMissedWrites())))
+	check(c.powerOff([]string{"b1"}, 1))
+	check(clients.work(0))
+}
+
+func TestADiskIsDrainedWhileItIsOff(t *testing.T) {
+	c, clients := draining(t)
+	check(c.powerOff([]string{"a1"}, 1))
+	check(rebalance(c, clients))
+	if status := must(c.layout.Status()); status.Degraded != 0 || len(c.disks["a1"]) == 0 {
+		t.Fatalf("got %+v, with %d copies on a1", status, len(c.disks["a1"]))
+	}
+
+	check(c.powerOn([]string{"a1"}))
+	check(rebalance(c, clients))
+	check(c.layout.RemoveDisk("a1"))
+}

@@ -1,11 +1,14 @@
 // This small controller takes a pretend cluster through a day of changes. Clients write all the
-// while, it crashes in the middle of every batch, and it checks that no write is ever missed.
+// while, it crashes in the middle of every batch and reboot, and it checks that no read ever misses
+// a write.
 package main
 
 import (
 	"errors"
 	"fmt"
 	"log"
+	"maps"
+	"slices"
 
 	"placement"
 )
@@ -54,6 +57,10 @@ func run() error {
 		}
 	}
 
+	if err := rebootEveryMachine(c, &clients); err != nil {
+		return err
+	}
+
 	status, err := c.layout.Status()
 	for _, disk := range status.Disks {
 		fmt.Printf("%s holds %d, and its share is %d\n", disk.Name, len(c.disks[disk.Name]), disk.Share)
@@ -95,6 +102,48 @@ func rebalance(c *controller, clients *clients) error {
 			return err
 		}
 	}
+}
+
+func rebootEveryMachine(c *controller, clients *clients) error {
+	status, err := c.layout.Status()
+	if err != nil {
+		return err
+	}
+	machines := map[string][]string{}
+	for _, disk := range status.Disks {
+		machines[disk.Machine] = append(machines[disk.Machine], disk.Name)
+	}
+	for _, machine := range slices.Sorted(maps.Keys(machines)) {
+		fmt.Print(machine, " reboots: ")
+		if err := reboot(c, clients, machines[machine]); err != nil {
+			return err
+		}
+	}
+	return nil
+}
+
+// reboot returns once the disks have caught up, so that the next machine can be spared.
+func reboot(c *controller, clients *clients, disks []string) error {
+	if err := c.powerOff(disks, 2); err != nil {
+		return err
+	}
+	// The disks miss these writes.
+	if err := errors.Join(c.restart(), clients.work(300), c.powerOn(disks), clients.work(300)); err != nil {
+		return err
+	}
+	complete, err := c.copyMissedWrites()
+	if err != nil {
+		return err
+	}
+	// These come after the copying, so the disks only get them from the lookups.
+	if err := errors.Join(c.restart(), clients.work(300)); err != nil {
+		return err
+	}
+	if err := c.reportCaughtUp(complete); err != nil {
+		return err
+	}
+	fmt.Printf("%d copies caught up\n", len(complete))
+	return clients.work(0)
 }
 
 type clients struct {
