@@ -32,8 +32,12 @@ export fn lookup(map: PlacementMap, partition: Int) -> Route fails Problem {
   map.check_available(found)
 
   disks = map.cluster.disks
-  reads = found.reads(disks).map(home => disks[home].name)
-  var writes = found.homes.filter(home => not disks[home].is_down).map(home => disks[home].name)
+  var reads = List<Text>(), writes = List<Text>()
+  for home in found.homes {
+    if not disks[home].is_down { writes.push(disks[home].name) }
+    if found.is_readable(home, disks) { reads.push(disks[home].name) }
+  }
+
   if found.move is some(move) { writes.push(disks[move.to].name) }
   Route { reads, writes, epoch: map.epoch }
 }
