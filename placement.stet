@@ -4,7 +4,7 @@
 import ./src/catch_ups
 import ./src/cluster { Cluster, DiskId, DiskSpec, DiskState, is_made_from, may_add }
 import ./src/layout { first_layout }
-import ./src/ledger { Ledger, has_forgotten, is_diverted }
+import ./src/ledger { Ledger, has_forgotten, has_noted, is_diverted }
 import ./src/lookup
 import ./src/partition { Lag, Partition, Transfer, is_canceled, is_confirmed }
 import ./src/planner
@@ -12,9 +12,9 @@ import ./src/problem { Problem }
 import ./src/reboots
 import ./src/rules {
   has_catch_up, has_disk, has_ends, has_leftover, has_move, has_readable_copy, is_current,
-  is_leftover, is_named, is_same_map, is_within, joins_a_copy, keeps_every_home,
-  keeps_every_leftover, may_recover, may_start, only_changes, only_marks, only_sets_state,
-  spares_the_rack, starts_only_safe_moves, writes_reach_current_copies,
+  is_leftover, is_named, is_same_map, is_within, joins_a_copy, keeps_copies_behind,
+  loses_no_partition, keeps_every_home, keeps_every_leftover, may_recover, may_start, only_changes,
+  only_marks, only_sets_state, spares_the_rack, starts_only_safe_moves, writes_reach_current_copies,
 }
 import ./src/saving
 import ./src/status
@@ -63,6 +63,8 @@ pub type PlacementMap {
   claim every method { starts_only_safe_moves(old self, self) }
   claim every method except [confirm, lose_disk, recover] { keeps_every_home(old self, self) }
   claim every method except [deleted, lose_disk, recover] { keeps_every_leftover(old self, self) }
+  claim every method except [caught_up, recover] { keeps_copies_behind(old self, self) }
+  claim every method except [lose_disk] { loses_no_partition(old self, self) }
 
   // A disk stays draining, or down. Each of these six changes only the disks that it names.
   claim every method except [drain_disk, resume_disk, remove_disk, lose_disk, mark_down, mark_up] {
@@ -305,7 +307,7 @@ export fn PlacementMap.deleted(edit self, id: Int, partition: Int, disk: Str) fa
   spec was = changed
   prove not was.homes.has(leftover.disk) and was.move?.to != leftover.disk
   changed.forget(leftover.disk)
-  prove changed.homes == was.homes and changed.move == was.move
+  prove changed.homes == was.homes and changed.move == was.move and changed.behind == was.behind
   prove changed.leftovers == was.leftovers.filter(each => not is_leftover(self, each, id, disk))
   @ledger.put(partition, changed)
   @epoch += 1
@@ -365,6 +367,11 @@ export fn PlacementMap.mark_down(edit self, names: [Text]) -> List<Move> fails P
   claim if succeeds { are_the_moves_to(old self, names, result) }
   claim succeeds == every name in names { has_disk(old self, name) }
   claim if succeeds { only_marks(old self, self, names, true) }
+  claim if succeeds {
+    every index, was in old @ledger.partitions {
+      has_noted(was, @ledger.partitions[index], @cluster.disks, @epoch)
+    }
+  }
 
   ids = @cluster.ids_of(names)
   canceled = moves_to(self, names)
@@ -378,6 +385,11 @@ export fn PlacementMap.mark_down(edit self, names: [Text]) -> List<Move> fails P
 export fn PlacementMap.mark_up(edit self, names: [Text]) fails Problem {
   claim succeeds == every name in names { has_disk(old self, name) }
   claim if succeeds { only_marks(old self, self, names, false) }
+  claim if succeeds {
+    every index, was in old @ledger.partitions {
+      has_noted(was, @ledger.partitions[index], @cluster.disks, @epoch)
+    }
+  }
 
   @cluster.set_down(@cluster.ids_of(names), false)
   @ledger.note_outages(@cluster.disks, @epoch + 1)
@@ -427,6 +439,7 @@ export fn PlacementMap.recover(edit self, partition: Int, disk: Str) fails Probl
     (was, now) = ((old @ledger.partitions)[partition], @ledger.partitions[partition])
     @cluster.id_of(disk) returns home
       and now.homes == (if was.homes.has(home) { was.homes } else { was.homes + [home] })
+      and (every lag in now.behind { lag.id > old @epoch })
       and (every each in now.homes { is_current(now, each) == (each == home) })
       and now.move is none
       and now.leftovers == was.leftovers.filter(leftover => leftover.disk != home)

@@ -6,6 +6,7 @@ import ./cluster { DiskId, DiskState }
 import ./openings { Openings }
 import ./plan_rules {
   arriving_at, copies_in_rack, copies_of, copies_on_machine, copies_to_start, crowds_no_partition,
+  has_room_away, has_the_copies_for, is_all_readable, is_away, leaves_degraded_alone, reads_of,
   is_home, is_idle, is_most_urgent_first, is_no_more_crowded, keeps_its_limits,
   leaves_no_restore_waiting, moves_each_partition_once, room_on,
 }
@@ -78,6 +79,9 @@ pub type Batch {
       }
   }
 
+  claim @away.is_open.size == @map.cluster.disks.size
+    and every id, is_open in @away.is_open { is_open == is_away(@map, id) }
+
   claim is_topology_of(@topology, @map.cluster.disks)
   claim every choice in @choices { spares_its_partition(@map, choice) }
 
@@ -89,20 +93,21 @@ pub type Batch {
 
 // A partition that's missing a copy is restored, and any other has a copy replaced.
 spec fn suits(map: PlacementMap, index: Int, leaving: DiskId?, reason: Reason) -> Bool {
-  (reason is :restore) == (leaving is none)
-    and (reason is :restore) == (copies_of(map, index) < map.copies)
+  (reason is :restore) == (leaving is none) and has_the_copies_for(map, index, reason)
 }
 
 spec fn spares_its_partition(map: PlacementMap, choice: Choice) -> Bool {
   if choice.replaces is some(from) {
     is_home(map, choice.partition, from)
       and (map.cluster.disks.get(from)?.state == DiskState.draining
-        or is_no_more_crowded(map, choice.partition, from, choice.to))
+        or (is_all_readable(map, choice.partition)
+          and is_no_more_crowded(map, choice.partition, from, choice.to)))
   }
 }
 
 spec fn may_follow(map: PlacementMap, earlier: Choice, index: Int, reason: Reason) -> Bool {
-  Int(earlier.reason) <= Int(reason) and copies_of(map, earlier.partition) <= copies_of(map, index)
+  Int(earlier.reason) <= Int(reason)
+    and if reason is :restore { reads_of(map, earlier.partition) <= reads_of(map, index) }
 }
 
 pub spec fn none_is_waiting(map: PlacementMap, choices: [Choice]) -> Bool {
@@ -113,7 +118,9 @@ pub spec fn none_is_waiting(map: PlacementMap, choices: [Choice]) -> Bool {
 
 // The partition's missing copies are all on their way, or the restores have left no room for them.
 pub spec fn is_not_waiting(map: PlacementMap, choices: [Choice], index: Int) -> Bool {
-  copies_to_start(map, index) <= Int(any choice in choices { choice.partition == index })
+  copies_to_start(map, index)
+      <= Int(any choice in choices { choice.partition == index and choice.reason is :restore })
+    or has_room_away(map)
     or every id in 0..map.cluster.disks.size {
       is_home(map, index, id) or room_on(map, id) <= restores_to(choices, id)
     }
@@ -167,7 +174,7 @@ pub fn Batch.new(map: PlacementMap, limits: Limits) -> Batch {
 pub fn Batch.proposals(self) -> List<Proposal> {
   claim keeps_its_limits(@map, @limits, result) and moves_each_partition_once(@map, result)
   claim is_most_urgent_first(@map, result)
-  claim crowds_no_partition(@map, result)
+  claim crowds_no_partition(@map, result) and leaves_degraded_alone(@map, result)
   claim if (every choice in @choices { choice.reason is :restore })
       or none_is_waiting(@map, @choices) {
     leaves_no_restore_waiting(@map, result)
@@ -234,6 +241,8 @@ pub fn Batch.best_away(self, homes: [DiskId], leaving: DiskId?) -> Crowding? {
 
 // Whether a down disk has room for a copy, and every up disk with room would crowd it more.
 pub fn Batch.waits_for_down_disk(self, homes: [DiskId], leaving: DiskId?) -> Bool {
+  claim if result { has_room_away(@map) }
+
   away = @best_away(homes, leaving) else return false
   best = @roomy.best(@topology, homes, leaving) else return true
   away < best
@@ -310,6 +319,7 @@ pub fn Batch.offer(edit self, index: Int, leaving: DiskId?, reason: Reason) {
 pub fn Batch.move_aside(edit self, index: Int, leaving: DiskId) {
   require @map.ledger.partitions[index].homes.size == @map.copies
   require @map.ledger.partitions[index].homes.has(leaving)
+  require not @map.ledger.partitions[index].has_unreadable_home(@map.cluster.disks)
 
   if @is_full() or not @can_move(index) { return }
 

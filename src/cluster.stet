@@ -124,7 +124,7 @@ pub fn Cluster.ids_of(self, names: [Text]) -> List<DiskId> fails Problem {
 
   claim if succeeds {
     (every id in result { id < @disks.size }) and every id, disk in @disks {
-      result.has(DiskId(id)) == (names.has(disk.name) and disk.state is not :gone)
+      (any each in result { each == id }) == (names.has(disk.name) and disk.state is not :gone)
     }
   }
 
@@ -192,7 +192,7 @@ pub fn Cluster.set_state(edit self, id: DiskId, state: DiskState) {
 
 pub fn Cluster.set_down(edit self, ids: [DiskId], is_down: Bool) {
   claim @disks.size == old @disks.size and every id, was in old @disks {
-    @disks[id] == if ids.has(DiskId(id)) { Disk { ..was, is_down } } else { was }
+    @disks[id] == if (any each in ids { each == id }) { Disk { ..was, is_down } } else { was }
   }
 
   for id in ids { @disks[id].is_down = is_down }

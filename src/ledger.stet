@@ -1,7 +1,8 @@
 // Every partition, and a running total of the space that they take on each disk.
 
 import ./cluster { Disk, DiskId }
-import ./partition { Partition, Transfer, is_canceled }
+import ./partition { Partition, Transfer, is_canceled, is_passed_by, keeps_who_is_current }
+import ./rules { is_up }
 
 pub type Ledger { pub readonly partitions: List<Partition>, pub readonly used: List<Int> }
   claim every disk in 0..@used.size {
@@ -73,21 +74,51 @@ pub fn Ledger.cancel_moves_to(edit self, disk: DiskId) {
 
 // Brings every partition into line with which disks are down.
 pub fn Ledger.note_outages(edit self, disks: [Disk], id: Int) {
+  claim @used == old @used and @partitions.size == old @partitions.size
+  claim every index, was in old @partitions { has_noted(was, @partitions[index], disks, id) }
+
   for index in 0..@partitions.size {
-    partition = @partitions[index]
-    is_cut_off = partition.move is some(move) and disks[move.to].is_down
-    if is_cut_off or partition.homes.any(home => disks[home].is_down) {
-      var changed = copy partition
-      if is_cut_off { changed.cancel() }
-      changed.pass_by_down_disks(disks, id)
-      @put(index, changed)
+    invariant @used == old @used
+    invariant every i, was in old @partitions {
+      if i < index { has_noted(was, @partitions[i], disks, id) } else { @partitions[i] == was }
+    }
+
+    if touches_a_down_disk(@partitions[index], disks) {
+      @put(index, noted(@partitions[index], disks, id))
     }
   }
 }
 
+fn touches_a_down_disk(partition: Partition, disks: [Disk]) -> Bool {
+  claim result or every id: Int { has_noted(partition, partition, disks, id) }
+
+  partition.homes.any(home => disks[home].is_down)
+    or (partition.move is some(move) and disks[move.to].is_down)
+}
+
+fn noted(partition: Partition, disks: [Disk], id: Int) -> Partition {
+  claim has_noted(partition, result, disks, id)
+  claim every disk: Int { result.copies_on(disk) == partition.copies_on(disk) }
+
+  var changed = copy partition
+  if changed.move is some(move) and disks[move.to].is_down { changed.cancel() }
+  changed.pass_by_down_disks(disks, id)
+  changed
+}
+
+// A move to a down disk has been canceled, and no copy has changed except by falling behind.
+pub spec fn has_noted(was: Partition, now: Partition, disks: [Disk], id: Int) -> Bool {
+  is_passed_by(was, now, disks, id)
+    and if was.move is some(move) and not is_up(disks, move.to) {
+      is_canceled(was, now)
+    } else {
+      now.homes == was.homes and now.move == was.move and now.leftovers == was.leftovers
+    }
+}
+
 // A move that was heading to the disk has been canceled, and that's all that has changed.
 pub spec fn is_diverted(was: Partition, now: Partition, disk: DiskId) -> Bool {
-  if was.move?.to == disk { is_canceled(was, now) } else { now == was }
+  if was.move?.to == disk { is_canceled(was, now) and now.behind == was.behind } else { now == was }
 }
 
 pub fn Ledger.forget_disk(edit self, lost: DiskId, disks: [Disk]) {
@@ -133,6 +164,9 @@ pub spec fn has_forgotten(was: Partition, now: Partition, lost: DiskId, disks: [
   now.copies_on(lost) == 0
     and now.homes == was.homes.filter(home => home != lost)
     and now.leftovers == was.leftovers.filter(leftover => leftover.disk != lost)
+    and now.behind == was.behind.filter(lag => lag.disk != lost)
+    and keeps_who_is_current(was, now)
+    and (now.homes.size < was.homes.size or now.homes == was.homes)
     and if was.move is some(earlier) and earlier.to != lost {
       now_restores = earlier.replaces is some(from)
         and (from == lost

@@ -3,6 +3,7 @@
 // current unless it's behind, and a current one is readable while its disk is up.
 
 import ./cluster { Disk, DiskId }
+import ./rules { has_current_copy, has_readable_copy, is_current, is_up, readable_copies }
 
 // A copy that's being made. If it replaces none, it restores one that's missing.
 pub data Transfer { id: Int, to: DiskId, replaces: DiskId? }
@@ -32,28 +33,44 @@ pub type Partition {
     @homes.has(lag.disk) and every j in 0..i { @behind[j].disk != lag.disk }
   }
 
-pub fn Partition.is_behind(self, disk: DiskId) -> Bool { @behind.any(lag => lag.disk == disk) }
+pub fn Partition.is_behind(self, disk: DiskId) -> Bool {
+  claim result == not is_current(self, disk)
+
+  @behind.any(lag => lag.disk == disk)
+}
 
 // It has no current copy.
-pub fn Partition.is_lost(self) -> Bool { @homes.all(home => @is_behind(home)) }
+pub fn Partition.is_lost(self) -> Bool {
+  claim result == not has_current_copy(self)
+
+  @homes.all(home => @is_behind(home))
+}
 
 pub fn Partition.is_readable(self, home: DiskId, disks: [Disk]) -> Bool {
   not @is_behind(home) and not disks[home].is_down
 }
 
 pub fn Partition.is_available(self, disks: [Disk]) -> Bool {
+  claim result == has_readable_copy(disks, self)
+
   @homes.any(home => @is_readable(home, disks))
 }
 
 pub fn Partition.has_unreadable_home(self, disks: [Disk]) -> Bool {
+  claim result == not every home in @homes { is_current(self, home) and is_up(disks, home) }
+
   not @behind.is_empty() or @homes.any(home => disks[home].is_down)
 }
 
 pub fn Partition.reads(self, disks: [Disk]) -> List<DiskId> {
+  claim result == readable_copies(disks, self)
+
   @homes.filter(home => @is_readable(home, disks))
 }
 
 pub fn Partition.read_count(self, disks: [Disk]) -> Int {
+  claim result == readable_copies(disks, self).size
+
   @homes.count(home => @is_readable(home, disks))
 }
 
@@ -137,7 +154,12 @@ pub fn Partition.confirm(edit self) {
   require @move is not none
   claim is_confirmed(old self, self)
   claim @behind == (old @behind).filter(lag => lag.disk != (old @move)?.replaces)
+  claim has_current_copy(self) and keeps_who_is_current(old self, self)
   claim every disk: Int { @copies_on(disk) == (old self).copies_on(disk) }
+
+  prove if @move is some(move) {
+    @copies_on(move.to) == 1 and not @homes.has(move.to) and is_current(self, move.to)
+  }
 
   move = @move.take() else never
   if move.replaces is some(from) {
@@ -147,6 +169,11 @@ pub fn Partition.confirm(edit self) {
   }
 
   @homes.push(move.to)
+  prove is_current(self, move.to) and @homes[@homes.size - 1] == move.to
+}
+
+pub spec fn keeps_who_is_current(was: Partition, now: Partition) -> Bool {
+  every home in now.homes { is_current(now, home) == is_current(was, home) }
 }
 
 pub spec fn is_confirmed(was: Partition, now: Partition) -> Bool {
@@ -187,6 +214,7 @@ pub fn Partition.forget(edit self, disk: DiskId) {
   claim @homes == (old @homes).filter(home => home != disk)
   claim @leftovers == (old @leftovers).filter(leftover => leftover.disk != disk)
   claim @behind == (old @behind).filter(lag => lag.disk != disk)
+  claim keeps_who_is_current(old self, self)
 
   @homes.retain(home => home != disk)
   @behind.retain(lag => lag.disk != disk)
@@ -212,6 +240,7 @@ pub fn Partition.keep_old_copy(edit self) {
 // the new id too, since their catch-ups have to start again.
 pub fn Partition.pass_by_down_disks(edit self, disks: [Disk], id: Int) {
   claim @homes == old @homes and @move == old @move and @leftovers == old @leftovers
+  claim is_passed_by(old self, self, disks, id)
 
   for edit lag in @behind {
     if disks[lag.disk].is_down { lag.id = id }
@@ -221,6 +250,17 @@ pub fn Partition.pass_by_down_disks(edit self, disks: [Disk], id: Int) {
   for home in @homes {
     if disks[home].is_down and not @is_behind(home) { @behind.push(Lag { id, disk: home }) }
   }
+}
+
+pub spec fn is_passed_by(was: Partition, now: Partition, disks: [Disk], id: Int) -> Bool {
+  (every lag in now.behind {
+    if is_up(disks, lag.disk) { was.behind.has(lag) } else { lag.id == id }
+  })
+    and (every lag in was.behind { now.behind.has(lag) or not is_up(disks, lag.disk) })
+    and every home in now.homes {
+      is_current(now, home)
+        == (is_current(was, home) and (is_up(disks, home) or not has_readable_copy(disks, was)))
+    }
 }
 
 pub fn Partition.catch_up(edit self, disk: DiskId) {
@@ -235,6 +275,13 @@ pub fn Partition.catch_up(edit self, disk: DiskId) {
 pub fn Partition.recover(edit self, disk: DiskId, id: Int) {
   proved require @move is none
   claim @move is none
+  claim @homes == if (old @homes).has(disk) { old @homes } else { old @homes + [disk] }
+  claim @leftovers == (old @leftovers).filter(leftover => leftover.disk != disk)
+  claim every home in @homes {
+    is_current(self, home) == (home == disk or is_current(old self, home))
+  }
+
+  claim every lag in @behind { lag.id == id }
   claim every other: Int {
     @copies_on(other) == if other == disk { 1 } else { (old self).copies_on(other) }
   }

@@ -1,14 +1,17 @@
 // The rules that every plan has to keep, worded for claims. None of this runs.
 
 import ../placement { PlacementMap }
-import ./batch { Limits, Proposal }
-import ./cluster { Disk, DiskId }
+import ./batch { Limits, Proposal, Reason }
+import ./cluster { Disk, DiskId, DiskState }
+import ./rules { has_readable_copy, is_current, is_up, readable_copies }
 
 // The batch isn't too long, and gives no disk too much at once or more than it has room for.
 pub spec fn keeps_its_limits(map: PlacementMap, limits: Limits, batch: [Proposal]) -> Bool {
   batch.size <= limits.moves
     and (every proposal in batch {
-      any disk in map.cluster.disks { disk.name == proposal.to and disk.state is :active }
+      any disk in map.cluster.disks {
+        disk.name == proposal.to and disk.state is :active and not disk.is_down
+      }
     })
     and every id, disk in map.cluster.disks {
       given = batch.count(proposal => proposal.to == disk.name)
@@ -25,24 +28,69 @@ pub spec fn moves_each_partition_once(map: PlacementMap, batch: [Proposal]) -> B
   }
 }
 
-// Restores come first, in order of how few copies they have, and then each of the other reasons.
+// Restores come first, in order of how few readable copies they have, and then each of the other
+// reasons.
 pub spec fn is_most_urgent_first(map: PlacementMap, batch: [Proposal]) -> Bool {
   every i, later in batch {
     (later.reason is :restore) == (later.replaces is none)
-      and (later.reason is :restore) == (copies_of(map, later.partition) < map.copies)
+      and has_the_copies_for(map, later.partition, later.reason)
       and every j in 0..i {
         Int(batch[j].reason) <= Int(later.reason)
-          and copies_of(map, batch[j].partition) <= copies_of(map, later.partition)
+          and if later.reason is :restore {
+            reads_of(map, batch[j].partition) <= reads_of(map, later.partition)
+          }
       }
   }
+}
+
+// Only a partition that's short is restored, and it gets no other move unless it may be waiting for
+// a down disk.
+pub spec fn has_the_copies_for(map: PlacementMap, index: Int, reason: Reason) -> Bool {
+  if reason is :restore {
+    copies_of(map, index) < map.copies
+  } else {
+    copies_of(map, index) == map.copies or has_room_away(map)
+  }
+}
+
+// A partition with a copy that's down or behind is only restored or drained.
+pub spec fn leaves_degraded_alone(map: PlacementMap, batch: [Proposal]) -> Bool {
+  every proposal in batch {
+    proposal.reason is :restore
+      or is_all_readable(map, proposal.partition)
+      or any disk in map.cluster.disks {
+        proposal.replaces == disk.name and disk.state is :draining
+      }
+  }
+}
+
+pub spec fn is_all_readable(map: PlacementMap, index: Int) -> Bool {
+  map.ledger.partitions.get(index) is some(partition) and every home in partition.homes {
+    is_current(partition, home) and is_up(map.cluster.disks, home)
+  }
+}
+
+pub spec fn has_room_away(map: PlacementMap) -> Bool {
+  any id in 0..map.cluster.disks.size { is_away(map, id) }
+}
+
+// The disk is down, and has room.
+pub spec fn is_away(map: PlacementMap, id: Int) -> Bool {
+  map.cluster.disks.get(id) is some(disk)
+    and disk.is_down
+    and disk.state is :active
+    and (map.ledger.used.get(id) else 0) < disk.capacity
 }
 
 // If the batch does anything else, each missing copy is on its way or has nowhere to go, since the
 // batch's restores fill every disk that isn't already its partition's home.
 pub spec fn leaves_no_restore_waiting(map: PlacementMap, batch: [Proposal]) -> Bool {
   (every proposal in batch { proposal.reason is :restore })
+    or has_room_away(map)
     or every index in 0..map.ledger.partitions.size {
-      copies_to_start(map, index) <= Int(any proposal in batch { proposal.partition == index })
+      copies_to_start(map, index) <= Int(any proposal in batch {
+        proposal.partition == index and proposal.reason is :restore
+      })
         or every id, disk in map.cluster.disks {
           is_home(map, index, id)
             or room_on(map, id)
@@ -88,10 +136,11 @@ pub spec fn copies_on_machine(disks: [Disk], id: Int, homes: [DiskId], leaving: 
   })
 }
 
-// The copies that a partition is missing, and that no move is making. A lost one can't have any.
+// The copies that a partition is missing, and that no move is making. One with no source can't have
+// any.
 pub spec fn copies_to_start(map: PlacementMap, index: Int) -> Int {
   partition = map.ledger.partitions.get(index) else return 0
-  if partition.homes.is_empty() { return 0 }
+  if not has_readable_copy(map.cluster.disks, partition) { return 0 }
   map.copies - partition.homes.size - Int(partition.move is some(move) and move.replaces is none)
 }
 
@@ -103,10 +152,15 @@ pub spec fn copies_of(map: PlacementMap, index: Int) -> Int {
   if map.ledger.partitions.get(index) is some(partition) { partition.homes.size } else { 0 }
 }
 
+pub spec fn reads_of(map: PlacementMap, index: Int) -> Int {
+  partition = map.ledger.partitions.get(index) else return 0
+  readable_copies(map.cluster.disks, partition).size
+}
+
 // The partition has a copy to copy from, and no move underway.
 pub spec fn is_idle(map: PlacementMap, index: Int) -> Bool {
   map.ledger.partitions.get(index) is some(partition)
-    and not partition.homes.is_empty()
+    and has_readable_copy(map.cluster.disks, partition)
     and partition.move is none
 }
 
@@ -116,5 +170,9 @@ pub spec fn arriving_at(map: PlacementMap, id: Int) -> Int {
 
 pub spec fn room_on(map: PlacementMap, id: Int) -> Int {
   disk = map.cluster.disks.get(id) else return 0
-  if disk.state is :active { disk.capacity - (map.ledger.used.get(id) else 0) } else { 0 }
+  if disk.state is :active and not disk.is_down {
+    disk.capacity - (map.ledger.used.get(id) else 0)
+  } else {
+    0
+  }
 }

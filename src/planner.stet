@@ -8,8 +8,8 @@ import ./chains { Chains, Need, could_part }
 import ./cluster { DiskId }
 import ./partition { Partition }
 import ./plan_rules {
-  copies_of, crowds_no_partition, is_most_urgent_first, keeps_its_limits, leaves_no_restore_waiting,
-  moves_each_partition_once,
+  has_room_away, leaves_degraded_alone, reads_of, copies_of, crowds_no_partition,
+  is_most_urgent_first, keeps_its_limits, leaves_no_restore_waiting, moves_each_partition_once,
 }
 import ./problem { Problem }
 import ./relays { Goal, Relays }
@@ -23,15 +23,18 @@ export fn plan(map: PlacementMap, limits: Limits) -> List<Proposal> fails Proble
   claim if succeeds { is_most_urgent_first(map, result) }
   claim if succeeds { leaves_no_restore_waiting(map, result) }
   claim if succeeds { crowds_no_partition(map, result) }
+  claim if succeeds { leaves_degraded_alone(map, result) }
 
   if limits.moves < 0 or limits.per_disk < 0 { fail Problem.bad_limit }
 
   var batch = Batch.new(map, limits)
   var (short, whole) = short_and_whole(map)
-  restore(edit batch, map, edit short)
+  restore(edit batch, map, short)
 
   // While a missing copy waits, no other move may take the room or the bandwidth.
   if short.any(index => batch.is_waiting_to_restore(index)) { return batch.proposals() }
+
+  prove none_is_waiting(map, batch.choices)
 
   // One that waits for a down disk holds back nothing, even its own partition's other moves.
   excused = short.filter(
@@ -39,6 +42,7 @@ export fn plan(map: PlacementMap, limits: Limits) -> List<Proposal> fails Proble
       and batch.waits_for_down_disk(map.ledger.partitions[index].homes, none)
   )
   whole += excused
+  prove are_whole(map, whole)
 
   // A copy that's been parted can't be moved back, so it waits for room to be made for those that
   // are missing or draining.
@@ -110,22 +114,25 @@ spec fn is_up_to(batch: Batch, map: PlacementMap, reason: Reason) -> Bool {
 }
 
 spec fn are_whole(map: PlacementMap, indexes: [Int]) -> Bool {
-  every index in indexes { copies_of(map, index) == map.copies }
+  every index in indexes { copies_of(map, index) == map.copies or has_room_away(map) }
 }
 
 // Those with the fewest readable copies go first.
-fn restore(edit batch: Batch, map: PlacementMap, edit short: List<Int>) {
+fn restore(edit batch: Batch, map: PlacementMap, short: [Int]) {
   proved require identical(batch.map, map) and batch.choices.is_empty()
   proved require every index in short { copies_of(map, index) < map.copies }
   claim is_up_to(batch, map, :restore) and batch.limits == old batch.limits
-  claim is_permutation(short, old short)
 
-  short.sort_by_int(index => map.ledger.partitions[index].read_count(map.cluster.disks))
-  for at, index in short {
+  var queue =
+    short.map(index => (map.ledger.partitions[index].read_count(map.cluster.disks), index))
+  queue.sort_by_int(entry => entry.0)
+  prove every entry in queue {
+    entry.0 == reads_of(map, entry.1) and copies_of(map, entry.1) < map.copies
+  }
+
+  for at, (_, index) in queue {
     invariant every choice in batch.choices {
-      every later in at..short.size {
-        copies_of(map, choice.partition) <= copies_of(map, short[later])
-      }
+      every later in at..queue.size { reads_of(map, choice.partition) <= queue[later].0 }
     }
 
     batch.offer(index, none, :restore)

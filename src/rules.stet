@@ -85,6 +85,23 @@ pub spec fn keeps_every_leftover(before: PlacementMap, after: PlacementMap) -> B
     }
 }
 
+// A copy that's behind stays so while it's a home. Its catch-up keeps its id, or gets a new one.
+pub spec fn keeps_copies_behind(before: PlacementMap, after: PlacementMap) -> Bool {
+  after.ledger.partitions.size == before.ledger.partitions.size
+    and every index, was in before.ledger.partitions {
+      now = after.ledger.partitions[index]
+      (every home in now.homes { is_current(was, home) or not is_current(now, home) })
+        and every lag in now.behind { was.behind.has(lag) or lag.id > before.epoch }
+    }
+}
+
+pub spec fn loses_no_partition(before: PlacementMap, after: PlacementMap) -> Bool {
+  after.ledger.partitions.size == before.ledger.partitions.size
+    and every index, was in before.ledger.partitions {
+      has_current_copy(after.ledger.partitions[index]) or not has_current_copy(was)
+    }
+}
+
 // The disk of that name is now in this state, and nothing else about any disk has changed.
 pub spec fn only_sets_state(
   before: PlacementMap,

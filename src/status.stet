@@ -2,9 +2,10 @@
 
 import ../placement { PlacementMap }
 import ./cluster { Disk, DiskId, DiskSpec }
+import ./partition { Partition }
 import ./rules { has_current_copy, has_readable_copy, readable_copies }
 import ./shares { fair_shares }
-import ./topology { Topology }
+import ./topology { Topology, is_topology_of }
 import ./work { OldCopy, is_the_old_data, old_data }
 
 pub data DiskStatus {
@@ -64,26 +65,26 @@ export fn status(map: PlacementMap) -> Status {
   var short = 0, lost = List<Int>(), sharing_rack = 0, in_one_rack = 0
   var unavailable = List<Int>(), degraded = 0, behind = List.filled(disks.size, 0)
   for index, partition in partitions {
+    invariant every i in lost { i < index }
+    invariant every i in unavailable { i < index }
+    invariant every i in 0..index {
+      lost.has(i) == not has_current_copy(partitions[i])
+        and unavailable.has(i)
+          == (has_current_copy(partitions[i]) and not has_readable_copy(disks, partitions[i]))
+    }
+
     if partition.is_lost() {
       lost.push(index)
     } else if partition.homes.size < map.copies {
       short += 1
     }
 
-    var reads: [DiskId] = partition.homes, readable = List<DiskId>()
-    if partition.has_unreadable_home(disks) {
-      readable = partition.reads(disks)
-      reads = readable
-      if not reads.is_empty() {
-        degraded += 1
-      } else if not partition.is_lost() {
-        unavailable.push(index)
-      }
-    }
-
+    reads = reads_of(partition, disks, topology)
+    if reads.share_a_rack { sharing_rack += 1 }
+    if reads.are_in_one_rack { in_one_rack += 1 }
+    if 0 < reads.count < partition.homes.size { degraded += 1 }
+    if reads.count == 0 and not partition.is_lost() { unavailable.push(index) }
     for lag in partition.behind { behind[lag.disk] += 1 }
-    if topology.shares_a_rack(reads) { sharing_rack += 1 }
-    if reads.size > 1 and topology.is_one_rack(reads) { in_one_rack += 1 }
   }
 
   Status {
@@ -99,6 +100,38 @@ export fn status(map: PlacementMap) -> Status {
     unavailable,
     degraded,
   }
+}
+
+data Reads { count: Int, share_a_rack: Bool, are_in_one_rack: Bool }
+
+fn reads_of(partition: Partition, disks: [Disk], topology: Topology) -> Reads {
+  proved require is_topology_of(topology, disks)
+  claim describes(result, disks, readable_copies(disks, partition))
+  claim (result.count > 0) == has_readable_copy(disks, partition)
+
+  if partition.has_unreadable_home(disks) { return Reads.of(partition.reads(disks), topology) }
+
+  // This is the usual case, and needs no new list.
+  prove readable_copies(disks, partition) == partition.homes
+  Reads.of(partition.homes, topology)
+}
+
+fn Reads.of(homes: [DiskId], topology: Topology) -> Reads {
+  claim every disks: List<Disk> {
+    if is_topology_of(topology, disks) { describes(result, disks, homes) }
+  }
+
+  Reads {
+    count: homes.size,
+    share_a_rack: topology.shares_a_rack(homes),
+    are_in_one_rack: homes.size > 1 and topology.is_one_rack(homes),
+  }
+}
+
+spec fn describes(reads: Reads, disks: [Disk], homes: [DiskId]) -> Bool {
+  reads.count == homes.size
+    and reads.share_a_rack == has_two_in_a_rack(disks, homes)
+    and reads.are_in_one_rack == are_all_in_a_rack(disks, homes)
 }
 
 spec fn has_two_in_a_rack(disks: [Disk], homes: [DiskId]) -> Bool {
