@@ -6,9 +6,9 @@ import ./cluster { DiskId, DiskState }
 import ./openings { Openings }
 import ./plan_rules {
   arriving_at, copies_in_rack, copies_of, copies_on_machine, copies_to_start, crowds_no_partition,
-  has_room_away, has_the_copies_for, is_all_readable, is_away, leaves_degraded_alone, reads_of,
-  is_home, is_idle, is_most_urgent_first, is_no_more_crowded, keeps_its_limits,
-  leaves_no_restore_waiting, moves_each_partition_once, room_on,
+  has_home_in_rack, may_be_passed_up, has_room_away, has_the_copies_for, is_all_readable, is_away,
+  leaves_degraded_alone, reads_of, is_home, is_idle, is_most_urgent_first, is_no_more_crowded,
+  keeps_its_limits, leaves_no_restore_waiting, moves_each_partition_once, room_on,
 }
 import ./shares { fair_shares }
 import ./topology { Crowding, Topology, is_topology_of }
@@ -82,6 +82,7 @@ pub type Batch {
   claim @away.is_open.size == @map.cluster.disks.size
     and every id, is_open in @away.is_open { is_open == is_away(@map, id) }
 
+  claim @roomy.counts_racks(@topology)
   claim is_topology_of(@topology, @map.cluster.disks)
   claim every choice in @choices { spares_its_partition(@map, choice) }
 
@@ -120,9 +121,13 @@ pub spec fn none_is_waiting(map: PlacementMap, choices: [Choice]) -> Bool {
 pub spec fn is_not_waiting(map: PlacementMap, choices: [Choice], index: Int) -> Bool {
   copies_to_start(map, index)
       <= Int(any choice in choices { choice.partition == index and choice.reason is :restore })
-    or has_room_away(map)
+    or (has_room_away(map)
+      and (not is_idle(map, index)
+        or any choice in choices { choice.partition == index and choice.reason is :restore }))
     or every id in 0..map.cluster.disks.size {
-      is_home(map, index, id) or room_on(map, id) <= restores_to(choices, id)
+      is_home(map, index, id)
+        or may_be_passed_up(map, index, id)
+        or room_on(map, id) <= restores_to(choices, id)
     }
 }
 
@@ -242,6 +247,11 @@ pub fn Batch.best_away(self, homes: [DiskId], leaving: DiskId?) -> Crowding? {
 // Whether a down disk has room for a copy, and every up disk with room would crowd it more.
 pub fn Batch.waits_for_down_disk(self, homes: [DiskId], leaving: DiskId?) -> Bool {
   claim if result { has_room_away(@map) }
+  claim if result and leaving is none {
+    every id, is_open in @roomy.is_open {
+      not is_open or has_home_in_rack(@map.cluster.disks, homes, id)
+    }
+  }
 
   away = @best_away(homes, leaving) else return false
   best = @roomy.best(@topology, homes, leaving) else return true

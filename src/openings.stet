@@ -12,14 +12,42 @@ pub type Openings {
 }
   claim @total == @is_open.count(is_open => is_open)
 
+// Each rack's count is that of its open disks.
+pub spec fn Openings.counts_racks(self, topology: Topology) -> Bool {
+  @is_open.size == topology.spots.size and every rack, count in @in_rack {
+    count == range_list(0, @is_open.size).count(disk => is_open_in(@is_open, topology, disk, rack))
+  }
+}
+
+spec fn is_open_in(open: [Bool], topology: Topology, disk: Int, rack: Int) -> Bool {
+  open.get(disk) == true and topology.spots.get(disk) is some(spot) and spot.rack == rack
+}
+
+// The disk is open, and none of these homes is in its rack.
+pub spec fn is_open_apart(open: [Bool], topology: Topology, disk: Int, homes: [DiskId]) -> Bool {
+  open.get(disk) == true and every home in homes {
+    topology.spots.get(home)?.rack != topology.spots.get(disk)?.rack
+  }
+}
+
+// The open disks that are apart from the first few homes, less the homes among them.
+spec fn left_apart(open: [Bool], topology: Topology, homes: [DiskId], first: [DiskId]) -> Int {
+  range_list(0, open.size).count(disk => is_open_apart(open, topology, disk, first))
+    - homes.count(home => is_open_apart(open, topology, home, first))
+}
+
 pub fn Openings.of(topology: Topology, is_open: pure fn(Int) -> Bool) -> Openings {
-  claim result.is_open.size == topology.spots.size
+  claim result.is_open.size == topology.spots.size and result.counts_racks(topology)
   claim every disk in 0..topology.spots.size { result.is_open[disk] == is_open(disk) }
 
   open = List.filled_by(topology.spots.size, is_open)
   var in_rack = List.filled(topology.rack_machines.size, 0)
   var on_machine = List.filled(topology.machine_disks.size, 0)
   for disk, spot in topology.spots {
+    invariant every rack, count in in_rack {
+      count == range_list(0, disk).count(each => is_open_in(open, topology, each, rack))
+    }
+
     in_rack[spot.rack] += Int(open[disk])
     on_machine[spot.machine] += Int(open[disk])
   }
@@ -34,8 +62,23 @@ pub fn Openings.is_empty(self) -> Bool { @total == 0 }
 
 pub fn Openings.close(edit self, topology: Topology, disk: Int) {
   claim @is_open == (old @is_open).with_item_at(disk, false)
+  claim if (old self).counts_racks(topology) { @counts_racks(topology) }
 
+  spec was = @is_open
   if not replace(edit @is_open[disk], false) { return }
+  prove every rack in 0..@in_rack.size {
+    range_list(0, was.size).count(each => is_open_in(@is_open, topology, each, rack))
+      == range_list(0, was.size).count(each => is_open_in(was, topology, each, rack))
+        - Int(is_open_in(was, topology, disk, rack))
+  } by {
+    count_differs_at(
+      range_list(0, was.size),
+      disk,
+      each => is_open_in(@is_open, topology, each, rack),
+      each => is_open_in(was, topology, each, rack),
+    )
+  }
+
   @total -= 1
   @in_rack[topology.spots[disk].rack] -= 1
   @on_machine[topology.spots[disk].machine] -= 1
@@ -56,6 +99,13 @@ pub fn Openings.best(
     }
   }
 
+  // If a rack with no copy has an open disk, that's found, and nothing is better.
+  claim if result is some(crowding) { crowding >= alone }
+  claim if leaving is none and @counts_racks(topology) and result != alone {
+    every disk in 0..@is_open.size { not is_open_apart(@is_open, topology, disk, homes) }
+  }
+
+  proof none_is_passed(@is_open, topology, homes)
   proof {
     if are_distinct(homes) { homes_are_all_that_is_open(@is_open, homes) }
   }
@@ -68,7 +118,13 @@ pub fn Openings.best(
       or most_on_machine < Int.max_value()
       or in_other_racks >= @total - homes.count(each => @is_open.get(each) == true)
 
+    invariant if best is some(crowding) { crowding >= alone }
+    invariant if leaving is none and @counts_racks(topology) {
+      in_other_racks == left_apart(@is_open, topology, homes, homes[..i])
+    }
+
     spot = spots[home]
+    proof pass_a_home(@is_open, topology, homes, i)
     is_counted = homes[..i].any(other => other != leaving and spots[other].rack == spot.rack)
     if home == leaving or is_counted { continue }
 
@@ -82,6 +138,7 @@ pub fn Openings.best(
     }
   }
 
+  prove homes.count(home => is_open_apart(@is_open, topology, home, homes)) == 0
   if in_other_racks > 0 { alone } else { best }
 }
 
@@ -94,6 +151,8 @@ fn Openings.best_in_rack(
   homes: [DiskId],
   leaving: DiskId?,
 ) -> Crowding {
+  claim result >= alone
+
   spots = topology.spots
   var on_other_machines = open, neighbors = 0, fewest = homes.size
   for i, home in homes {
@@ -135,4 +194,85 @@ proof fn homes_are_all_that_is_open(open: [Bool], homes: [DiskId]) {
     homes_are_all_that_is_open(closed, rest)
     count_same(rest, home => open.get(home) == true, home => closed.get(home) == true)
   }
+}
+
+proof fn none_is_passed(open: [Bool], topology: Topology, homes: [DiskId]) {
+  claim left_apart(open, topology, homes, homes[..0])
+    == open.count(each => each) - homes.count(home => open.get(home) == true)
+
+  count_by_index(open, open.size)
+  count_same(
+    range_list(0, open.size),
+    disk => is_open_apart(open, topology, disk, homes[..0]),
+    disk => open.get(disk) == true,
+  )
+  count_same(
+    homes,
+    home => is_open_apart(open, topology, home, homes[..0]),
+    home => open.get(home) == true,
+  )
+}
+
+proof fn count_by_index(open: [Bool], n: Int) {
+  require 0 <= n <= open.size
+  claim range_list(0, n).count(disk => open.get(disk) == true) == open[..n].count(each => each)
+
+  if n > 0 { count_by_index(open, n - 1) }
+}
+
+// The first home in a rack takes that rack's open disks out of the count, and a later one takes
+// none.
+proof fn pass_a_home(open: [Bool], topology: Topology, homes: [DiskId], i: Int) {
+  require 0 <= i < homes.size
+  claim if open.size == topology.spots.size and topology.spots.get(homes[i]) is some(spot) {
+    left_apart(open, topology, homes, homes[..i])
+        - left_apart(open, topology, homes, homes[..i + 1])
+      == if any other in homes[..i] { topology.spots.get(other)?.rack == spot.rack } {
+        0
+      } else {
+        range_list(0, open.size).count(disk => is_open_in(open, topology, disk, spot.rack))
+          - homes.count(home => is_open_in(open, topology, home, spot.rack))
+      }
+  }
+
+  if open.size == topology.spots.size and topology.spots.get(homes[i]) is some(spot) {
+    (before, after) = (homes[..i], homes[..i + 1])
+    if any other in before { topology.spots.get(other)?.rack == spot.rack } {
+      count_same(
+        range_list(0, open.size),
+        d => is_open_apart(open, topology, d, before),
+        d => is_open_apart(open, topology, d, after),
+      )
+      count_same(
+        homes,
+        d => is_open_apart(open, topology, d, before),
+        d => is_open_apart(open, topology, d, after),
+      )
+    } else {
+      count_splits(
+        range_list(0, open.size),
+        d => is_open_apart(open, topology, d, before),
+        d => is_open_apart(open, topology, d, after),
+        d => is_open_in(open, topology, d, spot.rack),
+      )
+      count_splits(
+        homes,
+        d => is_open_apart(open, topology, d, before),
+        d => is_open_apart(open, topology, d, after),
+        d => is_open_in(open, topology, d, spot.rack),
+      )
+    }
+  }
+}
+
+proof fn count_splits<T: Exact>(
+  items: [T],
+  all: fn(T) -> Bool,
+  one: fn(T) -> Bool,
+  other: fn(T) -> Bool,
+) {
+  require every item in items { Int(all(item)) == Int(one(item)) + Int(other(item)) }
+  claim items.count(all) == items.count(one) + items.count(other)
+
+  if not items.is_empty() { count_splits(items[1..], all, one, other) }
 }

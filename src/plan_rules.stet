@@ -74,6 +74,17 @@ pub spec fn has_room_away(map: PlacementMap) -> Bool {
   any id in 0..map.cluster.disks.size { is_away(map, id) }
 }
 
+// A down disk might crowd a missing copy less than this disk would.
+pub spec fn may_be_passed_up(map: PlacementMap, index: Int, id: Int) -> Bool {
+  has_room_away(map)
+    and map.ledger.partitions.get(index) is some(partition)
+    and has_home_in_rack(map.cluster.disks, partition.homes, id)
+}
+
+pub spec fn has_home_in_rack(disks: [Disk], homes: [DiskId], id: Int) -> Bool {
+  any home in homes { disks.get(home)?.rack == disks.get(id)?.rack }
+}
+
 // The disk is down, and has room.
 pub spec fn is_away(map: PlacementMap, id: Int) -> Bool {
   map.cluster.disks.get(id) is some(disk)
@@ -83,16 +94,21 @@ pub spec fn is_away(map: PlacementMap, id: Int) -> Bool {
 }
 
 // If the batch does anything else, each missing copy is on its way or has nowhere to go, since the
-// batch's restores fill every disk that isn't already its partition's home.
+// batch's restores fill every disk that isn't already its partition's home. While a down disk has
+// room, this leaves out the racks that have a copy, and a partition that's getting one already.
 pub spec fn leaves_no_restore_waiting(map: PlacementMap, batch: [Proposal]) -> Bool {
   (every proposal in batch { proposal.reason is :restore })
-    or has_room_away(map)
     or every index in 0..map.ledger.partitions.size {
       copies_to_start(map, index) <= Int(any proposal in batch {
         proposal.partition == index and proposal.reason is :restore
       })
+        or (has_room_away(map)
+          and (not is_idle(map, index) or any proposal in batch {
+            proposal.partition == index and proposal.reason is :restore
+          }))
         or every id, disk in map.cluster.disks {
           is_home(map, index, id)
+            or may_be_passed_up(map, index, id)
             or room_on(map, id)
               <= batch.count(each => each.reason is :restore and each.to == disk.name)
         }
