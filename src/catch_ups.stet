@@ -20,8 +20,6 @@ export fn catch_ups(map: PlacementMap) -> List<CatchUp> {
 
   var found = List<CatchUp>()
   for index, partition in map.ledger.partitions {
-    invariant every earlier in 0..index { has_all_of(map, earlier, found) }
-
     if not partition.behind.is_empty() { found += catch_ups_of(map, index) }
   }
 

@@ -78,7 +78,6 @@ pub fn Ledger.note_outages(edit self, disks: [Disk], id: Int) {
   claim every index, was in old @partitions { has_noted(was, @partitions[index], disks, id) }
 
   for index in 0..@partitions.size {
-    invariant @used == old @used
     invariant every i, was in old @partitions {
       if i < index { has_noted(was, @partitions[i], disks, id) } else { @partitions[i] == was }
     }

@@ -105,7 +105,6 @@ pub fn Openings.best(
     every disk in 0..@is_open.size { not is_open_apart(@is_open, topology, disk, homes) }
   }
 
-  proof none_is_passed(@is_open, topology, homes)
   proof {
     if are_distinct(homes) { homes_are_all_that_is_open(@is_open, homes) }
   }
@@ -196,30 +195,6 @@ proof fn homes_are_all_that_is_open(open: [Bool], homes: [DiskId]) {
   }
 }
 
-proof fn none_is_passed(open: [Bool], topology: Topology, homes: [DiskId]) {
-  claim left_apart(open, topology, homes, homes[..0])
-    == open.count(each => each) - homes.count(home => open.get(home) == true)
-
-  count_by_index(open, open.size)
-  count_same(
-    range_list(0, open.size),
-    disk => is_open_apart(open, topology, disk, homes[..0]),
-    disk => open.get(disk) == true,
-  )
-  count_same(
-    homes,
-    home => is_open_apart(open, topology, home, homes[..0]),
-    home => open.get(home) == true,
-  )
-}
-
-proof fn count_by_index(open: [Bool], n: Int) {
-  require 0 <= n <= open.size
-  claim range_list(0, n).count(disk => open.get(disk) == true) == open[..n].count(each => each)
-
-  if n > 0 { count_by_index(open, n - 1) }
-}
-
 // The first home in a rack takes that rack's open disks out of the count, and a later one takes
 // none.
 proof fn pass_a_home(open: [Bool], topology: Topology, homes: [DiskId], i: Int) {
@@ -249,12 +224,6 @@ proof fn pass_a_home(open: [Bool], topology: Topology, homes: [DiskId], i: Int) 
         d => is_open_apart(open, topology, d, after),
       )
     } else {
-      count_splits(
-        range_list(0, open.size),
-        d => is_open_apart(open, topology, d, before),
-        d => is_open_apart(open, topology, d, after),
-        d => is_open_in(open, topology, d, spot.rack),
-      )
       count_splits(
         homes,
         d => is_open_apart(open, topology, d, before),

@@ -169,7 +169,6 @@ pub fn Partition.confirm(edit self) {
   }
 
   @homes.push(move.to)
-  prove is_current(self, move.to) and @homes[@homes.size - 1] == move.to
 }
 
 pub spec fn keeps_who_is_current(was: Partition, now: Partition) -> Bool {
