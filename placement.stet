@@ -13,8 +13,9 @@ import ./src/reboots
 import ./src/rules {
   has_catch_up, has_disk, has_ends, has_leftover, has_move, has_readable_copy, is_current,
   is_leftover, is_named, is_same_map, is_within, joins_a_copy, keeps_copies_behind,
-  loses_no_partition, keeps_every_home, keeps_every_leftover, may_recover, may_start, only_changes,
-  only_marks, only_sets_state, spares_the_rack, starts_only_safe_moves, writes_reach_current_copies,
+  keeps_every_home, keeps_every_leftover, loses_no_partition, may_recover, may_start, only_changes,
+  only_down_copies_fall_behind, only_marks, only_sets_state, spares_the_rack,
+  starts_only_safe_moves, writes_reach_current_copies,
 }
 import ./src/saving
 import ./src/status
@@ -64,6 +65,7 @@ pub type PlacementMap {
   claim every method except [confirm, lose_disk, recover] { keeps_every_home(old self, self) }
   claim every method except [deleted, lose_disk, recover] { keeps_every_leftover(old self, self) }
   claim every method except [caught_up, recover] { keeps_copies_behind(old self, self) }
+  claim every method { only_down_copies_fall_behind(old self, self) }
   claim every method except [lose_disk] { loses_no_partition(old self, self) }
 
   // A disk stays draining, or down. Each of these six changes only the disks that it names.

@@ -6,9 +6,9 @@ import ./cluster { DiskId, DiskState }
 import ./openings { Openings }
 import ./plan_rules {
   arriving_at, copies_in_rack, copies_of, copies_on_machine, copies_to_start, crowds_no_partition,
-  has_home_in_rack, may_be_passed_up, has_room_away, has_the_copies_for, is_all_readable, is_away,
-  leaves_degraded_alone, reads_of, is_home, is_idle, is_most_urgent_first, is_no_more_crowded,
-  keeps_its_limits, leaves_no_restore_waiting, moves_each_partition_once, room_on,
+  has_home_in_rack, has_room_away, has_the_copies_for, is_all_readable, is_away, is_home, is_idle,
+  is_most_urgent_first, is_no_more_crowded, keeps_its_limits, leaves_degraded_alone,
+  leaves_no_restore_waiting, may_be_passed_up, moves_each_partition_once, reads_of, room_on,
 }
 import ./shares { fair_shares }
 import ./topology { Crowding, Topology, is_topology_of }
@@ -118,6 +118,7 @@ pub spec fn none_is_waiting(map: PlacementMap, choices: [Choice]) -> Bool {
 }
 
 // The partition's missing copies are all on their way, or the restores have left no room for them.
+// It has the same exceptions for down disks as `leaves_no_restore_waiting`.
 pub spec fn is_not_waiting(map: PlacementMap, choices: [Choice], index: Int) -> Bool {
   copies_to_start(map, index)
       <= Int(any choice in choices { choice.partition == index and choice.reason is :restore })

@@ -8,8 +8,8 @@ import ./chains { Chains, Need, could_part }
 import ./cluster { DiskId }
 import ./partition { Partition }
 import ./plan_rules {
-  has_room_away, leaves_degraded_alone, reads_of, copies_of, crowds_no_partition,
-  is_most_urgent_first, keeps_its_limits, leaves_no_restore_waiting, moves_each_partition_once,
+  copies_of, crowds_no_partition, has_room_away, is_most_urgent_first, keeps_its_limits,
+  leaves_degraded_alone, leaves_no_restore_waiting, moves_each_partition_once, reads_of,
 }
 import ./problem { Problem }
 import ./relays { Goal, Relays }
@@ -37,10 +37,11 @@ export fn plan(map: PlacementMap, limits: Limits) -> List<Proposal> fails Proble
   prove none_is_waiting(map, batch.choices)
 
   // One that waits for a down disk holds back nothing, even its own partition's other moves.
-  excused = short.filter(
-    index => batch.can_move(index)
-      and batch.waits_for_down_disk(map.ledger.partitions[index].homes, none)
-  )
+  excused = short.filter(index => {
+    homes = map.ledger.partitions[index].homes
+    batch.can_move(index) and batch.waits_for_down_disk(homes, none)
+  })
+
   whole += excused
   prove are_whole(map, whole)
 
@@ -113,6 +114,7 @@ spec fn is_up_to(batch: Batch, map: PlacementMap, reason: Reason) -> Bool {
     and every choice in batch.choices { Int(choice.reason) <= Int(reason) }
 }
 
+// A partition whose missing copy waits for a down disk is planned as if it were whole.
 spec fn are_whole(map: PlacementMap, indexes: [Int]) -> Bool {
   every index in indexes { copies_of(map, index) == map.copies or has_room_away(map) }
 }

@@ -95,6 +95,15 @@ pub spec fn keeps_copies_behind(before: PlacementMap, after: PlacementMap) -> Bo
     }
 }
 
+pub spec fn only_down_copies_fall_behind(before: PlacementMap, after: PlacementMap) -> Bool {
+  after.ledger.partitions.size == before.ledger.partitions.size
+    and every index, was in before.ledger.partitions {
+      every lag in after.ledger.partitions[index].behind {
+        not is_current(was, lag.disk) or not is_up(after.cluster.disks, lag.disk)
+      }
+    }
+}
+
 pub spec fn loses_no_partition(before: PlacementMap, after: PlacementMap) -> Bool {
   after.ledger.partitions.size == before.ledger.partitions.size
     and every index, was in before.ledger.partitions {
