@@ -14,14 +14,11 @@ data Saved is Bytes {
   epoch: Int,
   disks: List<Disk>,
   partitions: List<SavedPartition>,
+  // This is by partition, or empty if nothing is behind, so that it usually costs nothing.
+  behind: List<List<Lag>> = [],
 }
 
-data SavedPartition {
-  homes: List<DiskId>,
-  move: Transfer?,
-  leftovers: List<Leftover>,
-  behind: List<Lag> = [],
-}
+data SavedPartition { homes: List<DiskId>, move: Transfer?, leftovers: List<Leftover> }
 
 // No real map gets this far, and one that claimed to could overflow its epoch.
 const last_epoch = 1 << 62
@@ -31,10 +28,16 @@ export fn save(map: PlacementMap) -> List<u8> {
     homes: each.homes,
     move: each.move,
     leftovers: each.leftovers,
-    behind: each.behind,
   })
 
-  seal(Saved { copies: map.copies, epoch: map.epoch, disks: map.cluster.disks, partitions })
+  is_any_behind = map.ledger.partitions.any(each => not each.behind.is_empty())
+  behind: List<List<Lag>> = if is_any_behind {
+    map.ledger.partitions.map(each => each.behind)
+  } else {
+    []
+  }
+
+  seal(Saved { copies: map.copies, epoch: map.epoch, disks: map.cluster.disks, partitions, behind })
 }
 
 export fn load(saved: [u8]) -> PlacementMap fails Problem {
@@ -78,12 +81,19 @@ spec fn records(saved: Saved, map: PlacementMap) -> Bool {
     and saved.epoch == map.epoch
     and saved.disks == map.cluster.disks
     and saved.partitions.size == map.ledger.partitions.size
+    and (saved.behind.is_empty()
+      or (saved.behind.size == saved.partitions.size
+        and any lags in saved.behind { not lags.is_empty() }))
     and every index, partition in map.ledger.partitions {
       each = saved.partitions[index]
       each.homes == partition.homes
         and each.move == partition.move
         and each.leftovers == partition.leftovers
-        and each.behind == partition.behind
+        and if saved.behind.is_empty() {
+          partition.behind.is_empty()
+        } else {
+          saved.behind.get(index) == partition.behind
+        }
     }
 }
 
@@ -95,6 +105,10 @@ fn rebuild(saved: Saved) -> PlacementMap? {
   }
 
   if saved.epoch > last_epoch { return none }
+  if not saved.behind.is_empty() {
+    if saved.behind.size != saved.partitions.size { return none }
+    if saved.behind.all(lags => lags.is_empty()) { return none }
+  }
 
   cluster = try Cluster.rebuild(saved.disks)
   var partitions = List<Partition>()
@@ -103,7 +117,8 @@ fn rebuild(saved: Saved) -> PlacementMap? {
       if records(saved, map) { partitions == map.ledger.partitions[..at] }
     }
 
-    partitions.push(try Partition.of(each.homes, each.move, each.leftovers, each.behind))
+    behind: [Lag] = if saved.behind.is_empty() { [] } else { saved.behind[at] }
+    partitions.push(try Partition.of(each.homes, each.move, each.leftovers, behind))
   }
 
   assemble(saved.copies, saved.epoch, cluster, partitions)

@@ -57,7 +57,7 @@ test "bytes that are cut short or changed are refused" {
 
 test "a map that breaks a rule is refused, even with a good checksum" {
   var saved = unseal(save(busy_map())) else panic("it was just sealed")
-  match each(0..=19) {
+  match each(0..=21) {
     0 => saved.partitions = []
     1 => saved.epoch = each(-1, 3, Int.max_value())
     2 => saved.copies = 1
@@ -73,10 +73,12 @@ test "a map that breaks a rule is refused, even with a good checksum" {
     12 => saved.partitions[0].move = Transfer { id: 3, to: 2, replaces: none }
     13 => saved.disks[2].is_down = true
     14 => saved.disks[1].is_down = true
-    15 => saved.partitions[1].behind = [Lag { id: 1, disk: each(0, 9) }]
-    16 => saved.partitions[1].behind = [Lag { id: 99, disk: 1 }]
-    17 => saved.partitions[1].behind = [Lag { id: 1, disk: 1 }, Lag { id: 2, disk: 1 }]
-    18 => saved.partitions[1].behind = [Lag { id: 1, disk: 1 }, Lag { id: 1, disk: 3 }]
+    15 => saved.behind = [[], [Lag { id: 1, disk: each(0, 9) }]]
+    16 => saved.behind = [[], [Lag { id: 99, disk: 1 }]]
+    17 => saved.behind = [[], [Lag { id: 1, disk: 1 }, Lag { id: 2, disk: 1 }]]
+    18 => saved.behind = [[], [Lag { id: 1, disk: 1 }, Lag { id: 1, disk: 3 }]]
+    19 => saved.behind = [[Lag { id: 1, disk: 1 }]]
+    20 => saved.behind = [[], []]
     else => saved.partitions[0].move = Transfer { id: 99, to: 2, replaces: 0 }
   }
 
@@ -91,6 +93,7 @@ test "whatever loads is saved again as it was" (drawn: Saved) {
     drawn,
     Saved { ..good, copies: drawn.copies },
     Saved { ..good, epoch: drawn.epoch },
+    Saved { ..good, behind: drawn.behind },
   ]
   for disk in drawn.disks { tries.push(Saved { ..good, disks: good.disks + [disk] }) }
   for each in drawn.partitions { tries.push(Saved { ..good, partitions: [each] }) }

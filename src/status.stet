@@ -64,6 +64,7 @@ export fn status(map: PlacementMap) -> Status {
   topology = Topology.of(disks)
   var short = 0, lost = List<Int>(), sharing_rack = 0, in_one_rack = 0
   var unavailable = List<Int>(), degraded = 0, behind = List.filled(disks.size, 0)
+  is_any_down = disks.any(disk => disk.is_down)
   for index, partition in partitions {
     invariant every i in lost { i < index }
     invariant every i in unavailable { i < index }
@@ -79,7 +80,8 @@ export fn status(map: PlacementMap) -> Status {
       short += 1
     }
 
-    reads = reads_of(partition, disks, topology)
+    prove every home in partition.homes { partition.copies_on(home) > 0 and home < disks.size }
+    reads = reads_of(partition, disks, topology, is_any_down)
     if reads.share_a_rack { sharing_rack += 1 }
     if reads.are_in_one_rack { in_one_rack += 1 }
     if 0 < reads.count < partition.homes.size { degraded += 1 }
@@ -104,12 +106,16 @@ export fn status(map: PlacementMap) -> Status {
 
 data Reads { count: Int, share_a_rack: Bool, are_in_one_rack: Bool }
 
-fn reads_of(partition: Partition, disks: [Disk], topology: Topology) -> Reads {
+fn reads_of(partition: Partition, disks: [Disk], topology: Topology, is_any_down: Bool) -> Reads {
+  proved require is_any_down or every disk in disks { not disk.is_down }
+  proved require every home in partition.homes { home < disks.size }
   proved require is_topology_of(topology, disks)
   claim describes(result, disks, readable_copies(disks, partition))
   claim (result.count > 0) == has_readable_copy(disks, partition)
 
-  if partition.has_unreadable_home(disks) { return Reads.of(partition.reads(disks), topology) }
+  if (is_any_down or not partition.behind.is_empty()) and partition.has_unreadable_home(disks) {
+    return Reads.of(partition.reads(disks), topology)
+  }
 
   // This is the usual case, and needs no new list.
   prove readable_copies(disks, partition) == partition.homes
