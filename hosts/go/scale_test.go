@@ -115,6 +115,27 @@ func timedSettle(m *Map) (moves, batches int64, slowest time.Duration) {
 	}
 }
 
+// Every missing copy belongs in a rack that's down, while a disk in another rack is drained.
+func TestWaitingAtScale(t *testing.T) {
+	partitions := *scalePartitions
+	disks := grid(3, max(partitions/3000, 2), 10, 1000)
+	m := must(New(partitions, 3, disks))
+	defer m.Close()
+	rack := namesOf(disks[:len(disks)/3])
+	for _, name := range rack[:len(rack)/4] {
+		must(m.LoseDisk(name))
+	}
+	must(m.MarkDown(rack[len(rack)/4:]))
+	missing := must(m.Status()).Short
+	last := disks[len(disks)-1].Name
+	must(m.DrainDisk(last))
+
+	moves, batches, slowest := timedSettle(m)
+	t.Logf("with %d copies waiting, %d moves in %d batches; slowest Plan %v", missing, moves, batches, slowest)
+	wantEqual(t, must(m.Status()).Short, missing)
+	check(m.RemoveDisk(last))
+}
+
 // Half of a small rack is lost, and restoring its copies fills every rack but the largest.
 func TestPartingAtScale(t *testing.T) {
 	n := max(*scalePartitions/1200, 1)
