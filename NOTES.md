@@ -53,6 +53,7 @@
 - Reporting a catch-up is refused if it has no sources, or if since it was listed the copy has caught up or gone, its disk has been down, or its partition has been recovered.
 - A copy that's down or behind isn't missing, and counts in its rack and machine. Its partition is planned only to restore or drain a copy, though `Start` takes any move that keeps the rack rule. Restores go in order of fewest readable copies.
 - A planned copy waits for a down disk's room only if every up disk with room would crowd it more, by rack or by machine. No room is made for it, and it holds back no other move, even of its partition's other copies.
+- During an outage, room for a missing or a draining copy may be made by moving another to a disk that already has its share. None is made on a map that would have an empty plan without the outage.
 - Released data on a down disk is listed, but no plan waits for it. So where the rules above say that `Releases` is empty, they leave it out.
 - Asking whether disks can go down gives the partitions that are read from one of them and would have fewer readable copies than the number. A negative number is refused as a bad limit.
 - A partition is degraded if it's readable and has a copy that's down or behind. A disk's count of copies that are behind includes those of lost partitions, and is kept while it's down.

@@ -13,7 +13,7 @@ go run ./controller
 go test ./...
 ```
 
-[hosts/go/controller](hosts/go/controller) is a small controller to start from. It adds a rack, drains a disk and loses another, with clients writing and a crash in every batch. To use the package from your own module, run `go mod edit -require placement@v0.0.0 -replace placement=PATH/hosts/go`, and import `"placement"`. `go doc -all placement` then describes each call.
+[hosts/go/controller](hosts/go/controller) is a small controller to start from. It adds a rack, drains a disk, loses another and reboots every machine in turn, with clients writing and a crash in every batch and reboot. To use the package from your own module, run `go mod edit -require placement@v0.0.0 -replace placement=PATH/hosts/go`, and import `"placement"`. `go doc -all placement` then describes each call.
 
 ## Using it
 
@@ -50,64 +50,97 @@ for _, release := range releases {
 | Make, keep and reopen a map | `New`, `Save`, `Load`, `Close` |
 | Find a key's disks | `PartitionOf`, `Lookup` |
 | Change the disks | `AddDisk`, `DrainDisk`, `ResumeDisk`, `RemoveDisk`, `LoseDisk` |
+| Reboot a machine | `AtRisk`, `MarkDown`, `MarkUp`, `CatchUps`, `CaughtUp` |
 | Move copies | `Plan`, `Start`, `Confirm`, `Cancel`, `Moves` |
 | Delete old copies | `Releases`, `Deleted` |
-| See shares, shared racks, losses and old data, or bring a lost partition back | `Status`, `Recover` |
+| See shares, shared racks, outages, losses and old data, or bring a lost partition back | `Status`, `Recover` |
 
-A plan restores missing copies, starting with the partitions that have the fewest. Then it empties draining disks, parts copies that had to share a rack or a machine, and evens out the disks. Shares follow capacity, as far as keeping copies apart allows. Where a whole machine or rack is full, disks can settle off their shares, since no partition is made more crowded for the sake of balance. In a cluster that's almost full, a copy can stay missing or on a draining disk. Adding room mends those.
+A plan restores missing copies, starting with the partitions that have the fewest readable ones. Then it empties draining disks, parts copies that had to share a rack or a machine, and evens out the disks. Shares follow capacity, as far as keeping copies apart allows. Where a whole machine or rack is full, disks can settle off their shares, since no partition is made more crowded for the sake of balance. In a cluster that's almost full, a copy can stay missing or on a draining disk. Adding room mends those.
 
 If copies share a rack while the other racks are full, plans make room to part them, by a chain of moves that crowds no partition by rack or by machine. That comes before shares, and after any room that can be made for a missing or a draining copy. One kind of chain is too costly to look for in full: with five copies or more, plans may miss one in which a copy lands on a machine that has another of its partition's. If a missing or a draining copy might need such a chain, no room is made for parting.
 
-`Status` shows what's at risk. `SharingRack` counts the partitions with two complete copies in one rack, avoidably or not, and `InOneRack` those of them with none elsewhere. `OldData` lists the released data of lost partitions, with each one's latest first, and whether it was ever a complete copy. `Recover` a partition from it, or give it up by `Deleted`. A map that was saved before `OldData` existed still loads, and calls none of the data that it had released complete. That older library may refuse a newer save.
+`Status` shows what's at risk. `SharingRack` counts the partitions with two readable copies in one rack, avoidably or not, and `InOneRack` those of them with none elsewhere. `OldData` lists the released data of lost partitions, with each one's latest first, and whether it was ever a complete copy. `Recover` a partition from it, or give it up by `Deleted`. A map that was saved before `OldData` existed still loads, and calls none of the data that it had released complete. One from before disks could be down loads with every disk up. An older library may refuse a newer save.
+
+### Disks that are down
+
+```go
+atRisk, _ := m.AtRisk(disks, 2) // Wait while this lists any partition.
+canceled, _ := m.MarkDown(disks)
+// Save the map, stop the copying for the canceled moves, and reboot the machine.
+m.MarkUp(disks)
+
+// Save the map again.
+catchUps, _ := m.CatchUps()
+for _, catchUp := range catchUps {
+	// Make catchUp.Disk's copy match one of catchUp.Sources. If there are none, try again later.
+	m.CaughtUp(catchUp)
+}
+```
+
+A down disk keeps its copies and its share, is in no route, and receives nothing. A copy on it falls *behind* as soon as its partition can be written without it. Once the disk is up, that copy is written, but isn't read until it has caught up. Any other copy is *current*, and is *readable* while its disk is up. If a partition's current copies are all down, its lookups fail with `ErrPartitionUnavailable` until one returns. If it has none, it's lost, and `Recover` can vouch for one that's behind.
+
+A partition with a copy that's down or behind is only planned to restore or drain a copy. A copy waits for a down disk's room only if every up disk with room would crowd it more, and all other work goes on. `Status` has each disk's `Down` and `Behind`, the `Unavailable` partitions, and how many are `Degraded`.
+
+### The controller's duties
 
 The library can't see the disks, so the controller has three duties:
 - **Save before acting.** A change has to be stored durably before anything is copied, deleted or routed by it. So hold back lookups between a change and its save, or serve them from a second map that's loaded from the saved bytes.
-- **Confirm only a complete copy,** which includes any write that was sent by a route from before the move started.
-- **Finish or cancel every move, and report every deletion.** Plans wait for them, so an empty plan means that rebalancing has ended only if `Moves` and `Releases` are empty too. Stop any deletion that's still pending on a disk before you `Recover` that partition there, or add the disk again after losing it, since the map no longer keeps the partition away from it.
+- **Confirm only a complete copy,** which includes any write that was sent by a route from before the move started. The same goes for a catch-up, and any route from before its disk was marked up.
+- **Finish or cancel every move, and report every deletion.** Plans wait for them, so an empty plan means that rebalancing has ended only if `Moves` and `Releases` are empty too, and nothing is down or behind. They don't wait for a deletion on a down disk, but they do for a move whose sources are all down. Stop any deletion that's still pending on a disk before you `Recover` that partition there, or add the disk again after losing it, since the map no longer keeps the partition away from it.
 
-A map has up to 2³² − 1 partitions, as memory allows, and up to 255 copies of each. With a million partitions, three copies and 10,000 disks, it saves to 11 MB in 0.15 s, a lookup takes 1 to 2 µs, and a plan of up to 10,000 moves takes 0.1 to 0.5 s, or up to 1 s if it looks for room to part copies. A change waits for a running plan or save, and lookups wait for the change. Planning is much slower with hundreds of copies, at 40 s for 1,000 partitions of 255. Each disk that has gone keeps a record, too: 100,000 of those took a plan on 1,000 disks from 0.02 s to 0.9 s. For the times on your machine, run `go test -run AtScale -v -partitions 1048576` in hosts/go.
+### Sizes and times
+
+A map has up to 2³² − 1 partitions, as memory allows, and up to 255 copies of each. With a million partitions, three copies and 10,000 disks, it saves to 11 MB in 0.15 s, a lookup takes 1 to 2 µs, and a plan of up to 10,000 moves takes 0.1 to 0.5 s, or up to 1 s if it looks for room to part copies. Marking a tenth of the disks down takes 0.1 s, and listing their 300,000 catch-ups 0.3 s. A change waits for a running plan or save, and lookups wait for the change. Planning is much slower with hundreds of copies, at 40 s for 1,000 partitions of 255. Each disk that has gone keeps a record, too: 100,000 of those took a plan on 1,000 disks from 0.02 s to 0.9 s. For the times on your machine, run `go test -run AtScale -v -partitions 1048576` in hosts/go.
 
 ## What's proved and what's tested
 
 The proofs are about the Stet library, for every map and every call that returns. They don't show that a call never panics or that it ends. A panic reaches Go as `ErrStopped`.
 
 **Proved of moves**
-- A move that would put a second copy in a rack, besides any that it replaces, is refused if a rack with none has a disk with room. So is one that would take a copy out of a rack of its own to join another, unless its disk is draining. This is checked on every `Start`, whoever proposed the move, and a move that breaks no rule is accepted.
-- A partition has at most one move underway, and that move never changes its destination. It never has more homes than it should have copies.
-- Each `Move` from `Start` or `Moves` has the partition, destination and replaced disk that are on record. Its sources are the disks that a lookup reads, and its destination is written but not read. `Moves` lists each move once, and `DrainDisk` and `LoseDisk` end and return exactly those that were heading to that disk.
+- A move that would put a second copy in a rack, besides any that it replaces, is refused if a rack with none has a disk with room, up or down. So is one that would take a copy out of a rack of its own to join another, unless its disk is draining. This is checked on every `Start`, whoever proposed the move, and a move that breaks no rule is accepted.
+- No move of a lost or unavailable partition starts. A partition has at most one move underway, and that move never changes its destination. It never has more homes than it should have copies.
+- Each `Move` from `Start` or `Moves` has the partition, destination and replaced disk that are on record. Its sources are the disks that a lookup reads, and its destination is written but not read. `Moves` lists each move once, and `DrainDisk`, `LoseDisk` and `MarkDown` end and return exactly those that were heading to their disks.
 - `Confirm` and `Cancel` succeed just for a move that's underway, and end it. The first makes its destination a home and releases the copy that it replaces, and the second releases its destination. A new move's id is greater than any before it, so a stale call can't end a later move. Loading an older save takes the ids back too.
 
 **Proved of copies and disks**
-- A copy stops being a home only when the move that replaces it is confirmed, or its disk is lost. After `New`, a disk becomes a home only by `Confirm` or `Recover`, which gives a partition that has no home the disk that it names.
-- A lookup reads from exactly the homes, and writes to those and to the move's destination.
-- `Releases` lists all the released data of partitions that have a home, and never names a disk where that partition is read or written. `OldData` lists that of the other partitions. Neither lists anything else, or anything twice.
+- A copy stops being a home only when the move that replaces it is confirmed, or its disk is lost. After `New`, a disk becomes a home only by `Confirm` or `Recover`, which makes the disk that it names a lost partition's only current copy.
+- A lookup succeeds just if there's a readable copy. It reads from exactly those, and writes to the homes that are up and to the move's destination.
+- `Releases` lists all the released data of partitions that aren't lost, and never names a disk where that partition is read or written. `OldData` lists that of the other partitions. Neither lists anything else, or anything twice.
 - `OldData` calls data complete only if a confirmed move replaced it, and never if a canceled move left it.
-- `SharingRack` and `InOneRack` count exactly the partitions whose homes share a rack, or are two or more and all in one.
+- `SharingRack` and `InOneRack` count exactly the partitions whose reads share a rack, or are two or more and all in one.
 - Released data stays on record, and keeps its partition off that disk, until it's reported deleted, the disk is lost, or `Recover` makes it a home again. `Deleted` accepts every release that's on record, and forgets that one alone.
-- No move is ever heading to a draining disk, and a disk stays draining until it's resumed, removed or lost. Only an empty disk can be removed, and a machine's disks are all in one rack.
+- No move is ever heading to a disk that's draining or down, and a disk stays draining until it's resumed, removed or lost. Only an empty disk can be removed, and a machine's disks are all in one rack.
 - No disk has more than its capacity, counting copies that are arriving or waiting to be deleted. `New` and `Load` check that on every call.
 - A refused call changes nothing, and every change raises the epoch.
 
+**Proved of outages**
+- While a partition can be written, every current copy is on an up disk, so no route leaves one out. A copy falls behind only while its disk is down, and marking disks leaves behind just those whose partitions have a readable copy.
+- A home that's behind stays so until `CaughtUp` or `Recover` names it. Only `LoseDisk` can make a partition lost, and marking disks changes no partition's homes.
+- `CatchUps` lists every copy that's behind on an up disk, and no other, with the reads as its sources. `CaughtUp` succeeds just for one that has its present id and a source. A copy gets an id that's greater than any before it when its disk goes down or its partition is recovered, so an earlier report is refused.
+- `AtRisk` returns exactly the partitions that it should, in order. `Status` has exactly the lost and the unavailable partitions, and the right count of degraded ones.
+
 **Proved of plans**
-- A batch keeps both of its limits, sends nothing to a draining disk, and gives no disk more than it has room for. It has at most one move for a partition, and none for one that's moving or lost.
-- Its restores come first, in order of how few copies they have, and then its moves that drain, spread and balance.
-- It has no other kind of move while any missing copy that isn't on its way has a disk with room to go to after the batch's restores. That includes a partition's second missing copy, and leaves out partitions that are lost.
+- A batch keeps both of its limits, sends nothing to a disk that's draining or down, and gives no disk more than it has room for. It has at most one move for a partition, and none for one that's moving, lost or unavailable. One with a copy that's down or behind is only restored or drained.
+- Its restores come first, in order of how few readable copies they have, and then its moves that drain, spread and balance.
+- It has no other kind of move while any missing copy that isn't on its way has an up disk with room to go to after the batch's restores. That includes a partition's second missing copy, and leaves out partitions that are lost or unavailable. While a down disk has room, this is proved only of racks that have none of the partition's copies, and of partitions that aren't moving or being restored.
 - Unless its disk is draining, a copy only moves to a rack with fewer of its partition's other copies, or with as many and no more on its machine. So room is never made by crowding a partition in that sense.
 
 An empty batch would meet all of those. That a plan proposes what it could, and that it passes over no partition with fewer copies unless that one has to wait, is only tested.
 
 **Proved of saving**
-- `Load` accepts what `Save` returned, and gives the same copy count, epoch, disks, homes, moves and released data. That holds up to an epoch of 2⁶².
+- `Load` accepts what `Save` returned, and gives the same copy count, epoch, disks, homes, moves and released data, with the same disks down and copies behind. That holds up to an epoch of 2⁶².
 
 **Only tested**
-- Plans pick the least crowded places, give the right reasons, and can be started in order. Rebalancing ends, with every disk at its share if there's room to spare. Examples test the reasons, and the rest is tested by generated histories, which compare the map and its status with a plain model after every step. They include restarts, stale calls, recoveries, and disks that are added again under old names.
+- Plans pick the least crowded places, give the right reasons, and can be started in order. Rebalancing ends, with every disk at its share if there's room to spare. Examples test the reasons, and the rest is tested by generated histories, which compare the map and its status with a plain model after every step. They include outages, restarts, stale calls, recoveries, and disks that are added again under old names.
 - No other move costs a partition a copy that room could have been made for, and draining ends if every copy fits. Those are tested on nearly full clusters with a rack for each disk. Where disks share racks, room that would crowd another partition isn't made.
 - Copies are parted whenever a chain can do it, and parting doesn't take room that could be made for a missing or a draining copy. Small, nearly full clusters are checked against a search that tries every order of moves. Their rebalancing ends even if plans are made while work is outstanding.
-- The order of `OldData`.
+- An outage alone moves no data, on small, nearly full clusters. Rebalancing ends during one, a copy waits for a down disk just when it should, and room is made for the others. The last is tested with a rack for each disk.
+- No read comes from a copy that a write has passed by, in histories that follow each write along its route.
+- The order of `OldData` and `CatchUps`, that no catch-up is listed twice, and each disk's `Down` and `Behind`.
 - The shares and the first layout are fair and keep copies apart. A check that uses none of their code looks for a copy that would be less crowded, or more fairly placed, on another disk.
 - Damaged bytes are refused, a map that the first version saved still loads, and a key's partition doesn't change.
-- The Go package, including goroutines that race, and the sample controller's restarts.
+- The Go package, including goroutines that race, and the sample controller's restarts and reboots.
 
 ## Where things are
 
-placement.stet has the map and the calls that change it, and src/rules.stet words the rules that they keep. src/planner.stet is the way in to planning, src/plan_rules.stet words its rules, src/chains.stet makes room to part copies, and src/shares.stet has the shares. [NOTES.md](NOTES.md) has the decisions that the spec left open.
+placement.stet has the map and the calls that change it, and src/rules.stet words the rules that they keep. src/partition.stet says when a copy is behind, src/catch_ups.stet lists those, and src/reboots.stet has `AtRisk`. src/planner.stet is the way in to planning, src/plan_rules.stet words its rules, src/chains.stet makes room to part copies, and src/shares.stet has the shares. [NOTES.md](NOTES.md) has the decisions that the spec left open.
