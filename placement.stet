@@ -2,7 +2,7 @@
 // that changes it. Those that only read it are in the modules below.
 
 import ./src/catch_ups
-import ./src/cluster { Cluster, DiskId, DiskSpec, DiskState, is_made_from, may_add }
+import ./src/cluster { Cluster, Disk, DiskId, DiskSpec, DiskState, is_made_from, may_add }
 import ./src/layout { first_layout }
 import ./src/ledger { Ledger, has_forgotten, has_noted, is_diverted }
 import ./src/lookup
@@ -426,9 +426,30 @@ export fn PlacementMap.lose_disk(edit self, name: Str) -> List<Move> fails Probl
   id = @cluster.id_of(name)
   ended = moves_to(self, [name])
   @ledger.forget_disk(id, @cluster.disks)
+  prove every index, was in old @ledger.partitions {
+    is_within(@ledger.partitions[index], @copies, @epoch)
+      and writes_reach_current_copies(@cluster.disks, @ledger.partitions[index])
+  } by {
+    losing_keeps_the_rules(was, @ledger.partitions[index], id, @cluster.disks, @copies, @epoch)
+  }
+
   @cluster.set_state(id, :gone)
   @epoch += 1
   ended
+}
+
+// A partition that loses its last current copy has one home fewer, and so has room to recover one.
+proof fn losing_keeps_the_rules(
+  was: Partition,
+  now: Partition,
+  lost: DiskId,
+  disks: [Disk],
+  copies: Int,
+  epoch: Int,
+) {
+  require is_within(was, copies, epoch) and has_forgotten(was, now, lost, disks)
+  require writes_reach_current_copies(disks, was)
+  claim is_within(now, copies, epoch) and writes_reach_current_copies(disks, now)
 }
 
 // Records that a lost partition now has a complete copy on this disk, from a backup, or from a
