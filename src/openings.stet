@@ -218,11 +218,6 @@ proof fn pass_a_home(open: [Bool], topology: Topology, homes: [DiskId], i: Int) 
         d => is_open_apart(open, topology, d, before),
         d => is_open_apart(open, topology, d, after),
       )
-      count_same(
-        homes,
-        d => is_open_apart(open, topology, d, before),
-        d => is_open_apart(open, topology, d, after),
-      )
     } else {
       count_splits(
         homes,
