@@ -1,9 +1,7 @@
 # Notes
 
 ## Open questions
-- Should a missing copy of an unavailable partition hold back other moves? It doesn't, since it has no source, and "all other work goes on". So that work may take room that it could have had.
-- Should marking disks that are all already so raise the epoch? It does, as draining a draining disk does.
-- A copy that's behind can be drained, and `OldData` then says `WasComplete`, since a confirmed move replaced it. It lacks the writes since it fell behind, and not just those since its release. Should that be shown?
+- Should a disk take a capacity that's less than what it holds? The ticket doesn't list that among its refusals, but it would break rule 4, so it's refused. Such a disk has to be lowered in steps, or drained part of the way first. Accepting it would need rule 4 loosened, and a place in a plan's order for the copies that don't fit.
 
 ## Rules that must always hold
 1. No move puts two copies of a partition in one rack when another rack has room.
@@ -19,6 +17,7 @@
 11. `Status` counts exactly the partitions whose reads share a rack.
 12. No read or copy ever comes from a copy that may have missed a write, unless the controller vouched for it.
 13. An outage alone moves no data and loses no partition.
+14. Changing a capacity doesn't itself change where any partition is read, or which copies are behind.
 
 ## Other rules
 - A capacity is also a disk's weight. A rack has room if one of its disks isn't draining and is under its capacity, even if it's down. Copies that are still arriving, or waiting to be deleted, take up space. A copy doesn't wait for a deletion in a full rack, so it may join another copy, and be spread later.
@@ -36,7 +35,7 @@
 - A move whose sources are all lost or down stays underway, since its copy may be complete. The controller confirms or cancels it.
 - Nothing is released from a lost partition. `Recover` can make such data, or a copy that's behind, current again, even on a draining disk. The other copies that are behind are kept, and catch up.
 - A disk that's lost or removed is forgotten. Its name can be added again, as an empty disk that's up.
-- Disk and machine names are unique across racks, and a machine that has disks can't change racks. A disk's capacity is fixed.
+- Disk and machine names are unique across racks, and a machine that has disks can't change racks.
 - When no direct move is left, a plan may pass a copy through a third disk, to reach the shares or to make room. It does so only when `Moves` and `Releases` are both empty.
 - Room is made to part copies only when those two lists are empty, too. While such a chain is waiting, no batch is made just to balance. A move that only makes room has the reason `Balance`.
 - While some copies could be parted, spreading waits for any room that can be made for a missing or a draining copy. It doesn't wait for a drain that has room and is only held up by a busy disk.
@@ -44,12 +43,18 @@
 - While a missing copy has nowhere to go, plans only spread copies and make room for it. Draining and balancing go on once `Moves` and `Releases` are empty and no room can be made. If there are copies to drain and others to part, spreading waits with them.
 - The same map and limits always give the same plan.
 
+### Changing a capacity
+- It's one change, which raises the epoch even if the number is the same. The disk keeps its place in the order of disks, and stays draining or down. The shares change at once, and plans follow them in their usual order.
+- It's refused for an unknown name, then for a number that a new disk couldn't have, and then for one that's less than the disk's use. That counts copies that are arriving or waiting to be deleted, even on a disk that's draining or down.
+- It cancels no move, even one to a disk that's now over its share.
+
 ### Disks that are down
-- A list of disks is marked down or up as one change, or refused whole for an unknown name. A name may be repeated. A down disk can still be drained, resumed, lost, or removed if it's empty.
+- A list of disks is marked down or up as one change, or refused whole for an unknown name. A name may be repeated, and marking disks that are already so still raises the epoch. A down disk can still be drained, resumed, lost, or removed if it's empty.
 - Moves heading to a disk that goes down are canceled, and returned as they were before the call.
 - A copy on a down disk falls behind as soon as its partition has a readable copy, whether that comes from a disk that's marked up or from a confirmed move. Any other copy is current.
-- A partition whose current copies are all down is unavailable. Its lookups fail, and no move of it starts. Its released data is still listed, and it counts as short if it's missing a copy.
+- A partition whose current copies are all down is unavailable. Its lookups fail, and no move of it starts. Its released data is still listed, and it counts as short if it's missing a copy. That missing copy holds nothing back, so other work may take room that it could have had.
 - A copy that's behind is written once its disk is up, and is then listed as a catch-up: by fewest sources, then partition, then the order that disks were added. A catch-up isn't a move, so no limit counts it and no plan waits for it.
+- A copy that was behind when a confirmed move replaced it is still called complete in `OldData`, though it may be staler than those listed after it.
 - Reporting a catch-up is refused if it has no sources, or if since it was listed the copy has caught up or gone, its disk has been down, or its partition has been recovered.
 - A copy that's down or behind isn't missing, and counts in its rack and machine. Its partition is planned only to restore or drain a copy, though `Start` takes any move that keeps the rack rule. Restores go in order of fewest readable copies.
 - A planned copy waits for a down disk's room only if every up disk with room would crowd it more, by rack or by machine. No room is made for it, and it holds back no other move, even of its partition's other copies.
