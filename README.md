@@ -59,7 +59,7 @@ A plan restores missing copies, starting with the partitions that have the fewes
 
 If copies share a rack while the other racks are full, plans make room to part them, by a chain of moves that crowds no partition by rack or by machine. That comes before shares, and after any room that can be made for a missing or a draining copy. One kind of chain is too costly to look for in full: with five copies or more, plans may miss one in which a copy lands on a machine that has another of its partition's. If a missing or a draining copy might need such a chain, no room is made for parting.
 
-`Status` shows what's at risk. `SharingRack` counts the partitions with two readable copies in one rack, avoidably or not, and `InOneRack` those of them with none elsewhere. `OldData` lists the released data of lost partitions, with each one's latest first, and whether it was ever a complete copy. `Recover` a partition from it, or give it up by `Deleted`. A map that was saved before `OldData` existed still loads, and calls none of the data that it had released complete. One from before disks could be down loads with every disk up. An older library may refuse a newer save.
+`Status` shows what's at risk. `SharingRack` counts the partitions with two readable copies in one rack, avoidably or not, and `InOneRack` those of them with none elsewhere. `OldData` lists the released data of lost partitions, with each one's latest first, and whether it was ever a complete copy. **The first that's listed isn't always the freshest.** A copy that was behind when it was replaced is still called complete, and may be staler than those listed after it. `Recover` a partition from it, or give it up by `Deleted`. A map that was saved before `OldData` existed still loads, and calls none of the data that it had released complete. One from before disks could be down loads with every disk up. An older library may refuse a newer save.
 
 ### Disks that are down
 

@@ -82,6 +82,17 @@ test "the rack counts go by reads, and a copy that's down isn't missing" {
   expect rack_counts(map) == counts and status(map).short == 0 and status(map).degraded == 1
 }
 
+test "a copy that was behind when it was replaced is called complete, and may be listed first" {
+  var map = map_with(alike("a1 b1 c1 d1", 1), 2, ["a1 b1"])
+  _ = map.mark_down(["a1"])
+  for (to, from) in [("c1", "b1"), ("d1", "a1")] { map.confirm(map.start(0, to, from).id, 0, to) }
+  for name in ["c1", "d1"] { _ = map.lose_disk(name) }
+
+  // b1 has the writes that a1 missed.
+  expect status(map).old_data.map(each => (each.release.disk, each.was_complete))
+    == [("a1", true), ("b1", true)]
+}
+
 test "a lost partition's old data is listed, latest first, until it's deleted or recovered" {
   var map = PlacementMap.new(1, 1, [disk("a1", 1)])
   for added in alike("b1 c1 d1", 1) { map.add_disk(added) }

@@ -140,7 +140,8 @@ export fn releases(map: PlacementMap) -> List<Release> {
   found
 }
 
-// The released data that `releases` leaves out, by partition and then with the latest first.
+// The released data that `releases` leaves out, by partition and then with the latest first. A copy
+// that was behind when it was replaced may be staler than those listed after it.
 pub fn old_data(map: PlacementMap) -> List<OldCopy> {
   claim is_the_old_data(map, result)
 

@@ -87,8 +87,8 @@ type DiskStatus struct {
 type OldCopy struct {
 	Release
 	// WasComplete is true if a confirmed move replaced this copy, though it lacks the writes since,
-	// and any that it was behind by. It's false if a canceled move left it, or if it comes from a save
-	// that's too old to say.
+	// and any that it was behind by. So one that was behind may be staler than those listed after it.
+	// It's false if a canceled move left it, or if it comes from a save that's too old to say.
 	WasComplete bool
 }
 
@@ -101,6 +101,7 @@ type Status struct {
 	// Lost are the partitions that have no current copy.
 	Lost []int
 	// OldData is all of their released data, by partition and then most recently released first.
+	// A copy that was behind when it was replaced may be staler than those listed after it.
 	OldData []OldCopy
 	// SharingRack is how many partitions have two or more readable copies in one rack, avoidably or not.
 	SharingRack int
