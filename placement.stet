@@ -2,7 +2,7 @@
 // that changes it. Those that only read it are in the modules below.
 
 import ./src/catch_ups
-import ./src/cluster { Cluster, Disk, DiskId, DiskSpec, DiskState, is_made_from, may_add }
+import ./src/cluster { Capacity, Cluster, Disk, DiskId, DiskSpec, DiskState, is_made_from, may_add }
 import ./src/layout { first_layout }
 import ./src/ledger { Ledger, has_forgotten, has_noted, is_diverted }
 import ./src/lookup
@@ -14,8 +14,8 @@ import ./src/rules {
   has_catch_up, has_disk, has_ends, has_leftover, has_move, has_readable_copy, is_current,
   is_leftover, is_named, is_same_map, is_within, joins_a_copy, keeps_copies_behind,
   keeps_every_home, keeps_every_leftover, loses_no_partition, may_recover, may_start, only_changes,
-  only_down_copies_fall_behind, only_marks, only_sets_state, spares_the_rack,
-  starts_only_safe_moves, writes_reach_current_copies,
+  only_down_copies_fall_behind, only_marks, only_sets_capacity, only_sets_state, readable_copies,
+  spares_the_rack, starts_only_safe_moves, writes_reach_current_copies,
 }
 import ./src/saving
 import ./src/status
@@ -68,10 +68,16 @@ pub type PlacementMap {
   claim every method { only_down_copies_fall_behind(old self, self) }
   claim every method except [lose_disk] { loses_no_partition(old self, self) }
 
-  // A disk stays draining, or down. Each of these six changes only the disks that it names.
-  claim every method except [drain_disk, resume_disk, remove_disk, lose_disk, mark_down, mark_up] {
-    (old @cluster.disks).is_prefix_of(@cluster.disks)
-  }
+  // A disk stays draining, or down. Each of these seven changes only the disks that it names.
+  claim every method except [
+    set_capacity,
+    drain_disk,
+    resume_disk,
+    remove_disk,
+    lose_disk,
+    mark_down,
+    mark_up,
+  ] { (old @cluster.disks).is_prefix_of(@cluster.disks) }
 
 // Makes a map for partitions that have no data yet, and gives each of them its homes at once.
 export fn PlacementMap.new(partitions: Int, copies: Int, disks: [DiskSpec]) -> PlacementMap
@@ -327,6 +333,29 @@ export fn PlacementMap.add_disk(edit self, disk: DiskSpec) fails Problem {
 
   _ = @cluster.add(disk)
   @ledger.add_disk()
+  @epoch += 1
+}
+
+// Gives a disk a new capacity, and so a new share. All that's on it has to fit, including the
+// copies that are arriving or waiting to be deleted.
+export fn PlacementMap.set_capacity(edit self, name: Str, capacity: Int) fails Problem {
+  claim succeeds
+    == (1 <= capacity < 1 << 32
+      and any id, used in old @ledger.used { is_named(old self, id, name) and used <= capacity })
+  claim if succeeds {
+    only_sets_capacity(old self, self, name, capacity) and @epoch == old @epoch + 1
+  }
+
+  // No copy, move or catch-up changes, and each partition is read where it was.
+  claim @ledger == old @ledger
+  claim every partition in @ledger.partitions {
+    readable_copies(@cluster.disks, partition) == readable_copies(old @cluster.disks, partition)
+  }
+
+  id = @cluster.id_of(name)
+  checked = Capacity.of(capacity) else fail Problem.bad_capacity
+  if checked < @ledger.used[id] { fail Problem.capacity_below_use }
+  @cluster.set_capacity(id, checked)
   @epoch += 1
 }
 

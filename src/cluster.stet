@@ -190,6 +190,13 @@ pub fn Cluster.set_state(edit self, id: DiskId, state: DiskState) {
   }
 }
 
+pub fn Cluster.set_capacity(edit self, id: DiskId, capacity: Capacity) {
+  require id < @disks.size
+  claim @disks == (old @disks).with_item_at(id, Disk { ..old @disks[id], capacity })
+
+  @disks[id].capacity = capacity
+}
+
 pub fn Cluster.set_down(edit self, ids: [DiskId], is_down: Bool) {
   claim @disks.size == old @disks.size and every id, was in old @disks {
     @disks[id] == if (any each in ids { each == id }) { Disk { ..was, is_down } } else { was }

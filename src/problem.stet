@@ -26,6 +26,7 @@ pub table Problem         | message: Str {
   disk_down               | "the disk is down"
   partition_unavailable   | "every current copy of the partition is on a disk that's down"
   not_catching_up         | "that catch-up isn't one that's listed"
+  capacity_below_use      | "the disk has more copies on it than that capacity"
 }
 
 export fn explain(problem: Problem) -> Str { problem.message }

@@ -123,6 +123,20 @@ pub spec fn only_sets_state(
   }
 }
 
+// The disk of that name now has this capacity, and nothing else about any disk has changed.
+pub spec fn only_sets_capacity(
+  before: PlacementMap,
+  after: PlacementMap,
+  name: Str,
+  capacity: Int,
+) -> Bool {
+  after.cluster.disks.size == before.cluster.disks.size and every id, was in before.cluster.disks {
+    now = after.cluster.disks[id]
+    now == Disk { ..was, capacity: now.capacity }
+      and now.capacity == if is_named(before, id, name) { capacity } else { Int(was.capacity) }
+  }
+}
+
 // The disks with those names are now down, or up, and nothing else about any disk has changed.
 pub spec fn only_marks(
   before: PlacementMap,
