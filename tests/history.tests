@@ -20,6 +20,7 @@ import ./search { Gain, can_gain }
 
 type Small = Int where 1 <= it <= 12
 type Copies = Int where 1 <= it <= 4
+type DrawnCapacity = Int where 0 <= it <= 40
 type Disks = List<DrawnDisk> where 1 <= it.size <= 10
 type Picks = List<u8> where it.size <= 4
 type Steps = List<Step> where it.size <= 30
@@ -29,6 +30,7 @@ type Steps = List<Step> where it.size <= 30
 type Step =
   | add(DrawnDisk)
   | add_again(u8, DrawnDisk)
+  | resize(u8, DrawnCapacity)
   | drain(u8)
   | resume(u8)
   | lose(u8)
@@ -88,6 +90,7 @@ fn World.step(edit self, step: Step) {
   match step {
     :add(drawn) => @add(drawn.named("n{@map.epoch}"))
     :add_again(n, drawn) => @add(drawn.named(@past_names[n % @past_names.size]))
+    :resize(n, capacity) => @resize(@name(n), capacity)
     :drain(n) => {
       expect @map.drain_disk(@name(n)) == @model.moves_to(@name(n))
       @model.drain(@name(n))
@@ -200,6 +203,17 @@ fn World.add(edit self, disk: DiskSpec) {
   @map.add_disk(disk)
   @model.disks.push(disk)
   @past_names.push_unique(disk.name)
+}
+
+fn World.resize(edit self, name: Str, capacity: Int) {
+  if capacity < 1 {
+    expect @map.set_capacity(name, capacity) fails :bad_capacity
+  } else if capacity < @model.stored(name).size {
+    expect @map.set_capacity(name, capacity) fails :capacity_below_use
+  } else {
+    @map.set_capacity(name, capacity)
+    @model.set_capacity(name, capacity)
+  }
 }
 
 fn World.recover(edit self, partition: Int, disk: Str) {
@@ -453,7 +467,7 @@ fn random_disk(edit rng: Rng) -> DrawnDisk {
 
 fn random_step(edit rng: Rng) -> Step {
   (n, to, from) = (u8(rng.below(256)), u8(rng.below(256)), u8(rng.below(256)))
-  match rng.below(30) {
+  match rng.below(33) {
     0 => :add(random_disk(edit rng))
     1..=3 => :add_again(n, random_disk(edit rng))
     4..=5 => :drain(n)
@@ -470,6 +484,7 @@ fn random_step(edit rng: Rng) -> Step {
     25 => :cancel_again(n)
     26 => :delete_again(n)
     27..=28 => :recover(n, to)
+    29..=31 => :resize(n, rng.between(0, 8))
     else => if rng.chance(0.5) { :finish_all } else { :restart }
   }
 }
@@ -573,6 +588,41 @@ test "rebalancing ends, even if a plan is made each time that any work is finish
       n = u8(rng.below(256))
       world.step(if rng.chance(0.4) { :confirm(n) } else { :delete(n) })
       expect world.past_moves.size < 100
+    }
+  }
+}
+
+test "a nearly full cluster uses new room, even if capacities change in the middle of its work" (
+  seed: u64,
+) {
+  var rng = random.new(seed)
+  for _ in 0..10 {
+    shares_racks = rng.chance(0.5)
+    var world = if shares_racks {
+      crowded_world(edit rng, copies: rng.between(2, 4))
+    } else {
+      nearly_full_world(edit rng, shares_racks)
+    }
+
+    limits = Limits { moves: rng.between(1, 6), per_disk: rng.between(1, 3) }
+    for _ in 0..3 {
+      if rng.chance(0.5) { world.settle(limits) } else { _ = world.start_batch(limits) }
+      name = world.name(u8(rng.below(256)))
+      world.resize(name, world.model.stored(name).size + rng.between(-1, 1))
+      world.compare()
+    }
+
+    world.settle(limits)
+    expect_nothing_to_mend(world.model)
+
+    // The search is slow where there's room, so it's only run if there's something to look for.
+    model = world.model
+    if shares_racks {
+      expect model.pairs_in_racks() == 0 or not can_gain(model, :parted)
+    } else {
+      expect model.short() == [] or not can_gain(model, :restored)
+      expect not model.homes.any(homes => model.draining.any(name => homes.has(name)))
+        or not can_gain(model, :drained)
     }
   }
 }
@@ -710,6 +760,7 @@ test "with room to spare, every disk settles at exactly its share" (
     world.step(match step {
       :add(disk) => :add(with_spare_room(disk))
       :add_again(n, disk) => :add_again(n, with_spare_room(disk))
+      :resize(n, capacity) => :resize(n, spare_capacity(capacity))
       else => step
     })
   }
@@ -733,7 +784,9 @@ test "with room to spare, every disk settles at exactly its share" (
   expect_fair(held, world.model.homes.size, world.model.copies)
 }
 
-// The disk could hold every partition.
 fn with_spare_room(disk: DrawnDisk) -> DrawnDisk {
-  DrawnDisk { ..disk, capacity: 12 + disk.capacity * 7 % 29 }
+  DrawnDisk { ..disk, capacity: spare_capacity(disk.capacity) }
 }
+
+// It could hold every partition.
+fn spare_capacity(drawn: DrawnCapacity) -> Int { 12 + drawn * 7 % 29 }

@@ -253,6 +253,12 @@ pub fn Model.cancel(edit self, move: ModelMove) {
   @leftovers.push(ModelLeftover { id: move.id, partition: move.partition, disk: move.to })
 }
 
+pub fn Model.set_capacity(edit self, name: Str, capacity: Int) {
+  for edit disk in @disks {
+    if disk.name == name { disk.capacity = capacity }
+  }
+}
+
 pub fn Model.drain(edit self, name: Str) {
   @draining.add(name)
   for move in @moves.filter(each => each.to == name) { @cancel(move) }
