@@ -143,6 +143,31 @@ func TestLookupsWhileRebootsRace(t *testing.T) {
 	wantEqual(t, must(m.Status()).Degraded, 0)
 }
 
+// A disk shrinks while eight moves to it are started. Whichever come first, all that's on it fits.
+func TestShrinkingRacesWithStarts(t *testing.T) {
+	for range 100 {
+		m := must(New(8, 1, []Disk{{"a1", "a1", "a", 8}}))
+		check(m.AddDisk(Disk{"b1", "b1", "b", 8}))
+		var refusal error
+		together(9, func(i int) {
+			if i == 8 {
+				refusal = m.SetCapacity("b1", 4)
+			} else if _, err := m.Start(Proposal{Partition: i, To: "b1", Replaces: "a1"}); err != nil && err != ErrDiskFull {
+				t.Error(err)
+			}
+		})
+
+		want := int64(4)
+		if refusal != nil {
+			wantError(t, refusal, ErrCapacityBelowUse)
+			want = 8
+		}
+		disk := must(m.Status()).Disks[1]
+		wantEqual(t, [2]int64{disk.Capacity, disk.Used}, [2]int64{want, want})
+		m.Close()
+	}
+}
+
 func TestCloseDuringLookups(t *testing.T) {
 	m := pair(t)
 	together(8, func(i int) {

@@ -15,6 +15,15 @@ func (m *Map) AddDisk(disk Disk) error {
 	})
 }
 
+// SetCapacity gives a disk a new capacity, and so a new share for plans to work toward. A disk that's
+// draining or down stays so. It returns ErrCapacityBelowUse for less than the disk's Used in Status.
+// To go that low, lower it in steps and rebalance after each, or drain it until it fits.
+func (m *Map) SetCapacity(name string, capacity int64) error {
+	return m.change([]string{name}, func(h heap, result *nothingOrProblem) C.placement_TryStatus {
+		return C.placement_try_PlacementMap_set_capacity(h, m.state, cStr(name), C.int64_t(capacity), result)
+	})
+}
+
 // DrainDisk stops giving a disk copies, so that plans empty it. It cancels the moves that were
 // heading there, and returns them so that their copying can be stopped.
 func (m *Map) DrainDisk(name string) ([]Move, error) {

@@ -20,6 +20,26 @@ func TestDiskLife(t *testing.T) {
 	wantError(t, errorOf(m.LoseDisk("é")), ErrUnknownDisk)
 }
 
+func TestSetCapacity(t *testing.T) {
+	m := must(New(120, 1, grid(2, 1, 1, 200)))
+	defer m.Close()
+	before := must(m.Status())
+	wantError(t, m.SetCapacity("z9", 200), ErrUnknownDisk)
+	wantError(t, m.SetCapacity("\xff", 200), ErrNotUTF8)
+	for _, capacity := range []int64{0, -1, 1 << 32, 1<<32 + 200} {
+		wantError(t, m.SetCapacity("r0m0d0", capacity), ErrBadCapacity)
+	}
+	wantError(t, m.SetCapacity("r0m0d0", 59), ErrCapacityBelowUse)
+	wantEqual(t, must(m.Status()), before)
+
+	check(m.SetCapacity("r0m0d0", 600))
+	loaded := must(Load(must(m.Save())))
+	defer loaded.Close()
+	status := must(loaded.Status())
+	wantEqual(t, status.Epoch, before.Epoch+1)
+	wantEqual(t, status.Disks[0], DiskStatus{Disk{"r0m0d0", "r0m0", "r0", 600}, false, 60, 90, false, 0})
+}
+
 func TestLostPartition(t *testing.T) {
 	m := pair(t)
 	must(m.LoseDisk("r0m0d0"))

@@ -45,6 +45,7 @@ const (
 	ErrDiskDown             Problem = C.placement_Problem_disk_down
 	ErrPartitionUnavailable Problem = C.placement_Problem_partition_unavailable
 	ErrNotCatchingUp        Problem = C.placement_Problem_not_catching_up
+	ErrCapacityBelowUse     Problem = C.placement_Problem_capacity_below_use
 )
 
 func (p Problem) Error() string {

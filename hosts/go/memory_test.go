@@ -82,6 +82,7 @@ func makeEveryCall(t *testing.T, store func([]byte) []byte) {
 	check(m.MarkUp([]string{text("a1"), text("b1")}))
 	wantEqual(t, must(m.AtRisk([]string{text("b1")}, 1)), []int{0})
 	wantError(t, m.CaughtUp(CatchUp{Disk: text("b1")}), ErrNotCatchingUp)
+	check(m.SetCapacity(text("a1"), 2))
 	must(m.DrainDisk(text("a1")))
 	check(m.ResumeDisk(text("a1")))
 	check(m.RemoveDisk(text("a1")))

@@ -25,6 +25,8 @@ func TestAtScale(t *testing.T) {
 
 	rebootAtScale(t, m, namesOf(disks[:len(disks)/10]))
 	shiftAndSettle(t, m, "add a disk", func() { check(m.AddDisk(Disk{"new", "r0m0", "r0", 1200})) })
+	shiftAndSettle(t, m, "double a disk", func() { check(m.SetCapacity(disks[2].Name, 2400)) })
+	shiftAndSettle(t, m, "halve it again", func() { check(m.SetCapacity(disks[2].Name, 1200)) })
 	shiftAndSettle(t, m, "lose a disk", func() { must(m.LoseDisk(disks[1].Name)) })
 	shiftAndSettle(t, m, "drain a machine", func() {
 		for _, disk := range disks[len(disks)-10:] {
