@@ -166,6 +166,13 @@ func (c *controller) addDisk(disk placement.Disk) error {
 	return c.save()
 }
 
+func (c *controller) setCapacity(name string, capacity int64) error {
+	if err := c.layout.SetCapacity(name, capacity); err != nil {
+		return err
+	}
+	return c.save()
+}
+
 func (c *controller) drainDisk(name string) error {
 	if _, err := c.layout.DrainDisk(name); err != nil {
 		return err

@@ -41,6 +41,7 @@ func run() error {
 		{"rack d is added", func() error { return errors.Join(c.addDisk(disk("d1", 300)), c.addDisk(disk("d2", 300))) }},
 		{"a1 is drained", func() error { return c.drainDisk("a1") }},
 		{"b2 fails", func() error { return c.loseDisk("b2") }},
+		{"b1 grows", func() error { return c.setCapacity("b1", 300) }},
 	}
 
 	clients := clients{c, map[string]string{}, 0}
