@@ -12,7 +12,7 @@ import ./src/problem { Problem }
 import ./src/reboots
 import ./src/rules {
   has_catch_up, has_disk, has_ends, has_leftover, has_move, has_readable_copy, is_current,
-  is_leftover, is_named, is_same_map, is_within, joins_a_copy, keeps_copies_behind,
+  is_leftover, is_named, is_same_map, is_up, is_within, joins_a_copy, keeps_copies_behind,
   keeps_every_home, keeps_every_leftover, loses_no_partition, may_recover, may_start, only_changes,
   only_down_copies_fall_behind, only_marks, only_sets_capacity, only_sets_state, readable_copies,
   spares_the_rack, starts_only_safe_moves, writes_reach_current_copies,
@@ -357,6 +357,22 @@ export fn PlacementMap.set_capacity(edit self, name: Str, capacity: Int) fails P
   if checked < @ledger.used[id] { fail Problem.capacity_below_use }
   @cluster.set_capacity(id, checked)
   @epoch += 1
+  prove every partition in @ledger.partitions {
+    readable_copies(@cluster.disks, partition) == readable_copies(old @cluster.disks, partition)
+  } by {
+    reads_are_the_same(partition, @cluster.disks, old @cluster.disks)
+  }
+}
+
+proof fn reads_are_the_same(partition: Partition, now: [Disk], was: [Disk]) {
+  require every id: Int { is_up(now, id) == is_up(was, id) }
+  claim readable_copies(now, partition) == readable_copies(was, partition)
+
+  filter_same(
+    partition.homes,
+    home => is_current(partition, home) and is_up(now, home),
+    home => is_current(partition, home) and is_up(was, home),
+  )
 }
 
 // Stops giving a disk copies, so that plans empty it. The moves that were heading to it are
