@@ -13,7 +13,7 @@ go run ./controller
 go test ./...
 ```
 
-[hosts/go/controller](hosts/go/controller) is a small controller to start from. It adds a rack, drains a disk, loses another and reboots every machine in turn, with clients writing and a crash in every batch and reboot. To use the package from your own module, run `go mod edit -require placement@v0.0.0 -replace placement=PATH/hosts/go`, and import `"placement"`. `go doc -all placement` then describes each call.
+[hosts/go/controller](hosts/go/controller) is a small controller to start from. It adds a rack, drains a disk, loses another, grows a third and reboots every machine in turn, with clients writing and a crash in every batch and reboot. To use the package from your own module, run `go mod edit -require placement@v0.0.0 -replace placement=PATH/hosts/go`, and import `"placement"`. `go doc -all placement` then describes each call.
 
 ## Using it
 
@@ -49,7 +49,7 @@ for _, release := range releases {
 |-|-|
 | Make, keep and reopen a map | `New`, `Save`, `Load`, `Close` |
 | Find a key's disks | `PartitionOf`, `Lookup` |
-| Change the disks | `AddDisk`, `DrainDisk`, `ResumeDisk`, `RemoveDisk`, `LoseDisk` |
+| Change the disks | `AddDisk`, `SetCapacity`, `DrainDisk`, `ResumeDisk`, `RemoveDisk`, `LoseDisk` |
 | Reboot a machine | `AtRisk`, `MarkDown`, `MarkUp`, `CatchUps`, `CaughtUp` |
 | Move copies | `Plan`, `Start`, `Confirm`, `Cancel`, `Moves` |
 | Delete old copies | `Releases`, `Deleted` |
@@ -60,6 +60,12 @@ A plan restores missing copies, starting with the partitions that have the fewes
 If copies share a rack while the other racks are full, plans make room to part them, by a chain of moves that crowds no partition by rack or by machine. That comes before shares, and after any room that can be made for a missing or a draining copy. One kind of chain is too costly to look for in full: with five copies or more, plans may miss one in which a copy lands on a machine that has another of its partition's. If a missing or a draining copy might need such a chain, no room is made for parting.
 
 `Status` shows what's at risk. `SharingRack` counts the partitions with two readable copies in one rack, avoidably or not, and `InOneRack` those of them with none elsewhere. `OldData` lists the released data of lost partitions, with each one's latest first, and whether it was ever a complete copy. **The first that's listed isn't always the freshest.** A copy that was behind when it was replaced is still called complete, and may be staler than those listed after it. `Recover` a partition from it, or give it up by `Deleted`. A map that was saved before `OldData` existed still loads, and calls none of the data that it had released complete. One from before disks could be down loads with every disk up. An older library may refuse a newer save.
+
+### Changing a capacity
+
+`SetCapacity` makes a disk larger or smaller, even while it's draining or down. `Status` shows the new shares at once, and plans work toward them in their usual order, using any new room to restore, drain and part copies. Doubling one disk of 288, with 16,384 partitions of three copies, takes 170 moves.
+
+A disk never holds more than its capacity, so a number below its `Used` is refused with `ErrCapacityBelowUse`. To go that low, lower it to `Used`, rebalance, and repeat. If its share doesn't fall far enough for that, as when it's needed to keep copies apart, drain it until it fits, set the capacity and resume it.
 
 ### Disks that are down
 
@@ -111,6 +117,7 @@ The proofs are about the Stet library, for every map and every call that returns
 - Released data stays on record, and keeps its partition off that disk, until it's reported deleted, the disk is lost, or `Recover` makes it a home again. `Deleted` accepts every release that's on record, and forgets that one alone.
 - No move is ever heading to a disk that's draining or down, and a disk stays draining until it's resumed, removed or lost. Only an empty disk can be removed, and a machine's disks are all in one rack.
 - No disk has more than its capacity, counting copies that are arriving or waiting to be deleted. `New` and `Load` check that on every call.
+- `SetCapacity` succeeds just for a known disk, and a number that a new disk could have and that covers the disk's use. It changes that capacity and the epoch, and nothing else, so every partition is read where it was and the same copies are behind. No other call changes a capacity.
 - A refused call changes nothing, and every change raises the epoch.
 
 **Proved of outages**
@@ -131,9 +138,10 @@ An empty batch would meet all of those. That a plan proposes what it could, and 
 - `Load` accepts what `Save` returned, and gives the same copy count, epoch, disks, homes, moves and released data, with the same disks down and copies behind. That holds up to an epoch of 2⁶².
 
 **Only tested**
-- Plans pick the least crowded places, give the right reasons, and can be started in order. Rebalancing ends, with every disk at its share if there's room to spare. Examples test the reasons, and the rest is tested by generated histories, which compare the map and its status with a plain model after every step. They include outages, restarts, stale calls, recoveries, and disks that are added again under old names.
+- Plans pick the least crowded places, give the right reasons, and can be started in order. Rebalancing ends, with every disk at its share if there's room to spare. Examples test the reasons, and the rest is tested by generated histories, which compare the map and its status with a plain model after every step. They include outages, changes of capacity, restarts, stale calls, recoveries, and disks that are added again under old names.
 - No other move costs a partition a copy that room could have been made for, and draining ends if every copy fits. Those are tested on nearly full clusters with a rack for each disk. Where disks share racks, room that would crowd another partition isn't made.
 - Copies are parted whenever a chain can do it, and parting doesn't take room that could be made for a missing or a draining copy. Small, nearly full clusters are checked against a search that tries every order of moves. Their rebalancing ends even if plans are made while work is outstanding.
+- `Status` shows a new capacity and its shares, and plans use the new room to restore, drain and part copies, even if it comes in the middle of other work.
 - An outage alone moves no data, on small, nearly full clusters. Rebalancing ends during one, a copy waits for a down disk just when it should, and room is made for the others. The last is tested with a rack for each disk.
 - No read comes from a copy that a write has passed by, in histories that follow each write along its route.
 - The order of `OldData` and `CatchUps`, that no catch-up is listed twice, and each disk's `Down` and `Behind`.
