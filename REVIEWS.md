@@ -1,0 +1,36 @@
+# Reviews
+
+## 2027-01-08, at edf4aa1
+
+One bug was found. To settle is to plan, start, confirm and delete until the plan is empty, with limits of 500 and 4. Unless it says otherwise, each disk has its own machine, in the rack named by its letter, and its capacity follows its name.
+
+### Bug: a copy stays missing, or a drain never ends, though room could be made without crowding anything
+
+**A missing copy.** Make 2 partitions of 4 copies, on a1 1, a2 1, b1 2, b2 1, c1 2, c2 3 and d1 1. Partition 0 is on a1, b1, c1 and c2, and partition 1 is on a2, b2, c2 and d1. Lose a1.
+- *Right:* partition 1 moves from b2 to b1, where it's still alone in its rack, and partition 0 is restored to b2. When I made the first move by hand, `Start` accepted it, the next plan had the restore, and `Short` went to 0.
+- *Seen:* the plan is empty, as are `Moves` and `Releases`, and `Short` stays 1. It's the same at each of the next 50 epochs.
+
+**A drain.** Make 300 partitions of 5 copies, on a1 300, a2 350, b1 150, b2 50, b3 50, b4 100, c1 150, c2 250, c3 200 and c4 100, in that order. a1 and a2 share a machine, as do b2, b3 and b4, and also c1, c2 and c4. Drain c4, and settle.
+- *Right:* c4 is emptied. Copies can move from c1 to c2, on the same machine, which makes room on c1. After 24 such moves by hand, plans drained the rest, and `RemoveDisk` succeeded.
+- *Seen:* rebalancing ends after 55 moves, with 24 copies still on c4, and `RemoveDisk` gives `ErrDiskInUse`.
+
+**Why it's wrong.** NOTES.md says that a copy stays missing or on a draining disk "if room could only be made for it by crowding another partition", and these moves crowd nothing, by rack or by machine. Rule 9 puts such copies first. README.md warns loosely of clusters that are almost full, but the only chains that it says plans may miss are ones that part copies.
+
+It's rare. I saw it about 60 times in several million generated, nearly full clusters with 4 to 6 copies, and never with 2 or 3.
+
+### For the owner to decide
+
+These follow README.md or NOTES.md, but each could hurt.
+1. **Recovering from old data can overwrite a fresher copy that no call lists.** Make 1 partition of 2 copies, on a1 9, b1 9 and c1 9. Move it from a1 to c1 and confirm, mark b1 down, and lose c1. `OldData` offers only a1, as complete, and `CatchUps` is empty. b1 has later writes than a1, and the only sign is its `Behind` of 1. Recover to a1 and mark b1 up, and the controller is told to make b1 match a1. Should `Status` say where a lost partition's copies that are behind are? Such a copy also blocks `RemoveDisk`, and `Deleted` can't give it up.
+2. **An unavailable partition's old copy is released for deletion.** Make 1 partition of 1 copy, on a1 9 and b1 9. Move it to b1 and confirm, and mark b1 down. `Releases` lists a1, the only data that can be reached. Delete it and lose b1, and there's nothing to recover from.
+3. **One free place on a down disk holds back any number of restores.** Make 1,000 partitions of 2 copies, on a1 1000 and b1 1000. Add a2 1000 and b2 1, mark b2 down, and lose b1. The plan is empty, and all 1,000 have one copy for as long as b2 is down, though at least 999 can only go to a2.
+4. **A drain can take the last room from an unavailable partition.** Make 2 partitions of 2 copies, on a1, b1, c1 and d1, each of 1. Lose c1, add e1 1, mark a1 down, drain b1 and settle. Mark a1 up. Partition 0 stays at one copy until room is added or b1 is resumed. The last ticket accepted this.
+5. **A capacity below a disk's use is refused,** which is the open question in NOTES.md. Making a disk a quarter of its size by README.md's steps took 4 rounds in a cluster that was 68% full, and 27 in one that was 95% full. A down disk can't be shrunk that way or by draining, since its released copies count until it's back and they're deleted.
+
+### What else was tried
+
+All of it was from Go, and showed nothing wrong.
+- Over a million generated histories, with 1 to 9 copies, uneven racks and machines, and changes of capacity, outages, losses, drains and recoveries. In about 350,000, work was left half done, the map was saved and loaded, and each write was followed along its route. No read was stale, every plan could be started, and rebalancing ended. No direct restore, drain or spread was left undone, and an outage alone moved nothing.
+- A search of up to 3,000 layouts for chains that plans miss. It found the bug above, and no missed chain that parts copies, so I never saw README.md's gap for five copies or more.
+- Growing, shrinking, draining and losing disks, machines and racks, with 16,384 partitions. Moves were at most 40% over the number that the shares called for. With a million partitions and 10,000 disks, no plan took over 1.2 s.
+- Odd names, capacities and limits at their edges, 255 copies, and a save that's cut or changed at each byte. Memory stayed level over 600,000 moves.
