@@ -100,11 +100,14 @@ A map has up to 2³² − 1 partitions, as memory allows, and up to 255 copies o
 
 ## What's proved and what's tested
 
-The proofs are about the Stet library, for every map and every call that returns. They don't show that a call never panics or that it ends. A panic reaches Go as `ErrStopped`.
+The proofs are about the Stet library, for every map and every call that returns. They cover the map's records and not the disks, so a copy is complete, caught up or deleted when the controller says so. They don't show that a call never panics or that it ends. A panic reaches Go as `ErrStopped`, and the Go package is only tested.
+
+Below, a partition's *homes* are the disks that hold its copies, leaving out any that's arriving or released. A disk has *room* if it isn't draining and is under its capacity, counting copies that are arriving or waiting to be deleted.
 
 **Proved of moves**
-- A move that would put a second copy in a rack, besides any that it replaces, is refused if a rack with none has a disk with room, up or down. So is one that would take a copy out of a rack of its own to join another, unless its disk is draining. This is checked on every `Start`, whoever proposed the move, and a move that breaks no rule is accepted.
-- No move of a lost or unavailable partition starts. A partition has at most one move underway, and that move never changes its destination. It never has more homes than it should have copies.
+- `Start` refuses to put a copy in a rack that has another, if a rack with none has a disk with room, up or down. The copy that's being replaced doesn't count. It also refuses to take a copy out of a rack of its own to join another, unless its disk is draining. This holds whoever proposed the move, and a move that breaks no rule is accepted.
+- That rack rule is judged only when a move starts, so the move still finishes if another rack gains room. Once every rack with room has a copy, the rule doesn't keep them even, and it says nothing of machines. Plans see to those.
+- No move of a lost or unavailable partition starts. A partition has at most one move underway, and never more homes than it should have copies. A move never changes its destination.
 - Each `Move` from `Start` or `Moves` has the partition, destination and replaced disk that are on record. Its sources are the disks that a lookup reads, and its destination is written but not read. `Moves` lists each move once, and `DrainDisk`, `LoseDisk` and `MarkDown` end and return exactly those that were heading to their disks.
 - `Confirm` and `Cancel` succeed just for a move that's underway, and end it. The first makes its destination a home and releases the copy that it replaces, and the second releases its destination. A new move's id is greater than any before it, so a stale call can't end a later move. Loading an older save takes the ids back too.
 
@@ -112,7 +115,7 @@ The proofs are about the Stet library, for every map and every call that returns
 - A copy stops being a home only when the move that replaces it is confirmed, or its disk is lost. After `New`, a disk becomes a home only by `Confirm` or `Recover`, which makes the disk that it names a lost partition's only current copy.
 - A lookup succeeds just if there's a readable copy. It reads from exactly those, and writes to the homes that are up and to the move's destination.
 - `Releases` lists all the released data of partitions that aren't lost, and never names a disk where that partition is read or written. `OldData` lists that of the other partitions. Neither lists anything else, or anything twice.
-- `OldData` calls data complete only if a confirmed move replaced it, and never if a canceled move left it.
+- `OldData` calls data complete only if a confirmed move replaced it, and never if a canceled move left it. Complete doesn't mean up to date, and `OldData` leaves out a lost partition's copies that are behind, which may be fresher.
 - `SharingRack` and `InOneRack` count exactly the partitions whose reads share a rack, or are two or more and all in one.
 - Released data stays on record, and keeps its partition off that disk, until it's reported deleted, the disk is lost, or `Recover` makes it a home again. `Deleted` accepts every release that's on record, and forgets that one alone.
 - No move is ever heading to a disk that's draining or down, and a disk stays draining until it's resumed, removed or lost. Only an empty disk can be removed, and a machine's disks are all in one rack.
@@ -121,25 +124,26 @@ The proofs are about the Stet library, for every map and every call that returns
 - A refused call changes nothing, and every change raises the epoch.
 
 **Proved of outages**
-- While a partition can be written, every current copy is on an up disk, so no route leaves one out. A copy falls behind only while its disk is down, and marking disks leaves behind just those whose partitions have a readable copy.
+- While a partition can be written, every current copy is on an up disk, so no route leaves one out. A copy falls behind only while its disk is down. When disks are marked down or up, a copy on a down disk falls behind just if its partition can still be read elsewhere.
 - A home that's behind stays so until `CaughtUp` or `Recover` names it. Only `LoseDisk` can make a partition lost, and marking disks changes no partition's homes.
-- `CatchUps` lists every copy that's behind on an up disk, and no other, with the reads as its sources. `CaughtUp` succeeds just for one that has its present id and a source. A copy gets an id that's greater than any before it when its disk goes down or its partition is recovered, so an earlier report is refused.
-- `AtRisk` returns exactly the partitions that it should, in order. `Status` has exactly the lost and the unavailable partitions, and the right count of degraded ones.
+- `CatchUps` lists every copy that's behind on an up disk, and no other, with the reads as its sources. `CaughtUp` succeeds just for a catch-up that's still listed and has a source. One from before its disk last went down, or its partition was recovered, is refused.
+- `AtRisk` returns, in order, exactly the partitions that are read from the given disks and would have too few readable copies without them.
+- `Status` has exactly the lost and the unavailable partitions, and the right count of degraded ones.
 
 **Proved of plans**
-- A batch keeps both of its limits, sends nothing to a disk that's draining or down, and gives no disk more than it has room for. It has at most one move for a partition, and none for one that's moving, lost or unavailable. One with a copy that's down or behind is only restored or drained.
-- Its restores come first, in order of how few readable copies they have, and then its moves that drain, spread and balance.
-- It has no other kind of move while any missing copy that isn't on its way has an up disk with room to go to after the batch's restores. That includes a partition's second missing copy, and leaves out partitions that are lost or unavailable. While a down disk has room, this is proved only of racks that have none of the partition's copies, and of partitions that aren't moving or being restored.
-- Unless its disk is draining, a copy only moves to a rack with fewer of its partition's other copies, or with as many and no more on its machine. So room is never made by crowding a partition in that sense.
+- A batch keeps both of its limits, sends nothing to a disk that's draining or down, and gives no disk more than it has room for. It has at most one move for a partition, and none for one that's moving, lost or unavailable. A partition with a copy that's down or behind is only restored or drained.
+- Restores come first, starting with the fewest readable copies. Then come the moves that drain, spread and balance, in that order.
+- A batch has only restores while a missing copy is left waiting, and an up disk still has room for it. That includes a partition's second missing copy, but not a partition that's lost or unavailable. While any down disk has room, less is proved: the waiting copy's partition must have no move underway and no restore in the batch, and the room must be in a rack with none of its copies.
+- Unless its disk is draining, a copy is never moved to a rack with more of its partition's other copies. If the rack has as many, its new machine has no more. If the rack has fewer, it may land on a machine that has one.
 
-An empty batch would meet all of those. That a plan proposes what it could, and that it passes over no partition with fewer copies unless that one has to wait, is only tested.
+An empty batch would meet all of those, so it isn't proved that a missing copy is ever restored, or that a drain ends. That a plan proposes what it could is only tested, as is that it passes over no partition with fewer copies unless that one has to wait.
 
 **Proved of saving**
 - `Load` accepts what `Save` returned, and gives the same copy count, epoch, disks, homes, moves and released data, with the same disks down and copies behind. That holds up to an epoch of 2⁶².
 
 **Only tested**
 - Plans pick the least crowded places, give the right reasons, and can be started in order. Rebalancing ends, with every disk at its share if there's room to spare. Examples test the reasons, and the rest is tested by generated histories, which compare the map and its status with a plain model after every step. They include outages, changes of capacity, restarts, stale calls, recoveries, and disks that are added again under old names.
-- No other move costs a partition a copy that room could have been made for, and draining ends if every copy fits. Those are tested on nearly full clusters with a rack for each disk. Where disks share racks, room that would crowd another partition isn't made.
+- No other move costs a partition a copy that room could have been made for, and draining ends if every copy fits. Those are tested on nearly full clusters with a rack for each disk. Where disks share racks, room that would crowd another partition isn't made, and with four copies or more, plans can also miss room that wouldn't (see [REVIEWS.md](REVIEWS.md)).
 - Copies are parted whenever a chain can do it, and parting doesn't take room that could be made for a missing or a draining copy. Small, nearly full clusters are checked against a search that tries every order of moves. Their rebalancing ends even if plans are made while work is outstanding.
 - `Status` shows a new capacity and its shares, and plans use the new room to restore, drain and part copies, even if it comes in the middle of other work.
 - An outage alone moves no data, on small, nearly full clusters. Rebalancing ends during one, a copy waits for a down disk just when it should, and room is made for the others. The last is tested with a rack for each disk.
