@@ -16,7 +16,7 @@ One bug was found. To settle is to plan, start, confirm and delete until the pla
 
 **Why it's wrong.** NOTES.md says that a copy stays missing or on a draining disk "if room could only be made for it by crowding another partition", and these moves crowd nothing, by rack or by machine. Rule 9 puts such copies first. README.md warns loosely of clusters that are almost full, but the only chains that it says plans may miss are ones that part copies.
 
-It's rare. I saw it about 60 times in several million generated, nearly full clusters with 4 to 6 copies, and never with 2 or 3.
+It's rare. Many minutes of generating small, nearly full clusters turned it up about 60 times, with 4 to 6 copies, and never with 2 or 3.
 
 ### For the owner to decide
 
@@ -30,7 +30,7 @@ These follow README.md or NOTES.md, but each could hurt.
 ### What else was tried
 
 All of it was from Go, and showed nothing wrong.
-- Over a million generated histories, with 1 to 9 copies, uneven racks and machines, and changes of capacity, outages, losses, drains and recoveries. In about 350,000, work was left half done, the map was saved and loaded, and each write was followed along its route. No read was stale, every plan could be started, and rebalancing ended. No direct restore, drain or spread was left undone, and an outage alone moved nothing.
+- Hundreds of thousands of generated histories, with 1 to 9 copies, uneven racks and machines, and changes of capacity, outages, losses, drains and recoveries. In about a quarter of them, work was left half done, the map was saved and loaded, and each write was followed along its route. No read was stale, every plan could be started, and rebalancing ended. No direct restore, drain or spread was left undone, and an outage alone moved nothing.
 - A search of up to 3,000 layouts for chains that plans miss. It found the bug above, and no missed chain that parts copies, so I never saw README.md's gap for five copies or more.
 - Growing, shrinking, draining and losing disks, machines and racks, with 16,384 partitions. Moves were at most 40% over the number that the shares called for. With a million partitions and 10,000 disks, no plan took over 1.2 s.
 - Odd names, capacities and limits at their edges, 255 copies, and a save that's cut or changed at each byte. Memory stayed level over 600,000 moves.
