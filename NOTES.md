@@ -1,7 +1,7 @@
 # Notes
 
 ## Open questions
-- Should a disk take a capacity that's less than what it holds? The ticket doesn't list that among its refusals, but it would break rule 4, so it's refused. Such a disk has to be lowered in steps, or drained part of the way first. Accepting it would need rule 4 loosened, and a place in a plan's order for the copies that don't fit.
+None.
 
 ## Rules that must always hold
 1. No move puts two copies of a partition in one rack when another rack has room.
@@ -20,13 +20,13 @@
 14. Changing a capacity doesn't itself change where any partition is read, or which copies are behind.
 
 ## Other rules
-- A capacity is also a disk's weight. A rack has room if one of its disks isn't draining and is under its capacity, even if it's down. Copies that are still arriving, or waiting to be deleted, take up space. A copy doesn't wait for a deletion in a full rack, so it may join another copy, and be spread later.
+- A capacity is also a disk's weight. A rack has room if one of its disks isn't draining and is under its capacity, even if it's down and however little room it has. Copies that are still arriving, or waiting to be deleted, take up space. A copy doesn't wait for a deletion in a full rack, so it may join another copy, and be spread later.
 - A copy may move inside its own rack, since the one that it replaces doesn't count as a second copy there.
 - The rack rule is judged when a move starts. If another rack gains room later, or the disk that it's leaving is resumed, the move still finishes, and a later one spreads the copies.
 - A draining disk still gets writes for the partitions that it holds. Moves that were heading to it are canceled.
 - Nothing is planned for a partition that's lost, which means that it has no current copy. Its lookups fail until the controller says which disk it has been recovered to. Its old data keeps a disk from being removed until that data is reported deleted.
 - While a missing copy waits for a busy disk, for its old data there to be deleted, or for its partition's move to finish, it holds back every move but other restores. So a partition with more copies may be restored before it, and may take the last room.
-- A copy stays missing, or on a draining disk, if room could only be made for it by crowding another partition.
+- A copy stays missing, or on a draining disk, if room could only be made for it by crowding another partition, even in a cluster that's far from full.
 - Among the disks with room, a plan picks those with the fewest of the partition's copies in their rack, and then on their machine. If those are all busy, the copy waits. `Start` enforces only the rack rule.
 - A copy on a disk that isn't draining never leaves a rack of its own to join another copy, even if every other rack is full.
 - A copy that's being drained or spread waits for a busy disk that's under its share, so that it doesn't have to move twice. A restore doesn't.

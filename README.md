@@ -55,7 +55,7 @@ for _, release := range releases {
 | Delete old copies | `Releases`, `Deleted` |
 | See shares, shared racks, outages, losses and old data, or bring a lost partition back | `Status`, `Recover` |
 
-A plan restores missing copies, starting with the partitions that have the fewest readable ones. Then it empties draining disks, parts copies that had to share a rack or a machine, and evens out the disks. Shares follow capacity, as far as keeping copies apart allows. Where a whole machine or rack is full, disks can settle off their shares, since no partition is made more crowded for the sake of balance. In a cluster that's almost full, a copy can stay missing or on a draining disk. Adding room mends those.
+A plan restores missing copies, starting with the partitions that have the fewest readable ones. Then it empties draining disks, parts copies that had to share a rack or a machine, and evens out the disks. Shares follow capacity, as far as keeping copies apart allows. Where a whole machine or rack is full, disks can settle off their shares, since no partition is made more crowded for the sake of balance. Nor is one crowded to make room, so a copy can stay missing or on a draining disk, even in a cluster that's far from full. Adding room mends those.
 
 If copies share a rack while the other racks are full, plans make room to part them, by a chain of moves that crowds no partition by rack or by machine. That comes before shares, and after any room that can be made for a missing or a draining copy. One kind of chain is too costly to look for in full: with five copies or more, plans may miss one in which a copy lands on a machine that has another of its partition's. If a missing or a draining copy might need such a chain, no room is made for parting.
 
