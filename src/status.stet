@@ -20,6 +20,9 @@ pub data DiskStatus {
   behind: Int,
 }
 
+// A lost partition's copy that may have missed a write.
+pub data BehindCopy { partition: Int, disk: Text }
+
 pub data Status {
   epoch: Int,
   partitions: Int,
@@ -41,6 +44,9 @@ pub data Status {
   unavailable: List<Int>,
   // How many partitions are readable, but have a copy that's down or behind.
   degraded: Int,
+  // The lost partitions' copies, on disks that are up or down. They go by partition and then by the
+  // order that the disks were added, which doesn't tell which is freshest.
+  lost_behind: List<BehindCopy>,
 }
 
 export fn status(map: PlacementMap) -> Status {
@@ -101,6 +107,7 @@ export fn status(map: PlacementMap) -> Status {
     disks: disk_statuses(map, topology, behind),
     unavailable,
     degraded,
+    lost_behind: [],
   }
 }
 

@@ -45,6 +45,7 @@ test "the status counts what's missing, and leaves out disks that are gone" {
     ],
     unavailable: [],
     degraded: 0,
+    lost_behind: [],
   }
 }
 
