@@ -51,6 +51,7 @@ pub data Status {
 
 export fn status(map: PlacementMap) -> Status {
   claim is_the_old_data(map, result.old_data)
+  claim are_the_lost_homes(map, result.lost_behind)
   claim result.sharing_rack == map.ledger.partitions.count(
     each => has_two_in_a_rack(map.cluster.disks, readable_copies(map.cluster.disks, each))
   )
@@ -109,6 +110,23 @@ export fn status(map: PlacementMap) -> Status {
     degraded,
     lost_behind: [],
   }
+}
+
+// Every home that a lost partition still has is listed, and nothing else. By the count, none is
+// there twice.
+spec fn are_the_lost_homes(map: PlacementMap, listed: [BehindCopy]) -> Bool {
+  (partitions, disks) = (map.ledger.partitions, map.cluster.disks)
+  listed.size == partitions.sum(each => if has_current_copy(each) { 0 } else { each.homes.size })
+    and (every entry in listed {
+      partitions.get(entry.partition) is some(partition)
+        and not has_current_copy(partition)
+        and any home in partition.homes { disks.get(home)?.name == entry.disk }
+    })
+    and every index, partition in partitions {
+      has_current_copy(partition) or every home in partition.homes {
+        any entry in listed { entry.partition == index and disks.get(home)?.name == entry.disk }
+      }
+    }
 }
 
 data Reads { count: Int, share_a_rack: Bool, are_in_one_rack: Bool }

@@ -353,6 +353,20 @@ fn World.compare_status(self) {
     == @model.partitions_where(i => not @model.is_lost(i) and reads[i].is_empty())
   expect report.degraded == @model.partitions_where(i => 0 < reads[i].size < homes[i].size).size
   expect report.lost == @model.lost() and report.old_data == @model.old_data()
+  expect report.lost_behind == @model.lost_behind()
+
+  // Whatever a lost partition takes space for is shown, unless it's still arriving.
+  for index in report.lost {
+    shown = report.old_data
+        .filter(each => each.release.partition == index)
+        .map(each => each.release.disk)
+      + report.lost_behind.filter(each => each.partition == index).map(each => each.disk)
+      + @model.moves.filter(move => move.partition == index).map(move => move.to)
+    for disk in @model.disks {
+      expect shown.has(disk.name) == @model.stored(disk.name).has(index)
+    }
+  }
+
   sharing = reads.filter(each => @model.rack_count(each) < each.size)
   expect report.sharing_rack == sharing.size
   expect report.in_one_rack == sharing.count(each => @model.rack_count(each) == 1)

@@ -2,6 +2,7 @@
 
 import ../src/catch_ups { CatchUp }
 import ../src/cluster { DiskSpec }
+import ../src/status { BehindCopy }
 import ../src/work { Move, OldCopy, Release }
 
 pub data ModelMove { id: Int, partition: Int, to: Text, replaces: Text? }
@@ -92,6 +93,14 @@ pub fn Model.old_data(self) -> List<OldCopy> {
       ModelLeftover { id, partition, disk } = each
       OldCopy { release: Release { id, partition, disk }, was_complete: @confirmed_ids.has(id) }
     })
+}
+
+pub fn Model.lost_behind(self) -> List<BehindCopy> {
+  @lost().flat_map(partition => {
+    @disks
+      .filter(disk => @behind.has((partition, disk.name)))
+      .map(disk => BehindCopy { partition, disk: disk.name })
+  })
 }
 
 pub fn Model.rack_count(self, names: [Text]) -> Int {
