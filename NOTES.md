@@ -18,6 +18,7 @@ None.
 12. No read or copy ever comes from a copy that may have missed a write, unless the controller vouched for it.
 13. An outage alone moves no data and loses no partition.
 14. Changing a capacity doesn't itself change where any partition is read, or which copies are behind.
+15. `Status` shows every copy that a lost partition still has. One that's arriving isn't a copy yet, and is in `Moves`.
 
 ## Other rules
 - A capacity is also a disk's weight. A rack has room if one of its disks isn't draining and is under its capacity, even if it's down and however little room it has. Copies that are still arriving, or waiting to be deleted, take up space. A copy doesn't wait for a deletion in a full rack, so it may join another copy, and be spread later.

@@ -59,7 +59,17 @@ A plan restores missing copies, starting with the partitions that have the fewes
 
 If copies share a rack while the other racks are full, plans make room to part them, by a chain of moves that crowds no partition by rack or by machine. That comes before shares, and after any room that can be made for a missing or a draining copy. One kind of chain is too costly to look for in full: with five copies or more, plans may miss one in which a copy lands on a machine that has another of its partition's. If a missing or a draining copy might need such a chain, no room is made for parting.
 
-`Status` shows what's at risk. `SharingRack` counts the partitions with two readable copies in one rack, avoidably or not, and `InOneRack` those of them with none elsewhere. `OldData` lists the released data of lost partitions, with each one's latest first, and whether it was ever a complete copy. **The first that's listed isn't always the freshest.** A copy that was behind when it was replaced is still called complete, and may be staler than those listed after it. `Recover` a partition from it, or give it up by `Deleted`. A map that was saved before `OldData` existed still loads, and calls none of the data that it had released complete. One from before disks could be down loads with every disk up. An older library may refuse a newer save.
+`Status` shows what's at risk. `SharingRack` counts the partitions with two readable copies in one rack, avoidably or not, and `InOneRack` those of them with none elsewhere.
+
+A map that was saved before `OldData` existed still loads, and calls none of the data that it had released complete. One from before disks could be down loads with every disk up. An older library may refuse a newer save.
+
+### Recovering a lost partition
+
+`Status` has two lists of what's left. **Check both before you `Recover`,** since the partition's other copies are then made to match the one that you chose, and its other old data is released. **Neither list's order tells which is freshest.**
+- `OldData` has the released data of lost partitions, with each one's latest first, and whether it was ever a complete copy. A copy that was behind when it was replaced is still called complete, and may be staler than those listed after it. To give old data up, report it `Deleted`.
+- `LostBehind` has the lost partitions' copies that are behind, on disks that are up or down, by partition and then by the order that disks were added. Such a copy may have later writes than any old data, so a down disk may be worth waiting for.
+
+A copy that was still arriving is in `Moves`, and `Recover` is refused until that move is confirmed or canceled.
 
 ### Changing a capacity
 
@@ -115,7 +125,8 @@ Below, a partition's *homes* are the disks that hold its copies, leaving out any
 - A copy stops being a home only when the move that replaces it is confirmed, or its disk is lost. After `New`, a disk becomes a home only by `Confirm` or `Recover`, which makes the disk that it names a lost partition's only current copy.
 - A lookup succeeds just if there's a readable copy. It reads from exactly those, and writes to the homes that are up and to the move's destination.
 - `Releases` lists all the released data of partitions that aren't lost, and never names a disk where that partition is read or written. `OldData` lists that of the other partitions. Neither lists anything else, or anything twice.
-- `OldData` calls data complete only if a confirmed move replaced it, and never if a canceled move left it. Complete doesn't mean up to date, and `OldData` leaves out a lost partition's copies that are behind, which may be fresher.
+- `OldData` calls data complete only if a confirmed move replaced it, and never if a canceled move left it. Complete doesn't mean up to date.
+- `LostBehind` lists every home that a lost partition still has, and nothing else, or anything twice.
 - `SharingRack` and `InOneRack` count exactly the partitions whose reads share a rack, or are two or more and all in one.
 - Released data stays on record, and keeps its partition off that disk, until it's reported deleted, the disk is lost, or `Recover` makes it a home again. `Deleted` accepts every release that's on record, and forgets that one alone.
 - No move is ever heading to a disk that's draining or down, and a disk stays draining until it's resumed, removed or lost. Only an empty disk can be removed, and a machine's disks are all in one rack.
@@ -148,7 +159,7 @@ An empty batch would meet all of those, so it isn't proved that a missing copy i
 - `Status` shows a new capacity and its shares, and plans use the new room to restore, drain and part copies, even if it comes in the middle of other work.
 - An outage alone moves no data, on small, nearly full clusters. Rebalancing ends during one, a copy waits for a down disk just when it should, and room is made for the others. The last is tested with a rack for each disk.
 - No read comes from a copy that a write has passed by, in histories that follow each write along its route.
-- The order of `OldData` and `CatchUps`, that no catch-up is listed twice, and each disk's `Down` and `Behind`.
+- The order of `OldData`, `LostBehind` and `CatchUps`, that no catch-up is listed twice, and each disk's `Down` and `Behind`.
 - The shares and the first layout are fair and keep copies apart. A check that uses none of their code looks for a copy that would be less crowded, or more fairly placed, on another disk.
 - Damaged bytes are refused, a map that the first version saved still loads, and a key's partition doesn't change.
 - The Go package, including goroutines that race, and the sample controller's restarts and reboots.

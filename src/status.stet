@@ -108,25 +108,60 @@ export fn status(map: PlacementMap) -> Status {
     disks: disk_statuses(map, topology, behind),
     unavailable,
     degraded,
-    lost_behind: [],
+    lost_behind: lost_behind(map),
   }
+}
+
+fn lost_behind(map: PlacementMap) -> List<BehindCopy> {
+  claim are_the_lost_homes(map, result)
+
+  var found = List<BehindCopy>()
+  for index, partition in map.ledger.partitions {
+    invariant found.size == map.ledger.partitions[..index].sum(each => lost_homes(each))
+    invariant every entry in found { is_a_lost_home(map, entry) }
+    invariant every seen in 0..index { has_all_of(map, seen, found) }
+
+    if partition.is_lost() { found += copies_left(map, index) }
+  }
+
+  found
+}
+
+// All of a lost partition's homes are behind.
+fn copies_left(map: PlacementMap, index: Int) -> List<BehindCopy> {
+  proved require map.ledger.partitions.get(index) is some(lost) and not has_current_copy(lost)
+  claim result.size == map.ledger.partitions[index].homes.size
+  claim (every entry in result { is_a_lost_home(map, entry) }) and has_all_of(map, index, result)
+
+  map.ledger.partitions[index].homes.sorted()
+    .map(home => BehindCopy { partition: index, disk: map.cluster.disks[home].name })
 }
 
 // Every home that a lost partition still has is listed, and nothing else. By the count, none is
 // there twice.
 spec fn are_the_lost_homes(map: PlacementMap, listed: [BehindCopy]) -> Bool {
-  (partitions, disks) = (map.ledger.partitions, map.cluster.disks)
-  listed.size == partitions.sum(each => if has_current_copy(each) { 0 } else { each.homes.size })
-    and (every entry in listed {
-      partitions.get(entry.partition) is some(partition)
-        and not has_current_copy(partition)
-        and any home in partition.homes { disks.get(home)?.name == entry.disk }
-    })
-    and every index, partition in partitions {
-      has_current_copy(partition) or every home in partition.homes {
-        any entry in listed { entry.partition == index and disks.get(home)?.name == entry.disk }
-      }
+  listed.size == map.ledger.partitions.sum(each => lost_homes(each))
+    and (every entry in listed { is_a_lost_home(map, entry) })
+    and every index in 0..map.ledger.partitions.size { has_all_of(map, index, listed) }
+}
+
+spec fn lost_homes(partition: Partition) -> Int {
+  if has_current_copy(partition) { 0 } else { partition.homes.size }
+}
+
+spec fn is_a_lost_home(map: PlacementMap, entry: BehindCopy) -> Bool {
+  map.ledger.partitions.get(entry.partition) is some(partition)
+    and not has_current_copy(partition)
+    and any home in partition.homes { map.cluster.disks.get(home)?.name == entry.disk }
+}
+
+spec fn has_all_of(map: PlacementMap, index: Int, listed: [BehindCopy]) -> Bool {
+  partition = map.ledger.partitions.get(index) else return false
+  has_current_copy(partition) or every home in partition.homes {
+    any entry in listed {
+      entry.partition == index and map.cluster.disks.get(home)?.name == entry.disk
     }
+  }
 }
 
 data Reads { count: Int, share_a_rack: Bool, are_in_one_rack: Bool }

@@ -71,7 +71,8 @@ func (m *Map) endMoves(names []string, call func(heap, *C.placement_MoveListOrPr
 // That may come from a backup, be a copy that's behind, or be released data that no deletion has
 // touched or still will. Check such data first, since the map doesn't: it lacks the writes since it
 // fell behind or was released, and what a canceled move left may be only part of a copy. Any other
-// copies that are behind then have to catch up afresh.
+// copies that are behind then have to catch up afresh, which overwrites them. So look at both
+// OldData and LostBehind in Status before choosing.
 func (m *Map) Recover(partition int, disk string) error {
 	return m.change([]string{disk}, func(h heap, result *nothingOrProblem) C.placement_TryStatus {
 		return C.placement_try_PlacementMap_recover(h, m.state, C.int64_t(partition), cStr(disk), result)
@@ -101,6 +102,13 @@ type OldCopy struct {
 	WasComplete bool
 }
 
+// A BehindCopy is a lost partition's copy that may have missed a write. It may still be fresher than
+// any of the partition's old data.
+type BehindCopy struct {
+	Partition int
+	Disk      string
+}
+
 // A Status says how the whole map stands.
 type Status struct {
 	Epoch              int64
@@ -122,6 +130,9 @@ type Status struct {
 	Unavailable []int
 	// Degraded is how many partitions are readable, but have a copy that's down or behind.
 	Degraded int
+	// LostBehind are the lost partitions' copies that are behind, on disks that are up or down. They go
+	// by partition and then by the order that the disks were added, which doesn't tell which is freshest.
+	LostBehind []BehindCopy
 }
 
 // Status reports each disk's use and fair share, and the partitions that lack copies, can't read
@@ -144,12 +155,17 @@ func (m *Map) Status() (Status, error) {
 			Disks:       goList(s.disks.data, s.disks.size, goDiskStatus),
 			Unavailable: goInts(s.unavailable),
 			Degraded:    int(s.degraded),
+			LostBehind:  goList(s.lost_behind.data, s.lost_behind.size, goBehindCopy),
 		}, nil
 	})
 }
 
 func goOldCopy(old C.placement_OldCopy) OldCopy {
 	return OldCopy{goRelease(old.release), bool(old.was_complete)}
+}
+
+func goBehindCopy(c C.placement_BehindCopy) BehindCopy {
+	return BehindCopy{int(c.partition), goText(c.disk)}
 }
 
 func goDiskStatus(s C.placement_DiskStatus) DiskStatus {

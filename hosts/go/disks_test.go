@@ -48,7 +48,7 @@ func TestLostPartition(t *testing.T) {
 
 	must(m.LoseDisk("r1m0d0"))
 	last := DiskStatus{Disk{"r2m0d0", "r2m0", "r2", 5}, false, 0, 1, false, 0}
-	wantEqual(t, must(m.Status()), Status{2, 1, 2, 0, []int{0}, []OldCopy{}, 0, 0, []DiskStatus{last}, []int{}, 0})
+	wantEqual(t, must(m.Status()), Status{2, 1, 2, 0, []int{0}, []OldCopy{}, 0, 0, []DiskStatus{last}, []int{}, 0, []BehindCopy{}})
 	wantError(t, errorOf(m.Lookup(0)), ErrPartitionLost)
 
 	check(m.Recover(0, "r2m0d0"))
@@ -81,4 +81,12 @@ func TestOldData(t *testing.T) {
 	wantError(t, m.RemoveDisk("spare"), ErrDiskInUse)
 	check(m.Deleted(old[0].Release))
 	check(m.RemoveDisk("spare"))
+}
+
+func TestLostBehind(t *testing.T) {
+	m := pair(t)
+	must(m.MarkDown([]string{"r1m0d0"}))
+	wantEqual(t, must(m.Status()).LostBehind, []BehindCopy{})
+	must(m.LoseDisk("r0m0d0"))
+	wantEqual(t, must(m.Status()).LostBehind, []BehindCopy{{0, "r1m0d0"}})
 }
