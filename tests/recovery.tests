@@ -2,7 +2,10 @@
 // had the status show all of it.
 
 import ../placement { PlacementMap }
-import ../src/helpers { alike, map_with }
+import ../src/batch { Limits }
+import ../src/helpers { alike, disk, map_with }
+import ../src/lookup { lookup }
+import ../src/planner { plan }
 import ../src/saving { load, save }
 import ../src/status { status }
 import ../src/work { releases }
@@ -51,4 +54,44 @@ test "copies that are behind go by the order that their disks were added, and no
   for name in ["a1", "d1", "b1"] { _ = map.mark_down([name]) }
   _ = map.lose_disk("c1")
   expect lists(edit map) == ("", "", "0 on d1, 0 on a1, 0 on b1")
+}
+
+// Its only partition has just moved from a1 to b1, which is down.
+fn unavailable_map() -> PlacementMap {
+  var map = PlacementMap.new(1, 1, alike("a1 b1", 9))
+  map.confirm(map.start(0, "b1", "a1").id, 0, "b1")
+  _ = map.mark_down(["b1"])
+  map
+}
+
+test "case 3: released data is old data for as long as its partition is unavailable" {
+  var map = unavailable_map()
+  expect lists(edit map) == ("", "0 on a1", "") and status(map).old_data[0].was_complete
+  expect map.recover(0, "a1") fails :not_lost
+  map.mark_up(["b1"])
+  expect lists(edit map) == ("0 on a1", "", "")
+
+  _ = map.mark_down(["b1"])
+  _ = map.lose_disk("b1")
+  expect lists(edit map) == ("", "0 on a1", "")
+  map.recover(0, "a1")
+  expect lists(edit map) == ("", "", "") and lookup(map, 0).reads == ["a1"]
+}
+
+test "an unavailable partition's old data can still be given up" {
+  var map = unavailable_map()
+  [kept] = status(map).old_data else panic("a1 has old data")
+  expect map.remove_disk("a1") fails :disk_in_use
+  map.deleted(kept.release.id, 0, "a1")
+  expect lists(edit map) == ("", "", "") and map.remove_disk("a1") succeeds
+}
+
+test "no plan waits for an unavailable partition's old data, or counts on its room" {
+  // Room for the first partition has to be made on b1 or c1. The third's old data fills f1.
+  specs = [disk("a1", 9)] + alike("b1 c1 e1 f1 g1", 1)
+  var map = map_with(specs, 2, ["a1", "b1 c1", "e1 f1"])
+  map.confirm(map.start(2, "g1", "f1").id, 2, "g1")
+  _ = map.mark_down(["e1", "g1"])
+  expect plan(map, Limits { moves: 9, per_disk: 9 }).map(each => (each.partition, each.to))
+    == [(1, "a1")]
 }
