@@ -3,7 +3,7 @@
 import ../placement { PlacementMap }
 import ./lookup { lookup }
 import ./partition { Leftover, Transfer }
-import ./rules { has_current_copy, has_leftover, is_leftover, readable_copies }
+import ./rules { has_leftover, has_readable_copy, is_leftover, readable_copies }
 
 pub data Move {
   id: Int,
@@ -109,7 +109,7 @@ pub proof fn copying_is_safe(map: PlacementMap, move: Move) {
 // Nothing is released from a lost partition, since a leftover may be the last of its data.
 export fn releases(map: PlacementMap) -> List<Release> {
   claim every release in result { is_safe_to_delete(map, release) }
-  claim result.size == map.ledger.partitions.sum(each => if has_current_copy(each) {
+  claim result.size == map.ledger.partitions.sum(each => if has_readable_copy(map.cluster.disks, each) {
     each.leftovers.size
   } else {
     0
@@ -120,7 +120,7 @@ export fn releases(map: PlacementMap) -> List<Release> {
   }
 
   claim every index, partition in map.ledger.partitions {
-    not has_current_copy(partition) or every leftover in partition.leftovers {
+    not has_readable_copy(map.cluster.disks, partition) or every leftover in partition.leftovers {
       any release in result {
         release.partition == index and is_leftover(map, leftover, release.id, release.disk)
       }
@@ -158,18 +158,18 @@ pub fn old_data(map: PlacementMap) -> List<OldCopy> {
   found
 }
 
-// Each lost partition's leftovers are listed, and by the count, none of them twice.
+// The leftovers of each partition that can't be read are listed, and by the count, none twice.
 pub spec fn is_the_old_data(map: PlacementMap, listed: [OldCopy]) -> Bool {
   partitions = map.ledger.partitions
   listed.size
-      == partitions.sum(each => if has_current_copy(each) { 0 } else { each.leftovers.size })
+      == partitions.sum(each => if has_readable_copy(map.cluster.disks, each) { 0 } else { each.leftovers.size })
     and (every entry in listed {
       partitions.get(entry.release.partition) is some(partition)
-        and not has_current_copy(partition)
+        and not has_readable_copy(map.cluster.disks, partition)
         and any leftover in partition.leftovers { tells_of(map, entry, leftover) }
     })
     and every index, partition in partitions {
-      has_current_copy(partition) or every leftover in partition.leftovers {
+      has_readable_copy(map.cluster.disks, partition) or every leftover in partition.leftovers {
         any entry in listed {
           entry.release.partition == index and tells_of(map, entry, leftover)
         }
@@ -182,11 +182,11 @@ spec fn tells_of(map: PlacementMap, entry: OldCopy, leftover: Leftover) -> Bool 
     and entry.was_complete == leftover.was_complete
 }
 
-// The partition has a current copy elsewhere, and isn't read or written on any disk of that name.
+// The partition can be read elsewhere, and isn't read or written on any disk of that name.
 spec fn is_safe_to_delete(map: PlacementMap, release: Release) -> Bool {
   disks = map.cluster.disks
   map.ledger.partitions.get(release.partition) is some(partition)
-    and has_current_copy(partition)
+    and has_readable_copy(disks, partition)
     and (every home in partition.homes { disks.get(home)?.name != release.disk })
     and if partition.move is some(move) { disks.get(move.to)?.name != release.disk }
 }

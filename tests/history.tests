@@ -299,7 +299,7 @@ fn World.cancel(edit self, move: ModelMove) {
 }
 
 fn World.released(self) -> List<ModelLeftover> {
-  @model.leftovers.filter(each => not @model.is_lost(each.partition))
+  @model.leftovers.filter(each => not @model.reads(each.partition).is_empty())
 }
 
 fn World.delete(edit self, leftover: ModelLeftover) {
@@ -336,6 +336,7 @@ fn World.compare(self) {
   expect catch_ups(@map).map(each => (each.partition, each.disk, each.sources))
     == @model.catch_ups()
   expect moves_underway(@map) == @model.underway()
+  for each in releases(@map) { expect lookup(@map, each.partition) succeeds }
   expect releases(@map).map(each => (each.id, each.partition, each.disk)).sorted()
     == @released().map(each => (each.id, each.partition, each.disk)).sorted()
 

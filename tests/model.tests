@@ -87,7 +87,7 @@ pub fn Model.stored(self, name: Str) -> List<Int> {
 pub fn Model.lost(self) -> List<Int> { @partitions_where(i => @is_lost(i)) }
 
 pub fn Model.old_data(self) -> List<OldCopy> {
-  @lost()
+  @partitions_where(i => @reads(i).is_empty())
     .flat_map(index => @leftovers.reversed().filter(each => each.partition == index))
     .map(each => {
       ModelLeftover { id, partition, disk } = each
