@@ -19,6 +19,7 @@ None.
 13. An outage alone moves no data and loses no partition.
 14. Changing a capacity doesn't itself change where any partition is read, or which copies are behind.
 15. `Status` shows every copy that a lost partition still has. One that's arriving isn't a copy yet, and is in `Moves`.
+16. Nothing of a lost or unavailable partition is offered for deletion.
 
 ## Other rules
 - A capacity is also a disk's weight. A rack has room if one of its disks isn't draining and is under its capacity, even if it's down and however little room it has. Copies that are still arriving, or waiting to be deleted, take up space. A copy doesn't wait for a deletion in a full rack, so it may join another copy, and be spread later.
@@ -34,7 +35,7 @@ None.
 - A partition can't return to a disk until its released data there has been reported deleted.
 - If a home is lost while another is being replaced, the move keeps the old copy too, unless both of its ends are in one rack.
 - A move whose sources are all lost or down stays underway, since its copy may be complete. The controller confirms or cancels it.
-- Nothing is released from a lost partition. `Recover` can make such data, or a copy that's behind, current again, even on a draining disk. The other copies that are behind are kept, and catch up.
+- `Recover` can make a lost partition's old data, or a copy that's behind, current again, even on a draining disk. The other copies that are behind are kept, and catch up.
 - A disk that's lost or removed is forgotten. Its name can be added again, as an empty disk that's up.
 - Disk and machine names are unique across racks, and a machine that has disks can't change racks.
 - When no direct move is left, a plan may pass a copy through a third disk, to reach the shares or to make room. It does so only when `Moves` and `Releases` are both empty.
@@ -53,7 +54,7 @@ None.
 - A list of disks is marked down or up as one change, or refused whole for an unknown name. A name may be repeated, and marking disks that are already so still raises the epoch. A down disk can still be drained, resumed, lost, or removed if it's empty.
 - Moves heading to a disk that goes down are canceled, and returned as they were before the call.
 - A copy on a down disk falls behind as soon as its partition has a readable copy, whether that comes from a disk that's marked up or from a confirmed move. Any other copy is current.
-- A partition whose current copies are all down is unavailable. Its lookups fail, and no move of it starts. Its released data is still listed, and it counts as short if it's missing a copy. That missing copy holds nothing back, so other work may take room that it could have had.
+- A partition whose current copies are all down is unavailable. Its lookups fail, and no move of it starts. Its released data is old data until it's readable again, and still takes up space and can be reported deleted. It counts as short if it's missing a copy. That missing copy holds nothing back, so other work may take room that it could have had.
 - A copy that's behind is written once its disk is up, and is then listed as a catch-up: by fewest sources, then partition, then the order that disks were added. A catch-up isn't a move, so no limit counts it and no plan waits for it.
 - A copy that was behind when a confirmed move replaced it is still called complete in `OldData`, though it may be staler than those listed after it.
 - Reporting a catch-up is refused if it has no sources, or if since it was listed the copy has caught up or gone, its disk has been down, or its partition has been recovered.

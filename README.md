@@ -66,7 +66,7 @@ A map that was saved before `OldData` existed still loads, and calls none of the
 ### Recovering a lost partition
 
 `Status` has two lists of what's left. **Check both before you `Recover`,** since the partition's other copies are then made to match the one that you chose, and its other old data is released. **Neither list's order tells which is freshest.**
-- `OldData` has the released data of lost partitions, with each one's latest first, and whether it was ever a complete copy. A copy that was behind when it was replaced is still called complete, and may be staler than those listed after it. To give old data up, report it `Deleted`.
+- `OldData` has the released data of lost and unavailable partitions, with each one's latest first, and whether it was ever a complete copy. A copy that was behind when it was replaced is still called complete, and may be staler than those listed after it. To give old data up, report it `Deleted`.
 - `LostBehind` has the lost partitions' copies that are behind, on disks that are up or down, by partition and then by the order that disks were added. Such a copy may have later writes than any old data, so a down disk may be worth waiting for.
 
 A copy that was still arriving is in `Moves`, and `Recover` is refused until that move is confirmed or canceled.
@@ -93,7 +93,7 @@ for _, catchUp := range catchUps {
 }
 ```
 
-A down disk keeps its copies and its share, is in no route, and receives nothing. A copy on it falls *behind* as soon as its partition can be written without it. Once the disk is up, that copy is written, but isn't read until it has caught up. Any other copy is *current*, and is *readable* while its disk is up. If a partition's current copies are all down, its lookups fail with `ErrPartitionUnavailable` until one returns. If it has none, it's lost, and `Recover` can vouch for one that's behind.
+A down disk keeps its copies and its share, is in no route, and receives nothing. A copy on it falls *behind* as soon as its partition can be written without it. Once the disk is up, that copy is written, but isn't read until it has caught up. Any other copy is *current*, and is *readable* while its disk is up. If a partition's current copies are all down, its lookups fail with `ErrPartitionUnavailable` until one returns. Until then its released data is in `OldData` and not in `Releases`, and no plan waits for it. If it has no current copy, it's lost, and only then can `Recover` vouch for old data or a copy that's behind.
 
 A partition with a copy that's down or behind is only planned to restore or drain a copy. A copy waits for a down disk's room only if every up disk with room would crowd it more, and all other work goes on. `Status` has each disk's `Down` and `Behind`, the `Unavailable` partitions, and how many are `Degraded`.
 
@@ -124,7 +124,7 @@ Below, a partition's *homes* are the disks that hold its copies, leaving out any
 **Proved of copies and disks**
 - A copy stops being a home only when the move that replaces it is confirmed, or its disk is lost. After `New`, a disk becomes a home only by `Confirm` or `Recover`, which makes the disk that it names a lost partition's only current copy.
 - A lookup succeeds just if there's a readable copy. It reads from exactly those, and writes to the homes that are up and to the move's destination.
-- `Releases` lists all the released data of partitions that aren't lost, and never names a disk where that partition is read or written. `OldData` lists that of the other partitions. Neither lists anything else, or anything twice.
+- `Releases` lists all the released data of partitions that can be read, and never names a disk where that partition is read or written. `OldData` lists that of the lost and the unavailable ones. Neither lists anything else, or anything twice.
 - `OldData` calls data complete only if a confirmed move replaced it, and never if a canceled move left it. Complete doesn't mean up to date.
 - `LostBehind` lists every home that a lost partition still has, and nothing else, or anything twice.
 - `SharingRack` and `InOneRack` count exactly the partitions whose reads share a rack, or are two or more and all in one.

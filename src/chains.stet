@@ -78,8 +78,10 @@ fn disks_being_freed(map: PlacementMap) -> List<Bool> {
   var is_being_freed = List.filled(map.cluster.disks.size, false)
   for partition in map.ledger.partitions {
     if partition.is_lost() { continue }
-    for leftover in partition.leftovers { is_being_freed[leftover.disk] = true }
     if partition.move?.replaces is some(from) { is_being_freed[from] = true }
+    for leftover in partition.leftovers {
+      if partition.is_available(map.cluster.disks) { is_being_freed[leftover.disk] = true }
+    }
   }
 
   is_being_freed

@@ -272,12 +272,12 @@ fn has_work(batch: Batch) -> Bool {
   not (batch.choices.is_empty() and is_at_rest(batch.map))
 }
 
-// The controller has nothing left to finish. It isn't told to delete a lost partition's leftovers,
-// and can't reach those on a down disk.
+// The controller has nothing left to finish. It isn't told to delete the leftovers of a partition
+// that can't be read, and can't reach those on a down disk.
 fn is_at_rest(map: PlacementMap) -> Bool {
   map.ledger.partitions.all(partition => {
     partition.move is none
       and (partition.leftovers.all(each => map.cluster.disks[each.disk].is_down)
-        or partition.is_lost())
+        or not partition.is_available(map.cluster.disks))
   })
 }

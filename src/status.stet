@@ -32,7 +32,7 @@ pub data Status {
   short: Int,
   // The partitions that have no current copy.
   lost: List<Int>,
-  // Their released data.
+  // Their released data, and that of the unavailable partitions.
   old_data: List<OldCopy>,
   // How many partitions have two or more readable copies in one rack, avoidably or not.
   sharing_rack: Int,

@@ -18,7 +18,7 @@ pub data Move {
 // Permission to delete a partition's data from a disk.
 pub data Release { id: Int, partition: Int, disk: Text }
 
-// A lost partition's released data, which may be all that's left of it.
+// Released data of a partition that's lost or unavailable, which may be all that's left of it.
 pub data OldCopy { release: Release, was_complete: Bool }
 
 pub fn describe(map: PlacementMap, partition: Int, move: Transfer) -> Move {
@@ -106,14 +106,16 @@ pub proof fn copying_is_safe(map: PlacementMap, move: Move) {
   }
 }
 
-// Nothing is released from a lost partition, since a leftover may be the last of its data.
+// Nothing is released from a partition that can't be read, since a leftover may be the last of its
+// data.
 export fn releases(map: PlacementMap) -> List<Release> {
   claim every release in result { is_safe_to_delete(map, release) }
-  claim result.size == map.ledger.partitions.sum(each => if has_readable_copy(map.cluster.disks, each) {
-    each.leftovers.size
-  } else {
-    0
-  })
+  claim result.size
+    == map.ledger.partitions.sum(each => if has_readable_copy(map.cluster.disks, each) {
+      each.leftovers.size
+    } else {
+      0
+    })
 
   claim every release in result {
     has_leftover(map, release.id, release.partition, release.disk)
@@ -129,7 +131,7 @@ export fn releases(map: PlacementMap) -> List<Release> {
 
   var found = List<Release>()
   for index, partition in map.ledger.partitions {
-    if partition.leftovers.is_empty() or partition.is_lost() { continue }
+    if partition.leftovers.is_empty() or not partition.is_available(map.cluster.disks) { continue }
     for leftover in partition.leftovers {
       disk = map.cluster.disks[leftover.disk].name
       proof only_copy_with_its_name(map, index, leftover.disk)
@@ -147,7 +149,7 @@ pub fn old_data(map: PlacementMap) -> List<OldCopy> {
 
   var found = List<OldCopy>()
   for index, partition in map.ledger.partitions {
-    if partition.leftovers.is_empty() or not partition.is_lost() { continue }
+    if partition.leftovers.is_empty() or partition.is_available(map.cluster.disks) { continue }
     for leftover in reverse partition.leftovers {
       disk = map.cluster.disks[leftover.disk].name
       release = Release { id: leftover.id, partition: index, disk }
@@ -161,8 +163,11 @@ pub fn old_data(map: PlacementMap) -> List<OldCopy> {
 // The leftovers of each partition that can't be read are listed, and by the count, none twice.
 pub spec fn is_the_old_data(map: PlacementMap, listed: [OldCopy]) -> Bool {
   partitions = map.ledger.partitions
-  listed.size
-      == partitions.sum(each => if has_readable_copy(map.cluster.disks, each) { 0 } else { each.leftovers.size })
+  listed.size == partitions.sum(each => if has_readable_copy(map.cluster.disks, each) {
+    0
+  } else {
+    each.leftovers.size
+  })
     and (every entry in listed {
       partitions.get(entry.release.partition) is some(partition)
         and not has_readable_copy(map.cluster.disks, partition)

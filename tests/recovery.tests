@@ -87,7 +87,7 @@ test "an unavailable partition's old data can still be given up" {
 }
 
 test "no plan waits for an unavailable partition's old data, or counts on its room" {
-  // Room for the first partition has to be made on b1 or c1. The third's old data fills f1.
+  // Room for the first partition has to be made on b1 or c1, since the third's old data fills f1.
   specs = [disk("a1", 9)] + alike("b1 c1 e1 f1 g1", 1)
   var map = map_with(specs, 2, ["a1", "b1 c1", "e1 f1"])
   map.confirm(map.start(2, "g1", "f1").id, 2, "g1")

@@ -40,7 +40,7 @@ func (m *Map) ResumeDisk(name string) error {
 }
 
 // RemoveDisk takes an empty disk out of the map, or returns ErrDiskInUse. A disk isn't empty while
-// it has a lost partition's old data, which Status lists and Releases leaves out.
+// it has old data of a partition that's lost or unavailable, which Status lists and Releases leaves out.
 func (m *Map) RemoveDisk(name string) error {
 	return m.change([]string{name}, func(h heap, result *nothingOrProblem) C.placement_TryStatus {
 		return C.placement_try_PlacementMap_remove_disk(h, m.state, cStr(name), result)
@@ -92,8 +92,8 @@ type DiskStatus struct {
 	Behind int64
 }
 
-// An OldCopy is a lost partition's released data. It may be all that's left, so Releases leaves it
-// out. To give it up, delete it and pass its Release to Deleted.
+// An OldCopy is released data of a partition that's lost or unavailable. It may be all that's left, so
+// Releases leaves it out until the partition can be read. To give it up, delete it and pass its Release to Deleted.
 type OldCopy struct {
 	Release
 	// WasComplete is true if a confirmed move replaced this copy, though it lacks the writes since,
@@ -117,8 +117,9 @@ type Status struct {
 	Short int
 	// Lost are the partitions that have no current copy.
 	Lost []int
-	// OldData is all of their released data, by partition and then most recently released first.
-	// A copy that was behind when it was replaced may be staler than those listed after it.
+	// OldData is all the released data of those and the unavailable ones, by partition and then most
+	// recently released first. A copy that was behind when it was replaced may be staler than those
+	// listed after it.
 	OldData []OldCopy
 	// SharingRack is how many partitions have two or more readable copies in one rack, avoidably or not.
 	SharingRack int

@@ -111,6 +111,7 @@ func (m *Map) Moves() ([]Move, error) {
 }
 
 // Releases returns the data that may be deleted. Each takes up space until it's passed to Deleted.
+// It leaves out partitions that are lost or unavailable, so ask again after MarkDown or LoseDisk.
 func (m *Map) Releases() ([]Release, error) {
 	return read(m, func(h heap) ([]Release, error) {
 		var list C.placement_ReleaseList
