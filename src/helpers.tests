@@ -1,6 +1,10 @@
 import ../placement { CopyCount, PlacementMap, assemble }
+import ./batch { Limits, Proposal }
 import ./cluster { Cluster, DiskSpec }
 import ./partition { Partition }
+import ./planner { plan }
+import ./saving { load, save }
+import ./work { releases }
 
 // Makes a disk from a name such as "a1x", which is in rack "a", on machine "a1".
 pub fn disk(name: Str, capacity: Int) -> DiskSpec {
@@ -34,4 +38,26 @@ pub fn map_with(specs: [DiskSpec], copies: CopyCount, layout: [Str]) -> Placemen
   })
 
   assemble(copies, 0, cluster, partitions) else panic("the layout doesn't fit")
+}
+
+pub fn restart(edit map: PlacementMap) {
+  loaded = load(save(map))
+  expect loaded == map
+  map = loaded
+}
+
+// Carries out batches until there are no more, with a restart in each, and returns their moves.
+pub fn settle(edit map: PlacementMap) -> List<Proposal> {
+  var done = List<Proposal>()
+  loop {
+    batch = plan(map, Limits { moves: 500, per_disk: 4 })
+    if batch.is_empty() { return done }
+
+    moves = batch.map(each => map.start(each.partition, each.to, each.replaces))
+    restart(edit map)
+    for move in moves { map.confirm(move.id, move.partition, move.to) }
+    for release in releases(map) { map.deleted(release.id, release.partition, release.disk) }
+    done += batch
+    expect done.size < 1000
+  }
 }

@@ -4,20 +4,13 @@ import ../placement { PlacementMap }
 import ../src/batch { Limits, Proposal }
 import ../src/catch_ups { catch_ups }
 import ../src/cluster { DiskSpec }
-import ../src/helpers { alike, disk, map_with }
+import ../src/helpers { alike, disk, map_with, restart, settle }
 import ../src/lookup { lookup }
 import ../src/planner { plan }
-import ../src/saving { load, save }
 import ../src/status { status }
 import ../src/work { moves_underway, releases }
 
 const limits = Limits { moves: 500, per_disk: 4 }
-
-fn restart(edit map: PlacementMap) {
-  loaded = load(save(map))
-  expect loaded == map
-  map = loaded
-}
 
 // This checks that it's one change, and that it survives a restart.
 fn resize(edit map: PlacementMap, name: Str, capacity: Int) {
@@ -25,22 +18,6 @@ fn resize(edit map: PlacementMap, name: Str, capacity: Int) {
   map.set_capacity(name, capacity)
   expect map.epoch == epoch + 1
   restart(edit map)
-}
-
-// Carries out batches until there are no more, with a restart in each, and returns their moves.
-fn settle(edit map: PlacementMap) -> List<Proposal> {
-  var done = List<Proposal>()
-  loop {
-    batch = plan(map, limits)
-    if batch.is_empty() { return done }
-
-    moves = batch.map(each => map.start(each.partition, each.to, each.replaces))
-    restart(edit map)
-    for move in moves { map.confirm(move.id, move.partition, move.to) }
-    for release in releases(map) { map.deleted(release.id, release.partition, release.disk) }
-    done += batch
-    expect done.size < 1000
-  }
 }
 
 fn expect_moves(moves: [Proposal], count: Int, from: Str, to: Str) {

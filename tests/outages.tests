@@ -3,19 +3,12 @@
 import ../placement { PlacementMap }
 import ../src/batch { Limits, Proposal }
 import ../src/catch_ups { CatchUp, catch_ups }
-import ../src/helpers { alike, disk, map_with }
+import ../src/helpers { alike, disk, map_with, restart }
 import ../src/lookup { lookup }
 import ../src/planner { plan }
 import ../src/reboots { at_risk }
-import ../src/saving { load, save }
 import ../src/status { status }
 import ../src/work { Release, moves_underway, releases }
-
-fn restart(edit map: PlacementMap) {
-  loaded = load(save(map))
-  expect loaded == map
-  map = loaded
-}
 
 // These two take names with spaces between them, and check that the change survives a restart.
 fn down(edit map: PlacementMap, names: Str) {

@@ -3,19 +3,15 @@
 
 import ../placement { PlacementMap }
 import ../src/batch { Limits }
-import ../src/helpers { alike, disk, map_with }
+import ../src/helpers { alike, disk, map_with, restart }
 import ../src/lookup { lookup }
 import ../src/planner { plan }
-import ../src/saving { load, save }
 import ../src/status { status }
 import ../src/work { releases }
 
 // The releases, the old data and the copies that are behind, which a restart mustn't change.
 fn lists(edit map: PlacementMap) -> (Text, Text, Text) {
-  loaded = load(save(map))
-  expect loaded == map
-  map = loaded
-
+  restart(edit map)
   report = status(map)
   (
     releases(map).map(each => "{each.partition} on {each.disk}").join(", "),
