@@ -551,6 +551,33 @@ test "a nearly full cluster restores all the copies that it could, and drains if
   }
 }
 
+test "a copy is restored or drained whenever room can be made without crowding another" (
+  seed: u64,
+) {
+  var rng = random.new(seed)
+  for _ in 0..100 {
+    var world = stuck_world(edit rng)
+    before = copy world.model
+    world.settle(Limits { moves: rng.between(1, 6), per_disk: rng.between(1, 3) })
+
+    // No chain is left, and if nothing was gained, then there never was one for plans to spoil.
+    for model in [world.model, before] {
+      expect world.model.short() == [] or not can_gain(model, :restored)
+      expect world.model.draining_copies() == 0 or not can_gain(model, :drained)
+      if world.model.owed() < before.owed() { break }
+    }
+  }
+}
+
+fn Model.draining_copies(self) -> Int {
+  @homes.sum(homes => homes.count(home => @draining.has(home)))
+}
+
+// The copies that are missing or draining.
+fn Model.owed(self) -> Int {
+  @homes.sum(homes => @copies - homes.size) + @draining_copies()
+}
+
 test "a nearly full cluster settles even if its copies share racks and machines" (seed: u64) {
   var rng = random.new(seed)
   for _ in 0..30 {
@@ -636,8 +663,7 @@ test "a nearly full cluster uses new room, even if capacities change in the midd
       expect model.pairs_in_racks() == 0 or not can_gain(model, :parted)
     } else {
       expect model.short() == [] or not can_gain(model, :restored)
-      expect not model.homes.any(homes => model.draining.any(name => homes.has(name)))
-        or not can_gain(model, :drained)
+      expect model.draining_copies() == 0 or not can_gain(model, :drained)
     }
   }
 }
@@ -731,6 +757,34 @@ fn crowded_world(edit rng: Rng, copies: Int) -> World {
 
   var world = World.of(map_with(disks, CopyCount(copies), layout.map(homes => homes[..])), disks)
   if rng.chance(0.4) { world.step(:drain(u8(rng.below(256)))) }
+  world
+}
+
+// It begins from a first layout, so its copies are well apart. Then the first partition has a copy
+// lost or draining, and the only room is on its other disks.
+fn stuck_world(edit rng: Rng) -> World {
+  copies = rng.between(2, 8)
+  drawn = List.filled_by(copies + rng.between(2, 5), _ => {
+    DrawnDisk { rack: rng.below(3), machine: rng.below(3), capacity: rng.between(1, 3) }
+  })
+
+  var disks = specs_of(drawn), partitions = rng.between(2, 3)
+  while disks.sum(disk => min(disk.capacity, partitions)) < partitions * copies { partitions -= 1 }
+
+  var world = World.of(PlacementMap.new(partitions, copies, disks), disks)
+  stuck = copy world.model.homes[0]
+  leaving = stuck[rng.below(copies)]
+  for id, disk in reverse disks {
+    used = world.model.stored(disk.name).size
+    if disk.name == leaving {
+      world.step(if rng.chance(0.5) { :lose(u8(id)) } else { :drain(u8(id)) })
+    } else if used == 0 {
+      world.step(:remove(u8(id)))
+    } else {
+      world.resize(disk.name, used + if stuck.has(disk.name) { rng.below(3) } else { 0 })
+    }
+  }
+
   world
 }
 

@@ -49,11 +49,14 @@ pub fn can_gain(model: Model, wanted: Gain) -> Bool {
           if not has(homes & ~draining, from) { continue }
           staying = homes ^ (u64(1) << from)
           (was, now) = (neighbors(staying, mates[from]), neighbors(staying, mates[to]))
-          if now.0 > was.0 or now.1 > was.1 { continue }
+          if now > was { continue }
+
+          // With five copies or more, this leaves out the chains that README.md says may be missed.
           if wanted is :parted {
-            // README.md says that a chain with such a move may be missed.
-            if model.copies >= 5 and now.1 > 0 { continue }
+            if now.1 > was.1 or (model.copies >= 5 and now.1 > 0) { continue }
             if now.0 < was.0 { return true }
+          } else if model.copies >= 5 and not first.has(homes) {
+            continue
           }
 
           var next = copy layout
