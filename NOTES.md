@@ -38,11 +38,11 @@ None.
 - `Recover` can make a lost partition's old data, or a copy that's behind, current again, even on a draining disk. The other copies that are behind are kept, and catch up.
 - A disk that's lost or removed is forgotten. Its name can be added again, as an empty disk that's up.
 - Disk and machine names are unique across racks, and a machine that has disks can't change racks.
-- When no direct move is left, a plan may pass a copy through a third disk, to reach the shares or to make room. It does so only when `Moves` and `Releases` are both empty.
-- Room is made to part copies only when those two lists are empty, too. While such a chain is waiting, no batch is made just to balance. A move that only makes room has the reason `Balance`.
-- While some copies could be parted, spreading waits for any room that can be made for a missing or a draining copy. It doesn't wait for a drain that has room and is only held up by a busy disk.
+- When no direct move is left, a plan may pass a copy through a third disk, to reach the shares. It does so only when `Moves` and `Releases` are both empty.
+- Room is made, for a missing or a draining copy or to part copies, only when those two lists are empty, too. While such a chain is waiting, no batch is made just to balance. A move that only makes room has the reason `Balance`, and may go to a disk that already has its share.
+- Spreading waits for any room that can be made for a missing or a draining copy. It doesn't wait for a drain that has room and is only held up by a busy disk.
 - A rack counts before a machine, so a copy may leave a more crowded rack for a machine that has another copy. No room is made just to part copies that way.
-- While a missing copy has nowhere to go, plans only spread copies and make room for it. Draining and balancing go on once `Moves` and `Releases` are empty and no room can be made. If there are copies to drain and others to part, spreading waits with them.
+- While a missing copy has nowhere to go, plans only spread copies and make room for it. Draining and balancing go on once `Moves` and `Releases` are empty and no room can be made. If there are copies to drain, spreading waits with them.
 - The same map and limits always give the same plan.
 
 ### Changing a capacity
@@ -60,7 +60,7 @@ None.
 - Reporting a catch-up is refused if it has no sources, or if since it was listed the copy has caught up or gone, its disk has been down, or its partition has been recovered.
 - A copy that's down or behind isn't missing, and counts in its rack and machine. Its partition is planned only to restore or drain a copy, though `Start` takes any move that keeps the rack rule. Restores go in order of fewest readable copies.
 - A planned copy waits for a down disk's room only if every up disk with room would crowd it more, by rack or by machine. No room is made for it, and it holds back no other move, even of its partition's other copies.
-- During an outage, room for a missing or a draining copy may be made by moving another to a disk that already has its share. None is made on a map that would have an empty plan without the outage.
+- During an outage, no room is made on a map that would have an empty plan without the outage.
 - Released data on a down disk is listed, but no plan waits for it. So where the rules above say that `Releases` is empty, they leave it out.
 - Asking whether disks can go down gives the partitions that are read from one of them and would have fewer readable copies than the number. A negative number is refused as a bad limit.
 - A partition is degraded if it's readable and has a copy that's down or behind. A disk's count of copies that are behind includes those of lost partitions, and is kept while it's down.

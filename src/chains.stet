@@ -1,5 +1,5 @@
-// Finds chains of moves that make room to part copies that share a rack, or for the missing and
-// draining copies that come before those.
+// Finds chains of moves that make room for a missing or a draining copy, or to part copies that
+// share a rack.
 //
 // A chain's first move goes into free room, each later one goes into the room that the one before
 // it left, and the last meets the need. A batch only has first moves, and the next plan finds the
@@ -85,20 +85,6 @@ fn disks_being_freed(map: PlacementMap) -> List<Bool> {
   }
 
   is_being_freed
-}
-
-// Whether a copy that shares a rack could be parted, if every disk had room.
-pub fn could_part(batch: Batch) -> Bool {
-  active = Openings.of(batch.topology, id => batch.map.cluster.disks[id].state is :active)
-  for index, partition in batch.map.ledger.partitions {
-    for home in partition.homes {
-      if Need.parting.last_hop(batch, index, home) is some(hop) and hop.fits(batch, active) {
-        return true
-      }
-    }
-  }
-
-  false
 }
 
 // The move that would meet the need, if this copy has it. A missing copy goes by the first home.

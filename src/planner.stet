@@ -4,7 +4,7 @@
 import splitmix
 import ../placement { PlacementMap, assemble }
 import ./batch { Batch, Limits, Proposal, Reason, none_is_waiting }
-import ./chains { Chains, Need, could_part }
+import ./chains { Chains, Need }
 import ./cluster { DiskId }
 import ./partition { Partition }
 import ./plan_rules {
@@ -12,7 +12,7 @@ import ./plan_rules {
   leaves_degraded_alone, leaves_no_restore_waiting, moves_each_partition_once, reads_of,
 }
 import ./problem { Problem }
-import ./relays { Goal, Relays }
+import ./relays { Relays }
 import ./topology { alone }
 
 // Returns a batch of moves that can be started in order, with the most urgent first.
@@ -55,16 +55,12 @@ export fn plan(map: PlacementMap, limits: Limits) -> List<Proposal> fails Proble
     if is_room_owed and has_work(batch) { return batch.proposals() }
 
     // With no room to be made here, spreading could only take what a draining copy is waiting for.
-    if is_room_owed or not (has_copies_to_drain(batch) and could_part(batch)) {
-      _ = spread(edit batch, map, whole)
-    }
-
-    relay(edit batch, map, whole, :restores)
+    if not has_copies_to_drain(batch) { _ = spread(edit batch, map, whole) }
     if has_work(batch) { return batch.proposals() }
   }
 
   drain(edit batch, map, whole)
-  is_room_owed = is_room_owed or make_room(edit batch, map, :draining)
+  if make_room(edit batch, map, :draining) { is_room_owed = true }
   if is_room_owed and has_work(batch) { return batch.proposals() }
 
   has_crowded = spread(edit batch, map, whole)
@@ -75,7 +71,7 @@ export fn plan(map: PlacementMap, limits: Limits) -> List<Proposal> fails Proble
   }
 
   balance(edit batch, map, whole, (_, surplus) => surplus > 0)
-  relay(edit batch, map, whole, :every_move)
+  relay(edit batch, map, whole)
   batch.proposals()
 }
 
@@ -187,10 +183,6 @@ fn make_room(edit batch: Batch, map: PlacementMap, need: Need) -> Bool {
   if batch.is_full() { return false }
 
   chains = Chains.find(batch, need) else return false
-
-  // With nothing to part, `relay` makes the room, since it keeps to the shares. An outage may have
-  // put those out of reach.
-  if not (could_part(batch) or has_outage(batch.map)) { return false }
   if not has_work(batch) {
     // With five copies or more, an outage can turn up a chain that wasn't followed before it.
     if has_outage(batch.map) and would_be_settled(batch.map, batch.limits) { return false }
@@ -216,13 +208,13 @@ fn balance(edit batch: Batch, map: PlacementMap, whole: [Int], may_give: fn(Disk
 
 // This is a last resort, since it moves two copies or more where one would usually do. It has to
 // follow `spread`, since a copy that could be spread isn't passed along, and would break its chain.
-fn relay(edit batch: Batch, map: PlacementMap, whole: [Int], goal: Goal) {
+fn relay(edit batch: Batch, map: PlacementMap, whole: [Int]) {
   proved require is_up_to(batch, map, :balance) and are_whole(map, whole)
   claim is_up_to(batch, map, :balance) and batch.limits == old batch.limits
 
   if not (batch.choices.is_empty() and batch.can_balance() and is_at_rest(map)) { return }
 
-  var relays = Relays.new(map, batch.topology, batch.surplus, goal)
+  var relays = Relays.new(map, batch.topology, batch.surplus)
   while batch.choices.is_empty() and relays.extend(batch) {
     balance(edit batch, map, whole, (disk, _) => relays.has(disk))
   }

@@ -1,9 +1,8 @@
-// Finds the disks that can pass a copy along when no direct move is left.
+// Finds the disks that can pass a copy along when no direct move is left to reach the shares.
 //
 // Say that disk A is over its share and C is under, but every partition on A already has a copy in
 // C's rack. If B could take a copy from A, and has another that C could take, then B is a relay. It
-// gives first, and a later batch finds it under its share and refills it from A. The same makes
-// room for a copy that has to be restored or drained when the disks that could take it are full.
+// gives first, and a later batch finds it under its share and refills it from A.
 //
 // The search is breadth first, so each such batch shortens the shortest chain, and planning ends.
 
@@ -11,47 +10,34 @@ import ../placement { PlacementMap }
 import ./batch { Batch }
 import ./cluster { DiskId }
 import ./openings { Openings }
-import ./topology { Crowding, Topology, any_crowding }
-
-// What a search makes way for.
-pub type Goal = restores | every_move
+import ./topology { Topology }
 
 pub type Relays {
-  goal: Goal,
-  // The relays that have been found, and any disks that the goal is to bring down to their shares.
+  // The relays that have been found, and the disks that are over their shares.
   can_give: List<Bool>,
   // The other disks that aren't draining or down.
   unreached: Openings,
 }
 
-pub fn Relays.new(map: PlacementMap, topology: Topology, surplus: [Int], goal: Goal) -> Relays {
-  can_give = surplus.map(each => each > 0 and goal is :every_move)
+pub fn Relays.new(map: PlacementMap, topology: Topology, surplus: [Int]) -> Relays {
+  can_give = surplus.map(each => each > 0)
   unreached =
     Openings.of(topology, id => map.cluster.disks[id].is_in_service() and not can_give[id])
-  Relays { goal, can_give, unreached }
+  Relays { can_give, unreached }
 }
 
 pub fn Relays.has(self, disk: DiskId) -> Bool { @can_give[disk] }
 
 // Adds the disks that are one move further along. Returns false if there are none.
 pub fn Relays.extend(edit self, batch: Batch) -> Bool {
-  (map, topology) = (batch.map, batch.topology)
+  map = batch.map
   var found = List<DiskId>()
   for partition in map.ledger.partitions {
     homes = partition.homes
     if @unreached.is_empty() { break }
-    if not partition.is_available(map.cluster.disks) { continue }
-    if homes.size < map.copies {
-      found += @reach(batch, homes, none, any_crowding)
-      continue
-    }
-
+    if homes.size < map.copies or partition.has_unreadable_home(map.cluster.disks) { continue }
     for home in homes {
-      if map.cluster.disks[home].state is :draining and @goal is :every_move {
-        found += @reach(batch, homes, home, any_crowding)
-      } else if @can_give[home] and not partition.has_unreadable_home(map.cluster.disks) {
-        found += @reach(batch, homes, home, topology.crowding(home, homes, home))
-      }
+      if @can_give[home] { found += @reach(batch, homes, home) }
     }
   }
 
@@ -59,16 +45,11 @@ pub fn Relays.extend(edit self, batch: Batch) -> Bool {
   not found.is_empty()
 }
 
-// Removes and returns the unreached disks where a copy would be no more crowded than `worst`. No
-// room is made for one that has a better place on a down disk.
-fn Relays.reach(
-  edit self,
-  batch: Batch,
-  homes: [DiskId],
-  leaving: DiskId?,
-  worst: Crowding,
-) -> List<DiskId> {
+// Removes and returns the unreached disks where a copy would be no more crowded than it is. No room
+// is made for one that has a better place on a down disk.
+fn Relays.reach(edit self, batch: Batch, homes: [DiskId], leaving: DiskId) -> List<DiskId> {
   topology = batch.topology
+  worst = topology.crowding(leaving, homes, leaving)
   best = @unreached.best(topology, homes, leaving) else return []
   if best > worst { return [] }
   if batch.best_away(homes, leaving) is some(away) and away < worst { return [] }

@@ -3,7 +3,7 @@
 import ../placement { PlacementMap }
 import ../src/batch { Limits, Proposal }
 import ../src/catch_ups { CatchUp, catch_ups }
-import ../src/helpers { alike, disk, map_with, restart }
+import ../src/helpers { alike, disk, map_with, restart, settle }
 import ../src/lookup { lookup }
 import ../src/planner { plan }
 import ../src/reboots { at_risk }
@@ -368,7 +368,7 @@ test "no room is made for a copy that waits for a down disk, and no plan waits f
 test "an outage doesn't start a chain that a settled map had no use for" {
   specs = alike("c1x c2x b2y", 3) + alike("c1y b1x", 1) + [disk("b2x", 4), disk("a1x", 2)]
   var map = map_with(specs, 5, ["c1x c2x b2y b2x", "b1x c1x b2x a1x c2x", "b2x b2y a1x c1y c2x"])
-  expect planned(map) == []
+  _ = settle(edit map)
   down(edit map, "b1x")
   expect planned(map) == []
   up(edit map, "b1x")

@@ -38,3 +38,11 @@ test "case 5: copies move inside a machine, to make room for a drain" {
     expect reads.size == 5 and Set.of(reads.map(name => name[0])).size == 3
   }
 }
+
+test "copies on one machine aren't spread into the room that a drain needs" {
+  // The first partition's missing copy has nowhere to go, and the only room is on b1x.
+  specs = alike("b2x b2y", 3) + alike("b1x c1x", 2) + alike("c2x d1x", 1)
+  var map = map_with(specs, 4, ["b1x b2x b2y", "b2x b2y c1x c2x", "b2x b2y c1x d1x"])
+  _ = map.drain_disk("d1x")
+  expect settle(edit map) == [Proposal { partition: 2, to: "b1x", replaces: "d1x", reason: :drain }]
+}
