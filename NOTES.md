@@ -12,7 +12,7 @@ None.
 6. No other move is proposed while a missing copy that has somewhere to go is waiting, unless it's waiting for a down disk, and no batch goes over its limits.
 7. A map that's saved and loaded is the same map, with the same moves underway, disks down and catch-ups.
 8. No partition is made more crowded to make room for another, and rebalancing always ends.
-9. Missing copies and draining disks come first. No room is made to part copies while any could be made for them.
+9. Missing copies and draining disks come first. Room is made for them whenever a chain of moves that crowds no other partition can make it, apart from the kind that README.md names. No room is made to part copies while any could be made for them.
 10. Every piece of released data is listed exactly once, by `Releases` or in `OldData`, and what a canceled move left is never called complete.
 11. `Status` counts exactly the partitions whose reads share a rack.
 12. No read or copy ever comes from a copy that may have missed a write, unless the controller vouched for it.

@@ -57,7 +57,9 @@ for _, release := range releases {
 
 A plan restores missing copies, starting with the partitions that have the fewest readable ones. Then it empties draining disks, parts copies that had to share a rack or a machine, and evens out the disks. Shares follow capacity, as far as keeping copies apart allows. Where a whole machine or rack is full, disks can settle off their shares, since no partition is made more crowded for the sake of balance. Nor is one crowded to make room, so a copy can stay missing or on a draining disk, even in a cluster that's far from full. Adding room mends those.
 
-If copies share a rack while the other racks are full, plans make room to part them, by a chain of moves that crowds no partition by rack or by machine. That comes before shares, and after any room that can be made for a missing or a draining copy. One kind of chain is too costly to look for in full: with five copies or more, plans may miss one in which a copy lands on a machine that has another of its partition's. If a missing or a draining copy might need such a chain, no room is made for parting.
+If a missing or a draining copy has nowhere to go, plans make room for it, by a chain of moves that crowds no other partition. One kind of chain is too costly to look for in full. With five copies or more, moving one of a partition's copies can change where its others may go. So plans may miss a chain that moves the same partition twice, or be misled by one and miss another. They always find room that a single move can make.
+
+If copies share a rack while the other racks are full, plans make room to part them too, by a chain that crowds no partition by rack or by machine. That comes before shares, and after any room that can be made for a missing or a draining copy. With five copies or more, plans may also miss such a chain if a copy in it lands on a machine that has another of its partition's. And no room is made for parting while a missing or a draining copy has a chain that plans can see but can't follow.
 
 `Status` shows what's at risk. `SharingRack` counts the partitions with two readable copies in one rack, avoidably or not, and `InOneRack` those of them with none elsewhere.
 
@@ -154,8 +156,9 @@ An empty batch would meet all of those, so it isn't proved that a missing copy i
 
 **Only tested**
 - Plans pick the least crowded places, give the right reasons, and can be started in order. Rebalancing ends, with every disk at its share if there's room to spare. Examples test the reasons, and the rest is tested by generated histories, which compare the map and its status with a plain model after every step. They include outages, changes of capacity, restarts, stale calls, recoveries, and disks that are added again under old names.
-- No other move costs a partition a copy that room could have been made for, and draining ends if every copy fits. Those are tested on nearly full clusters with a rack for each disk. Where disks share racks, room that would crowd another partition isn't made, and with four copies or more, plans can also miss room that wouldn't (see [REVIEWS.md](REVIEWS.md)).
-- Copies are parted whenever a chain can do it, and parting doesn't take room that could be made for a missing or a draining copy. Small, nearly full clusters are checked against a search that tries every order of moves. Their rebalancing ends even if plans are made while work is outstanding.
+- No other move costs a partition a copy that room could have been made for, and draining ends if every copy fits. Those are tested on nearly full clusters with a rack for each disk.
+- Where disks share racks and machines, room is made for a missing or a draining copy whenever a chain that crowds no other partition can make it. Small clusters with up to eight copies are checked against a search that tries every order of moves. With five copies or more, that search moves no partition twice.
+- Copies are parted whenever a chain can do it, and parting doesn't take room that could be made for a missing or a draining copy. Small, nearly full clusters are checked against the same search. Their rebalancing ends even if plans are made while work is outstanding.
 - `Status` shows a new capacity and its shares, and plans use the new room to restore, drain and part copies, even if it comes in the middle of other work.
 - An outage alone moves no data, on small, nearly full clusters. Rebalancing ends during one, a copy waits for a down disk just when it should, and room is made for the others. The last is tested with a rack for each disk.
 - No read comes from a copy that a write has passed by, in histories that follow each write along its route.
@@ -166,4 +169,4 @@ An empty batch would meet all of those, so it isn't proved that a missing copy i
 
 ## Where things are
 
-placement.stet has the map and the calls that change it, and src/rules.stet words the rules that they keep. src/partition.stet says when a copy is behind, src/catch_ups.stet lists those, and src/reboots.stet has `AtRisk`. src/planner.stet is the way in to planning, src/plan_rules.stet words its rules, src/chains.stet makes room to part copies, and src/shares.stet has the shares. [NOTES.md](NOTES.md) has the decisions that the spec left open.
+placement.stet has the map and the calls that change it, and src/rules.stet words the rules that they keep. src/partition.stet says when a copy is behind, src/catch_ups.stet lists those, and src/reboots.stet has `AtRisk`. src/planner.stet is the way in to planning, src/plan_rules.stet words its rules, src/chains.stet makes room for copies, and src/shares.stet has the shares. [NOTES.md](NOTES.md) has the decisions that the spec left open.

@@ -5,6 +5,12 @@
 // it left, and the last meets the need. A batch only has first moves, and the next plan finds the
 // rest of each chain again. The search is breadth first, from the last move back, so each such
 // batch shortens the shortest chain, and planning ends.
+//
+// The search judges each hop by where its partition is now, though a chain may move two of its
+// copies. If moving the first rules out moving the second, then the second could have gone to the
+// first's disk, in a shorter chain. That only fails with five copies or more, if the first lands on
+// a machine that's too crowded for the second. Then the two clash. Such a chain could be started
+// and undone forever, so it's never picked.
 
 import ../placement { PlacementMap }
 import ./batch { Batch }
@@ -18,15 +24,20 @@ pub type Need = restoring | draining | parting
 // A copy that's to move, and how crowded it may be where it lands.
 type Hop { partition: Int, leaving: DiskId?, worst: Crowding, most_on_machine: Int }
 
+// A partition, and the disk that it's to leave.
+type Departure = (Int, DiskId)
+
 pub type Chains {
   need: Need,
+  // The moves aside that these chains do without.
+  barred: Set<Departure>,
   // The full disks that a chain's last move could go to, then those for the move before it, and so
   // on. A first move leaves one of the last stage's disks.
   stages: List<Openings>,
 }
 
 // Returns none if no chain ends in room that's free, or that the controller is about to free.
-pub fn Chains.find(batch: Batch, need: Need) -> Chains? {
+pub fn Chains.find(batch: Batch, need: Need, barred: Set<Departure> = Set()) -> Chains? {
   (map, topology) = (batch.map, batch.topology)
   if need is :draining and not map.cluster.disks.any(disk => disk.state is :draining) {
     return none
@@ -55,17 +66,17 @@ pub fn Chains.find(batch: Batch, need: Need) -> Chains? {
   while not reached.is_empty() {
     stage = stages.size
     stages.push(Openings.of(topology, id => reached.has(DiskId(id))))
-    if reached.any(disk => is_being_freed[disk]) { return Chains { need, stages } }
+    if reached.any(disk => is_being_freed[disk]) { return Chains { need, barred, stages } }
 
     reached.clear()
     for index, partition in map.ledger.partitions {
       for home in partition.homes {
-        if not stages[stage].has(home) { continue }
+        if not stages[stage].has(home) or barred.has((index, home)) { continue }
         var hop = need.hop_aside(batch, index, home) else continue
 
         // A more urgent need is found even if its chain won't be picked, so that parting gives way.
         if need is :parting { hop = hop.made_safe(batch, stages[..stage]) }
-        if hop.fits(batch, batch.roomy) { return Chains { need, stages } }
+        if hop.fits(batch, batch.roomy) { return Chains { need, barred, stages } }
         reached.extend(hop.reach(batch, edit unreached))
       }
     }
@@ -129,11 +140,7 @@ fn Need.hop(self, partition: Int, leaving: DiskId?, worst: Crowding) -> Hop {
   Hop { partition, leaving, worst, most_on_machine }
 }
 
-// The search judges each hop by where its partition is now, though a chain may move two of its
-// copies. If moving the first rules out moving the second, then the second could have gone to the
-// first's disk, in a shorter chain. That only fails with five copies or more, if the first lands on
-// a machine that's too crowded for the second. Such a chain could be started and undone forever, so
-// this keeps the hop off those machines.
+// Keeps the hop off the machines where it might clash with any other that its partition could make.
 fn Hop.made_safe(self, batch: Batch, stages_to_come: [Openings]) -> Hop {
   homes = batch.map.ledger.partitions[@partition].homes
   if homes.size < 5 { return self }
@@ -187,12 +194,27 @@ type Picker {
   untried: List<List<Int>>,
   passing: List<Int>,
   picked: Set<Int> = Set(),
-  first_moves: List<(Int, DiskId)> = [],
+  first_moves: List<Departure> = [],
+  // The moves aside that will follow the one that's being looked for, with the last one first.
+  to_come: List<Aside> = [],
+  // Those that an earlier move has clashed with.
+  clashes: Set<Departure> = Set(),
 }
 
-// The first moves of as many chains as a batch could start, as a partition and the disk that it's
-// to leave. Each makes room for one copy.
-pub fn Chains.first_moves(self, batch: Batch) -> List<(Int, DiskId)> {
+type Aside { partition: Int, leaving: DiskId, to: DiskId }
+
+// The first moves of as many chains as a batch could start. Each makes room for one copy.
+pub fn Chains.first_moves(take self, batch: Batch) -> List<Departure> {
+  loop {
+    (first_moves, clashes) = @pick_all(batch)
+    if not first_moves.is_empty() or clashes.is_empty() { return first_moves }
+
+    // Another partition may be able to make the later move, or a longer chain may do without it.
+    self = Chains.find(batch, @need, @barred.union(clashes)) else return []
+  }
+}
+
+fn Chains.pick_all(self, batch: Batch) -> (List<Departure>, Set<Departure>) {
   (partitions, disk_count) = (batch.map.ledger.partitions, batch.map.cluster.disks.size)
   var untried = List.filled(disk_count, List<Int>())
   for index, partition in partitions {
@@ -211,7 +233,7 @@ pub fn Chains.first_moves(self, batch: Batch) -> List<(Int, DiskId)> {
     }
   }
 
-  picker.first_moves
+  (picker.first_moves, picker.clashes)
 }
 
 // Picks a hop to one of this stage's disks, with the moves that have to come before it. Returns
@@ -228,27 +250,85 @@ fn Picker.pick(edit self, batch: Batch, hop: Hop, stage: Int) -> Bool {
 }
 
 fn Picker.find_room(edit self, batch: Batch, hop: Hop, stage: Int) -> Bool {
-  if stage == @open.size { return hop.fits(batch, batch.roomy) }
+  if stage == @open.size {
+    return hop.fits(batch, batch.roomy) and @may_go_first(batch, hop)
+  }
+
   if not hop.fits(batch, @open[stage]) { return false }
 
   for id in 0..@untried.size {
     disk = DiskId(id)
     if not (@open[stage].has(disk) and hop.may_land_on(batch, disk)) { continue }
+    if not @spares_moves_to_come(batch, hop, disk) { continue }
 
-    while @untried[disk].pop() is some(index) {
-      aside = @chains.need.hop_aside(batch, index, disk) else continue
-      if @pick(batch, aside.made_safe(batch, @chains.stages[..stage]), stage + 1) {
-        if stage + 1 == @open.size { @first_moves.push((index, disk)) }
-
-        // A disk gives up no more than one batch can refill, or balancing could take the rest.
-        @passing[disk] += 1
-        if @passing[disk] >= batch.limits.per_disk { @open[stage].close(batch.topology, disk) }
-        return true
-      }
+    following = @to_come.size
+    if stage > 0 and hop.leaving is some(leaving) {
+      @to_come.push(Aside { partition: hop.partition, leaving, to: disk })
     }
 
-    @open[stage].close(batch.topology, disk)
+    has_room = @vacate(batch, disk, stage)
+    @to_come.truncate(following)
+    if has_room { return true }
   }
 
   false
+}
+
+// Picks a move off one of this stage's disks, with those that have to come before it.
+fn Picker.vacate(edit self, batch: Batch, disk: DiskId, stage: Int) -> Bool {
+  while @untried[disk].pop() is some(index) {
+    if @chains.barred.has((index, disk)) { continue }
+    var aside = @chains.need.hop_aside(batch, index, disk) else continue
+    if @chains.need is :parting { aside = aside.made_safe(batch, @chains.stages[..stage]) }
+    if @pick(batch, aside, stage + 1) {
+      if stage + 1 == @open.size { @first_moves.push((index, disk)) }
+
+      // A disk gives up no more than one batch can refill, or balancing could take the rest.
+      @passing[disk] += 1
+      if @passing[disk] >= batch.limits.per_disk { @open[stage].close(batch.topology, disk) }
+      return true
+    }
+  }
+
+  @open[stage].close(batch.topology, disk)
+  false
+}
+
+// The batch may send a first move to any of the least crowded disks with room.
+fn Picker.may_go_first(edit self, batch: Batch, hop: Hop) -> Bool {
+  if not @to_come.any(later => later.partition == hop.partition) { return true }
+
+  homes = batch.map.ledger.partitions[hop.partition].homes
+  best = batch.roomy.best(batch.topology, homes, hop.leaving)
+  for id in 0..@untried.size {
+    disk = DiskId(id)
+    if batch.roomy.has(disk)
+        and not homes.has(disk)
+        and batch.topology.crowding(disk, homes, hop.leaving) == best
+        and not @spares_moves_to_come(batch, hop, disk) {
+      return false
+    }
+  }
+
+  true
+}
+
+// Whether its partition's later moves would still crowd nothing, if the hop landed on this disk. If
+// one would, that's noted as a clash.
+fn Picker.spares_moves_to_come(edit self, batch: Batch, hop: Hop, to: DiskId) -> Bool {
+  var homes =
+    batch.map.ledger.partitions[hop.partition].homes.filter(home => home != hop.leaving) + [to]
+  for later in reverse @to_come {
+    if later.partition != hop.partition { continue }
+    homes.retain(home => home != later.leaving)
+    if batch.topology.crowding(later.to, homes, none)
+        > batch.topology.crowding(later.leaving, homes, none) {
+      @clashes.add((later.partition, later.leaving))
+      return false
+    }
+
+    homes.push(later.to)
+  }
+
+  true
 }

@@ -16,6 +16,14 @@ pub fn alike(names: Str, capacity: Int) -> List<DiskSpec> {
   names.words().map(name => disk(name, capacity))
 }
 
+// Makes disks from their names and capacities, as in "a1x 300, b1x 150".
+pub fn sized(list: Str) -> List<DiskSpec> {
+  list.split(',').map(entry => {
+    (name, capacity) = entry.trim().cut(' ')
+    disk(name, capacity?.to_int() else panic("{name} needs a capacity"))
+  })
+}
+
 type Few = Int where 0 <= it <= 2
 type SmallCapacity = Int where 1 <= it <= 40
 
