@@ -1,0 +1,79 @@
+// Shares across the whole cluster. A numbered case is one of those in the ticket that found a small
+// disk filled while the others were nearly empty.
+
+import xxh
+import ../placement { PlacementMap }
+import ../src/cluster { DiskSpec }
+import ../src/helpers { disk, restart, settle, sized }
+import ../src/lookup { lookup }
+import ../src/saving { load, save }
+import ../src/status { status }
+
+fn shares(map: PlacementMap) -> List<Int> { status(map).disks.map(each => each.share) }
+
+fn expect_shares(map: PlacementMap, wanted: [Int]) {
+  expect shares(map).size == wanted.size and shares(map).sum() == 1000 * Int(map.copies)
+  for id, share in shares(map) { expect (share - wanted[id]).abs() <= 1 }
+}
+
+// Every disk is at its share, and every partition is in this many racks and on this many machines.
+fn expect_settled(map: PlacementMap, racks: Int, machines: Int) {
+  expect map.ledger.used == shares(map)
+  for index in 0..1000 {
+    reads = lookup(map, index).reads
+    expect Set.of(reads.map(name => name[..1])).size == racks
+    expect Set.of(reads.map(name => name[..2])).size == machines
+  }
+}
+
+const four_large = "a1x 5000, a1y 5000, b1x 5000, b2x 5000"
+
+test "case 6: a small disk that's added beside a large machine gets no more than is fair" {
+  var map = PlacementMap.new(1000, 3, sized(four_large))
+  map.add_disk(disk("a2x", 500))
+  restart(edit map)
+  expect_shares(map, [500, 500, 952, 952, 95])
+  _ = settle(edit map)
+  expect_settled(map, racks: 2, machines: 3)
+
+  map.set_capacity("a2x", 250)
+  restart(edit map)
+  expect (shares(map)[4] - 49).abs() <= 1
+}
+
+// The same five disks, as they were settled when shares were divided rack by rack.
+const small_disk_full: [u8] = embed "saves/small_disk_full.bin"
+
+test "case 6: a map that was saved with the small disk full settles to the shares of a new one" {
+  var map = load(small_disk_full), fresh = PlacementMap.new(1000, 3, sized("{four_large}, a2x 500"))
+  expect map.ledger.used == [500, 500, 750, 750, 500] and shares(map) == shares(fresh)
+  expect_shares(map, [500, 500, 952, 952, 95])
+  expect settle(edit map).size == 500 - shares(map)[4] and settle(edit fresh) == []
+  for each in [map, fresh] { expect_settled(each, racks: 2, machines: 3) }
+}
+
+test "case 7: a first layout of four copies on three racks gives a small disk its fair share" {
+  disks = sized("a1x 5000, a1y 5000, a2x 500, b1x 5000, b2x 5000, c1x 5000")
+  var map = PlacementMap.new(1000, 4, disks)
+  restart(edit map)
+  expect_shares(map, [500, 500, 95, 952, 952, 1000])
+  expect_settled(map, racks: 3, machines: 4)
+}
+
+test "a small disk beside a large one in its machine gets no more than is fair" {
+  map = PlacementMap.new(1000, 3, sized("a1x 10000, a1y 500, a2x 5000, a2y 5000"))
+  expect_shares(map, [1000, 95, 952, 952])
+}
+
+test "case 8: an even cluster is saved as it always was, and loads with nothing to move" {
+  disks = List.filled_by(288, i => {
+    DiskSpec { name: "d{i}", machine: "m{i / 12}", rack: "r{i / 48}", capacity: 250 }
+  })
+
+  // This is the hash of the bytes from when shares were divided rack by rack.
+  saved = save(PlacementMap.new(16_384, 3, disks))
+  expect xxh.xxh64(saved) == 10885811037293330441
+
+  var map = load(saved)
+  expect map.ledger.used == shares(map) and settle(edit map) == []
+}
