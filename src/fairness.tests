@@ -6,7 +6,7 @@ import ./cluster { DiskSpec }
 pub data Holding { disk: DiskSpec, copies: Int }
 
 // A rack, a machine or a disk.
-data Group { copies: Int, capacity: Int }
+data Group { copies: Int, capacity: Int, disks: Int = 1 }
 
 // Every copy that fits has a place, and none would be better off on another disk.
 pub fn expect_fair(holdings: [Holding], partitions: Int, copies: Int) {
@@ -37,10 +37,27 @@ fn expect_no_gain(crossed: [(Group, Group)], partitions: Int) {
   neighbors_now = crossed.map(((left, _)) => (left.copies - 1) / partitions)
   neighbors_then = crossed.map(((_, entered)) => entered.copies / partitions)
   expect neighbors_now <= neighbors_then
-  if neighbors_now == neighbors_then {
-    (left, entered) = crossed[0]
-    expect i128(left.copies - 1) * entered.capacity < i128(entered.copies + 1) * left.capacity
+  if neighbors_now < neighbors_then { return }
+
+  // A group with less than a copy of every partition can use all of its capacity.
+  (left, entered) = crossed[0]
+  if crossed.size == 1 or max(left.copies, entered.copies) < partitions {
+    expect is_as_fair(left, entered, rounding: 1)
   }
+
+  // Any two disks are equally full, wherever they are. Rounding may cost a copy at each level, and
+  // may take a group past a whole number of copies by one for each of its disks.
+  is_held = crossed.any(((from, to)) => {
+    (from.copies - from.disks).floor_div(partitions) < (from.copies - 1) / partitions
+      or (to.copies + to.disks - 1) / partitions > to.copies / partitions
+  })
+
+  (giver, taker) = crossed[crossed.size - 1]
+  expect is_held or is_as_fair(giver, taker, rounding: crossed.size)
+}
+
+fn is_as_fair(left: Group, entered: Group, rounding: Int) -> Bool {
+  i128(left.copies - rounding) * entered.capacity < i128(entered.copies + rounding) * left.capacity
 }
 
 fn group(holdings: [Holding], is_member: fn(DiskSpec) -> Bool) -> Group {
@@ -48,5 +65,6 @@ fn group(holdings: [Holding], is_member: fn(DiskSpec) -> Bool) -> Group {
   Group {
     copies: members.sum(each => each.copies),
     capacity: members.sum(each => each.disk.capacity),
+    disks: members.size,
   }
 }
