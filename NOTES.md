@@ -20,6 +20,7 @@ None.
 14. Changing a capacity doesn't itself change where any partition is read, or which copies are behind.
 15. `Status` shows every copy that a lost partition still has. One that's arriving isn't a copy yet, and is in `Moves`.
 16. Nothing of a lost or unavailable partition is offered for deletion.
+17. No share is unfair unless room or keeping copies apart requires it.
 
 ## Other rules
 - A capacity is also a disk's weight. A rack has room if one of its disks isn't draining and is under its capacity, even if it's down and however little room it has. Copies that are still arriving, or waiting to be deleted, take up space. A copy doesn't wait for a deletion in a full rack, so it may join another copy, and be spread later.
@@ -43,6 +44,7 @@ None.
 - Spreading waits for any room that can be made for a missing or a draining copy. It doesn't wait for a drain that has room and is only held up by a busy disk.
 - A rack counts before a machine, so a copy may leave a more crowded rack for a machine that has another copy. No room is made just to part copies that way.
 - While a missing copy has nowhere to go, plans only spread copies and make room for it. Draining and balancing go on once `Moves` and `Releases` are empty and no room can be made. If there are copies to drain, spreading waits with them.
+- Shares are rounded for racks, then machines, then disks, so a disk's can be a little over one copy from its exact share. The shares that older versions gave are kept if every disk's is less than one copy from exact, or if rounding is all that's wrong with them.
 - The same map and limits always give the same plan.
 
 ### Changing a capacity

@@ -55,7 +55,7 @@ for _, release := range releases {
 | Delete old copies | `Releases`, `Deleted` |
 | See shares, shared racks, outages, losses and old data, or bring a lost partition back | `Status`, `Recover` |
 
-A plan restores missing copies, starting with the partitions that have the fewest readable ones. Then it empties draining disks, parts copies that had to share a rack or a machine, and evens out the disks. Shares follow capacity, as far as keeping copies apart allows. Where a whole machine or rack is full, disks can settle off their shares, since no partition is made more crowded for the sake of balance. Nor is one crowded to make room, so a copy can stay missing or on a draining disk, even in a cluster that's far from full. Adding room mends those.
+A plan restores missing copies, starting with the partitions that have the fewest readable ones. Then it empties draining disks, parts copies that had to share a rack or a machine, and evens out the disks. Shares follow capacity across the whole cluster, so disks are equally full, give or take rounding, as far as room and keeping copies apart allow, by rack and then by machine. Where a whole machine or rack is full, disks can settle off their shares, since no partition is made more crowded for the sake of balance. Nor is one crowded to make room, so a copy can stay missing or on a draining disk, even in a cluster that's far from full. Adding room mends those.
 
 If a missing or a draining copy has nowhere to go, plans make room for it, by a chain of moves that crowds no other partition. One kind of chain is too costly to look for in full. With five copies or more, moving one of a partition's copies can change where its others may go. So plans may miss a chain that moves the same partition twice, or be misled by one and miss another. They always find room that a single move can make.
 
@@ -63,7 +63,7 @@ If copies share a rack while the other racks are full, plans make room to part t
 
 `Status` shows what's at risk. `SharingRack` counts the partitions with two readable copies in one rack, avoidably or not, and `InOneRack` those of them with none elsewhere.
 
-A map that was saved before `OldData` existed still loads, and calls none of the data that it had released complete. One from before disks could be down loads with every disk up. An older library may refuse a newer save.
+A map that an older library saved keeps its shares if they were fair. If it had overfilled a small disk, plans move those copies off. A map that was saved before `OldData` existed still loads, and calls none of the data that it had released complete. One from before disks could be down loads with every disk up. An older library may refuse a newer save.
 
 ### Recovering a lost partition
 
@@ -163,10 +163,10 @@ An empty batch would meet all of those, so it isn't proved that a missing copy i
 - An outage alone moves no data, on small, nearly full clusters. Rebalancing ends during one, a copy waits for a down disk just when it should, and room is made for the others. The last is tested with a rack for each disk.
 - No read comes from a copy that a write has passed by, in histories that follow each write along its route.
 - The order of `OldData`, `LostBehind` and `CatchUps`, that no catch-up is listed twice, and each disk's `Down` and `Behind`.
-- The shares and the first layout are fair and keep copies apart. A check that uses none of their code looks for a copy that would be less crowded, or more fairly placed, on another disk.
+- The shares and the first layout are fair and keep copies apart. A check that uses none of their code looks for a copy that would be less crowded, or more fairly placed, on any other disk in the cluster. It allows for rounding, of up to a copy each for a rack, a machine and a disk. Examples test that fair shares are the same as they were in older versions.
 - Damaged bytes are refused, a map that the first version saved still loads, and a key's partition doesn't change.
 - The Go package, including goroutines that race, and the sample controller's restarts and reboots.
 
 ## Where things are
 
-placement.stet has the map and the calls that change it, and src/rules.stet words the rules that they keep. src/partition.stet says when a copy is behind, src/catch_ups.stet lists those, and src/reboots.stet has `AtRisk`. src/planner.stet is the way in to planning, src/plan_rules.stet words its rules, src/chains.stet makes room for copies, and src/shares.stet has the shares. [NOTES.md](NOTES.md) has the decisions that the spec left open.
+placement.stet has the map and the calls that change it, and src/rules.stet words the rules that they keep. src/partition.stet says when a copy is behind, src/catch_ups.stet lists those, and src/reboots.stet has `AtRisk`. src/planner.stet is the way in to planning, src/plan_rules.stet words its rules, src/chains.stet makes room for copies, and src/shares.stet and src/groups.stet have the shares. [NOTES.md](NOTES.md) has the decisions that the spec left open.

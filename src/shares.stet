@@ -2,10 +2,12 @@
 //
 // Shares follow capacity, but keeping copies apart comes first. So a rack's share only goes past
 // one copy of every partition once every other rack has that much or is full, and likewise for a
-// second copy, and for the machines in a rack.
+// second copy, and for the machines in a rack. That gives each rack and machine a range, and within
+// those ranges all the cluster's disks are equally full.
 
-import ./apportion { Bid, apportion }
+import ./apportion { Bid }
 import ./cluster { Disk }
+import ./groups { Group }
 import ./topology { Topology }
 
 // What a disk or a machine offers. `usable` is less than `weight` where a disk could hold more than
@@ -23,12 +25,33 @@ pub fn fair_shares(disks: [Disk], topology: Topology, partitions: Size, copies: 
   racks = topology.rack_machines.map(members => members.map(machine => machines[machine]))
   total = min(partitions * copies, combined(offers).usable)
 
-  var shares = List.filled(disks.size, 0)
-  for rack, rack_share in among_racks(total, racks, partitions) {
-    for i, machine_share in among_peers(rack_share, racks[rack], partitions) {
+  var cluster = Group { bid: Bid { weight: combined(offers).weight, least: 0, most: total } }
+  for rack, rack_bid in rack_bids(total, racks, partitions) {
+    var members = List<Group>()
+    for i, bid in machine_bids(rack_bid.most, racks[rack], partitions) {
       ids = topology.machine_disks[topology.rack_machines[rack][i]]
-      for j, share in among_peers(machine_share, ids.map(id => offers[id]), partitions) {
-        shares[ids[j]] = share
+      members.push(Group { bid, members: ids.map(id => Group { bid: offers[id].bid() }) })
+    }
+
+    cluster.members.push(Group { bid: rack_bid, members })
+  }
+
+  // This is the usual case, and is quicker. No machine is held back, so all capacity can be used.
+  usual = by_disk(cluster.by_capacity(total), topology)
+  if topology.machine_disks.all(ids => ids.sum(id => usual[id]) < partitions) { return usual }
+
+  by_disk(cluster.divide(total), topology)
+}
+
+// Takes shares that go rack by rack and machine by machine, and puts them in the order of the
+// disks.
+fn by_disk(nested: [Int], topology: Topology) -> List<Int> {
+  var shares = List.filled(topology.spots.size, 0), at = 0
+  for machines in topology.rack_machines {
+    for machine in machines {
+      for id in topology.machine_disks[machine] {
+        shares[id] = nested[at]
+        at += 1
       }
     }
   }
@@ -36,12 +59,14 @@ pub fn fair_shares(disks: [Disk], topology: Topology, partitions: Size, copies: 
   shares
 }
 
+fn Offer.bid(self) -> Bid { Bid { weight: @weight, least: 0, most: @usable } }
+
 fn combined(offers: [Offer]) -> Offer {
   Offer { weight: offers.sum(offer => offer.weight), usable: offers.sum(offer => offer.usable) }
 }
 
 // Allows one more copy of a partition per machine, and failing that per rack, until the total fits.
-fn among_racks(total: Int, racks: [List<Offer>], partitions: Size) -> List<Int> {
+fn rack_bids(total: Int, racks: [List<Offer>], partitions: Size) -> List<Bid> {
   var bids = racks.map(machines => Bid { weight: combined(machines).weight, least: 0, most: 0 })
   var per_rack = 1, per_machine = 1
   while bids.sum(bid => bid.most) < total {
@@ -57,22 +82,23 @@ fn among_racks(total: Int, racks: [List<Offer>], partitions: Size) -> List<Int> 
     }
   }
 
-  apportion(total, bids)
+  bids
 }
 
-// Divides a rack's share among its machines, or a machine's among its disks.
-fn among_peers(total: Int, offers: [Offer], partitions: Size) -> List<Int> {
+// Allows one more copy of a partition per machine, until the most that their rack may get fits. Any
+// less that it may get still needs all that was allowed before.
+fn machine_bids(total: Int, offers: [Offer], partitions: Size) -> List<Bid> {
   var bids = offers.map(offer => Bid { weight: offer.weight, least: 0, most: 0 })
-  var per_peer = 1
+  var per_machine = 1
   while bids.sum(bid => bid.most) < total {
     for i, offer in offers {
-      bids[i] = raised(bids[i], min(offer.usable, per_peer * partitions))
+      bids[i] = raised(bids[i], min(offer.usable, per_machine * partitions))
     }
 
-    per_peer += 1
+    per_machine += 1
   }
 
-  apportion(total, bids)
+  bids
 }
 
 // What was allowed before wasn't enough, so all of it has to be used.

@@ -1,12 +1,13 @@
+import xxh
 import ./cluster { Cluster, DiskId, DiskSpec, DiskState }
 import ./fairness { Holding, expect_fair }
-import ./helpers { DrawnDisk, alike, disk, specs_of }
+import ./helpers { DrawnDisk, alike, disk, sized, specs_of }
 
 fn shares_in(cluster: Cluster, copies: Size) -> List<Int> {
   fair_shares(cluster.disks, Topology.of(cluster.disks), 100, copies)
 }
 
-// Every test has 100 partitions.
+// It's for 100 partitions.
 fn shares(specs: [DiskSpec], copies: Size) -> List<Int> { shares_in(Cluster.of(specs), copies) }
 
 test "shares follow capacity" {
@@ -45,6 +46,38 @@ test "a disk that's draining or gone has no share" {
 test "without enough room, each disk's share is all that it can use" {
   expect shares([disk("a1x", 500), disk("b1x", 20)], 3) == [100, 20]
   expect shares([], 3) == []
+}
+
+// The answers in these three are from when shares were divided rack by rack. Maps have settled at
+// them, so any change would move data.
+test "even clusters of every small shape keep the shares that they had" {
+  var all = ""
+  for shape in 0..4 * 4 * 3 {
+    (racks, machines, per_machine) = (1 + shape % 4, 1 + shape / 4 % 4, 1 + shape / 16)
+    specs = List.filled_by(racks * machines * per_machine, i => {
+      DiskSpec {
+        name: "d{i}",
+        machine: "m{i % (racks * machines)}",
+        rack: "r{i % racks}",
+        capacity: 170,
+      }
+    })
+
+    for copies in 1..=7 { all.add("{shares(specs, copies)}") }
+  }
+
+  expect xxh.xxh64(all) == 4152990835427143589
+}
+
+test "shares stay if each disk is within a copy of what's fair, though its rack isn't" {
+  specs = sized("a1w 8, b1x 81, a1x 11, b1y 9, a1y 218, b1z 100, a1z 5")
+  expect shares(specs, 3) == [8, 75, 11, 8, 100, 93, 5]
+}
+
+test "shares stay if only the rounding of a rack and a machine puts a disk over what's fair" {
+  // The last disk's exact share is 8.6.
+  disks = Cluster.of(sized("c1x 2, d1x 2, a1x 1, d2x 2, b1x 60, d1y 44")).disks
+  expect fair_shares(disks, Topology.of(disks), 10, 2) == [0, 0, 0, 0, 10, 10]
 }
 
 type Partitions = Int where 1 <= it <= 40
