@@ -12,6 +12,9 @@ import (
 // A replica is one partition's data on one disk.
 type replica map[string]string
 
+// errRetired tells a client to look its route up again.
+var errRetired = errors.New("the route has been retired")
+
 // A controller does the copying and keeps the saved state. Its disks are only maps in memory.
 type controller struct {
 	layout *placement.Map
@@ -51,13 +54,19 @@ func (c *controller) restart() error {
 	return err
 }
 
-func (c *controller) route(key string) (int, placement.Route, error) {
+// A route is a partition's, as of some epoch.
+type route struct {
+	partition int
+	placement.Route
+}
+
+func (c *controller) route(key string) (route, error) {
 	partition, err := c.layout.PartitionOf([]byte(key))
 	if err != nil {
-		return 0, placement.Route{}, err
+		return route{}, err
 	}
-	route, err := c.layout.Lookup(partition)
-	return partition, route, err
+	found, err := c.layout.Lookup(partition)
+	return route{partition, found}, err
 }
 
 func (c *controller) replica(disk string, partition int) replica {
@@ -67,26 +76,24 @@ func (c *controller) replica(disk string, partition int) replica {
 	return c.disks[disk][partition]
 }
 
-func (c *controller) put(key, value string) error {
-	partition, route, err := c.route(key)
-	for _, disk := range route.Writes {
+func (c *controller) put(r route, key, value string) error {
+	for _, disk := range r.Writes {
 		if c.off[disk] {
 			return fmt.Errorf("a write of %s went to %s, which is off", key, disk)
 		}
-		c.replica(disk, partition)[key] = value
+		c.replica(disk, r.partition)[key] = value
 	}
-	return err
+	return nil
 }
 
 // verify reads a key from every disk that a client might read it from.
-func (c *controller) verify(key, want string) error {
-	partition, route, err := c.route(key)
-	for _, disk := range route.Reads {
-		if got := c.disks[disk][partition][key]; got != want {
+func (c *controller) verify(r route, key, want string) error {
+	for _, disk := range r.Reads {
+		if got := c.disks[disk][r.partition][key]; got != want {
 			return fmt.Errorf("%s has %q for %s, and not %q", disk, got, key, want)
 		}
 	}
-	return err
+	return nil
 }
 
 // startBatch starts the next moves. They're saved before any data is copied for them.

@@ -1,6 +1,8 @@
 package main
 
 import (
+	"errors"
+	"sync"
 	"testing"
 
 	"placement"
@@ -95,4 +97,59 @@ func TestADiskIsDrainedWhileItIsOff(t *testing.T) {
 	check(c.powerOn([]string{"a1"}))
 	check(rebalance(c, clients))
 	check(c.layout.RemoveDisk("a1"))
+}
+
+// moving has one copy of each partition, and those on a1 have just been copied to b1.
+func moving(t *testing.T, partitions int) (*controller, []placement.Move) {
+	c := must(newController(partitions, 1, []placement.Disk{disk("a1", int64(partitions))}))
+	t.Cleanup(func() { c.layout.Close() })
+	check(c.addDisk(disk("b1", int64(partitions))))
+	check(c.drainDisk("a1"))
+	must(c.startBatch(limits))
+	return c, must(c.copyData())
+}
+
+func TestARouteFromDuringAMoveDoesNotReadTheOldCopyAfterIt(t *testing.T) {
+	c, complete := moving(t, 1)
+	during := must(c.route("key"))
+	check(c.put(during, "key", "old"))
+	check(c.finish(complete))
+	check(c.put(must(c.route("key")), "key", "new"))
+	if err := c.verify(during, "key", "new"); !errors.Is(err, errRetired) {
+		t.Fatal(err)
+	}
+}
+
+func together(jobs ...func()) {
+	var done sync.WaitGroup
+	for _, job := range jobs {
+		done.Add(1)
+		go func() {
+			defer done.Done()
+			job()
+		}()
+	}
+	done.Wait()
+}
+
+// In these two, the map is large so that AtRisk takes a while.
+func TestAMoveIsNotConfirmedBetweenAskingAndMarking(t *testing.T) {
+	for range 10 {
+		c, complete := moving(t, 1<<16)
+		together(func() { c.finish(complete) }, func() { c.powerOff([]string{"b1"}, 1) })
+		if unavailable := must(c.layout.Status()).Unavailable; len(unavailable) > 0 {
+			t.Fatalf("%d partitions went down with b1", len(unavailable))
+		}
+	}
+}
+
+func TestTwoRebootsDoNotBothGoByOneAnswer(t *testing.T) {
+	for range 10 {
+		c := must(newController(1<<16, 2, []placement.Disk{disk("a1", 1<<16), disk("b1", 1<<16)}))
+		defer c.layout.Close()
+		together(func() { c.powerOff([]string{"a1"}, 1) }, func() { c.powerOff([]string{"b1"}, 1) })
+		if len(c.off) != 1 {
+			t.Fatalf("%d of the two disks went down", len(c.off))
+		}
+	}
 }

@@ -159,14 +159,22 @@ func (c *clients) work(writes int) error {
 		c.writes++
 		key, value := fmt.Sprint("key", c.writes%2000), fmt.Sprint(c.writes)
 		c.written[key] = value
-		if err := c.cluster.put(key, value); err != nil {
+		if err := c.send(key, value, c.cluster.put); err != nil {
 			return err
 		}
 	}
 	for key, value := range c.written {
-		if err := c.cluster.verify(key, value); err != nil {
+		if err := c.send(key, value, c.cluster.verify); err != nil {
 			return err
 		}
 	}
 	return nil
+}
+
+func (c *clients) send(key, value string, request func(route, string, string) error) error {
+	r, err := c.cluster.route(key)
+	if err != nil {
+		return err
+	}
+	return request(r, key, value)
 }
