@@ -15,6 +15,9 @@ type replica map[string]string
 // errRetired tells a client to look its route up again.
 var errRetired = errors.New("the route has been retired")
 
+// errAtRisk means that a reboot has to wait.
+var errAtRisk = errors.New("too few copies would be left")
+
 // A controller does the copying and keeps the saved state. Its disks are only maps in memory.
 type controller struct {
 	layout *placement.Map
@@ -203,7 +206,7 @@ func (c *controller) powerOff(names []string, least int) error {
 		return err
 	}
 	if len(atRisk) > 0 {
-		return fmt.Errorf("%d partitions can't spare %v", len(atRisk), names)
+		return fmt.Errorf("%w: %d partitions can't spare %v", errAtRisk, len(atRisk), names)
 	}
 	if _, err := c.layout.MarkDown(names); err != nil {
 		return err

@@ -23,7 +23,7 @@ func must[T any](value T, err error) T {
 func draining(t *testing.T) (*controller, *clients) {
 	c := must(newController(8, 2, []placement.Disk{disk("a1", 8), disk("b1", 8), disk("c1", 8), disk("d1", 8)}))
 	t.Cleanup(func() { c.layout.Close() })
-	clients := &clients{c, map[string]string{}, 0}
+	clients := newClients(c)
 	check(clients.work(100))
 	check(c.drainDisk("a1"))
 	return c, clients
@@ -73,7 +73,7 @@ func TestRebalanceLeavesNothingUndoneFromAnySavedStep(t *testing.T) {
 func TestASecondMachineWaitsUntilTheFirstHasCaughtUp(t *testing.T) {
 	c := must(newController(8, 2, []placement.Disk{disk("a1", 8), disk("b1", 8)}))
 	defer func() { c.layout.Close() }()
-	clients := &clients{c, map[string]string{}, 0}
+	clients := newClients(c)
 	check(c.powerOff([]string{"a1"}, 1))
 	check(clients.work(100))
 	check(c.powerOn([]string{"a1"}))
@@ -152,4 +152,42 @@ func TestTwoRebootsDoNotBothGoByOneAnswer(t *testing.T) {
 			t.Fatalf("%d of the two disks went down", len(c.off))
 		}
 	}
+}
+
+func TestEveryReadWorksWhileMovesAndRebootsRace(t *testing.T) {
+	c, clients := draining(t)
+	repeat := func(step func() error) func() {
+		return func() {
+			for range 100 {
+				if err := step(); err != nil {
+					t.Error(err)
+					return
+				}
+			}
+		}
+	}
+
+	rounds := 0
+	jobs := []func(){
+		repeat(func() error { return clients.work(10) }),
+		repeat(func() error {
+			rounds++
+			check(c.setCapacity("b1", []int64{8, 80}[rounds%2]))
+			if _, err := c.startBatch(limits); err != nil {
+				return err
+			}
+			return c.finish(must(c.copyData()))
+		}),
+	}
+	for _, name := range []string{"a1", "b1", "c1", "d1"} {
+		jobs = append(jobs, repeat(func() error {
+			if err := c.powerOff([]string{name}, 1); !errors.Is(err, errAtRisk) {
+				check(err)
+				check(c.powerOn([]string{name}))
+			}
+			return c.reportCaughtUp(must(c.copyMissedWrites()))
+		}))
+	}
+	together(jobs...)
+	check(clients.work(0))
 }

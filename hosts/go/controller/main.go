@@ -44,7 +44,7 @@ func run() error {
 		{"b1 grows", func() error { return c.setCapacity("b1", 300) }},
 	}
 
-	clients := clients{c, map[string]string{}, 0}
+	clients := newClients(c)
 	if err := clients.work(2000); err != nil {
 		return err
 	}
@@ -53,12 +53,12 @@ func run() error {
 			return err
 		}
 		fmt.Print(event.title, ": ")
-		if err := rebalance(c, &clients); err != nil {
+		if err := rebalance(c, clients); err != nil {
 			return err
 		}
 	}
 
-	if err := rebootEveryMachine(c, &clients); err != nil {
+	if err := rebootEveryMachine(c, clients); err != nil {
 		return err
 	}
 
@@ -151,6 +151,12 @@ type clients struct {
 	cluster *controller
 	written map[string]string
 	writes  int
+	// routes are by key. Each is used for as long as the disks take it.
+	routes map[string]route
+}
+
+func newClients(c *controller) *clients {
+	return &clients{cluster: c, written: map[string]string{}, routes: map[string]route{}}
 }
 
 // work makes some writes, and then reads back everything that has ever been written.
@@ -172,9 +178,16 @@ func (c *clients) work(writes int) error {
 }
 
 func (c *clients) send(key, value string, request func(route, string, string) error) error {
-	r, err := c.cluster.route(key)
-	if err != nil {
-		return err
+	for {
+		if kept, ok := c.routes[key]; ok {
+			if err := request(kept, key, value); !errors.Is(err, errRetired) {
+				return err
+			}
+		}
+		fresh, err := c.cluster.route(key)
+		if err != nil {
+			return err
+		}
+		c.routes[key] = fresh
 	}
-	return request(r, key, value)
 }
