@@ -13,7 +13,7 @@ go run ./controller
 go test ./...
 ```
 
-[hosts/go/controller](hosts/go/controller) is a small controller to start from. It adds a rack, drains a disk, loses another, grows a third and reboots every machine in turn, with clients writing and a crash in every batch and reboot. To use the package from your own module, run `go mod edit -require placement@v0.0.0 -replace placement=PATH/hosts/go`, and import `"placement"`. `go doc -all placement` then describes each call.
+[hosts/go/controller](hosts/go/controller) is a small controller to start from. It adds a rack, drains a disk, loses another, grows a third and reboots every machine in turn, with clients that write and keep their routes, and a crash in every batch and reboot. To use the package from your own module, run `go mod edit -require placement@v0.0.0 -replace placement=PATH/hosts/go`, and import `"placement"`. `go doc -all placement` then describes each call.
 
 ## Using it
 
@@ -37,7 +37,7 @@ for _, proposal := range batch {
 	m.Confirm(move)
 }
 
-// Save the map again.
+// Save the map again, and retire older routes.
 releases, _ := m.Releases()
 for _, release := range releases {
 	// Delete release.Partition from release.Disk.
@@ -82,9 +82,9 @@ A disk never holds more than its capacity, so a number below its `Used` is refus
 ### Disks that are down
 
 ```go
-atRisk, _ := m.AtRisk(disks, 2) // Wait while this lists any partition.
-canceled, _ := m.MarkDown(disks)
-// Save the map, stop the copying for the canceled moves, and reboot the machine.
+atRisk, _ := m.AtRisk(disks, 2)  // Wait while this lists any partition.
+canceled, _ := m.MarkDown(disks) // No other change may come between these two.
+// Save the map, retire older routes, stop the copying for the canceled moves, and reboot the machine.
 m.MarkUp(disks)
 
 // Save the map again.
@@ -101,10 +101,12 @@ A partition with a copy that's down or behind is only planned to restore or drai
 
 ### The controller's duties
 
-The library can't see the disks, so the controller has three duties:
+The library can't see the disks, so the controller has five duties:
 - **Save before acting.** A change has to be stored durably before anything is copied, deleted or routed by it. So hold back lookups between a change and its save, or serve them from a second map that's loaded from the saved bytes.
+- **Retire older routes.** After `Confirm`, `MarkDown` or `LoseDisk`, a partition's older routes may read a copy that its new ones don't write to. Reads by those routes have to end, including any in flight, before the first write is sent by a new route. All use of a route has to end before data on a disk that it names is deleted, which includes what a canceled move left. A second map for lookups gives out older routes until it's replaced. The sample has the disks refuse any route whose `Epoch` is less than the latest save's.
+- **Hold back every other change between `AtRisk` and `MarkDown`,** above all `Confirm`, `LoseDisk`, `Recover` and another reboot's `MarkDown`. The answer is only for the map as it was, and `MarkDown` doesn't check again. If a change can't wait, make it and ask again. Lookups and copying can go on. The sample holds one lock across both calls, which every change takes.
 - **Confirm only a complete copy,** which includes any write that was sent by a route from before the move started. The same goes for a catch-up, and any route from before its disk was marked up.
-- **Finish or cancel every move, and report every deletion.** Plans wait for them, so an empty plan means that rebalancing has ended only if `Moves` and `Releases` are empty too, and nothing is down or behind. They don't wait for a deletion on a down disk, but they do for a move whose sources are all down. Stop any deletion that's still pending on a disk before you `Recover` that partition there, or add the disk again after losing it, since the map no longer keeps the partition away from it.
+- **Finish or cancel every move, and report every deletion.** Plans wait for them, so an empty plan means that rebalancing has ended only if `Moves` and `Releases` are empty too, and nothing is down or behind. They don't wait for a deletion on a down disk, but they do for a move whose sources are all down. A release that was listed earlier may be all that's left once its partition is lost or unavailable, so list them again after `MarkDown` or `LoseDisk`. Stop any deletion that's still pending on a disk before you `Recover` that partition there, or add the disk again after losing it, since the map no longer keeps the partition away from it.
 
 ### Sizes and times
 
@@ -165,7 +167,7 @@ An empty batch would meet all of those, so it isn't proved that a missing copy i
 - The order of `OldData`, `LostBehind` and `CatchUps`, that no catch-up is listed twice, and each disk's `Down` and `Behind`.
 - The shares and the first layout are fair and keep copies apart. A check that uses none of their code looks for a copy that would be less crowded, or more fairly placed, on any other disk in the cluster. It allows for rounding, of up to a copy each for a rack, a machine and a disk. Examples test that fair shares are the same as they were in older versions.
 - Damaged bytes are refused, a map that the first version saved still loads, and a key's partition doesn't change.
-- The Go package, including goroutines that race, and the sample controller's restarts and reboots.
+- The Go package, including goroutines that race, and the sample controller's restarts and reboots, with old routes in use and with moves and reboots that race.
 
 ## Where things are
 

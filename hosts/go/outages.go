@@ -63,7 +63,8 @@ func (m *Map) CaughtUp(c CatchUp) error {
 
 // AtRisk says whether it's safe to take these disks down, and changes nothing. It returns, in
 // order, the partitions that are read from any of them and would be left with fewer than least
-// readable copies. It returns ErrBadLimit if least is negative.
+// readable copies. It returns ErrBadLimit if least is negative. The answer is only for the map as it
+// is now, so hold back every other change until MarkDown, which doesn't check again.
 func (m *Map) AtRisk(names []string, least int) ([]int, error) {
 	if err := checkNames(names...); err != nil {
 		return nil, err

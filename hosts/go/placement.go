@@ -88,7 +88,9 @@ func (m *Map) free() {
 	}
 }
 
-// A Route says where a partition is read and written.
+// A Route says where a partition is read and written. After Confirm, MarkDown or LoseDisk, an older
+// route may read a copy that newer ones don't write to. So reads by it have to end before a newer
+// route is written by, and all use of it has to end before data that it names is deleted.
 type Route struct {
 	// Any one of these disks has all of the partition's data. Vary the choice, since some disks
 	// come first far more often than others.
