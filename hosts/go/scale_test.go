@@ -164,3 +164,25 @@ func TestPartingAtScale(t *testing.T) {
 		t.Errorf("%d moves is too many", moves)
 	}
 }
+
+// With five copies on three racks, a drain can only finish if copies move inside a full machine.
+func TestMakingRoomAtScale(t *testing.T) {
+	n := int64(max(*scalePartitions/3000, 1))
+	var disks []Disk
+	for _, each := range []struct {
+		name     string
+		capacity int64
+	}{
+		{"a1x", 300}, {"a1y", 350}, {"b1x", 150}, {"b2x", 50}, {"b2y", 50}, {"b2z", 100},
+		{"c1x", 150}, {"c1y", 250}, {"c2x", 200}, {"c1z", 100},
+	} {
+		disks = append(disks, Disk{each.name, each.name[:2], each.name[:1], each.capacity * n})
+	}
+	m := must(New(300*int(n), 5, disks))
+	defer m.Close()
+	must(m.DrainDisk("c1z"))
+
+	moves, batches, slowest := timedSettle(m)
+	t.Logf("%d moves in %d batches; slowest Plan %v", moves, batches, slowest)
+	check(m.RemoveDisk("c1z"))
+}
