@@ -3,7 +3,7 @@
 import ../placement { PlacementMap }
 import ../src/batch { Limits, Proposal }
 import ../src/catch_ups { CatchUp, catch_ups }
-import ../src/helpers { alike, disk, map_with, restart, settle }
+import ../src/helpers { alike, disk, map_with, restart, settle, sized }
 import ../src/lookup { lookup }
 import ../src/planner { plan }
 import ../src/reboots { at_risk }
@@ -372,5 +372,21 @@ test "an outage doesn't start a chain that a settled map had no use for" {
   down(edit map, "b1x")
   expect planned(map) == []
   up(edit map, "b1x")
+  expect planned(map) == []
+}
+
+test "an outage doesn't start a chain that plans couldn't follow before it" {
+  specs = sized("d2a 4, d2b 6, b3c 5, c2d 2, a2e 5, a3f 1, b3g 5, e1h 5, b1i 3")
+  var map = map_with(specs, 6, [
+    "d2a b3c d2b b3g b1i",
+    "d2b b3g b3c a2e e1h b1i",
+    "d2b b3g a2e c2d e1h d2a",
+    "d2b c2d b3c a2e e1h b1i",
+    "d2b a3f b3c a2e e1h d2a",
+    "d2b b3g b3c a2e e1h d2a",
+  ])
+
+  _ = settle(edit map)
+  down(edit map, "a3f")
   expect planned(map) == []
 }
