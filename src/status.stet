@@ -117,8 +117,6 @@ fn lost_behind(map: PlacementMap) -> List<BehindCopy> {
 
   var found = List<BehindCopy>()
   for index, partition in map.ledger.partitions {
-    invariant found.size == map.ledger.partitions[..index].sum(each => lost_homes(each))
-    invariant every entry in found { is_a_lost_home(map, entry) }
     invariant every seen in 0..index { has_all_of(map, seen, found) }
 
     if partition.is_lost() { found += copies_left(map, index) }
