@@ -110,7 +110,7 @@ The library can't see the disks, so the controller has five duties:
 
 ### Sizes and times
 
-A map has up to 2³² − 1 partitions, as memory allows, and up to 255 copies of each. With a million partitions, three copies and 10,000 disks, it saves to 11 MB in 0.15 s, a lookup takes 1 to 2 µs, and a plan of up to 10,000 moves takes 0.1 to 0.5 s, or up to 1 s if it looks for room to part copies. Marking a tenth of the disks down takes 0.1 s, and listing their 300,000 catch-ups 0.3 s. A change waits for a running plan or save, and lookups wait for the change. Planning is much slower with hundreds of copies, at 40 s for 1,000 partitions of 255. Each disk that has gone keeps a record, too: 100,000 of those took a plan on 1,000 disks from 0.02 s to 0.9 s. For the times on your machine, run `go test -run AtScale -v -partitions 1048576` in hosts/go.
+A map has up to 2³² − 1 partitions, as memory allows, and up to 255 copies of each. With a million partitions, three copies and 10,000 disks, it saves to 11 MB in 0.15 s, a lookup takes 1 to 2 µs, and a plan of up to 10,000 moves takes 0.1 to 0.5 s, or up to 1 s if it looks for room to part copies. Marking a tenth of the disks down takes 0.1 s, and listing their 300,000 catch-ups 0.3 s. A plan's time grows with its moves, to 29 s for 450,000. A change waits for a running plan or save, and lookups wait for the change. Planning is much slower with hundreds of copies, at 40 s for 1,000 partitions of 255. Each disk that has gone keeps a record, too: 100,000 of those took a plan on 1,000 disks from 0.02 s to 0.9 s. For the times on your machine, run `go test -run AtScale -v -partitions 1048576` in hosts/go.
 
 ## What's proved and what's tested
 
