@@ -6,9 +6,10 @@ import ./cluster { DiskId, DiskState }
 import ./openings { Openings }
 import ./plan_rules {
   arriving_at, copies_in_rack, copies_of, copies_on_machine, copies_to_start, crowds_no_partition,
-  has_home_in_rack, has_room_away, has_the_copies_for, is_all_readable, is_away, is_home, is_idle,
-  is_most_urgent_first, is_no_more_crowded, keeps_its_limits, leaves_degraded_alone,
-  leaves_no_restore_waiting, may_be_passed_up, moves_each_partition_once, reads_of, room_on,
+  has_home_in_rack, any_down_disk_has_room, has_the_copies_for, is_all_readable, is_down_with_room,
+  is_home, is_idle, is_most_urgent_first, is_no_more_crowded, keeps_its_limits,
+  leaves_degraded_alone, leaves_no_restore_waiting, may_be_passed_up, moves_each_partition_once,
+  reads_of, room_on,
 }
 import ./shares { fair_shares }
 import ./topology { Crowding, Topology, is_topology_of }
@@ -49,7 +50,7 @@ pub type Batch {
   ready: Openings,
   ready_and_wanting: Openings,
   // The disks that are down and have room. A copy may wait for one, but is never sent there.
-  away: Openings,
+  down_with_room: Openings,
 }
   claim @choices.size <= @limits.moves
   claim every index: Int {
@@ -79,8 +80,8 @@ pub type Batch {
       }
   }
 
-  claim @away.is_open.size == @map.cluster.disks.size
-    and every id, is_open in @away.is_open { is_open == is_away(@map, id) }
+  claim @down_with_room.is_open.size == @map.cluster.disks.size
+    and every id, is_open in @down_with_room.is_open { is_open == is_down_with_room(@map, id) }
 
   claim @roomy.counts_racks(@topology)
   claim is_topology_of(@topology, @map.cluster.disks)
@@ -122,7 +123,7 @@ pub spec fn none_is_waiting(map: PlacementMap, choices: [Choice]) -> Bool {
 pub spec fn is_not_waiting(map: PlacementMap, choices: [Choice], index: Int) -> Bool {
   copies_to_start(map, index)
       <= Int(any choice in choices { choice.partition == index and choice.reason is :restore })
-    or (has_room_away(map)
+    or (any_down_disk_has_room(map)
       and (not is_idle(map, index)
         or any choice in choices { choice.partition == index and choice.reason is :restore }))
     or every id in 0..map.cluster.disks.size {
@@ -157,7 +158,7 @@ pub fn Batch.new(map: PlacementMap, limits: Limits) -> Batch {
   }
 
   roomy = Openings.of(topology, id => map.has_room(id) and not disks[id].is_down)
-  away = Openings.of(topology, id => map.has_room(id) and disks[id].is_down)
+  down_with_room = Openings.of(topology, id => map.has_room(id) and disks[id].is_down)
   wanting = Openings.of(topology, id => roomy.has(id) and surplus[id] < 0)
   ready = Openings.of(topology, id => roomy.has(id) and arriving[id] < limits.per_disk)
   ready_and_wanting = Openings.of(topology, id => ready.has(id) and wanting.has(id))
@@ -173,7 +174,7 @@ pub fn Batch.new(map: PlacementMap, limits: Limits) -> Batch {
     wanting,
     ready,
     ready_and_wanting,
-    away,
+    down_with_room,
   }
 }
 
@@ -241,22 +242,22 @@ pub fn Batch.can_move(self, index: Int) -> Bool {
 }
 
 // The least crowding that a copy could have on a down disk with room.
-pub fn Batch.best_away(self, homes: [DiskId], leaving: DiskId?) -> Crowding? {
-  if @away.is_empty() { none } else { @away.best(@topology, homes, leaving) }
+pub fn Batch.best_on_down_disk(self, homes: [DiskId], leaving: DiskId?) -> Crowding? {
+  if @down_with_room.is_empty() { none } else { @down_with_room.best(@topology, homes, leaving) }
 }
 
 // Whether a down disk has room for a copy, and every up disk with room would crowd it more.
 pub fn Batch.waits_for_down_disk(self, homes: [DiskId], leaving: DiskId?) -> Bool {
-  claim if result { has_room_away(@map) }
+  claim if result { any_down_disk_has_room(@map) }
   claim if result and leaving is none {
     every id, is_open in @roomy.is_open {
       not is_open or has_home_in_rack(@map.cluster.disks, homes, id)
     }
   }
 
-  away = @best_away(homes, leaving) else return false
+  best_if_waiting = @best_on_down_disk(homes, leaving) else return false
   best = @roomy.best(@topology, homes, leaving) else return true
-  away < best
+  best_if_waiting < best
 }
 
 // Whether a partition that's short has a missing copy that this batch doesn't make, and that's only

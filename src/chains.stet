@@ -53,7 +53,7 @@ pub fn Chains.find(batch: Batch, need: Need, barred: Set<Departure> = Set()) -> 
       hop = need.last_hop(batch, index, home) else continue
       if hop.fits(batch, unreached)
           and not hop.fits(batch, batch.roomy)
-          and not hop.has_room_away(batch) {
+          and not hop.fits_a_down_disk(batch) {
         reached.extend(hop.reach(batch, edit unreached))
       }
     }
@@ -131,7 +131,7 @@ fn Need.hop_aside(self, batch: Batch, index: Int, home: DiskId) -> Hop? {
   }
 
   now = batch.topology.crowding(home, homes, home)
-  @hop(index, home, min(now, batch.best_away(homes, home) else now))
+  @hop(index, home, min(now, batch.best_on_down_disk(homes, home) else now))
 }
 
 // Only parting isn't worth a move to an emptier rack that puts more copies on one machine.
@@ -163,9 +163,9 @@ fn Hop.fits(self, batch: Batch, among: Openings) -> Bool {
 }
 
 // Whether a down disk has the room that it needs, so that none is to be made.
-fn Hop.has_room_away(self, batch: Batch) -> Bool {
+fn Hop.fits_a_down_disk(self, batch: Batch) -> Bool {
   homes = batch.map.ledger.partitions[@partition].homes
-  batch.best_away(homes, @leaving) is some(away) and away <= @worst
+  batch.best_on_down_disk(homes, @leaving) is some(best) and best <= @worst
 }
 
 fn Hop.may_land_on(self, batch: Batch, disk: DiskId) -> Bool {
@@ -227,7 +227,7 @@ fn Chains.pick_all(self, batch: Batch) -> (List<Departure>, Set<Departure>) {
   for index, partition in partitions {
     if picker.first_moves.size >= batch.limits.moves or picker.open[0].is_empty() { break }
     for home in partition.homes {
-      if @need.last_hop(batch, index, home) is some(hop) and not hop.has_room_away(batch) {
+      if @need.last_hop(batch, index, home) is some(hop) and not hop.fits_a_down_disk(batch) {
         _ = picker.pick(batch, hop, 0)
       }
     }

@@ -49,7 +49,7 @@ pub spec fn has_the_copies_for(map: PlacementMap, index: Int, reason: Reason) ->
   if reason is :restore {
     copies_of(map, index) < map.copies
   } else {
-    copies_of(map, index) == map.copies or has_room_away(map)
+    copies_of(map, index) == map.copies or any_down_disk_has_room(map)
   }
 }
 
@@ -70,13 +70,13 @@ pub spec fn is_all_readable(map: PlacementMap, index: Int) -> Bool {
   }
 }
 
-pub spec fn has_room_away(map: PlacementMap) -> Bool {
-  any id in 0..map.cluster.disks.size { is_away(map, id) }
+pub spec fn any_down_disk_has_room(map: PlacementMap) -> Bool {
+  any id in 0..map.cluster.disks.size { is_down_with_room(map, id) }
 }
 
 // A down disk might crowd a missing copy less than this disk would.
 pub spec fn may_be_passed_up(map: PlacementMap, index: Int, id: Int) -> Bool {
-  has_room_away(map)
+  any_down_disk_has_room(map)
     and map.ledger.partitions.get(index) is some(partition)
     and has_home_in_rack(map.cluster.disks, partition.homes, id)
 }
@@ -85,8 +85,7 @@ pub spec fn has_home_in_rack(disks: [Disk], homes: [DiskId], id: Int) -> Bool {
   any home in homes { disks.get(home)?.rack == disks.get(id)?.rack }
 }
 
-// The disk is down, and has room.
-pub spec fn is_away(map: PlacementMap, id: Int) -> Bool {
+pub spec fn is_down_with_room(map: PlacementMap, id: Int) -> Bool {
   map.cluster.disks.get(id) is some(disk)
     and disk.is_down
     and disk.state is :active
@@ -102,7 +101,7 @@ pub spec fn leaves_no_restore_waiting(map: PlacementMap, batch: [Proposal]) -> B
       copies_to_start(map, index) <= Int(any proposal in batch {
         proposal.partition == index and proposal.reason is :restore
       })
-        or (has_room_away(map)
+        or (any_down_disk_has_room(map)
           and (not is_idle(map, index) or any proposal in batch {
             proposal.partition == index and proposal.reason is :restore
           }))

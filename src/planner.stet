@@ -8,7 +8,7 @@ import ./chains { Chains, Need }
 import ./cluster { DiskId }
 import ./partition { Partition }
 import ./plan_rules {
-  copies_of, crowds_no_partition, has_room_away, is_most_urgent_first, keeps_its_limits,
+  copies_of, crowds_no_partition, any_down_disk_has_room, is_most_urgent_first, keeps_its_limits,
   leaves_degraded_alone, leaves_no_restore_waiting, moves_each_partition_once, reads_of,
 }
 import ./problem { Problem }
@@ -112,7 +112,9 @@ spec fn is_up_to(batch: Batch, map: PlacementMap, reason: Reason) -> Bool {
 
 // A partition whose missing copy waits for a down disk is planned as if it were whole.
 spec fn are_whole(map: PlacementMap, indexes: [Int]) -> Bool {
-  every index in indexes { copies_of(map, index) == map.copies or has_room_away(map) }
+  every index in indexes {
+    copies_of(map, index) == map.copies or any_down_disk_has_room(map)
+  }
 }
 
 // Those with the fewest readable copies go first.

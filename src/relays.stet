@@ -52,7 +52,7 @@ fn Relays.reach(edit self, batch: Batch, homes: [DiskId], leaving: DiskId) -> Li
   worst = topology.crowding(leaving, homes, leaving)
   best = @unreached.best(topology, homes, leaving) else return []
   if best > worst { return [] }
-  if batch.best_away(homes, leaving) is some(away) and away < worst { return [] }
+  if batch.best_on_down_disk(homes, leaving) is some(better) and better < worst { return [] }
 
   reached = List.filled_by(topology.spots.size, id => DiskId(id)).filter(disk => {
     @unreached.has(disk)

@@ -265,7 +265,7 @@ fn World.start_batch(edit self, limits: Limits) -> Int {
     expect each.reason is :restore | :drain or @model.reads(each.partition) == homes
     expect each.reason is :restore
       or homes.size == @model.copies
-      or @model.has_room_away(each.partition)
+      or @model.has_down_disk_for(each.partition)
     if each.replaces is some(from) and not @model.draining.has(from) {
       expect @model.neighbors(each.partition, each.to, from)
         <= @model.neighbors(each.partition, from, from)

@@ -179,10 +179,11 @@ fn Model.will_wait(self, partition: Int) -> Bool {
   move = @moves.first_where(each => each.partition == partition) else return false
   var later = copy self
   later.confirm(move)
-  later.best_places(partition, none).is_empty() and later.has_room_away(partition)
+  later.best_places(partition, none).is_empty() and later.has_down_disk_for(partition)
 }
 
-pub fn Model.has_room_away(self, partition: Int) -> Bool {
+// Whether a down disk has room for another of its copies.
+pub fn Model.has_down_disk_for(self, partition: Int) -> Bool {
   @down.any(name => @has_room(name) and not @homes[partition].has(name))
 }
 

@@ -31,14 +31,14 @@ pub fn can_gain(model: Model, wanted: Gain) -> Bool {
 
   space = disks.map(disk => disk.capacity - model.leftovers.count(each => each.disk == disk.name))
   first = model.homes.map(homes => disks_where(model, id => homes.has(disks[id].name))).sorted()
-  away = disks_where(model, id => has(down, id) and model.has_room(disks[id].name))
+  down_with_room = disks_where(model, id => has(down, id) and model.has_room(disks[id].name))
   var seen = Set.of([first]), pending: List<List<Homes>> = [first]
   while pending.pop() is some(layout) {
     for to in 0..disks.size {
       if has(draining | down, to) or layout.count(homes => has(homes, to)) >= space[to] { continue }
       for index, homes in layout {
         if (homes & ~down) == 0 or has(homes, to) { continue }
-        if (away & ~homes) == 0 {
+        if (down_with_room & ~homes) == 0 {
           if wanted is :restored and homes.count_ones() < model.copies { return true }
           if wanted is :drained and (homes & draining) != 0 { return true }
         }
