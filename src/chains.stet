@@ -15,14 +15,12 @@
 import ../placement { PlacementMap }
 import ./batch { Batch }
 import ./cluster { DiskId }
+import ./hops { Hop }
 import ./openings { Openings }
 import ./topology { Crowding, any_crowding }
 
 // What a chain's last move does.
 pub type Need = restoring | draining | parting
-
-// A copy that's to move, and how crowded it may be where it lands.
-type Hop { partition: Int, leaving: DiskId?, worst: Crowding, most_on_machine: Int }
 
 // A partition, and the disk that it's to leave.
 type Departure = (Int, DiskId)
@@ -75,7 +73,7 @@ pub fn Chains.find(batch: Batch, need: Need, barred: Set<Departure> = Set()) -> 
         var hop = need.hop_aside(batch, index, home) else continue
 
         // A more urgent need is found even if its chain won't be picked, so that parting gives way.
-        if need is :parting { hop = hop.made_safe(batch, stages[..stage]) }
+        if need is :parting { hop = made_safe(hop, batch, stages[..stage]) }
         if hop.fits(batch, batch.roomy) { return Chains { need, barred, stages } }
         reached.extend(hop.reach(batch, edit unreached))
       }
@@ -124,14 +122,8 @@ fn Need.last_hop(self, batch: Batch, index: Int, home: DiskId) -> Hop? {
 // The move that would take a copy off its disk without crowding it, or passing up a better place
 // on a down disk.
 fn Need.hop_aside(self, batch: Batch, index: Int, home: DiskId) -> Hop? {
-  partition = batch.map.ledger.partitions[index]
-  homes = partition.homes
-  if homes.size < batch.map.copies or partition.has_unreadable_home(batch.map.cluster.disks) {
-    return none
-  }
-
-  now = batch.topology.crowding(home, homes, home)
-  @hop(index, home, min(now, batch.best_on_down_disk(homes, home) else now))
+  hop = try Hop.aside(batch, index, home)
+  @hop(index, home, min(hop.worst, hop.best_on_down_disk(batch) else hop.worst))
 }
 
 // Only parting isn't worth a move to an emptier rack that puts more copies on one machine.
@@ -141,48 +133,20 @@ fn Need.hop(self, partition: Int, leaving: DiskId?, worst: Crowding) -> Hop {
 }
 
 // Keeps the hop off the machines where it might clash with any other that its partition could make.
-fn Hop.made_safe(self, batch: Batch, stages_to_come: [Openings]) -> Hop {
-  homes = batch.map.ledger.partitions[@partition].homes
-  if homes.size < 5 { return self }
+fn made_safe(hop: Hop, batch: Batch, stages_to_come: [Openings]) -> Hop {
+  homes = batch.map.ledger.partitions[hop.partition].homes
+  if homes.size < 5 { return hop }
 
-  var most_on_machine = @most_on_machine
+  var most_on_machine = hop.most_on_machine
   for home in homes {
     if not stages_to_come.any(stage => stage.has(home)) { continue }
     second = batch.topology.crowding(home, homes, home)
-    if second.in_rack == @worst.in_rack {
+    if second.in_rack == hop.worst.in_rack {
       most_on_machine = min(most_on_machine, second.on_machine)
     }
   }
 
-  Hop { ..self, most_on_machine }
-}
-
-fn Hop.fits(self, batch: Batch, among: Openings) -> Bool {
-  homes = batch.map.ledger.partitions[@partition].homes
-  among.best(batch.topology, homes, @leaving, @most_on_machine) is some(best) and best <= @worst
-}
-
-// Whether a down disk has the room that it needs, so that none is to be made.
-fn Hop.fits_a_down_disk(self, batch: Batch) -> Bool {
-  homes = batch.map.ledger.partitions[@partition].homes
-  batch.best_on_down_disk(homes, @leaving) is some(best) and best <= @worst
-}
-
-fn Hop.may_land_on(self, batch: Batch, disk: DiskId) -> Bool {
-  homes = batch.map.ledger.partitions[@partition].homes
-  crowding = batch.topology.crowding(disk, homes, @leaving)
-  crowding <= @worst and crowding.on_machine <= @most_on_machine and not homes.has(disk)
-}
-
-// Removes and returns the unreached disks that the hop may land on.
-fn Hop.reach(self, batch: Batch, edit unreached: Openings) -> List<DiskId> {
-  if not @fits(batch, unreached) { return [] }
-
-  reached = List
-    .filled_by(unreached.is_open.size, id => DiskId(id))
-    .filter(disk => unreached.has(disk) and @may_land_on(batch, disk))
-  for disk in reached { unreached.close(batch.topology, disk) }
-  reached
+  Hop { ..hop, most_on_machine }
 }
 
 // Picks chains through the stages. No two have a partition in common, so none can break another.
@@ -279,7 +243,7 @@ fn Picker.vacate(edit self, batch: Batch, disk: DiskId, stage: Int) -> Bool {
   while @untried[disk].pop() is some(index) {
     if @chains.barred.has((index, disk)) { continue }
     var aside = @chains.need.hop_aside(batch, index, disk) else continue
-    if @chains.need is :parting { aside = aside.made_safe(batch, @chains.stages[..stage]) }
+    if @chains.need is :parting { aside = made_safe(aside, batch, @chains.stages[..stage]) }
     if @pick(batch, aside, stage + 1) {
       if stage + 1 == @open.size { @first_moves.push((index, disk)) }
 

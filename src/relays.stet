@@ -9,6 +9,7 @@
 import ../placement { PlacementMap }
 import ./batch { Batch }
 import ./cluster { DiskId }
+import ./hops { Hop }
 import ./openings { Openings }
 import ./topology { Topology }
 
@@ -30,14 +31,15 @@ pub fn Relays.has(self, disk: DiskId) -> Bool { @can_give[disk] }
 
 // Adds the disks that are one move further along. Returns false if there are none.
 pub fn Relays.extend(edit self, batch: Batch) -> Bool {
-  map = batch.map
   var found = List<DiskId>()
-  for partition in map.ledger.partitions {
-    homes = partition.homes
+  for index, partition in batch.map.ledger.partitions {
     if @unreached.is_empty() { break }
-    if homes.size < map.copies or partition.has_unreadable_home(map.cluster.disks) { continue }
-    for home in homes {
-      if @can_give[home] { found += @reach(batch, homes, home) }
+    for home in partition.homes {
+      if not @can_give[home] { continue }
+      hop = Hop.aside(batch, index, home) else break
+      if hop.fits(batch, @unreached) and not has_better_place_on_down_disk(batch, hop) {
+        found += hop.reach(batch, edit @unreached)
+      }
     }
   }
 
@@ -45,21 +47,7 @@ pub fn Relays.extend(edit self, batch: Batch) -> Bool {
   not found.is_empty()
 }
 
-// Removes and returns the unreached disks where a copy would be no more crowded than it is. No room
-// is made for one that has a better place on a down disk.
-fn Relays.reach(edit self, batch: Batch, homes: [DiskId], leaving: DiskId) -> List<DiskId> {
-  topology = batch.topology
-  worst = topology.crowding(leaving, homes, leaving)
-  best = @unreached.best(topology, homes, leaving) else return []
-  if best > worst { return [] }
-  if batch.best_on_down_disk(homes, leaving) is some(better) and better < worst { return [] }
-
-  reached = List.filled_by(topology.spots.size, id => DiskId(id)).filter(disk => {
-    @unreached.has(disk)
-      and not homes.has(disk)
-      and topology.crowding(disk, homes, leaving) <= worst
-  })
-
-  for disk in reached { @unreached.close(topology, disk) }
-  reached
+// Such a copy isn't passed along at all.
+fn has_better_place_on_down_disk(batch: Batch, hop: Hop) -> Bool {
+  hop.best_on_down_disk(batch) is some(best) and best < hop.worst
 }
