@@ -7,6 +7,7 @@ import ./batch { Batch, Limits, Proposal, Reason, none_is_waiting }
 import ./chains { Chains, Need }
 import ./cluster { DiskId }
 import ./partition { Partition }
+import ./picker { first_moves }
 import ./plan_rules {
   copies_of, crowds_no_partition, any_down_disk_has_room, is_most_urgent_first, keeps_its_limits,
   leaves_degraded_alone, leaves_no_restore_waiting, moves_each_partition_once, reads_of,
@@ -190,7 +191,7 @@ fn make_room(edit batch: Batch, map: PlacementMap, need: Need) -> Bool {
     if has_outage(batch.map) and would_be_settled(batch.map, batch.limits) { return false }
 
     // allow(slow-guard): it looks through one partition's homes for each move.
-    for (index, leaving) in chains.first_moves(batch) { batch.move_aside(index, leaving) }
+    for (index, leaving) in first_moves(batch, chains) { batch.move_aside(index, leaving) }
   }
 
   true
