@@ -2,11 +2,10 @@
 // started.
 
 import splitmix
-import ../placement { PlacementMap, assemble }
+import ../placement { PlacementMap }
 import ./batch { Batch, Limits, Proposal, Reason, none_is_waiting }
 import ./chains { Chains, Need }
 import ./cluster { DiskId }
-import ./partition { Partition }
 import ./picker { first_moves }
 import ./plan_rules {
   copies_of, crowds_no_partition, any_down_disk_has_room, is_most_urgent_first, keeps_its_limits,
@@ -14,6 +13,7 @@ import ./plan_rules {
 }
 import ./problem { Problem }
 import ./relays { Relays }
+import ./rest { has_outage, is_at_rest, is_settled_but_for_outage }
 import ./topology { alone }
 
 // Returns a batch of moves that can be started in order, with the most urgent first.
@@ -29,58 +29,94 @@ export fn plan(map: PlacementMap, limits: Limits) -> List<Proposal> fails Proble
   if limits.moves < 0 or limits.per_disk < 0 { fail Problem.bad_limit }
 
   var batch = Batch.new(map, limits)
-  var (short, whole) = short_and_whole(map)
-  restore(edit batch, map, short)
+  (short, whole) = short_and_whole(map)
 
-  // While a missing copy waits, no other move may take the room or the bandwidth.
+  // 1. Restore missing copies. While one waits, no other move may take the room or the bandwidth.
+  restore(edit batch, map, short)
   if short.any(index => batch.is_waiting_to_restore(index)) { return batch.proposals() }
 
   prove none_is_waiting(map, batch.choices)
 
   // One that waits for a down disk holds back nothing, even its own partition's other moves.
-  excused = short.filter(index => {
-    homes = map.ledger.partitions[index].homes
-    batch.can_move(index) and batch.waits_for_down_disk(homes, none)
-  })
+  excused = short.filter(index => waits_for_down_disk(batch, index))
+  movable = whole + excused
+  prove are_movable(map, movable)
 
-  whole += excused
-  prove are_whole(map, whole)
-
-  // A copy that's been parted can't be moved back, so it waits for room to be made for those that
-  // are missing or draining.
-  var is_room_owed = false
-
-  // A drain uses up room, so it waits until no more can be made for a copy that has nowhere to go.
+  // Any other that's still free to move is stranded, unless room can be made for it.
+  var unmet = Unmet {}
   if short.count(index => batch.can_move(index)) > excused.size {
-    is_room_owed = make_room(edit batch, map, :restoring)
-    if is_room_owed and has_work(batch) { return batch.proposals() }
+    unmet.stranded = if has_copies_to_drain(batch) { :with_drains } else { :without_drains }
 
-    // With no room to be made here, spreading could only take what a draining copy is waiting for.
-    if not has_copies_to_drain(batch) { _ = spread(edit batch, map, whole) }
-    if has_work(batch) { return batch.proposals() }
+    // allow(may-not-terminate): this may plan a second map, but that one plans no third.
+    unmet.to_restore = chains_for(batch, :restoring)
+    start_chains(edit batch, map, unmet.to_restore)
   }
 
-  drain(edit batch, map, whole)
-  if make_room(edit batch, map, :draining) { is_room_owed = true }
-  if is_room_owed and has_work(batch) { return batch.proposals() }
-
-  has_crowded = spread(edit batch, map, whole)
-
-  // Balancing waits for any chain that could part copies, since it would fill the room that's made.
-  if has_crowded and batch.choices.is_empty() and not is_room_owed {
-    if make_room(edit batch, map, :parting) and has_work(batch) { return batch.proposals() }
+  // 2. Empty draining disks.
+  if unmet.holds_back(:drain, batch) { return batch.proposals() }
+  if unmet.stranded is not :without_drains {
+    drain(edit batch, map, movable)
+    unmet.to_drain = chains_for(batch, :draining)
+    start_chains(edit batch, map, unmet.to_drain)
   }
 
-  balance(edit batch, map, whole, (_, surplus) => surplus > 0)
-  relay(edit batch, map, whole)
+  // 3. Part copies that share a rack or a machine.
+  if unmet.holds_back(:spread, batch) { return batch.proposals() }
+  has_crowded = spread(edit batch, map, movable)
+  if has_crowded and unmet.allows_room_for_parting(batch) {
+    unmet.to_part = chains_for(batch, :parting)
+    start_chains(edit batch, map, unmet.to_part)
+  }
+
+  // 4. Even out the disks.
+  if unmet.holds_back(:balance, batch) { return batch.proposals() }
+  balance(edit batch, map, movable, (_, surplus) => surplus > 0)
+  relay(edit batch, map, movable)
   batch.proposals()
+}
+
+// The needs that direct moves couldn't meet, which the later priorities may have to wait for.
+data Unmet {
+  stranded: Stranded = :no,
+  // The chains that could make room for each need.
+  to_restore: Chains? = none,
+  to_drain: Chains? = none,
+  to_part: Chains? = none,
+}
+
+// Whether a missing copy has nowhere to go, and if so, whether there are copies to drain as well.
+type Stranded = no | with_drains | without_drains
+
+// Whether the batch has to end before this priority. That's only ever to let some work finish, so a
+// need that can't be met holds nothing back for good.
+fn Unmet.holds_back(self, next: Reason, batch: Batch) -> Bool {
+  would_take_their_room = match next {
+    :restore => false
+    // A drain uses up room, so it waits until no more can be made for a stranded copy. Spreading
+    // waits with it, or it could take the room that the drain needs.
+    :drain => @stranded is :with_drains or @has_urgent_chain()
+    // A copy that's been parted can't be moved back.
+    :spread => @has_urgent_chain()
+    // With nothing to drain, a stranded copy has let spreading go on, and stops the batch here.
+    :balance => @stranded is :without_drains or @to_part is not none
+  }
+
+  would_take_their_room and has_work(batch)
+}
+
+fn Unmet.has_urgent_chain(self) -> Bool { @to_restore is not none or @to_drain is not none }
+
+// It comes after every direct move, and after any chain for a missing or a draining copy, even one
+// that can't be followed. There's no use in looking if the batch is about to end anyway.
+fn Unmet.allows_room_for_parting(self, batch: Batch) -> Bool {
+  batch.choices.is_empty() and not @has_urgent_chain() and not @holds_back(:balance, batch)
 }
 
 // The partitions that are missing a copy, and the rest. Each epoch starts at a different one, so
 // that the same few aren't moved again and again.
 fn short_and_whole(map: PlacementMap) -> (List<Int>, List<Int>) {
   claim every index in result.0 { copies_of(map, index) < map.copies }
-  claim are_whole(map, result.1)
+  claim are_movable(map, result.1)
   claim every index in 0..map.ledger.partitions.size {
     if copies_of(map, index) < map.copies { result.0.has(index) }
   }
@@ -111,8 +147,8 @@ spec fn is_up_to(batch: Batch, map: PlacementMap, reason: Reason) -> Bool {
     and every choice in batch.choices { Int(choice.reason) <= Int(reason) }
 }
 
-// A partition whose missing copy waits for a down disk is planned as if it were whole.
-spec fn are_whole(map: PlacementMap, indexes: [Int]) -> Bool {
+// A partition's copies may be moved if none is missing, or if that one waits for a down disk.
+spec fn are_movable(map: PlacementMap, indexes: [Int]) -> Bool {
   every index in indexes {
     copies_of(map, index) == map.copies or any_down_disk_has_room(map)
   }
@@ -140,14 +176,20 @@ fn restore(edit batch: Batch, map: PlacementMap, short: [Int]) {
   }
 }
 
-fn drain(edit batch: Batch, map: PlacementMap, whole: [Int]) {
-  proved require is_up_to(batch, map, :drain) and are_whole(map, whole)
+// Whether a short partition is only waiting for a down disk's room.
+fn waits_for_down_disk(batch: Batch, index: Int) -> Bool {
+  batch.can_move(index)
+    and batch.waits_for_down_disk(batch.map.ledger.partitions[index].homes, none)
+}
+
+fn drain(edit batch: Batch, map: PlacementMap, movable: [Int]) {
+  proved require is_up_to(batch, map, :drain) and are_movable(map, movable)
   claim is_up_to(batch, map, :drain) and batch.limits == old batch.limits
 
   is_draining = map.cluster.disks.map(disk => disk.state is :draining)
   if not is_draining.has(true) { return }
 
-  for index in whole {
+  for index in movable {
     if batch.is_full() { return }
     for home in map.ledger.partitions[index].homes {
       if is_draining[home] { batch.offer(index, home, :drain) }
@@ -157,12 +199,12 @@ fn drain(edit batch: Batch, map: PlacementMap, whole: [Int]) {
 
 // Parts copies that had to share a rack or a machine, now that there may be room elsewhere. Returns
 // whether it came across any.
-fn spread(edit batch: Batch, map: PlacementMap, whole: [Int]) -> Bool {
-  proved require is_up_to(batch, map, :spread) and are_whole(map, whole)
+fn spread(edit batch: Batch, map: PlacementMap, movable: [Int]) -> Bool {
+  proved require is_up_to(batch, map, :spread) and are_movable(map, movable)
   claim is_up_to(batch, map, :spread) and batch.limits == old batch.limits
 
   var has_crowded = false
-  for index in whole {
+  for index in movable {
     if batch.is_full() { break }
     homes = map.ledger.partitions[index].homes
     crowded = homes.filter(home => {
@@ -177,32 +219,47 @@ fn spread(edit batch: Batch, map: PlacementMap, whole: [Int]) -> Bool {
   has_crowded
 }
 
-// Returns whether there's a chain of moves to follow, and starts some if nothing else is going on.
-fn make_room(edit batch: Batch, map: PlacementMap, need: Need) -> Bool {
-  proved require is_up_to(batch, map, :balance)
-  claim is_up_to(batch, map, :balance) and batch.limits == old batch.limits
-  claim result or batch.choices == old batch.choices
+// The chains that could make room for a need, to start now or once the work in hand has finished.
+fn chains_for(batch: Batch, need: Need) -> Chains? {
+  if batch.is_full() { return none }
 
-  if batch.is_full() { return false }
+  chains = try Chains.find(batch, need)
 
-  chains = Chains.find(batch, need) else return false
-  if not has_work(batch) {
-    // With five copies or more, an outage can turn up a chain that wasn't followed before it.
-    if has_outage(batch.map) and would_be_settled(batch.map, batch.limits) { return false }
-
-    // allow(slow-guard): it looks through one partition's homes for each move.
-    for (index, leaving) in first_moves(batch, chains) { batch.move_aside(index, leaving) }
+  // NOTES.md has the rule that an outage alone moves no data. With five copies or more, an outage
+  // can turn up a chain that plans couldn't follow before it, so that one is ignored.
+  if has_outage(batch.map)
+      and not has_work(batch)
+      and is_settled_but_for_outage(batch.map, batch.limits) {
+    return none
   }
 
-  true
+  chains
+}
+
+// Adds the chains' first moves, if nothing else is going on.
+fn start_chains(edit batch: Batch, map: PlacementMap, found: Chains?) {
+  proved require is_up_to(batch, map, :balance)
+  claim is_up_to(batch, map, :balance) and batch.limits == old batch.limits
+  claim found is not none or batch.choices == old batch.choices
+
+  chains = found else return
+  if has_work(batch) { return }
+
+  // allow(slow-guard): it looks through one partition's homes for each move.
+  for (index, leaving) in first_moves(batch, chains) { batch.move_aside(index, leaving) }
 }
 
 // Moves copies to disks that are under their shares, from those that may give, by id and surplus.
-fn balance(edit batch: Batch, map: PlacementMap, whole: [Int], may_give: fn(DiskId, Int) -> Bool) {
-  proved require is_up_to(batch, map, :balance) and are_whole(map, whole)
+fn balance(
+  edit batch: Batch,
+  map: PlacementMap,
+  movable: [Int],
+  may_give: fn(DiskId, Int) -> Bool,
+) {
+  proved require is_up_to(batch, map, :balance) and are_movable(map, movable)
   claim is_up_to(batch, map, :balance) and batch.limits == old batch.limits
 
-  for index in whole {
+  for index in movable {
     if not batch.can_balance() { return }
     givers = map.ledger.partitions[index].homes.filter(home => may_give(home, batch.surplus[home]))
     for home in fullest_first(batch, givers) { batch.offer(index, home, :balance) }
@@ -211,15 +268,15 @@ fn balance(edit batch: Batch, map: PlacementMap, whole: [Int], may_give: fn(Disk
 
 // This is a last resort, since it moves two copies or more where one would usually do. It has to
 // follow `spread`, since a copy that could be spread isn't passed along, and would break its chain.
-fn relay(edit batch: Batch, map: PlacementMap, whole: [Int]) {
-  proved require is_up_to(batch, map, :balance) and are_whole(map, whole)
+fn relay(edit batch: Batch, map: PlacementMap, movable: [Int]) {
+  proved require is_up_to(batch, map, :balance) and are_movable(map, movable)
   claim is_up_to(batch, map, :balance) and batch.limits == old batch.limits
 
   if not (batch.choices.is_empty() and batch.can_balance() and is_at_rest(map)) { return }
 
   var relays = Relays.new(map, batch.topology, batch.surplus)
   while batch.choices.is_empty() and relays.extend(batch) {
-    balance(edit batch, map, whole, (disk, _) => relays.has(disk))
+    balance(edit batch, map, movable, (disk, _) => relays.has(disk))
   }
 }
 
@@ -239,40 +296,9 @@ fn has_copies_to_drain(batch: Batch) -> Bool {
   })
 }
 
-// A lost partition's copies that are behind don't count, since only a recovery can mend those.
-fn has_outage(map: PlacementMap) -> Bool {
-  map.cluster.disks.any(disk => disk.is_down and disk.state is not :gone)
-    or map.ledger.partitions.any(each => not each.behind.is_empty() and not each.is_lost())
-}
-
-// Whether there'd be nothing to do if every disk were up, and every copy had caught up.
-fn would_be_settled(map: PlacementMap, limits: Limits) -> Bool {
-  var cluster = copy map.cluster
-  cluster.set_down(List.filled_by(cluster.disks.size, id => DiskId(id)), false)
-  partitions = map.ledger.partitions.map(each => {
-    if each.is_lost() { return copy each }
-    Partition.of(each.homes, each.move, each.leftovers) else panic("it's still a partition")
-  })
-
-  mended = assemble(map.copies, map.epoch, cluster, partitions) else panic("it's still a map")
-
-  // allow(may-not-terminate): this map has no outage, so its plan doesn't come back here.
-  is_at_rest(mended)
-    and (plan(mended, limits) catch _ { panic("the limits have passed") }).is_empty()
-}
-
+// The batch has a move, or the controller has something to finish.
 fn has_work(batch: Batch) -> Bool {
   claim result or batch.choices.is_empty()
 
   not (batch.choices.is_empty() and is_at_rest(batch.map))
-}
-
-// The controller has nothing left to finish. It isn't told to delete the leftovers of a partition
-// that can't be read, and can't reach those on a down disk.
-fn is_at_rest(map: PlacementMap) -> Bool {
-  map.ledger.partitions.all(partition => {
-    partition.move is none
-      and (partition.leftovers.all(each => map.cluster.disks[each.disk].is_down)
-        or not partition.is_available(map.cluster.disks))
-  })
 }
