@@ -2,12 +2,13 @@
 //
 // Shares follow capacity, but keeping copies apart comes first. So a rack's share only goes past
 // one copy of every partition once every other rack has that much or is full, and likewise for a
-// second copy, and for the machines in a rack. That gives each rack and machine a range, and within
-// those ranges all the cluster's disks are equally full.
+// second copy, and for the machines in a rack. This file gives each rack and machine that range,
+// groups.stet fills all the disks equally within the ranges, and rounding.stet makes whole copies.
 
 import ./apportion { Bid }
 import ./cluster { Disk }
 import ./groups { Group }
+import ./rounding { made_fair, older_shares }
 import ./topology { Topology }
 
 // What a disk or a machine offers. `usable` is less than `weight` where a disk could hold more than
@@ -16,6 +17,20 @@ data Offer { weight: Size, usable: Size }
 
 // Returns a share for each disk. They add up to all the copies, or to as many as there's room for.
 pub fn fair_shares(disks: [Disk], topology: Topology, partitions: Size, copies: Size) -> List<Int> {
+  cluster = grouped(disks, topology, partitions, copies)
+  older = older_shares(cluster, cluster.bid.most)
+
+  // This is only a shortcut. Usually no machine has a copy of every partition, so none is held
+  // back, and the older shares are known to be fair without working out the exact ones.
+  shares = by_disk(older, topology)
+  if topology.machine_disks.all(ids => ids.sum(id => shares[id]) < partitions) { return shares }
+
+  by_disk(made_fair(cluster, older), topology)
+}
+
+// The cluster with its racks, machines and disks, and the range of each. Its own `most` is all the
+// copies that there's room for.
+fn grouped(disks: [Disk], topology: Topology, partitions: Size, copies: Size) -> Group {
   offers = disks.map(disk => {
     weight = if disk.state is :active { Int(disk.capacity) } else { 0 }
     Offer { weight, usable: min(weight, partitions) }
@@ -36,11 +51,7 @@ pub fn fair_shares(disks: [Disk], topology: Topology, partitions: Size, copies: 
     cluster.members.push(Group { bid: rack_bid, members })
   }
 
-  // This is the usual case, and is quicker. No machine is held back, so all capacity can be used.
-  usual = by_disk(cluster.by_capacity(total), topology)
-  if topology.machine_disks.all(ids => ids.sum(id => usual[id]) < partitions) { return usual }
-
-  by_disk(cluster.divide(total), topology)
+  cluster
 }
 
 // Takes shares that go rack by rack and machine by machine, and puts them in the order of the
