@@ -9,7 +9,7 @@ import ./plan_rules {
   has_home_in_rack, any_down_disk_has_room, has_the_copies_for, is_all_readable, is_down_with_room,
   is_home, is_idle, is_most_urgent_first, is_no_more_crowded, keeps_its_limits,
   leaves_degraded_alone, leaves_no_restore_waiting, may_be_passed_up, moves_each_partition_once,
-  reads_of, room_on,
+  readable_count, room_on,
 }
 import ./shares { fair_shares }
 import ./topology { Crowding, Topology, is_topology_of }
@@ -109,7 +109,9 @@ spec fn spares_its_partition(map: PlacementMap, choice: Choice) -> Bool {
 
 spec fn may_follow(map: PlacementMap, earlier: Choice, index: Int, reason: Reason) -> Bool {
   Int(earlier.reason) <= Int(reason)
-    and if reason is :restore { reads_of(map, earlier.partition) <= reads_of(map, index) }
+    and if reason is :restore {
+      readable_count(map, earlier.partition) <= readable_count(map, index)
+    }
 }
 
 pub spec fn none_is_waiting(map: PlacementMap, choices: [Choice]) -> Bool {

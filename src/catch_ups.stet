@@ -16,7 +16,7 @@ pub data CatchUp {
 // then they go by partition, and by the order that the disks were added.
 export fn catch_ups(map: PlacementMap) -> List<CatchUp> {
   claim every each in result { is_on_record(map, each) }
-  claim every index in 0..map.ledger.partitions.size { has_all_of(map, index, result) }
+  claim every index in 0..map.ledger.partitions.size { lists_its_catch_ups(map, index, result) }
 
   var found = List<CatchUp>()
   for index, partition in map.ledger.partitions {
@@ -28,7 +28,8 @@ export fn catch_ups(map: PlacementMap) -> List<CatchUp> {
 }
 
 fn catch_ups_of(map: PlacementMap, index: Int) -> List<CatchUp> {
-  claim (every each in result { is_on_record(map, each) }) and has_all_of(map, index, result)
+  claim (every each in result { is_on_record(map, each) })
+    and lists_its_catch_ups(map, index, result)
 
   (disks, partition) = (map.cluster.disks, map.ledger.partitions[index])
   sources = partition.reads(disks).map(home => disks[home].name)
@@ -39,10 +40,10 @@ fn catch_ups_of(map: PlacementMap, index: Int) -> List<CatchUp> {
 }
 
 // Each of the partition's copies that's behind on an up disk is listed.
-spec fn has_all_of(map: PlacementMap, index: Int, listed: [CatchUp]) -> Bool {
+spec fn lists_its_catch_ups(map: PlacementMap, index: Int, listed: [CatchUp]) -> Bool {
   map.ledger.partitions.get(index) is some(partition) and every lag in partition.behind {
     not is_up(map.cluster.disks, lag.disk)
-      or any each in listed { each.partition == index and tells_of(map, each, lag) }
+      or any each in listed { each.partition == index and is_entry_for_lag(map, each, lag) }
   }
 }
 
@@ -50,13 +51,15 @@ spec fn has_all_of(map: PlacementMap, index: Int, listed: [CatchUp]) -> Bool {
 spec fn is_on_record(map: PlacementMap, entry: CatchUp) -> Bool {
   disks = map.cluster.disks
   map.ledger.partitions.get(entry.partition) is some(partition)
-    and (any lag in partition.behind { is_up(disks, lag.disk) and tells_of(map, entry, lag) })
+    and (any lag in partition.behind {
+      is_up(disks, lag.disk) and is_entry_for_lag(map, entry, lag)
+    })
     and entry.sources.size == readable_copies(disks, partition).size
     and every i, home in readable_copies(disks, partition) {
       disks.get(home)?.name == entry.sources[i]
     }
 }
 
-spec fn tells_of(map: PlacementMap, entry: CatchUp, lag: Lag) -> Bool {
+spec fn is_entry_for_lag(map: PlacementMap, entry: CatchUp, lag: Lag) -> Bool {
   entry.id == lag.id and map.cluster.disks.get(lag.disk)?.name == entry.disk
 }

@@ -37,7 +37,7 @@ pub spec fn is_most_urgent_first(map: PlacementMap, batch: [Proposal]) -> Bool {
       and every j in 0..i {
         Int(batch[j].reason) <= Int(later.reason)
           and if later.reason is :restore {
-            reads_of(map, batch[j].partition) <= reads_of(map, later.partition)
+            readable_count(map, batch[j].partition) <= readable_count(map, later.partition)
           }
       }
   }
@@ -167,7 +167,7 @@ pub spec fn copies_of(map: PlacementMap, index: Int) -> Int {
   if map.ledger.partitions.get(index) is some(partition) { partition.homes.size } else { 0 }
 }
 
-pub spec fn reads_of(map: PlacementMap, index: Int) -> Int {
+pub spec fn readable_count(map: PlacementMap, index: Int) -> Int {
   partition = map.ledger.partitions.get(index) else return 0
   readable_copies(map.cluster.disks, partition).size
 }

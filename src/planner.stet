@@ -9,7 +9,7 @@ import ./cluster { DiskId }
 import ./picker { first_moves }
 import ./plan_rules {
   copies_of, crowds_no_partition, any_down_disk_has_room, is_most_urgent_first, keeps_its_limits,
-  leaves_degraded_alone, leaves_no_restore_waiting, moves_each_partition_once, reads_of,
+  leaves_degraded_alone, leaves_no_restore_waiting, moves_each_partition_once, readable_count,
 }
 import ./problem { Problem }
 import ./relays { Relays }
@@ -164,12 +164,12 @@ fn restore(edit batch: Batch, map: PlacementMap, short: [Int]) {
     short.map(index => (map.ledger.partitions[index].read_count(map.cluster.disks), index))
   queue.sort_by_int(entry => entry.0)
   prove every entry in queue {
-    entry.0 == reads_of(map, entry.1) and copies_of(map, entry.1) < map.copies
+    entry.0 == readable_count(map, entry.1) and copies_of(map, entry.1) < map.copies
   }
 
   for at, (_, index) in queue {
     invariant every choice in batch.choices {
-      every later in at..queue.size { reads_of(map, choice.partition) <= queue[later].0 }
+      every later in at..queue.size { readable_count(map, choice.partition) <= queue[later].0 }
     }
 
     batch.offer(index, none, :restore)

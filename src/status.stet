@@ -3,10 +3,13 @@
 import ../placement { PlacementMap }
 import ./cluster { Disk, DiskId, DiskSpec }
 import ./partition { Partition }
+import ./remains {
+  BehindCopy, OldCopy, are_the_lost_homes, homes_at, is_the_old_data, lost_behind, lost_homes,
+  old_data,
+}
 import ./rules { has_current_copy, has_readable_copy, readable_copies }
 import ./shares { fair_shares }
 import ./topology { Topology, is_topology_of }
-import ./work { OldCopy, is_the_old_data, old_data }
 
 pub data DiskStatus {
   disk: DiskSpec,
@@ -19,9 +22,6 @@ pub data DiskStatus {
   // How many of its copies may have missed a write.
   behind: Int,
 }
-
-// A lost partition's copy that may have missed a write.
-pub data BehindCopy { partition: Int, disk: Text }
 
 pub data Status {
   epoch: Int,
@@ -73,7 +73,8 @@ export fn status(map: PlacementMap) -> Status {
   var unavailable = List<Int>(), degraded = 0, behind = List.filled(disks.size, 0)
   is_any_down = disks.any(disk => disk.is_down)
   for index, partition in partitions {
-    invariant every i in lost { i < index }
+    invariant every i in lost { 0 <= i < index }
+    invariant lost.sum(i => homes_at(map, i)) == partitions[..index].sum(each => lost_homes(each))
     invariant every i in unavailable { i < index }
     invariant every i in 0..index {
       lost.has(i) == not has_current_copy(partitions[i])
@@ -88,7 +89,7 @@ export fn status(map: PlacementMap) -> Status {
     }
 
     prove every home in partition.homes { partition.copies_on(home) > 0 and home < disks.size }
-    reads = reads_of(partition, disks, topology, is_any_down)
+    reads = judge_reads(partition, disks, topology, is_any_down)
     if reads.share_a_rack { sharing_rack += 1 }
     if reads.are_in_one_rack { in_one_rack += 1 }
     if 0 < reads.count < partition.homes.size { degraded += 1 }
@@ -108,63 +109,18 @@ export fn status(map: PlacementMap) -> Status {
     disks: disk_statuses(map, topology, behind),
     unavailable,
     degraded,
-    lost_behind: lost_behind(map),
-  }
-}
-
-fn lost_behind(map: PlacementMap) -> List<BehindCopy> {
-  claim are_the_lost_homes(map, result)
-
-  var found = List<BehindCopy>()
-  for index, partition in map.ledger.partitions {
-    invariant every seen in 0..index { has_all_of(map, seen, found) }
-
-    if partition.is_lost() { found += copies_left(map, index) }
-  }
-
-  found
-}
-
-// All of a lost partition's homes are behind.
-fn copies_left(map: PlacementMap, index: Int) -> List<BehindCopy> {
-  proved require map.ledger.partitions.get(index) is some(lost) and not has_current_copy(lost)
-  claim result.size == map.ledger.partitions[index].homes.size
-  claim (every entry in result { is_a_lost_home(map, entry) }) and has_all_of(map, index, result)
-
-  map.ledger.partitions[index].homes.sorted()
-    .map(home => BehindCopy { partition: index, disk: map.cluster.disks[home].name })
-}
-
-// Every home that a lost partition still has is listed, and nothing else. By the count, none is
-// there twice.
-spec fn are_the_lost_homes(map: PlacementMap, listed: [BehindCopy]) -> Bool {
-  listed.size == map.ledger.partitions.sum(each => lost_homes(each))
-    and (every entry in listed { is_a_lost_home(map, entry) })
-    and every index in 0..map.ledger.partitions.size { has_all_of(map, index, listed) }
-}
-
-spec fn lost_homes(partition: Partition) -> Int {
-  if has_current_copy(partition) { 0 } else { partition.homes.size }
-}
-
-spec fn is_a_lost_home(map: PlacementMap, entry: BehindCopy) -> Bool {
-  map.ledger.partitions.get(entry.partition) is some(partition)
-    and not has_current_copy(partition)
-    and any home in partition.homes { map.cluster.disks.get(home)?.name == entry.disk }
-}
-
-spec fn has_all_of(map: PlacementMap, index: Int, listed: [BehindCopy]) -> Bool {
-  partition = map.ledger.partitions.get(index) else return false
-  has_current_copy(partition) or every home in partition.homes {
-    any entry in listed {
-      entry.partition == index and map.cluster.disks.get(home)?.name == entry.disk
-    }
+    lost_behind: lost_behind(map, lost),
   }
 }
 
 data Reads { count: Int, share_a_rack: Bool, are_in_one_rack: Bool }
 
-fn reads_of(partition: Partition, disks: [Disk], topology: Topology, is_any_down: Bool) -> Reads {
+fn judge_reads(
+  partition: Partition,
+  disks: [Disk],
+  topology: Topology,
+  is_any_down: Bool,
+) -> Reads {
   proved require is_any_down or every disk in disks { not disk.is_down }
   proved require every home in partition.homes { home < disks.size }
   proved require is_topology_of(topology, disks)

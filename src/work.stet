@@ -2,7 +2,7 @@
 
 import ../placement { PlacementMap }
 import ./lookup { lookup }
-import ./partition { Leftover, Transfer }
+import ./partition { Transfer }
 import ./rules { has_leftover, has_readable_copy, is_leftover, readable_copies }
 
 pub data Move {
@@ -17,9 +17,6 @@ pub data Move {
 
 // Permission to delete a partition's data from a disk.
 pub data Release { id: Int, partition: Int, disk: Text }
-
-// Released data of a partition that's lost or unavailable, which may be all that's left of it.
-pub data OldCopy { release: Release, was_complete: Bool }
 
 pub fn describe(map: PlacementMap, partition: Int, move: Transfer) -> Move {
   proved require map.ledger.partitions.get(partition)?.move == move
@@ -140,51 +137,6 @@ export fn releases(map: PlacementMap) -> List<Release> {
   }
 
   found
-}
-
-// The released data that `releases` leaves out, by partition and then with the latest first. A copy
-// that was behind when it was replaced may be staler than those listed after it.
-pub fn old_data(map: PlacementMap) -> List<OldCopy> {
-  claim is_the_old_data(map, result)
-
-  var found = List<OldCopy>()
-  for index, partition in map.ledger.partitions {
-    if partition.leftovers.is_empty() or partition.is_available(map.cluster.disks) { continue }
-    for leftover in reverse partition.leftovers {
-      disk = map.cluster.disks[leftover.disk].name
-      release = Release { id: leftover.id, partition: index, disk }
-      found.push(OldCopy { release, was_complete: leftover.was_complete })
-    }
-  }
-
-  found
-}
-
-// The leftovers of each partition that can't be read are listed, and by the count, none twice.
-pub spec fn is_the_old_data(map: PlacementMap, listed: [OldCopy]) -> Bool {
-  partitions = map.ledger.partitions
-  listed.size == partitions.sum(each => if has_readable_copy(map.cluster.disks, each) {
-    0
-  } else {
-    each.leftovers.size
-  })
-    and (every entry in listed {
-      partitions.get(entry.release.partition) is some(partition)
-        and not has_readable_copy(map.cluster.disks, partition)
-        and any leftover in partition.leftovers { tells_of(map, entry, leftover) }
-    })
-    and every index, partition in partitions {
-      has_readable_copy(map.cluster.disks, partition) or every leftover in partition.leftovers {
-        any entry in listed {
-          entry.release.partition == index and tells_of(map, entry, leftover)
-        }
-      }
-    }
-}
-
-spec fn tells_of(map: PlacementMap, entry: OldCopy, leftover: Leftover) -> Bool {
-  is_leftover(map, leftover, entry.release.id, entry.release.disk)
-    and entry.was_complete == leftover.was_complete
 }
 
 // The partition can be read elsewhere, and isn't read or written on any disk of that name.

@@ -2,8 +2,8 @@
 
 import ../src/catch_ups { CatchUp }
 import ../src/cluster { DiskSpec }
-import ../src/status { BehindCopy }
-import ../src/work { Move, OldCopy, Release }
+import ../src/remains { BehindCopy, OldCopy }
+import ../src/work { Move, Release }
 
 pub data ModelMove { id: Int, partition: Int, to: Text, replaces: Text? }
 pub data ModelLeftover { id: Int, partition: Int, disk: Text }
