@@ -1,29 +1,6 @@
 package placement
 
-import (
-	"reflect"
-	"testing"
-)
-
-func check(err error) {
-	if err != nil {
-		panic(err)
-	}
-}
-
-func wantEqual[T any](t *testing.T, got, want T) {
-	t.Helper()
-	if !reflect.DeepEqual(got, want) {
-		t.Fatalf("got %+v, want %+v", got, want)
-	}
-}
-
-// pair has one partition, on r0m0d0 and r1m0d0. The disk r2m0d0 is empty.
-func pair(t *testing.T) *Map {
-	m := must(New(1, 2, grid(3, 1, 1, 5)))
-	t.Cleanup(m.Close)
-	return m
-}
+import "testing"
 
 func TestMoveSurvivesRestart(t *testing.T) {
 	before := pair(t)

@@ -2,7 +2,6 @@ package placement
 
 import "testing"
 
-// This is the first case of the ticket that let disks be down.
 func TestRebootOfOneMachineMovesNothing(t *testing.T) {
 	const partitions = 16384
 	disks := grid(6, 4, 12, 250)
@@ -42,13 +41,6 @@ func TestRebootOfOneMachineMovesNothing(t *testing.T) {
 		wantEqual(t, must(m.Lookup(partition)).Reads, reads)
 	}
 	wantEqual(t, must(m.Status()).Degraded, 0)
-}
-
-func namesOf(disks []Disk) (names []string) {
-	for _, disk := range disks {
-		names = append(names, disk.Name)
-	}
-	return names
 }
 
 func TestOutageFromDownToCaughtUp(t *testing.T) {

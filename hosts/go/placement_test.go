@@ -1,41 +1,9 @@
 package placement
 
 import (
-	"errors"
-	"fmt"
 	"slices"
 	"testing"
 )
-
-// grid makes disks named like "r0m1d2".
-func grid(racks, machines, disks int, capacity int64) []Disk {
-	var all []Disk
-	for r := range racks {
-		for m := range machines {
-			for d := range disks {
-				machine := fmt.Sprintf("r%dm%d", r, m)
-				all = append(all, Disk{fmt.Sprint(machine, "d", d), machine, fmt.Sprint("r", r), capacity})
-			}
-		}
-	}
-	return all
-}
-
-func must[T any](value T, err error) T {
-	if err != nil {
-		panic(err)
-	}
-	return value
-}
-
-func wantError(t *testing.T, got, want error) {
-	t.Helper()
-	if !errors.Is(got, want) {
-		t.Fatalf("got the error %v, want %v", got, want)
-	}
-}
-
-func errorOf[T any](_ T, err error) error { return err }
 
 func TestLookup(t *testing.T) {
 	m := must(New(1000, 3, grid(3, 1, 1, 1000)))
