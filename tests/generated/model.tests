@@ -1,9 +1,9 @@
 // A slow, plain model of the map, written from the spec and NOTES.md. It calls none of the library.
 
-import ../src/catch_ups { CatchUp }
-import ../src/cluster { DiskSpec }
-import ../src/remains { BehindCopy, OldCopy }
-import ../src/work { Move, Release }
+import ../../src/catch_ups { CatchUp }
+import ../../src/cluster { DiskSpec }
+import ../../src/remains { BehindCopy, OldCopy }
+import ../../src/work { Move, Release }
 
 pub data ModelMove { id: Int, partition: Int, to: Text, replaces: Text? }
 pub data ModelLeftover { id: Int, partition: Int, disk: Text }
@@ -159,6 +159,15 @@ pub fn Model.held_up(self, per_disk: Int) -> List<Int> {
   @short().filter(partition => @best_places(partition, none).all(name => {
     @moves.count(move => move.to == name) >= per_disk or @stored(name).has(partition)
   }))
+}
+
+pub fn Model.draining_copies(self) -> Int {
+  @homes.sum(homes => homes.count(home => @draining.has(home)))
+}
+
+// The copies that are missing or draining.
+pub fn Model.owed(self) -> Int {
+  @homes.sum(homes => @copies - homes.size) + @draining_copies()
 }
 
 // Whether a copy that no move is making has somewhere to go, now or after its partition's move.

@@ -1,20 +1,20 @@
 // Runs generated histories on both the map and the model.
 
 import random { Rng }
-import ../placement { CopyCount, PlacementMap }
-import ../src/batch { Limits }
-import ../src/catch_ups { CatchUp, catch_ups }
-import ../src/cluster { DiskSpec }
-import ../src/fairness { Holding, expect_fair }
-import ../src/helpers { DrawnDisk, map_with, specs_of }
-import ../src/lookup { lookup }
-import ../src/planner { plan }
-import ../src/reboots { at_risk }
-import ../src/saving { load, save }
-import ../src/shares { fair_shares }
-import ../src/status { status }
-import ../src/topology { Topology }
-import ../src/work { Move, moves_underway, releases }
+import ../../placement { CopyCount, PlacementMap }
+import ../../src/batch { Limits }
+import ../../src/catch_ups { CatchUp, catch_ups }
+import ../../src/cluster { DiskSpec }
+import ../../src/fairness { Holding, expect_fair }
+import ../../src/helpers { DrawnDisk, map_with, specs_of }
+import ../../src/lookup { lookup }
+import ../../src/planner { plan }
+import ../../src/reboots { at_risk }
+import ../../src/saving { load, save }
+import ../../src/shares { fair_shares }
+import ../../src/status { status }
+import ../../src/topology { Topology }
+import ../../src/work { Move, moves_underway, releases }
 import ./model { Model, ModelLeftover, ModelMove }
 import ./search { Gain, can_gain }
 
@@ -466,6 +466,10 @@ fn random_picks(edit rng: Rng) -> Picks {
   List.filled_by(rng.between(1, 3), _ => u8(rng.below(256)))
 }
 
+fn random_limits(edit rng: Rng, most_moves: Int = 6) -> Limits {
+  Limits { moves: rng.between(1, most_moves), per_disk: rng.between(1, 3) }
+}
+
 fn random_outage_step(edit rng: Rng) -> Step {
   match rng.below(10) {
     0..=2 => :mark_down(random_picks(edit rng))
@@ -514,7 +518,7 @@ test "after several disks are lost, each small batch restores those with the few
     world.step(:add(random_disk(edit rng)))
   }
 
-  world.settle(Limits { moves: rng.between(1, 4), per_disk: rng.between(1, 3) })
+  world.settle(random_limits(edit rng, most_moves: 4))
 }
 
 test "a less urgent move doesn't take the room that a missing copy is waiting for" {
@@ -533,7 +537,7 @@ test "a nearly full cluster restores all the copies that it could, and drains if
 ) {
   var rng = random.new(seed)
   for _ in 0..30 {
-    var world = nearly_full_world(edit rng, shares_racks: false)
+    var world = damaged_world(edit rng, shares_racks: false)
     most_copies = world.model.most_copies()
 
     // The first plans are made while other work is outstanding.
@@ -541,7 +545,7 @@ test "a nearly full cluster restores all the copies that it could, and drains if
       world.step([Step.plan(2, 2), :confirm(0), :delete(0)][rng.below(3)])
     }
 
-    world.settle(Limits { moves: rng.between(1, 6), per_disk: rng.between(1, 3) })
+    world.settle(random_limits(edit rng))
     model = world.model
     expect model.homes.sum(homes => homes.size) == most_copies
     if model.could_be_whole() {
@@ -556,9 +560,9 @@ test "a copy is restored or drained whenever room can be made without crowding a
 ) {
   var rng = random.new(seed)
   for _ in 0..100 {
-    var world = stuck_world(edit rng)
+    var world = well_placed_world_with_a_stuck_copy(edit rng)
     before = copy world.model
-    world.settle(Limits { moves: rng.between(1, 6), per_disk: rng.between(1, 3) })
+    world.settle(random_limits(edit rng))
 
     // No chain is left, and if nothing was gained, then there never was one for plans to spoil.
     for model in [world.model, before] {
@@ -569,19 +573,10 @@ test "a copy is restored or drained whenever room can be made without crowding a
   }
 }
 
-fn Model.draining_copies(self) -> Int {
-  @homes.sum(homes => homes.count(home => @draining.has(home)))
-}
-
-// The copies that are missing or draining.
-fn Model.owed(self) -> Int {
-  @homes.sum(homes => @copies - homes.size) + @draining_copies()
-}
-
 test "a nearly full cluster settles even if its copies share racks and machines" (seed: u64) {
   var rng = random.new(seed)
   for _ in 0..30 {
-    world = nearly_full_world(edit rng, shares_racks: true)
+    world = damaged_world(edit rng, shares_racks: true)
     run_history(world, [], rng.between(1, 6))
   }
 }
@@ -591,8 +586,8 @@ test "a nearly full cluster settles with no copies in one rack that any moves co
 ) {
   var rng = random.new(seed)
   for _ in 0..30 {
-    var world = crowded_world(edit rng, copies: rng.between(2, 6))
-    world.settle(Limits { moves: rng.between(1, 6), per_disk: rng.between(1, 3) })
+    var world = badly_placed_world(edit rng, copies: rng.between(2, 6))
+    world.settle(random_limits(edit rng))
 
     // With five copies or more, parting may give way for good to a chain that plans can't follow.
     model = world.model
@@ -606,8 +601,8 @@ test "parting copies never takes the room that a missing or a draining copy coul
 ) {
   var rng = random.new(seed)
   for _ in 0..30 {
-    var world = crowded_world(edit rng, copies: rng.between(2, 4))
-    limits = Limits { moves: rng.between(1, 6), per_disk: rng.between(1, 3) }
+    var world = badly_placed_world(edit rng, copies: rng.between(2, 4))
+    limits = random_limits(edit rng)
     while plan(world.map, limits).first() is some(first) {
       before = world.model
       _ = world.start_batch(limits)
@@ -624,8 +619,8 @@ test "parting copies never takes the room that a missing or a draining copy coul
 test "rebalancing ends, even if a plan is made each time that any work is finished" (seed: u64) {
   var rng = random.new(seed)
   for _ in 0..30 {
-    var world = crowded_world(edit rng, copies: rng.between(2, 7))
-    limits = Limits { moves: rng.between(1, 6), per_disk: rng.between(1, 3) }
+    var world = badly_placed_world(edit rng, copies: rng.between(2, 7))
+    limits = random_limits(edit rng)
     while world.start_batch(limits) + world.model.moves.size + world.released().size > 0 {
       n = u8(rng.below(256))
       world.step(if rng.chance(0.4) { :confirm(n) } else { :delete(n) })
@@ -641,12 +636,12 @@ test "a nearly full cluster uses new room, even if capacities change in the midd
   for _ in 0..10 {
     shares_racks = rng.chance(0.5)
     var world = if shares_racks {
-      crowded_world(edit rng, copies: rng.between(2, 4))
+      badly_placed_world(edit rng, copies: rng.between(2, 4))
     } else {
-      nearly_full_world(edit rng, shares_racks)
+      damaged_world(edit rng, shares_racks)
     }
 
-    limits = Limits { moves: rng.between(1, 6), per_disk: rng.between(1, 3) }
+    limits = random_limits(edit rng)
     for _ in 0..3 {
       if rng.chance(0.5) { world.settle(limits) } else { _ = world.start_batch(limits) }
       name = world.name(u8(rng.below(256)))
@@ -671,8 +666,8 @@ test "a nearly full cluster uses new room, even if capacities change in the midd
 test "an outage alone moves no data and loses no partition" (seed: u64) {
   var rng = random.new(seed)
   for _ in 0..20 {
-    var world = tight_world(edit rng)
-    limits = Limits { moves: rng.between(1, 6), per_disk: rng.between(1, 3) }
+    var world = badly_placed_or_damaged_world(edit rng)
+    limits = random_limits(edit rng)
     world.settle(limits)
     before = copy world.model
     for _ in 0..10 {
@@ -689,9 +684,9 @@ test "an outage alone moves no data and loses no partition" (seed: u64) {
 test "rebalancing ends during an outage, with nothing left to mend" (seed: u64) {
   var rng = random.new(seed)
   for _ in 0..20 {
-    var world = tight_world(edit rng)
+    var world = badly_placed_or_damaged_world(edit rng)
     world.start_outage(edit rng)
-    limits = Limits { moves: rng.between(1, 6), per_disk: rng.between(1, 3) }
+    limits = random_limits(edit rng)
     while world.start_batch(limits) + world.model.moves.size + world.deletable().size > 0 {
       if rng.chance(0.4) {
         world.step(:confirm(u8(rng.below(256))))
@@ -711,9 +706,9 @@ test "during an outage, room is still made for the copies that no down disk has 
 ) {
   var rng = random.new(seed)
   for _ in 0..30 {
-    var world = nearly_full_world(edit rng, shares_racks: false)
+    var world = damaged_world(edit rng, shares_racks: false)
     world.step(:mark_down(random_picks(edit rng)))
-    world.settle(Limits { moves: rng.between(1, 6), per_disk: rng.between(1, 3) })
+    world.settle(random_limits(edit rng))
     expect not can_gain(world.model, :restored) and not can_gain(world.model, :drained)
   }
 }
@@ -729,17 +724,17 @@ fn World.start_outage(edit self, edit rng: Rng) {
   if rng.chance(0.3) { @step(:mark_up([u8(rng.below(256))])) }
 }
 
-fn tight_world(edit rng: Rng) -> World {
+fn badly_placed_or_damaged_world(edit rng: Rng) -> World {
   if rng.chance(0.5) {
-    crowded_world(edit rng, copies: rng.between(2, 7))
+    badly_placed_world(edit rng, copies: rng.between(2, 7))
   } else {
-    nearly_full_world(edit rng, shares_racks: rng.chance(0.8))
+    damaged_world(edit rng, shares_racks: rng.chance(0.8))
   }
 }
 
 // Its copies are placed with no regard for racks, and it has hardly any room. The first partition
 // may be short or on a draining disk, and the only room is often on its own disks.
-fn crowded_world(edit rng: Rng, copies: Int) -> World {
+fn badly_placed_world(edit rng: Rng, copies: Int) -> World {
   var names = List.filled_by(min(copies + rng.between(1, 4), 10), i => "d{i}")
   layout = List.filled_by(rng.between(2, 5), index => {
     rng.shuffle(edit names)
@@ -762,7 +757,7 @@ fn crowded_world(edit rng: Rng, copies: Int) -> World {
 
 // It begins from a first layout, so its copies are well apart. Then the first partition has a copy
 // lost or draining, and the only room is on its other disks.
-fn stuck_world(edit rng: Rng) -> World {
+fn well_placed_world_with_a_stuck_copy(edit rng: Rng) -> World {
   copies = rng.between(2, 8)
   drawn = List.filled_by(copies + rng.between(2, 5), _ => {
     DrawnDisk { rack: rng.below(3), machine: rng.below(3), capacity: rng.between(1, 3) }
@@ -789,7 +784,7 @@ fn stuck_world(edit rng: Rng) -> World {
 }
 
 // Most of its disks are full. Some are draining, and some partitions are short or lost.
-fn nearly_full_world(edit rng: Rng, shares_racks: Bool) -> World {
+fn damaged_world(edit rng: Rng, shares_racks: Bool) -> World {
   var names = List.filled_by(rng.between(4, 8), i => "d{i}")
   copies = rng.between(2, 4)
   layout = List.filled_by(rng.between(2, 6), _ => {
