@@ -4,6 +4,7 @@ import ./cluster { Cluster, DiskSpec }
 import ./partition { Partition }
 import ./planner { plan }
 import ./saving { load, save }
+import ./status { status }
 import ./work { releases }
 
 // Makes a disk from a name such as "a1x", which is in rack "a", on machine "a1".
@@ -21,6 +22,13 @@ pub fn sized(list: Str) -> List<DiskSpec> {
   list.split(',').map(entry => {
     (name, capacity) = entry.trim().cut(' ')
     disk(name, capacity?.to_int() else panic("{name} needs a capacity"))
+  })
+}
+
+// 288 equal disks named "d0" and so on, with 12 on each machine and 48 in each of 6 racks.
+pub fn even_cluster() -> List<DiskSpec> {
+  List.filled_by(288, i => {
+    DiskSpec { name: "d{i}", machine: "m{i / 12}", rack: "r{i / 48}", capacity: 250 }
   })
 }
 
@@ -48,24 +56,39 @@ pub fn map_with(specs: [DiskSpec], copies: CopyCount, layout: [Str]) -> Placemen
   assemble(copies, 0, cluster, partitions) else panic("the layout doesn't fit")
 }
 
+pub fn shares(map: PlacementMap) -> List<Int> { status(map).disks.map(each => each.share) }
+
 pub fn restart(edit map: PlacementMap) {
   loaded = load(save(map))
   expect loaded == map
   map = loaded
 }
 
-// Carries out batches until there are no more, with a restart in each, and returns their moves.
-pub fn settle(edit map: PlacementMap) -> List<Proposal> {
+pub const usual_limits = Limits { moves: 500, per_disk: 4 }
+pub const ample = Limits { moves: 1000, per_disk: 1000 }
+
+// Plans a batch and carries it out, with a restart while it's underway.
+pub fn run_batch(edit map: PlacementMap, limits: Limits) -> List<Proposal> {
+  batch = plan(map, limits)
+  moves = batch.map(each => map.start(each.partition, each.to, each.replaces))
+  restart(edit map)
+  for move in moves { map.confirm(move.id, move.partition, move.to) }
+  for release in releases(map) { map.deleted(release.id, release.partition, release.disk) }
+  batch
+}
+
+// Carries out batches until there are no more, and returns their moves.
+pub fn settle(
+  edit map: PlacementMap,
+  limits: Limits = usual_limits,
+  most_moves: Int = 999,
+) -> List<Proposal> {
   var done = List<Proposal>()
   loop {
-    batch = plan(map, Limits { moves: 500, per_disk: 4 })
+    batch = run_batch(edit map, limits)
     if batch.is_empty() { return done }
 
-    moves = batch.map(each => map.start(each.partition, each.to, each.replaces))
-    restart(edit map)
-    for move in moves { map.confirm(move.id, move.partition, move.to) }
-    for release in releases(map) { map.deleted(release.id, release.partition, release.disk) }
     done += batch
-    expect done.size < 1000
+    expect done.size <= most_moves
   }
 }

@@ -1,28 +1,6 @@
-import ./helpers { alike, disk, map_with }
+import ./helpers { alike, ample, disk, map_with, run_batch, settle }
 import ./status { status }
 import ./work { releases }
-
-const ample = Limits { moves: 1000, per_disk: 1000 }
-
-// Plans a batch and carries it out.
-fn run_batch(edit map: PlacementMap, limits: Limits) -> List<Proposal> {
-  batch = plan(map, limits)
-  moves = batch.map(each => map.start(each.partition, each.to, each.replaces))
-  for move in moves { map.confirm(move.id, move.partition, move.to) }
-  for release in releases(map) { map.deleted(release.id, release.partition, release.disk) }
-  batch
-}
-
-// Carries out batches until there are no more, and returns how many moves that took.
-fn settle(edit map: PlacementMap, limits: Limits) -> Int {
-  var moves = 0
-  loop {
-    batch = run_batch(edit map, limits)
-    if batch.is_empty() { return moves }
-    moves += batch.size
-    expect moves < 10_000
-  }
-}
 
 test "a new map needs no moves, and a limit can't be negative" {
   map = PlacementMap.new(60, 3, alike("a1x a2x b1x b2x c1x d1x", 100))
@@ -70,14 +48,14 @@ test "replacing a disk moves each of its copies once, and nothing else" {
   var map = PlacementMap.new(60, 3, alike("a1x a2x b1x b2x c1x c2x", 100))
   map.add_disk(disk("a3x", 100))
   _ = map.drain_disk("a1x")
-  expect settle(edit map, Limits { moves: 10, per_disk: 2 }) == 30
+  expect settle(edit map, Limits { moves: 10, per_disk: 2 }).size == 30
   expect map.ledger.used == [0, 30, 30, 30, 30, 30, 30]
 }
 
 test "a new disk is filled to its share, and no other disk receives anything" {
   var map = PlacementMap.new(60, 3, alike("a1x a2x b1x b2x c1x c2x", 100))
   map.add_disk(disk("a3x", 200))
-  expect settle(edit map, each(ample, Limits { moves: 1, per_disk: 1 })) == 30
+  expect settle(edit map, each(ample, Limits { moves: 1, per_disk: 1 })).size == 30
   expect map.ledger.used == [15, 15, 30, 30, 30, 30, 30]
 }
 
@@ -133,7 +111,7 @@ test "a copy is relayed when no direct move is left" {
   // Each copy on a1x has its other copy in rack b, which is the one that's under its share.
   specs = [disk("a1x", 10), disk("b1x", 20), disk("b2x", 10), disk("c1x", 10), disk("d1x", 10)]
   var map = map_with(specs, 2, ["a1x b1x", "a1x b1x", "c1x d1x"])
-  expect settle(edit map, each(ample, Limits { moves: 1, per_disk: 1 })) == 2
+  expect settle(edit map, each(ample, Limits { moves: 1, per_disk: 1 })).size == 2
   expect map.ledger.used == [1, 2, 1, 1, 1]
 }
 
@@ -153,7 +131,7 @@ test "room is made for a copy when the only disk with room has that partition al
   specs = [disk("a1x", 9), disk("b1x", 1), disk("c1x", 1), disk("d1x", 1)]
   var map = map_with(specs, 2, ["a1x d1x", "b1x c1x"])
   _ = if each(true, false) { map.lose_disk("d1x") } else { map.drain_disk("d1x") }
-  expect settle(edit map, ample) == 2
+  expect settle(edit map, ample).size == 2
   expect map.ledger.used == [2, 1, 1, 0]
 }
 
@@ -212,14 +190,14 @@ test "room is made to part two copies" {
   var map = PlacementMap.new(2, 2, alike("a1 b1 c1 d1", 1))
   map.add_disk(disk("a2", 1))
   _ = map.lose_disk("c1")
-  expect settle(edit map, ample) == 1 and status(map).in_one_rack == 1
+  expect settle(edit map, ample).size == 1 and status(map).in_one_rack == 1
 
   map.add_disk(disk("a3", 1))
   for _ in 0..2 { expect run_batch(edit map, ample).size == 1 }
   expect status(map).sharing_rack == 0
 
   // a3 has no share, so its copy moves on.
-  expect settle(edit map, ample) == 1 and map.ledger.used == [1, 1, 0, 1, 1, 0]
+  expect settle(edit map, ample).size == 1 and map.ledger.used == [1, 1, 0, 1, 1, 0]
   expect status(map).sharing_rack == 0 and status(map).in_one_rack == 0
   for partition in map.ledger.partitions {
     expect partition.homes.count(home => map.cluster.disks[home].rack == "a") == 1
@@ -301,5 +279,5 @@ test "a partition of five copies moves aside, even onto a machine that it's on a
 test "a chain whose first move would rule out a later one isn't started and undone forever" {
   specs = alike("b1x c2x", 1) + alike("d2x b2x c1x", 2) + alike("c2y b2y c1y a1x a2x", 1)
   var map = map_with(specs, 6, ["b2y a2x a1x c1x c1y d2x", "b1x c2x d2x b2x c1x c2y"])
-  expect settle(edit map, Limits { moves: 6, per_disk: 1 }) < 10
+  expect settle(edit map, Limits { moves: 6, per_disk: 1 }).size < 10
 }

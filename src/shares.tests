@@ -8,33 +8,35 @@ fn shares_in(cluster: Cluster, copies: Size) -> List<Int> {
 }
 
 // It's for 100 partitions.
-fn shares(specs: [DiskSpec], copies: Size) -> List<Int> { shares_in(Cluster.of(specs), copies) }
+fn shares_of_100(specs: [DiskSpec], copies: Size) -> List<Int> {
+  shares_in(Cluster.of(specs), copies)
+}
 
 test "shares follow capacity" {
   specs = [disk("a1x", 100), disk("a1y", 200), disk("b1x", 300), disk("c1x", 400)]
-  expect shares(specs, 2) == [20, 40, 60, 80]
+  expect shares_of_100(specs, 2) == [20, 40, 60, 80]
 }
 
 test "a large rack gets only one copy of each partition" {
   specs = alike("a1x a2x", 900) + [disk("b1x", 100), disk("c1x", 300)]
-  expect shares(specs, 2) == [50, 50, 25, 75]
+  expect shares_of_100(specs, 2) == [50, 50, 25, 75]
 }
 
 test "a large rack takes what the others have no room for" {
-  expect shares(alike("a1x a2x", 900) + alike("b1x c1x", 30), 2) == [70, 70, 30, 30]
+  expect shares_of_100(alike("a1x a2x", 900) + alike("b1x c1x", 30), 2) == [70, 70, 30, 30]
 }
 
 test "with more copies than racks, even a small rack gets one of each partition" {
   specs = alike("a1x a2x b1x b2x", 900) + alike("c1x c2x", 60)
-  expect shares(specs, 4) == [75, 75, 75, 75, 50, 50]
+  expect shares_of_100(specs, 4) == [75, 75, 75, 75, 50, 50]
 }
 
 test "a second copy goes to the rack that has a second machine" {
-  expect shares(alike("a1x a1y", 900) + alike("b1x b2x", 100), 3) == [50, 50, 100, 100]
+  expect shares_of_100(alike("a1x a1y", 900) + alike("b1x b2x", 100), 3) == [50, 50, 100, 100]
 }
 
 test "a large machine gets only one copy of each partition" {
-  expect shares(alike("a1x a1y", 900) + alike("a2x a3x", 100), 2) == [50, 50, 50, 50]
+  expect shares_of_100(alike("a1x a1y", 900) + alike("a2x a3x", 100), 2) == [50, 50, 50, 50]
 }
 
 test "a disk that's draining or gone has no share" {
@@ -44,8 +46,8 @@ test "a disk that's draining or gone has no share" {
 }
 
 test "without enough room, each disk's share is all that it can use" {
-  expect shares([disk("a1x", 500), disk("b1x", 20)], 3) == [100, 20]
-  expect shares([], 3) == []
+  expect shares_of_100([disk("a1x", 500), disk("b1x", 20)], 3) == [100, 20]
+  expect shares_of_100([], 3) == []
 }
 
 // The answers in these three are from when shares were divided rack by rack. Maps have settled at
@@ -63,7 +65,7 @@ test "even clusters of every small shape keep the shares that they had" {
       }
     })
 
-    for copies in 1..=7 { all.add("{shares(specs, copies)}") }
+    for copies in 1..=7 { all.add("{shares_of_100(specs, copies)}") }
   }
 
   expect xxh.xxh64(all) == 4152990835427143589
@@ -71,7 +73,7 @@ test "even clusters of every small shape keep the shares that they had" {
 
 test "shares stay if each disk is within a copy of what's fair, though its rack isn't" {
   specs = sized("a1w 8, b1x 81, a1x 11, b1y 9, a1y 218, b1z 100, a1z 5")
-  expect shares(specs, 3) == [8, 75, 11, 8, 100, 93, 5]
+  expect shares_of_100(specs, 3) == [8, 75, 11, 8, 100, 93, 5]
 }
 
 test "shares stay if only the rounding of a rack and a machine puts a disk over what's fair" {

@@ -1,16 +1,13 @@
 // Changing a disk's capacity. A numbered case is one of those in the ticket that added it.
 
 import ../placement { PlacementMap }
-import ../src/batch { Limits, Proposal }
+import ../src/batch { Proposal }
 import ../src/catch_ups { catch_ups }
-import ../src/cluster { DiskSpec }
-import ../src/helpers { alike, disk, map_with, restart, settle }
+import ../src/helpers { alike, disk, even_cluster, map_with, restart, settle, shares, usual_limits }
 import ../src/lookup { lookup }
 import ../src/planner { plan }
 import ../src/status { status }
 import ../src/work { moves_underway, releases }
-
-const limits = Limits { moves: 500, per_disk: 4 }
 
 // This checks that it's one change, and that it survives a restart.
 fn resize(edit map: PlacementMap, name: Str, capacity: Int) {
@@ -23,8 +20,6 @@ fn resize(edit map: PlacementMap, name: Str, capacity: Int) {
 fn expect_moves(moves: [Proposal], count: Int, from: Str, to: Str) {
   expect moves.size == count and moves.all(each => each.replaces == from and each.to == to)
 }
-
-fn shares(map: PlacementMap) -> List<Int> { status(map).disks.map(each => each.share) }
 
 fn reads(map: PlacementMap) -> List<List<Text>> {
   List.filled_by(map.ledger.partitions.size, index => lookup(map, index).reads)
@@ -57,7 +52,7 @@ test "case 3: it takes a known disk, and any number that a new disk could have" 
   expect map == pair()
 
   resize(edit map, "a1", 200)
-  expect plan(map, limits) == []
+  expect plan(map, usual_limits) == []
   resize(edit map, "a1", 4_294_967_295)
   expect shares(map) == [120, 0]
 }
@@ -75,7 +70,7 @@ test "case 5: a down disk stays down" {
   var map = pair()
   _ = map.mark_down(["a1"])
   resize(edit map, "a1", 600)
-  expect status(map).disks[0].is_down and shares(map) == [90, 30] and plan(map, limits) == []
+  expect status(map).disks[0].is_down and shares(map) == [90, 30] and plan(map, usual_limits) == []
   map.mark_up(["a1"])
   expect_moves(settle(edit map), 30, from: "b1", to: "a1")
 }
@@ -84,29 +79,25 @@ test "case 6: new room restores a missing copy" {
   var map = PlacementMap.new(2, 2, alike("a1 b1 c1 d1", 1))
   expect reads(map)[0] == ["a1", "c1"]
   _ = map.lose_disk("c1")
-  expect plan(map, limits) == []
+  expect plan(map, usual_limits) == []
   resize(edit map, "b1", 2)
-  expect plan(map, limits)
+  expect plan(map, usual_limits)
     == [Proposal { partition: 0, to: "b1", replaces: none, reason: :restore }]
 }
 
 test "case 7: new room parts two copies" {
   var map = PlacementMap.new(2, 2, alike("a1 a2 a3 b1", 1))
   expect reads(map)[0] == ["a1", "a3"]
-  expect plan(map, limits) == [] and status(map).sharing_rack == 1
+  expect plan(map, usual_limits) == [] and status(map).sharing_rack == 1
   resize(edit map, "b1", 2)
-  [only] = plan(map, limits) else panic("b1 has room for one copy")
+  [only] = plan(map, usual_limits) else panic("b1 has room for one copy")
   expect (only.partition, only.to, only.reason) == (0, "b1", :spread)
   map.confirm(map.start(0, only.to, only.replaces).id, 0, only.to)
   expect status(map).sharing_rack == 0
 }
 
 test "case 8: doubling one disk of 288 moves little more than its new copies" {
-  disks = List.filled_by(288, i => {
-    DiskSpec { name: "d{i}", machine: "m{i / 12}", rack: "r{i / 48}", capacity: 250 }
-  })
-
-  var map = PlacementMap.new(16_384, 3, disks)
+  var map = PlacementMap.new(16_384, 3, even_cluster())
   expect shares(map)[0] == 171
   resize(edit map, "d0", 500)
   expect shares(map)[0] == 341
@@ -116,9 +107,10 @@ test "case 8: doubling one disk of 288 moves little more than its new copies" {
 test "new room lets a drain finish" {
   var map = map_with(alike("a1 b1", 1), 1, ["a1", "b1"])
   _ = map.drain_disk("a1")
-  expect plan(map, limits) == []
+  expect plan(map, usual_limits) == []
   resize(edit map, "b1", 2)
-  expect plan(map, limits) == [Proposal { partition: 0, to: "b1", replaces: "a1", reason: :drain }]
+  expect plan(map, usual_limits)
+    == [Proposal { partition: 0, to: "b1", replaces: "a1", reason: :drain }]
 }
 
 test "a capacity can't be less than what the disk holds, so it's lowered in steps" {
@@ -148,7 +140,7 @@ test "copies that are arriving or released have to fit too, even on a disk that'
 test "a move that's underway finishes, but one that was only planned has to fit" {
   var map = PlacementMap.new(4, 1, [disk("a1", 9)])
   map.add_disk(disk("b1", 9))
-  [first, second] = plan(map, limits) else panic("b1's share is 2")
+  [first, second] = plan(map, usual_limits) else panic("b1's share is 2")
   move = map.start(first.partition, first.to, first.replaces)
   resize(edit map, "b1", 1)
   expect moves_underway(map) == [move]

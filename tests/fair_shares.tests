@@ -3,13 +3,9 @@
 
 import xxh
 import ../placement { PlacementMap }
-import ../src/cluster { DiskSpec }
-import ../src/helpers { disk, restart, settle, sized }
+import ../src/helpers { disk, even_cluster, restart, settle, shares, sized }
 import ../src/lookup { lookup }
 import ../src/saving { load, save }
-import ../src/status { status }
-
-fn shares(map: PlacementMap) -> List<Int> { status(map).disks.map(each => each.share) }
 
 fn expect_shares(map: PlacementMap, wanted: [Int]) {
   expect shares(map).size == wanted.size and shares(map).sum() == 1000 * Int(map.copies)
@@ -66,12 +62,8 @@ test "a small disk beside a large one in its machine gets no more than is fair" 
 }
 
 test "case 8: an even cluster is saved as it always was, and loads with nothing to move" {
-  disks = List.filled_by(288, i => {
-    DiskSpec { name: "d{i}", machine: "m{i / 12}", rack: "r{i / 48}", capacity: 250 }
-  })
-
   // This is the hash of the bytes from when shares were divided rack by rack.
-  saved = save(PlacementMap.new(16_384, 3, disks))
+  saved = save(PlacementMap.new(16_384, 3, even_cluster()))
   expect xxh.xxh64(saved) == 10885811037293330441
 
   var map = load(saved)

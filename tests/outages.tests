@@ -1,9 +1,9 @@
 // Disks that are down for a while. A numbered case is one of those in the ticket that added them.
 
 import ../placement { PlacementMap }
-import ../src/batch { Limits, Proposal }
+import ../src/batch { Proposal }
 import ../src/catch_ups { CatchUp, catch_ups }
-import ../src/helpers { alike, disk, map_with, restart, settle, sized }
+import ../src/helpers { alike, ample, disk, map_with, restart, settle, sized }
 import ../src/lookup { lookup }
 import ../src/planner { plan }
 import ../src/reboots { at_risk }
@@ -254,8 +254,6 @@ test "a question about a reboot needs known disks and a number that isn't negati
   expect at_risk(trio(), [], 9) == [] and at_risk(trio(), ["a1", "b1", "c1"], 0) == []
   expect at_risk(trio(), ["a1", "a1"], 2) == []
 }
-
-const ample = Limits { moves: 1000, per_disk: 1000 }
 
 test "case 7: a missing copy waits for a down disk, and holds nothing back" {
   var map = PlacementMap.new(2, 2, alike("a1 b1 c1 d1", 1))
