@@ -1,6 +1,7 @@
 import ../placement { CopyCount, PlacementMap, assemble }
 import ./batch { Limits, Proposal }
 import ./cluster { Cluster, DiskSpec }
+import ./lookup { lookup }
 import ./partition { Partition }
 import ./planner { plan }
 import ./saving { load, save }
@@ -64,8 +65,28 @@ pub fn restart(edit map: PlacementMap) {
   map = loaded
 }
 
+// These two take names with spaces between them, and check that the change survives a restart.
+pub fn down(edit map: PlacementMap, names: Str) {
+  _ = map.mark_down(names.words().map(name => copy name))
+  restart(edit map)
+}
+
+pub fn up(edit map: PlacementMap, names: Str) {
+  map.mark_up(names.words().map(name => copy name))
+  restart(edit map)
+}
+
+// The first partition's reads and writes.
+pub fn route(map: PlacementMap) -> (Text, Text) {
+  (lookup(map, 0).reads.join(" "), lookup(map, 0).writes.join(" "))
+}
+
 pub const usual_limits = Limits { moves: 500, per_disk: 4 }
 pub const ample = Limits { moves: 1000, per_disk: 1000 }
+
+pub fn planned(map: PlacementMap) -> List<Text> {
+  plan(map, ample).map(each => "{each.reason} {each.partition} to {each.to}")
+}
 
 // Plans a batch and carries it out, with a restart while it's underway.
 pub fn run_batch(edit map: PlacementMap, limits: Limits) -> List<Proposal> {

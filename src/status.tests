@@ -1,8 +1,6 @@
 import ./batch { Limits }
 import ./helpers { alike, disk, map_with }
 import ./planner { plan }
-import ./saving { load, save }
-import ./work { releases }
 
 test "the status counts what's missing, and leaves out disks that are gone" {
   var map = map_with(alike("a1x b1x c1x d1x", 5), 2, ["a1x b1x", "a1x", "b1x c1x"])
@@ -81,37 +79,4 @@ test "the rack counts go by reads, and a copy that's down isn't missing" {
   expect rack_counts(map) == counts and status(map).short == 0 and status(map).degraded == 1
   map.mark_up([name])
   expect rack_counts(map) == counts and status(map).short == 0 and status(map).degraded == 1
-}
-
-test "a copy that was behind when it was replaced is called complete, and may be listed first" {
-  var map = map_with(alike("a1 b1 c1 d1", 1), 2, ["a1 b1"])
-  _ = map.mark_down(["a1"])
-  for (to, from) in [("c1", "b1"), ("d1", "a1")] { map.confirm(map.start(0, to, from).id, 0, to) }
-  for name in ["c1", "d1"] { _ = map.lose_disk(name) }
-
-  // b1 has the writes that a1 missed.
-  expect status(map).old_data.map(each => (each.release.disk, each.was_complete))
-    == [("a1", true), ("b1", true)]
-}
-
-test "a lost partition's old data is listed, latest first, until it's deleted or recovered" {
-  var map = PlacementMap.new(1, 1, [disk("a1", 1)])
-  for added in alike("b1 c1 d1", 1) { map.add_disk(added) }
-  map.confirm(map.start(0, "b1", "a1").id, 0, "b1")
-  map.cancel(map.start(0, "c1", "b1").id, 0, "c1")
-  map.confirm(map.start(0, "d1", "b1").id, 0, "d1")
-  expect status(map).old_data == []
-
-  _ = map.lose_disk("d1")
-  listed = status(map).old_data
-  expect listed.map(each => (each.release.disk, each.was_complete))
-    == [("b1", true), ("c1", false), ("a1", true)]
-  expect releases(map) == [] and status(load(save(map))).old_data == listed
-
-  expect map.remove_disk("c1") fails :disk_in_use
-  partial = listed[1].release
-  map.deleted(partial.id, partial.partition, partial.disk)
-  map.remove_disk("c1")
-  map.recover(0, "b1")
-  expect status(map).old_data == [] and releases(map) == [listed[2].release]
 }

@@ -1,4 +1,4 @@
-// Changing a disk's capacity. A numbered case is one of those in the ticket that added it.
+// Changing a disk's capacity.
 
 import ../placement { PlacementMap }
 import ../src/batch { Proposal }
@@ -28,7 +28,7 @@ fn reads(map: PlacementMap) -> List<List<Text>> {
 // Each disk holds 60.
 fn pair() -> PlacementMap { PlacementMap.new(120, 1, alike("a1 b1", 200)) }
 
-test "case 1: a disk that grows keeps its place, and is filled to its new share" {
+test "a disk that grows keeps its place, and is filled to its new share" {
   var map = pair()
   resize(edit map, "a1", 600)
   expect status(map).disks.map(each => each.disk) == [disk("a1", 600), disk("b1", 200)]
@@ -36,7 +36,7 @@ test "case 1: a disk that grows keeps its place, and is filled to its new share"
   expect_moves(settle(edit map), 30, from: "b1", to: "a1")
 }
 
-test "case 2: a disk that shrinks gives copies up, and gets them back if it grows again" {
+test "a disk that shrinks gives copies up, and gets them back if it grows again" {
   var map = pair()
   resize(edit map, "a1", 100)
   expect shares(map) == [40, 80]
@@ -45,7 +45,7 @@ test "case 2: a disk that shrinks gives copies up, and gets them back if it grow
   expect_moves(settle(edit map), 20, from: "b1", to: "a1")
 }
 
-test "case 3: it takes a known disk, and any number that a new disk could have" {
+test "a new capacity takes a known disk, and any number that a new disk could have" {
   var map = pair()
   expect map.set_capacity("z9", each(200, 0)) fails :unknown_disk
   expect map.set_capacity("a1", each(0, -1, 4_294_967_296)) fails :bad_capacity
@@ -57,7 +57,7 @@ test "case 3: it takes a known disk, and any number that a new disk could have" 
   expect shares(map) == [120, 0]
 }
 
-test "case 4: a draining disk stays draining" {
+test "a draining disk stays draining when its capacity changes" {
   var map = pair()
   _ = map.drain_disk("a1")
   resize(edit map, "a1", 600)
@@ -66,7 +66,7 @@ test "case 4: a draining disk stays draining" {
   expect shares(map) == [90, 30]
 }
 
-test "case 5: a down disk stays down" {
+test "a down disk stays down when its capacity changes" {
   var map = pair()
   _ = map.mark_down(["a1"])
   resize(edit map, "a1", 600)
@@ -75,7 +75,7 @@ test "case 5: a down disk stays down" {
   expect_moves(settle(edit map), 30, from: "b1", to: "a1")
 }
 
-test "case 6: new room restores a missing copy" {
+test "new room restores a missing copy" {
   var map = PlacementMap.new(2, 2, alike("a1 b1 c1 d1", 1))
   expect reads(map)[0] == ["a1", "c1"]
   _ = map.lose_disk("c1")
@@ -85,7 +85,7 @@ test "case 6: new room restores a missing copy" {
     == [Proposal { partition: 0, to: "b1", replaces: none, reason: :restore }]
 }
 
-test "case 7: new room parts two copies" {
+test "new room parts two copies" {
   var map = PlacementMap.new(2, 2, alike("a1 a2 a3 b1", 1))
   expect reads(map)[0] == ["a1", "a3"]
   expect plan(map, usual_limits) == [] and status(map).sharing_rack == 1
@@ -96,7 +96,7 @@ test "case 7: new room parts two copies" {
   expect status(map).sharing_rack == 0
 }
 
-test "case 8: doubling one disk of 288 moves little more than its new copies" {
+test "doubling one disk of 288 moves little more than its new copies" {
   var map = PlacementMap.new(16_384, 3, even_cluster())
   expect shares(map)[0] == 171
   resize(edit map, "d0", 500)

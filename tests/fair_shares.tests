@@ -1,5 +1,4 @@
-// Shares across the whole cluster. A numbered case is one of those in the ticket that found a small
-// disk filled while the others were nearly empty.
+// Shares on a whole map, as it settles and is saved. src/shares.tests has the arithmetic.
 
 import xxh
 import ../placement { PlacementMap }
@@ -24,7 +23,7 @@ fn expect_settled(map: PlacementMap, racks: Int, machines: Int) {
 
 const four_large = "a1x 5000, a1y 5000, b1x 5000, b2x 5000"
 
-test "case 6: a small disk that's added beside a large machine gets no more than is fair" {
+test "a small disk that's added beside a large machine gets no more than is fair" {
   var map = PlacementMap.new(1000, 3, sized(four_large))
   map.add_disk(disk("a2x", 500))
   restart(edit map)
@@ -40,7 +39,7 @@ test "case 6: a small disk that's added beside a large machine gets no more than
 // The same five disks, as they were settled when shares were divided rack by rack.
 const small_disk_full: [u8] = embed "saves/small_disk_full.bin"
 
-test "case 6: a map that was saved with the small disk full settles to the shares of a new one" {
+test "a map that was saved with the small disk full settles to the shares of a new one" {
   var map = load(small_disk_full), fresh = PlacementMap.new(1000, 3, sized("{four_large}, a2x 500"))
   expect map.ledger.used == [500, 500, 750, 750, 500] and shares(map) == shares(fresh)
   expect_shares(map, [500, 500, 952, 952, 95])
@@ -48,7 +47,7 @@ test "case 6: a map that was saved with the small disk full settles to the share
   for each in [map, fresh] { expect_settled(each, racks: 2, machines: 3) }
 }
 
-test "case 7: a first layout of four copies on three racks gives a small disk its fair share" {
+test "a first layout of four copies on three racks gives a small disk its fair share" {
   disks = sized("a1x 5000, a1y 5000, a2x 500, b1x 5000, b2x 5000, c1x 5000")
   var map = PlacementMap.new(1000, 4, disks)
   restart(edit map)
@@ -61,7 +60,7 @@ test "a small disk beside a large one in its machine gets no more than is fair" 
   expect_shares(map, [1000, 95, 952, 952])
 }
 
-test "case 8: an even cluster is saved as it always was, and loads with nothing to move" {
+test "an even cluster is saved as it always was, and loads with nothing to move" {
   // This is the hash of the bytes from when shares were divided rack by rack.
   saved = save(PlacementMap.new(16_384, 3, even_cluster()))
   expect xxh.xxh64(saved) == 10885811037293330441

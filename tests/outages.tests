@@ -1,25 +1,14 @@
-// Disks that are down for a while. A numbered case is one of those in the ticket that added them.
+// Disks that are down for a while: routes, catch-ups, reboots and plans.
 
 import ../placement { PlacementMap }
 import ../src/batch { Proposal }
 import ../src/catch_ups { CatchUp, catch_ups }
-import ../src/helpers { alike, ample, disk, map_with, restart, settle, sized }
+import ../src/helpers { alike, ample, disk, down, map_with, planned, restart, route, up }
 import ../src/lookup { lookup }
 import ../src/planner { plan }
 import ../src/reboots { at_risk }
 import ../src/status { status }
 import ../src/work { Release, moves_underway, releases }
-
-// These two take names with spaces between them, and check that the change survives a restart.
-fn down(edit map: PlacementMap, names: Str) {
-  _ = map.mark_down(names.words().map(name => copy name))
-  restart(edit map)
-}
-
-fn up(edit map: PlacementMap, names: Str) {
-  map.mark_up(names.words().map(name => copy name))
-  restart(edit map)
-}
 
 fn trio() -> PlacementMap { PlacementMap.new(1, 3, alike("a1 b1 c1", 10)) }
 
@@ -69,11 +58,6 @@ test "a down disk can be drained, resumed, removed or lost, and is up if it's ad
   expect not status(map).disks[1].is_down
 }
 
-// The first partition's reads and writes.
-fn route(map: PlacementMap) -> (Text, Text) {
-  (lookup(map, 0).reads.join(" "), lookup(map, 0).writes.join(" "))
-}
-
 test "a copy that has been down is written, but isn't read or copied from" {
   var map = trio()
   down(edit map, "a1")
@@ -110,23 +94,6 @@ test "no move of an unavailable partition starts, and confirming one leaves the 
   expect route(map) == ("c1", "b1 c1")
 }
 
-test "a partition whose copies are all behind is lost, and keeps them and its old data" {
-  var map = map_with(alike("a1 b1 c1 d1", 9), 2, ["a1 b1"])
-  map.confirm(map.start(0, "c1", "b1").id, 0, "c1")
-  down(edit map, "a1")
-  _ = map.lose_disk("c1")
-  expect lookup(map, 0) fails :partition_lost
-  expect status(map).lost == [0] and status(map).old_data.size == 1 and releases(map) == []
-  expect map.recover(0, "a1") fails :disk_down
-  expect map.remove_disk("a1") fails :disk_in_use
-
-  up(edit map, "a1")
-  expect map.start(0, "d1", none) fails :partition_lost
-  (home, writes) = each(("a1", "a1"), ("b1", "a1 b1"), ("d1", "a1 d1"))
-  map.recover(0, home)
-  expect route(map) == (home, writes)
-}
-
 fn report(edit map: PlacementMap, done: CatchUp) {
   map.caught_up(done.id, done.partition, done.disk)
   restart(edit map)
@@ -136,7 +103,7 @@ fn listed(map: PlacementMap) -> List<Text> {
   catch_ups(map).map(each => "{each.partition} on {each.disk} from [{each.sources.join(" ")}]")
 }
 
-test "case 2: a catch-up is refused if its disk has been down since, and is accepted only once" {
+test "a catch-up is refused if its disk has been down since, and is accepted only once" {
   var map = trio()
   down(edit map, "a1")
   expect route(map) == ("b1 c1", "b1 c1") and listed(map) == []
@@ -155,7 +122,7 @@ test "case 2: a catch-up is refused if its disk has been down since, and is acce
   expect route(map) == ("a1 b1 c1", "a1 b1 c1")
 }
 
-test "case 5: a lost partition is recovered to a copy that's behind, and the rest catch up" {
+test "a lost partition is recovered to a copy that's behind, and the rest catch up" {
   var map = trio()
   down(edit map, "a1 b1")
   up(edit map, "a1 b1")
@@ -212,7 +179,7 @@ test "catch-ups go by fewest sources, then partition, then the order that disks 
 
 fn behind(map: PlacementMap) -> List<Int> { status(map).disks.map(each => each.behind) }
 
-test "case 3: the last copy to go down stays current" {
+test "the last copy to go down stays current" {
   var map = trio()
   for name in ["a1", "b1", "c1"] { down(edit map, name) }
   expect status(map).unavailable == [0] and status(map).lost == [] and status(map).degraded == 0
@@ -226,7 +193,7 @@ test "case 3: the last copy to go down stays current" {
   expect route(map) == ("c1", "a1 c1") and status(map).unavailable == []
 }
 
-test "case 4: copies that went down together fall behind once one of them is back" {
+test "copies that went down together fall behind once one of them is back" {
   var map = trio()
   expect map.mark_down(["a1", "z9"]) fails :unknown_disk
   expect map.epoch == 0
@@ -238,7 +205,7 @@ test "case 4: copies that went down together fall behind once one of them is bac
   expect route(map) == ("a1", "a1 b1")
 }
 
-test "case 6: a reboot is only a risk to what's read from its disks" {
+test "a reboot is only a risk to what's read from its disks" {
   var map = trio()
   down(edit map, "a1")
   up(edit map, "a1")
@@ -255,7 +222,7 @@ test "a question about a reboot needs known disks and a number that isn't negati
   expect at_risk(trio(), ["a1", "a1"], 2) == []
 }
 
-test "case 7: a missing copy waits for a down disk, and holds nothing back" {
+test "a missing copy waits for a down disk, and holds nothing back" {
   var map = PlacementMap.new(2, 2, alike("a1 b1 c1 d1", 1))
   expect route(map) == ("a1 c1", "a1 c1")
   for added in alike("a2 e1", 1) { map.add_disk(added) }
@@ -273,7 +240,7 @@ test "case 7: a missing copy waits for a down disk, and holds nothing back" {
   expect plan(map, ample) == [Proposal { partition: 0, to: "e1", replaces: none, reason: :restore }]
 }
 
-test "case 8: a down disk is drained from the other copies" {
+test "a down disk is drained from the other copies" {
   var map = PlacementMap.new(1, 2, alike("a1 b1", 10))
   map.add_disk(disk("c1", 10))
   down(edit map, "a1")
@@ -293,10 +260,6 @@ test "case 8: a down disk is drained from the other copies" {
   restart(edit map)
   expect route(map) == ("b1 c1", "b1 c1") and status(map).degraded == 0
   expect releases(map) == [Release { id: second.id, partition: 0, disk: "a1" }]
-}
-
-fn planned(map: PlacementMap) -> List<Text> {
-  plan(map, ample).map(each => "{each.reason} {each.partition} to {each.to}")
 }
 
 test "restores go by fewest readable copies, and an unavailable partition holds nothing back" {
@@ -348,43 +311,4 @@ test "a partition is drained while its missing copy waits for a down disk" {
   down(edit map, "b1")
   _ = map.drain_disk("a1")
   expect planned(map) == ["drain 0 to a2"]
-}
-
-test "no room is made for a copy that waits for a down disk, and no plan waits for a deletion there" {
-  specs = [disk("a1", 2)] + alike("b1 c1 d1", 1)
-  var map = map_with(specs, 2, ["a1", "b1 c1"])
-  down(edit map, "d1")
-  expect planned(map) == []
-
-  // Its released data fills the down disk, so now room has to be made.
-  up(edit map, "d1")
-  _ = map.start(0, "d1", none)
-  down(edit map, "d1")
-  expect releases(map).size == 1 and planned(map) == ["balance 1 to a1"]
-}
-
-test "an outage doesn't start a chain that a settled map had no use for" {
-  specs = alike("c1x c2x b2y", 3) + alike("c1y b1x", 1) + [disk("b2x", 4), disk("a1x", 2)]
-  var map = map_with(specs, 5, ["c1x c2x b2y b2x", "b1x c1x b2x a1x c2x", "b2x b2y a1x c1y c2x"])
-  _ = settle(edit map)
-  down(edit map, "b1x")
-  expect planned(map) == []
-  up(edit map, "b1x")
-  expect planned(map) == []
-}
-
-test "an outage doesn't start a chain that plans couldn't follow before it" {
-  specs = sized("d2a 4, d2b 6, b3c 5, c2d 2, a2e 5, a3f 1, b3g 5, e1h 5, b1i 3")
-  var map = map_with(specs, 6, [
-    "d2a b3c d2b b3g b1i",
-    "d2b b3g b3c a2e e1h b1i",
-    "d2b b3g a2e c2d e1h d2a",
-    "d2b c2d b3c a2e e1h b1i",
-    "d2b a3f b3c a2e e1h d2a",
-    "d2b b3g b3c a2e e1h d2a",
-  ])
-
-  _ = settle(edit map)
-  down(edit map, "a3f")
-  expect planned(map) == []
 }

@@ -1,11 +1,11 @@
-// What's left of a partition that can't be read. A numbered case is one of those in the ticket that
-// had the status show all of it.
+// What's left of a partition that can't be read, and recovering one that's lost.
 
 import ../placement { PlacementMap }
 import ../src/batch { Limits }
-import ../src/helpers { alike, disk, map_with, restart }
+import ../src/helpers { alike, ample, disk, down, map_with, restart, route, settle, up }
 import ../src/lookup { lookup }
 import ../src/planner { plan }
+import ../src/saving { load, save }
 import ../src/status { status }
 import ../src/work { releases }
 
@@ -20,7 +20,57 @@ fn lists(edit map: PlacementMap) -> (Text, Text, Text) {
   )
 }
 
-test "case 1: a lost partition's copy that's behind is listed, whether its disk is down or up" {
+test "a lost partition's old data is listed, latest first, until it's deleted or recovered" {
+  var map = PlacementMap.new(1, 1, [disk("a1", 1)])
+  for added in alike("b1 c1 d1", 1) { map.add_disk(added) }
+  map.confirm(map.start(0, "b1", "a1").id, 0, "b1")
+  map.cancel(map.start(0, "c1", "b1").id, 0, "c1")
+  map.confirm(map.start(0, "d1", "b1").id, 0, "d1")
+  expect status(map).old_data == []
+
+  _ = map.lose_disk("d1")
+  listed = status(map).old_data
+  expect listed.map(each => (each.release.disk, each.was_complete))
+    == [("b1", true), ("c1", false), ("a1", true)]
+  expect releases(map) == [] and status(load(save(map))).old_data == listed
+
+  expect map.remove_disk("c1") fails :disk_in_use
+  partial = listed[1].release
+  map.deleted(partial.id, partial.partition, partial.disk)
+  map.remove_disk("c1")
+  map.recover(0, "b1")
+  expect status(map).old_data == [] and releases(map) == [listed[2].release]
+}
+
+test "a copy that was behind when it was replaced is called complete, and may be listed first" {
+  var map = map_with(alike("a1 b1 c1 d1", 1), 2, ["a1 b1"])
+  _ = map.mark_down(["a1"])
+  for (to, from) in [("c1", "b1"), ("d1", "a1")] { map.confirm(map.start(0, to, from).id, 0, to) }
+  for name in ["c1", "d1"] { _ = map.lose_disk(name) }
+
+  // b1 has the writes that a1 missed.
+  expect status(map).old_data.map(each => (each.release.disk, each.was_complete))
+    == [("a1", true), ("b1", true)]
+}
+
+test "a partition whose copies are all behind is lost, and keeps them and its old data" {
+  var map = map_with(alike("a1 b1 c1 d1", 9), 2, ["a1 b1"])
+  map.confirm(map.start(0, "c1", "b1").id, 0, "c1")
+  down(edit map, "a1")
+  _ = map.lose_disk("c1")
+  expect lookup(map, 0) fails :partition_lost
+  expect status(map).lost == [0] and status(map).old_data.size == 1 and releases(map) == []
+  expect map.recover(0, "a1") fails :disk_down
+  expect map.remove_disk("a1") fails :disk_in_use
+
+  up(edit map, "a1")
+  expect map.start(0, "d1", none) fails :partition_lost
+  (home, writes) = each(("a1", "a1"), ("b1", "a1 b1"), ("d1", "a1 d1"))
+  map.recover(0, home)
+  expect route(map) == (home, writes)
+}
+
+test "a lost partition's copy that's behind is listed, whether its disk is down or up" {
   var map = PlacementMap.new(1, 2, alike("a1 b1 c1", 9))
   map.confirm(map.start(0, "c1", "a1").id, 0, "c1")
   _ = map.mark_down(["b1"])
@@ -33,7 +83,7 @@ test "case 1: a lost partition's copy that's behind is listed, whether its disk 
   expect lists(edit map) == ("0 on a1", "", "")
 }
 
-test "case 2: a copy that's behind is listed until its partition is recovered or its disk is lost" {
+test "a copy that's behind is listed until its partition is recovered or its disk is lost" {
   var map = PlacementMap.new(2, 3, alike("a1 b1 c1", 9))
   for name in ["a1", "b1"] { _ = map.mark_down([name]) }
   _ = map.lose_disk("c1")
@@ -60,7 +110,7 @@ fn unavailable_map() -> PlacementMap {
   map
 }
 
-test "case 3: released data is old data for as long as its partition is unavailable" {
+test "released data is old data for as long as its partition is unavailable" {
   var map = unavailable_map()
   expect lists(edit map) == ("", "0 on a1", "") and status(map).old_data[0].was_complete
   expect map.recover(0, "a1") fails :not_lost
@@ -90,4 +140,15 @@ test "no plan waits for an unavailable partition's old data, or counts on its ro
   _ = map.mark_down(["e1", "g1"])
   expect plan(map, Limits { moves: 9, per_disk: 9 }).map(each => (each.partition, each.to))
     == [(1, "a1")]
+}
+
+test "a lost partition's old data doesn't stop room from being made for another's copy" {
+  specs = [disk("a1x", 9)] + alike("b1x c1x d1x e1x f1x g1x", 1)
+  var map = map_with(specs, 2, ["a1x d1x", "b1x c1x", "e1x f1x"])
+  map.confirm(map.start(2, "g1x", "f1x").id, 2, "g1x")
+  for name in ["d1x", "e1x", "g1x"] { _ = map.lose_disk(name) }
+  expect releases(map) == []
+
+  _ = settle(edit map, ample)
+  expect map.ledger.partitions.map(partition => partition.homes.size) == [2, 2, 0]
 }

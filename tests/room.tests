@@ -1,14 +1,18 @@
-// Making room for a missing or a draining copy. A numbered case is one of those in the ticket that
-// found plans which didn't.
+// Making room by chains of moves: for a missing or a draining copy, to part copies, and during an
+// outage.
 
-import ../placement { CopyCount }
-import ../src/batch { Proposal }
-import ../src/helpers { alike, map_with, restart, settle, sized }
+import ../placement { CopyCount, PlacementMap }
+import ../src/batch { Limits, Proposal, Reason }
+import ../src/helpers {
+  alike, ample, disk, down, map_with, planned, restart, run_batch, settle, sized, up,
+}
 import ../src/lookup { lookup }
+import ../src/planner { plan }
 import ../src/saving { load }
 import ../src/status { status }
+import ../src/work { releases }
 
-test "case 4: a copy moves to a disk that has its share, to make room for a missing one" {
+test "a copy moves to a disk that has its share, to make room for a missing one" {
   specs = sized("a1 1, a2 1, b1 2, b2 1, c1 2, c2 3, d1 1")
   var map = map_with(specs, 4, ["a1 b1 c1 c2", "a2 b2 c2 d1"])
   _ = map.lose_disk("a1")
@@ -23,7 +27,7 @@ test "case 4: a copy moves to a disk that has its share, to make room for a miss
 // The first layout of 300 partitions of 5 copies, from when shares were divided rack by rack.
 const five_copies: [u8] = embed "saves/five_copies.bin"
 
-test "case 5: copies move inside a machine, to make room for a drain" {
+test "copies move inside a machine, to make room for a drain" {
   var map = load(five_copies)
   expect status(map).disks.map(each => each.disk) == sized(
     "a1x 300, a1y 350, b1x 150, b2x 50, b2y 50, b2z 100, c1x 150, c1y 250, c2x 200, c1z 100"
@@ -38,12 +42,22 @@ test "case 5: copies move inside a machine, to make room for a drain" {
   }
 }
 
-test "copies on one machine aren't spread into the room that a drain needs" {
-  // The first partition's missing copy has nowhere to go, and the only room is on b1x.
-  specs = alike("b2x b2y", 3) + alike("b1x c1x", 2) + alike("c2x d1x", 1)
-  var map = map_with(specs, 4, ["b1x b2x b2y", "b2x b2y c1x c2x", "b2x b2y c1x d1x"])
-  _ = map.drain_disk("d1x")
-  expect settle(edit map) == [Proposal { partition: 2, to: "b1x", replaces: "d1x", reason: :drain }]
+test "room is made for a copy when the only disk with room has that partition already" {
+  specs = [disk("a1x", 9), disk("b1x", 1), disk("c1x", 1), disk("d1x", 1)]
+  var map = map_with(specs, 2, ["a1x d1x", "b1x c1x"])
+  _ = if each(true, false) { map.lose_disk("d1x") } else { map.drain_disk("d1x") }
+  expect settle(edit map, ample).size == 2
+  expect map.ledger.used == [2, 1, 1, 0]
+}
+
+test "room is made for a missing copy before a drain can use it up" {
+  // The only room is on a1x, which has the short partition already.
+  draining = each("d1x", "b2x")
+  specs = alike("a1x b1x", 2) + alike("c1x {draining}", 1)
+  var map = map_with(specs, 2, ["a1x", "b1x c1x", "b1x {draining}"])
+  _ = map.drain_disk(draining)
+  _ = settle(edit map, ample)
+  expect map.ledger.partitions.map(partition => partition.homes.size) == [2, 2, 2]
 }
 
 // The first partition is missing a copy, which takes this many moves in all to restore.
@@ -87,4 +101,141 @@ test "a move to an emptier rack isn't made first if it would rule out a later on
     "b3f d4g b2i c3b a2h b4d d3e",
     "b3f d3e b2i c3b a2h b4d c3c",
   ])
+}
+
+test "room is made to part two copies" {
+  var map = PlacementMap.new(2, 2, alike("a1 b1 c1 d1", 1))
+  map.add_disk(disk("a2", 1))
+  _ = map.lose_disk("c1")
+  expect settle(edit map, ample).size == 1 and status(map).in_one_rack == 1
+
+  map.add_disk(disk("a3", 1))
+  for _ in 0..2 { expect run_batch(edit map, ample).size == 1 }
+  expect status(map).sharing_rack == 0
+
+  // a3 has no share, so its copy moves on.
+  expect settle(edit map, ample).size == 1 and map.ledger.used == [1, 1, 0, 1, 1, 0]
+  expect status(map).sharing_rack == 0 and status(map).in_one_rack == 0
+  for partition in map.ledger.partitions {
+    expect partition.homes.count(home => map.cluster.disks[home].rack == "a") == 1
+  }
+}
+
+test "no copies are left sharing a rack after a disk leaves a cluster that's 82% full" {
+  var map = PlacementMap.new(1200, 3, alike("a1 a2 b1 b2 c1 c2 c3 d1 d2 d3 d4 d5", 400))
+  _ = if each(true, false) { map.lose_disk("b1") } else { map.drain_disk("b1") }
+  _ = settle(edit map, each(ample, Limits { moves: 100, per_disk: 16 }))
+
+  expect status(map).short == 0 and status(map).sharing_rack == 0
+  expect map.ledger.used == [400, 400, 0, 400, 400, 400, 400, 240, 240, 240, 240, 240]
+}
+
+test "no partition is crowded to part another's copies" {
+  var map = PlacementMap.new(2, 2, alike("a1 a2 a3 b1", 1))
+  map.add_disk(disk("a4", 1))
+  expect plan(map, ample) == []
+  expect status(map).sharing_rack == 1 and status(map).in_one_rack == 1
+}
+
+test "a chain may move the crowded partition's own copies" {
+  // The only room is on a3, which has the second partition already.
+  var map = map_with(alike("a1 a2 b1 c1 c2", 1) + [disk("a3", 2)], 3, ["a1 a2 b1", "c1 c2 a3"])
+  for move in [(0, Reason.balance), (1, :balance), (0, :spread)] {
+    expect run_batch(edit map, ample).map(each => (each.partition, each.reason)) == [move]
+  }
+
+  expect status(map).sharing_rack == 1
+}
+
+test "no partition's copies are put on one machine to part another's" {
+  specs = alike("a1x a2x b1y c1x c2x", 1) + [disk("b1x", 9)]
+  expect plan(map_with(specs, 3, ["a1x a2x b1x", "c1x c2x b1x"]), ample) == []
+}
+
+test "a batch makes room for many copies at once, and no more room than they need" {
+  specs = alike("a1 a2", 99) + alike("b1 c1", 10)
+  map = map_with(specs, 2, List.filled(4, "a1 a2"[..]) + List.filled(10, "b1 c1"[..]))
+  expect plan(map, ample).size == 4
+  expect plan(map, Limits { moves: 3, per_disk: 9 }).size == 3
+}
+
+test "room is made for a missing or a draining copy before another is parted into it" {
+  // If the second partition left a1x or a1y for c1x, the first could never use the room.
+  specs = alike("a1x a1y c1x", 2) + alike("a2x b1x d1x", 1)
+  var map = map_with(specs, 4, ["a1x a1y c1x d1x", "a1x a1y a2x b1x"])
+  _ = if each(true, false) { map.lose_disk("d1x") } else { map.drain_disk("d1x") }
+  _ = settle(edit map, ample)
+  expect map.ledger.used == [2, 2, 2, 1, 1, 0]
+}
+
+test "balancing doesn't wait for copies that no chain could part" {
+  specs = alike("a1 a2 a3", 9) + [disk("b1", 1)]
+  var map = map_with(specs, 2, ["a1 b1", "a1 a2", "a1 a2", "a1 a2", "a1 a2"])
+  _ = map.start(1, "a3", "a1")
+  expect plan(map, ample).map(each => each.to) == ["a3", "a3"]
+}
+
+test "balancing waits until the room that's being made has been used" {
+  specs = alike("a1 a2 a3", 9) + alike("b1 c1", 1)
+  var map = map_with(specs, 2, ["a1 a2", "a1 a2", "a1 a2", "b1 c1"])
+  move = map.start(3, "a3", "b1")
+  expect plan(map, ample) == []
+  map.confirm(move.id, 3, "a3")
+  expect plan(map, ample) == []
+  map.deleted(move.id, 3, "b1")
+  expect plan(map, ample)[0].reason is :spread
+}
+
+test "a partition of five copies moves aside, even onto a machine that it's on already" {
+  specs = alike("a1x a1y a2y b1x b2x", 1) + alike("a2x c1x d1x", 2)
+  var map = map_with(specs, 5, ["b1x b2x a2x c1x d1x", "a1x a1y a2x c1x d1x"])
+  _ = settle(edit map, ample)
+  for partition in map.ledger.partitions {
+    expect partition.homes.count(home => map.cluster.disks[home].rack == "b") == 1
+  }
+}
+
+test "a chain whose first move would rule out a later one isn't started and undone forever" {
+  specs = alike("b1x c2x", 1) + alike("d2x b2x c1x", 2) + alike("c2y b2y c1y a1x a2x", 1)
+  var map = map_with(specs, 6, ["b2y a2x a1x c1x c1y d2x", "b1x c2x d2x b2x c1x c2y"])
+  expect settle(edit map, Limits { moves: 6, per_disk: 1 }).size < 10
+}
+
+test "no room is made for a copy that waits for a down disk, and no plan waits for a deletion there" {
+  specs = [disk("a1", 2)] + alike("b1 c1 d1", 1)
+  var map = map_with(specs, 2, ["a1", "b1 c1"])
+  down(edit map, "d1")
+  expect planned(map) == []
+
+  // Its released data fills the down disk, so now room has to be made.
+  up(edit map, "d1")
+  _ = map.start(0, "d1", none)
+  down(edit map, "d1")
+  expect releases(map).size == 1 and planned(map) == ["balance 1 to a1"]
+}
+
+test "an outage doesn't start a chain that a settled map had no use for" {
+  specs = alike("c1x c2x b2y", 3) + alike("c1y b1x", 1) + [disk("b2x", 4), disk("a1x", 2)]
+  var map = map_with(specs, 5, ["c1x c2x b2y b2x", "b1x c1x b2x a1x c2x", "b2x b2y a1x c1y c2x"])
+  _ = settle(edit map)
+  down(edit map, "b1x")
+  expect planned(map) == []
+  up(edit map, "b1x")
+  expect planned(map) == []
+}
+
+test "an outage doesn't start a chain that plans couldn't follow before it" {
+  specs = sized("d2a 4, d2b 6, b3c 5, c2d 2, a2e 5, a3f 1, b3g 5, e1h 5, b1i 3")
+  var map = map_with(specs, 6, [
+    "d2a b3c d2b b3g b1i",
+    "d2b b3g b3c a2e e1h b1i",
+    "d2b b3g a2e c2d e1h d2a",
+    "d2b c2d b3c a2e e1h b1i",
+    "d2b a3f b3c a2e e1h d2a",
+    "d2b b3g b3c a2e e1h d2a",
+  ])
+
+  _ = settle(edit map)
+  down(edit map, "a3f")
+  expect planned(map) == []
 }
