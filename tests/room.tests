@@ -214,16 +214,18 @@ test "no room is made for a copy that waits for a down disk, and no plan waits f
   expect releases(map).size == 1 and planned(map) == ["balance 1 to a1"]
 }
 
-test "an outage doesn't start a chain that a settled map had no use for" {
+test "once a chain has restored one of five copies, an outage moves nothing" {
   specs = alike("c1x c2x b2y", 3) + alike("c1y b1x", 1) + [disk("b2x", 4), disk("a1x", 2)]
   var map = map_with(specs, 5, ["c1x c2x b2y b2x", "b1x c1x b2x a1x c2x", "b2x b2y a1x c1y c2x"])
   _ = settle(edit map)
+  expect status(map).short == 0
   down(edit map, "b1x")
   expect planned(map) == []
   up(edit map, "b1x")
   expect planned(map) == []
 }
 
+// Without the check for an outage in `chains_for`, each of the last two plans would have a move.
 test "an outage doesn't start a chain that plans couldn't follow before it" {
   specs = sized("d2a 4, d2b 6, b3c 5, c2d 2, a2e 5, a3f 1, b3g 5, e1h 5, b1i 3")
   var map = map_with(specs, 6, [
@@ -236,6 +238,9 @@ test "an outage doesn't start a chain that plans couldn't follow before it" {
   ])
 
   _ = settle(edit map)
+  expect status(map).short == 1
   down(edit map, "a3f")
+  expect planned(map) == []
+  up(edit map, "a3f")
   expect planned(map) == []
 }
