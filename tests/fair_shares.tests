@@ -2,8 +2,9 @@
 
 import xxh
 import ../placement { PlacementMap }
-import ../src/helpers { disk, even_cluster, restart, settle, shares, sized }
+import ../src/helpers { disk, down, even_cluster, restart, settle, shares, sized, usual_limits }
 import ../src/lookup { lookup }
+import ../src/planner { plan }
 import ../src/saving { load, save }
 
 fn expect_shares(map: PlacementMap, wanted: [Int]) {
@@ -45,6 +46,14 @@ test "a map that was saved with the small disk full settles to the shares of a n
   expect_shares(map, [500, 500, 952, 952, 95])
   expect settle(edit map).size == 500 - shares(map)[4] and settle(edit fresh) == []
   for each in [map, fresh] { expect_settled(each, racks: 2, machines: 3) }
+}
+
+test "a small disk keeps its share while it's down, and is needed in full once another is drained" {
+  var map = PlacementMap.new(1000, 3, sized("{four_large}, a2x 500"))
+  down(edit map, "a2x")
+  expect shares(map) == [500, 500, 953, 952, 95] and plan(map, usual_limits) == []
+  _ = map.drain_disk("b2x")
+  expect shares(map) == [750, 750, 1000, 0, 500]
 }
 
 test "a first layout of four copies on three racks gives a small disk its fair share" {

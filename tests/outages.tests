@@ -3,7 +3,9 @@
 import ../placement { PlacementMap }
 import ../src/batch { Proposal }
 import ../src/catch_ups { CatchUp, catch_ups }
-import ../src/helpers { alike, ample, disk, down, map_with, planned, restart, route, up }
+import ../src/helpers {
+  alike, ample, disk, down, map_with, planned, restart, route, settle, up, usual_limits,
+}
 import ../src/lookup { lookup }
 import ../src/planner { plan }
 import ../src/reboots { at_risk }
@@ -295,6 +297,19 @@ test "a copy waits for a down disk only if every up disk would crowd it more" {
   map = map_with(alike("a1x a1y a2x", 9), 2, ["a1x"])
   down(edit map, "a2x")
   expect planned(map) == []
+}
+
+test "one free place on a down disk holds back every restore that it would crowd less" {
+  var map = PlacementMap.new(1000, 2, alike("a1 b1", 1000))
+  for added in [disk("a2", 1000), disk("b2", 1)] { map.add_disk(added) }
+  down(edit map, "b2")
+  _ = map.lose_disk("b1")
+  expect plan(map, usual_limits) == [] and status(map).short == 1000
+
+  up(edit map, "b2")
+  moves = settle(edit map, most_moves: 1000)
+  expect moves.count(each => each.to == "b2") == 1 and moves.count(each => each.to == "a2") == 999
+  expect moves.size == 1000 and status(map).short == 0 and status(map).in_one_rack == 999
 }
 
 test "a second missing copy that will wait for a down disk holds nothing back either" {

@@ -7,7 +7,7 @@ import ../src/lookup { lookup }
 import ../src/planner { plan }
 import ../src/saving { load, save }
 import ../src/status { status }
-import ../src/work { releases }
+import ../src/work { Move, moves_underway, releases }
 
 // The releases, the old data and the copies that are behind, which a restart mustn't change.
 fn lists(edit map: PlacementMap) -> (Text, Text, Text) {
@@ -102,6 +102,31 @@ test "copies that are behind go by the order that their disks were added, and no
   expect lists(edit map) == ("", "", "0 on d1, 0 on a1, 0 on b1")
 }
 
+test "a disk that's added again comes last among the copies that are behind" {
+  var map = PlacementMap.new(1, 3, alike("a1 b1 c1", 9))
+  _ = map.lose_disk("a1")
+  map.add_disk(disk("a1", 9))
+  expect settle(edit map).size == 1
+
+  down(edit map, "a1 b1")
+  _ = map.lose_disk("c1")
+  expect lists(edit map) == ("", "", "0 on b1, 0 on a1")
+}
+
+test "a lost partition's arriving copy is only a move, and is old data once that's canceled" {
+  var map = PlacementMap.new(1, 2, alike("a1 b1 c1", 9))
+  move = map.start(0, "c1", "a1")
+  down(edit map, "b1")
+  _ = map.lose_disk("a1")
+  expect status(map).lost == [0] and lists(edit map) == ("", "", "0 on b1")
+  expect moves_underway(map)
+    == [Move { id: move.id, partition: 0, to: "c1", replaces: none, sources: [] }]
+  expect map.recover(0, "c1") fails :already_moving
+
+  map.cancel(move.id, 0, "c1")
+  expect lists(edit map) == ("", "0 on c1", "0 on b1") and not status(map).old_data[0].was_complete
+}
+
 // Its only partition has just moved from a1 to b1, which is down.
 fn unavailable_map() -> PlacementMap {
   var map = PlacementMap.new(1, 1, alike("a1 b1", 9))
@@ -122,6 +147,17 @@ test "released data is old data for as long as its partition is unavailable" {
   expect lists(edit map) == ("", "0 on a1", "")
   map.recover(0, "a1")
   expect lists(edit map) == ("", "", "") and lookup(map, 0).reads == ["a1"]
+}
+
+test "what a canceled move left is old data until its partition can be read, even on a down disk" {
+  var map = PlacementMap.new(1, 1, alike("a1 b1", 9))
+  move = map.start(0, "b1", "a1")
+  expect map.mark_down(["a1", "b1"]) == [move]
+  expect lists(edit map) == ("", "0 on b1", "") and not status(map).old_data[0].was_complete
+
+  up(edit map, "a1")
+  expect lookup(map, 0).reads == ["a1"] and lists(edit map) == ("0 on b1", "", "")
+  expect status(map).disks[1].is_down
 }
 
 test "an unavailable partition's old data can still be given up" {

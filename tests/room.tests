@@ -60,6 +60,16 @@ test "room is made for a missing copy before a drain can use it up" {
   expect map.ledger.partitions.map(partition => partition.homes.size) == [2, 2, 2]
 }
 
+test "copies stay missing if room for them would crowd other partitions, until a disk is added" {
+  var map = PlacementMap.new(1000, 3, sized("a1x 600, a2x 600, a3x 600, b1x 4000, b1y 4000"))
+  _ = map.lose_disk("a1x")
+  expect settle(edit map).size == 522 and status(map).short == 78
+
+  map.add_disk(disk("c1x", 78))
+  _ = settle(edit map)
+  expect status(map).short == 0
+}
+
 // The first partition is missing a copy, which takes this many moves in all to restore.
 fn expect_restored_in(moves: Int, disks: Str, layout: [Str]) {
   var map = map_with(sized(disks), CopyCount(layout[1].words().count()), layout)
